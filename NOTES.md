@@ -1,0 +1,42 @@
+# Notes
+
+## Open questions
+The brief leaves these open. Each has the answer that the app gives today.
+
+- **Does a performance on the day of publication count?** No. The brief says "after the expected publication day", so even a late show that night doesn't.
+- **Does an assistant keep a critic whose performance is canceled?** Yes, since they're the one who should ring with the news.
+- **Is it one show or several?** Several. They share one list of critics, and a critic has one holder for all of them, so that two people never ring the same critic.
+- **Which day is a show that starts after midnight?** The calendar's. The Fringe programme lists it under the night before, and this app doesn't.
+- **May a critic who is no longer worth chasing be booked?** Yes, since a late review can still help a tour. The page says that it would sell nothing in this run.
+
+## Rules that always hold
+
+### Who may see and do what
+- A visitor sees nothing. Nobody joins without a publicist's invitation.
+- Everyone on the team sees every show, performance, critic, booking, review and note.
+- A critic's phone number and email address are seen only by their holder and by publicists.
+- Only a publicist enters or changes shows, performances and critics. The one exception is that a critic's holder may change the dates that they can attend.
+- Only a critic's holder, or a publicist, records anything about them.
+- Only a publicist invites people, gives roles and disables accounts. Publicists can demote or disable each other, but not themselves.
+
+### Holding a critic
+- Only one person holds each critic.
+- An assistant can take a critic whom nobody holds, and let go of their own. Only a publicist can take a critic away from someone, or hand them to someone.
+
+### What a critic is worth
+- A critic's value is the number of uncanceled performances on the days after their review is expected.
+- The review is expected their usual number of days after the earliest performance that they can attend.
+- They can attend a performance that isn't canceled, hasn't started, is on one of their dates, and doesn't overlap their booking for another show.
+- The call list puts the critics with the highest value first.
+- A critic stops being worth chasing when the last performance starts that they can attend and that would leave something to sell.
+
+### Bookings and reviews
+- A critic has at most one booking or review for each show.
+- A critic is only booked into a performance that they can attend.
+- Nobody stays booked into a canceled performance. Canceling it puts its critics back on the call list.
+- A visit is only recorded as missed once its performance has started. That puts the critic back on the call list.
+- A review is of a performance that has started and wasn't canceled. It's dated no earlier than that performance, and no later than today.
+- Nobody rewrites a critic's history, or writes in it under another person's name.
+
+## Other rules
+- Every date and time is Edinburgh's, wherever the reader is.
