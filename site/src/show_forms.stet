@@ -1,0 +1,31 @@
+// The dialogs that add a show and edit one.
+import editing { Draft }
+import widgets/dialog
+import ../../src/shows
+import ../../src/state { ShowDetails }
+import ./layout { Field, FormButtons }
+
+pub view NewShowDialog(on.close) {
+  var draft = Draft<ShowDetails>.blank()
+
+  <dialog.Dialog aria-label="New show" on.close={on.close()}>
+    <h2>"New show"</h2>
+    <form
+      edits={edit @draft}
+      key={1}
+      on.submit={
+        _ = await Server.shows.add(form)
+        await on.close()
+      }
+    >
+      <ShowFields show={edit @draft}/>
+      <FormButtons submit="Add show" on.cancel={on.close()}/>
+    </form>
+  </dialog.Dialog>
+}
+
+view ShowFields(edit show: Draft<ShowDetails>) {
+  <Field label="Title" value={edit @show.title} required autofocus/>
+  <Field label="Venue" value={edit @show.venue}/>
+  <Field label="Running time in minutes" inputmode="numeric" value={edit @show.minutes} required/>
+}

@@ -1,0 +1,45 @@
+// The first screen, which has a card for each show.
+import icons { Icon }
+import ../../src/account
+import ../../src/shows { Overview }
+import ./layout { Empty, Shell }
+import ./show_forms { NewShowDialog }
+
+view ShowsScreen() at "/" in Shell {
+  live me = await Server.account.me()
+  live overviews = await Server.shows.list()
+  var is_adding = false
+
+  <title>"Shows"</title>
+  <header>
+    <h1>"Shows"</h1>
+    if @me.is_publicist {
+      <button class="primary" on.click={@is_adding = true}>
+        <Icon name={icons.plus}/>
+        "Add a show"
+      </button>
+    }
+  </header>
+  if @overviews.is_empty() {
+    <Empty title="No shows yet">
+      if @me.is_publicist {
+        <p>"Add a show and its performances, and then the critics that you'd like to see it."</p>
+      } else {
+        <p>"They'll be here once your publicist has added them."</p>
+      }
+    </Empty>
+  }
+  <div class="show-cards">
+    for overview in @overviews { <ShowCard overview={overview}/> }
+  </div>
+  if @is_adding { <NewShowDialog on.close={@is_adding = false}/> }
+}
+
+view ShowCard(overview: Overview) {
+  <article class="card stack show-card">
+    <hgroup>
+      <h2>{overview.details.title}</h2>
+      <p>"{overview.details.venue} · {overview.details.minutes} minutes"</p>
+    </hgroup>
+  </article>
+}
