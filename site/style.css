@@ -32,3 +32,21 @@ h1 { font-size: 2.1rem }
 .sign-in-again > .row { order: -1 }
 .sign-in-again::backdrop { background: var(--background) }
 fieldset[name=code] { display: contents }
+
+/* A calendar, whose squares may be checkboxes. */
+.weeks { display: grid; grid-template-columns: repeat(7, minmax(0, 1fr)); gap: 4px }
+.weekday { color: var(--muted-foreground); text-align: center }
+.day-box {
+  position: relative;
+  display: grid;
+  place-content: center;
+  min-height: 2.5rem;
+  border: 1px solid var(--border);
+  border-radius: var(--radius);
+  font-size: 0.8rem;
+  line-height: 1.15;
+  text-align: center;
+}
+.day-box input { position: absolute; inset: 0; width: 100%; height: 100%; margin: 0; opacity: 0; cursor: pointer }
+.day-box:has(:checked) { border-color: var(--primary); background: var(--primary); color: var(--primary-foreground) }
+.day-box:has(:focus-visible) { outline: 2px solid var(--ring); outline-offset: 2px }

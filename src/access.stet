@@ -3,7 +3,7 @@
 import calls
 import server/backend { User }
 import ./roles
-import ./state { Show, State }
+import ./state { Performance, Show, State }
 
 // Someone who is signed in. Only this module can make one, so nobody can ask as someone else.
 pub check Caller { pub readonly id: Text, pub readonly is_publicist: Bool }
@@ -12,7 +12,19 @@ pub fn viewer(user: User) -> Caller {
   Caller { id: user.id, is_publicist: roles.is_publicist(user.role) }
 }
 
-// Everyone on the team may read every show.
+// ## What everyone on the team may read
+
 pub fn show(db: State, id: Str) -> Show {
   db.shows.get(id) else fail calls.not_found("That show has been deleted.")
+}
+
+// The earliest comes first.
+pub fn performances(db: State, show_id: Str) -> List<Performance> {
+  _ = show(db, show_id)
+  db.performances.all().under(show_id).values()
+}
+
+pub fn performance(db: State, show_id: Str, starts: Moment) -> Performance {
+  db.performances.get((show_id, starts))
+    else fail calls.not_found("That performance has been deleted.")
 }

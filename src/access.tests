@@ -29,7 +29,7 @@ test "only a publicist can tell what an assistant's email address is" with scena
 // What they may use is listed after `except`, so that a route that's added later is refused too.
 const not_for_assistants = """
   /_calls/* except /_calls/account/* /_calls/reset/* /_calls/session /_calls/sign_out
-  /_calls/shows/list /_calls/shows/one
+  /_calls/shows/list /_calls/shows/one /_calls/performances/calendar
   """
 
 const not_for_visitors = """

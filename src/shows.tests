@@ -1,6 +1,7 @@
 import test_tabs { css }
 import server/scenarios
 import ./account { joined, signed_in }
+import ./helpers { in_office }
 import ./main { play }
 
 with scenarios, test_tabs
@@ -24,5 +25,16 @@ test "a publicist adds a show, and an assistant sees it but can't add one" {
     expect not anns_tab.is_visible("Add a show")
     expect ann.send(Server.shows.add(ShowDetails { title: "Lear", venue: "" })) fails e
       and e.kind is :forbidden
+  })
+}
+
+test "a publicist edits a show" {
+  in_office(office => {
+    tab = office.pat.open_tab("/shows/{office.show_id}/performances")
+    tab.click("Edit show")
+    tab.type("Title", "Hamlet II")
+    tab.type("Venue", "")
+    tab.click("Save")
+    expect tab.texts(css("hgroup > *")) == ["Hamlet II", "60 minutes"]
   })
 }

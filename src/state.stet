@@ -1,6 +1,7 @@
 // What the server saves. rules.stet has the rules that every change to it follows.
 part rules
 
+import time { Date }
 import server/members
 import server/saved_state
 import server/store
@@ -19,10 +20,16 @@ pub type RunningTime = Int where 1 <= it <= 600, "Enter a number of minutes from
 pub data ShowDetails { title: Title, venue: Label, minutes: RunningTime = 60 }
 pub data Show { details: ShowDetails }
 
+// `day` is the date in Edinburgh when it starts.
+pub data Performance { starts: Moment, day: Date, is_canceled: Bool = false }
+
 pub type State {
   // By user id. Show these to others, and not email addresses.
   pub names: store.Table<Text, UserName> = store.Table(),
   pub shows: store.Table<Text, Show> = store.Table(),  // by id
+
+  // By show id and start, so a show's are in order, and it never has two at once.
+  pub performances: store.Table<(Text, Moment), Performance> = store.Table(),
 }
 
 pub State is store.Tables

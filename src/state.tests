@@ -1,7 +1,13 @@
 // These tests break each rule on purpose. The mutations never do, so nothing else would notice if a
 // rule were weakened or removed.
+import ./helpers { august, evening }
 
 const hamlet = Show { details: ShowDetails { title: "Hamlet", venue: "The Caves" } }
+
+fn add_performance(edit db: State, day: Int, is_canceled: Bool = false) {
+  starts = evening(day)
+  db.performances.put(("hamlet", starts), Performance { starts, day: august(day), is_canceled })
+}
 
 fn sample_state() -> State {
   var sample = State {}
@@ -24,8 +30,10 @@ test "only a publicist sets someone else's name" {
   expect not is_allowed("bo", db => db.names.put("ann", "Ann"))
 }
 
-test "only a publicist changes a show" {
+test "only a publicist changes shows and performances" {
   expect is_allowed("pat", db => db.shows.put("lear", hamlet))
   expect not is_allowed("ann", db => db.shows.put("lear", hamlet))
   expect not is_allowed("ann", db => db.shows.remove("hamlet"))
+  expect is_allowed("pat", db => add_performance(edit db, 20))
+  expect not is_allowed("ann", db => add_performance(edit db, 20))
 }

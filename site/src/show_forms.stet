@@ -1,5 +1,6 @@
 // The dialogs that add a show and edit one.
 import editing { Draft }
+import router
 import widgets/dialog
 import ../../src/shows
 import ../../src/state { ShowDetails }
@@ -14,12 +15,31 @@ pub view NewShowDialog(on.close) {
       edits={edit @draft}
       key={1}
       on.submit={
-        _ = await Server.shows.add(form)
-        await on.close()
+        id = await Server.shows.add(form)
+        router.push("/shows/{id}/performances")
       }
     >
       <ShowFields show={edit @draft}/>
       <FormButtons submit="Add show" on.cancel={on.close()}/>
+    </form>
+  </dialog.Dialog>
+}
+
+pub view EditShowDialog(id: Str, details: ShowDetails, on.close) {
+  var draft = Draft.of(details)
+
+  <dialog.Dialog aria-label="Edit show" on.close={on.close()}>
+    <h2>"Edit show"</h2>
+    <form
+      edits={edit @draft}
+      key={id}
+      on.submit={
+        await Server.shows.update(id, form)
+        await on.close()
+      }
+    >
+      <ShowFields show={edit @draft}/>
+      <FormButtons submit="Save" on.cancel={on.close()}/>
     </form>
   </dialog.Dialog>
 }

@@ -4,6 +4,7 @@ import ../../src/account
 import ../../src/shows { Overview }
 import ./layout { Empty, Shell }
 import ./show_forms { NewShowDialog }
+import ./wording
 
 view ShowsScreen() at "/" in Shell {
   live me = await Server.account.me()
@@ -38,8 +39,8 @@ view ShowsScreen() at "/" in Shell {
 view ShowCard(overview: Overview) {
   <article class="card stack show-card">
     <hgroup>
-      <h2>{overview.details.title}</h2>
-      <p>"{overview.details.venue} · {overview.details.minutes} minutes"</p>
+      <h2><a href="/shows/{overview.id}/performances">{overview.details.title}</a></h2>
+      <p>{wording.billing(overview.details)}</p>
     </hgroup>
   </article>
 }

@@ -1,0 +1,72 @@
+// The dialog that adds a run of performances at once.
+import time { Date }
+import widgets/dialog
+import widgets/toasts
+import ../../share/edinburgh
+import ../../src/performances
+import ./layout { Field, FormButtons }
+import ./weeks { Weeks }
+import ./wording
+
+const longest_run_in_days = 100
+
+pub view NewPerformancesDialog(show_id: Str, on.close) {
+  var first: Date? = none
+  var last: Date? = none
+  live days = days_of_run(@first, @last)
+
+  <dialog.Dialog aria-label="New performances" on.close={on.close()}>
+    <h2>"New performances"</h2>
+    <form
+      on.submit={
+        added = await Server.performances.add(show_id, form)
+        toasts.show("Added {wording.performances(added)}.", kind: :success)
+        await on.close()
+      }
+    >
+      <div class="columns" style.--column-width="8rem" style.--gap="0.75rem">
+        <Field label="First day" type="date" value={edit @first} required autofocus/>
+        <Field label="Last day" type="date" value={edit @last}/>
+        <Field label="Starts at" name="start_time" type="time" required/>
+      </div>
+      if not @days.is_empty() {
+        <DaysOn days={@days}/>
+      } else if @first is not none {
+        <p class="alert warning">
+          "The last day has to be on or after the first, and within {longest_run_in_days} days of it."
+        </p>
+      }
+      <FormButtons submit="Add to the run" on.cancel={on.close()}/>
+    </form>
+  </dialog.Dialog>
+}
+
+view DaysOn(days: [Date]) {
+  <fieldset name="days">
+    <legend>"Untick any days off"</legend>
+    <Weeks days={days}>
+      view cell(day) {
+        if days.has(day) {
+          <label class="day-box">
+            <input
+              type="checkbox"
+              name="days"
+              value={day}
+              checked
+              aria-label={edinburgh.day_text(day)}
+            />
+            {weeks.square_text(day)}
+          </label>
+        } else {
+          <span></span>
+        }
+      }
+    </Weeks>
+  </fieldset>
+}
+
+fn days_of_run(first: Date?, last: Date?) -> List<Date> {
+  start = first else return []
+  end = last else start
+  if time.days_between(start, end) > longest_run_in_days { [] } else { start.through(end) }
+}

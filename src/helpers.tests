@@ -1,0 +1,36 @@
+// What the scenes share. They're set in August 2027, when Edinburgh is an hour ahead of UTC.
+import time { Date, TimeOfDay }
+import server/scenarios { TestClient, move_clock }
+import ./account { signed_in }
+import ./main { play }
+import ./people { invited }
+import ./performances { Listing }
+import ./shows
+import ./state { ShowDetails }
+
+pub fn august(day: Int) -> Date { Date.of(2027, 8, day) else panic("August has 31 days") }
+pub fn clock(hour: Int, minute: Int) -> TimeOfDay { TimeOfDay.of(hour, minute, 0) else never }
+
+// 19:30 in Edinburgh, which is when the scenes' show starts.
+pub fn evening(day: Int) -> Moment { august(day).at(clock(18, 30)) }
+
+// Pat is the publicist, and Ann and Bo are assistants.
+pub data Office { pat: TestClient, ann: TestClient, bo: TestClient, bo_id: Text, show_id: Text }
+
+// Runs a scene that starts at 10:00 on Monday 9 August. Hamlet plays each evening from Sunday 8 to
+// Wednesday 18, but not on Monday 16, so it has nine performances left.
+pub fn in_office(scene: fn(Office)) {
+  play(() => {
+    move_clock(161 * 24h)
+    (pat, (ann, _), (bo, bo_id)) = (signed_in("admin"), invited("Ann"), invited("Bo"))
+    show_id = pat.send(Server.shows.add(ShowDetails { title: "Hamlet", venue: "The Caves" }))
+    days = [8, 9, 10, 11, 12, 13, 14, 15, 17, 18].map(august)
+    _ = pat.send(Server.performances.add(show_id, days, clock(19, 30)))
+    scene(Office { pat, ann, bo, bo_id, show_id })
+  })
+}
+
+pub fn Office.listing(self, day: Int) -> Listing {
+  listings = @pat.send(Server.performances.calendar(@show_id)).listings
+  copy (listings.first_where(listing => listing.day == august(day)) else panic("not listed"))
+}

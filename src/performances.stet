@@ -1,0 +1,94 @@
+// A show's performances. Each is known by its show and the moment that it starts.
+import calls { Seen }
+import time { Date, TimeOfDay }
+import server/backend { Now, Staff, Tx }
+import ../share/edinburgh
+import ./access
+import ./state { Performance, State }
+
+// Ranking takes time in the square of this. Three a day for the whole festival is under half of it.
+const max_per_show = 200
+
+// A performance as the calendar shows it.
+pub data Listing { show_id: Text, key starts: Moment, day: Date, is_canceled: Bool }
+
+pub data Calendar { today: Date, listings: List<Listing> }
+
+fn listing(show_id: Str, performance: Performance) -> Listing {
+  Performance { starts, day, is_canceled } = performance
+  Listing { show_id, starts, day, is_canceled }
+}
+
+export query calendar(db: State, now: Now, show_id: Text) -> Calendar {
+  listings = access.performances(db, show_id).map(performance => listing(show_id, performance))
+  Calendar { today: edinburgh.day_of(now), listings }
+}
+
+// Adds one on each day that doesn't have one at that time yet, and returns how many that was. Past
+// days are allowed, for an office that starts using the app in the middle of a run.
+export mutation add(
+  _: Staff,
+  edit db: State,
+  edit tx: Tx,
+  show_id: Text,
+  days: List<Date>,
+  start_time: TimeOfDay,
+) -> Int {
+  _ = access.show(db, show_id)
+  check_days(days, edinburgh.day_of(tx.now))
+  if start_time.second != 0 or start_time.ms != 0 {
+    fail calls.invalid("Enter hours and minutes only.", field: "start_time")
+  }
+
+  var added = 0
+  for day in days {
+    starts = edinburgh.moment_at(day, start_time)
+    if db.performances.has((show_id, starts)) { continue }
+    db.performances.insert((show_id, starts), Performance { starts, day })
+    added += 1
+  }
+
+  if added == 0 {
+    fail calls.invalid("Those performances are already in the calendar.")
+  }
+
+  if db.performances.count_under(show_id) > max_per_show {
+    fail calls.invalid("A show can have up to {max_per_show} performances.")
+  }
+
+  added
+}
+
+fn check_days(days: [Date], today: Date) {
+  if days.is_empty() { fail calls.invalid("Choose at least one day.") }
+  if days.any(day => time.days_between(today, day).abs() > 366) {
+    fail calls.invalid("Check the year. A performance has to be within a year of today.")
+  }
+}
+
+// One that has already started can be canceled too, since it may only be recorded the next day.
+export mutation cancel(_: Staff, edit db: State, seen: Seen<Listing>) {
+  Listing { show_id, starts, .. } = seen.value
+  performance = unchanged(db, seen)
+  db.performances.put((show_id, starts), Performance { ..performance, is_canceled: true })
+}
+
+export mutation reinstate(_: Staff, edit db: State, seen: Seen<Listing>) {
+  Listing { show_id, starts, .. } = seen.value
+  performance = unchanged(db, seen)
+  db.performances.put((show_id, starts), Performance { ..performance, is_canceled: false })
+}
+
+// For one that was entered by mistake.
+export mutation delete(_: Staff, edit db: State, seen: Seen<Listing>) {
+  Listing { show_id, starts, .. } = seen.value
+  _ = unchanged(db, seen)
+  db.performances.remove((show_id, starts))
+}
+
+// Returns the saved performance, unless it's no longer as the publicist saw it.
+fn unchanged(db: State, seen: Seen<Listing>) -> Performance {
+  performance = access.performance(db, seen.value.show_id, seen.value.starts)
+  seen.check_unchanged(listing(seen.value.show_id, performance))
+  performance
+}
