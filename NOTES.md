@@ -42,3 +42,5 @@ The brief leaves these open. Each has the answer that the app gives today.
 - Every date and time is Edinburgh's, wherever the reader is.
 - A show has up to 200 performances, each within a year of the day that it's entered. Past ones may be entered, and canceled.
 - A performance isn't moved. It's canceled, and another is added.
+- Two critics can't have the same name and outlet, or each entry could get a holder of its own.
+- A critic takes 0 to 60 days to publish.

@@ -7,7 +7,7 @@
 
 h1 { font-size: 2.1rem }
 .brand { font-family: var(--font-heading); font-size: 1.2rem }
-.brand svg { color: var(--primary-text); fill: currentColor }
+.brand svg { fill: currentColor }
 .stars { color: var(--warning-mark); letter-spacing: 0.08em; white-space: nowrap }
 
 .welcome {
@@ -38,8 +38,9 @@ fieldset[name=code] { display: contents }
 .weekday { color: var(--muted-foreground); text-align: center }
 .day-box {
   position: relative;
-  display: grid;
-  place-content: center;
+  display: flex;
+  align-items: center;
+  justify-content: center;
   min-height: 2.5rem;
   border: 1px solid var(--border);
   border-radius: var(--radius);
@@ -50,3 +51,8 @@ fieldset[name=code] { display: contents }
 .day-box input { position: absolute; inset: 0; width: 100%; height: 100%; margin: 0; opacity: 0; cursor: pointer }
 .day-box:has(:checked) { border-color: var(--primary); background: var(--primary); color: var(--primary-foreground) }
 .day-box:has(:focus-visible) { outline: 2px solid var(--ring); outline-offset: 2px }
+.day-box.muted:not(:has(:checked)) { border-style: dashed }
+
+/* Fields side by side, in a dialog that has room for them. */
+dialog.roomy { width: 34rem }
+.fields { display: grid; grid-template-columns: repeat(auto-fit, minmax(9rem, 1fr)); gap: 0.75rem }

@@ -1,15 +1,21 @@
 // Who may see and do what. Queries and mutations get their rows from these functions, and don't
 // test the user themselves. What only a publicist may do takes `Staff` instead.
 import calls
-import server/backend { User }
+import server/backend { Tx, User }
+import server/private_rows
 import ./roles
-import ./state { Performance, Show, State }
+import ./state { Contact, Critic, Performance, Show, State }
 
 // Someone who is signed in. Only this module can make one, so nobody can ask as someone else.
 pub check Caller { pub readonly id: Text, pub readonly is_publicist: Bool }
 
 pub fn viewer(user: User) -> Caller {
   Caller { id: user.id, is_publicist: roles.is_publicist(user.role) }
+}
+
+// Whoever is making a change, as the rules will see them.
+pub fn actor(tx: Tx) -> Caller {
+  Caller { id: tx.user_id, is_publicist: roles.is_publicist(tx.role) }
 }
 
 // ## What everyone on the team may read
@@ -27,4 +33,18 @@ pub fn performances(db: State, show_id: Str) -> List<Performance> {
 pub fn performance(db: State, show_id: Str, starts: Moment) -> Performance {
   db.performances.get((show_id, starts))
     else fail calls.not_found("That performance has been deleted.")
+}
+
+pub fn critic(db: State, id: Str) -> Critic {
+  db.critics.get(id) else fail calls.not_found("That critic is no longer on the list.")
+}
+
+// ## What only some may
+
+pub fn contact(db: State, caller: Caller, critic_id: Str) -> Contact? {
+  claim if result is not none { caller.is_publicist }
+
+  if not caller.is_publicist { return none }
+  stored = try db.contacts.get(critic_id)
+  stored.read(private_rows.read_as(critic_id))?.details
 }

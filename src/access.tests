@@ -30,6 +30,7 @@ test "only a publicist can tell what an assistant's email address is" with scena
 const not_for_assistants = """
   /_calls/* except /_calls/account/* /_calls/reset/* /_calls/session /_calls/sign_out
   /_calls/shows/list /_calls/shows/one /_calls/performances/calendar
+  /_calls/critics/list /_calls/critics/one /_calls/critics/season
   """
 
 const not_for_visitors = """

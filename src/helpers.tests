@@ -2,11 +2,12 @@
 import time { Date, TimeOfDay }
 import server/scenarios { TestClient, move_clock }
 import ./account { signed_in }
+import ./critics { Card, CriticDetails }
 import ./main { play }
 import ./people { invited }
 import ./performances { Listing }
 import ./shows
-import ./state { ShowDetails }
+import ./state { Contact, ShowDetails }
 
 pub fn august(day: Int) -> Date { Date.of(2027, 8, day) else panic("August has 31 days") }
 pub fn clock(hour: Int, minute: Int) -> TimeOfDay { TimeOfDay.of(hour, minute, 0) else never }
@@ -34,3 +35,20 @@ pub fn Office.listing(self, day: Int) -> Listing {
   listings = @pat.send(Server.performances.calendar(@show_id)).listings
   copy (listings.first_where(listing => listing.day == august(day)) else panic("not listed"))
 }
+
+pub fn critic_details(name: Str, free_days: [Int], days_to_publish: Int = 2) -> CriticDetails {
+  CriticDetails {
+    name,
+    outlet: "The Stage",
+    days_to_publish,
+    free_days: free_days.map(august),
+    contact: Contact { phone: "07700 900123", email: "critic@example.com" },
+  }
+}
+
+// Returns the new critic's id. `free_days` are in August.
+pub fn Office.add_critic(self, name: Str, free_days: [Int], days_to_publish: Int = 2) -> Text {
+  @pat.send(Server.critics.add(critic_details(name, free_days, days_to_publish)))
+}
+
+pub fn Office.card(self, critic_id: Str) -> Card { @pat.send(Server.critics.one(critic_id)) }

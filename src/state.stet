@@ -2,7 +2,9 @@
 part rules
 
 import time { Date }
+import unicode
 import server/members
+import server/private_rows { Private }
 import server/saved_state
 import server/store
 import ./roles { Role }
@@ -23,6 +25,31 @@ pub data Show { details: ShowDetails }
 // `day` is the date in Edinburgh when it starts.
 pub data Performance { starts: Moment, day: Date, is_canceled: Bool = false }
 
+pub type CriticName = UserName
+pub type DaysToPublish = Int where 0 <= it <= 60, "Enter a number of days from 0 to 60."
+pub type FreeDays = List<Date> where it.size <= 1_000, "Choose up to 1,000 dates."
+
+pub data Critic {
+  name: CriticName,
+  outlet: Label,
+  days_to_publish: DaysToPublish,
+  free_days: FreeDays,
+}
+
+// Two entries are the same critic if these match, however they were capitalized or spaced.
+pub fn Critic.identity(self) -> (Text, Text) { (plain_key(@name), plain_key(@outlet)) }
+
+fn plain_key(text: Str) -> Text { unicode.name_key(text.words().list().join(" ")) }
+
+pub data CriticIndexes { identity: store.Index<(Text, Text)> }
+
+pub CriticIndexes is store.Indexes<Text, Critic> {
+  fn add_keys(edit self, _id: Text, critic: Critic) { @identity.add_unique(critic.identity()) }
+}
+
+pub data Contact { phone: Label = "", email: Label = "" }
+pub data SavedContact { details: Contact }
+
 pub type State {
   // By user id. Show these to others, and not email addresses.
   pub names: store.Table<Text, UserName> = store.Table(),
@@ -30,6 +57,10 @@ pub type State {
 
   // By show id and start, so a show's are in order, and it never has two at once.
   pub performances: store.Table<(Text, Moment), Performance> = store.Table(),
+  pub critics: store.Table<Text, Critic, store.InMemory, CriticIndexes> = store.Table(),  // by id
+
+  // By critic id, which is also each row's owner. Only access.contact can look inside.
+  pub contacts: store.Table<Text, Private<SavedContact>> = store.Table(),
 }
 
 pub State is store.Tables

@@ -4,6 +4,13 @@ import ./helpers { august, evening }
 
 const hamlet = Show { details: ShowDetails { title: "Hamlet", venue: "The Caves" } }
 
+const lyn = Critic {
+  name: "Lyn",
+  outlet: "",
+  days_to_publish: 2,
+  free_days: [8, 9, 10, 11].map(august),
+}
+
 fn add_performance(edit db: State, day: Int, is_canceled: Bool = false) {
   starts = evening(day)
   db.performances.put(("hamlet", starts), Performance { starts, day: august(day), is_canceled })
@@ -12,6 +19,7 @@ fn add_performance(edit db: State, day: Int, is_canceled: Bool = false) {
 fn sample_state() -> State {
   var sample = State {}
   sample.shows.insert("hamlet", hamlet)
+  sample.critics.insert("lyn", lyn)
   sample
 }
 
@@ -30,10 +38,15 @@ test "only a publicist sets someone else's name" {
   expect not is_allowed("bo", db => db.names.put("ann", "Ann"))
 }
 
-test "only a publicist changes shows and performances" {
+test "only a publicist changes shows, performances and critics" {
   expect is_allowed("pat", db => db.shows.put("lear", hamlet))
   expect not is_allowed("ann", db => db.shows.put("lear", hamlet))
   expect not is_allowed("ann", db => db.shows.remove("hamlet"))
   expect is_allowed("pat", db => add_performance(edit db, 20))
   expect not is_allowed("ann", db => add_performance(edit db, 20))
+  expect is_allowed("pat", db => db.critics.put("lyn", Critic { ..lyn, days_to_publish: 9 }))
+  expect not is_allowed("ann", db => db.critics.put("lyn", Critic { ..lyn, days_to_publish: 9 }))
+  expect not is_allowed("ann", db => db.contacts.put("lyn", Private("lyn", SavedContact {
+    details: Contact {},
+  })))
 }

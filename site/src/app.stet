@@ -4,6 +4,8 @@ import calls { CallError }
 import site
 import ./layout { Layout }
 import ./account_screen
+import ./critic_screen
+import ./critics_screen
 import ./people_screen
 import ./performances_screen
 import ./reset_screens

@@ -45,6 +45,10 @@ pub view Shell(children: view()) in Layout {
           <Icon name={icons.drama}/>
           "Shows"
         </a>
+        <a href="/critics" aria-current={if @section == "critics" { "page" }}>
+          <Icon name={icons.newspaper}/>
+          "Critics"
+        </a>
         if @me.is_publicist {
           <a href="/people" aria-current={if @section == "people" { "page" }}>
             <Icon name={icons.users}/>

@@ -15,7 +15,7 @@ pub view NewPerformancesDialog(show_id: Str, on.close) {
   var last: Date? = none
   live days = days_of_run(@first, @last)
 
-  <dialog.Dialog aria-label="New performances" on.close={on.close()}>
+  <dialog.Dialog aria-label="New performances" class="roomy" on.close={on.close()}>
     <h2>"New performances"</h2>
     <form
       on.submit={
@@ -24,7 +24,7 @@ pub view NewPerformancesDialog(show_id: Str, on.close) {
         await on.close()
       }
     >
-      <div class="columns" style.--column-width="8rem" style.--gap="0.75rem">
+      <div class="fields">
         <Field label="First day" type="date" value={edit @first} required autofocus/>
         <Field label="Last day" type="date" value={edit @last}/>
         <Field label="Starts at" name="start_time" type="time" required/>
@@ -55,7 +55,7 @@ view DaysOn(days: [Date]) {
               checked
               aria-label={edinburgh.day_text(day)}
             />
-            {weeks.square_text(day)}
+            {wording.short_date(day)}
           </label>
         } else {
           <span></span>

@@ -11,6 +11,7 @@ import ./layout { Empty }
 import ./performance_form { NewPerformancesDialog }
 import ./show_layout { ShowLayout }
 import ./weeks { Weeks }
+import ./wording
 
 view PerformancesScreen(show_id: Text) at "/shows/{show_id}/performances" in ShowLayout {
   live me = await Server.account.me()
@@ -51,7 +52,7 @@ view Day(day: Date, today: Date, listings: [Listing], may_change: Bool) {
     class.day-off={listings.is_empty()}
   >
     <small class="date">
-      <span class="wide-only">{weeks.square_text(day)}</span>
+      <span class="wide-only">{wording.short_date(day)}</span>
       <span class="narrow-only">{edinburgh.day_text(day)}</span>
       if day == today { " · today" }
     </small>

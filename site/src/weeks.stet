@@ -1,6 +1,5 @@
 // A calendar's grid, with a row for each week.
 import time { Date }
-import zone
 
 const weekdays: List<Text> = ["Mon", "Tue", "Wed", "Thu", "Fri", "Sat", "Sun"]
 
@@ -17,6 +16,3 @@ pub view Weeks(days: [Date], cell: view(Date), ...div) {
     }
   </div>
 }
-
-// Such as "9 Aug", since a square's column already gives its weekday.
-pub fn square_text(day: Date) -> Text { zone.format("%-d %b", day.start_of_day()) }

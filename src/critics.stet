@@ -1,0 +1,91 @@
+// The office's critics, whom all of its shows share.
+import calls { Edit }
+import time { Date }
+import unicode
+import server/backend { Now, Staff, Tx, User }
+import server/private_rows { Private }
+import ../share/edinburgh
+import ./access
+import ./access { Caller }
+import ./state { Contact, Critic, CriticName, DaysToPublish, FreeDays, Label, SavedContact, State }
+
+// A critic as one person on the team may see them. `contact` is none if it's hidden from them.
+pub data Card {
+  key id: Text,
+  name: CriticName,
+  outlet: Label,
+  days_to_publish: DaysToPublish,
+  free_days: FreeDays,
+  contact: Contact?,
+}
+
+// What the publicist enters.
+pub data CriticDetails {
+  name: CriticName,
+  outlet: Label,
+  days_to_publish: DaysToPublish = 2,
+  free_days: FreeDays,
+  contact: Contact,
+}
+
+// `show_days` are those from today on when any show has a performance.
+pub data Season { today: Date, show_days: List<Date> }
+
+pub fn card(db: State, caller: Caller, id: Str) -> Card {
+  Critic { name, outlet, days_to_publish, free_days } = access.critic(db, id)
+  Card { id, name, outlet, days_to_publish, free_days, contact: access.contact(db, caller, id) }
+}
+
+export query list(user: User, db: State) -> List<Card> {
+  db.critics.all().keys().map(id => card(db, access.viewer(user), id))
+}
+
+export query one(user: User, db: State, id: Text) -> Card { card(db, access.viewer(user), id) }
+
+export query season(db: State, now: Now) -> Season {
+  today = edinburgh.day_of(now)
+  coming = db.performances.all().values().filter(it => not it.is_canceled and it.day >= today)
+  Season { today, show_days: in_order(coming.map(performance => performance.day)) }
+}
+
+export mutation add(_: Staff, edit db: State, edit tx: Tx, details: CriticDetails) -> Text {
+  id = tx.new_id()
+  _ = save(edit db, id, details)
+  id
+}
+
+export mutation update(
+  _: Staff,
+  edit db: State,
+  edit tx: Tx,
+  id: Text,
+  change: Edit<CriticDetails>,
+) -> CriticDetails {
+  Critic { name, outlet, days_to_publish, free_days } = access.critic(db, id)
+  contact = access.contact(db, access.actor(tx), id) else panic("a publicist sees every contact")
+  saved = CriticDetails { name, outlet, days_to_publish, free_days, contact }
+  save(edit db, id, change.over(saved))
+}
+
+// Returns the details as they were saved.
+pub fn save(edit db: State, id: Str, details: CriticDetails) -> CriticDetails {
+  name = CriticName.of(unicode.trim(details.name))
+    else fail calls.invalid("Enter their name.", field: "name")
+  CriticDetails { outlet, days_to_publish, contact, .. } = details
+  critic = Critic { name, outlet, days_to_publish, free_days: tidied(details.free_days) }
+
+  // If a critic could be entered twice, two assistants could each hold one of the entries.
+  if db.critics.find(it => it.identity, critic.identity()) is some((other, _)) and other != id {
+    fail calls.invalid("They're already on the list, with that outlet.", field: "name")
+  }
+
+  db.critics.put(id, critic)
+  db.contacts.put(id, Private(id, SavedContact { details: contact }))
+  CriticDetails { ..details, name, free_days: critic.free_days }
+}
+
+fn tidied(days: FreeDays) -> FreeDays {
+  FreeDays.of(in_order(days)) else panic("dropping repeats doesn't lengthen a list")
+}
+
+fn in_order(days: [Date]) -> List<Date> { Set.of(days).into_list().sorted() }

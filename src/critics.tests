@@ -1,0 +1,65 @@
+import test_tabs { css }
+import server/scenarios
+import ./helpers { august, critic_details, in_office }
+
+with scenarios, test_tabs
+
+test "a publicist adds a critic, and the table has their coming dates" {
+  in_office(office => {
+    _ = office.add_critic("Abe", [8], 0)
+    tab = office.pat.open_tab("/critics")
+    tab.click("Add a critic")
+    tab.type("Name", "Lyn")
+    tab.type("Outlet", "The Scotsman")
+    tab.type("Usual days to publish", "3")
+    for day in ["Sat 14 Aug", "Tue 10 Aug", "Wed 11 Aug"] { tab.click(day) }
+    tab.click("Add critic")
+    expect tab.texts(css("tbody td")) == [
+      "Abe", "The Stage", "0", "No dates to come",
+      "Lyn", "The Scotsman", "3", "10–11 Aug, 14 Aug",
+    ]
+  })
+}
+
+test "a publicist edits a critic, whose past dates are kept" {
+  in_office(office => {
+    lyn = office.add_critic("Lyn", [8, 10])
+    tab = office.pat.open_tab("/critics/{lyn}")
+    tab.click("Edit critic")
+    tab.type("Phone", "0131 496 0000")
+    tab.click("Every day")
+    tab.click("Save")
+    expect tab.is_visible("9–15 Aug, 17–18 Aug") and office.card(lyn).free_days.has(august(8))
+    expect tab.attribute("0131 496 0000", "href") == "tel:01314960000"
+  })
+}
+
+test "a critic can't be entered twice, however their name is typed" {
+  in_office(office => {
+    _ = office.add_critic("Lyn Gordon", [10])
+    expect office.add_critic(each("Lyn Gordon", " lyn  GORDON"), [11]) fails e
+      and e.message == "They're already on the list, with that outlet."
+  })
+}
+
+test "an edit from an old screen doesn't undo a newer one" {
+  in_office(office => {
+    (lyn, first) = (office.add_critic("Lyn", [10]), critic_details("Lyn", [10]))
+    _ = office.pat.send(Server.critics.update(lyn, Edit.of(first, critic_details("Lyn", [12]))))
+    late = Server.critics.update(lyn, Edit.of(first, critic_details("Lynne", [10])))
+    expect office.pat.send(late) fails e and e.code == "changed_elsewhere"
+  })
+}
+
+test "an assistant can't add or edit a critic, or see how to reach them" {
+  in_office(office => {
+    lyn = office.add_critic("Lyn", [10])
+    tab = office.ann.open_tab("/critics")
+    expect not tab.is_visible("Add a critic")
+    tab.click("Lyn")
+    expect not tab.is_visible("Edit critic") and not tab.screen().contains("07700")
+    expect office.ann.send(Server.critics.one(lyn)).contact is none
+    expect office.ann.send(Server.critics.add(critic_details("Abe", []))) fails e
+      and e.kind is :forbidden
+  })
+}
