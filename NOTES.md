@@ -44,3 +44,4 @@ The brief leaves these open. Each has the answer that the app gives today.
 - A performance isn't moved. It's canceled, and another is added.
 - Two critics can't have the same name and outlet, or each entry could get a holder of its own.
 - A critic takes 0 to 60 days to publish.
+- Disabling an account, or deleting its invitation, frees the critics that it held.

@@ -41,10 +41,25 @@ pub fn critic(db: State, id: Str) -> Critic {
 
 // ## What only some may
 
-pub fn contact(db: State, caller: Caller, critic_id: Str) -> Contact? {
-  claim if result is not none { caller.is_publicist }
+pub fn may_chase(db: State, caller: Caller, critic_id: Str) -> Bool {
+  caller.is_publicist or db.holder_of(critic_id) == caller.id
+}
 
-  if not caller.is_publicist { return none }
+// Returns the critic if the caller may record things about them.
+pub fn critic_to_chase(db: State, caller: Caller, id: Str) -> Critic {
+  found = critic(db, id)
+  if may_chase(db, caller, id) { return found }
+
+  holder_id = db.holder_of(id) else fail calls.forbidden("Take {found.name} first.")
+  fail calls.forbidden("{db.names.get(holder_id) else "Someone else"} holds {found.name}.")
+}
+
+pub fn contact(db: State, caller: Caller, critic_id: Str) -> Contact? {
+  claim if result is not none {
+    caller.is_publicist or db.holds.row(critic_id)?.holder_id == caller.id
+  }
+
+  if not may_chase(db, caller, critic_id) { return none }
   stored = try db.contacts.get(critic_id)
   stored.read(private_rows.read_as(critic_id))?.details
 }

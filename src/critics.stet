@@ -7,7 +7,10 @@ import server/private_rows { Private }
 import ../share/edinburgh
 import ./access
 import ./access { Caller }
+import ./account
 import ./state { Contact, Critic, CriticName, DaysToPublish, FreeDays, Label, SavedContact, State }
+
+pub data Holder { id: Text, name: Text }
 
 // A critic as one person on the team may see them. `contact` is none if it's hidden from them.
 pub data Card {
@@ -17,6 +20,9 @@ pub data Card {
   days_to_publish: DaysToPublish,
   free_days: FreeDays,
   contact: Contact?,
+  holder: Holder?,
+  is_mine: Bool,
+  may_chase: Bool,
 }
 
 // What the publicist enters.
@@ -33,7 +39,18 @@ pub data Season { today: Date, show_days: List<Date> }
 
 pub fn card(db: State, caller: Caller, id: Str) -> Card {
   Critic { name, outlet, days_to_publish, free_days } = access.critic(db, id)
-  Card { id, name, outlet, days_to_publish, free_days, contact: access.contact(db, caller, id) }
+  holder_id = db.holder_of(id)
+  Card {
+    id,
+    name,
+    outlet,
+    days_to_publish,
+    free_days,
+    contact: access.contact(db, caller, id),
+    holder: holder_id.map(it => Holder { id: it, name: account.name_of(db, it) }),
+    is_mine: holder_id == caller.id,
+    may_chase: access.may_chase(db, caller, id),
+  }
 }
 
 export query list(user: User, db: State) -> List<Card> {
@@ -65,6 +82,19 @@ export mutation update(
   contact = access.contact(db, access.actor(tx), id) else panic("a publicist sees every contact")
   saved = CriticDetails { name, outlet, days_to_publish, free_days, contact }
   save(edit db, id, change.over(saved))
+}
+
+// A critic's dates often change during a call, so their holder may do this.
+export mutation set_dates(
+  edit db: State,
+  edit tx: Tx,
+  id: Text,
+  change: Edit<FreeDays>,
+) -> FreeDays {
+  critic = access.critic_to_chase(db, access.actor(tx), id)
+  free_days = tidied(change.over(critic.free_days))
+  db.critics.put(id, Critic { ..critic, free_days })
+  free_days
 }
 
 // Returns the details as they were saved.

@@ -15,8 +15,8 @@ test "a publicist adds a critic, and the table has their coming dates" {
     for day in ["Sat 14 Aug", "Tue 10 Aug", "Wed 11 Aug"] { tab.click(day) }
     tab.click("Add critic")
     expect tab.texts(css("tbody td")) == [
-      "Abe", "The Stage", "0", "No dates to come",
-      "Lyn", "The Scotsman", "3", "10–11 Aug, 14 Aug",
+      "Abe", "The Stage", "0", "No dates to come", "Nobody",
+      "Lyn", "The Scotsman", "3", "10–11 Aug, 14 Aug", "Nobody",
     ]
   })
 }

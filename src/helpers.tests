@@ -3,6 +3,7 @@ import time { Date, TimeOfDay }
 import server/scenarios { TestClient, move_clock }
 import ./account { signed_in }
 import ./critics { Card, CriticDetails }
+import ./holds
 import ./main { play }
 import ./people { invited }
 import ./performances { Listing }
@@ -52,3 +53,10 @@ pub fn Office.add_critic(self, name: Str, free_days: [Int], days_to_publish: Int
 }
 
 pub fn Office.card(self, critic_id: Str) -> Card { @pat.send(Server.critics.one(critic_id)) }
+
+// Adds a critic, whom Ann takes.
+pub fn Office.anns_critic(self, name: Str, free_days: [Int], days_to_publish: Int = 2) -> Text {
+  id = @add_critic(name, free_days, days_to_publish)
+  @ann.send(Server.holds.take_on(id))
+  id
+}

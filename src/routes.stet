@@ -4,6 +4,7 @@ import server/http
 import ./account
 import ./account_mail
 import ./critics
+import ./holds
 import ./people
 import ./performances
 import ./reset
@@ -21,6 +22,7 @@ pub fn config() -> http.Config {
 pub fn add(edit router: backend.Router) {
   account.add_routes(edit router)
   critics.add_routes(edit router)
+  holds.add_routes(edit router)
   people.add_routes(edit router)
   performances.add_routes(edit router)
   reset.add_routes(edit router)

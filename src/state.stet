@@ -50,6 +50,8 @@ pub CriticIndexes is store.Indexes<Text, Critic> {
 pub data Contact { phone: Label = "", email: Label = "" }
 pub data SavedContact { details: Contact }
 
+pub data Hold { holder_id: Text }
+
 pub type State {
   // By user id. Show these to others, and not email addresses.
   pub names: store.Table<Text, UserName> = store.Table(),
@@ -61,9 +63,19 @@ pub type State {
 
   // By critic id, which is also each row's owner. Only access.contact can look inside.
   pub contacts: store.Table<Text, Private<SavedContact>> = store.Table(),
+
+  // By critic id, so there's no way to save two holders for one critic.
+  pub holds: store.Table<Text, Hold> = store.Table(),
 }
 
 pub State is store.Tables
+
+pub fn State.holder_of(self, critic_id: Str) -> Text? {
+  // The rules and the mutations both call this, so only this claim would notice a mistake in it.
+  claim result == @holds.row(critic_id)?.holder_id
+
+  @holds.get(critic_id)?.holder_id
+}
 
 pub const database = saved_state.Database<State>.new()
 

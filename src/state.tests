@@ -20,6 +20,7 @@ fn sample_state() -> State {
   var sample = State {}
   sample.shows.insert("hamlet", hamlet)
   sample.critics.insert("lyn", lyn)
+  sample.holds.insert("lyn", Hold { holder_id: "ann" })
   sample
 }
 
@@ -49,4 +50,18 @@ test "only a publicist changes shows, performances and critics" {
   expect not is_allowed("ann", db => db.contacts.put("lyn", Private("lyn", SavedContact {
     details: Contact {},
   })))
+}
+
+test "a critic's holder changes their dates, and no other assistant does" {
+  away = Critic { ..lyn, free_days: [] }
+  expect is_allowed("ann", db => db.critics.put("lyn", away))
+  expect not is_allowed("bo", db => db.critics.put("lyn", away))
+}
+
+test "only a publicist takes a critic from someone, or hands one to someone" {
+  bos_hold = Hold { holder_id: "bo" }
+  expect is_allowed("pat", db => db.holds.put("lyn", bos_hold))
+  expect not is_allowed(each("ann", "bo"), db => db.holds.put("lyn", bos_hold))
+  expect is_allowed(each("ann", "pat"), db => db.holds.remove("lyn"))
+  expect not is_allowed("bo", db => db.holds.remove("lyn"))
 }

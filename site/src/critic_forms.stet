@@ -1,4 +1,4 @@
-// The dialogs that add a critic and edit one.
+// The dialogs that add a critic, edit one, and change their dates.
 import editing { Draft }
 import time { Date }
 import widgets/dialog
@@ -43,6 +43,25 @@ pub view EditCriticDialog(card: Card, season: Season, on.close) {
     >
       <CriticFields critic={edit @draft} season={season} saved_days={card.free_days}/>
       <FormButtons submit="Save" on.cancel={on.close()}/>
+    </form>
+  </dialog.Dialog>
+}
+
+pub view DatesDialog(card: Card, season: Season, on.close) {
+  var draft = Draft.of(card.free_days)
+
+  <dialog.Dialog aria-label="Their dates" class="roomy" on.close={on.close()}>
+    <h2>{card.name}</h2>
+    <form
+      edits={edit @draft}
+      key={card.id}
+      on.submit={
+        await Server.critics.set_dates(card.id, form)
+        await on.close()
+      }
+    >
+      <DayPicker days={edit @draft} season={season} saved={card.free_days}/>
+      <FormButtons submit="Save dates" on.cancel={on.close()}/>
     </form>
   </dialog.Dialog>
 }

@@ -1,9 +1,10 @@
 // All that the office knows about one critic.
 import icons { Icon }
 import ../../src/account
-import ../../src/critics
+import ../../src/critics { Card, Season }
 import ./contact { ContactLinks }
-import ./critic_forms { EditCriticDialog }
+import ./critic_forms { DatesDialog, EditCriticDialog }
+import ./holder { HandOverMenu, HolderName, LetGoButton, TakeButton }
 import ./layout { Shell }
 import ./wording
 
@@ -26,11 +27,29 @@ view CriticScreen(id: Text) at "/critics/{id}" in Shell {
       </button>
     }
   </header>
+  <Facts card={@card} season={@season} is_publicist={@me.is_publicist}/>
+  if @is_editing {
+    <EditCriticDialog card={@card} season={@season} on.close={@is_editing = false}/>
+  }
+}
+
+view Facts(card: Card, season: Season, is_publicist: Bool) {
+  var is_changing_dates = false
+
   <dl class="facts">
+    <div>
+      <dt>"Held by"</dt>
+      <dd><HolderName card={card}/></dd>
+      <dd class="row">
+        if card.holder is none { <TakeButton card={card}/> }
+        if card.is_mine { <LetGoButton card={card}/> }
+        if is_publicist { <HandOverMenu card={card}/> }
+      </dd>
+    </div>
     <div>
       <dt>"Contact"</dt>
       <dd>
-        if @card.contact is some(contact) {
+        if card.contact is some(contact) {
           <ContactLinks contact={contact}/>
         } else {
           <span class="muted">"Only their holder and the publicist can see this."</span>
@@ -39,10 +58,13 @@ view CriticScreen(id: Text) at "/critics/{id}" in Shell {
     </div>
     <div>
       <dt>"Can attend"</dt>
-      <dd>{wording.coming_dates(@card.free_days, @season.today)}</dd>
+      <dd>{wording.coming_dates(card.free_days, season.today)}</dd>
+      if card.may_chase {
+        <dd><button class="small" on.click={@is_changing_dates = true}>"Change dates"</button></dd>
+      }
     </div>
   </dl>
-  if @is_editing {
-    <EditCriticDialog card={@card} season={@season} on.close={@is_editing = false}/>
+  if @is_changing_dates {
+    <DatesDialog card={card} season={season} on.close={@is_changing_dates = false}/>
   }
 }

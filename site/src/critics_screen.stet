@@ -9,13 +9,14 @@ import ./critic_forms { NewCriticDialog }
 import ./layout { Empty, Shell }
 import ./wording
 
-data Row { id: Text, name: Text, outlet: Text, days_to_publish: Int, dates: Text }
+data Row { id: Text, name: Text, outlet: Text, days_to_publish: Int, dates: Text, holder: Text }
 
 Row is fields.Fields
 
 fn Row.new(card: Card, today: Date) -> Row {
   Card { id, name, outlet, days_to_publish, .. } = card
-  Row { id, name, outlet, days_to_publish, dates: wording.coming_dates(card.free_days, today) }
+  dates = wording.coming_dates(card.free_days, today)
+  Row { id, name, outlet, days_to_publish, dates, holder: card.holder?.name else "Nobody" }
 }
 
 view CriticsScreen() at "/critics" in Shell {
@@ -52,6 +53,7 @@ view CriticTable(rows: List<Row>) {
     data_table.column("outlet", "Outlet", filter: true),
     data_table.column("days_to_publish", "Days to publish"),
     data_table.column("dates", "Can attend", sortable: false, cell_class: "wrap"),
+    data_table.column("holder", "Held by", filter: true),
   ]
   live table = data_table.table(rows, row => row.id, @columns, default_sort: "name")
 

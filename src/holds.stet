@@ -1,0 +1,51 @@
+// Taking a critic to chase, and letting them go.
+import calls { Seen }
+import server/backend { Staff, Tx }
+import ./access
+import ./account
+import ./state { Hold, State }
+
+pub data Holding { critic_id: Text, holder_id: Text? }
+
+export mutation take_on(edit db: State, edit tx: Tx, critic_id: Text) {
+  critic = access.critic(db, critic_id)
+  if db.holder_of(critic_id) is some(holder_id) and holder_id != tx.user_id {
+    fail calls.invalid("{account.name_of(db, holder_id)} has already taken {critic.name}.")
+  }
+
+  db.holds.put(critic_id, Hold { holder_id: tx.user_id })
+}
+
+// This only ever ends the caller's own hold, even a publicist's, so a late call does no harm.
+export mutation let_go(edit db: State, edit tx: Tx, critic_id: Text) {
+  critic = access.critic(db, critic_id)
+  if db.holder_of(critic_id) != tx.user_id { fail calls.forbidden("You don't hold {critic.name}.") }
+
+  db.holds.remove(critic_id)
+}
+
+// Gives a critic to someone, or to nobody.
+export mutation hand_over(
+  _: Staff,
+  edit db: State,
+  edit tx: Tx,
+  seen: Seen<Holding>,
+  new_holder_id: Text?,
+) {
+  critic_id = seen.value.critic_id
+  _ = access.critic(db, critic_id)
+  seen.check_unchanged(Holding { critic_id, holder_id: db.holder_of(critic_id) })
+  holder_id = new_holder_id else return db.holds.remove(critic_id)
+  if tx.members.get(holder_id)?.disabled != false {
+    fail calls.invalid("That person is no longer on the team.")
+  }
+
+  db.holds.put(critic_id, Hold { holder_id })
+}
+
+// Frees the critics of someone who is leaving, so that others can take them.
+pub fn release_all(edit db: State, person_id: Str) {
+  for critic_id in db.holds.all().keys() {
+    if db.holder_of(critic_id) == person_id { db.holds.remove(critic_id) }
+  }
+}
