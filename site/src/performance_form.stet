@@ -17,6 +17,7 @@ pub view NewPerformancesDialog(show_id: Str, on.close) {
 
   <dialog.Dialog aria-label="New performances" class="roomy" on.close={on.close()}>
     <h2>"New performances"</h2>
+    // allow(unchecked-edit): This form only adds performances.
     <form
       on.submit={
         added = await Server.performances.add(show_id, form)
