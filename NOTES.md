@@ -45,3 +45,5 @@ The brief leaves these open. Each has the answer that the app gives today.
 - Two critics can't have the same name and outlet, or each entry could get a holder of its own.
 - A critic takes 0 to 60 days to publish.
 - Disabling an account, or deleting its invitation, frees the critics that it held.
+- Of critics who are worth the same, the one who stops being worth chasing sooner is listed first. After that they go by name.
+- Critics who are worth nothing stay at the foot of the call list, under their own heading.

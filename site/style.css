@@ -56,3 +56,7 @@ fieldset[name=code] { display: contents }
 /* Fields side by side, in a dialog that has room for them. */
 dialog.roomy { width: 34rem }
 .fields { display: grid; grid-template-columns: repeat(auto-fit, minmax(9rem, 1fr)); gap: 0.75rem }
+
+/* A name that leads to its own screen. */
+:is(h2, h3) > a { color: inherit; text-decoration: none }
+:is(h2, h3) > a:hover { text-decoration: underline }

@@ -5,6 +5,7 @@ import server/backend { Tx, User }
 import server/private_rows
 import ./roles
 import ./state { Contact, Critic, Performance, Show, State }
+import ./timing { Diary, Run }
 
 // Someone who is signed in. Only this module can make one, so nobody can ask as someone else.
 pub check Caller { pub readonly id: Text, pub readonly is_publicist: Bool }
@@ -37,6 +38,16 @@ pub fn performance(db: State, show_id: Str, starts: Moment) -> Performance {
 
 pub fn critic(db: State, id: Str) -> Critic {
   db.critics.get(id) else fail calls.not_found("That critic is no longer on the list.")
+}
+
+pub fn run(db: State, show_id: Str) -> Run {
+  length = 1m * show(db, show_id).details.minutes
+  Run { performances: performances(db, show_id), length }
+}
+
+pub fn diary(db: State, critic_id: Str) -> Diary {
+  Critic { free_days, days_to_publish, .. } = critic(db, critic_id)
+  Diary { free_days, days_to_publish }
 }
 
 // ## What only some may

@@ -18,7 +18,7 @@ view CriticScreen(id: Text) at "/critics/{id}" in Shell {
   <header>
     <hgroup>
       <h1>{@card.name}</h1>
-      <p>{wording.joined([@card.outlet, wording.speed(@card.days_to_publish)])}</p>
+      <p>{wording.byline(@card)}</p>
     </hgroup>
     if @me.is_publicist {
       <button class="ghost" on.click={@is_editing = true}>

@@ -27,6 +27,9 @@ pub view ShowLayout(show_id: Text, children: view()) at "/shows/{show_id}" in Sh
     }
   </header>
   <nav class="sections" aria-label="This show">
+    <a href="/shows/{show_id}" aria-current={if @section == "" { "page" }}>
+      "Call list"
+    </a>
     <a href="/shows/{show_id}/performances" aria-current={if @section == "performances" { "page" }}>
       "Performances"
     </a>

@@ -39,7 +39,7 @@ view ShowsScreen() at "/" in Shell {
 view ShowCard(overview: Overview) {
   <article class="card stack show-card">
     <hgroup>
-      <h2><a href="/shows/{overview.id}/performances">{overview.details.title}</a></h2>
+      <h2><a href="/shows/{overview.id}">{overview.details.title}</a></h2>
       <p>{wording.billing(overview.details)}</p>
     </hgroup>
   </article>

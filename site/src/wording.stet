@@ -1,6 +1,7 @@
 // Phrases that several screens use.
 import time { Date }
 import zone
+import ../../src/critics { Card }
 import ../../src/state { ShowDetails }
 
 pub fn billing(show: ShowDetails) -> Text {
@@ -9,7 +10,9 @@ pub fn billing(show: ShowDetails) -> Text {
 
 pub fn performances(count: Int) -> Text { count.with_noun("performance", "performances") }
 
-pub fn speed(days_to_publish: Int) -> Text {
+pub fn byline(card: Card) -> Text { joined([card.outlet, speed(card.days_to_publish)]) }
+
+fn speed(days_to_publish: Int) -> Text {
   match days_to_publish {
     0 => "publishes the same day"
     1 => "publishes the next day"

@@ -1,0 +1,74 @@
+// One critic on a call list.
+import icons { Icon }
+import time { Date }
+import widgets/menus
+import ../../share/edinburgh
+import ../../src/call_list { Call, Coming, Outlook }
+import ../../src/critics { Season }
+import ./contact { ContactLinks }
+import ./critic_forms { DatesDialog }
+import ./holder { HolderName, TakeButton }
+import ./run_strip { RunStrip }
+import ./wording
+import ../../src/holds
+
+pub view CallRow(call: Call, coming: [Coming], season: Season) {
+  live card = call.card
+
+  <li class="call" class.spent={call.outlook.value == 0} tabindex="-1">
+    <p class="value"><strong>"{call.outlook.value}"</strong><small>"left to sell"</small></p>
+    <div class="who">
+      <h3><a href="/critics/{@card.id}">{@card.name}</a></h3>
+      <small class="muted">{wording.byline(@card)}</small>
+    </div>
+    <div class="when">
+      <RunStrip coming={coming} outlook={call.outlook}/>
+      <Timing outlook={call.outlook} today={season.today}/>
+    </div>
+    <div class="actions">
+      if @card.holder is none { <TakeButton card={@card}/> } else { <HolderName card={@card}/> }
+      if @card.may_chase { <CallButtons call={call} season={season}/> }
+    </div>
+    <div class="more">
+      if @card.is_mine and @card.contact is some(contact) { <ContactLinks contact={contact}/> }
+    </div>
+  </li>
+}
+
+view Timing(outlook: Outlook, today: Date) {
+  <p class="timing">
+    if outlook.chances.first() is some(first) {
+      <span>
+        "Earliest {edinburgh.moment_text(first.starts)} · review {edinburgh.day_text(first.review_day)}"
+      </span>
+      match outlook.last_call {
+        some(last) if edinburgh.day_of(last) == today => {
+          <strong class="danger">"Chase until {edinburgh.time_text(last)} today"</strong>
+        }
+        some(last) => <strong>"Chase until {edinburgh.moment_text(last)}"</strong>
+        none => <strong>"Too late for this run"</strong>
+      }
+    } else {
+      <span>"Can't attend any performance that's left"</span>
+    }
+  </p>
+}
+
+type Asking = nothing | dates
+
+view CallButtons(call: Call, season: Season) {
+  live card = call.card
+  var asking = Asking.nothing
+
+  <menus.Menu aria-label="More for {@card.name}" class="ghost icon small">
+    view label() { <Icon name={icons.ellipsis}/> }
+    <menus.MenuItem on.click={@asking = :dates}>"Change dates"</menus.MenuItem>
+    if @card.is_mine {
+      <menus.MenuItem on.click={await Server.holds.let_go(@card.id)}>"Let go"</menus.MenuItem>
+    }
+  </menus.Menu>
+  match @asking {
+    :nothing => {}
+    :dates => <DatesDialog card={@card} season={season} on.close={@asking = :nothing}/>
+  }
+}

@@ -1,0 +1,75 @@
+// A show's call list, with the critic who is worth most at the top.
+import text_search
+import ../../src/call_list { Call, Coming }
+import ../../src/critics { Card, Season }
+import ./call_row { CallRow }
+import ./layout { Empty }
+import ./run_strip { StripKey }
+import ./show_layout { ShowLayout }
+
+table Whose | label: Str {
+  everyone  | "Everyone"
+  mine      | "Mine"
+  untaken   | "Not taken"
+}
+
+table includes(whose: Whose, is_mine: Bool, is_held: Bool) -> Bool {
+  :everyone | _    | _     => true
+  :mine     | true | _     => true
+  :untaken  | _    | false => true
+  _         | _    | _     => false
+}
+
+fn matches(card: Card, whose: Whose, search: Str) -> Bool {
+  includes(whose, card.is_mine, card.holder is not none)
+    and text_search.contains("{card.name} {card.outlet}", search)
+}
+
+view CallsScreen(
+  show_id: Text,
+  edit whose: Whose = :everyone,
+  edit search: Text = "",
+) at "/shows/{show_id}" in ShowLayout {
+  live list = await Server.call_list.for_show(show_id)
+  live season = await Server.critics.season()
+  live shown = @list.calls.filter(call => matches(call.card, @whose, @search))
+
+  if @list.calls.is_empty() {
+    <Empty title="Nobody to call">
+      <p>"Critics are listed here until they're booked."</p>
+      <a href="/critics">"Go to the critics"</a>
+    </Empty>
+  } else {
+    <div class="row">
+      <div class="segmented" role="group" aria-label="Whose critics">
+        for choice in Whose.all key choice {
+          <button aria-pressed={choice == @whose} on.click={@whose = choice}>{choice.label}</button>
+        }
+      </div>
+      <input
+        type="search"
+        class="search"
+        aria-label="Search"
+        placeholder="Name or outlet"
+        value={edit @search}
+      />
+      <div class="end"><StripKey/></div>
+    </div>
+    if @shown.is_empty() { <Empty title="No critics match"/> }
+    <Calls calls={@shown} coming={@list.coming} season={@season}/>
+  }
+}
+
+// The rows are in one list, so that a critic whose value drops to nothing keeps their open dialog.
+view Calls(calls: [Call], coming: [Coming], season: Season) {
+  live first_spent = calls.first_where(call => call.outlook.value == 0)?.card.id
+
+  <ol class="calls" aria-label="Call list">
+    for call in calls key call.card.id {
+      if @first_spent == call.card.id {
+        <li class="divider"><h2>"No longer worth chasing for this run"</h2></li>
+      }
+      <CallRow call={call} coming={coming} season={season}/>
+    }
+  </ol>
+}

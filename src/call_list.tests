@@ -1,0 +1,101 @@
+// Hamlet has these left, each at 19:30: 9, 10, 11, 12, 13, 14, 15, 17 and 18 August.
+import calls { Seen }
+import test_tabs { css }
+import server/scenarios { becomes_true, move_clock }
+import ./helpers { Office, in_office }
+import ./performances
+
+with scenarios, test_tabs
+
+fn add_critics(office: Office) {
+  _ = office.add_critic("Abe", [9, 17], 5)  // 9 + 5 is the 14th, which leaves 15, 17 and 18.
+  _ = office.anns_critic("Bea", [8, 10, 13, 17], 1)  // 10 + 1 leaves 12 to 15, 17 and 18.
+  _ = office.add_critic("Cal", [14], 4)  // 14 + 4 is the last night.
+  _ = office.add_critic("Dot", [8, 16], 0)  // One has passed, and the other is the day off.
+  _ = office.add_critic("Aa", [14, 17], 0)  // This ties with Abe, but can wait longer.
+}
+
+test "critics are ranked by what they'd leave to sell, and each has a time to give up" {
+  in_office(office => {
+    add_critics(office)
+    tab = office.bo.open_tab("/")
+    tab.click("Hamlet")
+    expect tab.texts(css(".calls :is(h2, h3)"))
+      == ["Bea", "Abe", "Aa", "No longer worth chasing for this run", "Cal", "Dot"]
+    expect tab.texts(css(".value strong")) == ["6", "3", "3", "0", "0"]
+    expect tab.texts(css(".timing > *")) == [
+      "Earliest Tue 10 Aug, 19:30 · review Wed 11 Aug",
+      "Chase until Fri 13 Aug, 19:30",
+      "Earliest Mon 9 Aug, 19:30 · review Sat 14 Aug",
+      "Chase until 19:30 today",
+      "Earliest Sat 14 Aug, 19:30 · review Sat 14 Aug",
+      "Chase until Tue 17 Aug, 19:30",
+      "Earliest Sat 14 Aug, 19:30 · review Wed 18 Aug",
+      "Too late for this run",
+      "Can't attend any performance that's left",
+    ]
+  })
+}
+
+test "the strip draws the visit, the wait and what's left, and leaves out a canceled night" {
+  in_office(office => {
+    _ = office.add_critic("Bea", [10, 13, 17], 2)
+    office.pat.send(Server.performances.cancel(Seen.of(office.listing(14))))
+    tab = office.bo.open_tab("/shows/{office.show_id}")
+    expect tab.texts(css(".strip .mark-before")) == ["9"]
+    expect tab.texts(css(".strip .mark-visit")) == ["10"]
+    expect tab.texts(css(".strip .mark-waiting")) == ["11", "12"]
+    expect tab.texts(css(".strip .mark-to_sell")) == ["13", "15", "17", "18"]
+    expect tab.texts(css(".strip .mark-canceled")) == ["14"]
+    expect tab.texts(css(".strip .free")) == ["10", "13", "17"]
+    expect tab.texts(css(".strip .last-call")) == ["13"]
+    expect tab.texts(css(".value strong")) == ["4"]
+  })
+}
+
+test "an open call list drops a critic as their last performance starts" {
+  in_office(office => {
+    add_critics(office)
+    move_clock(9h + 29m)
+    tab = office.bo.open_tab("/shows/{office.show_id}")
+    expect tab.texts(css(".spent h3")) == ["Cal", "Dot"]
+    expect becomes_true(70s, () => tab.texts(css(".spent h3")) == ["Abe", "Cal", "Dot"])
+  })
+}
+
+test "an assistant takes a critic from the list, and narrows it" {
+  in_office(office => {
+    add_critics(office)
+    tab = office.bo.open_tab("/shows/{office.show_id}")
+    expect not tab.is_visible("Take Bea") and not tab.is_visible("More for Bea")
+    tab.click("Take Abe")
+    expect tab.count(css(".contact")) == 1
+    tab.click("Mine")
+    expect tab.texts(css(".call h3")) == ["Abe"]
+    tab.click("Not taken")
+    expect tab.texts(css(".call h3")) == ["Aa", "Cal", "Dot"]
+    tab.type("Search", "dot")
+    expect tab.texts(css(".call h3")) == ["Dot"]
+    tab.type("Search", "nobody")
+    expect tab.is_visible("No critics match")
+  })
+}
+
+test "a new date from the critic moves them up the list" {
+  in_office(office => {
+    _ = (office.anns_critic("Cal", [14], 4), office.add_critic("Abe", [14], 0))
+    tab = office.ann.open_tab("/shows/{office.show_id}")
+    tab.click("More for Cal")
+    tab.click("Change dates")
+    tab.click("Mon 9 Aug")
+    tab.click("Save dates")
+    expect tab.texts(css(".call h3")) == ["Cal", "Abe"]
+    expect tab.texts(css(".value strong")) == ["4", "3"]
+  })
+}
+
+test "with no critics, the list says so" {
+  in_office(office => {
+    expect office.ann.open_tab("/shows/{office.show_id}").is_visible("Nobody to call")
+  })
+}
