@@ -47,3 +47,4 @@ The brief leaves these open. Each has the answer that the app gives today.
 - Disabling an account, or deleting its invitation, frees the critics that it held.
 - Of critics who are worth the same, the one who stops being worth chasing sooner is listed first. After that they go by name.
 - Critics who are worth nothing stay at the foot of the call list, under their own heading.
+- A publicist can load a sample show, but only while there are no shows and no critics.

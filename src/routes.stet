@@ -9,6 +9,7 @@ import ./holds
 import ./people
 import ./performances
 import ./reset
+import ./sample
 import ./shows
 import ./state { database }
 
@@ -28,6 +29,7 @@ pub fn add(edit router: backend.Router) {
   people.add_routes(edit router)
   performances.add_routes(edit router)
   reset.add_routes(edit router)
+  sample.add_routes(edit router)
   shows.add_routes(edit router)
   backend.add_sign_out(edit router, database)
   router.background(() => account_mail.send_codes(database))

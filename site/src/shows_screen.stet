@@ -1,6 +1,8 @@
 // The first screen, which has a card for each show.
 import icons { Icon }
+import router
 import ../../src/account
+import ../../src/sample
 import ../../src/shows { Overview }
 import ./layout { Empty, Shell }
 import ./show_forms { NewShowDialog }
@@ -25,6 +27,14 @@ view ShowsScreen() at "/" in Shell {
     <Empty title="No shows yet">
       if @me.is_publicist {
         <p>"Add a show and its performances, and then the critics that you'd like to see it."</p>
+        <button
+          on.click={
+            id = await Server.sample.load()
+            router.push("/shows/{id}")
+          }
+        >
+          "Try it with a sample show"
+        </button>
       } else {
         <p>"They'll be here once your publicist has added them."</p>
       }
