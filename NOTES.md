@@ -48,3 +48,7 @@ The brief leaves these open. Each has the answer that the app gives today.
 - Of critics who are worth the same, the one who stops being worth chasing sooner is listed first. After that they go by name.
 - Critics who are worth nothing stay at the foot of the call list, under their own heading.
 - A publicist can load a sample show, but only while there are no shows and no critics.
+- A critic who has said no is off that show's call list until someone puts them back.
+- Reinstating a performance doesn't bring back its bookings.
+- A performance at which a critic has a seat can't be deleted.
+- A date on which a critic has a booking to come can't be taken off their dates.

@@ -5,7 +5,7 @@ import server/backend { Tx, User }
 import server/private_rows
 import ./roles
 import ./state { Contact, Critic, Performance, Show, State }
-import ./timing { Diary, Run }
+import ./timing { Diary, Run, Span }
 
 // Someone who is signed in. Only this module can make one, so nobody can ask as someone else.
 pub check Caller { pub readonly id: Text, pub readonly is_publicist: Bool }
@@ -41,13 +41,19 @@ pub fn critic(db: State, id: Str) -> Critic {
 }
 
 pub fn run(db: State, show_id: Str) -> Run {
-  length = 1m * show(db, show_id).details.minutes
-  Run { performances: performances(db, show_id), length }
+  Run { performances: performances(db, show_id), length: show(db, show_id).length() }
 }
 
-pub fn diary(db: State, critic_id: Str) -> Diary {
+// A critic's diary, as it matters to one show.
+pub fn diary(db: State, critic_id: Str, show_id: Str) -> Diary {
   Critic { free_days, days_to_publish, .. } = critic(db, critic_id)
-  Diary { free_days, days_to_publish }
+  elsewhere = db.bookings_of(critic_id).filter(((other_id, _)) => other_id != show_id)
+  busy = elsewhere.map(((other_id, starts)) => Span {
+    starts,
+    ends: starts + show(db, other_id).length(),
+  })
+
+  Diary { free_days, days_to_publish, busy }
 }
 
 // ## What only some may

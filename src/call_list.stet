@@ -5,6 +5,7 @@ import server/backend { Now, User }
 import ../share/edinburgh
 import ./access
 import ./critics { Card }
+import ./invitations { Standing }
 import ./state { State }
 import ./timing { Diary, Run }
 
@@ -14,7 +15,7 @@ pub data Chance { key starts: Moment, review_day: Date, left: Int }
 // What a critic is worth to a show. `chances` are in order, and the value is that of the first.
 pub data Outlook { value: Int, last_call: Moment?, chances: List<Chance> }
 
-pub data Call { card: Card, outlook: Outlook }
+pub data Call { card: Card, standing: Standing, outlook: Outlook }
 
 // A performance that hasn't started.
 pub data Coming { key starts: Moment, day: Date, is_canceled: Bool }
@@ -23,9 +24,11 @@ pub data CallList { today: Date, coming: List<Coming>, calls: List<Call> }
 
 export query for_show(user: User, db: State, now: Now, show_id: Text) -> CallList {
   run = access.run(db, show_id)
-  calls = db.critics.all().keys().map(critic_id => Call {
+  listed = db.critics.all().keys().filter(id => db.stage_of(id, show_id).is_on_call_list())
+  calls = listed.map(critic_id => Call {
     card: critics.card(db, access.viewer(user), critic_id),
-    outlook: outlook(run, access.diary(db, critic_id), now),
+    standing: invitations.standing(db, critic_id, show_id),
+    outlook: outlook(run, access.diary(db, critic_id, show_id), now),
   })
 
   CallList { today: edinburgh.day_of(now), coming: coming(run, now), calls: ranked(calls) }

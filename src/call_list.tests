@@ -1,9 +1,7 @@
 // Hamlet has these left, each at 19:30: 9, 10, 11, 12, 13, 14, 15, 17 and 18 August.
-import calls { Seen }
 import test_tabs { css }
 import server/scenarios { becomes_true, move_clock }
 import ./helpers { Office, in_office }
-import ./performances
 
 with scenarios, test_tabs
 
@@ -40,7 +38,7 @@ test "critics are ranked by what they'd leave to sell, and each has a time to gi
 test "the strip draws the visit, the wait and what's left, and leaves out a canceled night" {
   in_office(office => {
     _ = office.add_critic("Bea", [10, 13, 17], 2)
-    office.pat.send(Server.performances.cancel(Seen.of(office.listing(14))))
+    office.cancel(14)
     tab = office.bo.open_tab("/shows/{office.show_id}")
     expect tab.texts(css(".strip .mark-before")) == ["9"]
     expect tab.texts(css(".strip .mark-visit")) == ["10"]

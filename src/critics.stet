@@ -81,7 +81,9 @@ export mutation update(
   Critic { name, outlet, days_to_publish, free_days } = access.critic(db, id)
   contact = access.contact(db, access.actor(tx), id) else panic("a publicist sees every contact")
   saved = CriticDetails { name, outlet, days_to_publish, free_days, contact }
-  save(edit db, id, change.over(saved))
+  details = change.over(saved)
+  check_bookings_fit(db, id, details.free_days, tx.now)
+  save(edit db, id, details)
 }
 
 // A critic's dates often change during a call, so their holder may do this.
@@ -93,6 +95,7 @@ export mutation set_dates(
 ) -> FreeDays {
   critic = access.critic_to_chase(db, access.actor(tx), id)
   free_days = tidied(change.over(critic.free_days))
+  check_bookings_fit(db, id, free_days, tx.now)
   db.critics.put(id, Critic { ..critic, free_days })
   free_days
 }
@@ -112,6 +115,16 @@ pub fn save(edit db: State, id: Str, details: CriticDetails) -> CriticDetails {
   db.critics.put(id, critic)
   db.contacts.put(id, Private(id, SavedContact { details: contact }))
   CriticDetails { ..details, name, free_days: critic.free_days }
+}
+
+// Otherwise the office would go on expecting a critic on a day when they've said they can't come.
+fn check_bookings_fit(db: State, id: Str, free_days: [Date], now: Moment) {
+  for (show_id, starts) in db.bookings_of(id) {
+    if starts > now and not free_days.has(access.performance(db, show_id, starts).day) {
+      when = edinburgh.moment_text(starts)
+      fail calls.invalid("They're booked for {when}. Move that booking or call it off first.")
+    }
+  }
 }
 
 fn tidied(days: FreeDays) -> FreeDays {

@@ -1,14 +1,17 @@
 // What the scenes share. They're set in August 2027, when Edinburgh is an hour ahead of UTC.
+import calls { Seen }
 import time { Date, TimeOfDay }
 import server/scenarios { TestClient, move_clock }
 import ./account { signed_in }
+import ./call_list
 import ./critics { Card, CriticDetails }
 import ./holds
+import ./invitations { Standing }
 import ./main { play }
 import ./people { invited }
 import ./performances { Listing }
 import ./shows
-import ./state { Contact, ShowDetails }
+import ./state { Contact, ShowDetails, Stage }
 
 pub fn august(day: Int) -> Date { Date.of(2027, 8, day) else panic("August has 31 days") }
 pub fn clock(hour: Int, minute: Int) -> TimeOfDay { TimeOfDay.of(hour, minute, 0) else never }
@@ -59,4 +62,23 @@ pub fn Office.anns_critic(self, name: Str, free_days: [Int], days_to_publish: In
   id = @add_critic(name, free_days, days_to_publish)
   @ann.send(Server.holds.take_on(id))
   id
+}
+
+// What a screen that showed this stage would send.
+pub fn Office.seen(self, critic_id: Str, stage: Stage = :open) -> Seen<Standing> {
+  Seen.of(Standing { critic_id, show_id: @show_id, stage })
+}
+
+pub fn Office.book(self, critic_id: Str, day: Int) {
+  @pat.send(Server.invitations.book(@seen(critic_id), evening(day)))
+}
+
+pub fn Office.cancel(self, day: Int) {
+  @pat.send(Server.performances.cancel(Seen.of(@listing(day))))
+}
+
+// Each critic on the call list, as "Lyn 4".
+pub fn Office.call_list(self) -> List<Text> {
+  calls = @pat.send(Server.call_list.for_show(@show_id)).calls
+  calls.map(call => "{call.card.name} {call.outlook.value}")
 }

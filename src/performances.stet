@@ -4,23 +4,35 @@ import time { Date, TimeOfDay }
 import server/backend { Now, Staff, Tx }
 import ../share/edinburgh
 import ./access
+import ./invitations
 import ./state { Performance, State }
 
 // Ranking takes time in the square of this. Three a day for the whole festival is under half of it.
 const max_per_show = 200
 
-// A performance as the calendar shows it.
-pub data Listing { show_id: Text, key starts: Moment, day: Date, is_canceled: Bool }
+pub data Guest { key critic_id: Text, name: Text }
+
+// A performance as the calendar shows it, with the critics who have seats.
+pub data Listing {
+  show_id: Text,
+  key starts: Moment,
+  day: Date,
+  is_canceled: Bool,
+  guests: List<Guest>,
+}
 
 pub data Calendar { today: Date, listings: List<Listing> }
 
-fn listing(show_id: Str, performance: Performance) -> Listing {
+fn listing(db: State, show_id: Str, performance: Performance) -> Listing {
   Performance { starts, day, is_canceled } = performance
-  Listing { show_id, starts, day, is_canceled }
+  seated = db.invitations.all_with_key(it => it.seat, (show_id, starts)).keys()
+  guests =
+    seated.map(((critic_id, _)) => Guest { critic_id, name: access.critic(db, critic_id).name })
+  Listing { show_id, starts, day, is_canceled, guests }
 }
 
 export query calendar(db: State, now: Now, show_id: Text) -> Calendar {
-  listings = access.performances(db, show_id).map(performance => listing(show_id, performance))
+  listings = access.performances(db, show_id).map(performance => listing(db, show_id, performance))
   Calendar { today: edinburgh.day_of(now), listings }
 }
 
@@ -71,8 +83,10 @@ export mutation cancel(_: Staff, edit db: State, seen: Seen<Listing>) {
   Listing { show_id, starts, .. } = seen.value
   performance = unchanged(db, seen)
   db.performances.put((show_id, starts), Performance { ..performance, is_canceled: true })
+  invitations.bump_all(edit db, show_id, starts)
 }
 
+// Its critics stay on the call list, since they may have made other plans.
 export mutation reinstate(_: Staff, edit db: State, seen: Seen<Listing>) {
   Listing { show_id, starts, .. } = seen.value
   performance = unchanged(db, seen)
@@ -83,12 +97,16 @@ export mutation reinstate(_: Staff, edit db: State, seen: Seen<Listing>) {
 export mutation delete(_: Staff, edit db: State, seen: Seen<Listing>) {
   Listing { show_id, starts, .. } = seen.value
   _ = unchanged(db, seen)
+  if db.invitations.count_by(it => it.seat, (show_id, starts)) > 0 {
+    fail calls.invalid("Critics have seats at that performance, so it can't be deleted.")
+  }
+
   db.performances.remove((show_id, starts))
 }
 
 // Returns the saved performance, unless it's no longer as the publicist saw it.
 fn unchanged(db: State, seen: Seen<Listing>) -> Performance {
   performance = access.performance(db, seen.value.show_id, seen.value.starts)
-  seen.check_unchanged(listing(seen.value.show_id, performance))
+  seen.check_unchanged(listing(db, seen.value.show_id, performance))
   performance
 }

@@ -6,6 +6,7 @@ import ./account_mail
 import ./call_list
 import ./critics
 import ./holds
+import ./invitations
 import ./people
 import ./performances
 import ./reset
@@ -26,6 +27,7 @@ pub fn add(edit router: backend.Router) {
   call_list.add_routes(edit router)
   critics.add_routes(edit router)
   holds.add_routes(edit router)
+  invitations.add_routes(edit router)
   people.add_routes(edit router)
   performances.add_routes(edit router)
   reset.add_routes(edit router)

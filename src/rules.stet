@@ -9,7 +9,7 @@ pub State is saved_state.Stored {
 
   fn rules(before: State, after: State, edit tx: saved_state.Tx) {
     // A new table won't compile until it's listed here, as a reminder to give it a rule.
-    State { names, shows: _, performances: _, critics: _, contacts: _, holds } = after
+    State { names, shows: _, performances: _, critics: _, contacts: _, holds, invitations } = after
     is_publicist = roles.is_publicist(tx.role)
 
     only_own_name = names.all_changes(before.names, (id, _, _) => id == tx.user_id)
@@ -32,6 +32,53 @@ pub State is saved_state.Stored {
       is_publicist or only_own_holds,
     )
     proved require kept_holds
+
+    only_own_critics = invitations.all_changes(before.invitations, ((critic_id, _), _, _) => {
+      before.holder_of(critic_id) == tx.user_id
+    })
+
+    kept_invitations = tx.keeps_rule(
+      "only a critic's holder or a publicist records anything about them",
+      is_publicist or only_own_critics,
+    )
+    proved require kept_invitations
+
+    kept_bookings = tx.keeps_rule(
+      "a critic is only booked on one of their dates, before the performance starts",
+      bookings_are_possible(before, after, tx.now),
+    )
+    proved require kept_bookings
+
+    tx.guard_rule("nobody is booked into two shows at once", bookings_are_apart(before, after))
+
+    kept_bumps = tx.keeps_rule(
+      "canceling a performance puts its critics back on the call list",
+      cancellations_bump(before, after),
+    )
+    proved require kept_bumps
+  }
+
+  // These are also tested on all the rows that a new release starts with.
+  fn invariants(before: State, after: State, edit checks: saved_state.Checks) {
+    State { performances, invitations, .. } = after
+
+    // A reference takes two rules, since it can be broken from either end.
+    seats_are_real = invitations.all_changes(before.invitations, ((_, show_id), _, invitation) => {
+      starts = invitation?.stage.seat() else return true
+      after.goes_ahead(show_id, starts)
+    })
+
+    kept_seats = checks.keeps_rule("a seat is for a performance that goes ahead", seats_are_real)
+    proved require kept_seats
+
+    none_stranded = performances.all_changes(before.performances, ((show_id, starts), _, _) => {
+      after.goes_ahead(show_id, starts)
+        or invitations.count_by(it => it.seat, (show_id, starts)) == 0
+    })
+
+    kept_none_stranded =
+      checks.keeps_rule("nobody keeps a seat at a canceled or deleted performance", none_stranded)
+    proved require kept_none_stranded
   }
 }
 
@@ -46,4 +93,49 @@ fn leaves_plans_alone(before: State, after: State, user_id: Str) -> Bool {
     and after.performances.all_changes(before.performances, (_, _, _) => false)
     and only_own_dates
     and after.contacts.all_changes(before.contacts, (_, _, _) => false)
+}
+
+fn bookings_are_possible(before: State, after: State, now: Moment) -> Bool {
+  after.invitations.all_changes(before.invitations, ((critic_id, show_id), was, invitation) => {
+    starts = new_seat(was, invitation) else return true
+    performance = after.performances.get((show_id, starts)) else return false
+    critic = after.critics.get(critic_id) else return false
+    now < performance.starts and critic.free_days.has(performance.day)
+  })
+}
+
+fn bookings_are_apart(before: State, after: State) -> Bool {
+  after.invitations.all_changes(before.invitations, ((critic_id, show_id), was, invitation) => {
+    starts = new_seat(was, invitation) else return true
+    after.bookings_of(critic_id).all(((other_id, other_starts)) => {
+      other_id == show_id
+        or after.ends_by(show_id, starts, other_starts)
+        or after.ends_by(other_id, other_starts, starts)
+    })
+  })
+}
+
+fn cancellations_bump(before: State, after: State) -> Bool {
+  after.invitations.all_changes(before.invitations, ((_, show_id), was, invitation) => {
+    starts = was?.stage.seat() else return true
+    is_being_canceled = before.goes_ahead(show_id, starts) and not after.goes_ahead(show_id, starts)
+    not is_being_canceled or invitation?.stage == some(Stage.bumped(starts))
+  })
+}
+
+// The performance that a change books a critic into, if it does.
+fn new_seat(was: Invitation?, invitation: Invitation?) -> Moment? {
+  if invitation?.stage is some(:booked(starts)) and was?.stage.seat() != starts {
+    starts
+  } else {
+    none
+  }
+}
+
+fn State.goes_ahead(self, show_id: Str, starts: Moment) -> Bool {
+  @performances.get((show_id, starts))?.is_canceled == false
+}
+
+fn State.ends_by(self, show_id: Str, starts: Moment, limit: Moment) -> Bool {
+  @shows.get(show_id) is some(show) and starts + show.length() <= limit
 }

@@ -22,6 +22,8 @@ pub type RunningTime = Int where 1 <= it <= 600, "Enter a number of minutes from
 pub data ShowDetails { title: Title, venue: Label, minutes: RunningTime = 60 }
 pub data Show { details: ShowDetails }
 
+pub fn Show.length(self) -> Duration { 1m * @details.minutes }
+
 // `day` is the date in Edinburgh when it starts.
 pub data Performance { starts: Moment, day: Date, is_canceled: Bool = false }
 
@@ -52,6 +54,33 @@ pub data SavedContact { details: Contact }
 
 pub data Hold { holder_id: Text }
 
+// Where a critic has got to with a show. Each Moment is the start of one of its performances.
+pub type Stage =
+  | open
+  | declined
+  | booked(Moment)
+  | bumped(Moment)  // Their performance was canceled, and they may not know yet.
+
+pub table Stage.is_on_call_list(self) -> Bool {
+  :open or :bumped(_)     => true
+  :declined or :booked(_) => false
+}
+
+// The performance that they have a seat for.
+pub fn Stage.seat(self) -> Moment? {
+  if self is :booked(starts) { starts } else { none }
+}
+
+pub data Invitation { stage: Stage }
+
+pub data InvitationIndexes { seat: store.Index<(Text, Moment)> }
+
+pub InvitationIndexes is store.Indexes<(Text, Text), Invitation> {
+  fn add_keys(edit self, key: (Text, Text), invitation: Invitation) {
+    if invitation.stage.seat() is some(starts) { @seat.add((key.1, starts)) }
+  }
+}
+
 pub type State {
   // By user id. Show these to others, and not email addresses.
   pub names: store.Table<Text, UserName> = store.Table(),
@@ -66,6 +95,10 @@ pub type State {
 
   // By critic id, so there's no way to save two holders for one critic.
   pub holds: store.Table<Text, Hold> = store.Table(),
+
+  // By critic id and show id, so a critic can't be booked twice for one show. No row means `open`.
+  pub invitations: store.Table<(Text, Text), Invitation, store.InMemory, InvitationIndexes> =
+    store.Table(),
 }
 
 pub State is store.Tables
@@ -75,6 +108,20 @@ pub fn State.holder_of(self, critic_id: Str) -> Text? {
   claim result == @holds.row(critic_id)?.holder_id
 
   @holds.get(critic_id)?.holder_id
+}
+
+pub fn State.stage_of(self, critic_id: Str, show_id: Str) -> Stage {
+  @invitations.get((critic_id, show_id))?.stage else :open
+}
+
+// Each of a critic's bookings, as its show's id and its start.
+pub fn State.bookings_of(self, critic_id: Str) -> List<(Text, Moment)> {
+  var bookings = List<(Text, Moment)>()
+  for row in @invitations.all().under(critic_id) {
+    if row.value().stage is :booked(starts) { bookings.push((row.key().1, starts)) }
+  }
+
+  bookings
 }
 
 pub const database = saved_state.Database<State>.new()

@@ -16,10 +16,17 @@ fn add_performance(edit db: State, day: Int, is_canceled: Bool = false) {
   db.performances.put(("hamlet", starts), Performance { starts, day: august(day), is_canceled })
 }
 
+fn set_stage(edit db: State, stage: Stage) {
+  db.invitations.put(("lyn", "hamlet"), Invitation { stage })
+}
+
+// Ann holds Lyn, who is booked for the 10th. The 11th is canceled, and it's noon on the 9th.
 fn sample_state() -> State {
   var sample = State {}
   sample.shows.insert("hamlet", hamlet)
   sample.critics.insert("lyn", lyn)
+  for day in 8..=12 { add_performance(edit sample, day, is_canceled: day == 11) }
+  set_stage(edit sample, :booked(evening(10)))
   sample.holds.insert("lyn", Hold { holder_id: "ann" })
   sample
 }
@@ -28,7 +35,7 @@ fn sample_state() -> State {
 fn is_allowed(user_id: Str, make_edit: fn(edit State)) -> Bool {
   role = if user_id == "pat" { Role.publicist } else { Role.assistant }
   before = sample_state()
-  var after = copy before, tx = saved_state.fake_tx(user_id, Moment.epoch(), role.rank())
+  var after = copy before, tx = saved_state.fake_tx(user_id, evening(9) - 7h - 30m, role.rank())
   make_edit(edit after)
   saved_state.run_rules(before, after, edit tx)
   tx.broken_rule is none
@@ -64,4 +71,34 @@ test "only a publicist takes a critic from someone, or hands one to someone" {
   expect not is_allowed(each("ann", "bo"), db => db.holds.put("lyn", bos_hold))
   expect is_allowed(each("ann", "pat"), db => db.holds.remove("lyn"))
   expect not is_allowed("bo", db => db.holds.remove("lyn"))
+}
+
+test "only a critic's holder or a publicist records anything about them" {
+  expect is_allowed(each("ann", "pat"), db => set_stage(edit db, :declined))
+  expect not is_allowed("bo", db => set_stage(edit db, :declined))
+}
+
+test "a critic isn't booked into a performance that's past, canceled, off their dates or unknown" {
+  expect is_allowed("pat", db => set_stage(edit db, :booked(evening(9))))
+  expect not is_allowed("pat", db => set_stage(edit db, :booked(evening(each(8, 11, 12, 13)))))
+}
+
+test "nobody is booked into two shows at once" {
+  (gap, is_fine) = each((-1h, true), (-59m, false), (59m, false), (1h, true))
+  starts = evening(10) + gap
+  expect is_fine == is_allowed("pat", db => {
+    db.shows.put("lear", hamlet)
+    db.performances.put(("lear", starts), Performance { starts, day: august(10) })
+    db.invitations.put(("lyn", "lear"), Invitation { stage: :booked(starts) })
+  })
+}
+
+test "canceling a performance puts its critics back on the call list" {
+  stage = each(Stage.bumped(evening(10)), Stage.booked(evening(10)), Stage.declined)
+  expect (stage is :bumped(_)) == is_allowed("pat", db => {
+    add_performance(edit db, 10, is_canceled: true)
+    set_stage(edit db, stage)
+  })
+
+  expect not is_allowed("pat", db => db.performances.remove(("hamlet", evening(10))))
 }

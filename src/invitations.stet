@@ -1,0 +1,76 @@
+// Recording what a critic said about a show. Each mutation takes the standing that the caller saw,
+// so one from a screen that's behind can't undo a newer answer.
+import calls { Seen }
+import server/backend { Tx }
+import ../share/edinburgh
+import ./access
+import ./state { Critic, Invitation, Stage, State }
+import ./timing { Obstacle }
+
+// Where one critic has got to with one show.
+pub data Standing { critic_id: Text, show_id: Text, stage: Stage }
+
+pub fn standing(db: State, critic_id: Str, show_id: Str) -> Standing {
+  Standing { critic_id, show_id, stage: db.stage_of(critic_id, show_id) }
+}
+
+// Books a critic, or moves a booking that's still to come.
+export mutation book(edit db: State, edit tx: Tx, seen: Seen<Standing>, starts: Moment) {
+  critic = critic_as_seen(db, tx, seen)
+  Standing { critic_id, show_id, stage } = seen.value
+  if stage is :booked(earlier) and earlier <= tx.now {
+    fail calls.invalid("Their performance has started. If they weren't there, record that first.")
+  }
+
+  (run, diary) = (access.run(db, show_id), access.diary(db, critic_id, show_id))
+  if run.obstacle(diary, access.performance(db, show_id, starts), tx.now) is some(obstacle) {
+    fail calls.invalid(explain(obstacle, critic.name, edinburgh.moment_text(starts)))
+  }
+
+  move_to(edit db, seen.value, :booked(starts))
+}
+
+fn explain(obstacle: Obstacle, name: Str, when: Str) -> Text {
+  match obstacle {
+    :canceled => "The performance on {when} has been canceled."
+    :started => "The performance on {when} has already started."
+    :not_free => "{when} isn't on one of {name}'s dates."
+    :busy => "{name} is booked for another show that overlaps {when}."
+  }
+}
+
+// Takes a critic who has said no off the call list.
+export mutation decline(edit db: State, edit tx: Tx, seen: Seen<Standing>) {
+  critic = critic_as_seen(db, tx, seen)
+  if not seen.value.stage.is_on_call_list() {
+    fail calls.invalid("{critic.name} isn't on the call list.")
+  }
+
+  move_to(edit db, seen.value, :declined)
+}
+
+// Calls off a booking, takes back a no, or records that a critic knows of a cancellation.
+export mutation reopen(edit db: State, edit tx: Tx, seen: Seen<Standing>) {
+  _ = critic_as_seen(db, tx, seen)
+  move_to(edit db, seen.value, :open)
+}
+
+// Puts everyone who is booked into a performance back on the call list.
+pub fn bump_all(edit db: State, show_id: Str, starts: Moment) {
+  for (critic_id, _) in db.invitations.all_with_key(it => it.seat, (show_id, starts)).keys() {
+    move_to(edit db, standing(db, critic_id, show_id), :bumped(starts))
+  }
+}
+
+// Returns the critic, if the caller may chase them and their standing is still as it was seen.
+pub fn critic_as_seen(db: State, tx: Tx, seen: Seen<Standing>) -> Critic {
+  Standing { critic_id, show_id, .. } = seen.value
+  critic = access.critic_to_chase(db, access.actor(tx), critic_id)
+  _ = access.show(db, show_id)
+  seen.check_unchanged(standing(db, critic_id, show_id))
+  critic
+}
+
+pub fn move_to(edit db: State, from: Standing, stage: Stage) {
+  db.invitations.put((from.critic_id, from.show_id), Invitation { stage })
+}
