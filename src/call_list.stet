@@ -2,7 +2,6 @@
 import time { Date }
 import unicode
 import server/backend { Now, User }
-import ../share/edinburgh
 import ./access
 import ./critics { Card }
 import ./invitations { Standing }
@@ -20,18 +19,21 @@ pub data Call { card: Card, standing: Standing, outlook: Outlook }
 // A performance that hasn't started.
 pub data Coming { key starts: Moment, day: Date, is_canceled: Bool }
 
-pub data CallList { today: Date, coming: List<Coming>, calls: List<Call> }
+pub data CallList { coming: List<Coming>, calls: List<Call>, declined: List<Call> }
 
 export query for_show(user: User, db: State, now: Now, show_id: Text) -> CallList {
   run = access.run(db, show_id)
-  listed = db.critics.all().keys().filter(id => db.stage_of(id, show_id).is_on_call_list())
-  calls = listed.map(critic_id => Call {
+  everyone = db.critics.all().keys().map(critic_id => Call {
     card: critics.card(db, access.viewer(user), critic_id),
     standing: invitations.standing(db, critic_id, show_id),
     outlook: outlook(run, access.diary(db, critic_id, show_id), now),
   })
 
-  CallList { today: edinburgh.day_of(now), coming: coming(run, now), calls: ranked(calls) }
+  CallList {
+    coming: coming(run, now),
+    calls: ranked(everyone.filter(call => call.standing.stage.is_on_call_list())),
+    declined: everyone.filter(call => call.standing.stage is :declined),
+  }
 }
 
 pub fn outlook(run: Run, diary: Diary, now: Moment) -> Outlook {

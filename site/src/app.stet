@@ -4,6 +4,7 @@ import calls { CallError }
 import site
 import ./layout { Layout }
 import ./account_screen
+import ./bookings_screen
 import ./calls_screen
 import ./critic_screen
 import ./critics_screen

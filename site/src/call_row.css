@@ -20,7 +20,7 @@
 .timing { display: flex; flex-wrap: wrap; justify-content: space-between; gap: 0 1rem; font-size: 0.82rem }
 .timing span { color: var(--muted-foreground) }
 .actions { grid-area: actions; display: flex; align-items: center; justify-content: end; gap: 0.5rem; min-height: 1.75rem }
-.more { grid-area: more; display: grid; font-size: 0.9rem }
+.more { grid-area: more; display: grid; justify-items: start; font-size: 0.9rem }
 .more > :global(*) { margin-top: 0.5rem }
 
 @media (width < 64rem) {

@@ -1,13 +1,16 @@
 // One critic on a call list.
+import calls
 import icons { Icon }
 import time { Date }
 import widgets/menus
 import ../../share/edinburgh
 import ../../src/call_list { Call, Coming, Outlook }
 import ../../src/critics { Season }
+import ../../src/invitations
+import ./book_dialog { BookDialog }
 import ./contact { ContactLinks }
 import ./critic_forms { DatesDialog }
-import ./holder { HolderName, TakeButton }
+import ./holder { HolderOrTake }
 import ./run_strip { RunStrip }
 import ./wording
 import ../../src/holds
@@ -26,10 +29,15 @@ pub view CallRow(call: Call, coming: [Coming], season: Season) {
       <Timing outlook={call.outlook} today={season.today}/>
     </div>
     <div class="actions">
-      if @card.holder is none { <TakeButton card={@card}/> } else { <HolderName card={@card}/> }
+      <HolderOrTake card={@card}/>
       if @card.may_chase { <CallButtons call={call} season={season}/> }
     </div>
     <div class="more">
+      if call.standing.stage is :bumped(starts) {
+        <span class="badge danger">
+          "Their booking on {edinburgh.moment_text(starts)} was canceled"
+        </span>
+      }
       if @card.is_mine and @card.contact is some(contact) { <ContactLinks contact={contact}/> }
     </div>
   </li>
@@ -54,21 +62,48 @@ view Timing(outlook: Outlook, today: Date) {
   </p>
 }
 
-type Asking = nothing | dates
+type Asking = nothing | dates | performance
 
 view CallButtons(call: Call, season: Season) {
   live card = call.card
+  live decision = calls.deciding_on(call.standing)
   var asking = Asking.nothing
 
+  if not call.outlook.chances.is_empty() {
+    <button
+      class="small"
+      class.primary={@card.is_mine}
+      aria-label="Book {@card.name}"
+      on.click={@asking = :performance}
+    >
+      "Book"
+    </button>
+  }
   <menus.Menu aria-label="More for {@card.name}" class="ghost icon small">
     view label() { <Icon name={icons.ellipsis}/> }
     <menus.MenuItem on.click={@asking = :dates}>"Change dates"</menus.MenuItem>
+    if call.standing.stage is :bumped(_) {
+      <menus.MenuItem on.click={await Server.invitations.reopen(@decision.seen)}>
+        "They know it's canceled"
+      </menus.MenuItem>
+    }
+    <menus.MenuItem on.click={await Server.invitations.decline(@decision.seen)}>
+      "They said no"
+    </menus.MenuItem>
     if @card.is_mine {
       <menus.MenuItem on.click={await Server.holds.let_go(@card.id)}>"Let go"</menus.MenuItem>
     }
   </menus.Menu>
   match @asking {
     :nothing => {}
+    :performance => {
+      <BookDialog
+        name={@card.name}
+        chances={call.outlook.chances}
+        on.book={await Server.invitations.book(@decision.seen, value)}
+        on.close={@asking = :nothing}
+      />
+    }
     :dates => <DatesDialog card={@card} season={season} on.close={@asking = :nothing}/>
   }
 }

@@ -1,8 +1,12 @@
 // A show's call list, with the critic who is worth most at the top.
+import calls
+import locale
 import text_search
 import ../../src/call_list { Call, Coming }
 import ../../src/critics { Card, Season }
+import ../../src/invitations
 import ./call_row { CallRow }
+import ./holder { HolderOrTake }
 import ./layout { Empty }
 import ./run_strip { StripKey }
 import ./show_layout { ShowLayout }
@@ -34,6 +38,7 @@ view CallsScreen(
   live season = await Server.critics.season()
   live shown = @list.calls.filter(call => matches(call.card, @whose, @search))
 
+  <ToBeTold bumped={@list.calls.filter(call => call.standing.stage is :bumped(_))}/>
   if @list.calls.is_empty() {
     <Empty title="Nobody to call">
       <p>"Critics are listed here until they're booked."</p>
@@ -56,20 +61,54 @@ view CallsScreen(
       <div class="end"><StripKey/></div>
     </div>
     if @shown.is_empty() { <Empty title="No critics match"/> }
-    <Calls calls={@shown} coming={@list.coming} season={@season}/>
+    <Calls ranked={@shown} coming={@list.coming} season={@season}/>
+  }
+  if not @list.declined.is_empty() {
+    <h2>"Said no"</h2>
+    <ul class="list declined">
+      for call in @list.declined key call.card.id { <DeclinedRow call={call}/> }
+    </ul>
+  }
+}
+
+// A critic whose performance is canceled needs a call, even if they're now worth nothing.
+view ToBeTold(bumped: [Call]) {
+  if not bumped.is_empty() {
+    <p class="alert danger">
+      "Ring {locale.list(bumped.map(call => Text(call.card.name)))} to say that their performance was canceled."
+    </p>
   }
 }
 
 // The rows are in one list, so that a critic whose value drops to nothing keeps their open dialog.
-view Calls(calls: [Call], coming: [Coming], season: Season) {
-  live first_spent = calls.first_where(call => call.outlook.value == 0)?.card.id
+view Calls(ranked: [Call], coming: [Coming], season: Season) {
+  live first_spent = ranked.first_where(call => call.outlook.value == 0)?.card.id
 
   <ol class="calls" aria-label="Call list">
-    for call in calls key call.card.id {
+    for call in ranked key call.card.id {
       if @first_spent == call.card.id {
         <li class="divider"><h2>"No longer worth chasing for this run"</h2></li>
       }
       <CallRow call={call} coming={coming} season={season}/>
     }
   </ol>
+}
+
+view DeclinedRow(call: Call) {
+  live card = call.card
+  live decision = calls.deciding_on(call.standing)
+
+  <li tabindex="-1">
+    <div><a href="/critics/{@card.id}">{@card.name}</a><small>{@card.outlet}</small></div>
+    <HolderOrTake card={@card}/>
+    if @card.may_chase {
+      <button
+        class="small"
+        aria-label="Ask {@card.name} again"
+        on.click={await Server.invitations.reopen(@decision.seen)}
+      >
+        "Ask again"
+      </button>
+    }
+  </li>
 }

@@ -19,6 +19,10 @@ pub view HolderName(card: Card) {
   }
 }
 
+pub view HolderOrTake(card: Card) {
+  if card.holder is none { <TakeButton card={card}/> } else { <HolderName card={card}/> }
+}
+
 pub view TakeButton(card: Card) {
   <button
     class="small"

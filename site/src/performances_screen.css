@@ -14,6 +14,7 @@
 
 .ticket { display: grid; padding: 2px 2px 4px 8px; border-radius: 4px; background: var(--selected) }
 .ticket .row { flex-wrap: nowrap; min-height: 1.75rem }
+.guest { overflow: hidden; font-size: 0.85rem; text-overflow: ellipsis; white-space: nowrap }
 .past .ticket, .ticket.canceled { background: var(--secondary); color: var(--muted-foreground) }
 .canceled strong { text-decoration: line-through }
 .canceled small { color: var(--destructive) }

@@ -1,6 +1,7 @@
 // A show's calendar, where the publicist adds and cancels performances.
 import calls
 import icons { Icon }
+import locale
 import time { Date }
 import widgets/dialog
 import widgets/menus
@@ -67,6 +68,9 @@ view Ticket(listing: Listing, may_change: Bool) {
       if may_change { <TicketMenu listing={listing}/> }
     </div>
     if listing.is_canceled { <small>"Canceled"</small> }
+    for guest in listing.guests {
+      <a class="guest" href="/critics/{guest.critic_id}">{guest.name}</a>
+    }
   </div>
 }
 
@@ -77,8 +81,16 @@ view TicketMenu(listing: Listing) {
   action cancel() {
     skip if running
 
+    names = listing.guests.map(guest => guest.name)
+    detail = if names.is_empty() {
+      "No critics are booked for it."
+    } else {
+      "{locale.list(names)} will go back on the call list."
+    }
+
     if await dialog.confirm(
       "Cancel {@when}?",
+      detail,
       accept: "Cancel it",
       decline: "Keep it",
       is_destructive: true,
@@ -105,6 +117,8 @@ view TicketMenu(listing: Listing) {
     } else {
       <menus.MenuItem on.click={cancel()}>"Cancel performance"</menus.MenuItem>
     }
-    <menus.MenuItem on.click={delete()}>"Delete"</menus.MenuItem>
+    if listing.guests.is_empty() {
+      <menus.MenuItem on.click={delete()}>"Delete"</menus.MenuItem>
+    }
   </menus.Menu>
 }

@@ -1,0 +1,39 @@
+// Chooses a critic's performance, with what each choice would leave to sell.
+import widgets/dialog
+import widgets/toasts
+import ../../share/edinburgh
+import ../../src/call_list { Chance }
+
+pub view BookDialog(name: Str, chances: [Chance], on.book: Moment, on.close) {
+  <dialog.Dialog aria-label="Choose a performance" class="roomy" on.close={on.close()}>
+    <h2>"When is {name} coming?"</h2>
+    if chances.is_empty() {
+      <p>"They can't attend any other performance. Have their dates changed?"</p>
+    }
+    <ul class="list chances">
+      for chance in chances {
+        when = edinburgh.moment_text(chance.starts)
+        <li>
+          <div>{when}<small>"Review expected {edinburgh.day_text(chance.review_day)}"</small></div>
+          if chance.left > 0 {
+            <span class="badge primary">"{chance.left} left to sell"</span>
+          } else {
+            <span class="badge">"Too late to sell any"</span>
+          }
+          <button
+            class="small"
+            aria-label="Book {when}"
+            on.click={
+              await on.book(chance.starts)
+              toasts.show("{name} is booked for {when}.", kind: :success)
+              await on.close()
+            }
+          >
+            "Book"
+          </button>
+        </li>
+      }
+    </ul>
+    <footer><button on.click={on.close()}>"Cancel"</button></footer>
+  </dialog.Dialog>
+}
