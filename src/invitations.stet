@@ -18,6 +18,7 @@ pub fn standing(db: State, critic_id: Str, show_id: Str) -> Standing {
 export mutation book(edit db: State, edit tx: Tx, seen: Seen<Standing>, starts: Moment) {
   critic = critic_as_seen(db, tx, seen)
   Standing { critic_id, show_id, stage } = seen.value
+  check_not_reviewed(critic, stage)
   if stage is :booked(earlier) and earlier <= tx.now {
     fail calls.invalid("Their performance has started. If they weren't there, record that first.")
   }
@@ -51,14 +52,31 @@ export mutation decline(edit db: State, edit tx: Tx, seen: Seen<Standing>) {
 
 // Calls off a booking, takes back a no, or records that a critic knows of a cancellation.
 export mutation reopen(edit db: State, edit tx: Tx, seen: Seen<Standing>) {
-  _ = critic_as_seen(db, tx, seen)
+  check_not_reviewed(critic_as_seen(db, tx, seen), seen.value.stage)
   move_to(edit db, seen.value, :open)
+}
+
+// Puts a critic who didn't turn up back on the call list.
+export mutation record_miss(edit db: State, edit tx: Tx, seen: Seen<Standing>) {
+  critic = critic_as_seen(db, tx, seen)
+  :booked(starts) = seen.value.stage else fail calls.invalid("{critic.name} isn't booked.")
+  if starts > tx.now {
+    fail calls.invalid("That performance hasn't started. If they can't come, call off the booking.")
+  }
+
+  move_to(edit db, seen.value, :missed(starts))
 }
 
 // Puts everyone who is booked into a performance back on the call list.
 pub fn bump_all(edit db: State, show_id: Str, starts: Moment) {
   for (critic_id, _) in db.invitations.all_with_key(it => it.seat, (show_id, starts)).keys() {
-    move_to(edit db, standing(db, critic_id, show_id), :bumped(starts))
+    current = standing(db, critic_id, show_id)
+    if current.stage is :reviewed(_, _) {
+      name = access.critic(db, critic_id).name
+      fail calls.invalid("{name} has reviewed that performance, so it can't be canceled.")
+    }
+
+    move_to(edit db, current, :bumped(starts))
   }
 }
 
@@ -69,6 +87,12 @@ pub fn critic_as_seen(db: State, tx: Tx, seen: Seen<Standing>) -> Critic {
   _ = access.show(db, show_id)
   seen.check_unchanged(standing(db, critic_id, show_id))
   critic
+}
+
+pub fn check_not_reviewed(critic: Critic, stage: Stage) {
+  if stage is :reviewed(_, _) {
+    fail calls.invalid("{critic.name} has already reviewed this show.")
+  }
 }
 
 pub fn move_to(edit db: State, from: Standing, stage: Stage) {

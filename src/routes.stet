@@ -11,6 +11,7 @@ import ./invitations
 import ./people
 import ./performances
 import ./reset
+import ./reviews
 import ./sample
 import ./shows
 import ./state { database }
@@ -33,6 +34,7 @@ pub fn add(edit router: backend.Router) {
   people.add_routes(edit router)
   performances.add_routes(edit router)
   reset.add_routes(edit router)
+  reviews.add_routes(edit router)
   sample.add_routes(edit router)
   shows.add_routes(edit router)
   backend.add_sign_out(edit router, database)

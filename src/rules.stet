@@ -56,6 +56,18 @@ pub State is saved_state.Stored {
       cancellations_bump(before, after),
     )
     proved require kept_bumps
+
+    kept_misses = tx.keeps_rule(
+      "only a booking whose performance has started can be missed",
+      misses_were_booked(before, after, tx.now),
+    )
+    proved require kept_misses
+
+    kept_reviews = tx.keeps_rule(
+      "a review is dated between its performance and today",
+      reviews_are_dated_rightly(before, after, tx.now),
+    )
+    proved require kept_reviews
   }
 
   // These are also tested on all the rows that a new release starts with.
@@ -119,7 +131,24 @@ fn cancellations_bump(before: State, after: State) -> Bool {
   after.invitations.all_changes(before.invitations, ((_, show_id), was, invitation) => {
     starts = was?.stage.seat() else return true
     is_being_canceled = before.goes_ahead(show_id, starts) and not after.goes_ahead(show_id, starts)
-    not is_being_canceled or invitation?.stage == some(Stage.bumped(starts))
+    not is_being_canceled
+      or (was?.stage == some(Stage.booked(starts))
+        and invitation?.stage == some(Stage.bumped(starts)))
+  })
+}
+
+fn misses_were_booked(before: State, after: State, now: Moment) -> Bool {
+  after.invitations.all_changes(before.invitations, (_, was, invitation) => {
+    some(:missed(starts)) = invitation?.stage else return true
+    was?.stage == some(Stage.booked(starts)) and starts <= now
+  })
+}
+
+fn reviews_are_dated_rightly(before: State, after: State, now: Moment) -> Bool {
+  after.invitations.all_changes(before.invitations, ((_, show_id), _, invitation) => {
+    some(:reviewed(starts, review)) = invitation?.stage else return true
+    performance = after.performances.get((show_id, starts)) else return false
+    performance.starts <= now and performance.day <= review.published <= edinburgh.day_of(now)
   })
 }
 

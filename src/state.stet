@@ -7,6 +7,7 @@ import server/members
 import server/private_rows { Private }
 import server/saved_state
 import server/store
+import ../share/edinburgh
 import ./roles { Role }
 
 // A form shows the message that follows each `where`.
@@ -54,21 +55,33 @@ pub data SavedContact { details: Contact }
 
 pub data Hold { holder_id: Text }
 
+pub type Stars = Int where 1 <= it <= 5, "Give from 1 to 5 stars."
+pub type Quote = Text where it.char_count() <= 500, "Keep the quote to 500 characters."
+
+pub type Link = Text
+  where it.is_empty()
+      or (it.size <= 1_000 and (it.starts_with("https://") or it.starts_with("http://"))),
+    "Enter an address that starts with https://."
+
+pub data Review { published: Date, stars: Stars? = none, quote: Quote = "", link: Link = "" }
+
 // Where a critic has got to with a show. Each Moment is the start of one of its performances.
 pub type Stage =
   | open
   | declined
   | booked(Moment)
   | bumped(Moment)  // Their performance was canceled, and they may not know yet.
+  | missed(Moment)
+  | reviewed(Moment, Review)
 
 pub table Stage.is_on_call_list(self) -> Bool {
-  :open or :bumped(_)     => true
-  :declined or :booked(_) => false
+  :open or :bumped(_) or :missed(_)          => true
+  :declined or :booked(_) or :reviewed(_, _) => false
 }
 
-// The performance that they have a seat for.
+// The performance that they have a seat for, or had one for and reviewed.
 pub fn Stage.seat(self) -> Moment? {
-  if self is :booked(starts) { starts } else { none }
+  if self is :booked(starts) | :reviewed(starts, _) { starts } else { none }
 }
 
 pub data Invitation { stage: Stage }

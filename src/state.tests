@@ -4,6 +4,8 @@ import ./helpers { august, evening }
 
 const hamlet = Show { details: ShowDetails { title: "Hamlet", venue: "The Caves" } }
 
+const noon = evening(9) - 7h - 30m
+
 const lyn = Critic {
   name: "Lyn",
   outlet: "",
@@ -32,10 +34,10 @@ fn sample_state() -> State {
 }
 
 // Returns whether the rules let this person make this edit. Pat is the only publicist.
-fn is_allowed(user_id: Str, make_edit: fn(edit State)) -> Bool {
+fn is_allowed(user_id: Str, make_edit: fn(edit State), now: Moment = noon) -> Bool {
   role = if user_id == "pat" { Role.publicist } else { Role.assistant }
   before = sample_state()
-  var after = copy before, tx = saved_state.fake_tx(user_id, evening(9) - 7h - 30m, role.rank())
+  var after = copy before, tx = saved_state.fake_tx(user_id, now, role.rank())
   make_edit(edit after)
   saved_state.run_rules(before, after, edit tx)
   tx.broken_rule is none
@@ -101,4 +103,16 @@ test "canceling a performance puts its critics back on the call list" {
   })
 
   expect not is_allowed("pat", db => db.performances.remove(("hamlet", evening(10))))
+}
+
+test "only a booking whose performance has started can be missed" {
+  expect is_allowed("ann", db => set_stage(edit db, :missed(evening(10))), now: evening(10))
+  expect not is_allowed("ann", db => set_stage(edit db, :missed(evening(each(8, 10)))))
+}
+
+test "a review is dated between its performance and today" {
+  (seen, published, is_fine) =
+    each((8, 8, true), (8, 9, true), (8, 7, false), (8, 10, false), (9, 9, false))
+  stage = Stage.reviewed(evening(seen), Review { published: august(published) })
+  expect is_allowed("ann", db => set_stage(edit db, stage)) == is_fine
 }

@@ -11,6 +11,7 @@ import ./critics_screen
 import ./people_screen
 import ./performances_screen
 import ./reset_screens
+import ./reviews_screen
 import ./shows_screen
 import ./sign_in { Welcome }
 

@@ -9,6 +9,7 @@ import ../../src/invitations
 import ./book_dialog { BookDialog }
 import ./holder { HolderOrTake }
 import ./layout { Empty }
+import ./review_forms { NewReviewDialog }
 import ./show_layout { ShowLayout }
 import ./wording
 
@@ -65,6 +66,7 @@ view BookingButtons(booking: Booking) {
   live name = booking.card.name
   live decision = calls.deciding_on(booking.standing)
   var is_moving = false
+  var is_recording = false
 
   action call_off() {
     skip if running
@@ -76,13 +78,36 @@ view BookingButtons(booking: Booking) {
     }
   }
 
+  action record_miss() {
+    skip if running
+
+    question = "Did {@name} miss {edinburgh.moment_text(booking.starts)}?"
+    if await dialog.confirm(
+      question,
+      "They'll go back on the call list.",
+      accept: "They missed it",
+    ) {
+      await Server.invitations.record_miss(@decision.seen)
+    }
+  }
+
+  if booking.has_started {
+    <button class="small" aria-label="Review is out from {@name}" on.click={@is_recording = true}>
+      "Review is out"
+    </button>
+    <button class="small" aria-label="Missed by {@name}" on.click={record_miss()}>"Missed"</button>
+  }
   <menus.Menu aria-label="More for {@name}" class="ghost icon small">
     view label() { <Icon name={icons.ellipsis}/> }
     if not booking.has_started {
       <menus.MenuItem on.click={@is_moving = true}>"Move to another performance"</menus.MenuItem>
+      <menus.MenuItem on.click={@is_recording = true}>"They've reviewed it"</menus.MenuItem>
     }
     <menus.MenuItem on.click={call_off()}>"Call off the booking"</menus.MenuItem>
   </menus.Menu>
+  if @is_recording {
+    <NewReviewDialog name={@name} seen={@decision.seen} on.close={@is_recording = false}/>
+  }
   if @is_moving {
     <BookDialog
       name={@name}

@@ -7,10 +7,12 @@ import ../../share/edinburgh
 import ../../src/call_list { Call, Coming, Outlook }
 import ../../src/critics { Season }
 import ../../src/invitations
+import ../../src/state { Stage }
 import ./book_dialog { BookDialog }
 import ./contact { ContactLinks }
 import ./critic_forms { DatesDialog }
 import ./holder { HolderOrTake }
+import ./review_forms { NewReviewDialog }
 import ./run_strip { RunStrip }
 import ./wording
 import ../../src/holds
@@ -33,14 +35,20 @@ pub view CallRow(call: Call, coming: [Coming], season: Season) {
       if @card.may_chase { <CallButtons call={call} season={season}/> }
     </div>
     <div class="more">
-      if call.standing.stage is :bumped(starts) {
-        <span class="badge danger">
-          "Their booking on {edinburgh.moment_text(starts)} was canceled"
-        </span>
-      }
+      <WhyBack stage={call.standing.stage}/>
       if @card.is_mine and @card.contact is some(contact) { <ContactLinks contact={contact}/> }
     </div>
   </li>
+}
+
+view WhyBack(stage: Stage) {
+  match stage {
+    :bumped(starts) => <span class="badge danger">
+      "Their booking on {edinburgh.moment_text(starts)} was canceled"
+    </span>
+    :missed(starts) => <span class="badge warning">"Missed {edinburgh.moment_text(starts)}"</span>
+    else => {}
+  }
 }
 
 view Timing(outlook: Outlook, today: Date) {
@@ -62,7 +70,7 @@ view Timing(outlook: Outlook, today: Date) {
   </p>
 }
 
-type Asking = nothing | dates | performance
+type Asking = nothing | dates | performance | review
 
 view CallButtons(call: Call, season: Season) {
   live card = call.card
@@ -90,6 +98,7 @@ view CallButtons(call: Call, season: Season) {
     <menus.MenuItem on.click={await Server.invitations.decline(@decision.seen)}>
       "They said no"
     </menus.MenuItem>
+    <menus.MenuItem on.click={@asking = :review}>"They've reviewed it"</menus.MenuItem>
     if @card.is_mine {
       <menus.MenuItem on.click={await Server.holds.let_go(@card.id)}>"Let go"</menus.MenuItem>
     }
@@ -104,6 +113,11 @@ view CallButtons(call: Call, season: Season) {
         on.close={@asking = :nothing}
       />
     }
+    :review => <NewReviewDialog
+      name={@card.name}
+      seen={@decision.seen}
+      on.close={@asking = :nothing}
+    />
     :dates => <DatesDialog card={@card} season={season} on.close={@asking = :nothing}/>
   }
 }

@@ -33,6 +33,9 @@ pub view ShowLayout(show_id: Text, children: view()) at "/shows/{show_id}" in Sh
     <a href="/shows/{show_id}/bookings" aria-current={if @section == "bookings" { "page" }}>
       "Bookings"
     </a>
+    <a href="/shows/{show_id}/reviews" aria-current={if @section == "reviews" { "page" }}>
+      "Reviews"
+    </a>
     <a href="/shows/{show_id}/performances" aria-current={if @section == "performances" { "page" }}>
       "Performances"
     </a>

@@ -1,0 +1,84 @@
+// A show's published reviews.
+import calls { Edit, Seen }
+import time { Date }
+import server/backend { Now, Tx, User }
+import ../share/edinburgh
+import ./access
+import ./critics { Card }
+import ./invitations { Standing }
+import ./state { Performance, Review, State }
+
+// `left` is how many performances there are after the day that it was published.
+pub data Cutting { card: Card, standing: Standing, starts: Moment, review: Review, left: Int }
+
+// What a review can be of: the performances that have started and weren't canceled.
+pub data Played { today: Date, starts: List<Moment> }
+
+// The newest comes first.
+export query for_show(user: User, db: State, show_id: Text) -> List<Cutting> {
+  run = access.run(db, show_id)
+  cuttings = db.critics.all().keys().filter_map(critic_id => {
+    standing = invitations.standing(db, critic_id, show_id)
+    :reviewed(starts, review) = standing.stage else return none
+    card = critics.card(db, access.viewer(user), critic_id)
+    some(Cutting { card, standing, starts, review, left: run.left_after(review.published, 0) })
+  })
+
+  cuttings.sorted_by(cutting => -cutting.review.published.day_number())
+}
+
+export query played(db: State, now: Now, show_id: Text) -> Played {
+  past = access.performances(db, show_id).filter(it => it.starts <= now and not it.is_canceled)
+  Played { today: edinburgh.day_of(now), starts: past.map(performance => performance.starts) }
+}
+
+// This needs no booking, since some critics come unannounced or on another night.
+export mutation record(
+  edit db: State,
+  edit tx: Tx,
+  seen: Seen<Standing>,
+  starts: Moment,
+  review: Review,
+) {
+  critic = invitations.critic_as_seen(db, tx, seen)
+  invitations.check_not_reviewed(critic, seen.value.stage)
+  check_dates(access.performance(db, seen.value.show_id, starts), review, tx.now)
+  invitations.move_to(edit db, seen.value, :reviewed(starts, review))
+}
+
+export mutation update(
+  edit db: State,
+  edit tx: Tx,
+  critic_id: Text,
+  show_id: Text,
+  change: Edit<Review>,
+) -> Review {
+  _ = access.critic_to_chase(db, access.actor(tx), critic_id)
+  standing = invitations.standing(db, critic_id, show_id)
+  :reviewed(starts, saved) = standing.stage else fail calls.not_found(no_review)
+  review = change.over(saved)
+  check_dates(access.performance(db, show_id, starts), review, tx.now)
+  invitations.move_to(edit db, standing, :reviewed(starts, review))
+  review
+}
+
+// For one that was recorded by mistake. The critic's review is then awaited again.
+export mutation remove(edit db: State, edit tx: Tx, seen: Seen<Standing>) {
+  _ = invitations.critic_as_seen(db, tx, seen)
+  :reviewed(starts, _) = seen.value.stage else fail calls.not_found(no_review)
+  invitations.move_to(edit db, seen.value, :booked(starts))
+}
+
+const no_review = "That review has been removed."
+
+fn check_dates(performance: Performance, review: Review, now: Moment) {
+  if performance.is_canceled { fail calls.invalid("That performance was canceled.") }
+  if performance.starts > now { fail calls.invalid("That performance hasn't started yet.") }
+  if review.published < performance.day {
+    fail calls.invalid("That's before the performance that they saw.", field: "published")
+  }
+
+  if review.published > edinburgh.day_of(now) {
+    fail calls.invalid("That's in the future. Record it once it's out.", field: "published")
+  }
+}

@@ -1,0 +1,125 @@
+import test_tabs { css }
+import server/scenarios { move_clock }
+import ./helpers { Office, august, evening, in_office }
+import ./performances
+import ./state { Link }
+
+with scenarios, test_tabs
+
+fn add_review(office: Office, critic_id: Str, seen: Int, published: Int) {
+  review = Review { published: august(published) }
+  office.pat.send(Server.reviews.record(office.seen(critic_id), evening(seen), review))
+}
+
+test "an assistant records a booked critic's review, corrects it and removes it" {
+  in_office(office => {
+    office.book(office.anns_critic("Lyn", [9]), 9)
+    move_clock(2 * 24h)
+    tab = office.ann.open_tab("/shows/{office.show_id}/bookings")
+    tab.click("Review is out from Lyn")
+    expect tab.value("Published on") == "2027-08-11"
+    tab.type("Stars", "4")
+    tab.type("Best quote", "Sweet prince")
+    tab.type("Link", "https://example.com/hamlet")
+    tab.click("Record review")
+    expect tab.is_visible("Nobody is booked") and office.listing(9).guests.size == 1
+
+    tab.click("Reviews")
+    expect tab.texts(css(".cutting :is(.stars, blockquote, h3, small)")) == [
+      "★★★★",
+      "“Sweet prince”",
+      "Lyn · The Stage",
+      "Out Wed 11 Aug, with 6 performances left to sell",
+    ]
+    expect tab.attribute("Read the review", "href") == "https://example.com/hamlet"
+
+    tab.click("More for Lyn")
+    tab.click("Edit")
+    tab.type("Published on", "2027-08-08")
+    tab.click("Save")
+    expect tab.is_visible("That's before the performance that they saw.")
+    tab.type("Published on", "2027-08-10")
+    tab.click("Save")
+    expect tab.is_visible("Out Tue 10 Aug, with 7 performances left to sell")
+
+    tab.click("More for Lyn")
+    tab.click("Remove")
+    tab.click("Remove it")
+    expect tab.is_visible("No reviews yet")
+    tab.click("Bookings")
+    expect tab.texts(css(".seat")) == ["Mon 9 Aug, 19:30"]
+  })
+}
+
+test "a critic who came unannounced is recorded from the call list, and the newest is first" {
+  in_office(office => {
+    add_review(office, office.add_critic("Abe", []), 8, 8)
+    _ = office.anns_critic("Lyn", [])
+    move_clock(24h)
+    tab = office.ann.open_tab("/shows/{office.show_id}")
+    tab.click("More for Lyn")
+    tab.click("They've reviewed it")
+    tab.type("Performance they saw", "Sun 8 Aug, 19:30")
+    tab.click("Record review")
+    expect office.call_list().is_empty() and office.listing(8).guests.size == 2
+    tab.click("Reviews")
+    expect tab.texts(css(".cutting h3")) == ["Lyn · The Stage", "Abe · The Stage"]
+    expect not tab.is_visible("More for Abe")
+  })
+}
+
+test "a missed visit puts the critic back on the list, at what they're now worth" {
+  in_office(office => {
+    lyn = office.anns_critic("Lyn", [9, 12])
+    office.book(lyn, 9)
+    booked = office.seen(lyn, :booked(evening(9)))
+    expect office.ann.send(Server.invitations.record_miss(booked)) fails e
+      and e.message.contains("hasn't started")
+
+    move_clock(24h)
+    expect office.ann.send(Server.invitations.book(booked, evening(12))) fails e
+      and e.message.contains("Their performance has started.")
+    tab = office.ann.open_tab("/shows/{office.show_id}/bookings")
+    tab.click("Missed by Lyn")
+    tab.click("They missed it")
+    tab.click("Call list")
+    expect tab.is_visible("Missed Mon 9 Aug, 19:30") and office.call_list() == ["Lyn 3"]
+  })
+}
+
+test "a review whose dates can't be right is refused" {
+  in_office(office => {
+    lyn = office.add_critic("Lyn", [])
+    expect add_review(office, lyn, 9, 9) fails e
+      and e.message == "That performance hasn't started yet."
+    expect add_review(office, lyn, 8, 10) fails e and e.message.contains("in the future")
+    office.cancel(8)
+    expect add_review(office, lyn, 8, 9) fails e and e.message == "That performance was canceled."
+  })
+}
+
+test "nothing else that's done to a critic or a performance wipes out a review" {
+  in_office(office => {
+    lyn = office.anns_critic("Lyn", [10])
+    add_review(office, lyn, 8, 9)
+    review = Review { published: august(9) }
+    reviewed = office.seen(lyn, :reviewed(evening(8), review))
+    call = each(
+      Server.invitations.book(reviewed, evening(10)),
+      Server.invitations.decline(reviewed),
+      Server.invitations.reopen(reviewed),
+      Server.invitations.record_miss(reviewed),
+      Server.reviews.record(reviewed, evening(8), review),
+      Server.performances.cancel(Seen.of(office.listing(8))),
+    )
+    expect office.pat.send(call) fails e and e.kind is :invalid
+
+    expect office.bo.send(Server.reviews.remove(reviewed)) fails e and e.kind is :forbidden
+    expect office.bo.send(
+      Server.reviews.update(lyn, office.show_id, Edit.of(review, review))
+    ) fails e and e.kind is :forbidden
+    expect office.bo.send(Server.reviews.for_show(office.show_id)).size == 1
+  })
+}
+
+expect Link.of("javascript:alert(1)") is none
