@@ -4,6 +4,7 @@ import unicode
 import server/backend { Now, User }
 import ./access
 import ./critics { Card }
+import ./history { Line }
 import ./invitations { Standing }
 import ./state { State }
 import ./timing { Diary, Run }
@@ -14,7 +15,7 @@ pub data Chance { key starts: Moment, review_day: Date, left: Int }
 // What a critic is worth to a show. `chances` are in order, and the value is that of the first.
 pub data Outlook { value: Int, last_call: Moment?, chances: List<Chance> }
 
-pub data Call { card: Card, standing: Standing, outlook: Outlook }
+pub data Call { card: Card, standing: Standing, outlook: Outlook, latest_note: Line? }
 
 // A performance that hasn't started.
 pub data Coming { key starts: Moment, day: Date, is_canceled: Bool }
@@ -27,6 +28,7 @@ export query for_show(user: User, db: State, now: Now, show_id: Text) -> CallLis
     card: critics.card(db, access.viewer(user), critic_id),
     standing: invitations.standing(db, critic_id, show_id),
     outlook: outlook(run, access.diary(db, critic_id, show_id), now),
+    latest_note: history.latest_note(db, critic_id),
   })
 
   CallList {

@@ -8,6 +8,7 @@ import ../share/edinburgh
 import ./access
 import ./access { Caller }
 import ./account
+import ./history
 import ./state { Contact, Critic, CriticName, DaysToPublish, FreeDays, Label, SavedContact, State }
 
 pub data Holder { id: Text, name: Text }
@@ -97,6 +98,7 @@ export mutation set_dates(
   free_days = tidied(change.over(critic.free_days))
   check_bookings_fit(db, id, free_days, tx.now)
   db.critics.put(id, Critic { ..critic, free_days })
+  history.write(edit db, edit tx, id, "Changed their dates")
   free_days
 }
 

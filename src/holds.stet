@@ -3,17 +3,20 @@ import calls { Seen }
 import server/backend { Staff, Tx }
 import ./access
 import ./account
+import ./history
 import ./state { Hold, State }
 
 pub data Holding { critic_id: Text, holder_id: Text? }
 
 export mutation take_on(edit db: State, edit tx: Tx, critic_id: Text) {
   critic = access.critic(db, critic_id)
-  if db.holder_of(critic_id) is some(holder_id) and holder_id != tx.user_id {
+  if db.holder_of(critic_id) is some(holder_id) {
+    if holder_id == tx.user_id { return }
     fail calls.invalid("{account.name_of(db, holder_id)} has already taken {critic.name}.")
   }
 
   db.holds.put(critic_id, Hold { holder_id: tx.user_id })
+  history.write(edit db, edit tx, critic_id, "Took them on")
 }
 
 // This only ever ends the caller's own hold, even a publicist's, so a late call does no harm.
@@ -22,6 +25,7 @@ export mutation let_go(edit db: State, edit tx: Tx, critic_id: Text) {
   if db.holder_of(critic_id) != tx.user_id { fail calls.forbidden("You don't hold {critic.name}.") }
 
   db.holds.remove(critic_id)
+  history.write(edit db, edit tx, critic_id, "Let them go")
 }
 
 // Gives a critic to someone, or to nobody.
@@ -35,17 +39,23 @@ export mutation hand_over(
   critic_id = seen.value.critic_id
   _ = access.critic(db, critic_id)
   seen.check_unchanged(Holding { critic_id, holder_id: db.holder_of(critic_id) })
-  holder_id = new_holder_id else return db.holds.remove(critic_id)
+  holder_id = new_holder_id else return release(edit db, edit tx, critic_id)
   if tx.members.get(holder_id)?.disabled != false {
     fail calls.invalid("That person is no longer on the team.")
   }
 
   db.holds.put(critic_id, Hold { holder_id })
+  history.write(edit db, edit tx, critic_id, "Handed them to {account.name_of(db, holder_id)}")
 }
 
 // Frees the critics of someone who is leaving, so that others can take them.
-pub fn release_all(edit db: State, person_id: Str) {
+pub fn release_all(edit db: State, edit tx: Tx, person_id: Str) {
   for critic_id in db.holds.all().keys() {
-    if db.holder_of(critic_id) == person_id { db.holds.remove(critic_id) }
+    if db.holder_of(critic_id) == person_id { release(edit db, edit tx, critic_id) }
   }
+}
+
+fn release(edit db: State, edit tx: Tx, critic_id: Str) {
+  db.holds.remove(critic_id)
+  history.write(edit db, edit tx, critic_id, "Freed them for anyone to take")
 }

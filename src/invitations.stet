@@ -4,6 +4,7 @@ import calls { Seen }
 import server/backend { Tx }
 import ../share/edinburgh
 import ./access
+import ./history
 import ./state { Critic, Invitation, Stage, State }
 import ./timing { Obstacle }
 
@@ -28,7 +29,7 @@ export mutation book(edit db: State, edit tx: Tx, seen: Seen<Standing>, starts: 
     fail calls.invalid(explain(obstacle, critic.name, edinburgh.moment_text(starts)))
   }
 
-  move_to(edit db, seen.value, :booked(starts))
+  move_to(edit db, edit tx, seen.value, :booked(starts))
 }
 
 fn explain(obstacle: Obstacle, name: Str, when: Str) -> Text {
@@ -47,13 +48,13 @@ export mutation decline(edit db: State, edit tx: Tx, seen: Seen<Standing>) {
     fail calls.invalid("{critic.name} isn't on the call list.")
   }
 
-  move_to(edit db, seen.value, :declined)
+  move_to(edit db, edit tx, seen.value, :declined)
 }
 
 // Calls off a booking, takes back a no, or records that a critic knows of a cancellation.
 export mutation reopen(edit db: State, edit tx: Tx, seen: Seen<Standing>) {
   check_not_reviewed(critic_as_seen(db, tx, seen), seen.value.stage)
-  move_to(edit db, seen.value, :open)
+  move_to(edit db, edit tx, seen.value, :open)
 }
 
 // Puts a critic who didn't turn up back on the call list.
@@ -64,11 +65,11 @@ export mutation record_miss(edit db: State, edit tx: Tx, seen: Seen<Standing>) {
     fail calls.invalid("That performance hasn't started. If they can't come, call off the booking.")
   }
 
-  move_to(edit db, seen.value, :missed(starts))
+  move_to(edit db, edit tx, seen.value, :missed(starts))
 }
 
 // Puts everyone who is booked into a performance back on the call list.
-pub fn bump_all(edit db: State, show_id: Str, starts: Moment) {
+pub fn bump_all(edit db: State, edit tx: Tx, show_id: Str, starts: Moment) {
   for (critic_id, _) in db.invitations.all_with_key(it => it.seat, (show_id, starts)).keys() {
     current = standing(db, critic_id, show_id)
     if current.stage is :reviewed(_, _) {
@@ -76,7 +77,7 @@ pub fn bump_all(edit db: State, show_id: Str, starts: Moment) {
       fail calls.invalid("{name} has reviewed that performance, so it can't be canceled.")
     }
 
-    move_to(edit db, current, :bumped(starts))
+    move_to(edit db, edit tx, current, :bumped(starts))
   }
 }
 
@@ -95,6 +96,25 @@ pub fn check_not_reviewed(critic: Critic, stage: Stage) {
   }
 }
 
-pub fn move_to(edit db: State, from: Standing, stage: Stage) {
+// Saves a critic's new stage, and a line about it in their history.
+pub fn move_to(edit db: State, edit tx: Tx, from: Standing, stage: Stage) {
+  if stage == from.stage { return }
+  title = access.show(db, from.show_id).details.title
   db.invitations.put((from.critic_id, from.show_id), Invitation { stage })
+  history.write(edit db, edit tx, from.critic_id, "{title}: {describe(from.stage, stage)}")
+}
+
+fn describe(from: Stage, to: Stage) -> Text {
+  match (from, to) {
+    (:reviewed(_, _), :reviewed(_, _)) => "edited their review"
+    (:reviewed(_, _), _) => "removed their review"
+    (_, :reviewed(_, review)) => "their review came out on {edinburgh.day_text(review.published)}"
+    (_, :booked(starts)) => "booked them for {edinburgh.moment_text(starts)}"
+    (_, :bumped(starts)) => "canceled {edinburgh.moment_text(starts)}, which they were booked for"
+    (_, :missed(starts)) => "they missed {edinburgh.moment_text(starts)}"
+    (_, :declined) => "they said no"
+    (:booked(starts), :open) => "called off their booking for {edinburgh.moment_text(starts)}"
+    (:bumped(_), :open) => "told them of the cancellation"
+    (_, :open) => "put them back on the call list"
+  }
 }

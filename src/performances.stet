@@ -79,11 +79,11 @@ fn check_days(days: [Date], today: Date) {
 }
 
 // One that has already started can be canceled too, since it may only be recorded the next day.
-export mutation cancel(_: Staff, edit db: State, seen: Seen<Listing>) {
+export mutation cancel(_: Staff, edit db: State, edit tx: Tx, seen: Seen<Listing>) {
   Listing { show_id, starts, .. } = seen.value
   performance = unchanged(db, seen)
   db.performances.put((show_id, starts), Performance { ..performance, is_canceled: true })
-  invitations.bump_all(edit db, show_id, starts)
+  invitations.bump_all(edit db, edit tx, show_id, starts)
 }
 
 // Its critics stay on the call list, since they may have made other plans.

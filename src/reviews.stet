@@ -43,7 +43,7 @@ export mutation record(
   critic = invitations.critic_as_seen(db, tx, seen)
   invitations.check_not_reviewed(critic, seen.value.stage)
   check_dates(access.performance(db, seen.value.show_id, starts), review, tx.now)
-  invitations.move_to(edit db, seen.value, :reviewed(starts, review))
+  invitations.move_to(edit db, edit tx, seen.value, :reviewed(starts, review))
 }
 
 export mutation update(
@@ -58,7 +58,7 @@ export mutation update(
   :reviewed(starts, saved) = standing.stage else fail calls.not_found(no_review)
   review = change.over(saved)
   check_dates(access.performance(db, show_id, starts), review, tx.now)
-  invitations.move_to(edit db, standing, :reviewed(starts, review))
+  invitations.move_to(edit db, edit tx, standing, :reviewed(starts, review))
   review
 }
 
@@ -66,7 +66,7 @@ export mutation update(
 export mutation remove(edit db: State, edit tx: Tx, seen: Seen<Standing>) {
   _ = invitations.critic_as_seen(db, tx, seen)
   :reviewed(starts, _) = seen.value.stage else fail calls.not_found(no_review)
-  invitations.move_to(edit db, seen.value, :booked(starts))
+  invitations.move_to(edit db, edit tx, seen.value, :booked(starts))
 }
 
 const no_review = "That review has been removed."

@@ -6,6 +6,7 @@ import ./account_mail
 import ./bookings
 import ./call_list
 import ./critics
+import ./history
 import ./holds
 import ./invitations
 import ./people
@@ -29,6 +30,7 @@ pub fn add(edit router: backend.Router) {
   bookings.add_routes(edit router)
   call_list.add_routes(edit router)
   critics.add_routes(edit router)
+  history.add_routes(edit router)
   holds.add_routes(edit router)
   invitations.add_routes(edit router)
   people.add_routes(edit router)

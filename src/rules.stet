@@ -9,7 +9,17 @@ pub State is saved_state.Stored {
 
   fn rules(before: State, after: State, edit tx: saved_state.Tx) {
     // A new table won't compile until it's listed here, as a reminder to give it a rule.
-    State { names, shows: _, performances: _, critics: _, contacts: _, holds, invitations } = after
+    State {
+      names,
+      shows: _,
+      performances: _,
+      critics: _,
+      contacts: _,
+      holds,
+      invitations,
+      history,
+    } = after
+
     is_publicist = roles.is_publicist(tx.role)
 
     only_own_name = names.all_changes(before.names, (id, _, _) => id == tx.user_id)
@@ -68,6 +78,20 @@ pub State is saved_state.Stored {
       reviews_are_dated_rightly(before, after, tx.now),
     )
     proved require kept_reviews
+
+    only_honest_lines = history.all_changes(before.history, ((critic_id, _), was, entry) => {
+      was is none
+        and entry?.author_id == tx.user_id
+        and (is_publicist
+          or before.holder_of(critic_id) == tx.user_id
+          or after.holder_of(critic_id) == tx.user_id)
+    })
+
+    kept_history = tx.keeps_rule(
+      "a history is only added to, by its critic's holder or a publicist, in their own name",
+      only_honest_lines,
+    )
+    proved require kept_history
   }
 
   // These are also tested on all the rows that a new release starts with.

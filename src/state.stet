@@ -94,6 +94,9 @@ pub InvitationIndexes is store.Indexes<(Text, Text), Invitation> {
   }
 }
 
+// A line in a critic's history. It's a note if someone typed it, and otherwise the app wrote it.
+pub data Entry { at: Moment, author_id: Text, text: Text, is_note: Bool = false }
+
 pub type State {
   // By user id. Show these to others, and not email addresses.
   pub names: store.Table<Text, UserName> = store.Table(),
@@ -112,6 +115,7 @@ pub type State {
   // By critic id and show id, so a critic can't be booked twice for one show. No row means `open`.
   pub invitations: store.Table<(Text, Text), Invitation, store.InMemory, InvitationIndexes> =
     store.Table(),
+  pub history: store.Table<(Text, Text), Entry> = store.Table(),  // by critic id and id
 }
 
 pub State is store.Tables

@@ -22,6 +22,8 @@ fn set_stage(edit db: State, stage: Stage) {
   db.invitations.put(("lyn", "hamlet"), Invitation { stage })
 }
 
+fn line_by(author_id: Str) -> Entry { Entry { at: noon, author_id, text: "No answer" } }
+
 // Ann holds Lyn, who is booked for the 10th. The 11th is canceled, and it's noon on the 9th.
 fn sample_state() -> State {
   var sample = State {}
@@ -29,6 +31,7 @@ fn sample_state() -> State {
   sample.critics.insert("lyn", lyn)
   for day in 8..=12 { add_performance(edit sample, day, is_canceled: day == 11) }
   set_stage(edit sample, :booked(evening(10)))
+  sample.history.insert(("lyn", "1"), line_by("ann"))
   sample.holds.insert("lyn", Hold { holder_id: "ann" })
   sample
 }
@@ -115,4 +118,12 @@ test "a review is dated between its performance and today" {
     each((8, 8, true), (8, 9, true), (8, 7, false), (8, 10, false), (9, 9, false))
   stage = Stage.reviewed(evening(seen), Review { published: august(published) })
   expect is_allowed("ann", db => set_stage(edit db, stage)) == is_fine
+}
+
+test "a history is only added to, by its critic's holder or a publicist, in their own name" {
+  expect is_allowed("ann", db => db.history.put(("lyn", "2"), line_by("ann")))
+  expect not is_allowed("bo", db => db.history.put(("lyn", "2"), line_by(each("ann", "bo"))))
+  expect not is_allowed("pat", db => db.history.put(("lyn", "2"), line_by("ann")))
+  expect not is_allowed("pat", db => db.history.put(("lyn", "1"), line_by("pat")))
+  expect not is_allowed("pat", db => db.history.remove(("lyn", "1")))
 }

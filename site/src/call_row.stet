@@ -11,6 +11,7 @@ import ../../src/state { Stage }
 import ./book_dialog { BookDialog }
 import ./contact { ContactLinks }
 import ./critic_forms { DatesDialog }
+import ./history_views { LatestNote, NoteDialog }
 import ./holder { HolderOrTake }
 import ./review_forms { NewReviewDialog }
 import ./run_strip { RunStrip }
@@ -37,6 +38,7 @@ pub view CallRow(call: Call, coming: [Coming], season: Season) {
     <div class="more">
       <WhyBack stage={call.standing.stage}/>
       if @card.is_mine and @card.contact is some(contact) { <ContactLinks contact={contact}/> }
+      if call.latest_note is some(note) { <LatestNote line={note}/> }
     </div>
   </li>
 }
@@ -70,7 +72,7 @@ view Timing(outlook: Outlook, today: Date) {
   </p>
 }
 
-type Asking = nothing | dates | performance | review
+type Asking = nothing | dates | performance | review | note
 
 view CallButtons(call: Call, season: Season) {
   live card = call.card
@@ -89,6 +91,7 @@ view CallButtons(call: Call, season: Season) {
   }
   <menus.Menu aria-label="More for {@card.name}" class="ghost icon small">
     view label() { <Icon name={icons.ellipsis}/> }
+    <menus.MenuItem on.click={@asking = :note}>"Add a note"</menus.MenuItem>
     <menus.MenuItem on.click={@asking = :dates}>"Change dates"</menus.MenuItem>
     if call.standing.stage is :bumped(_) {
       <menus.MenuItem on.click={await Server.invitations.reopen(@decision.seen)}>
@@ -118,6 +121,7 @@ view CallButtons(call: Call, season: Season) {
       seen={@decision.seen}
       on.close={@asking = :nothing}
     />
+    :note => <NoteDialog card={@card} on.close={@asking = :nothing}/>
     :dates => <DatesDialog card={@card} season={season} on.close={@asking = :nothing}/>
   }
 }

@@ -4,14 +4,17 @@ import ../../src/account
 import ../../src/critics { Card, Season }
 import ./contact { ContactLinks }
 import ./critic_forms { DatesDialog, EditCriticDialog }
+import ./history_views { History }
 import ./holder { HandOverMenu, HolderName, LetGoButton, TakeButton }
 import ./layout { Shell }
 import ./wording
+import ../../src/history
 
-view CriticScreen(id: Text) at "/critics/{id}" in Shell {
+view CriticScreen(id: Text, before: Text? = none) at "/critics/{id}" in Shell {
   live me = await Server.account.me()
   live card = await Server.critics.one(id)
   live season = await Server.critics.season()
+  live history_page = await Server.history.of_critic(id, before)
   var is_editing = false
 
   <title>{@card.name}</title>
@@ -28,6 +31,7 @@ view CriticScreen(id: Text) at "/critics/{id}" in Shell {
     }
   </header>
   <Facts card={@card} season={@season} is_publicist={@me.is_publicist}/>
+  <History card={@card} page={@history_page} is_newest={before is none}/>
   if @is_editing {
     <EditCriticDialog card={@card} season={@season} on.close={@is_editing = false}/>
   }
