@@ -3,10 +3,11 @@ import time { Date }
 import unicode
 import server/backend { Now, User }
 import ./access
+import ./access { Caller }
 import ./critics { Card }
 import ./history { Line }
 import ./invitations { Standing }
-import ./state { State }
+import ./state { Stage, State }
 import ./timing { Diary, Run }
 
 // A performance that a critic can attend, and what would be left to sell once their review was out.
@@ -22,10 +23,27 @@ pub data Coming { key starts: Moment, day: Date, is_canceled: Bool }
 
 pub data CallList { coming: List<Coming>, calls: List<Call>, declined: List<Call> }
 
+// Where a critic has got to with one show, and what they'd be worth to it.
+pub data Prospect { key show_id: Text, title: Text, stage: Stage, outlook: Outlook }
+
+// The newest show comes first.
+export query for_critic(db: State, now: Now, critic_id: Text) -> List<Prospect> {
+  db.shows.all().reversed().keys().map(show_id => Prospect {
+    show_id,
+    title: access.show(db, show_id).details.title,
+    stage: db.stage_of(critic_id, show_id),
+    outlook: outlook(access.run(db, show_id), access.diary(db, critic_id, show_id), now),
+  })
+}
+
 export query for_show(user: User, db: State, now: Now, show_id: Text) -> CallList {
+  of_show(db, access.viewer(user), now, show_id)
+}
+
+pub fn of_show(db: State, caller: Caller, now: Moment, show_id: Str) -> CallList {
   run = access.run(db, show_id)
   everyone = db.critics.all().keys().map(critic_id => Call {
-    card: critics.card(db, access.viewer(user), critic_id),
+    card: critics.card(db, caller, critic_id),
     standing: invitations.standing(db, critic_id, show_id),
     outlook: outlook(run, access.diary(db, critic_id, show_id), now),
     latest_note: history.latest_note(db, critic_id),

@@ -1,17 +1,61 @@
 // The shows that the office is working on.
 import calls { Edit }
-import server/backend { Staff, Tx }
+import time { Date }
+import server/backend { Now, Staff, Tx, User }
 import ./access
-import ./state { Show, ShowDetails, State }
+import ./access { Caller }
+import ./call_list { Call }
+import ./state { Performance, Show, ShowDetails, State }
 
-pub data Overview { key id: Text, details: ShowDetails }
+pub data NextCall { key critic_id: Text, name: Text, outlet: Text, value: Int }
 
-export query list(db: State) -> List<Overview> {
-  db.shows.all().map(row => Overview { id: row.key(), details: row.value().details })
+// How a show is doing. `dates` are its first and last days, and `next_calls` the top of its list.
+pub data Overview {
+  key id: Text,
+  details: ShowDetails,
+  dates: (Date, Date)?,
+  performances_left: Int,
+  worth_chasing: Int,
+  to_be_told: Int,
+  booked: Int,
+  reviews: Int,
+  next_calls: List<NextCall>,
 }
 
-export query one(db: State, id: Text) -> Overview {
-  Overview { id, details: access.show(db, id).details }
+// Shows whose runs are over go last.
+export query list(user: User, db: State, now: Now) -> List<Overview> {
+  overviews = db.shows.all().keys().map(id => overview(db, access.viewer(user), now, id))
+  overviews.sorted_by(it => it.dates is not none and it.performances_left == 0)
+}
+
+export query one(user: User, db: State, now: Now, id: Text) -> Overview {
+  overview(db, access.viewer(user), now, id)
+}
+
+fn overview(db: State, caller: Caller, now: Moment, id: Str) -> Overview {
+  going_ahead = access.performances(db, id).filter(performance => not performance.is_canceled)
+  stages = db.critics.all().keys().map(critic_id => db.stage_of(critic_id, id))
+  worthwhile = call_list.of_show(db, caller, now, id).calls.filter(call => call.outlook.value > 0)
+  Overview {
+    id,
+    details: access.show(db, id).details,
+    dates: first_and_last_days(going_ahead),
+    performances_left: going_ahead.count(performance => performance.starts > now),
+    worth_chasing: worthwhile.size,
+    to_be_told: stages.count(stage => stage is :bumped(_)),
+    booked: stages.count(stage => stage is :booked(_)),
+    reviews: stages.count(stage => stage is :reviewed(_, _)),
+    next_calls: worthwhile[..min(3, worthwhile.size)].map(next_call),
+  }
+}
+
+fn first_and_last_days(performances: [Performance]) -> (Date, Date)? {
+  ((try performances.first()).day, (try performances.last()).day)
+}
+
+fn next_call(call: Call) -> NextCall {
+  Call { card, outlook, .. } = call
+  NextCall { critic_id: card.id, name: card.name, outlet: card.outlet, value: outlook.value }
 }
 
 export mutation add(_: Staff, edit db: State, edit tx: Tx, details: ShowDetails) -> Text {

@@ -1,8 +1,11 @@
 import test_tabs { css }
 import server/scenarios
 import ./account { joined, signed_in }
-import ./helpers { in_office }
+import ./helpers { august, clock, evening, in_office }
 import ./main { play }
+import ./state { Review }
+import ./reviews
+import ./performances
 
 with scenarios, test_tabs
 
@@ -35,6 +38,44 @@ test "a publicist edits a show" {
     tab.type("Title", "Hamlet II")
     tab.type("Venue", "")
     tab.click("Save")
-    expect tab.texts(css("hgroup > *")) == ["Hamlet II", "60 minutes"]
+    expect tab.texts(css("hgroup > *")) == ["Hamlet II", "8 Aug to 18 Aug · 60 minutes"]
+  })
+}
+
+test "a show's card and its tabs count what's left, worth chasing, booked and reviewed" {
+  in_office(office => {
+    for (name, day) in [("Abe", 13), ("Bea", 9), ("Cal", 10), ("Dot", 14), ("Eve", 17)] {
+      _ = office.add_critic(name, [day], 0)
+    }
+
+    for name in ["Fay", "Gil"] { office.book(office.add_critic(name, [11]), 11) }
+    office.book(office.add_critic("Hal", [18]), 18)
+    office.cancel(18)
+    ida = office.seen(office.add_critic("Ida", [9]))
+    office.pat.send(Server.reviews.record(ida, evening(8), Review { published: august(9) }))
+
+    tab = office.bo.open_tab("/")
+    expect tab.is_visible("The Caves · 8 Aug to 17 Aug · 60 minutes")
+    expect tab.texts(css(".figures dd")) == ["8", "4", "2", "1"]
+    expect tab.is_visible("1 critic to tell of a cancellation")
+    expect tab.texts(css("ol .badge")) == ["7", "6", "3"].map(value => "{value} left to sell")
+    expect tab.texts(css("ol li"))[0].starts_with("Bea")
+    tab.click("Open the call list")
+    expect tab.texts(css(".sections .badge")) == ["4", "2", "1", "8"]
+    expect tab.attribute("Call list", "aria-current") == "page"
+  })
+}
+
+test "each show has its own standing with a critic, and one that's over is listed last" {
+  in_office(office => {
+    lyn = office.add_critic("Lyn", [10, 17, 20], 1)
+    lear = office.pat.send(Server.shows.add(ShowDetails { title: "Lear", venue: "" }))
+    _ = office.pat.send(Server.performances.add(lear, [20, 21, 22, 23].map(august), clock(12, 0)))
+    office.book(lyn, 10)
+    expect office.bo.open_tab("/critics/{lyn}").texts(css(".prospects small"))
+      == ["2 left to sell · chase until Fri 20 Aug, 12:00", "Booked for Tue 10 Aug, 19:30"]
+
+    scenarios.move_clock(10 * 24h)
+    expect signed_in("bo").open_tab("/").texts(css("h2")) == ["Lear", "Hamlet"]
   })
 }

@@ -1,12 +1,13 @@
 // All that the office knows about one critic.
-import icons { Icon }
 import ../../src/account
+import ../../src/call_list
 import ../../src/critics { Card, Season }
 import ./contact { ContactLinks }
 import ./critic_forms { DatesDialog, EditCriticDialog }
+import ./critic_shows { CriticShows }
 import ./history_views { History }
 import ./holder { HandOverMenu, HolderName, LetGoButton, TakeButton }
-import ./layout { Shell }
+import ./layout { EditButton, Shell }
 import ./wording
 import ../../src/history
 
@@ -15,6 +16,7 @@ view CriticScreen(id: Text, before: Text? = none) at "/critics/{id}" in Shell {
   live card = await Server.critics.one(id)
   live season = await Server.critics.season()
   live history_page = await Server.history.of_critic(id, before)
+  live prospects = await Server.call_list.for_critic(id)
   var is_editing = false
 
   <title>{@card.name}</title>
@@ -24,14 +26,16 @@ view CriticScreen(id: Text, before: Text? = none) at "/critics/{id}" in Shell {
       <p>{wording.byline(@card)}</p>
     </hgroup>
     if @me.is_publicist {
-      <button class="ghost" on.click={@is_editing = true}>
-        <Icon name={icons.pencil}/>
-        "Edit critic"
-      </button>
+      <EditButton label="Edit critic" on.click={@is_editing = true}/>
     }
   </header>
   <Facts card={@card} season={@season} is_publicist={@me.is_publicist}/>
-  <History card={@card} page={@history_page} is_newest={before is none}/>
+  <div class="columns">
+    <section class="wide stack">
+      <History card={@card} page={@history_page} is_newest={before is none}/>
+    </section>
+    <section class="stack"><CriticShows prospects={@prospects}/></section>
+  </div>
   if @is_editing {
     <EditCriticDialog card={@card} season={@season} on.close={@is_editing = false}/>
   }

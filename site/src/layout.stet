@@ -77,6 +77,14 @@ view AccountMenu(name: Str) {
 // the div.
 pub view Field(label: Str, ...input) {<div><label>{label} <input .../></label></div>}
 
+// Goes beside a screen's heading.
+pub view EditButton(label: Str, on.click) {
+  <button class="ghost edit" aria-label={label} on.click={on.click()}>
+    <Icon name={icons.pencil}/>
+    <span class="wide-only">{label}</span>
+  </button>
+}
+
 // The buttons at the end of a form in a dialog.
 pub view FormButtons(submit: Str, on.cancel) {
   <footer>

@@ -41,16 +41,38 @@ view ShowsScreen() at "/" in Shell {
     </Empty>
   }
   <div class="show-cards">
-    for overview in @overviews { <ShowCard overview={overview}/> }
+    for overview in @overviews { <ShowCard show={overview}/> }
   </div>
   if @is_adding { <NewShowDialog on.close={@is_adding = false}/> }
 }
 
-view ShowCard(overview: Overview) {
+view ShowCard(show: Overview) {
   <article class="card stack show-card">
     <hgroup>
-      <h2><a href="/shows/{overview.id}">{overview.details.title}</a></h2>
-      <p>{wording.billing(overview.details)}</p>
+      <h2><a href="/shows/{show.id}">{show.details.title}</a></h2>
+      <p>{wording.billing(show)}</p>
     </hgroup>
+    <dl class="figures">
+      <div><dt>"Performances left"</dt><dd>"{show.performances_left}"</dd></div>
+      <div><dt>"Worth chasing"</dt><dd>"{show.worth_chasing}"</dd></div>
+      <div><dt>"Booked"</dt><dd>"{show.booked}"</dd></div>
+      <div><dt>"Reviews"</dt><dd>"{show.reviews}"</dd></div>
+    </dl>
+    if show.to_be_told > 0 {
+      <p class="alert danger">
+        "{show.to_be_told.with_noun("critic", "critics")} to tell of a cancellation"
+      </p>
+    }
+    if not show.next_calls.is_empty() {
+      <ol class="list" aria-label="Ring these first">
+        for call in show.next_calls {
+          <li>
+            <div>{call.name}<small>{call.outlet}</small></div>
+            <span class="badge primary">"{call.value} left to sell"</span>
+          </li>
+        }
+      </ol>
+    }
+    <a class="button" href="/shows/{show.id}">"Open the call list"</a>
   </article>
 }

@@ -2,10 +2,11 @@
 import time { Date }
 import zone
 import ../../src/critics { Card }
-import ../../src/state { ShowDetails }
+import ../../src/shows { Overview }
 
-pub fn billing(show: ShowDetails) -> Text {
-  joined([show.venue, show.minutes.with_noun("minute", "minutes")])
+pub fn billing(show: Overview) -> Text {
+  run = show.dates.map(((first, last)) => "{short_date(first)} to {short_date(last)}") else ""
+  joined([show.details.venue, run, show.details.minutes.with_noun("minute", "minutes")])
 }
 
 pub fn performances(count: Int) -> Text { count.with_noun("performance", "performances") }

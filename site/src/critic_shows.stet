@@ -1,0 +1,39 @@
+// Where one critic has got to with each show.
+import ../../share/edinburgh
+import ../../src/call_list { Prospect }
+
+pub view CriticShows(prospects: [Prospect]) {
+  <h2>"Shows"</h2>
+  if prospects.is_empty() { <p class="muted">"There are no shows yet."</p> }
+  <ul class="list prospects">
+    for prospect in prospects {
+      <li>
+        <div>
+          <a href={address(prospect)}>{prospect.title}</a><small>{summary(prospect)}</small>
+        </div>
+      </li>
+    }
+  </ul>
+}
+
+// The screen on which something can be done about it.
+fn address(prospect: Prospect) -> Href {
+  match prospect.stage {
+    :booked(_) => "/shows/{prospect.show_id}/bookings"
+    :reviewed(_, _) => "/shows/{prospect.show_id}/reviews"
+    else => "/shows/{prospect.show_id}"
+  }
+}
+
+fn summary(prospect: Prospect) -> Text {
+  match prospect.stage {
+    :booked(starts) => "Booked for {edinburgh.moment_text(starts)}"
+    :reviewed(_, review) => "Reviewed on {edinburgh.day_text(review.published)}"
+    :declined => "Said no"
+    :open | :bumped(_) | :missed(_) => match prospect.outlook.last_call {
+      some(last) =>
+        "{prospect.outlook.value} left to sell · chase until {edinburgh.moment_text(last)}"
+      none => "No longer worth chasing"
+    }
+  }
+}
