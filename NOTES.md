@@ -55,3 +55,4 @@ The brief leaves these open. Each has the answer that the app gives today.
 - A review can be recorded without a booking, for a critic who came unannounced. Removing a review leaves its critic booked, with the review awaited.
 - A performance that has been reviewed can't be canceled.
 - A review that's overdue is valued as if it came out today.
+- A show or a critic can be deleted only while it has no bookings or reviews. A critic's history goes with them.

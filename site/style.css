@@ -8,6 +8,7 @@
 h1 { font-size: clamp(1.6rem, 5vw, 2.1rem); overflow-wrap: anywhere }
 header:has(> .edit) { flex-wrap: nowrap }
 header > .edit { flex: none }
+footer > .delete { margin-inline-end: auto; color: var(--destructive) }
 .brand { font-family: var(--font-heading); font-size: 1.2rem }
 .brand svg { fill: currentColor }
 .stars { color: var(--warning-mark); letter-spacing: 0.08em; white-space: nowrap }

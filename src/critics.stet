@@ -1,5 +1,5 @@
 // The office's critics, whom all of its shows share.
-import calls { Edit }
+import calls { Edit, Seen }
 import time { Date }
 import unicode
 import server/backend { Now, Staff, Tx, User }
@@ -100,6 +100,24 @@ export mutation set_dates(
   db.critics.put(id, Critic { ..critic, free_days })
   history.write(edit db, edit tx, id, "Changed their dates")
   free_days
+}
+
+// Forgets all about a critic, including their contact details and history.
+export mutation delete(_: Staff, edit db: State, id: Text, seen_name: Seen<Text>) {
+  name = access.critic(db, id).name
+  seen_name.check_unchanged(name)
+  for key in db.invitations.all().under(id).keys() {
+    if db.stage_of(key.0, key.1).seat() is not none {
+      fail calls.invalid("{name} has a booking or a review, so they can't be deleted.")
+    }
+
+    db.invitations.remove(key)
+  }
+
+  for key in db.history.all().under(id).keys() { db.history.remove(key) }
+  db.holds.remove(id)
+  db.contacts.remove(id)
+  db.critics.remove(id)
 }
 
 // Returns the details as they were saved.

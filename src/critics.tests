@@ -63,3 +63,19 @@ test "an assistant can't add or edit a critic, or see how to reach them" {
       and e.kind is :forbidden
   })
 }
+
+test "a publicist deletes a critic, but not while they're booked" {
+  in_office(office => {
+    lyn = office.anns_critic("Lyn", [10])
+    office.book(lyn, 10)
+    expect office.pat.send(Server.critics.delete(lyn, Seen.of("Lyn"))) fails e
+      and e.message == "Lyn has a booking or a review, so they can't be deleted."
+
+    office.cancel(10)
+    tab = office.pat.open_tab("/critics/{lyn}")
+    for button in ["Edit critic", "Delete", "Delete for good"] { tab.click(button) }
+    expect tab.address() == "/critics" and tab.is_visible("No critics yet")
+    expect office.ann.send(Server.history.add_note(lyn, "Hello")) fails e
+      and e.message == "That critic is no longer on the list."
+  })
+}

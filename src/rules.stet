@@ -17,7 +17,7 @@ pub State is saved_state.Stored {
       contacts: _,
       holds,
       invitations,
-      history,
+      history: _,
     } = after
 
     is_publicist = roles.is_publicist(tx.role)
@@ -79,17 +79,9 @@ pub State is saved_state.Stored {
     )
     proved require kept_reviews
 
-    only_honest_lines = history.all_changes(before.history, ((critic_id, _), was, entry) => {
-      was is none
-        and entry?.author_id == tx.user_id
-        and (is_publicist
-          or before.holder_of(critic_id) == tx.user_id
-          or after.holder_of(critic_id) == tx.user_id)
-    })
-
     kept_history = tx.keeps_rule(
       "a history is only added to, by its critic's holder or a publicist, in their own name",
-      only_honest_lines,
+      history_is_honest(before, after, tx.user_id, is_publicist),
     )
     proved require kept_history
   }
@@ -173,6 +165,15 @@ fn reviews_are_dated_rightly(before: State, after: State, now: Moment) -> Bool {
     some(:reviewed(starts, review)) = invitation?.stage else return true
     performance = after.performances.get((show_id, starts)) else return false
     performance.starts <= now and performance.day <= review.published <= edinburgh.day_of(now)
+  })
+}
+
+fn history_is_honest(before: State, after: State, user_id: Str, is_publicist: Bool) -> Bool {
+  after.history.all_changes(before.history, ((critic_id, _), was, entry) => {
+    // A history goes when its critic is deleted.
+    added = entry else return is_publicist and not after.critics.has(critic_id)
+    is_holder = before.holder_of(critic_id) == user_id or after.holder_of(critic_id) == user_id
+    was is none and added.author_id == user_id and (is_publicist or is_holder)
   })
 }
 

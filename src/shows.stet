@@ -1,5 +1,5 @@
 // The shows that the office is working on.
-import calls { Edit }
+import calls { Edit, Seen }
 import time { Date }
 import server/backend { Now, Staff, Tx, User }
 import ./access
@@ -73,4 +73,19 @@ export mutation update(
   details = change.over(access.show(db, id).details)
   db.shows.put(id, Show { details })
   details
+}
+
+// The critics' histories keep their lines about it.
+export mutation delete(_: Staff, edit db: State, id: Text, seen_title: Seen<Text>) {
+  seen_title.check_unchanged(access.show(db, id).details.title)
+  for critic_id in db.critics.all().keys() {
+    if db.stage_of(critic_id, id).seat() is not none {
+      fail calls.invalid("This show has bookings or reviews, so it can't be deleted.")
+    }
+
+    db.invitations.remove((critic_id, id))
+  }
+
+  for key in db.performances.all().under(id).keys() { db.performances.remove(key) }
+  db.shows.remove(id)
 }

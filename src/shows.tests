@@ -6,6 +6,7 @@ import ./main { play }
 import ./state { Review }
 import ./reviews
 import ./performances
+import ./critics
 
 with scenarios, test_tabs
 
@@ -77,5 +78,21 @@ test "each show has its own standing with a critic, and one that's over is liste
 
     scenarios.move_clock(10 * 24h)
     expect signed_in("bo").open_tab("/").texts(css("h2")) == ["Lear", "Hamlet"]
+  })
+}
+
+test "a publicist deletes a show, but only once nobody is booked for it" {
+  in_office(office => {
+    lyn = office.add_critic("Lyn", [10])
+    office.book(lyn, 10)
+    expect office.pat.send(Server.shows.delete(office.show_id, Seen.of("Hamlet"))) fails e
+      and e.message == "This show has bookings or reviews, so it can't be deleted."
+
+    office.cancel(10)
+    tab = office.pat.open_tab("/shows/{office.show_id}")
+    for button in ["Edit show", "Delete", "Delete for good"] { tab.click(button) }
+    expect tab.address() == "/" and tab.is_visible("No shows yet")
+    expect office.pat.send(Server.critics.season()).show_days.is_empty()
+    expect office.bo.open_tab("/shows/{office.show_id}").is_visible("That show has been deleted.")
   })
 }

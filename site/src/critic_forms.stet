@@ -1,12 +1,14 @@
 // The dialogs that add a critic, edit one, and change their dates.
+import calls
 import editing { Draft }
+import router
 import time { Date }
 import widgets/dialog
 import widgets/toasts
 import ../../src/critics { Card, CriticDetails, Season }
 import ../../src/state { Contact }
 import ./day_picker { DayPicker }
-import ./layout { Field, FormButtons }
+import ./layout { DeleteButton, Field, FormButtons }
 
 pub view NewCriticDialog(season: Season, on.close) {
   var draft = Draft<CriticDetails>.blank()
@@ -30,6 +32,7 @@ pub view NewCriticDialog(season: Season, on.close) {
 
 pub view EditCriticDialog(card: Card, season: Season, on.close) {
   var draft = Draft.of(details_of(card))
+  live decision = calls.deciding_on(Text(card.name))
 
   <dialog.Dialog aria-label="Edit critic" class="roomy" on.close={on.close()}>
     <h2>"Edit critic"</h2>
@@ -42,7 +45,16 @@ pub view EditCriticDialog(card: Card, season: Season, on.close) {
       }
     >
       <CriticFields critic={edit @draft} season={season} saved_days={card.free_days}/>
-      <FormButtons submit="Save" on.cancel={on.close()}/>
+      <FormButtons submit="Save" on.cancel={on.close()}>
+        <DeleteButton
+          name={card.name}
+          detail="Their contact details and history will go too."
+          on.delete={
+            await Server.critics.delete(card.id, @decision.seen)
+            router.replace("/critics")
+          }
+        />
+      </FormButtons>
     </form>
   </dialog.Dialog>
 }

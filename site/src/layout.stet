@@ -86,11 +86,32 @@ pub view EditButton(label: Str, on.click) {
 }
 
 // The buttons at the end of a form in a dialog.
-pub view FormButtons(submit: Str, on.cancel) {
+pub view FormButtons(submit: Str, on.cancel, children: view()) {
   <footer>
+    children()
     <button type="button" on.click={on.cancel()}>"Cancel"</button>
     <button class="primary">{submit}</button>
   </footer>
+}
+
+// Goes before a form's other buttons, and asks before it deletes.
+pub view DeleteButton(name: Str, detail: Str, on.delete) {
+  <button
+    type="button"
+    class="ghost delete"
+    on.click={
+      if await dialog.confirm(
+        "Delete {name}?",
+        detail,
+        accept: "Delete for good",
+        is_destructive: true,
+      ) {
+        await on.delete()
+      }
+    }
+  >
+    "Delete"
+  </button>
 }
 
 // What a list says when it has no rows.

@@ -1,10 +1,11 @@
 // The dialogs that add a show and edit one.
+import calls
 import editing { Draft }
 import router
 import widgets/dialog
 import ../../src/shows
 import ../../src/state { ShowDetails }
-import ./layout { Field, FormButtons }
+import ./layout { DeleteButton, Field, FormButtons }
 
 pub view NewShowDialog(on.close) {
   var draft = Draft<ShowDetails>.blank()
@@ -27,6 +28,7 @@ pub view NewShowDialog(on.close) {
 
 pub view EditShowDialog(id: Str, details: ShowDetails, on.close) {
   var draft = Draft.of(details)
+  live decision = calls.deciding_on(Text(details.title))
 
   <dialog.Dialog aria-label="Edit show" on.close={on.close()}>
     <h2>"Edit show"</h2>
@@ -39,7 +41,16 @@ pub view EditShowDialog(id: Str, details: ShowDetails, on.close) {
       }
     >
       <ShowFields show={edit @draft}/>
-      <FormButtons submit="Save" on.cancel={on.close()}/>
+      <FormButtons submit="Save" on.cancel={on.close()}>
+        <DeleteButton
+          name={details.title}
+          detail="Its performances will go too."
+          on.delete={
+            await Server.shows.delete(id, @decision.seen)
+            router.replace("/")
+          }
+        />
+      </FormButtons>
     </form>
   </dialog.Dialog>
 }
