@@ -60,6 +60,11 @@ fieldset[name=code] { display: contents }
 dialog.roomy { width: 34rem }
 .fields { display: grid; grid-template-columns: repeat(auto-fit, minmax(9rem, 1fr)); gap: 0.75rem }
 
+/* A row's second line wraps on a phone, since what would be cut off is usually a date. */
+.list small { white-space: normal; overflow-wrap: anywhere }
+p.alert { max-width: none }
+
 /* A name that leads to its own screen. */
+h3:has(> a) { margin: 0 }
 :is(h2, h3) > a { color: inherit; text-decoration: none }
 :is(h2, h3) > a:hover { text-decoration: underline }

@@ -63,7 +63,7 @@ test "an assistant hears of a cancellation on their call list, until they've pas
     expect pats_tab.is_visible("Lyn will go back on the call list.")
     pats_tab.click("Cancel it")
 
-    reminder = "Ring Lyn to say that their performance was canceled."
+    reminder = "Still to be told that their booking was canceled: Lyn."
     expect becomes_true(5s, () => anns_tab.is_visible(reminder))
     expect anns_tab.is_visible("Their booking on Tue 10 Aug, 19:30 was canceled")
     wait(1s)

@@ -97,3 +97,13 @@ test "with no critics, the list says so" {
     expect office.ann.open_tab("/shows/{office.show_id}").is_visible("Nobody to call")
   })
 }
+
+test "once the run is over, the list says that there's nothing to sell" {
+  in_office(office => {
+    add_critics(office)
+    move_clock(9 * 24h + 10h)
+    tab = office.pat.open_tab("/shows/{office.show_id}")
+    expect tab.has_text(css(".alert"), "no performances to come") and tab.count(css(".spent")) == 5
+    expect not tab.is_visible("Book Bea")
+  })
+}

@@ -29,7 +29,7 @@ test "a publicist edits a critic, whose past dates are kept" {
     tab.type("Phone", "0131 496 0000")
     tab.click("Every day")
     tab.click("Save")
-    expect tab.is_visible("9–15 Aug, 17–18 Aug") and office.card(lyn).free_days.has(august(8))
+    expect tab.is_visible("9–22 Aug") and office.card(lyn).free_days.has(august(8))
     expect tab.attribute("0131 496 0000", "href") == "tel:01314960000"
   })
 }

@@ -10,7 +10,7 @@ import ./state { Performance, State }
 // Ranking takes time in the square of this. Three a day for the whole festival is under half of it.
 const max_per_show = 200
 
-pub data Guest { key critic_id: Text, name: Text }
+pub data Guest { key critic_id: Text, name: Text, has_reviewed: Bool }
 
 // A performance as the calendar shows it, with the critics who have seats.
 pub data Listing {
@@ -26,8 +26,12 @@ pub data Calendar { today: Date, listings: List<Listing> }
 fn listing(db: State, show_id: Str, performance: Performance) -> Listing {
   Performance { starts, day, is_canceled } = performance
   seated = db.invitations.all_with_key(it => it.seat, (show_id, starts)).keys()
-  guests =
-    seated.map(((critic_id, _)) => Guest { critic_id, name: access.critic(db, critic_id).name })
+  guests = seated.map(((critic_id, _)) => Guest {
+    critic_id,
+    name: access.critic(db, critic_id).name,
+    has_reviewed: db.stage_of(critic_id, show_id) is :reviewed(_, _),
+  })
+
   Listing { show_id, starts, day, is_canceled, guests }
 }
 

@@ -119,6 +119,8 @@ test "nothing else that's done to a critic or a performance wipes out a review" 
       Server.reviews.update(lyn, office.show_id, Edit.of(review, review))
     ) fails e and e.kind is :forbidden
     expect office.bo.send(Server.reviews.for_show(office.show_id)).size == 1
+    calendar = office.pat.open_tab("/shows/{office.show_id}/performances")
+    expect not calendar.is_visible("Change Sun 8 Aug, 19:30")
   })
 }
 

@@ -39,7 +39,7 @@ test "a publicist edits a show" {
     tab.type("Title", "Hamlet II")
     tab.type("Venue", "")
     tab.click("Save")
-    expect tab.texts(css("hgroup > *")) == ["Hamlet II", "8 Aug to 18 Aug · 60 minutes"]
+    expect tab.texts(css("hgroup > *")) == ["Hamlet II", "8 Aug to 18 Aug 2027 · 60 minutes"]
   })
 }
 
@@ -56,7 +56,7 @@ test "a show's card and its tabs count what's left, worth chasing, booked and re
     office.pat.send(Server.reviews.record(ida, evening(8), Review { published: august(9) }))
 
     tab = office.bo.open_tab("/")
-    expect tab.is_visible("The Caves · 8 Aug to 17 Aug · 60 minutes")
+    expect tab.is_visible("The Caves · 8 Aug to 17 Aug 2027 · 60 minutes")
     expect tab.texts(css(".figures dd")) == ["8", "4", "2", "1"]
     expect tab.is_visible("1 critic to tell of a cancellation")
     expect tab.texts(css("ol .badge")) == ["7", "6", "3"].map(value => "{value} left to sell")

@@ -1,4 +1,5 @@
-.bookings { display: block; padding: 0; list-style: none }
+h2 { margin: 0.75rem 0 0 }
+.bookings { margin: 0; display: block; padding: 0; list-style: none }
 .booking {
   display: grid;
   grid-template-columns: 9.5rem minmax(0, 1fr) 13rem 20rem;

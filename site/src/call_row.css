@@ -15,13 +15,16 @@
 .value small { color: var(--muted-foreground); font-size: 0.75rem }
 .spent .value strong { color: var(--muted-foreground) }
 
+.who h3 { font-size: 1.05rem }
 .who { grid-area: who; display: grid; gap: 0.15rem; justify-items: start; overflow-wrap: anywhere }
 .when { grid-area: when; display: grid; gap: 0.25rem }
 .timing { display: flex; flex-wrap: wrap; justify-content: space-between; gap: 0 1rem; font-size: 0.82rem }
 .timing span { color: var(--muted-foreground) }
 .actions { grid-area: actions; display: flex; align-items: center; justify-content: end; gap: 0.5rem; min-height: 1.75rem }
-.more { grid-area: more; display: grid; justify-items: start; font-size: 0.9rem }
+.more { grid-area: more; display: flex; flex-wrap: wrap; align-items: center; column-gap: 1rem; font-size: 0.9rem }
 .more > :global(*) { margin-top: 0.5rem }
+.more > :global(.latest-note) { flex-basis: 100%; max-width: none; margin-bottom: 0 }
+.more .badge { height: auto; white-space: normal }
 
 @media (width < 64rem) {
   .call {

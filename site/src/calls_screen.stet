@@ -38,6 +38,11 @@ view CallsScreen(
   live season = await Server.critics.season()
   live shown = @list.calls.filter(call => matches(call.card, @whose, @search))
 
+  if @list.coming.all(performance => performance.is_canceled) {
+    <p class="alert">
+      "This show has no performances to come, so there's nothing for a review to sell."
+    </p>
+  }
   <ToBeTold bumped={@list.calls.filter(call => call.standing.stage is :bumped(_))}/>
   if @list.calls.is_empty() {
     <Empty title="Nobody to call">
@@ -74,9 +79,8 @@ view CallsScreen(
 // A critic whose performance is canceled needs a call, even if they're now worth nothing.
 view ToBeTold(bumped: [Call]) {
   if not bumped.is_empty() {
-    <p class="alert danger">
-      "Ring {locale.list(bumped.map(call => Text(call.card.name)))} to say that their performance was canceled."
-    </p>
+    names = locale.list(bumped.map(call => Text(call.card.name)))
+    <p class="alert danger">"Still to be told that their booking was canceled: {names}."</p>
   }
 }
 

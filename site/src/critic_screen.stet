@@ -30,11 +30,11 @@ view CriticScreen(id: Text, before: Text? = none) at "/critics/{id}" in Shell {
     }
   </header>
   <Facts card={@card} season={@season} is_publicist={@me.is_publicist}/>
-  <div class="columns">
-    <section class="wide stack">
+  <div class="columns" style.--column-width="22rem">
+    <section class="wide">
       <History card={@card} page={@history_page} is_newest={before is none}/>
     </section>
-    <section class="stack"><CriticShows prospects={@prospects}/></section>
+    <section><CriticShows prospects={@prospects}/></section>
   </div>
   if @is_editing {
     <EditCriticDialog card={@card} season={@season} on.close={@is_editing = false}/>

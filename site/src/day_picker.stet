@@ -37,12 +37,14 @@ pub view DayPicker(edit days: Draft<FreeDays>, season: Season, saved: [Date] = [
       }
     </Weeks>
     <div class="row">
-      <button type="button" class="link" on.click={choose(days_to_offer(season))}>
+      <button type="button" class="link" on.click={choose(every_day(@offered, season.today))}>
         "Every day"
       </button>
       <button type="button" class="link" on.click={choose([])}>"None"</button>
       if season.show_days.is_empty() {
         <small class="muted">"Later weeks appear once they have performances."</small>
+      } else {
+        <small class="muted end">"Dashed days have no performances."</small>
       }
     </div>
   </fieldset>
@@ -51,4 +53,9 @@ pub view DayPicker(edit days: Draft<FreeDays>, season: Season, saved: [Date] = [
 fn days_to_offer(season: Season) -> List<Date> {
   if not season.show_days.is_empty() { return season.show_days }
   season.today.through(season.today.plus_days(27) else season.today)
+}
+
+// All that are drawn, including days off, since a performance may be added on one.
+fn every_day(offered: [Date], today: Date) -> List<Date> {
+  weeks.whole_weeks(offered).filter(day => day >= today)
 }

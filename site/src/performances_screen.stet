@@ -65,11 +65,17 @@ view Ticket(listing: Listing, may_change: Bool) {
   <div class="ticket" class.canceled={listing.is_canceled}>
     <div class="row">
       <strong>{edinburgh.time_text(listing.starts)}</strong>
-      if may_change { <TicketMenu listing={listing}/> }
+      if may_change and not listing.guests.any(guest => guest.has_reviewed) {
+        <TicketMenu listing={listing}/>
+      }
     </div>
     if listing.is_canceled { <small>"Canceled"</small> }
     for guest in listing.guests {
-      <a class="guest" href="/critics/{guest.critic_id}">{guest.name}</a>
+      <a class="guest" href="/critics/{guest.critic_id}">
+        if guest.has_reviewed {
+          <span class="stars" role="img" aria-label="Reviewed by">"★ "</span>
+        } {guest.name}
+      </a>
     }
   </div>
 }

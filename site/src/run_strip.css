@@ -13,10 +13,7 @@
 .mark-visit { background: var(--foreground); color: var(--background); font-weight: 600 }
 .mark-waiting { background: var(--accent); color: var(--foreground) }
 .mark-to_sell { background: var(--primary); color: var(--primary-foreground) }
-.mark-canceled {
-  background: linear-gradient(to top right, transparent 46%, var(--destructive) 46% 54%, transparent 54%);
-  box-shadow: inset 0 0 0 1px var(--border);
-}
+.mark-canceled { border: 1px dashed var(--destructive); color: var(--destructive); text-decoration: line-through }
 
 .dot, .free::after { width: 5px; height: 5px; border-radius: 50%; background: var(--muted-foreground) }
 .flag, .last-call::after {

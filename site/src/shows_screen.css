@@ -4,6 +4,8 @@
   gap: 1.25rem;
 }
 .show-card { display: flex; flex-direction: column; overflow-wrap: anywhere }
+.show-card > * { margin-block: 0 }
+.show-card h3 { padding-top: 1rem; border-top: 1px solid var(--border) }
 .show-card h2 { font: 700 1.5rem/1.2 var(--font-heading) }
 .show-card > .button { align-self: start; margin-top: auto }
 

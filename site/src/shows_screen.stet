@@ -64,7 +64,8 @@ view ShowCard(show: Overview) {
       </p>
     }
     if not show.next_calls.is_empty() {
-      <ol class="list" aria-label="Ring these first">
+      <h3>"Ring these first"</h3>
+      <ol class="list">
         for call in show.next_calls {
           <li>
             <div>{call.name}<small>{call.outlet}</small></div>

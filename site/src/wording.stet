@@ -5,7 +5,8 @@ import ../../src/critics { Card }
 import ../../src/shows { Overview }
 
 pub fn billing(show: Overview) -> Text {
-  run = show.dates.map(((first, last)) => "{short_date(first)} to {short_date(last)}") else ""
+  run = show.dates.map(((first, last)) => "{short_date(first)} to {short_date(last)} {last.year}")
+    else ""
   joined([show.details.venue, run, show.details.minutes.with_noun("minute", "minutes")])
 }
 
