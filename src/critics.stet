@@ -106,6 +106,9 @@ export mutation set_dates(
 export mutation delete(_: Staff, edit db: State, id: Text, seen_name: Seen<Text>) {
   name = access.critic(db, id).name
   seen_name.check_unchanged(name)
+  db.critics.remove(id)
+  db.contacts.remove(id)
+  db.holds.remove(id)
   for key in db.invitations.all().under(id).keys() {
     if db.stage_of(key.0, key.1).seat() is not none {
       fail calls.invalid("{name} has a booking or a review, so they can't be deleted.")
@@ -115,9 +118,6 @@ export mutation delete(_: Staff, edit db: State, id: Text, seen_name: Seen<Text>
   }
 
   for key in db.history.all().under(id).keys() { db.history.remove(key) }
-  db.holds.remove(id)
-  db.contacts.remove(id)
-  db.critics.remove(id)
 }
 
 // Returns the details as they were saved.

@@ -51,6 +51,10 @@ export mutation hand_over(
 // Frees the critics of someone who is leaving, so that others can take them.
 pub fn release_all(edit db: State, edit tx: Tx, person_id: Str) {
   for critic_id in db.holds.all().keys() {
+    invariant every key: (Text, Text) {
+      if (old db).history.row(key) is some(entry) { db.history.row(key) == entry }
+    }
+
     if db.holder_of(critic_id) == person_id { release(edit db, edit tx, critic_id) }
   }
 }

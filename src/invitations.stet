@@ -70,7 +70,22 @@ export mutation record_miss(edit db: State, edit tx: Tx, seen: Seen<Standing>) {
 
 // Puts everyone who is booked into a performance back on the call list.
 pub fn bump_all(edit db: State, edit tx: Tx, show_id: Str, starts: Moment) {
-  for (critic_id, _) in db.invitations.all_with_key(it => it.seat, (show_id, starts)).keys() {
+  claim if succeeds {
+    every critic_id: Text {
+      if (old db).stage_of(critic_id, show_id) == Stage.booked(starts) {
+        db.stage_of(critic_id, show_id) == Stage.bumped(starts)
+      }
+    }
+  }
+
+  seated = db.invitations.all_with_key(it => it.seat, (show_id, starts)).keys()
+  prove every critic_id: Text {
+    if db.stage_of(critic_id, show_id) == Stage.booked(starts) { seated.has((critic_id, show_id)) }
+  }
+
+  for done, (critic_id, _) in seated {
+    invariant every i in 0..done { db.stage_of(seated[i].0, show_id) == Stage.bumped(starts) }
+
     current = standing(db, critic_id, show_id)
     if current.stage is :reviewed(_, _) {
       name = access.critic(db, critic_id).name

@@ -101,7 +101,7 @@ export mutation reinstate(_: Staff, edit db: State, seen: Seen<Listing>) {
 export mutation delete(_: Staff, edit db: State, seen: Seen<Listing>) {
   Listing { show_id, starts, .. } = seen.value
   _ = unchanged(db, seen)
-  if db.invitations.count_by(it => it.seat, (show_id, starts)) > 0 {
+  if db.seats_at(show_id, starts) > 0 {
     fail calls.invalid("Critics have seats at that performance, so it can't be deleted.")
   }
 

@@ -91,22 +91,26 @@ pub State is saved_state.Stored {
     State { performances, invitations, .. } = after
 
     // A reference takes two rules, since it can be broken from either end.
-    seats_are_real = invitations.all_changes(before.invitations, ((_, show_id), _, invitation) => {
-      starts = invitation?.stage.seat() else return true
-      after.goes_ahead(show_id, starts)
-    })
+    seats_are_real = invitations.all_changes(
+      before.invitations,
+      ((_, show_id), was, invitation) => {
+        starts = invitation?.stage.seat() else return true
+        was?.stage.seat() == starts or after.goes_ahead(show_id, starts)
+      },
+    )
 
     kept_seats = checks.keeps_rule("a seat is for a performance that goes ahead", seats_are_real)
     proved require kept_seats
 
-    none_stranded = performances.all_changes(before.performances, ((show_id, starts), _, _) => {
-      after.goes_ahead(show_id, starts)
-        or invitations.count_by(it => it.seat, (show_id, starts)) == 0
-    })
+    none_stranded = performances.all_changes(
+      before.performances,
+      ((show_id, starts), was, performance) => {
+        is_called_off = was?.is_canceled == false and performance?.is_canceled != false
+        not is_called_off or after.seats_at(show_id, starts) == 0
+      },
+    )
 
-    kept_none_stranded =
-      checks.keeps_rule("nobody keeps a seat at a canceled or deleted performance", none_stranded)
-    proved require kept_none_stranded
+    checks.guard_rule("nobody keeps a seat at a canceled or deleted performance", none_stranded)
   }
 }
 
@@ -146,8 +150,8 @@ fn bookings_are_apart(before: State, after: State) -> Bool {
 fn cancellations_bump(before: State, after: State) -> Bool {
   after.invitations.all_changes(before.invitations, ((_, show_id), was, invitation) => {
     starts = was?.stage.seat() else return true
-    is_being_canceled = before.goes_ahead(show_id, starts) and not after.goes_ahead(show_id, starts)
-    not is_being_canceled
+    is_canceled = after.performances.get((show_id, starts))?.is_canceled == true
+    not (before.goes_ahead(show_id, starts) and is_canceled)
       or (was?.stage == some(Stage.booked(starts))
         and invitation?.stage == some(Stage.bumped(starts)))
   })

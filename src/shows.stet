@@ -78,14 +78,18 @@ export mutation update(
 // The critics' histories keep their lines about it.
 export mutation delete(_: Staff, edit db: State, id: Text, seen_title: Seen<Text>) {
   seen_title.check_unchanged(access.show(db, id).details.title)
-  for critic_id in db.critics.all().keys() {
-    if db.stage_of(critic_id, id).seat() is not none {
+  for key in db.performances.all().under(id).keys() {
+    invariant every other: (Text, Moment) {
+      if db.performances.row(other) is some(kept) { (old db).performances.row(other) == kept }
+    }
+
+    if db.seats_at(id, key.1) > 0 {
       fail calls.invalid("This show has bookings or reviews, so it can't be deleted.")
     }
 
-    db.invitations.remove((critic_id, id))
+    db.performances.remove(key)
   }
 
-  for key in db.performances.all().under(id).keys() { db.performances.remove(key) }
+  for critic_id in db.critics.all().keys() { db.invitations.remove((critic_id, id)) }
   db.shows.remove(id)
 }

@@ -131,6 +131,10 @@ pub fn State.stage_of(self, critic_id: Str, show_id: Str) -> Stage {
   @invitations.get((critic_id, show_id))?.stage else :open
 }
 
+pub fn State.seats_at(self, show_id: Str, starts: Moment) -> Int {
+  @invitations.count_by(it => it.seat, (show_id, starts))
+}
+
 // Each of a critic's bookings, as its show's id and its start.
 pub fn State.bookings_of(self, critic_id: Str) -> List<(Text, Moment)> {
   var bookings = List<(Text, Moment)>()
