@@ -1,9 +1,18 @@
+import calls { Edit, Seen }
 import server/access_test { Customer }
-import server/scenarios { anonymous }
+import server/scenarios { TestClient, anonymous }
 import server/two_worlds
 import ./account { joined, signed_in }
+import ./critics { CriticDetails }
+import ./helpers { august, clock, critic_details, evening, open_office }
+import ./holds { Holding }
+import ./invitations { Standing }
 import ./main { play }
 import ./people { invited }
+import ./state { Label, Review }
+import ./performances
+import ./reviews
+import ./sample
 
 // The whole team works on the same data, so this tests the roles. It finds each export by itself.
 test "a visitor can use nothing, and an assistant nothing that's for publicists" with scenarios {
@@ -11,8 +20,8 @@ test "a visitor can use nothing, and an assistant nothing that's for publicists"
   access_test.run(play, set_up_users, [:shared("/*")])
 }
 
-// This plays a scene twice, changing only a secret, and fails if any route then sends an outsider
-// something different.
+// These two play a scene twice, changing only a secret, and fail if any route then sends an
+// outsider something different.
 test "only a publicist can tell what an assistant's email address is" with scenarios {
   set_time_limit(5m)
   two_worlds.run(play, worlds => {
@@ -23,7 +32,44 @@ test "only a publicist can tell what an assistant's email address is" with scena
       () => admin.post_call(Server.people.invite("Ann", "ann@example.com", :assistant)),
       () => admin.post_call(Server.people.invite("Ann", "amy@example.com", :assistant)),
     )
+    try_the_rest([bo, anonymous()], "", "")
   })
+}
+
+test "an assistant can't tell the phone number of a critic whom another holds" with scenarios {
+  set_time_limit(5m)
+  two_worlds.run(play, worlds => {
+    office = open_office()
+    lyn = office.anns_critic("Lyn", [10])
+    _ = worlds.secretly_either(
+      owner: office.pat,
+      outsiders: [office.bo, anonymous()],
+      () => office.pat.post_call(Server.critics.update(lyn, new_phone("07700 900001"))),
+      () => office.pat.post_call(Server.critics.update(lyn, new_phone("07700 900002"))),
+    )
+    try_the_rest([office.bo, anonymous()], office.show_id, lyn)
+  })
+}
+
+fn lyn_with(phone: Label) -> CriticDetails {
+  CriticDetails { ..critic_details("Lyn", [10]), contact: Contact { phone } }
+}
+
+fn new_phone(phone: Label) -> Edit<CriticDetails> {
+  Edit.of(critic_details("Lyn", [10]), lyn_with(phone))
+}
+
+// two_worlds can't make up arguments for these writes.
+fn try_the_rest(outsiders: [TestClient], show_id: Str, critic_id: Str) {
+  seen = Seen.of(Standing { critic_id, show_id, stage: :open })
+  (review, guess) = (Review { published: august(9) }, lyn_with("07700 900001"))
+  for outsider in outsiders {
+    _ = outsider.post_call(Server.critics.update(critic_id, Edit.of(guess, guess)))
+    _ = outsider.post_call(Server.performances.add(show_id, [august(20)], clock(12, 0)))
+    _ = outsider.post_call(Server.reviews.record(seen, evening(8), review))
+    _ = outsider.post_call(Server.reviews.update(critic_id, show_id, Edit.of(review, review)))
+    _ = outsider.post_call(Server.sample.load())
+  }
 }
 
 // What they may use is listed after `except`, so that a route that's added later is refused too.
@@ -46,6 +92,10 @@ fn set_up_users(name: Str) -> Customer {
   expect signed_out.post("/_calls/sign_out", "").status() == 204
   (leaver, leaver_id) = invited("left-{name}", :publicist)
   publicist.send(Server.people.set_disabled(leaver_id, true))
+
+  critic_id = publicist.send(Server.critics.add(critic_details("Critic {name}", [10])))
+  unheld = Seen.of(Holding { critic_id, holder_id: none })
+  publicist.send(Server.holds.hand_over(unheld, assistant.send(Server.account.me()).id))
   Customer {
     people: [publicist, copy assistant],
     refused: [

@@ -22,17 +22,17 @@ pub fn evening(day: Int) -> Moment { august(day).at(clock(18, 30)) }
 // Pat is the publicist, and Ann and Bo are assistants.
 pub data Office { pat: TestClient, ann: TestClient, bo: TestClient, bo_id: Text, show_id: Text }
 
-// Runs a scene that starts at 10:00 on Monday 9 August. Hamlet plays each evening from Sunday 8 to
-// Wednesday 18, but not on Monday 16, so it has nine performances left.
-pub fn in_office(scene: fn(Office)) {
-  play(() => {
-    move_clock(161 * 24h)
-    (pat, (ann, _), (bo, bo_id)) = (signed_in("admin"), invited("Ann"), invited("Bo"))
-    show_id = pat.send(Server.shows.add(ShowDetails { title: "Hamlet", venue: "The Caves" }))
-    days = [8, 9, 10, 11, 12, 13, 14, 15, 17, 18].map(august)
-    _ = pat.send(Server.performances.add(show_id, days, clock(19, 30)))
-    scene(Office { pat, ann, bo, bo_id, show_id })
-  })
+pub fn in_office(scene: fn(Office)) { play(() => scene(open_office())) }
+
+// Moves to 10:00 on Monday 9 August. Hamlet plays each evening from Sunday 8 to Wednesday 18, but
+// not on Monday 16, so it has nine performances left.
+pub fn open_office() -> Office {
+  move_clock(161 * 24h)
+  (pat, (ann, _), (bo, bo_id)) = (signed_in("admin"), invited("Ann"), invited("Bo"))
+  show_id = pat.send(Server.shows.add(ShowDetails { title: "Hamlet", venue: "The Caves" }))
+  days = [8, 9, 10, 11, 12, 13, 14, 15, 17, 18].map(august)
+  _ = pat.send(Server.performances.add(show_id, days, clock(19, 30)))
+  Office { pat, ann, bo, bo_id, show_id }
 }
 
 pub fn Office.listing(self, day: Int) -> Listing {
