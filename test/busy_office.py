@@ -1,0 +1,79 @@
+#!/usr/bin/env python3
+"""Fills the built server with a large agency's festival, and checks the call list that it gives."""
+import datetime
+import json
+import os
+import subprocess
+import time
+import urllib.request
+import uuid
+
+SHOWS, NIGHTS, CRITICS = 20, 26, 400
+LOGIN = {"email": "pat@example.com", "password": "a long password"}
+
+# The run starts next week, so the answers don't depend on the time of day.
+DAYS = [str(datetime.date.today() + datetime.timedelta(7 + night)) for night in range(NIGHTS)]
+browser = urllib.request.build_opener(urllib.request.HTTPCookieProcessor())
+
+
+def call(export, **arguments):
+    url = os.environ["URL"]
+    headers = {"Content-Type": "application/json", "Origin": url, "Idempotency-Key": str(uuid.uuid4())}
+    request = urllib.request.Request(f"{url}/_calls/{export}", json.dumps(arguments).encode(), headers)
+    return json.loads(browser.open(request, timeout=30).read() or "null")
+
+
+def timed(export, **arguments):
+    started = time.monotonic()
+    result = call(export, **arguments)
+    print(f"{export} took {(time.monotonic() - started) * 1000:.0f} ms")
+    return result
+
+
+def wait_for_server():
+    for _ in range(300):
+        try:
+            return urllib.request.urlopen(os.environ["URL"] + "/healthz")
+        except OSError:
+            time.sleep(0.1)
+    raise SystemExit("The server didn't start.")
+
+
+def add_show(number):
+    show_id = call("shows/add", details={"title": f"Show {number}", "venue": "", "minutes": 60})
+    call("performances/add", show_id=show_id, days=DAYS, start_time="19:30")
+    return show_id
+
+
+def add_critic(number):
+    """Returns what the critic should be worth."""
+    first_night, days_to_publish = number % NIGHTS, number % 7
+    call("critics/add", details={
+        "name": f"Critic {number}",
+        "outlet": "",
+        "days_to_publish": days_to_publish,
+        "free_days": DAYS[first_night:],
+        "contact": {"phone": "", "email": ""},
+    })
+    return max(0, NIGHTS - 1 - first_night - days_to_publish)
+
+
+def check():
+    wait_for_server()
+    call("account/sign_in", **LOGIN)
+    show_ids = [add_show(number) for number in range(SHOWS)]
+    values = sorted((add_critic(number) for number in range(CRITICS)), reverse=True)
+
+    calls = timed("call_list/for_show", show_id=show_ids[0])["calls"]
+    assert [row["outlook"]["value"] for row in calls] == values
+    worth_chasing = sum(value > 0 for value in values)
+    assert [show["worth_chasing"] for show in timed("shows/list")] == [worth_chasing] * SHOWS
+
+
+settings = {"ADMIN_EMAIL": LOGIN["email"], "ADMIN_PASSWORD": LOGIN["password"]}
+server = subprocess.Popen([os.environ["PROGRAM"]], env={**os.environ, **settings})
+try:
+    check()
+finally:
+    server.terminate()
+    server.wait()
