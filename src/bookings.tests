@@ -21,6 +21,7 @@ test "an assistant books a critic, moves the booking and calls it off" {
     expect tab.texts(css(".expected > *")) == ["Review expected Thu 12 Aug", "5 left to sell"]
     tab.click("More for Lyn")
     tab.click("Move to another performance")
+    expect not tab.is_visible("Book Tue 10 Aug, 19:30")
     tab.click("Book Sat 14 Aug, 19:30")
     expect tab.texts(css(".seat")) == ["Sat 14 Aug, 19:30"] and office.listing(10).guests.is_empty()
 

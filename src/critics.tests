@@ -79,3 +79,12 @@ test "a publicist deletes a critic, but not while they're booked" {
       and e.message == "That critic is no longer on the list."
   })
 }
+
+test "the picker dashes the days that have no performance, including a canceled one" {
+  in_office(office => {
+    office.cancel(12)
+    tab = office.pat.open_tab("/critics")
+    tab.click("Add a critic")
+    expect tab.texts(css(".day-box.muted")) == [12, 16, 19, 20, 21, 22].map(day => "{day} Aug")
+  })
+}

@@ -88,3 +88,14 @@ test "disabling an assistant frees their critics, and they can't be handed any" 
       and e.message == "That person is no longer on the team."
   })
 }
+
+test "deleting an invitation frees the critics that were waiting for that person" {
+  in_office(office => {
+    (lyn, pat) = (office.add_critic("Lyn", [10]), office.pat)
+    pat.send(Server.people.invite("Cy", "cy@example.com", :assistant))
+    cy = pat.send(Server.people.list()).first_where(person => person.is_invited)?.id else never
+    pat.send(Server.holds.hand_over(Seen.of(Holding { critic_id: lyn, holder_id: none }), cy))
+    pat.send(Server.people.withdraw(cy))
+    expect office.card(lyn).holder is none
+  })
+}

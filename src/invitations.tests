@@ -128,3 +128,12 @@ test "a crash saves all of a cancellation or none of it, and a restart keeps it"
     expect office.call_list() == ["Abe 2", "Lyn 2"]
   })
 }
+
+test "a date can be dropped once the booking on it has been played" {
+  in_office(office => {
+    lyn = office.anns_critic("Lyn", [9])
+    office.book(lyn, 9)
+    move_clock(24h)
+    expect office.ann.send(Server.critics.set_dates(lyn, Edit.of([august(9)], []))).is_empty()
+  })
+}

@@ -125,3 +125,14 @@ test "nothing else that's done to a critic or a performance wipes out a review" 
 }
 
 expect Link.of("javascript:alert(1)") is none
+
+test "only performances that have been played are offered for a review" {
+  in_office(office => {
+    _ = office.anns_critic("Lyn", [])
+    office.cancel(8)
+    tab = office.ann.open_tab("/shows/{office.show_id}")
+    tab.click("More for Lyn")
+    tab.click("They've reviewed it")
+    expect tab.is_visible("There hasn't been a performance to review yet.")
+  })
+}
