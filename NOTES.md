@@ -56,3 +56,4 @@ The brief leaves these open. Each has the answer that the app gives today.
 - A performance that has been reviewed can't be canceled.
 - A review that's overdue is valued as if it came out today.
 - A show or a critic can be deleted only while it has no bookings or reviews. A critic's history goes with them.
+- Overlaps are checked when a booking is made. Lengthening a show's running time later doesn't undo any.

@@ -51,6 +51,7 @@ export mutation hand_over(
 // Frees the critics of someone who is leaving, so that others can take them.
 pub fn release_all(edit db: State, edit tx: Tx, person_id: Str) {
   for critic_id in db.holds.all().keys() {
+    // The lines that were in the history are left as they were.
     invariant every key: (Text, Text) {
       if (old db).history.row(key) is some(entry) { db.history.row(key) == entry }
     }

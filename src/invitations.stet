@@ -79,6 +79,8 @@ pub fn bump_all(edit db: State, edit tx: Tx, show_id: Str, starts: Moment) {
   }
 
   seated = db.invitations.all_with_key(it => it.seat, (show_id, starts)).keys()
+
+  // The index misses nobody who is booked.
   prove every critic_id: Text {
     if db.stage_of(critic_id, show_id) == Stage.booked(starts) { seated.has((critic_id, show_id)) }
   }

@@ -79,6 +79,7 @@ export mutation update(
 export mutation delete(_: Staff, edit db: State, id: Text, seen_title: Seen<Text>) {
   seen_title.check_unchanged(access.show(db, id).details.title)
   for key in db.performances.all().under(id).keys() {
+    // No performance is canceled here, so no critic has to be put back on the call list.
     invariant every other: (Text, Moment) {
       if db.performances.row(other) is some(kept) { (old db).performances.row(other) == kept }
     }

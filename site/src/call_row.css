@@ -8,7 +8,7 @@
   padding-block: 1rem;
   border-top: 1px solid var(--border);
 }
-.call p { margin: 0 }
+.call p { max-width: none; margin: 0 }
 
 .value { grid-area: value; display: grid; text-align: center }
 .value strong { color: var(--primary-text); font: 700 2.1rem/1 var(--font-heading); font-variant-numeric: lining-nums }
