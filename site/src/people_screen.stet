@@ -10,7 +10,7 @@ view PeopleScreen() at "/people" in Shell {
 
   <title>"Team"</title>
   <h1>"Team"</h1>
-  <div class="columns">
+  <div class="columns" style.--column-width="20rem">
     <div class="wide">
       <ul class="list">
         for person in @everyone { <PersonRow person={person}/> }
