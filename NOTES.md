@@ -52,7 +52,8 @@ The brief leaves these open. Each has the answer that the app gives today.
 - Reinstating a performance doesn't bring back its bookings.
 - A performance at which a critic has a seat can't be deleted.
 - A date on which a critic has a booking to come can't be taken off their dates.
-- A review can be recorded without a booking, for a critic who came unannounced. Removing a review leaves its critic booked, with the review awaited.
+- A review can be recorded without a booking, for a critic who came unannounced.
+- Removing a review gives its critic back their booking for that performance, with the review awaited. If they had none, or it would now overlap another, they go back on the call list.
 - A performance that has been reviewed can't be canceled.
 - A review that's overdue is valued as if it came out today.
 - A show or a critic can be deleted only while it has no bookings or reviews. A critic's history goes with them.

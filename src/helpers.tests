@@ -11,7 +11,7 @@ import ./main { play }
 import ./people { invited }
 import ./performances { Listing }
 import ./shows
-import ./state { Contact, ShowDetails, Stage }
+import ./state { Contact, ShowDetails, Stage, Title }
 
 pub fn august(day: Int) -> Date { Date.of(2027, 8, day) else panic("August has 31 days") }
 pub fn clock(hour: Int, minute: Int) -> TimeOfDay { TimeOfDay.of(hour, minute, 0) else never }
@@ -81,4 +81,16 @@ pub fn Office.cancel(self, day: Int) {
 pub fn Office.call_list(self) -> List<Text> {
   calls = @pat.send(Server.call_list.for_show(@show_id)).calls
   calls.map(call => "{call.card.name} {call.outlook.value}")
+}
+
+// Returns the new show's id. It lasts an hour, and `days` are in August.
+pub fn Office.add_show(self, title: Title, days: [Int], start_time: TimeOfDay) -> Text {
+  id = @pat.send(Server.shows.add(ShowDetails { title, venue: "" }))
+  _ = @pat.send(Server.performances.add(id, days.map(august), start_time))
+  id
+}
+
+// Where a critic has got to with each show, from the newest.
+pub fn Office.stages(self, critic_id: Str) -> List<Stage> {
+  @pat.send(Server.call_list.for_critic(critic_id)).map(prospect => prospect.stage)
 }

@@ -117,7 +117,9 @@ pub fn check_not_reviewed(critic: Critic, stage: Stage) {
 pub fn move_to(edit db: State, edit tx: Tx, from: Standing, stage: Stage) {
   if stage == from.stage { return }
   title = access.show(db, from.show_id).details.title
-  db.invitations.put((from.critic_id, from.show_id), Invitation { stage })
+  key = (from.critic_id, from.show_id)
+  was_booked = stage is :reviewed(starts, _) and db.invitations.get(key)?.booked_for() == starts
+  db.invitations.put(key, Invitation { stage, was_booked })
   history.write(edit db, edit tx, from.critic_id, "{title}: {describe(from.stage, stage)}")
 }
 

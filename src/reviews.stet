@@ -6,10 +6,18 @@ import ../share/edinburgh
 import ./access
 import ./critics { Card }
 import ./invitations { Standing }
-import ./state { Performance, Review, State }
+import ./state { Performance, Review, Stage, State }
 
 // `left` is how many performances there are after the day that it was published.
-pub data Cutting { card: Card, standing: Standing, starts: Moment, review: Review, left: Int }
+// `returns_to_booking` says whether removing it would give the critic their booking back.
+pub data Cutting {
+  card: Card,
+  standing: Standing,
+  starts: Moment,
+  review: Review,
+  left: Int,
+  returns_to_booking: Bool,
+}
 
 // What a review can be of: the performances that have started and weren't canceled.
 pub data Played { today: Date, starts: List<Moment> }
@@ -20,8 +28,14 @@ export query for_show(user: User, db: State, show_id: Text) -> List<Cutting> {
   cuttings = db.critics.all().keys().filter_map(critic_id => {
     standing = invitations.standing(db, critic_id, show_id)
     :reviewed(starts, review) = standing.stage else return none
-    card = critics.card(db, access.viewer(user), critic_id)
-    some(Cutting { card, standing, starts, review, left: run.left_after(review.published, 0) })
+    some(Cutting {
+      card: critics.card(db, access.viewer(user), critic_id),
+      standing,
+      starts,
+      review,
+      left: run.left_after(review.published, 0),
+      returns_to_booking: returns_to_booking(db, critic_id, show_id),
+    })
   })
 
   cuttings.sorted_by(cutting => -cutting.review.published.day_number())
@@ -62,11 +76,19 @@ export mutation update(
   review
 }
 
-// For one that was recorded by mistake. The critic's review is then awaited again.
+// For one that was recorded by mistake. The critic goes back to their booking, if they had one.
 export mutation remove(edit db: State, edit tx: Tx, seen: Seen<Standing>) {
   _ = invitations.critic_as_seen(db, tx, seen)
-  :reviewed(starts, _) = seen.value.stage else fail calls.not_found(no_review)
-  invitations.move_to(edit db, edit tx, seen.value, :booked(starts))
+  Standing { critic_id, show_id, stage } = seen.value
+  :reviewed(starts, _) = stage else fail calls.not_found(no_review)
+  next: Stage = if returns_to_booking(db, critic_id, show_id) { :booked(starts) } else { :open }
+  invitations.move_to(edit db, edit tx, seen.value, next)
+}
+
+// A review frees its critic's time, so they may have been booked for another show since.
+fn returns_to_booking(db: State, critic_id: Str, show_id: Str) -> Bool {
+  starts = db.invitations.get((critic_id, show_id))?.booked_for() else return false
+  not access.diary(db, critic_id, show_id).is_busy(starts, access.show(db, show_id).length())
 }
 
 const no_review = "That review has been removed."

@@ -1,14 +1,15 @@
 import test_tabs { css }
 import server/scenarios { move_clock }
-import ./helpers { Office, august, evening, in_office }
+import ./helpers { Office, august, clock, evening, in_office }
 import ./performances
 import ./state { Link }
 
 with scenarios, test_tabs
 
+fn out_on(day: Int) -> Review { Review { published: august(day) } }
+
 fn add_review(office: Office, critic_id: Str, seen: Int, published: Int) {
-  review = Review { published: august(published) }
-  office.pat.send(Server.reviews.record(office.seen(critic_id), evening(seen), review))
+  office.pat.send(Server.reviews.record(office.seen(critic_id), evening(seen), out_on(published)))
 }
 
 test "an assistant records a booked critic's review, corrects it and removes it" {
@@ -44,6 +45,7 @@ test "an assistant records a booked critic's review, corrects it and removes it"
 
     tab.click("More for Lyn")
     tab.click("Remove")
+    expect tab.is_visible("They'll go back to the bookings, as a review that's awaited.")
     tab.click("Remove it")
     expect tab.is_visible("No reviews yet")
     tab.click("Bookings")
@@ -134,5 +136,52 @@ test "only performances that have been played are offered for a review" {
     tab.click("More for Lyn")
     tab.click("They've reviewed it")
     expect tab.is_visible("There hasn't been a performance to review yet.")
+  })
+}
+
+test "removing a review doesn't book a critic who had no booking for that performance" {
+  in_office(office => {
+    lyn = office.add_critic("Lyn", [10])
+    stage = each(Stage.open, Stage.booked(evening(10)))
+    if stage is :booked(_) { office.book(lyn, 10) }
+    office.pat.send(Server.reviews.record(office.seen(lyn, stage), evening(8), out_on(9)))
+
+    tab = office.pat.open_tab("/shows/{office.show_id}/reviews")
+    tab.click("More for Lyn")
+    tab.click("Remove")
+    expect tab.is_visible("They'll go back on the call list.")
+    tab.click("Remove it")
+    expect office.call_list() == ["Lyn 5"] and office.listing(8).guests.is_empty()
+  })
+}
+
+test "removing reviews of two shows that played at once books the critic for neither" {
+  in_office(office => {
+    lyn = office.add_critic("Lyn", [])
+    for show_id in [copy office.show_id, office.add_show("Lear", [8], clock(19, 30))] {
+      unannounced = Standing { critic_id: lyn, show_id, stage: :open }
+      office.pat.send(Server.reviews.record(Seen.of(unannounced), evening(8), out_on(9)))
+      reviewed = Standing { ..unannounced, stage: :reviewed(evening(8), out_on(9)) }
+      office.pat.send(Server.reviews.remove(Seen.of(reviewed)))
+    }
+
+    expect office.stages(lyn) == [Stage.open, Stage.open]
+  })
+}
+
+test "removing a review doesn't give back a booking that now overlaps another" {
+  in_office(office => {
+    (minute, stage) = each((29, Stage.open), (30, Stage.booked(evening(9))))
+    (lyn, lear) = (office.add_critic("Lyn", [9]), office.add_show("Lear", [9], clock(20, minute)))
+    office.book(lyn, 9)
+    move_clock(9h + 40m)  // Hamlet is ten minutes into its hour.
+    booked = office.seen(lyn, :booked(evening(9)))
+    office.pat.send(Server.reviews.record(booked, evening(9), out_on(9)))
+    lear_starts = evening(9) + 1m * (30 + minute)
+    for_lear = Seen.of(Standing { critic_id: lyn, show_id: lear, stage: :open })
+    office.pat.send(Server.invitations.book(for_lear, lear_starts))
+
+    office.pat.send(Server.reviews.remove(office.seen(lyn, :reviewed(evening(9), out_on(9)))))
+    expect office.stages(lyn) == [Stage.booked(lear_starts), stage]
   })
 }

@@ -127,9 +127,11 @@ fn leaves_plans_alone(before: State, after: State, user_id: Str) -> Bool {
     and after.contacts.all_changes(before.contacts, (_, _, _) => false)
 }
 
+// A booking lasts through its review, so giving it back when that's removed doesn't make a new one.
 fn bookings_are_possible(before: State, after: State, now: Moment) -> Bool {
   after.invitations.all_changes(before.invitations, ((critic_id, show_id), was, invitation) => {
-    starts = new_seat(was, invitation) else return true
+    starts = invitation?.booked_for() else return true
+    if was?.booked_for() == starts { return true }
     performance = after.performances.get((show_id, starts)) else return false
     critic = after.critics.get(critic_id) else return false
     now < performance.starts and critic.free_days.has(performance.day)
@@ -138,7 +140,8 @@ fn bookings_are_possible(before: State, after: State, now: Moment) -> Bool {
 
 fn bookings_are_apart(before: State, after: State) -> Bool {
   after.invitations.all_changes(before.invitations, ((critic_id, show_id), was, invitation) => {
-    starts = new_seat(was, invitation) else return true
+    some(:booked(starts)) = invitation?.stage else return true
+    if was?.stage == invitation?.stage { return true }
     after.bookings_of(critic_id).all(((other_id, other_starts)) => {
       other_id == show_id
         or after.ends_by(show_id, starts, other_starts)
@@ -179,15 +182,6 @@ fn history_is_honest(before: State, after: State, user_id: Str, is_publicist: Bo
     is_holder = before.holder_of(critic_id) == user_id or after.holder_of(critic_id) == user_id
     was is none and added.author_id == user_id and (is_publicist or is_holder)
   })
-}
-
-// The performance that a change books a critic into, if it does.
-fn new_seat(was: Invitation?, invitation: Invitation?) -> Moment? {
-  if invitation?.stage is some(:booked(starts)) and was?.stage.seat() != starts {
-    starts
-  } else {
-    none
-  }
 }
 
 fn State.goes_ahead(self, show_id: Str, starts: Moment) -> Bool {

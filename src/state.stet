@@ -84,7 +84,17 @@ pub fn Stage.seat(self) -> Moment? {
   if self is :booked(starts) | :reviewed(starts, _) { starts } else { none }
 }
 
-pub data Invitation { stage: Stage }
+// `was_booked` says of a review that it took the place of a booking for the same performance.
+pub data Invitation { stage: Stage, was_booked: Bool = false }
+
+// The performance that they're booked for, or were booked for and have reviewed.
+pub fn Invitation.booked_for(self) -> Moment? {
+  match @stage {
+    :booked(starts) => starts
+    :reviewed(starts, _) if @was_booked => starts
+    else => none
+  }
+}
 
 pub data InvitationIndexes { seat: store.Index<(Text, Moment)> }
 

@@ -38,8 +38,11 @@ fn sample_state() -> State {
 
 // Returns whether the rules let this person make this edit. Pat is the only publicist.
 fn is_allowed(user_id: Str, make_edit: fn(edit State), now: Moment = noon) -> Bool {
+  is_allowed_from(sample_state(), user_id, make_edit, now)
+}
+
+fn is_allowed_from(before: State, user_id: Str, make_edit: fn(edit State), now: Moment) -> Bool {
   role = if user_id == "pat" { Role.publicist } else { Role.assistant }
-  before = sample_state()
   var after = copy before, tx = saved_state.fake_tx(user_id, now, role.rank())
   make_edit(edit after)
   saved_state.run_rules(before, after, edit tx)
@@ -91,11 +94,32 @@ test "a critic isn't booked into a performance that's past, canceled, off their 
 test "nobody is booked into two shows at once" {
   (gap, is_fine) = each((-1h, true), (-59m, false), (59m, false), (1h, true))
   starts = evening(10) + gap
-  expect is_fine == is_allowed("pat", db => {
-    db.shows.put("lear", hamlet)
-    db.performances.put(("lear", starts), Performance { starts, day: august(10) })
-    db.invitations.put(("lyn", "lear"), Invitation { stage: :booked(starts) })
-  })
+  expect is_fine == is_allowed("pat", db => book_for_lear(edit db, starts))
+}
+
+fn book_for_lear(edit db: State, starts: Moment) {
+  db.shows.put("lear", hamlet)
+  db.performances.put(("lear", starts), Performance { starts, day: edinburgh.day_of(starts) })
+  db.invitations.put(("lyn", "lear"), Invitation { stage: :booked(starts) })
+}
+
+fn set_review(edit db: State, day: Int, was_booked: Bool) {
+  stage = Stage.reviewed(evening(day), Review { published: august(day) })
+  db.invitations.put(("lyn", "hamlet"), Invitation { stage, was_booked })
+}
+
+test "removing a review only gives back a booking that they had, and that overlaps no other" {
+  (was_booked, is_at_lear) = (each(false, true), each(false, true))
+  var before = sample_state()
+  set_review(edit before, 8, was_booked)
+  if is_at_lear { book_for_lear(edit before, evening(8)) }
+  expect is_allowed_from(before, "ann", db => set_stage(edit db, :booked(evening(8))), noon)
+    == (was_booked and not is_at_lear)
+}
+
+test "a review can't say that it took the place of a booking that was never made" {
+  expect is_allowed("ann", db => set_review(edit db, 10, true), now: evening(10))
+  expect not is_allowed("ann", db => set_review(edit db, 8, true), now: evening(10))
 }
 
 test "canceling a performance puts its critics back on the call list" {

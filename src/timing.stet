@@ -22,12 +22,15 @@ pub fn Run.obstacle(self, diary: Diary, performance: Performance, now: Moment) -
         span.ends <= performance.starts or performance.starts + @length <= span.starts
       })
 
-  (starts, ends) = (performance.starts, performance.starts + @length)
   if performance.is_canceled { return :canceled }
-  if starts <= now { return :started }
+  if performance.starts <= now { return :started }
   if not diary.free_days.has(performance.day) { return :not_free }
-  if diary.busy.any(span => span.starts < ends and starts < span.ends) { return :busy }
+  if diary.is_busy(performance.starts, @length) { return :busy }
   none
+}
+
+pub fn Diary.is_busy(self, starts: Moment, length: Duration) -> Bool {
+  @busy.any(span => span.starts < starts + length and starts < span.ends)
 }
 
 pub fn Run.can_attend(self, diary: Diary, performance: Performance, now: Moment) -> Bool {

@@ -62,8 +62,13 @@ view CuttingMenu(cutting: Cutting) {
   action remove() {
     skip if running
 
-    (question, detail) =
-      ("Remove {@name}'s review?", "They'll go back to the bookings, as a review that's awaited.")
+    question = "Remove {@name}'s review?"
+    detail = if cutting.returns_to_booking {
+      "They'll go back to the bookings, as a review that's awaited."
+    } else {
+      "They'll go back on the call list."
+    }
+
     if await dialog.confirm(question, detail, accept: "Remove it", is_destructive: true) {
       await Server.reviews.remove(@decision.seen)
     }
