@@ -46,6 +46,18 @@ pub fn run(db: State, show_id: Str) -> Run {
 
 // A critic's diary, as it matters to one show.
 pub fn diary(db: State, critic_id: Str, show_id: Str) -> Diary {
+  claim if succeeds {
+    db.critics.row(critic_id) is some(saved)
+      and result.free_days == saved.free_days
+      and result.days_to_publish == saved.days_to_publish
+  }
+
+  claim if succeeds and db.shows.row(show_id) is some(saved) {
+    every starts: Moment {
+      result.is_busy(starts, saved.length()) != db.is_clear(critic_id, show_id, starts)
+    }
+  }
+
   Critic { free_days, days_to_publish, .. } = critic(db, critic_id)
   elsewhere = db.bookings_of(critic_id).filter(((other_id, _)) => other_id != show_id)
   busy = elsewhere.map(((other_id, starts)) => Span {

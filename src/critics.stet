@@ -67,7 +67,13 @@ export query season(db: State, now: Now) -> Season {
 }
 
 export mutation add(_: Staff, edit db: State, edit tx: Tx, details: CriticDetails) -> Text {
+  add_new(edit db, edit tx, details)
+}
+
+// Returns the new critic's id.
+pub fn add_new(edit db: State, edit tx: Tx, details: CriticDetails) -> Text {
   id = tx.new_id()
+  if db.critics.has(id) { panic("a new id isn't in use") }
   _ = save(edit db, id, details)
   id
 }
@@ -110,6 +116,8 @@ export mutation delete(_: Staff, edit db: State, id: Text, seen_name: Seen<Text>
   db.contacts.remove(id)
   db.holds.remove(id)
   for key in db.invitations.all().under(id).keys() {
+    invariant db.books_nobody_since(old db)
+
     if db.stage_of(key.0, key.1).seat() is not none {
       fail calls.invalid("{name} has a booking or a review, so they can't be deleted.")
     }
@@ -121,7 +129,7 @@ export mutation delete(_: Staff, edit db: State, id: Text, seen_name: Seen<Text>
 }
 
 // Returns the details as they were saved.
-pub fn save(edit db: State, id: Str, details: CriticDetails) -> CriticDetails {
+fn save(edit db: State, id: Str, details: CriticDetails) -> CriticDetails {
   name = CriticName.of(unicode.trim(details.name))
     else fail calls.invalid("Enter their name.", field: "name")
   CriticDetails { outlet, days_to_publish, contact, .. } = details
@@ -139,6 +147,8 @@ pub fn save(edit db: State, id: Str, details: CriticDetails) -> CriticDetails {
 
 // Otherwise the office would go on expecting a critic on a day when they've said they can't come.
 fn check_bookings_fit(db: State, id: Str, free_days: [Date], now: Moment) {
+  claim if succeeds { db.has_booked_days(id, free_days, now) }
+
   for (show_id, starts) in db.bookings_of(id) {
     if starts > now and not free_days.has(access.performance(db, show_id, starts).day) {
       when = edinburgh.moment_text(starts)
@@ -148,6 +158,8 @@ fn check_bookings_fit(db: State, id: Str, free_days: [Date], now: Moment) {
 }
 
 fn tidied(days: FreeDays) -> FreeDays {
+  claim every day: Date { result.has(day) == days.has(day) }
+
   FreeDays.of(in_order(days)) else panic("dropping repeats doesn't lengthen a list")
 }
 

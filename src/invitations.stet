@@ -87,6 +87,7 @@ pub fn bump_all(edit db: State, edit tx: Tx, show_id: Str, starts: Moment) {
 
   for done, (critic_id, _) in seated {
     invariant every i in 0..done { db.stage_of(seated[i].0, show_id) == Stage.bumped(starts) }
+    invariant db.books_nobody_since(old db)
 
     current = standing(db, critic_id, show_id)
     if current.stage is :reviewed(_, _) {

@@ -73,6 +73,20 @@ test "a critic who is booked for one show can't attend another at the same time"
   })
 }
 
+test "lengthening a show leaves its bookings alone, even if they then overlap" {
+  in_office(office => {
+    (lyn, lear) = (office.add_critic("Lyn", [10]), office.add_show("Lear", [10], clock(18, 30)))
+    for_lear = Seen.of(Standing { critic_id: lyn, show_id: lear, stage: :open })
+    office.pat.send(Server.invitations.book(for_lear, evening(10) - 1h))
+    office.book(lyn, 10)
+
+    details = ShowDetails { title: "Lear", venue: "" }
+    longer = Edit.of(details, ShowDetails { ..details, minutes: 90 })
+    _ = office.pat.send(Server.shows.update(lear, longer))
+    expect office.stages(lyn) == [Stage.booked(evening(10) - 1h), Stage.booked(evening(10))]
+  })
+}
+
 test "a screen that's behind can't undo a booking, or cancel on a critic it didn't show" {
   in_office(office => {
     (lyn, as_it_was) = (office.anns_critic("Lyn", [10, 11]), office.listing(10))

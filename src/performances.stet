@@ -58,9 +58,11 @@ export mutation add(
 
   var added = 0
   for day in days {
+    invariant if (old db).has_right_days() { db.has_right_days() }
+
     starts = edinburgh.moment_at(day, start_time)
     if db.performances.has((show_id, starts)) { continue }
-    db.performances.insert((show_id, starts), Performance { starts, day })
+    db.performances.insert((show_id, starts), Performance(starts))
     added += 1
   }
 

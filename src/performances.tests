@@ -60,6 +60,20 @@ test "a performance isn't added twice, and a slip in the dates is explained" {
   })
 }
 
+test "a performance is on the day that was entered, after midnight and when the clocks change" {
+  in_office(office => {
+    (entered, hour, starts) = each(
+      ("2027-08-20", 0, "2027-08-19T23:30:00Z"),
+      ("2027-10-31", 1, "2027-10-31T00:30:00Z"),  // 01:30 comes twice.
+      ("2028-03-26", 1, "2028-03-26T01:30:00Z"),  // 01:30 is skipped.
+    )
+    day = Date.parse(entered) else never
+    _ = office.pat.send(Server.performances.add(office.show_id, [day], clock(hour, 30)))
+    listings = office.pat.send(Server.performances.calendar(office.show_id)).listings
+    expect listings.last()?.day == day and listings.last()?.starts == time.parse(starts)
+  })
+}
+
 fn add_evenings(office: Office, days: [Date]) -> Int {
   office.pat.send(Server.performances.add(office.show_id, days, clock(19, 30)))
 }

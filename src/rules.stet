@@ -59,7 +59,17 @@ pub State is saved_state.Stored {
     )
     proved require kept_bookings
 
-    tx.guard_rule("nobody is booked into two shows at once", bookings_are_apart(before, after))
+    are_apart = bookings_are_apart(before, after)
+    tx.guard_rule("a critic isn't given a booking that overlaps another of theirs", are_apart)
+    if not tx.skips_proof {
+      proved require if before.is_valid() { are_apart }
+    }
+
+    kept_dates = tx.keeps_rule(
+      "the date of a booking that's to come isn't taken off its critic's dates",
+      bookings_keep_their_dates(before, after, tx.now),
+    )
+    proved require kept_dates
 
     kept_bumps = tx.keeps_rule(
       "canceling a performance puts its critics back on the call list",
@@ -84,11 +94,26 @@ pub State is saved_state.Stored {
       history_is_honest(before, after, tx.user_id, is_publicist),
     )
     proved require kept_history
+
+    // No mutation needs the guards in `invariants` to stop it.
+    if not tx.skips_proof {
+      proved require if before.is_valid() { after.is_valid() }
+    }
   }
 
   // These are also tested on all the rows that a new release starts with.
   fn invariants(before: State, after: State, edit checks: saved_state.Checks) {
     State { performances, invitations, .. } = after
+
+    are_dated_rightly = performances.all_changes(
+      before.performances,
+      ((_, starts), _, performance) => {
+        saved = performance else return true
+        saved.starts == starts and saved.day == edinburgh.day_of(starts)
+      },
+    )
+
+    checks.guard_rule("a performance's day is the Edinburgh day of its start", are_dated_rightly)
 
     // A reference takes two rules, since it can be broken from either end.
     seats_are_real = invitations.all_changes(
@@ -111,8 +136,24 @@ pub State is saved_state.Stored {
     )
 
     checks.guard_rule("nobody keeps a seat at a canceled or deleted performance", none_stranded)
+
+    // Those guards are enough, so a release can only start on valid rows.
+    proved require if before.is_valid() and checks.have_passed() { after.is_valid() }
   }
 }
+
+// What's true of the saved rows at all times, so other proofs can start from it.
+pub spec fn State.is_valid(self) -> Bool { @has_right_days() }
+
+pub spec fn State.has_right_days(self) -> Bool {
+  every key: (Text, Moment) {
+    if @performances.row(key) is some(performance) {
+      performance.starts == key.1 and performance.day == edinburgh.day_of(key.1)
+    }
+  }
+}
+
+pub proof fn new_state_is_valid() { claim State {}.is_valid() }
 
 // The one thing that an assistant may change is the dates of a critic whom they hold.
 fn leaves_plans_alone(before: State, after: State, user_id: Str) -> Bool {
@@ -141,13 +182,60 @@ fn bookings_are_possible(before: State, after: State, now: Moment) -> Bool {
 fn bookings_are_apart(before: State, after: State) -> Bool {
   after.invitations.all_changes(before.invitations, ((critic_id, show_id), was, invitation) => {
     some(:booked(starts)) = invitation?.stage else return true
-    if was?.stage == invitation?.stage { return true }
-    after.bookings_of(critic_id).all(((other_id, other_starts)) => {
-      other_id == show_id
-        or after.ends_by(show_id, starts, other_starts)
-        or after.ends_by(other_id, other_starts, starts)
-    })
+    was?.stage == invitation?.stage or after.overlaps_nothing(critic_id, show_id, starts)
   })
+}
+
+fn State.overlaps_nothing(self, critic_id: Str, show_id: Str, starts: Moment) -> Bool {
+  claim result == @is_clear(critic_id, show_id, starts)
+
+  @bookings_of(critic_id).all(((other_id, other_starts)) => {
+    other_id == show_id
+      or @ends_by(show_id, starts, other_starts)
+      or @ends_by(other_id, other_starts, starts)
+  })
+}
+
+// For the loops that edit invitations, to show that they can't make two bookings overlap.
+pub spec fn State.books_nobody_since(self, before: State) -> Bool {
+  every key: (Text, Text) {
+    if @invitations.row(key) is some(invitation) and invitation.stage is :booked(_) {
+      before.invitations.row(key) == invitation
+    }
+  }
+}
+
+// Whether a performance overlaps none of a critic's bookings for other shows.
+pub spec fn State.is_clear(self, critic_id: Str, show_id: Str, starts: Moment) -> Bool {
+  every other_id: Text {
+    if other_id != show_id and @stage_of(critic_id, other_id) is :booked(other_starts) {
+      @ends_by(show_id, starts, other_starts) or @ends_by(other_id, other_starts, starts)
+    }
+  }
+}
+
+fn bookings_keep_their_dates(before: State, after: State, now: Moment) -> Bool {
+  after.critics.all_changes(before.critics, (critic_id, old_critic, new_critic) => {
+    (some(_), some(critic)) = (old_critic, new_critic) else return true
+    after.bookings_fit(critic_id, critic.free_days, now)
+  })
+}
+
+fn State.bookings_fit(self, critic_id: Str, free_days: [Date], now: Moment) -> Bool {
+  claim result == @has_booked_days(critic_id, free_days, now)
+
+  @bookings_of(critic_id).all(((show_id, starts)) => {
+    starts <= now or (@performances.get((show_id, starts)) is some(it) and free_days.has(it.day))
+  })
+}
+
+// Whether these dates include the day of each booking that a critic has to come.
+pub spec fn State.has_booked_days(self, critic_id: Str, days: [Date], now: Moment) -> Bool {
+  every show_id: Text {
+    if @stage_of(critic_id, show_id) is :booked(starts) and starts > now {
+      @performances.row((show_id, starts)) is some(performance) and days.has(performance.day)
+    }
+  }
 }
 
 fn cancellations_bump(before: State, after: State) -> Bool {
@@ -188,6 +276,6 @@ fn State.goes_ahead(self, show_id: Str, starts: Moment) -> Bool {
   @performances.get((show_id, starts))?.is_canceled == false
 }
 
-fn State.ends_by(self, show_id: Str, starts: Moment, limit: Moment) -> Bool {
+pub fn State.ends_by(self, show_id: Str, starts: Moment, limit: Moment) -> Bool {
   @shows.get(show_id) is some(show) and starts + show.length() <= limit
 }

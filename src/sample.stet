@@ -47,17 +47,19 @@ export mutation load(_: Staff, edit db: State, edit tx: Tx) -> Text {
 
   today = edinburgh.day_of(tx.now)
   for number, critic in sample_critics {
-    _ = critics.save(edit db, tx.new_id(), critic.details(number, today))
+    _ = critics.add_new(edit db, edit tx, critic.details(number, today))
   }
 
   show_id = tx.new_id()
   details = ShowDetails { title: "The Last Tram to Leith", venue: "Cowgate Vaults", minutes: 65 }
   db.shows.insert(show_id, Show { details })
-  for offset in -3..=19 {
+  for offset in -3..20 {
+    invariant if (old db).has_right_days() { db.has_right_days() }
+
     if offset == day_off { continue }
     day = after(today, offset)
     starts = edinburgh.moment_at(day, TimeOfDay.of(19, 40, 0) else panic("that's a time"))
-    db.performances.insert((show_id, starts), Performance { starts, day })
+    db.performances.insert((show_id, starts), Performance(starts))
   }
 
   show_id

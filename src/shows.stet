@@ -91,6 +91,11 @@ export mutation delete(_: Staff, edit db: State, id: Text, seen_title: Seen<Text
     db.performances.remove(key)
   }
 
-  for critic_id in db.critics.all().keys() { db.invitations.remove((critic_id, id)) }
+  for critic_id in db.critics.all().keys() {
+    invariant db.books_nobody_since(old db)
+
+    db.invitations.remove((critic_id, id))
+  }
+
   db.shows.remove(id)
 }

@@ -28,6 +28,10 @@ pub fn Show.length(self) -> Duration { 1m * @details.minutes }
 // `day` is the date in Edinburgh when it starts.
 pub data Performance { starts: Moment, day: Date, is_canceled: Bool = false }
 
+pub fn Performance.new(starts: Moment) -> Performance {
+  Performance { starts, day: edinburgh.day_of(starts) }
+}
+
 pub type CriticName = UserName
 pub type DaysToPublish = Int where 0 <= it <= 60, "Enter a number of days from 0 to 60."
 pub type FreeDays = List<Date> where it.size <= 1_000, "Choose up to 1,000 dates."
@@ -138,6 +142,8 @@ pub fn State.holder_of(self, critic_id: Str) -> Text? {
 }
 
 pub fn State.stage_of(self, critic_id: Str, show_id: Str) -> Stage {
+  claim result == (@invitations.row((critic_id, show_id))?.stage else Stage.open)
+
   @invitations.get((critic_id, show_id))?.stage else :open
 }
 
@@ -147,12 +153,15 @@ pub fn State.seats_at(self, show_id: Str, starts: Moment) -> Int {
 
 // Each of a critic's bookings, as its show's id and its start.
 pub fn State.bookings_of(self, critic_id: Str) -> List<(Text, Moment)> {
-  var bookings = List<(Text, Moment)>()
-  for row in @invitations.all().under(critic_id) {
-    if row.value().stage is :booked(starts) { bookings.push((row.key().1, starts)) }
+  // The rules and the mutations both call this too.
+  claim every booking in result { @stage_of(critic_id, booking.0) == Stage.booked(booking.1) }
+  claim every show_id: Text {
+    if @stage_of(critic_id, show_id) is :booked(starts) { result.has((show_id, starts)) }
   }
 
-  bookings
+  @invitations.all().under(critic_id).to_list().filter_map(((key, invitation)) => {
+    if invitation.stage is :booked(starts) { some((copy key.1, starts)) } else { none }
+  })
 }
 
 pub const database = saved_state.Database<State>.new()

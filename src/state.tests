@@ -68,9 +68,19 @@ test "only a publicist changes shows, performances and critics" {
 }
 
 test "a critic's holder changes their dates, and no other assistant does" {
-  away = Critic { ..lyn, free_days: [] }
-  expect is_allowed("ann", db => db.critics.put("lyn", away))
-  expect not is_allowed("bo", db => db.critics.put("lyn", away))
+  busier = Critic { ..lyn, free_days: [august(10)] }
+  expect is_allowed("ann", db => db.critics.put("lyn", busier))
+  expect not is_allowed("bo", db => db.critics.put("lyn", busier))
+}
+
+test "the date of a booking that's to come isn't taken off its critic's dates" {
+  (user_id, away) = (each("ann", "pat"), Critic { ..lyn, free_days: [8, 9, 11].map(august) })
+  expect not is_allowed(user_id, db => db.critics.put("lyn", away), now: evening(10) - 1ms)
+  expect is_allowed(user_id, db => db.critics.put("lyn", away), now: evening(10))
+  expect is_allowed(user_id, db => {
+    db.critics.put("lyn", away)
+    set_stage(edit db, :open)
+  })
 }
 
 test "only a publicist takes a critic from someone, or hands one to someone" {
@@ -150,4 +160,11 @@ test "a history is only added to, by its critic's holder or a publicist, in thei
   expect not is_allowed("pat", db => db.history.put(("lyn", "2"), line_by("ann")))
   expect not is_allowed("pat", db => db.history.put(("lyn", "1"), line_by("pat")))
   expect not is_allowed("pat", db => db.history.remove(("lyn", "1")))
+}
+
+test "a performance is saved under its own start, with the day that it is in Edinburgh" {
+  late = evening(20) + 5h  // It's 00:30 on the 21st there, and still the 20th in UTC.
+  (starts, day, is_fine) = each((late, 21, true), (late, 20, false), (late + 1h, 21, false))
+  performance = Performance { starts, day: august(day) }
+  expect is_allowed("pat", db => db.performances.put(("hamlet", late), performance)) == is_fine
 }
