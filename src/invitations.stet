@@ -70,23 +70,31 @@ export mutation record_miss(edit db: State, edit tx: Tx, seen: Seen<Standing>) {
 
 // Puts everyone who is booked into a performance back on the call list.
 pub fn bump_all(edit db: State, edit tx: Tx, show_id: Str, starts: Moment) {
-  claim if succeeds {
-    every critic_id: Text {
-      if (old db).stage_of(critic_id, show_id) == Stage.booked(starts) {
-        db.stage_of(critic_id, show_id) == Stage.bumped(starts)
-      }
-    }
+  claim if succeeds { db.has_bumped_everyone(old db, show_id, starts) }
+
+  // Nobody else is moved.
+  claim every key: (Text, Text) {
+    db.invitations.row(key) == (old db).invitations.row(key)
+      or (key.1 == show_id and (old db).stage_of(key.0, show_id) == Stage.booked(starts))
   }
 
   seated = db.invitations.all_with_key(it => it.seat, (show_id, starts)).keys()
 
-  // The index misses nobody who is booked.
-  prove every critic_id: Text {
-    if db.stage_of(critic_id, show_id) == Stage.booked(starts) { seated.has((critic_id, show_id)) }
+  // The index has just those who have a seat.
+  prove every key: (Text, Text) {
+    seated.has(key) == (key.1 == show_id and db.stage_of(key.0, show_id).seat() == starts)
   }
 
   for done, (critic_id, _) in seated {
-    invariant every i in 0..done { db.stage_of(seated[i].0, show_id) == Stage.bumped(starts) }
+    invariant every i in 0..done {
+      (old db).stage_of(seated[i].0, show_id) == Stage.booked(starts)
+        and db.stage_of(seated[i].0, show_id) == Stage.bumped(starts)
+    }
+
+    invariant every key: (Text, Text) {
+      db.invitations.row(key) == (old db).invitations.row(key) or seated[..done].has(key)
+    }
+
     invariant db.books_nobody_since(old db)
 
     current = standing(db, critic_id, show_id)

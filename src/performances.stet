@@ -59,6 +59,7 @@ export mutation add(
   var added = 0
   for day in days {
     invariant if (old db).has_right_days() { db.has_right_days() }
+    invariant db.keeps_performances_of(old db)
 
     starts = edinburgh.moment_at(day, start_time)
     if db.performances.has((show_id, starts)) { continue }
@@ -86,6 +87,14 @@ fn check_days(days: [Date], today: Date) {
 
 // One that has already started can be canceled too, since it may only be recorded the next day.
 export mutation cancel(_: Staff, edit db: State, edit tx: Tx, seen: Seen<Listing>) {
+  claim if succeeds {
+    db.performances.row((seen.value.show_id, seen.value.starts))?.is_canceled == true
+      and db.has_bumped_everyone(old db, seen.value.show_id, seen.value.starts)
+  }
+
+  // Their critics keep their holders, who are the ones to ring with the news.
+  claim identical(db.holds, old db.holds)
+
   Listing { show_id, starts, .. } = seen.value
   performance = unchanged(db, seen)
   db.performances.put((show_id, starts), Performance { ..performance, is_canceled: true })

@@ -143,7 +143,16 @@ pub State is saved_state.Stored {
 }
 
 // What's true of the saved rows at all times, so other proofs can start from it.
-pub spec fn State.is_valid(self) -> Bool { @has_right_days() }
+pub spec fn State.is_valid(self) -> Bool { @has_right_days() and @has_real_seats() }
+
+// Nobody has a booking for, or a review of, a performance that's canceled or deleted.
+pub spec fn State.has_real_seats(self) -> Bool {
+  every key: (Text, Text) {
+    if @invitations.row(key)?.stage.seat() is some(starts) {
+      @performances.row((key.1, starts))?.is_canceled == false
+    }
+  }
+}
 
 pub spec fn State.has_right_days(self) -> Bool {
   every key: (Text, Moment) {
@@ -196,6 +205,13 @@ fn State.overlaps_nothing(self, critic_id: Str, show_id: Str, starts: Moment) ->
   })
 }
 
+// For the loops that add performances, to show that they cancel none.
+pub spec fn State.keeps_performances_of(self, before: State) -> Bool {
+  every key: (Text, Moment) {
+    if before.performances.row(key) is some(performance) { @performances.row(key) == performance }
+  }
+}
+
 // For the loops that edit invitations, to show that they can't make two bookings overlap.
 pub spec fn State.books_nobody_since(self, before: State) -> Bool {
   every key: (Text, Text) {
@@ -239,13 +255,35 @@ pub spec fn State.has_booked_days(self, critic_id: Str, days: [Date], now: Momen
 }
 
 fn cancellations_bump(before: State, after: State) -> Bool {
-  after.invitations.all_changes(before.invitations, ((_, show_id), was, invitation) => {
-    starts = was?.stage.seat() else return true
-    is_canceled = after.performances.get((show_id, starts))?.is_canceled == true
-    not (before.goes_ahead(show_id, starts) and is_canceled)
-      or (was?.stage == some(Stage.booked(starts))
-        and invitation?.stage == some(Stage.bumped(starts)))
+  after.performances.all_changes(before.performances, ((show_id, starts), was, performance) => {
+    is_canceled_now = was?.is_canceled == false and performance?.is_canceled == true
+    not is_canceled_now or bumps_everyone(before, after, show_id, starts)
   })
+}
+
+fn bumps_everyone(before: State, after: State, show_id: Str, starts: Moment) -> Bool {
+  claim result == after.has_bumped_everyone(before, show_id, starts)
+
+  seated = before.invitations.all_with_key(it => it.seat, (show_id, starts)).keys()
+  prove every critic_id: Text {
+    seated.has((critic_id, show_id)) == (before.stage_of(critic_id, show_id).seat() == starts)
+  }
+
+  seated.all(((critic_id, _)) => {
+    before.stage_of(critic_id, show_id) == Stage.booked(starts)
+      and after.stage_of(critic_id, show_id) == Stage.bumped(starts)
+  })
+}
+
+// Whether each critic who had a seat at a performance is now marked as needing another. None of
+// them had reviewed it, so no review was lost.
+pub spec fn State.has_bumped_everyone(self, before: State, show_id: Str, starts: Moment) -> Bool {
+  every critic_id: Text {
+    if before.stage_of(critic_id, show_id).seat() == starts {
+      before.stage_of(critic_id, show_id) == Stage.booked(starts)
+        and @stage_of(critic_id, show_id) == Stage.bumped(starts)
+    }
+  }
 }
 
 fn misses_were_booked(before: State, after: State, now: Moment) -> Bool {

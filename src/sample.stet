@@ -55,6 +55,7 @@ export mutation load(_: Staff, edit db: State, edit tx: Tx) -> Text {
   db.shows.insert(show_id, Show { details })
   for offset in -3..20 {
     invariant if (old db).has_right_days() { db.has_right_days() }
+    invariant db.keeps_performances_of(old db)
 
     if offset == day_off { continue }
     day = after(today, offset)

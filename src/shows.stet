@@ -84,6 +84,8 @@ export mutation delete(_: Staff, edit db: State, id: Text, seen_title: Seen<Text
       if db.performances.row(other) is some(kept) { (old db).performances.row(other) == kept }
     }
 
+    invariant if (old db).has_real_seats() { db.has_real_seats() }
+
     if db.seats_at(id, key.1) > 0 {
       fail calls.invalid("This show has bookings or reviews, so it can't be deleted.")
     }

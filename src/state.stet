@@ -148,6 +148,10 @@ pub fn State.stage_of(self, critic_id: Str, show_id: Str) -> Stage {
 }
 
 pub fn State.seats_at(self, show_id: Str, starts: Moment) -> Int {
+  claim if result <= 0 {
+    every critic_id: Text { @stage_of(critic_id, show_id).seat() != starts }
+  }
+
   @invitations.count_by(it => it.seat, (show_id, starts))
 }
 

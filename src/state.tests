@@ -142,6 +142,24 @@ test "canceling a performance puts its critics back on the call list" {
   expect not is_allowed("pat", db => db.performances.remove(("hamlet", evening(10))))
 }
 
+// The rule about seats would refuse this too, so the test asks which rule did.
+test "a cancellation that moves nobody breaks the rule about canceling itself" {
+  before = sample_state()
+  var after = copy before, tx = saved_state.fake_tx("pat", noon, Role.publicist.rank())
+  add_performance(edit after, 10, is_canceled: true)
+  saved_state.run_rules(before, after, edit tx)
+  expect tx.broken_rule?.text() == "canceling a performance puts its critics back on the call list"
+}
+
+test "a performance that has been reviewed isn't canceled, even by dropping the review" {
+  var before = sample_state()
+  set_review(edit before, 8, each(false, true))
+  expect not is_allowed_from(before, "pat", db => {
+    add_performance(edit db, 8, is_canceled: true)
+    set_stage(edit db, :bumped(evening(8)))
+  }, noon)
+}
+
 test "only a booking whose performance has started can be missed" {
   expect is_allowed("ann", db => set_stage(edit db, :missed(evening(10))), now: evening(10))
   expect not is_allowed("ann", db => set_stage(edit db, :missed(evening(each(8, 10)))))
