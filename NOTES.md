@@ -20,7 +20,7 @@ The brief leaves these open. Each has the answer that the app gives today.
 - Only a publicist invites people, gives roles and disables accounts. Publicists can demote or disable each other, but not themselves.
 
 ### Holding a critic
-- Only one person holds each critic.
+- Only one person holds each critic. A hold is of a critic on file, by someone who is still on the team.
 - An assistant can take a critic whom nobody holds, and let go of their own. Only a publicist can take a critic away from someone, or hand them to someone.
 
 ### What a critic is worth

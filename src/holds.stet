@@ -9,6 +9,12 @@ import ./state { Hold, State }
 pub data Holding { critic_id: Text, holder_id: Text? }
 
 export mutation take_on(edit db: State, edit tx: Tx, critic_id: Text) {
+  // Anyone gets a critic whom nobody holds, and nobody gets one who is someone else's.
+  claim succeeds
+    == (old db.critics.row(critic_id) is not none
+      and (old db.holder_of(critic_id) is none or old db.holder_of(critic_id) == tx.user_id))
+  claim if succeeds { db.holder_of(critic_id) == tx.user_id }
+
   critic = access.critic(db, critic_id)
   if db.holder_of(critic_id) is some(holder_id) {
     if holder_id == tx.user_id { return }
@@ -50,7 +56,21 @@ export mutation hand_over(
 
 // Frees the critics of someone who is leaving, so that others can take them.
 pub fn release_all(edit db: State, edit tx: Tx, person_id: Str) {
-  for critic_id in db.holds.all().keys() {
+  claim if succeeds {
+    every critic_id: Text {
+      spec was = (old db).holds.row(critic_id)
+      db.holds.row(critic_id) == if was?.holder_id == person_id { none } else { was }
+    }
+  }
+
+  held = db.holds.all().keys()
+  for done, critic_id in held {
+    invariant every other_id: Text {
+      spec was = (old db).holds.row(other_id)
+      spec is_freed = was?.holder_id == person_id and held[..done].has(other_id)
+      db.holds.row(other_id) == if is_freed { none } else { was }
+    }
+
     // The lines that were in the history are left as they were.
     invariant every key: (Text, Text) {
       if (old db).history.row(key) is some(entry) { db.history.row(key) == entry }

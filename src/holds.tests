@@ -89,6 +89,21 @@ test "disabling an assistant frees their critics, and they can't be handed any" 
   })
 }
 
+test "an assistant who takes a critic just as they're disabled isn't left holding them" {
+  in_office(office => {
+    lyn = office.add_critic("Lyn", [10])
+    taking = office.bo.new_call(Server.holds.take_on(lyn))
+    disabling = office.pat.new_call(Server.people.set_disabled(office.bo_id, true))
+    simulate(only: [], () => {
+      racers = [copy disabling, copy taking]
+      statuses = tasks.map_index(2, i => racers[i].send().status())
+      expect statuses == [200, 200] or statuses == [200, 401]
+      office.ann.send(Server.holds.take_on(lyn))
+      expect office.card(lyn).holder?.name == "Ann"
+    })
+  })
+}
+
 test "deleting an invitation frees the critics that were waiting for that person" {
   in_office(office => {
     (lyn, pat) = (office.add_critic("Lyn", [10]), office.pat)

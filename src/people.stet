@@ -68,6 +68,10 @@ Invitation is backend.Change {
 
 // Removes someone who hasn't accepted, which ends their link and frees their address.
 export mutation withdraw(staff: Staff, edit db: State, edit tx: Tx, id: Text) {
+  claim if succeeds {
+    every critic_id: Text { db.holder_of(critic_id) != id }
+  }
+
   members.withdraw_invitation(edit tx, id, members.as_staff(staff), database)
   db.names.remove(id)
   holds.release_all(edit db, edit tx, id)
@@ -85,6 +89,10 @@ export mutation set_disabled(
   id: Text,
   is_disabled: Bool,
 ) {
+  claim if succeeds and is_disabled {
+    every critic_id: Text { db.holder_of(critic_id) != id }
+  }
+
   if is_disabled {
     members.disable(edit tx, id, members.as_staff(staff), database)
     holds.release_all(edit db, edit tx, id)

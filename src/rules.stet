@@ -43,6 +43,11 @@ pub State is saved_state.Stored {
     )
     proved require kept_holds
 
+    // A rule isn't told which accounts a change edited, so this looks at every hold. A proof can't
+    // see inside the accounts, so it's only guarded.
+    holders_are_here = holds.all().values().all(hold => is_on_team(tx, hold.holder_id))
+    tx.guard_rule("a critic's holder is still on the team", holders_are_here)
+
     only_own_critics = invitations.all_changes(before.invitations, ((critic_id, _), _, _) => {
       before.holder_of(critic_id) == tx.user_id
     })
@@ -137,13 +142,31 @@ pub State is saved_state.Stored {
 
     checks.guard_rule("nobody keeps a seat at a canceled or deleted performance", none_stranded)
 
+    holds_are_real = after.holds.all_changes(before.holds, (critic_id, _, hold) => {
+      hold is none or after.critics.has(critic_id)
+    })
+
+    none_left_held = after.critics.all_changes(before.critics, (critic_id, _, critic) => {
+      critic is not none or not after.holds.has(critic_id)
+    })
+
+    checks.guard_rule("a hold is of a critic on file", holds_are_real and none_left_held)
+
     // Those guards are enough, so a release can only start on valid rows.
     proved require if before.is_valid() and checks.have_passed() { after.is_valid() }
   }
 }
 
 // What's true of the saved rows at all times, so other proofs can start from it.
-pub spec fn State.is_valid(self) -> Bool { @has_right_days() and @has_real_seats() }
+pub spec fn State.is_valid(self) -> Bool {
+  @has_right_days() and @has_real_seats() and @has_real_holds()
+}
+
+pub spec fn State.has_real_holds(self) -> Bool {
+  every critic_id: Text {
+    @holds.row(critic_id) is none or @critics.row(critic_id) is not none
+  }
+}
 
 // Nobody has a booking for, or a review of, a performance that's canceled or deleted.
 pub spec fn State.has_real_seats(self) -> Bool {
@@ -163,6 +186,11 @@ pub spec fn State.has_right_days(self) -> Bool {
 }
 
 pub proof fn new_state_is_valid() { claim State {}.is_valid() }
+
+// Someone who has been invited counts, so that critics can be waiting for them.
+fn is_on_team(tx: saved_state.Tx, user_id: Str) -> Bool {
+  tx.members.get(user_id)?.disabled == false
+}
 
 // The one thing that an assistant may change is the dates of a critic whom they hold.
 fn leaves_plans_alone(before: State, after: State, user_id: Str) -> Bool {

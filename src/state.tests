@@ -42,11 +42,57 @@ fn is_allowed(user_id: Str, make_edit: fn(edit State), now: Moment = noon) -> Bo
 }
 
 fn is_allowed_from(before: State, user_id: Str, make_edit: fn(edit State), now: Moment) -> Bool {
-  role = if user_id == "pat" { Role.publicist } else { Role.assistant }
-  var after = copy before, tx = saved_state.fake_tx(user_id, now, role.rank())
+  broken_rule(before, user_id, make_edit, now) is none
+}
+
+// `leaver` is someone whose account the change disables.
+fn broken_rule(
+  before: State,
+  user_id: Str,
+  make_edit: fn(edit State),
+  now: Moment = noon,
+  leaver: Str = "",
+) -> Text? {
+  var after = copy before
   make_edit(edit after)
-  saved_state.run_rules(before, after, edit tx)
-  tx.broken_rule is none
+
+  (accounts, ids) = team(leaver)
+  role = if user_id == "pat" { Role.publicist } else { Role.assistant }
+  var tx = saved_state.fake_tx(ids.get(user_id) else never, now, role.rank())
+  tx.members = accounts
+  saved_state.run_rules(with_ids(before, ids), with_ids(after, ids), edit tx)
+  tx.broken_rule.map(rule => Text(rule.text()))
+}
+
+// Returns everyone's account, and their ids by name.
+fn team(leaver: Str) -> (members.Members, Map<Text, Text>) {
+  var tx = saved_state.fake_tx("", noon), ids = Map<Text, Text>()
+  for name in ["ann", "bo", "pat"] {
+    id = members.add_account(edit tx, "{name}@example.com", members.no_password(), database).id
+    if name == leaver {
+      members.disable(edit tx, id, members.allowed_by_app(), database)
+    }
+
+    ids[name] = id
+  }
+
+  (tx.members, ids)
+}
+
+// An account's id can't be chosen, so the tests write names, and this puts the ids in their place.
+fn with_ids(named: State, ids: Map<Text, Text>) -> State {
+  var db = copy named
+  db.names.clear()
+  for (user, name) in named.names.all().to_list() { db.names.put(ids.get(user) else user, name) }
+  for (critic_id, Hold { holder_id }) in named.holds.all().to_list() {
+    db.holds.put(critic_id, Hold { holder_id: ids.get(holder_id) else holder_id })
+  }
+
+  for (key, entry) in named.history.all().to_list() {
+    db.history.put(key, Entry { ..entry, author_id: ids.get(entry.author_id) else entry.author_id })
+  }
+
+  db
 }
 
 test "only a publicist sets someone else's name" {
@@ -89,6 +135,24 @@ test "only a publicist takes a critic from someone, or hands one to someone" {
   expect not is_allowed(each("ann", "bo"), db => db.holds.put("lyn", bos_hold))
   expect is_allowed(each("ann", "pat"), db => db.holds.remove("lyn"))
   expect not is_allowed("bo", db => db.holds.remove("lyn"))
+}
+
+test "a hold is of a critic on file" {
+  expect not is_allowed(each("ann", "pat"), db => db.holds.put("abe", Hold { holder_id: "ann" }))
+
+  var before = sample_state()
+  before.critics.put("abe", Critic { ..lyn, name: "Abe" })
+  before.holds.put("abe", Hold { holder_id: "ann" })
+  expect broken_rule(before, "pat", db => db.critics.remove("abe"))
+    == "a hold is of a critic on file"
+}
+
+test "a critic isn't handed to someone who has left, or left with them" {
+  (before, rule) = (sample_state(), "a critic's holder is still on the team")
+  hold = Hold { holder_id: each("bo", "nobody") }
+  expect broken_rule(before, "pat", db => db.holds.put("lyn", hold), leaver: "bo") == rule
+  expect broken_rule(before, "pat", _ => {}, leaver: "ann") == rule
+  expect broken_rule(before, "pat", db => db.holds.remove("lyn"), leaver: "ann") is none
 }
 
 test "only a critic's holder or a publicist records anything about them" {
@@ -144,11 +208,8 @@ test "canceling a performance puts its critics back on the call list" {
 
 // The rule about seats would refuse this too, so the test asks which rule did.
 test "a cancellation that moves nobody breaks the rule about canceling itself" {
-  before = sample_state()
-  var after = copy before, tx = saved_state.fake_tx("pat", noon, Role.publicist.rank())
-  add_performance(edit after, 10, is_canceled: true)
-  saved_state.run_rules(before, after, edit tx)
-  expect tx.broken_rule?.text() == "canceling a performance puts its critics back on the call list"
+  expect broken_rule(sample_state(), "pat", db => add_performance(edit db, 10, is_canceled: true))
+    == "canceling a performance puts its critics back on the call list"
 }
 
 test "a performance that has been reviewed isn't canceled, even by dropping the review" {
