@@ -27,8 +27,23 @@ pub fn show(db: State, id: Str) -> Show {
 
 // The earliest comes first.
 pub fn performances(db: State, show_id: Str) -> List<Performance> {
+  claim if succeeds { result == db.saved_run(show_id) }
+
   _ = show(db, show_id)
-  db.performances.all().under(show_id).values()
+  rows = db.performances.all().under(show_id).to_list()
+
+  // Two lists of the same rows, both in order of their starts, are the same list.
+  spec saved = db.performances.entries().filter(((key, _)) => key.0 == show_id)
+  prove every row in rows { row.0.0 == show_id and db.performances.row(row.0) == row.1 }
+  prove every row in saved { row.0.0 == show_id and db.performances.row(row.0) == row.1 }
+  prove every row in rows { saved.has(row) }
+  prove every row in saved { rows.has(row) }
+  prove rows.strictly_sorted((a, b) => a.0 < b.0)
+  prove db.performances.entries().strictly_sorted((a, b) => a.0 < b.0)
+  prove saved.strictly_sorted((a, b) => a.0 < b.0)
+  proof same_members_sorted(rows, saved, (a, b) => a.0 < b.0)
+
+  rows.map(((_, performance)) => performance)
 }
 
 pub fn performance(db: State, show_id: Str, starts: Moment) -> Performance {

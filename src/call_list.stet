@@ -2,6 +2,7 @@
 import time { Date }
 import unicode
 import server/backend { Now, User }
+import ../share/edinburgh
 import ./access
 import ./access { Caller }
 import ./critics { Card }
@@ -9,6 +10,7 @@ import ./history { Line }
 import ./invitations { Standing }
 import ./state { Stage, State }
 import ./timing { Diary, Run }
+import ./worth
 
 // A performance that a critic can attend, and what would be left to sell once their review was out.
 pub data Chance { key starts: Moment, review_day: Date, left: Int }
@@ -28,35 +30,157 @@ pub data Prospect { key show_id: Text, title: Text, stage: Stage, outlook: Outlo
 
 // The newest show comes first.
 export query for_critic(db: State, now: Now, critic_id: Text) -> List<Prospect> {
+  claim if succeeds and db.is_valid() {
+    every it in result { is_right(it.outlook, db, critic_id, it.show_id, now) }
+  }
+
   db.shows.all().reversed().keys().map(show_id => Prospect {
     show_id,
     title: access.show(db, show_id).details.title,
     stage: db.stage_of(critic_id, show_id),
-    outlook: outlook(access.run(db, show_id), access.diary(db, critic_id, show_id), now),
+    outlook: outlook_of(db, access.run(db, show_id), critic_id, show_id, now),
   })
 }
 
 export query for_show(user: User, db: State, now: Now, show_id: Text) -> CallList {
+  claim if succeeds and db.is_valid() { is_call_list(result.calls, db, show_id, now) }
+
   of_show(db, access.viewer(user), now, show_id)
 }
 
-pub fn of_show(db: State, caller: Caller, now: Moment, show_id: Str) -> CallList {
-  run = access.run(db, show_id)
-  everyone = db.critics.all().keys().map(critic_id => Call {
-    card: critics.card(db, caller, critic_id),
-    standing: invitations.standing(db, critic_id, show_id),
-    outlook: outlook(run, access.diary(db, critic_id, show_id), now),
-    latest_note: history.latest_note(db, critic_id),
-  })
+// Each critic who is still to be booked is listed once, and nobody else is. Each has their own
+// value and "chase until" time, and the highest value comes first.
+pub spec fn is_call_list(calls: [Call], db: State, show_id: Str, now: Moment) -> Bool {
+  calls.all_distinct(call => call.card.id)
+    and (every critic_id: Text {
+      calls.any(call => call.card.id == critic_id) == worth.is_to_be_booked(db, critic_id, show_id)
+    })
+    and (every call in calls { is_right(call.outlook, db, call.card.id, show_id, now) })
+    and every i in 1..calls.size { calls[i - 1].outlook.value >= calls[i].outlook.value }
+}
 
+pub fn of_show(db: State, caller: Caller, now: Moment, show_id: Str) -> CallList {
+  claim if succeeds and db.is_valid() { is_call_list(result.calls, db, show_id, now) }
+
+  run = access.run(db, show_id)
+  critic_ids = db.critics.all().keys()
+  everyone = critic_ids.map(critic_id => call_to(db, caller, run, critic_id, show_id, now))
+  prove everyone.size == critic_ids.size
+  prove every i, call in everyone { call.card.id == critic_ids[i] }
+  prove everyone.all_distinct(call => call.card.id)
+  prove every call in everyone { call.standing.stage == db.stage_of(call.card.id, show_id) }
+  prove every call in everyone { db.critics.row(call.card.id) is not none }
+  prove every id in critic_ids { everyone.any(call => call.card.id == id) }
+  prove if db.is_valid() {
+    every call in everyone { is_right(call.outlook, db, call.card.id, show_id, now) }
+  }
+
+  to_book = everyone.filter(call => call.standing.stage.is_on_call_list())
+  prove to_book.all_distinct(call => call.card.id)
+  prove every critic_id: Text {
+    to_book.any(call => call.card.id == critic_id) == worth.is_to_be_booked(db, critic_id, show_id)
+  }
+
+  calls = ranked(to_book)
+  proof permutation_distinct(calls, to_book, call => call.card.id)
+  prove every call in calls { to_book.has(call) }
+  prove every call in to_book { calls.has(call) }
   CallList {
     coming: coming(run, now),
-    calls: ranked(everyone.filter(call => call.standing.stage.is_on_call_list())),
+    calls,
     declined: everyone.filter(call => call.standing.stage is :declined),
   }
 }
 
+fn call_to(db: State, caller: Caller, run: Run, critic_id: Str, show_id: Str, now: Moment) -> Call {
+  proved require is_run_of(run, db, show_id)
+  claim if succeeds {
+    result.card.id == critic_id and result.standing.stage == db.stage_of(critic_id, show_id)
+  }
+
+  claim if succeeds and db.is_valid() { is_right(result.outlook, db, critic_id, show_id, now) }
+
+  Call {
+    card: critics.card(db, caller, critic_id),
+    standing: invitations.standing(db, critic_id, show_id),
+    outlook: outlook_of(db, run, critic_id, show_id, now),
+    latest_note: history.latest_note(db, critic_id),
+  }
+}
+
+spec fn is_run_of(run: Run, db: State, show_id: Str) -> Bool {
+  run.performances == db.saved_run(show_id) and db.shows.row(show_id)?.length() == run.length
+}
+
+// Whether these are the value and the "chase until" time that the saved rows call for.
+spec fn is_right(it: Outlook, db: State, critic_id: Str, show_id: Str, now: Moment) -> Bool {
+  opaque
+
+  worth.is_value(db, critic_id, show_id, now, it.value)
+    and worth.is_last_call(db, critic_id, show_id, now, it.last_call)
+}
+
+// The caller passes the show's run, so that it's gathered once for all the critics.
+fn outlook_of(db: State, run: Run, critic_id: Str, show_id: Str, now: Moment) -> Outlook {
+  proved require is_run_of(run, db, show_id)
+  claim if succeeds and db.is_valid() { is_right(result, db, critic_id, show_id, now) }
+
+  diary = access.diary(db, critic_id, show_id)
+  prove if db.is_valid() {
+    every it in run.performances {
+      db.performances.row((show_id, it.starts)) == it and it.day == edinburgh.day_of(it.starts)
+    }
+  }
+
+  prove every starts: Moment {
+    if db.performances.row((show_id, starts)) is some(it) { run.performances.has(it) }
+  }
+
+  prove if db.is_valid() {
+    every it in run.performances {
+      run.can_attend(diary, it, now) == worth.can_attend(db, critic_id, show_id, it.starts, now)
+    }
+  }
+
+  prove if db.is_valid() {
+    every it in run.performances {
+      run.left_after(it.day, diary.days_to_publish)
+        == worth.left_to_sell(db, critic_id, show_id, it.starts)
+    }
+  }
+
+  found = outlook(run, diary, now)
+  prove if db.is_valid() {
+    every starts: Moment {
+      if worth.can_attend(db, critic_id, show_id, starts, now) {
+        db.performances.row((show_id, starts)) is some(it)
+          and run.performances.has(it)
+          and it.starts == starts
+          and run.can_attend(diary, it, now)
+      }
+    }
+  }
+
+  prove if db.is_valid() and run.earliest(diary, now) is some(first) {
+    worth.is_earliest(db, critic_id, show_id, first.starts, now)
+      and found.value == worth.left_to_sell(db, critic_id, show_id, first.starts)
+  }
+
+  prove if db.is_valid() { worth.is_value(db, critic_id, show_id, now, found.value) }
+  prove if db.is_valid() {
+    worth.is_last_call(db, critic_id, show_id, now, found.last_call)
+  }
+
+  found
+}
+
 pub fn outlook(run: Run, diary: Diary, now: Moment) -> Outlook {
+  // Nobody who is worth something is shown as too late, and nobody is chased until a time that's
+  // past.
+  claim (result.value > 0) == (result.last_call is not none)
+  claim if result.last_call is some(last) { last > now }
+
+  proof timing.last_call_is_exact(run, diary, now, now)
   open = run.performances.filter(performance => run.can_attend(diary, performance, now))
   chances = open.map(performance => Chance {
     starts: performance.starts,

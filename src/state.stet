@@ -141,6 +141,11 @@ pub fn State.holder_of(self, critic_id: Str) -> Text? {
   @holds.get(critic_id)?.holder_id
 }
 
+// All of a show's saved performances, from the earliest.
+pub spec fn State.saved_run(self, show_id: Str) -> List<Performance> {
+  @performances.entries().filter(((key, _)) => key.0 == show_id).map(((_, saved)) => saved)
+}
+
 pub fn State.stage_of(self, critic_id: Str, show_id: Str) -> Stage {
   claim result == (@invitations.row((critic_id, show_id))?.stage else Stage.open)
 

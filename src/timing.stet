@@ -82,8 +82,20 @@ pub fn Run.value(self, diary: Diary, now: Moment) -> Int {
   @left_after(first.day, diary.days_to_publish)
 }
 
+pub spec fn Run.would_sell(self, diary: Diary, performance: Performance, now: Moment) -> Bool {
+  @can_attend(diary, performance, now) and @left_after(performance.day, diary.days_to_publish) > 0
+}
+
 // When the critic stops being worth chasing, or none if they already aren't.
 pub fn Run.last_call(self, diary: Diary, now: Moment) -> Moment? {
+  claim match result {
+    some(last) => (any it in @performances { it.starts == last and @would_sell(diary, it, now) })
+      and every other in @performances {
+        if @would_sell(diary, other, now) { other.starts <= last }
+      }
+    none => every other in @performances { not @would_sell(diary, other, now) }
+  }
+
   useful = @performances.filter(performance => {
     @can_attend(diary, performance, now) and @left_after(performance.day, diary.days_to_publish) > 0
   })
