@@ -61,6 +61,7 @@ pub fn run(db: State, show_id: Str) -> Run {
 
 // A critic's diary, as it matters to one show.
 pub fn diary(db: State, critic_id: Str, show_id: Str) -> Diary {
+  claim if db.is_valid() and db.critics.row(critic_id) is not none { succeeds }
   claim if succeeds {
     db.critics.row(critic_id) is some(saved)
       and result.free_days == saved.free_days

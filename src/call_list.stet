@@ -43,6 +43,7 @@ export query for_critic(db: State, now: Now, critic_id: Text) -> List<Prospect> 
 }
 
 export query for_show(user: User, db: State, now: Now, show_id: Text) -> CallList {
+  claim if db.is_valid() { succeeds == (db.shows.row(show_id) is not none) }
   claim if succeeds and db.is_valid() { is_call_list(result.calls, db, show_id, now) }
 
   of_show(db, access.viewer(user), now, show_id)
@@ -60,6 +61,7 @@ pub spec fn is_call_list(calls: [Call], db: State, show_id: Str, now: Moment) ->
 }
 
 pub fn of_show(db: State, caller: Caller, now: Moment, show_id: Str) -> CallList {
+  claim if db.is_valid() { succeeds == (db.shows.row(show_id) is not none) }
   claim if succeeds and db.is_valid() { is_call_list(result.calls, db, show_id, now) }
 
   run = access.run(db, show_id)
@@ -94,6 +96,7 @@ pub fn of_show(db: State, caller: Caller, now: Moment, show_id: Str) -> CallList
 
 fn call_to(db: State, caller: Caller, run: Run, critic_id: Str, show_id: Str, now: Moment) -> Call {
   proved require is_run_of(run, db, show_id)
+  claim if db.is_valid() and db.critics.row(critic_id) is not none { succeeds }
   claim if succeeds {
     result.card.id == critic_id and result.standing.stage == db.stage_of(critic_id, show_id)
   }

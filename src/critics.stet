@@ -115,8 +115,10 @@ export mutation delete(_: Staff, edit db: State, id: Text, seen_name: Seen<Text>
   db.critics.remove(id)
   db.contacts.remove(id)
   db.holds.remove(id)
-  for key in db.invitations.all().under(id).keys() {
+  invited = db.invitations.all().under(id).keys()
+  for done, key in invited {
     invariant db.books_nobody_since(old db)
+    invariant every i in 0..done { db.invitations.row(invited[i]) is none }
 
     if db.stage_of(key.0, key.1).seat() is not none {
       fail calls.invalid("{name} has a booking or a review, so they can't be deleted.")
@@ -125,7 +127,12 @@ export mutation delete(_: Staff, edit db: State, id: Text, seen_name: Seen<Text>
     db.invitations.remove(key)
   }
 
-  for key in db.history.all().under(id).keys() { db.history.remove(key) }
+  lines = db.history.all().under(id).keys()
+  for done, key in lines {
+    invariant every i in 0..done { db.history.row(lines[i]) is none }
+
+    db.history.remove(key)
+  }
 }
 
 // Returns the details as they were saved.

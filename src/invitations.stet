@@ -96,6 +96,7 @@ pub fn bump_all(edit db: State, edit tx: Tx, show_id: Str, starts: Moment) {
     }
 
     invariant db.books_nobody_since(old db)
+    invariant if (old db).has_real_critics() { db.has_real_critics() }
 
     current = standing(db, critic_id, show_id)
     if current.stage is :reviewed(_, _) {

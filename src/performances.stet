@@ -5,7 +5,8 @@ import server/backend { Now, Staff, Tx }
 import ../share/edinburgh
 import ./access
 import ./invitations
-import ./state { Performance, State }
+import ./state { Performance, Stage, State }
+import ./worth
 
 // Ranking takes time in the square of this. Three a day for the whole festival is under half of it.
 const max_per_show = 200
@@ -90,6 +91,15 @@ export mutation cancel(_: Staff, edit db: State, edit tx: Tx, seen: Seen<Listing
   claim if succeeds {
     db.performances.row((seen.value.show_id, seen.value.starts))?.is_canceled == true
       and db.has_bumped_everyone(old db, seen.value.show_id, seen.value.starts)
+  }
+
+  // So each of them is on the show's call list, by call_list.is_call_list.
+  claim if succeeds and (old db).is_valid() {
+    every critic_id: Text {
+      if (old db).stage_of(critic_id, seen.value.show_id) == Stage.booked(seen.value.starts) {
+        worth.is_to_be_booked(db, critic_id, seen.value.show_id)
+      }
+    }
   }
 
   // Their critics keep their holders, who are the ones to ring with the news.

@@ -94,6 +94,15 @@ pub State is saved_state.Stored {
     )
     proved require kept_reviews
 
+    keeps_seats = invitations.all_changes(before.invitations, (_, was, invitation) => {
+      was?.stage.seat() is none or invitation is not none
+    })
+
+    tx.guard_rule("a booking or a review isn't deleted with its critic or its show", keeps_seats)
+    if not tx.skips_proof {
+      proved require if before.is_valid() { keeps_seats }
+    }
+
     kept_history = tx.keeps_rule(
       "a history is only added to, by its critic's holder or a publicist, in their own name",
       history_is_honest(before, after, tx.user_id, is_publicist),
@@ -152,6 +161,12 @@ pub State is saved_state.Stored {
 
     checks.guard_rule("a hold is of a critic on file", holds_are_real and none_left_held)
 
+    checks.guard_rule(
+      "nothing is kept about a critic who isn't on file",
+      rows_have_critics(before, after),
+    )
+    checks.guard_rule("a performance is of a show on file", performances_have_shows(before, after))
+
     // Those guards are enough, so a release can only start on valid rows.
     proved require if before.is_valid() and checks.have_passed() { after.is_valid() }
   }
@@ -159,12 +174,22 @@ pub State is saved_state.Stored {
 
 // What's true of the saved rows at all times, so other proofs can start from it.
 pub spec fn State.is_valid(self) -> Bool {
-  @has_right_days() and @has_real_seats() and @has_real_holds()
+  @has_right_days() and @has_real_seats() and @has_real_critics() and @has_real_shows()
 }
 
-pub spec fn State.has_real_holds(self) -> Bool {
-  every critic_id: Text {
-    @holds.row(critic_id) is none or @critics.row(critic_id) is not none
+// Each hold, contact, invitation and line of history is of a critic on file.
+pub spec fn State.has_real_critics(self) -> Bool {
+  (every id: Text {
+    if @critics.row(id) is none { @holds.row(id) is none and @contacts.row(id) is none }
+  })
+    and every key: (Text, Text) {
+      if @critics.row(key.0) is none { @invitations.row(key) is none and @history.row(key) is none }
+    }
+}
+
+pub spec fn State.has_real_shows(self) -> Bool {
+  every key: (Text, Moment) {
+    if @shows.row(key.0) is none { @performances.row(key) is none }
   }
 }
 
@@ -186,6 +211,36 @@ pub spec fn State.has_right_days(self) -> Bool {
 }
 
 pub proof fn new_state_is_valid() { claim State {}.is_valid() }
+
+fn rows_have_critics(before: State, after: State) -> Bool {
+  State { critics, contacts, invitations, history, .. } = after
+  none_left = critics.all_changes(before.critics, (id, _, critic) => {
+    critic is not none
+      or (not contacts.has(id)
+        and invitations.count_under(id) == 0
+        and history.count_under(id) == 0)
+  })
+
+  none_left
+    and contacts.all_changes(before.contacts, (id, _, row) => row is none or critics.has(id))
+    and invitations.all_changes(
+      before.invitations,
+      ((id, _), _, row) => row is none or critics.has(id),
+    )
+    and history.all_changes(before.history, ((id, _), _, row) => row is none or critics.has(id))
+}
+
+fn performances_have_shows(before: State, after: State) -> Bool {
+  State { shows, performances, .. } = after
+  shows.all_changes(
+    before.shows,
+    (id, _, show) => show is not none or performances.count_under(id) == 0,
+  )
+    and performances.all_changes(
+      before.performances,
+      ((id, _), _, row) => row is none or shows.has(id),
+    )
+}
 
 // Someone who has been invited counts, so that critics can be waiting for them.
 fn is_on_team(tx: saved_state.Tx, user_id: Str) -> Bool {

@@ -78,7 +78,10 @@ export mutation update(
 // The critics' histories keep their lines about it.
 export mutation delete(_: Staff, edit db: State, id: Text, seen_title: Seen<Text>) {
   seen_title.check_unchanged(access.show(db, id).details.title)
-  for key in db.performances.all().under(id).keys() {
+  run = db.performances.all().under(id).keys()
+  for done, key in run {
+    invariant every i in 0..done { db.performances.row(run[i]) is none }
+
     // No performance is canceled here, so no critic has to be put back on the call list.
     invariant every other: (Text, Moment) {
       if db.performances.row(other) is some(kept) { (old db).performances.row(other) == kept }

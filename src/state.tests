@@ -147,6 +147,45 @@ test "a hold is of a critic on file" {
     == "a hold is of a critic on file"
 }
 
+type AboutCritic = contact | invitation | history
+
+test "nothing is kept about a critic who isn't on file" {
+  kind = each(AboutCritic.contact, AboutCritic.invitation, AboutCritic.history)
+  var before = sample_state()
+  rule = "nothing is kept about a critic who isn't on file"
+  expect broken_rule(before, "pat", db => add_row_about_abe(edit db, kind)) == rule
+
+  before.critics.put("abe", Critic { ..lyn, name: "Abe" })
+  expect broken_rule(before, "pat", db => add_row_about_abe(edit db, kind)) is none
+  add_row_about_abe(edit before, kind)
+  expect broken_rule(before, "pat", db => db.critics.remove("abe")) == rule
+}
+
+fn add_row_about_abe(edit db: State, kind: AboutCritic) {
+  match kind {
+    :contact => db.contacts.put("abe", Private("abe", SavedContact { details: Contact {} }))
+    :invitation => db.invitations.put(("abe", "hamlet"), Invitation { stage: :declined })
+    :history => db.history.put(("abe", "1"), line_by("pat"))
+  }
+}
+
+test "a performance is of a show on file" {
+  expect not is_allowed("pat", db => db.shows.remove("hamlet"))
+  expect not is_allowed("pat", db => db.performances.put(("lear", noon), Performance(noon)))
+}
+
+test "a booking or a review isn't deleted with its critic or its show" {
+  var before = sample_state()
+  stage = each(
+    Stage.declined,
+    Stage.booked(evening(10)),
+    Stage.reviewed(evening(8), Review { published: august(8) }),
+  )
+  set_stage(edit before, stage)
+  expect is_allowed_from(before, "pat", db => db.invitations.remove(("lyn", "hamlet")), noon)
+    == (stage is :declined)
+}
+
 test "a critic isn't handed to someone who has left, or left with them" {
   (before, rule) = (sample_state(), "a critic's holder is still on the team")
   hold = Hold { holder_id: each("bo", "nobody") }
