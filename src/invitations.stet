@@ -5,8 +5,10 @@ import server/backend { Tx }
 import ../share/edinburgh
 import ./access
 import ./history
+import ./roles
 import ./state { Critic, Invitation, Stage, State }
 import ./timing { Obstacle }
+import ./worth
 
 // Where one critic has got to with one show.
 pub data Standing { critic_id: Text, show_id: Text, stage: Stage }
@@ -17,6 +19,12 @@ pub fn standing(db: State, critic_id: Str, show_id: Str) -> Standing {
 
 // Books a critic, or moves a booking that's still to come.
 export mutation book(edit db: State, edit tx: Tx, seen: Seen<Standing>, starts: Moment) {
+  // A booking goes through just when it should, so a server that refused them all would break this.
+  claim if (old db).is_valid() { succeeds == may_book(old db, old tx, seen.value, starts) }
+  claim if succeeds {
+    db.stage_of(seen.value.critic_id, seen.value.show_id) == Stage.booked(starts)
+  }
+
   critic = critic_as_seen(db, tx, seen)
   Standing { critic_id, show_id, stage } = seen.value
   check_not_reviewed(critic, stage)
@@ -30,6 +38,20 @@ export mutation book(edit db: State, edit tx: Tx, seen: Seen<Standing>, starts: 
   }
 
   move_to(edit db, edit tx, seen.value, :booked(starts))
+}
+
+spec fn may_book(db: State, tx: Tx, seen: Standing, starts: Moment) -> Bool {
+  Standing { critic_id, show_id, stage } = seen
+  is_free_to_move = match stage {
+    :reviewed(_, _) => false
+    :booked(earlier) => earlier > tx.now
+    else => true
+  }
+
+  (roles.is_publicist(tx.role) or db.holder_of(critic_id) == tx.user_id)
+    and stage == db.stage_of(critic_id, show_id)
+    and is_free_to_move
+    and worth.can_attend(db, critic_id, show_id, starts, tx.now)
 }
 
 fn explain(obstacle: Obstacle, name: Str, when: Str) -> Text {
@@ -59,6 +81,10 @@ export mutation reopen(edit db: State, edit tx: Tx, seen: Seen<Standing>) {
 
 // Puts a critic who didn't turn up back on the call list.
 export mutation record_miss(edit db: State, edit tx: Tx, seen: Seen<Standing>) {
+  claim if succeeds {
+    worth.is_to_be_booked(db, seen.value.critic_id, seen.value.show_id)
+  }
+
   critic = critic_as_seen(db, tx, seen)
   :booked(starts) = seen.value.stage else fail calls.invalid("{critic.name} isn't booked.")
   if starts > tx.now {

@@ -9,7 +9,14 @@ pub table Role.rank(self) -> Int {
   :publicist => 5
 }
 
-pub fn is_publicist(rank: Int) -> Bool { rank >= Role.publicist.rank() }
+pub fn is_publicist(rank: Int) -> Bool {
+  // The rules and the mutations both call this, so only this claim would notice a mistake in it.
+  claim every role: Role {
+    if rank == role.rank() { result == (role is :publicist) }
+  }
+
+  rank >= Role.publicist.rank()
+}
 
 pub fn with_rank(rank: Int) -> Role {
   if is_publicist(rank) { :publicist } else { :assistant }
