@@ -9,7 +9,7 @@ import ./holds { Holding }
 import ./invitations { Standing }
 import ./main { play }
 import ./people { invited }
-import ./state { Label, Review }
+import ./state { Review }
 import ./performances
 import ./reviews
 import ./sample
@@ -36,33 +36,43 @@ test "only a publicist can tell what an assistant's email address is" with scena
   })
 }
 
-test "an assistant can't tell the phone number of a critic whom another holds" with scenarios {
+test "an assistant can't tell how to reach a critic whom another holds" with scenarios {
   set_time_limit(5m)
   two_worlds.run(play, worlds => {
     office = open_office()
     lyn = office.anns_critic("Lyn", [10])
+
+    // So that she's in a list of bookings and one of reviews, as well as on Hamlet's call list.
+    lear = office.add_show("Lear", [8, 10], clock(19, 30))
+    faust = office.add_show("Faust", [8, 10], clock(19, 30))
+    for_lear = Seen.of(Standing { critic_id: lyn, show_id: lear, stage: :open })
+    office.ann.send(Server.invitations.book(for_lear, evening(10)))
+    for_faust = Seen.of(Standing { critic_id: lyn, show_id: faust, stage: :open })
+    office.ann.send(Server.reviews.record(for_faust, evening(8), Review { published: august(9) }))
+
     _ = worlds.secretly_either(
       owner: office.pat,
       outsiders: [office.bo, anonymous()],
-      () => office.pat.post_call(Server.critics.update(lyn, new_phone("07700 900001"))),
-      () => office.pat.post_call(Server.critics.update(lyn, new_phone("07700 900002"))),
+      () => office.pat.post_call(Server.critics.update(lyn, new_contact(1))),
+      () => office.pat.post_call(Server.critics.update(lyn, new_contact(2))),
     )
     try_the_rest([office.bo, anonymous()], office.show_id, lyn)
   })
 }
 
-fn lyn_with(phone: Label) -> CriticDetails {
-  CriticDetails { ..critic_details("Lyn", [10]), contact: Contact { phone } }
+fn lyn_with(number: Int) -> CriticDetails {
+  contact = Contact { phone: "07700 90000{number}", email: "lyn{number}@example.com" }
+  CriticDetails { ..critic_details("Lyn", [10]), contact }
 }
 
-fn new_phone(phone: Label) -> Edit<CriticDetails> {
-  Edit.of(critic_details("Lyn", [10]), lyn_with(phone))
+fn new_contact(number: Int) -> Edit<CriticDetails> {
+  Edit.of(critic_details("Lyn", [10]), lyn_with(number))
 }
 
 // two_worlds can't make up arguments for these writes.
 fn try_the_rest(outsiders: [TestClient], show_id: Str, critic_id: Str) {
   seen = Seen.of(Standing { critic_id, show_id, stage: :open })
-  (review, guess) = (Review { published: august(9) }, lyn_with("07700 900001"))
+  (review, guess) = (Review { published: august(9) }, lyn_with(1))
   for outsider in outsiders {
     _ = outsider.post_call(Server.critics.update(critic_id, Edit.of(guess, guess)))
     _ = outsider.post_call(Server.performances.add(show_id, [august(20)], clock(12, 0)))
