@@ -1,0 +1,262 @@
+// Runs the real server beside a plain model of NOTES.md. After each random step, the two have to
+// agree on whether it was allowed, and on every call list. The model shares no code with the
+// server.
+import calls { Edit, Seen }
+import random
+import server/scenarios { TestClient, move_clock }
+import ./call_list
+import ./critics
+import ./helpers { Office, august, clock, evening, in_office }
+import ./holds
+import ./invitations { Standing }
+import ./performances
+import ./reviews
+import ./state { FreeDays, Review, Stage }
+
+with scenarios
+
+type Person = pat | ann | bo
+
+table Writer | delay: Int {
+  abe        | 0
+  lyn        | 5
+}
+
+// They play on the same days and last an hour, so they always overlap.
+table Play | offset: Duration {
+  hamlet   | 0m
+  lear     | 30m
+}
+
+const run_days = [8, 9, 10, 11, 12, 13, 14, 15, 17, 18]
+
+type Action =
+  | take_on
+  | let_go
+  | toggle_date
+  | book
+  | decline
+  | reopen
+  | miss
+  | review
+  | remove_review
+  | cancel
+  | reinstate
+
+// An action ignores the parts that it doesn't need.
+data Step { action: Action, person: Person, writer: Writer, play: Play, day: Int }
+
+type Progress = open | declined | booked(Int) | bumped(Int) | missed(Int) | reviewed(Int, Bool)
+
+// It's always morning, so a performance has started if its day is before today.
+data Model {
+  today: Int = 9,
+  canceled: Set<(Play, Int)> = Set(),
+  free: Set<(Writer, Int)> = Set(),
+  holders: Map<Writer, Person> = Map(),
+  progress: Map<(Writer, Play), Progress> = Map(),
+}
+
+fn Model.at(self, writer: Writer, play: Play) -> Progress {
+  @progress.get((writer, play)) else :open
+}
+
+fn Model.is_elsewhere(self, writer: Writer, play: Play, day: Int) -> Bool {
+  Play.all.any(other => other != play and @at(writer, other) == Progress.booked(day))
+}
+
+fn Model.can_attend(self, writer: Writer, play: Play, day: Int) -> Bool {
+  day >= @today
+    and not @canceled.has((play, day))
+    and @free.has((writer, day))
+    and not @is_elsewhere(writer, play, day)
+}
+
+// Returns whether the step is allowed. If it isn't, nothing changes.
+fn Model.apply(edit self, step: Step) -> Bool {
+  Step { action, person, writer, play, day } = step
+  holder = copy @holders.get(writer)
+  match action {
+    :take_on if holder is none or holder == person => @holders[writer] = person
+    :let_go if holder == person => _ = @holders.swap_remove(writer)
+    :take_on | :let_go => return false
+    :cancel => return person is :pat and @cancel(play, day)
+    :reinstate if person is :pat => _ = @canceled.swap_remove((play, day))
+    :reinstate => return false
+    _ if person is not :pat and holder != person => return false
+    :toggle_date if not @free.has((writer, day)) => _ = @free.add((writer, day))
+    :toggle_date => {
+      if day >= @today and Play.all.any(it => @at(writer, it) == Progress.booked(day)) {
+        return false
+      }
+
+      _ = @free.swap_remove((writer, day))
+    }
+    else => @progress[(writer, play)] = @next(step) else return false
+  }
+
+  true
+}
+
+fn Model.cancel(edit self, play: Play, day: Int) -> Bool {
+  if Writer.all.any(it => @at(it, play) is :reviewed(seen, _) and seen == day) { return false }
+  _ = @canceled.add((play, day))
+  for writer in Writer.all {
+    if @at(writer, play) == Progress.booked(day) { @progress[(writer, play)] = :bumped(day) }
+  }
+
+  true
+}
+
+// Returns where a step takes its critic, or none if it's refused.
+fn Model.next(self, step: Step) -> Progress? {
+  Step { action, writer, play, day, .. } = step
+  current = @at(writer, play)
+  match (action, current) {
+    (:remove_review, :reviewed(seen, true)) if not @is_elsewhere(writer, play, seen) =>
+      :booked(seen)
+    (:remove_review, :reviewed(_, _)) => :open
+    (_, :reviewed(_, _)) => none
+    (:book, :booked(earlier)) if earlier < @today => none
+    (:book, _) if @can_attend(writer, play, day) => :booked(day)
+    (:decline, :open | :bumped(_) | :missed(_)) => :declined
+    (:reopen, _) => :open
+    (:miss, :booked(seen)) if seen < @today => :missed(seen)
+    (:review, _) if day < @today and not @canceled.has((play, day)) =>
+      :reviewed(day, current == Progress.booked(day))
+    else => none
+  }
+}
+
+// A row of a call list. `visits` are the performances that the critic can attend.
+data Row { name: Text, value: Int, until: Moment?, visits: List<Moment> }
+
+fn starts(play: Play, day: Int) -> Moment { evening(day) + play.offset }
+
+fn Model.left(self, writer: Writer, play: Play, seen: Int) -> Int {
+  run_days.count(day => day > seen + writer.delay and not @canceled.has((play, day)))
+}
+
+fn Model.call_list(self, play: Play) -> List<Row> {
+  to_book = Writer.all.filter(it => @at(it, play) is :open | :bumped(_) | :missed(_))
+  rows = to_book.map(writer => {
+    days = run_days.filter(day => @can_attend(writer, play, day))
+    Row {
+      name: writer.name,
+      value: days.first().map(day => @left(writer, play, day)) else 0,
+      until: days.last_where(day => @left(writer, play, day) > 0).map(day => starts(play, day)),
+      visits: days.map(day => starts(play, day)),
+    }
+  })
+
+  rows.sorted_by(row => (-row.value, row.until else Moment.epoch(), copy row.name))
+}
+
+fn Model.stage(self, writer: Writer, play: Play) -> Stage {
+  match @at(writer, play) {
+    :open => :open
+    :declined => :declined
+    :booked(day) => :booked(starts(play, day))
+    :bumped(day) => :bumped(starts(play, day))
+    :missed(day) => :missed(starts(play, day))
+    :reviewed(day, _) => :reviewed(starts(play, day), Review { published: august(day) })
+  }
+}
+
+// ## The server
+
+// The ids are in the order of Play.all and Writer.all.
+data Served { office: Office, show_ids: List<Text>, critic_ids: List<Text> }
+
+// Returns whether the server took the step.
+fn Served.apply(self, model: Model, step: Step) -> Bool {
+  Step { action, person, writer, play, day } = step
+  client = [copy @office.pat, copy @office.ann, copy @office.bo][Int(person)]
+  (critic_id, show_id) = (@critic_ids[Int(writer)], @show_ids[Int(play)])
+  seen = Seen.of(Standing { critic_id, show_id, stage: model.stage(writer, play) })
+  reply = match action {
+    :take_on => client.post_call(Server.holds.take_on(critic_id))
+    :let_go => client.post_call(Server.holds.let_go(critic_id))
+    :book => client.post_call(Server.invitations.book(seen, starts(play, day)))
+    :decline => client.post_call(Server.invitations.decline(seen))
+    :reopen => client.post_call(Server.invitations.reopen(seen))
+    :miss => client.post_call(Server.invitations.record_miss(seen))
+    :review => client.post_call(Server.reviews.record(seen, starts(play, day), Review {
+      published: august(day),
+    }))
+    :remove_review => client.post_call(Server.reviews.remove(seen))
+    :cancel => client.post_call(Server.performances.cancel(@listing(show_id, day)))
+    :reinstate => client.post_call(Server.performances.reinstate(@listing(show_id, day)))
+    :toggle_date => {
+      dates = @office.card(critic_id).free_days
+      toggled = if dates.has(august(day)) {
+        dates.filter(it => it != august(day))
+      } else {
+        dates + [august(day)]
+      }
+
+      client.post_call(
+        Server.critics.set_dates(critic_id, Edit.of(dates, FreeDays.of(toggled) else never))
+      )
+    }
+  }
+
+  // A refusal has to come from the mutation, and not from a broken rule.
+  expect reply.status() < 500
+  reply.status() == 200
+}
+
+fn Served.listing(self, show_id: Str, day: Int) -> Seen<performances.Listing> {
+  Seen.of(Office { ..@office, show_id }.listing(day))
+}
+
+fn Served.call_list(self, play: Play) -> List<Row> {
+  @office.bo.send(Server.call_list.for_show(@show_ids[Int(play)])).calls.map(call => Row {
+    name: call.card.name,
+    value: call.outlook.value,
+    until: call.outlook.last_call,
+    visits: call.outlook.chances.map(chance => chance.starts),
+  })
+}
+
+// Most steps are the publicist's, and name a day near today or the one that's booked. Otherwise
+// nearly all would be refused.
+fn random_step(edit rng: random.Rng, model: Model) -> Step {
+  (writer, play) = (Writer.all[rng.below(2)], Play.all[rng.below(2)])
+  nearby = model.today - 1 + rng.below(3)
+  Step {
+    action: if rng.below(4) == 0 { :book } else { Action.all[rng.below(Action.all.size)] },
+    person: if rng.below(2) == 0 { :pat } else { Person.all[rng.below(3)] },
+    writer,
+    play,
+    day: if model.at(writer, play) is :booked(day) and rng.below(2) == 0 { day } else { nearby },
+  }
+}
+
+test "the server agrees with a plain model, over five busy days" {
+  set_time_limit(5m)
+  seed = each(0..12)
+  in_office(office => {
+    show_ids = [copy office.show_id, office.add_show("Lear", run_days, clock(20, 0))]
+    critic_ids = Writer.all.map(it => office.add_critic(it.name, run_days, it.delay))
+    served = Served { office, show_ids, critic_ids }
+    var model = Model {}, rng = random.new(seed)
+    for writer in Writer.all {
+      for day in run_days { _ = model.free.add((writer, day)) }
+    }
+
+    for _ in 0..5 {
+      for _ in 0..25 {
+        step = random_step(edit rng, model)
+        was_taken = served.apply(model, step)
+        expect was_taken == model.apply(step)
+        for play in Play.all { expect served.call_list(play) == model.call_list(play) }
+        expect office.stages(served.critic_ids[Int(step.writer)])
+          == [model.stage(step.writer, :lear), model.stage(step.writer, :hamlet)]
+      }
+
+      move_clock(24h)
+      model.today += 1
+    }
+  })
+}
