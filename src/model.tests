@@ -219,13 +219,19 @@ fn Served.call_list(self, play: Play) -> List<Row> {
   })
 }
 
-// Most steps are the publicist's, and name a day near today or the one that's booked. Otherwise
-// nearly all would be refused.
+// Most steps are the publicist's, and name a day near today or the one that's booked. Half are
+// what would come next for that critic. Otherwise nearly all would be refused.
 fn random_step(edit rng: random.Rng, model: Model) -> Step {
   (writer, play) = (Writer.all[rng.below(2)], Play.all[rng.below(2)])
   nearby = model.today - 1 + rng.below(3)
+  likely: Action = match model.at(writer, play) {
+    :booked(_) => if rng.below(2) == 0 { :miss } else { :review }
+    :reviewed(_, _) => :remove_review
+    else => :book
+  }
+
   Step {
-    action: if rng.below(4) == 0 { :book } else { Action.all[rng.below(Action.all.size)] },
+    action: if rng.below(2) == 0 { likely } else { Action.all[rng.below(Action.all.size)] },
     person: if rng.below(2) == 0 { :pat } else { Person.all[rng.below(3)] },
     writer,
     play,
@@ -235,7 +241,7 @@ fn random_step(edit rng: random.Rng, model: Model) -> Step {
 
 test "the server agrees with a plain model, over five busy days" {
   set_time_limit(5m)
-  seed = each(0..12)
+  seed = each(0..24)
   in_office(office => {
     show_ids = [copy office.show_id, office.add_show("Lear", run_days, clock(20, 0))]
     critic_ids = Writer.all.map(it => office.add_critic(it.name, run_days, it.delay))
