@@ -57,7 +57,15 @@ pub spec fn is_call_list(calls: [Call], db: State, show_id: Str, now: Moment) ->
       calls.any(call => call.card.id == critic_id) == worth.is_to_be_booked(db, critic_id, show_id)
     })
     and (every call in calls { is_right(call.outlook, db, call.card.id, show_id, now) })
-    and every i in 1..calls.size { calls[i - 1].outlook.value >= calls[i].outlook.value }
+    and every i in 1..calls.size { may_come_before(calls[i - 1].outlook, calls[i].outlook) }
+}
+
+spec fn may_come_before(first: Outlook, second: Outlook) -> Bool {
+  if first.value == second.value and (first.last_call, second.last_call) is (some(a), some(b)) {
+    a <= b
+  } else {
+    first.value >= second.value
+  }
 }
 
 pub fn of_show(db: State, caller: Caller, now: Moment, show_id: Str) -> CallList {
@@ -203,7 +211,7 @@ fn coming(run: Run, now: Moment) -> List<Coming> {
 // Of two critics who are worth the same, the one who runs out of time sooner comes first.
 fn ranked(calls: [Call]) -> List<Call> {
   claim is_permutation(result, calls)
-  claim every i in 1..result.size { result[i - 1].outlook.value >= result[i].outlook.value }
+  claim every i in 1..result.size { may_come_before(result[i - 1].outlook, result[i].outlook) }
 
   calls.sorted_by(call => {
     (-call.outlook.value, call.outlook.last_call else Moment.epoch(), unicode.lower(call.card.name))
