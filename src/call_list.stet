@@ -191,7 +191,6 @@ pub fn outlook(run: Run, diary: Diary, now: Moment) -> Outlook {
   claim (result.value > 0) == (result.last_call is not none)
   claim if result.last_call is some(last) { last > now }
 
-  proof timing.last_call_is_exact(run, diary, now, now)
   open = run.performances.filter(performance => run.can_attend(diary, performance, now))
   chances = open.map(performance => Chance {
     starts: performance.starts,

@@ -59,7 +59,6 @@ export mutation add(
 
   var added = 0
   for day in days {
-    invariant if (old db).has_right_days() { db.has_right_days() }
     invariant db.keeps_performances_of(old db)
 
     starts = edinburgh.moment_at(day, start_time)

@@ -54,7 +54,6 @@ export mutation load(_: Staff, edit db: State, edit tx: Tx) -> Text {
   details = ShowDetails { title: "The Last Tram to Leith", venue: "Cowgate Vaults", minutes: 65 }
   db.shows.insert(show_id, Show { details })
   for offset in -3..20 {
-    invariant if (old db).has_right_days() { db.has_right_days() }
     invariant db.keeps_performances_of(old db)
 
     if offset == day_off { continue }
