@@ -75,26 +75,26 @@ pub fn of_show(db: State, caller: Caller, now: Moment, show_id: Str) -> CallList
   run = access.run(db, show_id)
   critic_ids = db.critics.all().keys()
   everyone = critic_ids.map(critic_id => call_to(db, caller, run, critic_id, show_id, now))
-  prove everyone.size == critic_ids.size
+
+  // There's one row for each critic on file.
   prove every i, call in everyone { call.card.id == critic_ids[i] }
   prove everyone.all_distinct(call => call.card.id)
-  prove every call in everyone { call.standing.stage == db.stage_of(call.card.id, show_id) }
-  prove every call in everyone { db.critics.row(call.card.id) is not none }
   prove every id in critic_ids { everyone.any(call => call.card.id == id) }
   prove if db.is_valid() {
     every call in everyone { is_right(call.outlook, db, call.card.id, show_id, now) }
   }
 
   to_book = everyone.filter(call => call.standing.stage.is_on_call_list())
-  prove to_book.all_distinct(call => call.card.id)
   prove every critic_id: Text {
     to_book.any(call => call.card.id == critic_id) == worth.is_to_be_booked(db, critic_id, show_id)
   }
 
   calls = ranked(to_book)
+
+  // Sorting neither drops a row nor repeats one.
   proof permutation_distinct(calls, to_book, call => call.card.id)
-  prove every call in calls { to_book.has(call) }
-  prove every call in to_book { calls.has(call) }
+  prove (every call in calls { to_book.has(call) }) and every call in to_book { calls.has(call) }
+
   CallList {
     coming: coming(run, now),
     calls,
@@ -137,6 +137,8 @@ fn outlook_of(db: State, run: Run, critic_id: Str, show_id: Str, now: Moment) ->
   claim if succeeds and db.is_valid() { is_right(result, db, critic_id, show_id, now) }
 
   diary = access.diary(db, critic_id, show_id)
+
+  // The run has just the saved performances, and timing.stet says of each what worth.stet does.
   prove if db.is_valid() {
     every it in run.performances {
       db.performances.row((show_id, it.starts)) == it and it.day == edinburgh.day_of(it.starts)
@@ -160,7 +162,7 @@ fn outlook_of(db: State, run: Run, critic_id: Str, show_id: Str, now: Moment) ->
     }
   }
 
-  found = outlook(run, diary, now)
+  // So whatever the critic can attend is in the run. The proof is slow without this.
   prove if db.is_valid() {
     every starts: Moment {
       if worth.can_attend(db, critic_id, show_id, starts, now) {
@@ -172,6 +174,9 @@ fn outlook_of(db: State, run: Run, critic_id: Str, show_id: Str, now: Moment) ->
     }
   }
 
+  found = outlook(run, diary, now)
+
+  // This is the performance that the value is counted from.
   prove if db.is_valid() and run.earliest(diary, now) is some(first) {
     worth.is_earliest(db, critic_id, show_id, first.starts, now)
       and found.value == worth.left_to_sell(db, critic_id, show_id, first.starts)
@@ -186,8 +191,7 @@ fn outlook_of(db: State, run: Run, critic_id: Str, show_id: Str, now: Moment) ->
 }
 
 pub fn outlook(run: Run, diary: Diary, now: Moment) -> Outlook {
-  // Nobody who is worth something is shown as too late, and nobody is chased until a time that's
-  // past.
+  // Nobody who is worth something is shown as too late, and no time to give up has already passed.
   claim (result.value > 0) == (result.last_call is not none)
   claim if result.last_call is some(last) { last > now }
 

@@ -1,5 +1,6 @@
 // The rules run after every change, whichever mutation made it. If one is broken, nothing is saved.
 // `stet prove` also shows that no mutation can break a rule that's followed by `proved require`.
+// Some of those proofs start from `is_valid`, which is proved to hold at all times.
 part of state
 
 pub State is saved_state.Stored {

@@ -23,7 +23,12 @@ pub type RunningTime = Int where 1 <= it <= 600, "Enter a number of minutes from
 pub data ShowDetails { title: Title, venue: Label, minutes: RunningTime = 60 }
 pub data Show { details: ShowDetails }
 
-pub fn Show.length(self) -> Duration { 1m * @details.minutes }
+pub fn Show.length(self) -> Duration {
+  // The rules and the mutations both call this, so only this claim would notice a mistake in it.
+  claim result.ms() == @details.minutes * 60_000
+
+  1m * @details.minutes
+}
 
 // `day` is the date in Edinburgh when it starts.
 pub data Performance { starts: Moment, day: Date, is_canceled: Bool = false }
@@ -86,6 +91,14 @@ pub table Stage.is_on_call_list(self) -> Bool {
 // The performance that they have a seat for, or had one for and reviewed.
 pub fn Stage.seat(self) -> Moment? {
   if self is :booked(starts) | :reviewed(starts, _) { starts } else { none }
+}
+
+// The rules and the index of seats both call `seat`, so only this would notice a mistake in it.
+pub proof fn only_bookings_and_reviews_have_seats(stage: Stage) {
+  claim match stage {
+    :booked(starts) | :reviewed(starts, _) => stage.seat() == starts
+    :open | :declined | :bumped(_) | :missed(_) => stage.seat() is none
+  }
 }
 
 // `was_booked` says of a review that it took the place of a booking for the same performance.
