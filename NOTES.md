@@ -8,6 +8,7 @@ The brief leaves these open. Each has the answer that the app gives today.
 - **Is it one show or several?** Several. They share one list of critics, and a critic has one holder for all of them, so that two people never ring the same critic.
 - **Which day is a show that starts after midnight?** The calendar's. The Fringe programme lists it under the night before, and this app doesn't.
 - **May a critic who is no longer worth chasing be booked?** Yes, since a late review can still help a tour. The page says that it would sell nothing in this run.
+- **May a show be lengthened so that two of a critic's bookings overlap?** Yes, since the running time is a fact that the office has to record. Both bookings stay, and nothing warns of it.
 
 ## Rules that always hold
 
@@ -32,7 +33,8 @@ The brief leaves these open. Each has the answer that the app gives today.
 
 ### Bookings and reviews
 - A critic has at most one booking or review for each show.
-- A critic is only booked into a performance that they can attend.
+- A critic is only booked into a performance that they can attend. Removing a review never makes a new booking.
+- A date on which a critic has a booking to come can't be taken off their dates.
 - Nobody stays booked into a canceled performance. Canceling it puts its critics back on the call list.
 - A visit is only recorded as missed once its performance has started. That puts the critic back on the call list.
 - A review is of a performance that has started and wasn't canceled. It's dated no earlier than that performance, and no later than today.
@@ -51,10 +53,8 @@ The brief leaves these open. Each has the answer that the app gives today.
 - A critic who has said no is off that show's call list until someone puts them back.
 - Reinstating a performance doesn't bring back its bookings.
 - A performance at which a critic has a seat can't be deleted.
-- A date on which a critic has a booking to come can't be taken off their dates.
 - A review can be recorded without a booking, for a critic who came unannounced.
-- Removing a review gives its critic back their booking for that performance, with the review awaited. If they had none, or it would now overlap another, they go back on the call list.
+- Removing a review gives its critic back their booking for that performance, with the review awaited. If they had none, or it would now overlap another, they go back on the call list. So do the critics of reviews that were saved before the app recorded that.
 - A performance that has been reviewed can't be canceled.
 - A review that's overdue is valued as if it came out today.
 - A show or a critic can be deleted only while it has no bookings or reviews. A critic's history goes with them.
-- Overlaps are checked when a booking is made. Lengthening a show's running time later doesn't undo any.
