@@ -42,6 +42,15 @@ test "a critic can't be entered twice, however their name is typed" {
   })
 }
 
+test "a name that's pasted, or typed on a phone, isn't taken for a new critic" {
+  in_office(office => {
+    _ = office.anns_critic("Lyn O'Neil", [10])
+    spelling = each("Lyn O\u{2019}Neil", "Lyn\u{a0}O'Neil", "Lyn O'Neil\u{200b}")
+    expect office.add_critic(spelling, [10]) fails e
+      and e.message == "They're already on the list, with that outlet."
+  })
+}
+
 test "an edit from an old screen doesn't undo a newer one" {
   in_office(office => {
     (lyn, first) = (office.add_critic("Lyn", [10]), critic_details("Lyn", [10]))
