@@ -44,7 +44,7 @@ The brief leaves these open. Each has the answer that the app gives today.
 - Every date and time is Edinburgh's, wherever the reader is.
 - A show has up to 200 performances, each within a year of the day that it's entered. Past ones may be entered, and canceled.
 - A performance isn't moved. It's canceled, and another is added.
-- Two critics can't have the same name and outlet, or each entry could get a holder of its own.
+- Two critics can't have the same name and outlet, or each entry could get a holder of its own. Capitals, spacing, invisible marks and the shape of a quote or a dash make no difference, but accents do. Two such entries that are already on file stay until a publicist deletes or renames one.
 - A critic takes 0 to 60 days to publish.
 - Disabling an account, or deleting its invitation, frees the critics that it held.
 - Of critics who are worth the same, the one who stops being worth chasing sooner is listed first. After that they go by name.

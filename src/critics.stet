@@ -142,12 +142,14 @@ fn save(edit db: State, id: Str, details: CriticDetails) -> CriticDetails {
   CriticDetails { outlet, days_to_publish, contact, .. } = details
   critic = Critic { name, outlet, days_to_publish, free_days: tidied(details.free_days) }
 
+  is_renamed = db.critics.get(id) is not some(was) or was.name != name or was.outlet != outlet
+  db.critics.put(id, critic)
+
   // If a critic could be entered twice, two assistants could each hold one of the entries.
-  if db.critics.find(it => it.identity, critic.identity()) is some((other, _)) and other != id {
+  if is_renamed and db.critics.count_by(it => it.identity, critic.identity()) > 1 {
     fail calls.invalid("They're already on the list, with that outlet.", field: "name")
   }
 
-  db.critics.put(id, critic)
   db.contacts.put(id, Private(id, SavedContact { details: contact }))
   CriticDetails { ..details, name, free_days: critic.free_days }
 }

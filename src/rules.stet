@@ -32,6 +32,8 @@ pub State is saved_state.Stored {
     )
     proved require kept_plans
 
+    tx.guard_rule("a critic isn't entered twice", critics_are_distinct(before, after))
+
     // A publicist aside, a hold only goes from nobody to the caller, or from the caller to nobody.
     only_own_holds = holds.all_changes(before.holds, (_, old_hold, new_hold) => {
       (old_hold is none or old_hold?.holder_id == tx.user_id)
@@ -259,6 +261,14 @@ fn leaves_plans_alone(before: State, after: State, user_id: Str) -> Bool {
     and after.performances.all_changes(before.performances, (_, _, _) => false)
     and only_own_dates
     and after.contacts.all_changes(before.contacts, (_, _, _) => false)
+}
+
+fn critics_are_distinct(before: State, after: State) -> Bool {
+  after.critics.all_changes(before.critics, (_, was, critic) => {
+    saved = critic else return true
+    (was?.name == saved.name and was?.outlet == saved.outlet)
+      or after.critics.count_by(it => it.identity, saved.identity()) == 1
+  })
 }
 
 // A booking lasts through its review, so giving it back when that's removed doesn't make a new one.

@@ -2,13 +2,13 @@
 part rules
 
 import time { Date }
-import unicode
 import server/members
 import server/private_rows { Private }
 import server/saved_state
 import server/store
 import ../share/edinburgh
 import ./roles { Role }
+import ./spelling
 
 // A form shows the message that follows each `where`.
 pub type UserName = Text
@@ -48,15 +48,15 @@ pub data Critic {
   free_days: FreeDays,
 }
 
-// Two entries are the same critic if these match, however they were capitalized or spaced.
-pub fn Critic.identity(self) -> (Text, Text) { (plain_key(@name), plain_key(@outlet)) }
+// Two entries are the same critic if these match, however they were typed.
+pub fn Critic.identity(self) -> (Text, Text) { (spelling.key(@name), spelling.key(@outlet)) }
 
-fn plain_key(text: Str) -> Text { unicode.name_key(text.words().list().join(" ")) }
-
+// A rule keeps this unique, and not the index, so that the server still starts on entries that an
+// earlier release told apart.
 pub data CriticIndexes { identity: store.Index<(Text, Text)> }
 
 pub CriticIndexes is store.Indexes<Text, Critic> {
-  fn add_keys(edit self, _id: Text, critic: Critic) { @identity.add_unique(critic.identity()) }
+  fn add_keys(edit self, _id: Text, critic: Critic) { @identity.add(critic.identity()) }
 }
 
 pub data Contact { phone: Label = "", email: Label = "" }

@@ -151,6 +151,17 @@ test "entries are one critic just when they read the same" (
   expect Critic { ..critic, outlet: other }.identity() != critic.identity()
 }
 
+test "a critic isn't entered twice, but two such entries on file can be edited and told apart" {
+  (twin, rule) = (Critic { ..lyn, name: "Lyn\u{200b}" }, "a critic isn't entered twice")
+  var before = sample_state()
+  expect broken_rule(before, "pat", db => db.critics.put("twin", twin)) == rule
+
+  before.critics.put("twin", twin)
+  expect broken_rule(before, "pat", db => db.critics.put("twin", lyn)) == rule
+  edited = each(Critic { ..twin, days_to_publish: 9 }, Critic { ..twin, outlet: "The List" })
+  expect broken_rule(before, "pat", db => db.critics.put("twin", edited)) is none
+}
+
 test "a critic's holder changes their dates, and no other assistant does" {
   busier = Critic { ..lyn, free_days: [august(10)] }
   expect is_allowed("ann", db => db.critics.put("lyn", busier))
