@@ -1,3 +1,4 @@
+import calls { Edit }
 import test_tabs { css }
 import server/scenarios
 import ./helpers { in_office }
@@ -41,6 +42,16 @@ test "the call list shows everyone the latest note, which only a holder can add"
     expect office.bo.open_tab("/shows/{office.show_id}").texts(css(".note")) == ["Ring after two"]
     expect office.bo.send(Server.history.add_note(lyn, "Hello")) fails e
       and e.message == "Take Lyn first."
+  })
+}
+
+test "an assistant can't sign a note as someone else by taking their name" {
+  in_office(office => {
+    lyn = office.anns_critic("Lyn", [10])
+    renaming = Server.account.rename(Edit.of("Ann", each("Publicist", "bo", "B\u{200b}o")))
+    expect office.ann.send(renaming) fails e and e.message.contains("already has that name")
+    office.ann.send(Server.history.add_note(lyn, "Don't ring her again"))
+    expect office.bo.open_tab("/critics/{lyn}").texts(css(".history small"))[0].starts_with("Ann")
   })
 }
 
