@@ -26,6 +26,15 @@ pub State is saved_state.Stored {
     only_own_name = names.all_changes(before.names, (id, _, _) => id == tx.user_id)
     tx.guard_rule("only a publicist sets someone else's name", is_publicist or only_own_name)
 
+    // The page shows who wrote a line, or who holds a critic, by their name alone.
+    names_are_distinct = names.all_changes(before.names, (_, was, name) => {
+      saved = name else return true
+      was == name or after.people_called(saved) <= 1
+    })
+
+    kept_names = tx.keeps_rule("nobody is given a name that someone else has", names_are_distinct)
+    proved require kept_names
+
     kept_plans = tx.keeps_rule(
       "only a publicist changes shows, performances and critics",
       is_publicist or leaves_plans_alone(before, after, tx.user_id),

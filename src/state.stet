@@ -14,6 +14,13 @@ import ./spelling
 pub type UserName = Text
   where not it.is_blank() and it.char_count() <= 100, "Enter a name of up to 100 characters."
 
+// A rule keeps this unique, as one does for critics.
+pub data NameIndexes { spelling: store.Index<Text> }
+
+pub NameIndexes is store.Indexes<Text, UserName> {
+  fn add_keys(edit self, _id: Text, name: UserName) { @spelling.add(spelling.key(name)) }
+}
+
 pub type Title = Text
   where not it.is_blank() and it.char_count() <= 100, "Enter a title of up to 100 characters."
 
@@ -126,7 +133,7 @@ pub data Entry { at: Moment, author_id: Text, text: Text, is_note: Bool = false 
 
 pub type State {
   // By user id. Show these to others, and not email addresses.
-  pub names: store.Table<Text, UserName> = store.Table(),
+  pub names: store.Table<Text, UserName, store.InMemory, NameIndexes> = store.Table(),
   pub shows: store.Table<Text, Show> = store.Table(),  // by id
 
   // By show id and start, so a show's are in order, and it never has two at once.
@@ -152,6 +159,11 @@ pub fn State.holder_of(self, critic_id: Str) -> Text? {
   claim result == @holds.row(critic_id)?.holder_id
 
   @holds.get(critic_id)?.holder_id
+}
+
+// How many people have a name that reads the same as this one.
+pub fn State.people_called(self, name: Str) -> Int {
+  @names.count_by(it => it.spelling, spelling.key(name))
 }
 
 // All of a show's saved performances, from the earliest.

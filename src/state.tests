@@ -100,6 +100,17 @@ test "only a publicist sets someone else's name" {
   expect not is_allowed("bo", db => db.names.put("ann", "Ann"))
 }
 
+test "nobody is given a name that someone else has, but two who share one can be told apart" {
+  var before = sample_state()
+  before.names.put("bo", "Bo")
+  expect broken_rule(before, each("ann", "pat"), db => db.names.put("ann", each("Bo", " BO")))
+    == "nobody is given a name that someone else has"
+  expect broken_rule(before, "bo", db => db.names.put("bo", "BO")) is none
+
+  before.names.put("ann", "Bo")
+  expect broken_rule(before, "ann", db => db.names.put("ann", each("Bo", "Ann"))) is none
+}
+
 test "only a publicist changes shows, performances and critics" {
   expect is_allowed("pat", db => db.shows.put("lear", hamlet))
   expect not is_allowed("ann", db => db.shows.put("lear", hamlet))
