@@ -46,6 +46,7 @@ The brief leaves these open. Each has the answer that the app gives today.
 - A performance isn't moved. It's canceled, and another is added.
 - Two critics can't have the same name and outlet, or each entry could get a holder of its own. Capitals, spacing, invisible marks and the shape of a quote or a dash make no difference, but accents do. Two such entries that are already on file stay until a publicist deletes or renames one.
 - A critic takes 0 to 60 days to publish.
+- Two people on the team can't have the same name, by that same comparison, even if one has been disabled. Two who already share one keep it until either changes it. A second publicist from ADMIN_EMAIL is called "Publicist 2".
 - Disabling an account, or deleting its invitation, frees the critics that it held.
 - Of critics who are worth the same, the one who stops being worth chasing sooner is listed first. After that they go by name.
 - Critics who are worth nothing stay at the foot of the call list, under their own heading.

@@ -1,5 +1,6 @@
 // Joining, signing in, and a user's own account.
 import calls { Edit }
+import error
 import server/backend { Password, Session, Tx, User }
 import ../share/joining { anyone_may_join }
 import ./access
@@ -10,6 +11,15 @@ pub type UserName = state.UserName
 
 pub fn name_of(db: State, user_id: Str) -> Text { db.names.get(user_id) else "" }
 
+// Two people with one name couldn't be told apart in a history, or as a critic's holder.
+pub fn set_name(edit db: State, user_id: Str, name: UserName) {
+  if db.names.get(user_id) == name { return }
+  db.names.put(user_id, name)
+  if db.people_called(name) > 1 {
+    fail error.conflict("Someone already has that name. Add a surname or an initial.")
+  }
+}
+
 pub data Me { id: Text, name: UserName, is_publicist: Bool }
 
 export query me(user: User, db: State) -> Me {
@@ -19,7 +29,7 @@ export query me(user: User, db: State) -> Me {
 
 export mutation rename(edit db: State, edit tx: Tx, name: Edit<UserName>) -> UserName {
   new_name = name.over(db.names.get(tx.user_id) else fail calls.not_found())
-  db.names.put(tx.user_id, new_name)
+  set_name(edit db, tx.user_id, new_name)
   new_name
 }
 
@@ -39,7 +49,7 @@ export mutation join(
   if not anyone_may_join { fail calls.forbidden("You need an invitation to join.") }
   account_mail.check_can_send()
   backend.sign_up_with_code(edit session, email, password, code, database, (draft, user) => {
-    draft.state.names.insert(user.id, name)
+    set_name(edit draft.state, user.id, name)
   })
 }
 

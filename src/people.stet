@@ -22,8 +22,22 @@ pub fn add_first_admin() {
     "ADMIN_PASSWORD",
     database,
     Role.publicist.rank(),
-    (draft, admin) => { draft.state.names.insert(admin.id, "Publicist") },
+    (draft, admin) => {
+      name = unused_name(draft.state)
+      account.set_name(edit draft.state, admin.id, name)
+    },
   )
+}
+
+// "Publicist", or else "Publicist 2" and so on, since a new ADMIN_EMAIL mustn't be refused.
+fn unused_name(db: State) -> UserName {
+  var name: UserName = "Publicist", number = 1
+  while db.people_called(name) > 0 {
+    number += 1
+    name = UserName.of("Publicist {number}") else panic("that's short enough")
+  }
+
+  name
 }
 
 pub data Person {
@@ -62,7 +76,7 @@ Invitation is backend.Change {
   fn save(self, staff: Staff, edit db: State, edit tx: Tx) {
     member = password_reset.invite(edit tx, @email, members.as_staff(staff), database)
     members.set_role(edit tx, member.id, @role.rank(), members.as_staff(staff), database)
-    db.names.put(member.id, @name)
+    account.set_name(edit db, member.id, @name)
   }
 }
 

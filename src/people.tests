@@ -1,5 +1,7 @@
+import calls { Edit }
+import tasks
 import test_tabs { open_tab }
-import server/scenarios { TestClient, anonymous, checkpoint }
+import server/scenarios { TestClient, anonymous, checkpoint, start }
 import ./account { mailed_code, signed_in }
 import ./main { play }
 import ./people
@@ -58,5 +60,73 @@ test "a publicist can disable another, even the first, but not themselves" with 
     ann.send(Server.people.set_disabled(id_of(ann, "admin"), true))
     expect first.send(Server.people.list()) fails e and e.kind is :signed_out
     expect ann.send(Server.people.set_disabled(ann_id, true)) fails e and e.kind is :forbidden
+  })
+}
+
+test "the forms refuse a name that's taken, and nobody is invited" with scenarios, test_tabs {
+  play(() => {
+    refusal = "Someone already has that name. Add a surname or an initial."
+    anns_tab = invited("Ann").0.open_tab("/account")
+    anns_tab.type("Your name", "publicist")
+    anns_tab.click("Change name")
+    expect anns_tab.is_visible(refusal)
+
+    publicist = signed_in("admin")
+    tab = publicist.open_tab("/people")
+    tab.type("Their name", "Ann")
+    tab.type("Their email", "ann.smith@example.com")
+    tab.click("Invite")
+    expect tab.is_visible(refusal) and publicist.send(Server.people.list()).size == 2
+  })
+}
+
+test "someone who is invited again keeps their name" with scenarios {
+  play(() => {
+    publicist = signed_in("admin")
+    for _ in 0..2 {
+      publicist.send(Server.people.invite("Cy", "cy@example.com", :assistant))
+    }
+
+    expect publicist.send(Server.people.list()).map(it => Text(it.name)) == ["Publicist", "Cy"]
+  })
+}
+
+test "of two people who take one name at once, just one gets it" with scenarios {
+  play(() => {
+    racers = ["ann", "bo"].map(name => {
+      invited(name).0.new_call(Server.account.rename(Edit.of(UserName.of(name) else never, "Cy")))
+    })
+
+    simulate(only: [], () => {
+      expect tasks.map_index(2, i => racers[i].send().status()).count(it => it == 200) == 1
+    })
+  })
+}
+
+test "a new ADMIN_EMAIL adds another publicist, under a name of their own" with scenarios {
+  play(() => {
+    start(["ADMIN_EMAIL=pat@example.com"])
+    expect signed_in("pat").send(Server.people.list()).map(it => Text(it.name))
+      == ["Publicist", "Publicist 2"]
+  })
+}
+
+test "of two publicists who remove each other at once, one is left" with scenarios {
+  play(() => {
+    ((ann, ann_id), first) = (invited("ann", :publicist), signed_in("admin"))
+    (first_id, is_disabling) = (id_of(first, "admin"), each(false, true))
+    racers = [(ann, first_id), (first, ann_id)].map(
+      ((caller, id)) => caller.new_call(
+        if is_disabling {
+          Server.people.set_disabled(id, true)
+        } else {
+          Server.people.set_role(id, :assistant)
+        }
+      )
+    )
+
+    simulate(only: [], () => {
+      expect tasks.map_index(2, i => racers[i].send().status()).count(it => it == 200) == 1
+    })
   })
 }
