@@ -5,7 +5,7 @@ import ./critics
 import ./helpers { Office, august, clock, critic_details, evening, in_office }
 import ./performances
 import ./shows
-import ./state { ShowDetails }
+import ./state { RunningTime, ShowDetails }
 
 with scenarios
 
@@ -73,17 +73,41 @@ test "a critic who is booked for one show can't attend another at the same time"
   })
 }
 
-test "lengthening a show leaves its bookings alone, even if they then overlap" {
-  in_office(office => {
-    (lyn, lear) = (office.add_critic("Lyn", [10]), office.add_show("Lear", [10], clock(18, 30)))
-    for_lear = Seen.of(Standing { critic_id: lyn, show_id: lear, stage: :open })
-    office.pat.send(Server.invitations.book(for_lear, evening(10) - 1h))
-    office.book(lyn, 10)
+// Lyn is booked for Lear at 18:00 on the 10th, which lasts an hour, and for Hamlet at 19:30.
+fn book_twice(office: Office) -> (Text, Text) {
+  (lyn, lear) = (office.add_critic("Lyn", [10]), office.add_show("Lear", [10], clock(18, 0)))
+  for_lear = Seen.of(Standing { critic_id: lyn, show_id: lear, stage: :open })
+  office.pat.send(Server.invitations.book(for_lear, evening(10) - 90m))
+  office.book(lyn, 10)
+  (lyn, lear)
+}
 
-    details = ShowDetails { title: "Lear", venue: "" }
-    longer = Edit.of(details, ShowDetails { ..details, minutes: 90 })
-    _ = office.pat.send(Server.shows.update(lear, longer))
-    expect office.stages(lyn) == [Stage.booked(evening(10) - 1h), Stage.booked(evening(10))]
+fn set_minutes(office: Office, show_id: Str, minutes: RunningTime) {
+  details = office.pat.send(Server.shows.one(show_id)).details
+  change = Edit.of(details, ShowDetails { ..details, minutes })
+  expect office.pat.send(Server.shows.update(show_id, change)).minutes == minutes
+}
+
+test "a show isn't lengthened into a critic's next booking, until that has been moved" {
+  in_office(office => {
+    (lyn, lear) = book_twice(office)
+    set_minutes(office, office.show_id, 600)
+    set_minutes(office, lear, 90)
+    expect set_minutes(office, lear, 91) fails e
+      and e.message.starts_with("Lyn would be late for Hamlet on Tue 10 Aug, 19:30.")
+    expect office.stages(lyn) == [Stage.booked(evening(10) - 90m), Stage.booked(evening(10))]
+
+    office.pat.send(Server.invitations.reopen(office.seen(lyn, :booked(evening(10)))))
+    set_minutes(office, lear, 91)
+  })
+}
+
+test "a show can be lengthened into a booking that has already started" {
+  in_office(office => {
+    (lyn, lear) = book_twice(office)
+    move_clock(2 * 24h)
+    set_minutes(office, lear, 120)
+    expect office.stages(lyn) == [Stage.booked(evening(10) - 90m), Stage.booked(evening(10))]
   })
 }
 
