@@ -82,6 +82,12 @@ pub State is saved_state.Stored {
       proved require if before.is_valid() { are_apart }
     }
 
+    kept_gaps = tx.keeps_rule(
+      "a show isn't lengthened into a critic's booking that's to come",
+      shows_end_in_time(before, after, tx.now),
+    )
+    proved require kept_gaps
+
     kept_dates = tx.keeps_rule(
       "the date of a booking that's to come isn't taken off its critic's dates",
       bookings_keep_their_dates(before, after, tx.now),
@@ -305,6 +311,21 @@ fn State.overlaps_nothing(self, critic_id: Str, show_id: Str, starts: Moment) ->
     other_id == show_id
       or @ends_by(show_id, starts, other_starts)
       or @ends_by(other_id, other_starts, starts)
+  })
+}
+
+// Two bookings that already overlapped are let off, so that their shows can still be edited.
+fn shows_end_in_time(before: State, after: State, now: Moment) -> Bool {
+  after.shows.all_changes(before.shows, (show_id, was, show) => {
+    (some(_), some(_)) = (was, show) else return true
+    after.critics.all().keys().all(critic_id => {
+      :booked(starts) = after.stage_of(critic_id, show_id) else return true
+      after.bookings_of(critic_id).all(((_, next)) => {
+        next <= now
+          or not before.ends_by(show_id, starts, next)
+          or after.ends_by(show_id, starts, next)
+      })
+    })
   })
 }
 

@@ -276,6 +276,21 @@ fn book_for_lear(edit db: State, starts: Moment) {
   db.invitations.put(("lyn", "lear"), Invitation { stage: :booked(starts) })
 }
 
+test "a show isn't lengthened into a critic's booking that's to come" {
+  (gap, minutes, now, is_fine) = each(
+    (90m, 90, noon, true),
+    (90m, 91, noon, false),
+    (90m, 91, evening(10) + 89m, false),
+    (90m, 91, evening(10) + 90m, true),
+    (-1h, 600, noon, true),
+    (59m, 61, noon, true),  // They overlapped already.
+  )
+  var before = sample_state()
+  book_for_lear(edit before, evening(10) + gap)
+  longer = Show { details: ShowDetails { ..hamlet.details, minutes } }
+  expect is_allowed_from(before, "pat", db => db.shows.put("hamlet", longer), now) == is_fine
+}
+
 fn set_review(edit db: State, day: Int, was_booked: Bool) {
   stage = Stage.reviewed(evening(day), Review { published: august(day) })
   db.invitations.put(("lyn", "hamlet"), Invitation { stage, was_booked })
