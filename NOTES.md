@@ -8,7 +8,7 @@ The brief leaves these open. Each has the answer that the app gives today.
 - **Is it one show or several?** Several. They share one list of critics, and a critic has one holder for all of them, so that two people never ring the same critic.
 - **Which day is a show that starts after midnight?** The calendar's. The Fringe programme lists it under the night before, and this app doesn't.
 - **May a critic who is no longer worth chasing be booked?** Yes, since a late review can still help a tour. The page says that it would sell nothing in this run.
-- **May a show be lengthened so that two of a critic's bookings overlap?** Yes, since the running time is a fact that the office has to record. Both bookings stay, and nothing warns of it.
+- **May a show be lengthened so that two of a critic's bookings overlap?** No, not while the later one is still to come. The refusal names the critic, and one booking has to be moved or called off first. The alternative is to save it and flag the clash.
 
 ## Rules that always hold
 
@@ -35,6 +35,7 @@ The brief leaves these open. Each has the answer that the app gives today.
 - A critic has at most one booking or review for each show.
 - A critic is only booked into a performance that they can attend. Removing a review never makes a new booking.
 - A date on which a critic has a booking to come can't be taken off their dates.
+- A show can't be lengthened into a booking that one of its critics has to come.
 - Nobody stays booked into a canceled performance. Canceling it puts its critics back on the call list.
 - A visit is only recorded as missed once its performance has started. That puts the critic back on the call list.
 - A review is of a performance that has started and wasn't canceled. It's dated no earlier than that performance, and no later than today.

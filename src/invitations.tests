@@ -85,7 +85,8 @@ fn book_twice(office: Office) -> (Text, Text) {
 fn set_minutes(office: Office, show_id: Str, minutes: RunningTime) {
   details = office.pat.send(Server.shows.one(show_id)).details
   change = Edit.of(details, ShowDetails { ..details, minutes })
-  expect office.pat.send(Server.shows.update(show_id, change)).minutes == minutes
+  saved = office.pat.send(Server.shows.update(show_id, change))
+  expect saved.minutes == minutes
 }
 
 test "a show isn't lengthened into a critic's next booking, until that has been moved" {

@@ -2,6 +2,7 @@
 import calls { Edit, Seen }
 import time { Date }
 import server/backend { Now, Staff, Tx, User }
+import ../share/edinburgh
 import ./access
 import ./access { Caller }
 import ./call_list { Call }
@@ -67,12 +68,54 @@ export mutation add(_: Staff, edit db: State, edit tx: Tx, details: ShowDetails)
 export mutation update(
   _: Staff,
   edit db: State,
+  edit tx: Tx,
   id: Text,
   change: Edit<ShowDetails>,
 ) -> ShowDetails {
-  details = change.over(access.show(db, id).details)
-  db.shows.put(id, Show { details })
-  details
+  saved = access.show(db, id)
+  show = Show { details: change.over(saved.details) }
+  check_nobody_is_late(db, id, saved.length(), show.length(), tx.now)
+  db.shows.put(id, show)
+  show.details
+}
+
+// Otherwise two shows would go on expecting a critic who can only be at one of them.
+fn check_nobody_is_late(db: State, id: Str, old_length: Duration, length: Duration, now: Moment) {
+  claim succeeds == every critic_id: Text {
+    if db.critics.row(critic_id) is not none {
+      is_in_time(db, critic_id, id, old_length, length, now)
+    }
+  }
+
+  critic_ids = db.critics.all().keys()
+  for done, critic_id in critic_ids {
+    invariant every i in 0..done { is_in_time(db, critic_ids[i], id, old_length, length, now) }
+
+    :booked(starts) = db.stage_of(critic_id, id) else continue
+    (next_id, next) = db.bookings_of(critic_id)
+        .first_where(((_, it)) => { it > now and starts + old_length <= it < starts + length })
+      else continue
+    (name, title) = (access.critic(db, critic_id).name, access.show(db, next_id).details.title)
+    lateness = "{name} would be late for {title} on {edinburgh.moment_text(next)}."
+    fail calls.invalid("{lateness} Move one of their bookings or call it off first.")
+  }
+}
+
+// Whether a critic could still get from this show to each booking to come that they could before.
+spec fn is_in_time(
+  db: State,
+  critic_id: Str,
+  id: Str,
+  old_length: Duration,
+  length: Duration,
+  now: Moment,
+) -> Bool {
+  every next_id: Text {
+    if (db.stage_of(critic_id, id), db.stage_of(critic_id, next_id))
+        is (:booked(starts), :booked(next)) {
+      next <= now or next < starts + old_length or starts + length <= next
+    }
+  }
 }
 
 // The critics' histories keep their lines about it.
