@@ -112,3 +112,13 @@ test "a critic who says no leaves the list, and can be asked again" {
     expect office.call_list() == ["Lyn 5"] and not tab.is_visible("Said no")
   })
 }
+
+test "a critic's own screen doesn't say to give up on one who is still to be told" {
+  in_office(office => {
+    lyn = office.anns_critic("Lyn", [10])
+    office.book(lyn, 10)
+    office.cancel(10)
+    expect office.ann.open_tab("/critics/{lyn}").texts(css(".prospects small"))
+      == ["Still to be told that Tue 10 Aug, 19:30 was canceled · No longer worth chasing"]
+  })
+}
