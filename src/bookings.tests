@@ -1,6 +1,6 @@
 import test_tabs { css }
 import server/scenarios { becomes_true, move_clock, wait }
-import ./helpers { in_office }
+import ./helpers { evening, in_office }
 
 with scenarios, test_tabs
 
@@ -120,5 +120,23 @@ test "a critic's own screen doesn't say to give up on one who is still to be tol
     office.cancel(10)
     expect office.ann.open_tab("/critics/{lyn}").texts(css(".prospects small"))
       == ["Still to be told that Tue 10 Aug, 19:30 was canceled · No longer worth chasing"]
+  })
+}
+
+test "each screen that says whom to ring has the reminder, just until a critic has been told" {
+  in_office(office => {
+    // She can't return, can, or is too late.
+    lyn = office.anns_critic("Lyn", [10, each(10, 11, 18)])
+    office.book(lyn, 10)
+    office.cancel(10)
+    is_told = each(false, true)
+    if is_told {
+      office.ann.send(Server.invitations.reopen(office.seen(lyn, :bumped(evening(10)))))
+    }
+
+    for address in ["/", "/shows/{office.show_id}", "/critics/{lyn}"] {
+      screen = office.ann.open_tab(address).screen()
+      expect (screen.contains("to tell of") or screen.contains("Still to be told")) != is_told
+    }
   })
 }
