@@ -1,6 +1,6 @@
 // Where one critic has got to with each show.
 import ../../share/edinburgh
-import ../../src/call_list { Prospect }
+import ../../src/call_list { Outlook, Prospect }
 
 pub view CriticShows(prospects: [Prospect]) {
   <h2>"Shows"</h2>
@@ -30,10 +30,12 @@ fn summary(prospect: Prospect) -> Text {
     :booked(starts) => "Booked for {edinburgh.moment_text(starts)}"
     :reviewed(_, review) => "Reviewed on {edinburgh.day_text(review.published)}"
     :declined => "Said no"
-    :open | :bumped(_) | :missed(_) => match prospect.outlook.last_call {
-      some(last) =>
-        "{prospect.outlook.value} left to sell · chase until {edinburgh.moment_text(last)}"
-      none => "No longer worth chasing"
-    }
+    :bumped(starts) => "Still to be told that {edinburgh.moment_text(starts)} was canceled · {worth(prospect.outlook)}"
+    :open | :missed(_) => worth(prospect.outlook)
   }
+}
+
+fn worth(outlook: Outlook) -> Text {
+  last = outlook.last_call else return "No longer worth chasing"
+  "{outlook.value} left to sell · chase until {edinburgh.moment_text(last)}"
 }
