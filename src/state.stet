@@ -113,6 +113,9 @@ pub data Invitation { stage: Stage, was_booked: Bool = false }
 
 // The performance that they're booked for, or were booked for and have reviewed.
 pub fn Invitation.booked_for(self) -> Moment? {
+  // The rules and the mutations both call this, so only this claim would notice a mistake in it.
+  claim if @stage is :booked(_) or @was_booked { result == @stage.seat() } else { result is none }
+
   match @stage {
     :booked(starts) => starts
     :reviewed(starts, _) if @was_booked => starts
