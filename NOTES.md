@@ -9,6 +9,10 @@ The brief leaves these open. Each has the answer that the app gives today.
 - **Which day is a show that starts after midnight?** The calendar's. The Fringe programme lists it under the night before, and this app doesn't.
 - **May a critic who is no longer worth chasing be booked?** Yes, since a late review can still help a tour. The page says that it would sell nothing in this run.
 - **May a show be lengthened so that two of a critic's bookings overlap?** No, not while the later one is still to come. The refusal names the critic, and one booking has to be moved or called off first. The alternative is to save it and flag the clash.
+- **May a show or a critic be deleted while a cancellation is still to be passed on?** Yes, and the reminder goes with them, so a critic could turn up to a run that was called off. The alternative is to refuse until they've been told.
+- **Does a review of one performance end a booking for another?** Yes, with no warning, and removing the review doesn't bring that booking back. So a review that's recorded for the wrong critic costs them their seat. The alternative is to remember the booking and give it back.
+- **Who chooses the name that the team sees?** Each person, from those that nobody has. So an assistant can still call themselves "Pat (publicist)". The alternative is that only a publicist sets names.
+- **May an assistant take any number of critics?** Yes. So they can read the contact details of every critic whom nobody holds, by taking each and letting go, which the history records. The alternative is a limit, or that a publicist hands critics out.
 
 ## Rules that always hold
 
@@ -46,8 +50,8 @@ The brief leaves these open. Each has the answer that the app gives today.
 - A show has up to 200 performances, each within a year of the day that it's entered. Past ones may be entered, and canceled.
 - A performance isn't moved. It's canceled, and another is added.
 - Two critics can't have the same name and outlet, or each entry could get a holder of its own. Capitals, spacing, invisible marks and the shape of a quote or a dash make no difference, but accents do. Two such entries that are already on file stay until a publicist deletes or renames one.
-- A critic takes 0 to 60 days to publish.
 - Two people on the team can't have the same name, by that same comparison, even if one has been disabled. Two who already share one keep it until either changes it. A second publicist from ADMIN_EMAIL is called "Publicist 2".
+- A critic takes 0 to 60 days to publish.
 - Disabling an account, or deleting its invitation, frees the critics that it held.
 - Of critics who are worth the same, the one who stops being worth chasing sooner is listed first. After that they go by name.
 - Critics who are worth nothing stay at the foot of the call list, under their own heading.
