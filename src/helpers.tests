@@ -5,6 +5,7 @@ import server/scenarios { TestClient, move_clock }
 import ./account { signed_in }
 import ./call_list
 import ./critics { Card, CriticDetails }
+import ./history
 import ./holds
 import ./invitations { Standing }
 import ./main { play }
@@ -24,15 +25,28 @@ pub data Office { pat: TestClient, ann: TestClient, bo: TestClient, bo_id: Text,
 
 pub fn in_office(scene: fn(Office)) { play(() => scene(open_office())) }
 
-// Moves to 10:00 on Monday 9 August. Hamlet plays each evening from Sunday 8 to Wednesday 18, but
-// not on Monday 16, so it has nine performances left.
-pub fn open_office() -> Office {
+// Moves to 10:00 on Monday 9 August. Unless given other days, Hamlet plays each evening from Sunday
+// 8 to Wednesday 18, but not on Monday 16, so it has nine performances left.
+pub fn open_office(days: [Int] = [8, 9, 10, 11, 12, 13, 14, 15, 17, 18]) -> Office {
   move_clock(161 * 24h)
   (pat, (ann, _), (bo, bo_id)) = (signed_in("admin"), invited("Ann"), invited("Bo"))
   show_id = pat.send(Server.shows.add(ShowDetails { title: "Hamlet", venue: "The Caves" }))
-  days = [8, 9, 10, 11, 12, 13, 14, 15, 17, 18].map(august)
-  _ = pat.send(Server.performances.add(show_id, days, clock(19, 30)))
+  _ = pat.send(Server.performances.add(show_id, days.map(august), clock(19, 30)))
   Office { pat, ann, bo, bo_id, show_id }
+}
+
+// Hamlet plays each evening from Tuesday 10 to Saturday 14. Ann holds Lyn, who can attend them all
+// and publishes the next day, and who is booked for `booked`. Moves to noon on Wednesday 11, and
+// gives the scene her id.
+pub fn in_short_run(booked: Int?, scene: fn(Office, Text)) {
+  play(() => {
+    days = [10, 11, 12, 13, 14]
+    office = open_office(days)
+    lyn = office.anns_critic("Lyn", days, 1)
+    if booked is some(day) { office.book(lyn, day) }
+    move_clock(2 * 24h + 2h)
+    scene(office, lyn)
+  })
 }
 
 pub fn Office.listing(self, day: Int) -> Listing {
@@ -93,4 +107,18 @@ pub fn Office.add_show(self, title: Title, days: [Int], start_time: TimeOfDay) -
 // Where a critic has got to with each show, from the newest.
 pub fn Office.stages(self, critic_id: Str) -> List<Stage> {
   @pat.send(Server.call_list.for_critic(critic_id)).map(prospect => prospect.stage)
+}
+
+// The newest line comes first.
+pub fn Office.history(self, critic_id: Str) -> List<Text> {
+  @pat.send(Server.history.of_critic(critic_id, none)).lines.map(line => line.text)
+}
+
+// Returns the id of a new show, whose only performance the critic was booked for when it was
+// canceled. That was at noon on this day.
+pub fn Office.add_canceled_show(self, title: Title, critic_id: Str, day: Int) -> Text {
+  other = Office { ..self, show_id: @add_show(title, [day], clock(12, 0)) }
+  @pat.send(Server.invitations.book(other.seen(critic_id), other.listing(day).starts))
+  other.cancel(day)
+  other.show_id
 }

@@ -1,0 +1,117 @@
+// A critic whose performance is canceled is still to be told, until someone has rung them.
+import calls { Seen }
+import test_tabs
+import server/scenarios { move_clock }
+import ./account { signed_in }
+import ./critics
+import ./helpers { Office, august, evening, in_short_run }
+import ./invitations
+import ./performances
+import ./reviews
+import ./shows
+import ./state { Review, Stage }
+
+with scenarios, test_tabs
+
+const to_be_told = Stage.bumped(evening(12))
+
+fn delete_hamlet(office: Office) {
+  office.pat.send(Server.shows.delete(office.show_id, Seen.of("Hamlet")))
+}
+
+fn show_refusal(names: Str) -> Text {
+  "This show can't be deleted yet. Still to be told that their booking was canceled: {names}."
+}
+
+fn critic_refusal(titles: Str) -> Text {
+  "Lyn can't be deleted yet. They're still to be told of a cancellation in: {titles}."
+}
+
+test "a show isn't deleted until its critic knows of a cancellation" {
+  in_short_run(12, (office, lyn) => {
+    office.cancel(12)
+    history = office.history(lyn)
+    expect delete_hamlet(office) fails e and e.message == show_refusal("Lyn")
+    expect office.pat.send(Server.performances.calendar(office.show_id)).listings.size == 5
+    expect office.stages(lyn) == [to_be_told] and office.history(lyn) == history
+
+    office.ann.send(Server.invitations.reopen(office.seen(lyn, to_be_told)))
+    delete_hamlet(office)
+    expect office.pat.send(Server.shows.list()).is_empty()
+  })
+}
+
+test "a critic isn't deleted until they've been rung about a cancellation" {
+  in_short_run(12, (office, lyn) => {
+    office.cancel(12)
+    (card, history) = (office.card(lyn), office.history(lyn))
+    deleting = Server.critics.delete(lyn, Seen.of("Lyn"))
+    expect office.pat.send(deleting) fails e and e.message == critic_refusal("Hamlet")
+    expect office.card(lyn) == card and office.history(lyn) == history
+    expect office.stages(lyn) == [to_be_told]
+
+    office.ann.send(Server.invitations.decline(office.seen(lyn, to_be_told)))
+    office.pat.send(deleting)
+    expect office.pat.send(Server.critics.list()).is_empty()
+  })
+}
+
+type Fate = stays_canceled | reinstated | deleted
+
+test "a reminder outlasts its performance, and still stops both deletions" {
+  in_short_run(12, (office, lyn) => {
+    office.cancel(12)
+    canceled = Seen.of(office.listing(12))
+    match each(Fate.stays_canceled, Fate.reinstated, Fate.deleted) {
+      :stays_canceled => {}
+      :reinstated => office.pat.send(Server.performances.reinstate(canceled))
+      :deleted => office.pat.send(Server.performances.delete(canceled))
+    }
+
+    expect office.stages(lyn) == [to_be_told]
+    move_clock(9 * 24h)
+    later = Office { ..office, pat: signed_in("admin") }
+    expect delete_hamlet(later) fails e and e.message == show_refusal("Lyn")
+    expect later.pat.send(Server.critics.delete(lyn, Seen.of("Lyn"))) fails e
+      and e.message == critic_refusal("Hamlet")
+  })
+}
+
+test "the page names everyone who is to be told in a show, even if others are booked" {
+  in_short_run(12, (office, _) => {
+    for (name, day) in [("Abe", 14), ("Bea", 13), ("Cal", 12)] {
+      office.book(office.add_critic(name, [day]), day)
+    }
+
+    _ = office.add_canceled_show("Lear", office.add_critic("Dot", [12]), 12)
+    for day in [12, 14] { office.cancel(day) }
+    tab = office.pat.open_tab("/shows/{office.show_id}")
+    for button in ["Edit show", "Delete", "Delete for good"] { tab.click(button) }
+    expect tab.is_visible(show_refusal("Abe, Cal, Lyn"))
+  })
+}
+
+test "the page names each show that a critic is to be told about, even if they're booked" {
+  in_short_run(12, (office, lyn) => {
+    for title in ["Lear", "Faust"] { _ = office.add_canceled_show(title, lyn, 13) }
+    tab = office.pat.open_tab("/critics/{lyn}")
+    for button in ["Edit critic", "Delete", "Delete for good"] { tab.click(button) }
+    expect tab.is_visible(critic_refusal("Faust, Lear"))
+  })
+}
+
+test "a review isn't recorded until its critic knows of a cancellation" {
+  in_short_run(12, (office, lyn) => {
+    office.cancel(12)
+    (review, history) = (Review { published: august(11) }, office.history(lyn))
+    too_soon = Server.reviews.record(office.seen(lyn, to_be_told), evening(10), review)
+    expect office.ann.send(too_soon) fails e
+      and e.message
+        == "Lyn is still to be told that Thu 12 Aug, 19:30 was canceled. Record first that they know."
+    expect office.stages(lyn) == [to_be_told] and office.history(lyn) == history
+
+    office.ann.send(Server.invitations.reopen(office.seen(lyn, to_be_told)))
+    office.ann.send(Server.reviews.record(office.seen(lyn), evening(10), review))
+    expect office.ann.send(Server.reviews.for_show(office.show_id)).map(it => it.left) == [2]
+  })
+}
