@@ -1,8 +1,9 @@
 // Runs the real server beside a plain model of NOTES.md. After each random step, the two have to
-// agree on whether it was allowed, and on every call list. The model shares no code with the
-// server.
+// agree on whether it was allowed, and on every call list, and a refusal has to leave the critic as
+// they were. The model shares no code with the server.
 import calls { Edit, Seen }
 import random
+import time { TimeOfDay }
 import server/scenarios { TestClient, move_clock }
 import ./call_list
 import ./critics
@@ -11,7 +12,8 @@ import ./holds
 import ./invitations { Standing }
 import ./performances
 import ./reviews
-import ./state { FreeDays, Review, Stage }
+import ./shows
+import ./state { FreeDays, Review, Stage, Title }
 
 with scenarios
 
@@ -23,9 +25,9 @@ table Writer | delay: Int {
 }
 
 // They play on the same days and last an hour, so they always overlap.
-table Play | offset: Duration {
-  hamlet   | 0m
-  lear     | 30m
+table Play | title: Title | offset: Duration | start_time: TimeOfDay {
+  hamlet   | "Hamlet"     | 0m               | clock(19, 30)
+  lear     | "Lear"       | 30m              | clock(20, 0)
 }
 
 const run_days = [8, 9, 10, 11, 12, 13, 14, 15, 17, 18]
@@ -42,8 +44,11 @@ type Action =
   | remove_review
   | cancel
   | reinstate
+  | delete_performance
+  | delete_show
+  | delete_critic
 
-// An action ignores the parts that it doesn't need.
+// An action ignores the parts that it doesn't need. Whatever is deleted is entered again at once.
 data Step { action: Action, person: Person, writer: Writer, play: Play, day: Int }
 
 type Progress = open | declined | booked(Int) | bumped(Int) | missed(Int) | reviewed(Int, Bool)
@@ -82,7 +87,10 @@ fn Model.apply(edit self, step: Step) -> Bool {
     :take_on | :let_go => return false
     :cancel => return person is :pat and @cancel(play, day)
     :reinstate if person is :pat => _ = @canceled.swap_remove((play, day))
-    :reinstate => return false
+    :delete_performance if person is :pat => return @delete_performance(play, day)
+    :delete_show if person is :pat => return @delete_show(play)
+    :delete_critic if person is :pat => return @delete_critic(writer)
+    :reinstate | :delete_performance | :delete_show | :delete_critic => return false
     _ if person is not :pat and holder != person => return false
     :toggle_date if not @free.has((writer, day)) => _ = @free.add((writer, day))
     :toggle_date => {
@@ -108,6 +116,32 @@ fn Model.cancel(edit self, play: Play, day: Int) -> Bool {
   true
 }
 
+fn Model.delete_performance(edit self, play: Play, day: Int) -> Bool {
+  if Writer.all.any(it => @at(it, play) is :booked(seat) | :reviewed(seat, _) and seat == day) {
+    return false
+  }
+
+  _ = @canceled.swap_remove((play, day))
+  true
+}
+
+fn Progress.may_be_forgotten(self) -> Bool { self is :open | :declined | :missed(_) }
+
+fn Model.delete_show(edit self, play: Play) -> Bool {
+  if not Writer.all.all(it => @at(it, play).may_be_forgotten()) { return false }
+  for writer in Writer.all { @progress[(writer, play)] = :open }
+  for day in run_days { _ = @canceled.swap_remove((play, day)) }
+  true
+}
+
+fn Model.delete_critic(edit self, writer: Writer) -> Bool {
+  if not Play.all.all(it => @at(writer, it).may_be_forgotten()) { return false }
+  for play in Play.all { @progress[(writer, play)] = :open }
+  for day in run_days { _ = @free.add((writer, day)) }
+  _ = @holders.swap_remove(writer)
+  true
+}
+
 // Returns where a step takes its critic, or none if it's refused.
 fn Model.next(self, step: Step) -> Progress? {
   Step { action, writer, play, day, .. } = step
@@ -122,6 +156,7 @@ fn Model.next(self, step: Step) -> Progress? {
     (:decline, :open | :bumped(_) | :missed(_)) => :declined
     (:reopen, _) => :open
     (:miss, :booked(seen)) if seen < @today => :missed(seen)
+    (:review, :bumped(_)) => none
     (:review, _) if day < @today and not @canceled.has((play, day)) =>
       :reviewed(day, current == Progress.booked(day))
     else => none
@@ -187,6 +222,9 @@ fn Served.apply(self, model: Model, step: Step) -> Bool {
     :remove_review => client.post_call(Server.reviews.remove(seen))
     :cancel => client.post_call(Server.performances.cancel(@listing(show_id, day)))
     :reinstate => client.post_call(Server.performances.reinstate(@listing(show_id, day)))
+    :delete_performance => client.post_call(Server.performances.delete(@listing(show_id, day)))
+    :delete_show => client.post_call(Server.shows.delete(show_id, Seen.of(play.title)))
+    :delete_critic => client.post_call(Server.critics.delete(critic_id, Seen.of(writer.name)))
     :toggle_date => {
       dates = @office.card(critic_id).free_days
       toggled = if dates.has(august(day)) {
@@ -204,6 +242,31 @@ fn Served.apply(self, model: Model, step: Step) -> Bool {
   // A refusal has to come from the mutation, and not from a broken rule.
   expect reply.status() < 500
   reply.status() == 200
+}
+
+fn Served.enter_again(edit self, step: Step) {
+  Step { action, writer, play, day, .. } = step
+  match action {
+    :delete_performance => _ = @office.pat.send(
+      Server.performances.add(@show_ids[Int(play)], [august(day)], play.start_time)
+    )
+    :delete_show => @show_ids[Int(play)] = @office.add_show(play.title, run_days, play.start_time)
+    :delete_critic =>
+      @critic_ids[Int(writer)] = @office.add_critic(writer.name, run_days, writer.delay)
+    else => {}
+  }
+}
+
+// In the order of Play.all.
+fn Served.stages(self, writer: Writer) -> List<Stage> {
+  prospects = @office.bo.send(Server.call_list.for_critic(@critic_ids[Int(writer)]))
+  prospects.sorted_by(it => @show_ids.find(it.show_id) else never).map(it => it.stage)
+}
+
+// A critic's holder, dates, contact details and history.
+fn Served.file_on(self, writer: Writer) -> (critics.Card, List<Text>) {
+  id = @critic_ids[Int(writer)]
+  (@office.card(id), @office.history(id))
 }
 
 fn Served.listing(self, show_id: Str, day: Int) -> Seen<performances.Listing> {
@@ -225,7 +288,8 @@ fn random_step(edit rng: random.Rng, model: Model) -> Step {
   (writer, play) = (Writer.all[rng.below(2)], Play.all[rng.below(2)])
   nearby = model.today - 1 + rng.below(3)
   likely: Action = match model.at(writer, play) {
-    :booked(_) => if rng.below(2) == 0 { :miss } else { :review }
+    :booked(_) => [Action.miss, :review, :cancel][rng.below(3)]
+    :bumped(_) => [Action.delete_show, :delete_critic, :review, :book][rng.below(4)]
     :reviewed(_, _) => :remove_review
     else => :book
   }
@@ -235,7 +299,11 @@ fn random_step(edit rng: random.Rng, model: Model) -> Step {
     person: if rng.below(2) == 0 { :pat } else { Person.all[rng.below(3)] },
     writer,
     play,
-    day: if model.at(writer, play) is :booked(day) and rng.below(2) == 0 { day } else { nearby },
+    day: if model.at(writer, play) is :booked(day) | :bumped(day) and rng.below(2) == 0 {
+      day
+    } else {
+      nearby
+    },
   }
 }
 
@@ -243,9 +311,9 @@ test "the server agrees with a plain model, over five busy days" {
   set_time_limit(5m)
   seed = each(0..24)
   in_office(office => {
-    show_ids = [copy office.show_id, office.add_show("Lear", run_days, clock(20, 0))]
+    show_ids = [copy office.show_id, office.add_show("Lear", run_days, Play.lear.start_time)]
     critic_ids = Writer.all.map(it => office.add_critic(it.name, run_days, it.delay))
-    served = Served { office, show_ids, critic_ids }
+    var served = Served { office, show_ids, critic_ids }
     var model = Model {}, rng = random.new(seed)
     for writer in Writer.all {
       for day in run_days { _ = model.free.add((writer, day)) }
@@ -254,11 +322,17 @@ test "the server agrees with a plain model, over five busy days" {
     for _ in 0..5 {
       for _ in 0..25 {
         step = random_step(edit rng, model)
+        file = served.file_on(step.writer)
         was_taken = served.apply(model, step)
         expect was_taken == model.apply(step)
+        if was_taken {
+          served.enter_again(step)
+        } else {
+          expect served.file_on(step.writer) == file
+        }
+
         for play in Play.all { expect served.call_list(play) == model.call_list(play) }
-        expect office.stages(served.critic_ids[Int(step.writer)])
-          == [model.stage(step.writer, :lear), model.stage(step.writer, :hamlet)]
+        expect served.stages(step.writer) == Play.all.map(play => model.stage(step.writer, play))
       }
 
       move_clock(24h)

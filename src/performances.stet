@@ -112,6 +112,9 @@ export mutation cancel(_: Staff, edit db: State, edit tx: Tx, seen: Seen<Listing
 
 // Its critics stay on the call list, since they may have made other plans.
 export mutation reinstate(_: Staff, edit db: State, seen: Seen<Listing>) {
+  // Whoever was still to be told of the cancellation still is.
+  claim identical(db.invitations, old db.invitations)
+
   Listing { show_id, starts, .. } = seen.value
   performance = unchanged(db, seen)
   db.performances.put((show_id, starts), Performance { ..performance, is_canceled: false })
@@ -119,6 +122,9 @@ export mutation reinstate(_: Staff, edit db: State, seen: Seen<Listing>) {
 
 // For one that was entered by mistake.
 export mutation delete(_: Staff, edit db: State, seen: Seen<Listing>) {
+  // If it was canceled, its reminders stay.
+  claim identical(db.invitations, old db.invitations)
+
   Listing { show_id, starts, .. } = seen.value
   _ = unchanged(db, seen)
   if db.seats_at(show_id, starts) > 0 {

@@ -100,6 +100,12 @@ pub State is saved_state.Stored {
     )
     proved require kept_bumps
 
+    kept_reminders = tx.keeps_rule(
+      "a reminder of a cancellation stays until its critic knows, is booked again or says no",
+      reminders_are_kept(before, after),
+    )
+    proved require kept_reminders
+
     kept_misses = tx.keeps_rule(
       "only a booking whose performance has started can be missed",
       misses_were_booked(before, after, tx.now),
@@ -408,6 +414,18 @@ pub spec fn State.has_bumped_everyone(self, before: State, show_id: Str, starts:
         and @stage_of(critic_id, show_id) == Stage.bumped(starts)
     }
   }
+}
+
+fn reminders_are_kept(before: State, after: State) -> Bool {
+  are_answered = after.invitations.all_changes(before.invitations, (_, was, invitation) => {
+    some(:bumped(_)) = was?.stage else return true
+    invitation?.stage == was?.stage or invitation?.stage is some(:open | :booked(_) | :declined)
+  })
+
+  // No screen would have a reminder whose show had gone, even if its row were left.
+  are_answered and after.shows.all_changes(before.shows, (show_id, _, show) => {
+    show is not none or after.critics_to_tell(show_id).is_empty()
+  })
 }
 
 fn misses_were_booked(before: State, after: State, now: Moment) -> Bool {

@@ -201,6 +201,17 @@ pub fn State.bookings_of(self, critic_id: Str) -> List<(Text, Moment)> {
   })
 }
 
+// The ids of the critics who are still to be told of a cancellation in a show.
+pub fn State.critics_to_tell(self, show_id: Str) -> List<Text> {
+  // The rules and the mutations both call this too.
+  claim every critic_id: Text {
+    result.has(critic_id)
+      == (@critics.row(critic_id) is not none and @stage_of(critic_id, show_id) is :bumped(_))
+  }
+
+  @critics.all().keys().filter(critic_id => @stage_of(critic_id, show_id) is :bumped(_))
+}
+
 pub const database = saved_state.Database<State>.new()
 
 // Users sign in with an email address that they've shown is theirs. Their session is in a cookie.

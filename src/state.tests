@@ -335,6 +335,29 @@ test "a performance that has been reviewed isn't canceled, even by dropping the 
   }, noon)
 }
 
+const reminder_rule =
+  "a reminder of a cancellation stays until its critic knows, is booked again or says no"
+
+test "a reminder of a cancellation stays until its critic knows, is booked again or says no" {
+  var before = sample_state()
+  set_stage(edit before, :bumped(evening(11)))
+  answer = each(Stage.open, Stage.booked(evening(10)), Stage.declined)
+  expect is_allowed_from(before, each("ann", "pat"), db => set_stage(edit db, answer), noon)
+  expect not is_allowed_from(before, "bo", db => set_stage(edit db, answer), noon)
+
+  expect broken_rule(before, "pat", db => set_review(edit db, 8, false)) == reminder_rule
+  expect broken_rule(before, "pat", db => set_stage(edit db, :bumped(evening(9)))) == reminder_rule
+  expect broken_rule(before, "pat", db => db.invitations.remove(("lyn", "hamlet"))) == reminder_rule
+}
+
+test "a show isn't deleted from under a reminder, even if the reminder's row is left" {
+  var before = sample_state()
+  before.shows.put("lear", hamlet)
+  stage = each(Stage.declined, Stage.bumped(evening(11)))
+  before.invitations.put(("lyn", "lear"), Invitation { stage })
+  expect is_allowed_from(before, "pat", db => db.shows.remove("lear"), noon) == (stage is :declined)
+}
+
 test "only a booking whose performance has started can be missed" {
   expect is_allowed("ann", db => set_stage(edit db, :missed(evening(10))), now: evening(10))
   expect not is_allowed("ann", db => set_stage(edit db, :missed(evening(each(8, 10)))))
