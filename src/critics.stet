@@ -112,6 +112,7 @@ export mutation set_dates(
 export mutation delete(_: Staff, edit db: State, id: Text, seen_name: Seen<Text>) {
   name = access.critic(db, id).name
   seen_name.check_unchanged(name)
+  check_nothing_to_tell(db, id, name)
   db.critics.remove(id)
   db.contacts.remove(id)
   db.holds.remove(id)
@@ -132,6 +133,20 @@ export mutation delete(_: Staff, edit db: State, id: Text, seen_name: Seen<Text>
     invariant every i in 0..done { db.history.row(lines[i]) is none }
 
     db.history.remove(key)
+  }
+}
+
+// Otherwise they could turn up to a canceled performance, and nobody would have their number.
+fn check_nothing_to_tell(db: State, id: Str, name: Str) {
+  bumped = db.invitations.all()
+    .under(id)
+    .keys()
+    .filter(((_, show_id)) => { db.stage_of(id, show_id) is :bumped(_) })
+
+  if not bumped.is_empty() {
+    titles = bumped.map(((_, show_id)) => Text(access.show(db, show_id).details.title))
+    reminder = "They're still to be told of a cancellation in: {titles.sorted().join(", ")}."
+    fail calls.invalid("{name} can't be deleted yet. {reminder}")
   }
 }
 

@@ -1,6 +1,7 @@
 import test_tabs { css }
 import server/scenarios
-import ./helpers { august, critic_details, in_office }
+import ./helpers { august, critic_details, evening, in_office }
+import ./invitations
 
 with scenarios, test_tabs
 
@@ -81,6 +82,7 @@ test "a publicist deletes a critic, but not while they're booked" {
       and e.message == "Lyn has a booking or a review, so they can't be deleted."
 
     office.cancel(10)
+    office.ann.send(Server.invitations.reopen(office.seen(lyn, :bumped(evening(10)))))
     tab = office.pat.open_tab("/critics/{lyn}")
     for button in ["Edit critic", "Delete", "Delete for good"] { tab.click(button) }
     expect tab.address() == "/critics" and tab.is_visible("No critics yet")

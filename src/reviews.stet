@@ -57,7 +57,20 @@ export mutation record(
   critic = invitations.critic_as_seen(db, tx, seen)
   invitations.check_not_reviewed(critic, seen.value.stage)
   check_dates(access.performance(db, seen.value.show_id, starts), review, tx.now)
+  if first_step(critic.name, seen.value.stage) is some(step) { fail calls.invalid(step) }
   invitations.move_to(edit db, edit tx, seen.value, :reviewed(starts, review))
+}
+
+// A review takes the place of its critic's stage. If that would lose something that the office
+// still needs, this says what has to be done first.
+fn first_step(name: Str, stage: Stage) -> Text? {
+  match stage {
+    :bumped(canceled) => {
+      when = edinburgh.moment_text(canceled)
+      "{name} is still to be told that {when} was canceled. Record first that they know."
+    }
+    :open | :declined | :booked(_) | :missed(_) | :reviewed(_, _) => none
+  }
 }
 
 export mutation update(

@@ -121,6 +121,7 @@ spec fn is_in_time(
 // The critics' histories keep their lines about it.
 export mutation delete(_: Staff, edit db: State, id: Text, seen_title: Seen<Text>) {
   seen_title.check_unchanged(access.show(db, id).details.title)
+  check_nobody_is_to_be_told(db, id)
   run = db.performances.all().under(id).keys()
   for done, key in run {
     invariant every i in 0..done { db.performances.row(run[i]) is none }
@@ -142,8 +143,24 @@ export mutation delete(_: Staff, edit db: State, id: Text, seen_title: Seen<Text
   for critic_id in db.critics.all().keys() {
     invariant db.books_nobody_since(old db)
 
+    // No reminder is made or lost.
+    invariant every key: (Text, Text) {
+      if db.stage_of(key.0, key.1) is :bumped(_) or (old db).stage_of(key.0, key.1) is :bumped(_) {
+        db.invitations.row(key) == (old db).invitations.row(key)
+      }
+    }
+
     db.invitations.remove((critic_id, id))
   }
 
   db.shows.remove(id)
+}
+
+// Otherwise a critic could turn up to a run that was called off.
+fn check_nobody_is_to_be_told(db: State, id: Str) {
+  names = db.critics_to_tell(id).map(critic_id => Text(access.critic(db, critic_id).name))
+  if not names.is_empty() {
+    reminder = "Still to be told that their booking was canceled: {names.sorted().join(", ")}."
+    fail calls.invalid("This show can't be deleted yet. {reminder}")
+  }
 }

@@ -2,6 +2,7 @@ import test_tabs { css }
 import server/scenarios
 import ./account { joined, signed_in }
 import ./helpers { august, clock, evening, in_office }
+import ./invitations
 import ./main { play }
 import ./state { Review }
 import ./reviews
@@ -89,6 +90,7 @@ test "a publicist deletes a show, but only once nobody is booked for it" {
       and e.message == "This show has bookings or reviews, so it can't be deleted."
 
     office.cancel(10)
+    office.pat.send(Server.invitations.reopen(office.seen(lyn, :bumped(evening(10)))))
     tab = office.pat.open_tab("/shows/{office.show_id}")
     for button in ["Edit show", "Delete", "Delete for good"] { tab.click(button) }
     expect tab.address() == "/" and tab.is_visible("No shows yet")
