@@ -1,7 +1,8 @@
 import test_tabs { css }
 import server/scenarios { move_clock }
-import ./helpers { Office, august, clock, evening, in_office }
+import ./helpers { Office, august, clock, evening, in_office, in_short_run }
 import ./performances
+import ./shows
 import ./state { Link }
 
 with scenarios, test_tabs
@@ -183,5 +184,57 @@ test "removing a review doesn't give back a booking that now overlaps another" {
 
     office.pat.send(Server.reviews.remove(office.seen(lyn, :reviewed(evening(9), out_on(9)))))
     expect office.stages(lyn) == [Stage.booked(lear_starts), stage]
+  })
+}
+
+const call_off_first = "Lyn has a booking for Fri 13 Aug, 19:30. To record a review of another performance, call it off first."
+
+const record_miss_first = "Lyn was booked for Tue 10 Aug, 19:30. If they saw another performance instead, record the missed visit first."
+
+// What each of Hamlet's reviews has left to sell.
+fn left_to_sell(office: Office) -> List<Int> {
+  office.ann.send(Server.reviews.for_show(office.show_id)).map(cutting => cutting.left)
+}
+
+test "a review of another performance is refused until a booking to come is called off" {
+  in_short_run(13, (office, lyn) => {
+    (booked, history) = (office.seen(lyn, :booked(evening(13))), office.history(lyn))
+    expect office.ann.send(Server.reviews.record(booked, evening(10), out_on(11))) fails e
+      and e.message == call_off_first
+    expect office.stages(lyn) == [Stage.booked(evening(13))] and office.history(lyn) == history
+
+    office.ann.send(Server.invitations.reopen(booked))
+    add_review(office, lyn, 10, 11)
+    expect left_to_sell(office) == [3]
+  })
+}
+
+test "a critic whose booking has started can review only that performance" {
+  in_short_run(10, (office, lyn) => {
+    move_clock(24h)
+    booked = office.seen(lyn, :booked(evening(10)))
+    expect office.ann.send(Server.reviews.record(booked, evening(11), out_on(12))) fails e
+      and e.message == record_miss_first
+
+    office.ann.send(Server.reviews.record(booked, evening(10), out_on(12)))
+    expect left_to_sell(office) == [2]
+    office.ann.send(Server.reviews.remove(office.seen(lyn, :reviewed(evening(10), out_on(12)))))
+    expect office.stages(lyn) == [Stage.booked(evening(10))]
+  })
+}
+
+test "a booking or a reminder in another show is untouched by a review, and by a deletion" {
+  in_short_run(none, (office, lyn) => {
+    lear = Office { ..office, show_id: office.add_show("Lear", [13], clock(19, 30)) }
+    lear.book(lyn, 13)
+    _ = office.add_canceled_show("Faust", lyn, 12)
+    elsewhere: List<Stage> = [:bumped(evening(12) - 7h - 30m), :booked(evening(13))]
+
+    add_review(office, lyn, 10, 11)
+    reviewed = Stage.reviewed(evening(10), out_on(11))
+    expect office.stages(lyn) == elsewhere + [reviewed]
+    office.ann.send(Server.reviews.remove(office.seen(lyn, reviewed)))
+    office.pat.send(Server.shows.delete(office.show_id, Seen.of("Hamlet")))
+    expect office.stages(lyn) == elsewhere
   })
 }
