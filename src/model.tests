@@ -157,6 +157,7 @@ fn Model.next(self, step: Step) -> Progress? {
     (:reopen, _) => :open
     (:miss, :booked(seen)) if seen < @today => :missed(seen)
     (:review, :bumped(_)) => none
+    (:review, :booked(seat)) if seat != day => none
     (:review, _) if day < @today and not @canceled.has((play, day)) =>
       :reviewed(day, current == Progress.booked(day))
     else => none

@@ -6,6 +6,7 @@ import ../share/edinburgh
 import ./access
 import ./critics { Card }
 import ./invitations { Standing }
+import ./roles
 import ./state { Performance, Review, Stage, State }
 
 // `left` is how many performances there are after the day that it was published.
@@ -54,11 +55,39 @@ export mutation record(
   starts: Moment,
   review: Review,
 ) {
+  // A review goes through just when it should, so a server that refused them all would break this.
+  claim if (old db).is_valid() { succeeds == may_record(old db, old tx, seen.value, starts, review) }
+  claim if succeeds {
+    db.stage_of(seen.value.critic_id, seen.value.show_id) == Stage.reviewed(starts, review)
+  }
+
+  // Nobody loses a booking by it, in this show or any other.
+  claim every key: (Text, Text) {
+    db.invitations.row(key)?.booked_for() == (old db).invitations.row(key)?.booked_for()
+  }
+
   critic = invitations.critic_as_seen(db, tx, seen)
   invitations.check_not_reviewed(critic, seen.value.stage)
   check_dates(access.performance(db, seen.value.show_id, starts), review, tx.now)
   if first_step(critic.name, seen.value.stage) is some(step) { fail calls.invalid(step) }
   invitations.move_to(edit db, edit tx, seen.value, :reviewed(starts, review))
+}
+
+spec fn may_record(db: State, tx: Tx, seen: Standing, starts: Moment, review: Review) -> Bool {
+  Standing { critic_id, show_id, stage } = seen
+  loses_nothing = match stage {
+    :open | :declined | :missed(_) => true
+    :booked(seat) => seat == starts
+    :bumped(_) | :reviewed(_, _) => false
+  }
+
+  db.critics.row(critic_id) is not none
+    and (roles.is_publicist(tx.role) or db.holder_of(critic_id) == tx.user_id)
+    and stage == db.stage_of(critic_id, show_id)
+    and loses_nothing
+    and db.performances.row((show_id, starts))?.is_canceled == false
+    and starts <= tx.now
+    and edinburgh.day_of(starts) <= review.published <= edinburgh.day_of(tx.now)
 }
 
 // A review takes the place of its critic's stage. If that would lose something that the office

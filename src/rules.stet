@@ -118,6 +118,12 @@ pub State is saved_state.Stored {
     )
     proved require kept_reviews
 
+    kept_review_bookings = tx.keeps_rule(
+      "a review doesn't cost its critic a booking",
+      reviews_keep_bookings(before, after),
+    )
+    proved require kept_review_bookings
+
     keeps_seats = invitations.all_changes(before.invitations, (_, was, invitation) => {
       was?.stage.seat() is none or invitation is not none
     })
@@ -440,6 +446,14 @@ fn reviews_are_dated_rightly(before: State, after: State, now: Moment) -> Bool {
     some(:reviewed(starts, review)) = invitation?.stage else return true
     performance = after.performances.get((show_id, starts)) else return false
     performance.starts <= now and performance.day <= review.published <= edinburgh.day_of(now)
+  })
+}
+
+// So a review only takes the place of a booking for its own performance, and remembers that it did.
+fn reviews_keep_bookings(before: State, after: State) -> Bool {
+  after.invitations.all_changes(before.invitations, (_, was, invitation) => {
+    some(:reviewed(_, _)) = invitation?.stage else return true
+    was?.booked_for() is none or invitation?.booked_for() == was?.booked_for()
   })
 }
 

@@ -36,6 +36,12 @@ fn sample_state() -> State {
   sample
 }
 
+fn unbooked_state() -> State {
+  var sample = sample_state()
+  set_stage(edit sample, :open)
+  sample
+}
+
 // Returns whether the rules let this person make this edit. Pat is the only publicist.
 fn is_allowed(user_id: Str, make_edit: fn(edit State), now: Moment = noon) -> Bool {
   is_allowed_from(sample_state(), user_id, make_edit, now)
@@ -307,7 +313,15 @@ test "removing a review only gives back a booking that they had, and that overla
 
 test "a review can't say that it took the place of a booking that was never made" {
   expect is_allowed("ann", db => set_review(edit db, 10, true), now: evening(10))
-  expect not is_allowed("ann", db => set_review(edit db, 8, true), now: evening(10))
+  expect not is_allowed_from(unbooked_state(), "ann", db => set_review(edit db, 8, true), noon)
+}
+
+test "a review doesn't cost its critic a booking, when it's recorded or edited" {
+  var before = sample_state()
+  if each(false, true) { set_review(edit before, 10, true) }
+  (day, was_booked) = each((9, false), (10, false), (10, true))
+  expect broken_rule(before, "ann", db => set_review(edit db, day, was_booked), now: evening(10))
+    == if was_booked { none } else { some("a review doesn't cost its critic a booking") }
 }
 
 test "canceling a performance puts its critics back on the call list" {
@@ -367,7 +381,7 @@ test "a review is dated between its performance and today" {
   (seen, published, is_fine) =
     each((8, 8, true), (8, 9, true), (8, 7, false), (8, 10, false), (9, 9, false))
   stage = Stage.reviewed(evening(seen), Review { published: august(published) })
-  expect is_allowed("ann", db => set_stage(edit db, stage)) == is_fine
+  expect is_allowed_from(unbooked_state(), "ann", db => set_stage(edit db, stage), noon) == is_fine
 }
 
 test "a history is only added to, by its critic's holder or a publicist, in their own name" {
