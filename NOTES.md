@@ -9,7 +9,6 @@ The brief leaves these open. Each has the answer that the app gives today.
 - **Which day is a show that starts after midnight?** The calendar's. The Fringe programme lists it under the night before, and this app doesn't.
 - **May a critic who is no longer worth chasing be booked?** Yes, since a late review can still help a tour. The page says that it would sell nothing in this run.
 - **May a show be lengthened so that two of a critic's bookings overlap?** No, not while the later one is still to come. The refusal names the critic, and one booking has to be moved or called off first. The alternative is to save it and flag the clash.
-- **Does a review of one performance end a booking for another?** Yes, with no warning, and removing the review doesn't bring that booking back. So a review that's recorded for the wrong critic costs them their seat. The alternative is to remember the booking and give it back.
 - **Who chooses the name that the team sees?** Each person, from those that nobody has. So an assistant can still call themselves "Pat (publicist)". The alternative is that only a publicist sets names.
 - **May an assistant take any number of critics?** Yes. So they can read the contact details of every critic whom nobody holds, by taking each and letting go, which the history records. The alternative is a limit, or that a publicist hands critics out.
 
@@ -43,6 +42,7 @@ The brief leaves these open. Each has the answer that the app gives today.
 - A reminder to tell a critic of a cancellation goes only when their holder or a publicist records that they know, books them again for that show, or records that they said no. It stays when the canceled performance's time passes, and when that's reinstated or deleted.
 - A visit is only recorded as missed once its performance has started. That puts the critic back on the call list.
 - A review is of a performance that has started and wasn't canceled. It's dated no earlier than that performance, and no later than today.
+- Recording a review never ends a booking for another performance.
 - Nobody rewrites a critic's history, or writes in it under another person's name.
 - A refused change leaves everything as it was, including the critic's history.
 
@@ -61,6 +61,7 @@ The brief leaves these open. Each has the answer that the app gives today.
 - Reinstating a performance doesn't bring back its bookings.
 - A performance at which a critic has a seat can't be deleted.
 - A review can be recorded without a booking, for a critic who came unannounced.
+- A review of a show is refused while its critic is booked for a different performance of it. The refusal names that booking, and says to call it off first if it's still to come, or to record the missed visit first if it has started.
 - A review of a show is refused while its critic is still to be told of a cancellation in that show. The refusal says to record first that they know.
 - Removing a review gives its critic back their booking for that performance, with the review awaited. If they had none, or it would now overlap another, they go back on the call list. So do the critics of reviews that were saved before the app recorded that.
 - A performance that has been reviewed can't be canceled.

@@ -47,7 +47,7 @@ export query played(db: State, now: Now, show_id: Text) -> Played {
   Played { today: edinburgh.day_of(now), starts: past.map(performance => performance.starts) }
 }
 
-// This needs no booking, since some critics come unannounced or on another night.
+// This needs no booking, since some critics come unannounced.
 export mutation record(
   edit db: State,
   edit tx: Tx,
@@ -56,7 +56,10 @@ export mutation record(
   review: Review,
 ) {
   // A review goes through just when it should, so a server that refused them all would break this.
-  claim if (old db).is_valid() { succeeds == may_record(old db, old tx, seen.value, starts, review) }
+  claim if (old db).is_valid() {
+    succeeds == may_record(old db, old tx, seen.value, starts, review)
+  }
+
   claim if succeeds {
     db.stage_of(seen.value.critic_id, seen.value.show_id) == Stage.reviewed(starts, review)
   }
@@ -69,7 +72,10 @@ export mutation record(
   critic = invitations.critic_as_seen(db, tx, seen)
   invitations.check_not_reviewed(critic, seen.value.stage)
   check_dates(access.performance(db, seen.value.show_id, starts), review, tx.now)
-  if first_step(critic.name, seen.value.stage) is some(step) { fail calls.invalid(step) }
+  if first_step(critic.name, seen.value.stage, starts, tx.now) is some(step) {
+    fail calls.invalid(step)
+  }
+
   invitations.move_to(edit db, edit tx, seen.value, :reviewed(starts, review))
 }
 
@@ -92,8 +98,16 @@ spec fn may_record(db: State, tx: Tx, seen: Standing, starts: Moment, review: Re
 
 // A review takes the place of its critic's stage. If that would lose something that the office
 // still needs, this says what has to be done first.
-fn first_step(name: Str, stage: Stage) -> Text? {
+fn first_step(name: Str, stage: Stage, starts: Moment, now: Moment) -> Text? {
   match stage {
+    :booked(seat) if seat != starts => {
+      when = edinburgh.moment_text(seat)
+      if seat > now {
+        "{name} has a booking for {when}. To record a review of another performance, call it off first."
+      } else {
+        "{name} was booked for {when}. If they saw another performance instead, record the missed visit first."
+      }
+    }
     :bumped(canceled) => {
       when = edinburgh.moment_text(canceled)
       "{name} is still to be told that {when} was canceled. Record first that they know."

@@ -143,9 +143,12 @@ test "only performances that have been played are offered for a review" {
 test "removing a review doesn't book a critic who had no booking for that performance" {
   in_office(office => {
     lyn = office.add_critic("Lyn", [10])
-    stage = each(Stage.open, Stage.booked(evening(10)))
-    if stage is :booked(_) { office.book(lyn, 10) }
-    office.pat.send(Server.reviews.record(office.seen(lyn, stage), evening(8), out_on(9)))
+    if each(false, true) {
+      office.book(lyn, 10)
+      office.pat.send(Server.invitations.reopen(office.seen(lyn, :booked(evening(10)))))
+    }
+
+    add_review(office, lyn, 8, 9)
 
     tab = office.pat.open_tab("/shows/{office.show_id}/reviews")
     tab.click("More for Lyn")
