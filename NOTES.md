@@ -63,6 +63,7 @@ The brief leaves these open. Each has the answer that the app gives today.
 - A review can be recorded without a booking, for a critic who came unannounced.
 - A review of a show is refused while its critic is booked for a different performance of it. The refusal names that booking, and says to call it off first if it's still to come, or to record the missed visit first if it has started.
 - A review of a show is refused while its critic is still to be told of a cancellation in that show. The refusal says to record first that they know.
+- The page says those things in place of the review's fields, as soon as the form is opened or such a performance is chosen. If no performance has been played, it says only that, so that nobody gives up a seat for nothing.
 - Removing a review gives its critic back their booking for that performance, with the review awaited. If they had none, or it would now overlap another, they go back on the call list. So do the critics of reviews that were saved before the app recorded that.
 - A performance that has been reviewed can't be canceled.
 - A review that's overdue is valued as if it came out today.

@@ -1,6 +1,6 @@
 // A critic whose performance is canceled is still to be told, until someone has rung them.
 import calls { Seen }
-import test_tabs
+import test_tabs { css }
 import server/scenarios { move_clock }
 import ./account { signed_in }
 import ./critics
@@ -100,18 +100,32 @@ test "the page names each show that a critic is to be told about, even if they'r
   })
 }
 
+const tell_first =
+  "Lyn is still to be told that Thu 12 Aug, 19:30 was canceled. Record first that they know."
+
 test "a review isn't recorded until its critic knows of a cancellation" {
   in_short_run(12, (office, lyn) => {
     office.cancel(12)
     (review, history) = (Review { published: august(11) }, office.history(lyn))
     too_soon = Server.reviews.record(office.seen(lyn, to_be_told), evening(10), review)
-    expect office.ann.send(too_soon) fails e
-      and e.message
-        == "Lyn is still to be told that Thu 12 Aug, 19:30 was canceled. Record first that they know."
+    expect office.ann.send(too_soon) fails e and e.message == tell_first
     expect office.stages(lyn) == [to_be_told] and office.history(lyn) == history
 
     office.ann.send(Server.invitations.reopen(office.seen(lyn, to_be_told)))
     office.ann.send(Server.reviews.record(office.seen(lyn), evening(10), review))
     expect office.ann.send(Server.reviews.for_show(office.show_id)).map(it => it.left) == [2]
+  })
+}
+
+test "the page has no review form for a critic who is still to be told, and says why" {
+  in_short_run(12, (office, _) => {
+    office.cancel(12)
+    tab = office.ann.open_tab("/shows/{office.show_id}")
+    for button in ["More for Lyn", "They've reviewed it"] { tab.click(button) }
+    expect tab.is_visible(tell_first) and tab.count(css("dialog form")) == 0
+
+    for button in ["Cancel", "More for Lyn", "They know it's canceled"] { tab.click(button) }
+    for button in ["More for Lyn", "They've reviewed it", "Record review"] { tab.click(button) }
+    expect tab.is_visible("The review has been recorded.")
   })
 }

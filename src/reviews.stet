@@ -23,6 +23,9 @@ pub data Cutting {
 // What a review can be of: the performances that have started and weren't canceled.
 pub data Played { today: Date, starts: List<Moment> }
 
+// What has to be done before a critic's review of this performance can be recorded.
+pub data FirstStep { starts: Moment, text: Text }
+
 // The newest comes first.
 export query for_show(user: User, db: State, show_id: Text) -> List<Cutting> {
   run = access.run(db, show_id)
@@ -45,6 +48,14 @@ export query for_show(user: User, db: State, show_id: Text) -> List<Cutting> {
 export query played(db: State, now: Now, show_id: Text) -> Played {
   past = access.performances(db, show_id).filter(it => it.starts <= now and not it.is_canceled)
   Played { today: edinburgh.day_of(now), starts: past.map(performance => performance.starts) }
+}
+
+// Has each played performance whose review would be refused, so the page can say so at once.
+export query first_steps(db: State, now: Now, critic_id: Text, show_id: Text) -> List<FirstStep> {
+  (name, stage) = (access.critic(db, critic_id).name, db.stage_of(critic_id, show_id))
+  played(db, now, show_id).starts.filter_map(starts => {
+    first_step(name, stage, starts, now).map(text => FirstStep { starts, text })
+  })
 }
 
 // This needs no booking, since some critics come unannounced.

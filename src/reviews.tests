@@ -1,5 +1,5 @@
 import test_tabs { css }
-import server/scenarios { move_clock }
+import server/scenarios { move_clock, wait }
 import ./helpers { Office, august, clock, evening, in_office, in_short_run }
 import ./performances
 import ./shows
@@ -239,5 +239,50 @@ test "a booking or a reminder in another show is untouched by a review, and by a
     office.ann.send(Server.reviews.remove(office.seen(lyn, reviewed)))
     office.pat.send(Server.shows.delete(office.show_id, Seen.of("Hamlet")))
     expect office.stages(lyn) == elsewhere
+  })
+}
+
+test "the page has no review form for a critic whose booking is to come, and says why" {
+  in_short_run(13, (office, _) => {
+    tab = office.ann.open_tab("/shows/{office.show_id}/bookings")
+    for button in ["More for Lyn", "They've reviewed it"] { tab.click(button) }
+    expect tab.is_visible(call_off_first) and tab.count(css("dialog form")) == 0
+
+    // Calling it off would be no use if there were nothing to review.
+    tab.click("Cancel")
+    office.cancel(10)
+    wait(1s)
+    for button in ["More for Lyn", "They've reviewed it"] { tab.click(button) }
+    expect tab.texts(css("dialog p")) == ["There hasn't been a performance to review yet."]
+  })
+}
+
+test "the form says at once that another night needs the missed visit, and keeps what's typed" {
+  in_short_run(10, (office, lyn) => {
+    move_clock(24h)
+    tab = office.ann.open_tab("/shows/{office.show_id}/bookings")
+    tab.click("Review is out from Lyn")
+    expect not tab.is_visible(record_miss_first)
+    tab.type("Best quote", "Sweet prince")
+    tab.type("Performance they saw", "Wed 11 Aug, 19:30")
+    expect tab.is_visible(record_miss_first)
+    expect not tab.is_visible("Best quote") and not tab.is_visible("Record review")
+
+    tab.type("Performance they saw", "Tue 10 Aug, 19:30")
+    tab.click("Record review")
+    review = Review { ..out_on(12), quote: "Sweet prince" }
+    expect office.stages(lyn) == [Stage.reviewed(evening(10), review)]
+  })
+}
+
+test "a review of another night is recorded once the missed visit is" {
+  in_short_run(10, (office, lyn) => {
+    move_clock(24h)
+    tab = office.ann.open_tab("/shows/{office.show_id}/bookings")
+    for button in ["Missed by Lyn", "They missed it", "Call list"] { tab.click(button) }
+    for button in ["More for Lyn", "They've reviewed it"] { tab.click(button) }
+    tab.type("Performance they saw", "Wed 11 Aug, 19:30")
+    tab.click("Record review")
+    expect office.stages(lyn) == [Stage.reviewed(evening(11), out_on(12))]
   })
 }

@@ -5,25 +5,42 @@ import widgets/dialog
 import widgets/toasts
 import ../../share/edinburgh
 import ../../src/invitations { Standing }
-import ../../src/reviews { Cutting, Played }
+import ../../src/reviews { Cutting, FirstStep, Played }
 import ../../src/state { Review }
 import ./layout { Field, FormButtons }
 
 pub view NewReviewDialog(name: Str, seen: Seen<Standing>, on.close) {
   live played = Server.reviews.played(seen.value.show_id)
+  live first_steps = Server.reviews.first_steps(seen.value.critic_id, seen.value.show_id)
 
   <dialog.Dialog aria-label="New review" class="roomy" on.close={on.close()}>
     <h2>"{name}'s review"</h2>
-    if @played is some(played) and not played.starts.is_empty() {
-      <NewReviewForm seen={seen} played={played} on.close={on.close()}/>
+    if @played is some(played) and @first_steps is some(steps) {
+      if played.starts.is_empty() {
+        <p>"There hasn't been a performance to review yet."</p>
+        <CancelFooter on.cancel={on.close()}/>
+      } else if played.starts.all(starts => steps.any(step => step.starts == starts)) {
+        // No choice of performance would go through.
+        <DoFirst step={steps[0]} on.cancel={on.close()}/>
+      } else {
+        <NewReviewForm seen={seen} played={played} first_steps={steps} on.close={on.close()}/>
+      }
     } else {
-      if @played is not none { <p>"There hasn't been a performance to review yet."</p> }
-      <footer><button on.click={on.close()}>"Cancel"</button></footer>
+      <CancelFooter on.cancel={on.close()}/>
     }
   </dialog.Dialog>
 }
 
-view NewReviewForm(seen: Seen<Standing>, played: Played, on.close) {
+view DoFirst(step: FirstStep, on.cancel) {
+  <p class="alert" role="alert">{step.text}</p>
+  <CancelFooter on.cancel={on.cancel()}/>
+}
+
+view CancelFooter(on.cancel) {
+  <footer><button type="button" on.click={on.cancel()}>"Cancel"</button></footer>
+}
+
+view NewReviewForm(seen: Seen<Standing>, played: Played, first_steps: [FirstStep], on.close) {
   var draft = Draft<Review>.blank().preset((edit new) => new.published.set(played.today))
 
   // An option's value can be a number, but not a Moment.
@@ -46,8 +63,12 @@ view NewReviewForm(seen: Seen<Standing>, played: Played, on.close) {
         }
       </select>
     </label>
-    <ReviewFields review={edit @draft}/>
-    <FormButtons submit="Record review" on.cancel={on.close()}/>
+    if first_steps.first_where(it => it.starts.ms() == @starts_ms) is some(step) {
+      <DoFirst step={step} on.cancel={on.close()}/>
+    } else {
+      <ReviewFields review={edit @draft}/>
+      <FormButtons submit="Record review" on.cancel={on.close()}/>
+    }
   </form>
 }
 
