@@ -1,5 +1,6 @@
 // A critic whose performance is canceled is still to be told, until someone has rung them.
 import calls { Seen }
+import tasks
 import test_tabs { css }
 import server/scenarios { move_clock }
 import ./account { signed_in }
@@ -127,5 +128,24 @@ test "the page has no review form for a critic who is still to be told, and says
     for button in ["Cancel", "More for Lyn", "They know it's canceled"] { tab.click(button) }
     for button in ["More for Lyn", "They've reviewed it", "Record review"] { tab.click(button) }
     expect tab.is_visible("The review has been recorded.")
+  })
+}
+
+test "a cancellation that races two deletions and a review always leaves its reminder" {
+  in_short_run(12, (office, lyn) => {
+    review = Review { published: august(11) }
+    racers = [
+      office.pat.new_call(Server.performances.cancel(Seen.of(office.listing(12)))),
+      office.pat.new_call(Server.shows.delete(office.show_id, Seen.of("Hamlet"))),
+      office.pat.new_call(Server.critics.delete(lyn, Seen.of("Lyn"))),
+      office.ann.new_call(
+        Server.reviews.record(office.seen(lyn, :booked(evening(12))), evening(10), review)
+      ),
+    ]
+    simulate(only: [], () => {
+      replies = tasks.map_index(4, i => racers[i].send())
+      expect replies[0].status() == 200 and replies[1..].all(reply => 400 <= reply.status() < 500)
+      expect office.stages(lyn) == [to_be_told]
+    })
   })
 }

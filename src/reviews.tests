@@ -1,3 +1,4 @@
+import tasks
 import test_tabs { css }
 import server/scenarios { move_clock, wait }
 import ./helpers { Office, august, clock, evening, in_office, in_short_run }
@@ -284,5 +285,19 @@ test "a review of another night is recorded once the missed visit is" {
     tab.type("Performance they saw", "Wed 11 Aug, 19:30")
     tab.click("Record review")
     expect office.stages(lyn) == [Stage.reviewed(evening(11), out_on(12))]
+  })
+}
+
+test "when a booking and a review of another night race, just one goes through" {
+  in_short_run(none, (office, lyn) => {
+    racers = [
+      office.pat.new_call(Server.invitations.book(office.seen(lyn), evening(13))),
+      office.ann.new_call(Server.reviews.record(office.seen(lyn), evening(10), out_on(11))),
+    ]
+    simulate(only: [], () => {
+      replies = tasks.map_index(2, i => racers[i].send())
+      expect replies.count(reply => reply.status() == 200) == 1
+      expect office.stages(lyn).has(:booked(evening(13))) == (replies[0].status() == 200)
+    })
   })
 }

@@ -1,10 +1,11 @@
 #!/usr/bin/env python3
-"""Fills the built server with a large agency's festival, and checks the call list that it gives."""
+"""Fills the built server with a large agency's festival, and checks its call list and refusals."""
 import datetime
 import json
 import os
 import subprocess
 import time
+import urllib.error
 import urllib.request
 import uuid
 
@@ -28,6 +29,16 @@ def timed(export, **arguments):
     result = call(export, **arguments)
     print(f"{export} took {(time.monotonic() - started) * 1000:.0f} ms")
     return result
+
+
+def refusal(export, **arguments):
+    started = time.monotonic()
+    try:
+        call(export, **arguments)
+    except urllib.error.HTTPError as error:
+        print(f"{export} was refused in {(time.monotonic() - started) * 1000:.0f} ms")
+        return json.loads(error.read())["message"]
+    raise SystemExit(f"{export} went through.")
 
 
 def wait_for_server():
@@ -58,6 +69,42 @@ def add_critic(number):
     return max(0, NIGHTS - 1 - first_night - days_to_publish)
 
 
+def book_and_cancel(show_id, critic_ids):
+    """Books the critics for the show's last night, and cancels that."""
+    starts = call("performances/calendar", show_id=show_id)["listings"][-1]["starts"]
+    for critic_id in critic_ids:
+        seen = {"critic_id": critic_id, "show_id": show_id, "stage": "open"}
+        call("invitations/book", seen=seen, starts=starts)
+    call("performances/cancel", seen=call("performances/calendar", show_id=show_id)["listings"][-1])
+
+
+def check_reminders(show_ids):
+    critics = call("critics/list")
+    show_id, critic = show_ids[0], critics[0]
+    book_and_cancel(show_id, [each["id"] for each in critics])
+    for other_id in show_ids[1:]:
+        book_and_cancel(other_id, [critic["id"]])
+
+    names = ", ".join(sorted(each["name"] for each in critics))
+    assert refusal("shows/delete", id=show_id, seen_title="Show 0").endswith(f": {names}.")
+    titles = ", ".join(sorted(f"Show {number}" for number in range(SHOWS)))
+    assert refusal("critics/delete", id=critic["id"], seen_name=critic["name"]).endswith(f": {titles}.")
+
+    # This brings the show to its limit of 200 performances.
+    past = [str(datetime.date.today() - datetime.timedelta(2 + day)) for day in range(200 - NIGHTS)]
+    call("performances/add", show_id=show_id, days=past, start_time="19:30")
+    steps = timed("reviews/first_steps", critic_id=critic["id"], show_id=show_id)
+    assert len(steps) == len(past)
+    standings = [row["standing"] for row in call("call_list/for_show", show_id=show_id)["calls"]]
+    seen = next(each for each in standings if each["critic_id"] == critic["id"])
+    review = {"published": past[0], "stars": None, "quote": "", "link": ""}
+    assert refusal("reviews/record", seen=seen, starts=steps[0]["starts"], review=review) == steps[0]["text"]
+
+    for seen in standings:
+        call("invitations/reopen", seen=seen)
+    timed("shows/delete", id=show_id, seen_title="Show 0")
+
+
 def check():
     wait_for_server()
     call("account/sign_in", **LOGIN)
@@ -68,6 +115,7 @@ def check():
     assert [row["outlook"]["value"] for row in calls] == values
     worth_chasing = sum(value > 0 for value in values)
     assert [show["worth_chasing"] for show in timed("shows/list")] == [worth_chasing] * SHOWS
+    check_reminders(show_ids)
 
 
 settings = {"ADMIN_EMAIL": LOGIN["email"], "ADMIN_PASSWORD": LOGIN["password"]}
