@@ -1,17 +1,5 @@
 # Notes
 
-## Open questions
-The brief leaves these open. Each has the answer that the app gives today.
-
-- **Does a performance on the day of publication count?** No. The brief says "after the expected publication day", so even a late show that night doesn't.
-- **Does an assistant keep a critic whose performance is canceled?** Yes, since they're the one who should ring with the news.
-- **Is it one show or several?** Several. They share one list of critics, and a critic has one holder for all of them, so that two people never ring the same critic.
-- **Which day is a show that starts after midnight?** The calendar's. The Fringe programme lists it under the night before, and this app doesn't.
-- **May a critic who is no longer worth chasing be booked?** Yes, since a late review can still help a tour. The page says that it would sell nothing in this run.
-- **May a show be lengthened so that two of a critic's bookings overlap?** No, not while the later one is still to come. The refusal names the critic, and one booking has to be moved or called off first. The alternative is to save it and flag the clash.
-- **Who chooses the name that the team sees?** Each person, from those that nobody has. So an assistant can still call themselves "Pat (publicist)". The alternative is that only a publicist sets names.
-- **May an assistant take any number of critics?** Yes. So they can read the contact details of every critic whom nobody holds, by taking each and letting go, which the history records. The alternative is a limit, or that a publicist hands critics out.
-
 ## Rules that always hold
 
 ### Who may see and do what
@@ -23,11 +11,12 @@ The brief leaves these open. Each has the answer that the app gives today.
 - Only a publicist invites people, gives roles and disables accounts. Publicists can demote or disable each other, but not themselves.
 
 ### Holding a critic
-- Only one person holds each critic. A hold is of a critic on file, by someone who is still on the team.
-- An assistant can take a critic whom nobody holds, and let go of their own. Only a publicist can take a critic away from someone, or hand them to someone.
+- There can be several shows, which share one list of critics.
+- Only one person holds each critic, for all the shows, and keeps them after a cancellation. A hold is of a critic on file, by someone who is still on the team.
+- An assistant can take any number of critics whom nobody holds, and let go of their own. Only a publicist can take a critic away from someone, or hand them to someone.
 
 ### What a critic is worth
-- A critic's value is the number of uncanceled performances on the days after their review is expected.
+- A critic's value is the number of uncanceled performances on the days after their review is expected. One on the day of publication doesn't count, however late it starts.
 - The review is expected their usual number of days after the earliest performance that they can attend.
 - They can attend a performance that isn't canceled, hasn't started, is on one of their dates, and doesn't overlap their booking for another show.
 - The call list puts the critics with the highest value first.
@@ -36,8 +25,9 @@ The brief leaves these open. Each has the answer that the app gives today.
 ### Bookings and reviews
 - A critic has at most one booking or review for each show.
 - A critic is only booked into a performance that they can attend. Removing a review never makes a new booking.
+- A critic who is no longer worth chasing may still be booked. The page says that it would sell nothing in this run.
 - A date on which a critic has a booking to come can't be taken off their dates.
-- A show can't be lengthened into a booking that one of its critics has to come.
+- A show can't be lengthened into a booking that one of its critics has to come. The refusal names the critic, and one booking has to be moved or called off first.
 - Nobody stays booked into a canceled performance. Canceling it puts its critics back on the call list.
 - A reminder to tell a critic of a cancellation goes only when their holder or a publicist records that they know, books them again for that show, or records that they said no. It stays when the canceled performance's time passes, and when that's reinstated or deleted.
 - A visit is only recorded as missed once its performance has started. That puts the critic back on the call list.
@@ -47,10 +37,11 @@ The brief leaves these open. Each has the answer that the app gives today.
 - A refused change leaves everything as it was, including the critic's history.
 
 ## Other rules
-- Every date and time is Edinburgh's, wherever the reader is.
+- Every date and time is Edinburgh's, wherever the reader is. Days are the calendar's, so a performance that starts after midnight is on the new day, though the Fringe programme lists it under the night before.
 - A show has up to 200 performances, each within a year of the day that it's entered. Past ones may be entered, and canceled.
 - A performance isn't moved. It's canceled, and another is added.
 - Two critics can't have the same name and outlet, or each entry could get a holder of its own. Capitals, spacing, invisible marks and the shape of a quote or a dash make no difference, but accents do. Two such entries that are already on file stay until a publicist deletes or renames one.
+- People choose their own names, so an assistant can be "Pat (publicist)".
 - Two people on the team can't have the same name, by that same comparison, even if one has been disabled. Two who already share one keep it until either changes it. A second publicist from ADMIN_EMAIL is called "Publicist 2".
 - A critic takes 0 to 60 days to publish.
 - Disabling an account, or deleting its invitation, frees the critics that it held.
