@@ -1,10 +1,14 @@
 # Notes
 
+## Open questions
+- Should a critic whose dates have all passed go under Ask for dates? The ticket says "no dates entered", so for now they don't, and they may be on no sheet.
+- When a booking or a no clears a ring-back time, should the history say so? For now it has just the line about the booking or the no.
+
 ## Rules that always hold
 
 ### Who may see and do what
 - A visitor sees nothing. Nobody joins without a publicist's invitation.
-- Everyone on the team sees every show, performance, critic, booking, review and note.
+- Everyone on the team sees every show, performance, critic, booking, review, note, ring-back time and sheet of calls.
 - A critic's phone number and email address are seen only by their holder and by publicists.
 - Only a publicist enters or changes shows, performances and critics. The one exception is that a critic's holder may change the dates that they can attend.
 - Only a critic's holder, or a publicist, records anything about them.
@@ -36,6 +40,17 @@
 - Nobody rewrites a critic's history, or writes in it under another person's name.
 - A refused change leaves everything as it was, including the critic's history.
 
+### The sheet of calls
+- Each critic who fits a heading is on just one sheet, once: their holder's, or else Not taken.
+- A value or a "chase until" on a sheet is the one on that show's call list.
+- Putting a critic off never hides them while they're still to be told of a cancellation, or when their last chance would pass meanwhile, whatever has changed since.
+
+### Ringing back
+- A critic has at most one ring-back time, for all the shows. Only their holder or a publicist sets, changes or clears it, and each of those writes a line in their history.
+- When it's set, it's after now, within 30 days, and before their last chance if they have one. A refusal for the last chance names it.
+- Once it has come, booking them or recording a no, in any show, clears it. Before then, those leave it.
+- It stays with the critic when their holder changes or leaves. It never stops them being deleted.
+
 ## Other rules
 - Every date and time is Edinburgh's, wherever the reader is. Days are the calendar's, so a performance that starts after midnight is on the new day, though the Fringe programme lists it under the night before.
 - A show has up to 200 performances, each within a year of the day that it's entered. Past ones may be entered, and canceled.
@@ -59,3 +74,17 @@
 - A performance that has been reviewed can't be canceled.
 - A review that's overdue is valued as if it came out today.
 - A show or a critic can be deleted only while it has no bookings, reviews or reminders of a cancellation. If it has reminders, the refusal names every critic who is still to be told in that show, or every show that the critic is still to be told about. A critic's history goes with them.
+- A critic's invitations are the shows whose call lists have them with a value above 0. The highest value comes first, then the sooner "chase until", and then the title. Their last chance is the latest of those times.
+- "Calls" opens on one's own critics. A critic goes under the first of these headings that fits, or isn't listed. Other ties go by name.
+  1. To tell: they're still to be told of a cancellation. The earliest canceled performance comes first.
+  2. Ring back now: their ring-back time has come, earliest first.
+  3. Later, shown at the foot: that time is still to come, earliest first. If their last chance is at or before it, they go under To invite instead, marked as unable to wait.
+  4. To invite: they have an invitation. They're ranked by the value and the "chase until" of their first.
+  5. Review overdue: a review is overdue, and would sell something if it came out today. The longest overdue comes first.
+  6. Ask for dates: they have no dates entered, and are on the call list of a show with an uncanceled performance to come.
+- Under any heading, a row has their contact details if the reader may see them, their latest note, ring-back time, cancellations to tell, such overdue reviews, and first three invitations. The rest are a click away, and so are their other shows.
+- Anyone can switch to Not taken, or to the sheet of anyone on the team who hasn't been disabled. So assistants see the names of all their colleagues, including those who are only invited.
+- The 30 days for a ring-back time end at the same time on Edinburgh's clock, even if the clocks change meanwhile.
+- The form for a ring-back time shows each invitation's value now and at that time. Saving the time that's already there writes no line.
+- Moving a booking counts as booking them, and so clears a ring-back time that has come. Getting a booking back by removing a review doesn't.
+- A show's call list shows ring-back times, which don't affect its order or its values. "Ring these first" leaves out critics who are under Later, and says who holds the rest.
