@@ -119,7 +119,7 @@ fn call_to(db: State, caller: Caller, run: Run, critic_id: Str, show_id: Str, no
   }
 }
 
-spec fn is_run_of(run: Run, db: State, show_id: Str) -> Bool {
+pub spec fn is_run_of(run: Run, db: State, show_id: Str) -> Bool {
   run.performances == db.saved_run(show_id) and db.shows.row(show_id)?.length() == run.length
 }
 
@@ -132,7 +132,7 @@ spec fn is_right(it: Outlook, db: State, critic_id: Str, show_id: Str, now: Mome
 }
 
 // The caller passes the show's run, so that it's gathered once for all the critics.
-fn outlook_of(db: State, run: Run, critic_id: Str, show_id: Str, now: Moment) -> Outlook {
+pub fn outlook_of(db: State, run: Run, critic_id: Str, show_id: Str, now: Moment) -> Outlook {
   proved require is_run_of(run, db, show_id)
   claim if succeeds and db.is_valid() { is_right(result, db, critic_id, show_id, now) }
 

@@ -3,7 +3,9 @@ import calls { Seen }
 import time { Date, TimeOfDay }
 import server/scenarios { TestClient, move_clock }
 import ./account { signed_in }
+import ../share/edinburgh
 import ./call_list
+import ./call_sheet { SheetRow, Whose }
 import ./critics { Card, CriticDetails }
 import ./history
 import ./holds
@@ -121,4 +123,60 @@ pub fn Office.add_canceled_show(self, title: Title, critic_id: Str, day: Int) ->
   @pat.send(Server.invitations.book(other.seen(critic_id), other.listing(day).starts))
   other.cancel(day)
   other.show_id
+}
+
+// ## The sheet of calls
+
+// A time in August, on Edinburgh's clock.
+pub fn august_at(day: Int, hour: Int, minute: Int = 0) -> Moment {
+  august(day).at(clock(hour, minute)) - 1h
+}
+
+pub fn move_to(moment: Moment) { move_clock(moment - Clock.now()) }
+
+// `lear` is the same office, but its helpers work on Lear. The rest are critics' ids.
+pub data Festival { office: Office, lear: Office, ann_id: Text, a: Text, b: Text, c: Text, d: Text }
+
+// It's noon on Tuesday 10 August. Hamlet plays at 19:30 until the 14th, and Lear at 14:00 until the
+// 16th. Ann holds A, B and C, and nobody holds D.
+pub fn in_festival(scene: fn(Festival)) {
+  play(() => {
+    office = open_office([10, 11, 12, 13, 14])
+    lear_id = office.add_show("Lear", [10, 11, 12, 13, 14, 15, 16], clock(14, 0))
+    festival = Festival {
+      office,
+      lear: Office { ..office, show_id: lear_id },
+      ann_id: office.ann.send(Server.account.me()).id,
+      a: office.anns_critic("A", [10, 11, 12, 13, 14], 1),
+      b: office.anns_critic("B", [11], 0),
+      c: office.anns_critic("C", [], 0),
+      d: office.add_critic("D", [12], 2),
+    }
+
+    move_to(august_at(10, 12))
+    scene(festival)
+  })
+}
+
+// Each row of a sheet as Ann sees it, as "to_invite B".
+pub fn Office.sheet(self, whose: Whose = :mine) -> List<Text> {
+  @ann.send(Server.call_sheet.rows(whose)).map(row => "{row.heading.name} {row.card.name}")
+}
+
+// A critic's row, on the sheet of whoever holds them.
+pub fn Office.row(self, critic_id: Str) -> SheetRow {
+  whose: Whose = if @card(critic_id).holder is some(holder) { :colleague(holder.id) } else { :untaken }
+  rows = @pat.send(Server.call_sheet.rows(whose))
+  copy (rows.first_where(row => row.card.id == critic_id) else panic("not listed"))
+}
+
+// Each as "Lear 5 until Wed 11 Aug, 14:00".
+pub fn Office.invitations(self, critic_id: Str) -> List<Text> {
+  @row(critic_id).agenda.invitations.map(it => {
+    "{it.title} {it.value} until {edinburgh.moment_text(it.until)}"
+  })
+}
+
+pub fn Office.decline(self, critic_id: Str) {
+  @pat.send(Server.invitations.decline(@seen(critic_id)))
 }

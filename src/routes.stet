@@ -5,6 +5,7 @@ import ./account
 import ./account_mail
 import ./bookings
 import ./call_list
+import ./call_sheet
 import ./critics
 import ./history
 import ./holds
@@ -29,6 +30,7 @@ pub fn add(edit router: backend.Router) {
   account.add_routes(edit router)
   bookings.add_routes(edit router)
   call_list.add_routes(edit router)
+  call_sheet.add_routes(edit router)
   critics.add_routes(edit router)
   history.add_routes(edit router)
   holds.add_routes(edit router)
