@@ -1,17 +1,27 @@
 // The calls that one person has to make, for all the shows, with a row for each critic.
-import time { Date }
 import unicode
 import server/backend { Now, User }
 import ./access
 import ./access { Caller }
+import ./account
 import ./agenda { Agenda, Heading, Production }
 import ./critics { Card }
 import ./history { Line }
-import ./state { State }
+import ./state { database, State }
 
 pub type Whose = mine | untaken | colleague(Text)
 
 pub data SheetRow { card: Card, heading: Heading, agenda: Agenda, latest_note: Line? }
+
+pub data Colleague { key id: Text, name: Text }
+
+// Everyone else who could hold a critic. They're in order of name, since the accounts' own order
+// could give away something about their addresses.
+export query colleagues(user: User) -> List<Colleague> {
+  others = database.members().list().items.filter(it => not it.disabled and it.id != user.id)
+  named = others.map(it => Colleague { id: it.id, name: account.name_of(database.state(), it.id) })
+  named.sorted_by(it => (unicode.lower(it.name), copy it.id))
+}
 
 export query rows(user: User, db: State, now: Now, whose: Whose) -> List<SheetRow> {
   caller = access.viewer(user)

@@ -1,5 +1,5 @@
 // What the scenes share. They're set in August 2027, when Edinburgh is an hour ahead of UTC.
-import calls { Seen }
+import calls { Edit, Seen }
 import time { Date, TimeOfDay }
 import server/scenarios { TestClient, move_clock }
 import ./account { signed_in }
@@ -14,7 +14,7 @@ import ./main { play }
 import ./people { invited }
 import ./performances { Listing }
 import ./shows
-import ./state { Contact, ShowDetails, Stage, Title }
+import ./state { Contact, FreeDays, ShowDetails, Stage, Title }
 
 pub fn august(day: Int) -> Date { Date.of(2027, 8, day) else panic("August has 31 days") }
 pub fn clock(hour: Int, minute: Int) -> TimeOfDay { TimeOfDay.of(hour, minute, 0) else never }
@@ -179,4 +179,9 @@ pub fn Office.invitations(self, critic_id: Str) -> List<Text> {
 
 pub fn Office.decline(self, critic_id: Str) {
   @pat.send(Server.invitations.decline(@seen(critic_id)))
+}
+
+pub fn Office.set_dates(self, critic_id: Str, days: [Int]) {
+  change = Edit.of(@card(critic_id).free_days, FreeDays.of(days.map(august)) else never)
+  _ = @pat.send(Server.critics.set_dates(critic_id, change))
 }

@@ -12,6 +12,7 @@ import ./people_screen
 import ./performances_screen
 import ./reset_screens
 import ./reviews_screen
+import ./sheet_screen
 import ./shows_screen
 import ./sign_in { Welcome }
 

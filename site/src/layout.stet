@@ -45,6 +45,10 @@ pub view Shell(children: view()) in Layout {
           <Icon name={icons.drama}/>
           "Shows"
         </a>
+        <a href="/calls" aria-current={if @section == "calls" { "page" }}>
+          <Icon name={icons.phone}/>
+          "Calls"
+        </a>
         <a href="/critics" aria-current={if @section == "critics" { "page" }}>
           <Icon name={icons.newspaper}/>
           "Critics"

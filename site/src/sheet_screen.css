@@ -1,0 +1,6 @@
+.sheets { flex-wrap: nowrap; min-width: 0; max-width: 100% }
+.sheets :global([aria-current]) { border-color: var(--primary); background: var(--selected) }
+.colleague { max-width: 7.5rem; overflow: hidden; text-overflow: ellipsis; white-space: nowrap }
+.sheet { display: block; padding: 0; list-style: none }
+.divider { padding-block: 2rem 0.75rem }
+.divider:first-child { padding-top: 0 }
