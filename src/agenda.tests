@@ -2,7 +2,6 @@
 import server/scenarios
 import ./call_sheet
 import ./helpers { Festival, Office, august_at, evening, in_festival, move_to }
-import ./invitations
 
 with scenarios
 

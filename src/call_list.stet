@@ -25,8 +25,15 @@ pub data Coming { key starts: Moment, day: Date, is_canceled: Bool }
 
 pub data CallList { coming: List<Coming>, calls: List<Call>, declined: List<Call> }
 
-// Where a critic has got to with one show, and what they'd be worth to it.
-pub data Prospect { key show_id: Text, title: Text, stage: Stage, outlook: Outlook }
+// Where a critic has got to with one show, and what they'd be worth to it. `has_started` is
+// about the performance that they have a seat for.
+pub data Prospect {
+  key show_id: Text,
+  title: Text,
+  stage: Stage,
+  has_started: Bool,
+  outlook: Outlook,
+}
 
 // The newest show comes first.
 export query for_critic(db: State, now: Now, critic_id: Text) -> List<Prospect> {
@@ -38,6 +45,7 @@ export query for_critic(db: State, now: Now, critic_id: Text) -> List<Prospect> 
     show_id,
     title: access.show(db, show_id).details.title,
     stage: db.stage_of(critic_id, show_id),
+    has_started: db.stage_of(critic_id, show_id).seat() is some(starts) and starts <= now,
     outlook: outlook_of(db, access.run(db, show_id), critic_id, show_id, now),
   })
 }

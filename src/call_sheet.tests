@@ -1,10 +1,10 @@
 // The screen of calls. agenda.tests has the order of its rows.
 import test_tabs { BrowserTab, css }
-import server/scenarios { becomes_true }
-import ./helpers { Festival, august_at, clock, in_festival, move_to }
+import server/scenarios { becomes_true, wait }
+import ./helpers { Festival, august_at, clock, evening, in_festival, move_to }
 import ./history
 import ./people
-import ./state { Title }
+import ./state { Stage, Title }
 
 with scenarios, test_tabs
 
@@ -94,5 +94,135 @@ test "a row has its cancellations and overdue reviews, whatever its heading" {
     expect tab.texts(css(".cancellation p > *"))
       == ["Faust", "Their booking on Fri 13 Aug, 12:00 was canceled"]
     expect tab.texts(css(".overdue p > *")) == late
+  })
+}
+
+fn click_all(tab: BrowserTab, labels: [Str]) {
+  for label in labels { tab.click(label) }
+}
+
+// Each row's first invitation, as "Lear 5".
+fn firsts(tab: BrowserTab) -> List<Text> {
+  titles = tab.texts(css(".invitation:first-child a"))
+  values = tab.texts(css(".invitation:first-child strong"))
+  List.filled_by(titles.size, i => "{titles[i]} {values[i].cut(' ').0}")
+}
+
+test "a date that's given on the sheet moves a critic up, and the clock moves them down again" {
+  in_festival(festival => {
+    tab = festival.office.ann.open_tab("/calls")
+    click_all(tab, ["Enter dates for C", "Tue 10 Aug", "Save dates"])
+    expect outline(tab) == ["To invite", "C", "B", "A"]
+    expect firsts(tab) == ["Lear 6", "Lear 5", "Lear 5"]
+
+    move_to(august_at(10, 14))
+    expect becomes_true(3s, () => outline(tab) == ["To invite", "B", "C", "A"])
+    expect firsts(tab) == ["Lear 5", "Hamlet 4", "Lear 4"]
+  })
+}
+
+test "an assistant takes a critic, and only then has buttons for them" {
+  in_festival(festival => {
+    Festival { office, ann_id, .. } = festival
+    expect office.bo.open_tab("/calls/{ann_id}").count(css(".sheet button")) == 0
+    (tab, anns_tab) =
+      (office.bo.open_tab("/calls/not-taken"), office.ann.open_tab("/calls/not-taken"))
+    expect tab.texts(css(".sheet button")) == ["Take"]
+    tab.click("Take D")
+    expect tab.is_visible("D is on your sheet now.") and outline(tab) == []
+    expect becomes_true(3s, () => outline(anns_tab) == [])
+    tab.click("Mine")
+    expect outline(tab) == ["To invite", "D"] and tab.count(css(".contact")) == 1
+  })
+}
+
+test "a note, a booking, a no and new dates are recorded without leaving the sheet" {
+  in_festival(festival => {
+    Festival { office, b, .. } = festival
+    tab = office.ann.open_tab("/calls")
+    click_all(tab, ["More for B", "Add a note"])
+    tab.type("Note", "Keen on Hamlet")
+    tab.click("Add note")
+    expect tab.texts(css(".note")) == ["Keen on Hamlet"]
+
+    tab.click("Book B for Hamlet")
+    expect tab.is_visible("When is B coming to Hamlet?")
+    tab.click("Book Wed 11 Aug, 19:30")
+    click_all(tab, ["More for B and Lear", "They said no"])
+    expect office.stages(b) == [Stage.declined, :booked(evening(11))]
+    expect outline(tab) == ["To invite", "A", "Ask for dates", "C"]
+
+    click_all(tab, ["More for A", "Change dates", "None", "Save dates"])
+    expect outline(tab) == ["Ask for dates", "A", "C"] and tab.address() == "/calls"
+  })
+}
+
+test "an overdue review is recorded on the sheet, as out or as missed" {
+  in_festival(festival => {
+    Festival { office, lear, b, .. } = festival
+    office.book(b, 11)
+    lear.decline(b)
+    move_to(august_at(12, 12))
+    tab = office.ann.open_tab("/calls")
+    if each(false, true) {
+      click_all(tab, ["Hamlet missed by B", "They missed it"])
+      expect office.stages(b)[1] == Stage.missed(evening(11))
+    } else {
+      tab.click("Review of Hamlet is out from B")
+      expect tab.is_visible("B's review of Hamlet")
+      tab.click("Record review")
+      expect office.stages(b)[1] is :reviewed(starts, _) and starts == evening(11)
+    }
+
+    expect outline(tab) == ["To invite", "A", "Ask for dates", "C"]
+  })
+}
+
+test "a reminder goes once it's confirmed on the sheet that the critic knows" {
+  in_festival(festival => {
+    Festival { office, a, .. } = festival
+    office.book(a, 11)
+    office.cancel(11)
+    tab = office.ann.open_tab("/calls")
+    click_all(tab, ["A knows about Hamlet", "Cancel"])
+    expect outline(tab) == ["To tell", "A", "To invite", "B", "Ask for dates", "C"]
+    click_all(tab, ["A knows about Hamlet", "Yes, they know"])
+    expect outline(tab) == ["To invite", "B", "A", "Ask for dates", "C"]
+  })
+}
+
+test "a show that isn't in a critic's row can still be dealt with from the sheet" {
+  in_festival(festival => {
+    Festival { office, a, c, .. } = festival
+    office.book(a, 10)
+    tab = office.ann.open_tab("/calls")
+    click_all(tab, ["More for A", "All their shows"])
+    expect not tab.is_visible("Hamlet missed by A")
+    move_to(evening(10))
+    expect becomes_true(3s, () => tab.is_visible("Hamlet missed by A"))
+    wait(1s)
+    click_all(tab, ["Hamlet missed by A", "They missed it", "Close"])
+    expect office.stages(a)[1] == Stage.missed(evening(10))
+
+    click_all(tab, ["More for C", "All their shows", "More for C and Hamlet", "They said no"])
+    expect not tab.is_visible("Book C for Lear")
+    click_all(tab, ["More for C and Lear", "They've reviewed it", "Record review"])
+    expect office.stages(c) is [:reviewed(_, _), :declined] and not outline(tab).has("C")
+  })
+}
+
+test "a dialog outlasts its row, and doesn't move a colleague's booking without saying so" {
+  in_festival(festival => {
+    Festival { office, lear, a, .. } = festival
+    lear.decline(a)
+    tab = office.ann.open_tab("/calls")
+    tab.click("Book A for Hamlet")
+    office.book(a, 10)
+    expect becomes_true(3s, () => not outline(tab).has("A"))
+    wait(1s)
+    tab.click("Book Wed 11 Aug, 19:30")
+    expect office.stages(a)[1] == Stage.booked(evening(10))
+    tab.click("Book Wed 11 Aug, 19:30")
+    expect office.stages(a)[1] == Stage.booked(evening(11))
   })
 }

@@ -165,7 +165,12 @@ pub fn Office.sheet(self, whose: Whose = :mine) -> List<Text> {
 
 // A critic's row, on the sheet of whoever holds them.
 pub fn Office.row(self, critic_id: Str) -> SheetRow {
-  whose: Whose = if @card(critic_id).holder is some(holder) { :colleague(holder.id) } else { :untaken }
+  whose: Whose = if @card(critic_id).holder is some(holder) {
+    :colleague(holder.id)
+  } else {
+    :untaken
+  }
+
   rows = @pat.send(Server.call_sheet.rows(whose))
   copy (rows.first_where(row => row.card.id == critic_id) else panic("not listed"))
 }

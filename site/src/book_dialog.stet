@@ -4,9 +4,10 @@ import widgets/toasts
 import ../../share/edinburgh
 import ../../src/call_list { Chance }
 
-pub view BookDialog(name: Str, chances: [Chance], on.book: Moment, on.close) {
+// `title` is the show's, for a screen that has several.
+pub view BookDialog(name: Str, chances: [Chance], title: Str? = none, on.book: Moment, on.close) {
   <dialog.Dialog aria-label="Choose a performance" class="roomy" on.close={on.close()}>
-    <h2>"When is {name} coming?"</h2>
+    <h2>"When is {name} coming{title.map(it => " to {it}") else ""}?"</h2>
     if chances.is_empty() {
       <p>"They can't attend any other performance. Have their dates changed?"</p>
     }

@@ -25,7 +25,7 @@ fn address(prospect: Prospect) -> Href {
   }
 }
 
-fn summary(prospect: Prospect) -> Text {
+pub fn summary(prospect: Prospect) -> Text {
   match prospect.stage {
     :booked(starts) => "Booked for {edinburgh.moment_text(starts)}"
     :reviewed(_, review) => "Reviewed on {edinburgh.day_text(review.published)}"

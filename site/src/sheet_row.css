@@ -10,12 +10,14 @@
 .critic :global(p) { max-width: none; margin: 0 }
 
 .who { display: grid; gap: 0.35rem; justify-items: start; font-size: 0.9rem }
+.name { display: flex; align-items: center; gap: 0.5rem }
 .who h3 { font-size: 1.05rem }
 
 .topics { display: grid; gap: 0.6rem }
 .topics > .link { justify-self: start }
 .topic { display: flex; align-items: center; gap: 0.5rem }
 .topic p { display: grid; flex: 1; justify-items: start }
+.topic > :global(button), .name > :global(button) { flex: none }
 .topic a { color: inherit; font-weight: 600; text-decoration: none }
 .topic strong { color: var(--primary-text) }
 

@@ -3,13 +3,17 @@ import time { Date }
 import ../../share/edinburgh
 import ../../src/agenda { Cancellation, Invite, Overdue }
 import ../../src/call_sheet { SheetRow }
+import ../../src/critics { Card }
 import ./contact { ContactLinks }
 import ./history_views { LatestNote }
+import ./sheet_buttons {
+  AwaitedButtons, CriticButtons, Errand, InviteButtons, TheyKnowButton, Topic,
+}
 import ./wording
 
 const invitations_at_first = 3
 
-pub view CriticRow(row: SheetRow, today: Date) {
+pub view CriticRow(row: SheetRow, today: Date, on.ask: Errand) {
   live card = row.card
   live invitations = row.agenda.invitations
   live extra = @invitations.size - invitations_at_first
@@ -17,61 +21,103 @@ pub view CriticRow(row: SheetRow, today: Date) {
 
   <li class="critic" tabindex="-1">
     <div class="who">
-      <h3><a href="/critics/{@card.id}">{@card.name}</a></h3>
+      <div class="name">
+        <h3><a href="/critics/{@card.id}">{@card.name}</a></h3>
+        <CriticButtons card={@card} on.ask={on.ask(value)}/>
+      </div>
       <small class="muted">{wording.byline(@card)}</small>
       if @card.contact is some(contact) { <ContactLinks contact={contact}/> }
       if row.latest_note is some(note) { <LatestNote line={note}/> }
     </div>
     <div class="topics">
-      for it in row.agenda.cancellations { <CancellationLine cancellation={it}/> }
+      for it in row.agenda.cancellations { <CancellationLine card={@card} cancellation={it}/> }
       for i, it in @invitations if @is_expanded or i < invitations_at_first {
-        <InvitationLine invitation={it} today={today}/>
+        <InvitationLine card={@card} invitation={it} today={today} on.ask={on.ask(value)}/>
       }
       if @extra > 0 {
-        <button class="link" aria-expanded={@is_expanded} on.click={@is_expanded = not @is_expanded}>
-          if @is_expanded { "Fewer" } else { {@extra.with_noun("more invitation", "more invitations")} }
+        <button
+          class="link"
+          aria-expanded={@is_expanded}
+          on.click={@is_expanded = not @is_expanded}
+        >
+          if @is_expanded {
+            "Fewer"
+          } else {
+            {@extra.with_noun("more invitation", "more invitations")}
+          }
         </button>
       }
-      for it in row.agenda.overdue { <OverdueLine overdue={it}/> }
-      if row.agenda.needs_dates { <p class="muted">"No dates have been entered."</p> }
+      for it in row.agenda.overdue {
+        <OverdueLine card={@card} overdue={it} on.ask={on.ask(value)}/>
+      }
+      if row.agenda.needs_dates {
+        <div class="topic">
+          <p class="muted">"No dates have been entered."</p>
+          if @card.may_chase {
+            <button
+              class="small"
+              aria-label="Enter dates for {@card.name}"
+              on.click={on.ask(:dates)}
+            >
+              "Enter dates"
+            </button>
+          }
+        </div>
+      }
     </div>
   </li>
 }
 
-view CancellationLine(cancellation: Cancellation) {
+view CancellationLine(card: Card, cancellation: Cancellation) {
+  Cancellation { show_id, title, starts } = cancellation
+
   <div class="topic cancellation">
     <p>
-      <a href="/shows/{cancellation.show_id}">{cancellation.title}</a>
-      <small class="danger">
-        "Their booking on {edinburgh.moment_text(cancellation.starts)} was canceled"
-      </small>
+      <a href="/shows/{show_id}">{title}</a>
+      <small class="danger">"Their booking on {edinburgh.moment_text(starts)} was canceled"</small>
     </p>
+    if card.may_chase {
+      topic = Topic(card, show_id, title, :bumped(starts))
+      <TheyKnowButton name={card.name} topic={topic} starts={starts}/>
+    }
   </div>
 }
 
-view InvitationLine(invitation: Invite, today: Date) {
+view InvitationLine(card: Card, invitation: Invite, today: Date, on.ask: Errand) {
+  Invite { show_id, title, stage, until, .. } = invitation
+
   <div class="topic invitation">
     <p>
-      <a href="/shows/{invitation.show_id}">{invitation.title}</a>
+      <a href="/shows/{show_id}">{title}</a>
       <small>
         <strong>"{invitation.value} left to sell"</strong>
         " · "
-        <span class.danger={edinburgh.day_of(invitation.until) == today}>
-          "chase until {edinburgh.moment_text(invitation.until)}"
+        <span class.danger={edinburgh.day_of(until) == today}>
+          "chase until {edinburgh.moment_text(until)}"
         </span>
       </small>
     </p>
+    if card.may_chase {
+      topic = Topic(card, show_id, title, stage)
+      <InviteButtons name={card.name} topic={topic} can_attend={true} on.ask={on.ask(value)}/>
+    }
   </div>
 }
 
-view OverdueLine(overdue: Overdue) {
+view OverdueLine(card: Card, overdue: Overdue, on.ask: Errand) {
+  Overdue { show_id, title, starts, review_day, left } = overdue
+
   <div class="topic overdue">
     <p>
-      <a href="/shows/{overdue.show_id}/bookings">{overdue.title}</a>
+      <a href="/shows/{show_id}/bookings">{title}</a>
       <small>
-        <span class="danger">"Review was due {edinburgh.day_text(overdue.review_day)}"</span>
-        " · {overdue.left} left to sell if it's out today"
+        <span class="danger">"Review was due {edinburgh.day_text(review_day)}"</span>
+        " · {left} left to sell if it's out today"
       </small>
     </p>
+    if card.may_chase {
+      topic = Topic(card, show_id, title, :booked(starts))
+      <AwaitedButtons name={card.name} topic={topic} starts={starts} on.ask={on.ask(value)}/>
+    }
   </div>
 }

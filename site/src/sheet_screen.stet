@@ -4,8 +4,10 @@ import router
 import widgets/menus
 import ../../src/agenda { Heading }
 import ../../src/call_sheet { SheetRow }
-import ../../src/critics { Season }
+import ../../src/critics { Card, Season }
 import ./layout { Empty, Shell }
+import ./sheet_buttons { Errand }
+import ./sheet_dialogs { SheetDialog }
 import ./sheet_row { CriticRow }
 
 view SheetLayout(children: view()) in Shell {
@@ -17,7 +19,9 @@ view SheetLayout(children: view()) in Shell {
   <header>
     <h1>"Calls"</h1>
     <nav class="row sheets" aria-label="Whose calls">
-      <a class="button" href="/calls" aria-current={if @whose == "" { "page" }}>"Mine"</a>
+      <a class="button" href="/calls" aria-current={if @whose == "" { "page" }}>
+        "Mine"
+      </a>
       <a class="button" href="/calls/not-taken" aria-current={if @whose == "not-taken" { "page" }}>
         "Not taken"
       </a>
@@ -41,7 +45,11 @@ view MySheet() at "/calls" in SheetLayout {
   live rows = await Server.call_sheet.rows(:mine)
   live season = await Server.critics.season()
 
-  <Sheet rows={@rows} season={@season} if_empty="Critics whom you take are listed here when they need a call."/>
+  <Sheet
+    rows={@rows}
+    season={@season}
+    if_empty="Critics whom you take are listed here when they need a call."
+  />
 }
 
 view UntakenSheet() at "/calls/not-taken" in SheetLayout {
@@ -67,13 +75,24 @@ table title_of(heading: Heading) -> Str {
 
 // The rows are in one list, so that a critic who moves to another heading keeps the focus.
 view Sheet(rows: [SheetRow], season: Season, if_empty: Str) {
+  var asking: (Card, Errand)? = none
+
   if rows.is_empty() { <Empty title="Nobody to call"><p>{if_empty}</p></Empty> }
   <ol class="sheet" aria-label="Calls">
     for i, row in rows key row.card.id {
       if i == 0 or rows[i - 1].heading != row.heading {
         <li class="divider"><h2>{title_of(row.heading)}</h2></li>
       }
-      <CriticRow row={row} today={season.today}/>
+      <CriticRow row={row} today={season.today} on.ask={@asking = (row.card, value)}/>
     }
   </ol>
+  if @asking is some((card, errand)) {
+    <SheetDialog
+      shown={card}
+      errand={errand}
+      season={season}
+      on.ask={@asking = (card, value)}
+      on.close={@asking = none}
+    />
+  }
 }

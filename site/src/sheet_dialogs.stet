@@ -1,0 +1,97 @@
+// The dialog that's open over a sheet of calls. It asks the server for what it shows, so it stays
+// open even if the clock or a colleague takes its critic off the sheet.
+import calls
+import widgets/dialog
+import ../../src/call_list { Prospect }
+import ../../src/critics { Card, Season }
+import ../../src/invitations { Standing }
+import ./book_dialog { BookDialog }
+import ./critic_forms { DatesDialog }
+import ./critic_shows
+import ./history_views { NoteDialog }
+import ./review_forms { NewReviewDialog }
+import ./sheet_buttons { AwaitedButtons, Errand, InviteButtons, TheyKnowButton, Topic }
+
+// `shown` is the critic as their row had them.
+pub view SheetDialog(shown: Card, errand: Errand, season: Season, on.ask: Errand, on.close) {
+  live latest = Server.critics.one(shown.id)
+  live card = @latest else shown
+
+  match errand {
+    :note => <NoteDialog card={@card} on.close={on.close()}/>
+    :dates => <DatesDialog card={@card} season={season} on.close={on.close()}/>
+    :all_shows => <AllShowsDialog card={@card} on.ask={on.ask(value)} on.close={on.close()}/>
+    :book(topic) => <TopicDialog
+      name={@card.name}
+      topic={topic}
+      is_review={false}
+      on.close={on.close()}
+    />
+    :review(topic) => <TopicDialog
+      name={@card.name}
+      topic={topic}
+      is_review={true}
+      on.close={on.close()}
+    />
+  }
+}
+
+// The decision starts from what the sheet showed, so it notices any change since then.
+view TopicDialog(name: Str, topic: Topic, is_review: Bool, on.close) {
+  live prospects = Server.call_list.for_critic(topic.standing.critic_id)
+  live prospect = (@prospects else []).first_where(it => it.show_id == topic.standing.show_id)
+  live decision = calls.deciding_on(Standing {
+    ..topic.standing,
+    stage: @prospect?.stage else topic.standing.stage,
+  })
+
+  if is_review {
+    <NewReviewDialog name={name} title={topic.title} seen={@decision.seen} on.close={on.close()}/>
+  } else if @prospect is some(prospect) {
+    <BookDialog
+      name={name}
+      title={topic.title}
+      chances={prospect.outlook.chances}
+      on.book={await Server.invitations.book(@decision.seen, value)}
+      on.close={on.close()}
+    />
+  }
+}
+
+// A call can turn to a show that isn't in their row, as when they came to it unannounced.
+view AllShowsDialog(card: Card, on.ask: Errand, on.close) {
+  live prospects = Server.call_list.for_critic(card.id)
+
+  <dialog.Dialog aria-label="All their shows" class="roomy" on.close={on.close()}>
+    <h2>"{card.name}'s shows"</h2>
+    <ul class="list prospects">
+      for prospect in @prospects else [] {
+        <li>
+          <div>{prospect.title}<small>{critic_shows.summary(prospect)}</small></div>
+          <ProspectButtons card={card} prospect={prospect} on.ask={on.ask(value)}/>
+        </li>
+      }
+    </ul>
+    <footer><button on.click={on.close()}>"Close"</button></footer>
+  </dialog.Dialog>
+}
+
+view ProspectButtons(card: Card, prospect: Prospect, on.ask: Errand) {
+  live topic = Topic(card, prospect.show_id, prospect.title, prospect.stage)
+
+  match prospect.stage {
+    :bumped(starts) => <TheyKnowButton name={card.name} topic={@topic} starts={starts}/>
+    :booked(starts) if prospect.has_started => {
+      <AwaitedButtons name={card.name} topic={@topic} starts={starts} on.ask={on.ask(value)}/>
+    }
+    else => {}
+  }
+  if prospect.stage is :open | :bumped(_) | :missed(_) {
+    <InviteButtons
+      name={card.name}
+      topic={@topic}
+      can_attend={not prospect.outlook.chances.is_empty()}
+      on.ask={on.ask(value)}
+    />
+  }
+}
