@@ -14,6 +14,12 @@ pub fn moment_at(day: Date, of_day: TimeOfDay) -> Moment {
   }
 }
 
+// When the clock next reads the same, that many days later.
+pub fn days_after(moment: Moment, days: Int) -> Moment {
+  zone.LocalTime { date, time: of_day } = local.to_local(moment)
+  moment_at(date.plus_days(days) else panic("that's long before the year 9999"), of_day)
+}
+
 // Such as "Mon 9 Aug".
 pub fn day_text(day: Date) -> Text { zone.format("%a %-d %b", day.start_of_day()) }
 
@@ -28,4 +34,10 @@ test "half past midnight in August is on Edinburgh's day, and not on UTC's" {
   day = Date.of(2027, 8, 10) else never
   expect day_of(moment) == day and moment_text(moment) == "Tue 10 Aug, 00:30"
   expect moment_at(day, TimeOfDay.of(0, 30, 0) else never) == moment
+}
+
+test "30 days are an hour longer if the clocks go back in them" {
+  (day, length) = each(("2027-08-10", 720h), ("2027-10-10", 721h))
+  noon = time.parse("{day}T11:00:00Z") else never
+  expect days_after(noon, 30) == noon + length
 }

@@ -48,6 +48,8 @@ pub fn of_critic(db: State, shows: [Production], critic_id: Str, now: Moment) ->
   }
 }
 
+pub fn Agenda.last_chance(self) -> Moment? { @invitations.map(it => it.until).max() }
+
 // The first heading that fits, if any does.
 pub fn Agenda.heading(self) -> Heading? {
   if not @cancellations.is_empty() { return :to_tell }

@@ -22,6 +22,7 @@ pub data Card {
   free_days: FreeDays,
   contact: Contact?,
   holder: Holder?,
+  ring_back: Moment?,
   is_mine: Bool,
   may_chase: Bool,
 }
@@ -49,6 +50,7 @@ pub fn card(db: State, caller: Caller, id: Str) -> Card {
     free_days,
     contact: access.contact(db, caller, id),
     holder: holder_id.map(it => Holder { id: it, name: account.name_of(db, it) }),
+    ring_back: db.ring_back_of(id),
     is_mine: holder_id == caller.id,
     may_chase: access.may_chase(db, caller, id),
   }
@@ -116,6 +118,7 @@ export mutation delete(_: Staff, edit db: State, id: Text, seen_name: Seen<Text>
   db.critics.remove(id)
   db.contacts.remove(id)
   db.holds.remove(id)
+  db.ring_backs.remove(id)
   invited = db.invitations.all().under(id).keys()
   for done, key in invited {
     invariant db.books_nobody_since(old db)

@@ -13,6 +13,7 @@ import ./invitations { Standing }
 import ./main { play }
 import ./people { invited }
 import ./performances { Listing }
+import ./ring_backs
 import ./shows
 import ./state { Contact, FreeDays, ShowDetails, Stage, Title }
 
@@ -189,4 +190,11 @@ pub fn Office.decline(self, critic_id: Str) {
 pub fn Office.set_dates(self, critic_id: Str, days: [Int]) {
   change = Edit.of(@card(critic_id).free_days, FreeDays.of(days.map(august)) else never)
   _ = @pat.send(Server.critics.set_dates(critic_id, change))
+}
+
+// Ann sets the critic's ring-back time. Returns the refusal, if there is one.
+pub fn Office.put_off(self, critic_id: Str, at: Moment) -> Text? {
+  seen = Seen.of(@card(critic_id).ring_back)
+  @ann.send(Server.ring_backs.set(critic_id, seen, at)) catch e { return e.message }
+  none
 }

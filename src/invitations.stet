@@ -5,6 +5,7 @@ import server/backend { Tx }
 import ../share/edinburgh
 import ./access
 import ./history
+import ./ring_backs
 import ./roles
 import ./state { Critic, Invitation, Stage, State }
 import ./timing { Obstacle }
@@ -38,6 +39,7 @@ export mutation book(edit db: State, edit tx: Tx, seen: Seen<Standing>, starts: 
   }
 
   move_to(edit db, edit tx, seen.value, :booked(starts))
+  ring_backs.clear_if_due(edit db, critic_id, tx.now)
 }
 
 spec fn may_book(db: State, tx: Tx, seen: Standing, starts: Moment) -> Bool {
@@ -71,6 +73,7 @@ export mutation decline(edit db: State, edit tx: Tx, seen: Seen<Standing>) {
   }
 
   move_to(edit db, edit tx, seen.value, :declined)
+  ring_backs.clear_if_due(edit db, seen.value.critic_id, tx.now)
 }
 
 // Calls off a booking, takes back a no, or records that a critic knows of a cancellation.

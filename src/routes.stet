@@ -14,6 +14,7 @@ import ./people
 import ./performances
 import ./reset
 import ./reviews
+import ./ring_backs
 import ./sample
 import ./shows
 import ./state { database }
@@ -39,6 +40,7 @@ pub fn add(edit router: backend.Router) {
   performances.add_routes(edit router)
   reset.add_routes(edit router)
   reviews.add_routes(edit router)
+  ring_backs.add_routes(edit router)
   sample.add_routes(edit router)
   shows.add_routes(edit router)
   backend.add_sign_out(edit router, database)

@@ -17,6 +17,7 @@ pub State is saved_state.Stored {
       critics: _,
       contacts: _,
       holds,
+      ring_backs,
       invitations,
       history: _,
     } = after
@@ -69,6 +70,28 @@ pub State is saved_state.Stored {
       is_publicist or only_own_critics,
     )
     proved require kept_invitations
+
+    only_own_ring_backs = ring_backs.all_changes(before.ring_backs, (critic_id, _, _) => {
+      before.holder_of(critic_id) == tx.user_id
+    })
+
+    kept_ringers = tx.keeps_rule(
+      "only a critic's holder or a publicist changes their ring-back time",
+      is_publicist or only_own_ring_backs,
+    )
+    proved require kept_ringers
+
+    kept_ring_backs = tx.keeps_rule(
+      "a ring-back time is set for after now, and within 30 days",
+      ring_backs_are_soon(before, after, tx.now),
+    )
+    proved require kept_ring_backs
+
+    kept_handovers = tx.keeps_rule(
+      "a ring-back time stays when its critic's holder changes",
+      ring_backs_outlast_holds(before, after),
+    )
+    proved require kept_handovers
 
     kept_bookings = tx.keeps_rule(
       "a critic is only booked on one of their dates, before the performance starts",
@@ -207,10 +230,12 @@ pub spec fn State.is_valid(self) -> Bool {
   @has_right_days() and @has_real_seats() and @has_real_critics() and @has_real_shows()
 }
 
-// Each hold, contact, invitation and line of history is of a critic on file.
+// Each hold, contact, ring-back time, invitation and line of history is of a critic on file.
 pub spec fn State.has_real_critics(self) -> Bool {
   (every id: Text {
-    if @critics.row(id) is none { @holds.row(id) is none and @contacts.row(id) is none }
+    if @critics.row(id) is none {
+      @holds.row(id) is none and @contacts.row(id) is none and @ring_backs.row(id) is none
+    }
   })
     and every key: (Text, Text) {
       if @critics.row(key.0) is none { @invitations.row(key) is none and @history.row(key) is none }
@@ -243,16 +268,18 @@ pub spec fn State.has_right_days(self) -> Bool {
 pub proof fn new_state_is_valid() { claim State {}.is_valid() }
 
 fn rows_have_critics(before: State, after: State) -> Bool {
-  State { critics, contacts, invitations, history, .. } = after
+  State { critics, contacts, ring_backs, invitations, history, .. } = after
   none_left = critics.all_changes(before.critics, (id, _, critic) => {
     critic is not none
       or (not contacts.has(id)
+        and not ring_backs.has(id)
         and invitations.count_under(id) == 0
         and history.count_under(id) == 0)
   })
 
   none_left
     and contacts.all_changes(before.contacts, (id, _, row) => row is none or critics.has(id))
+    and ring_backs.all_changes(before.ring_backs, (id, _, row) => row is none or critics.has(id))
     and invitations.all_changes(
       before.invitations,
       ((id, _), _, row) => row is none or critics.has(id),
@@ -295,6 +322,19 @@ fn critics_are_distinct(before: State, after: State) -> Bool {
     saved = critic else return true
     (was?.name == saved.name and was?.outlet == saved.outlet)
       or after.critics.count_by(it => it.identity, saved.identity()) == 1
+  })
+}
+
+fn ring_backs_are_soon(before: State, after: State, now: Moment) -> Bool {
+  after.ring_backs.all_changes(before.ring_backs, (_, _, ring_back) => {
+    at = ring_back?.at else return true
+    now < at <= edinburgh.days_after(now, 30)
+  })
+}
+
+fn ring_backs_outlast_holds(before: State, after: State) -> Bool {
+  after.ring_backs.all_changes(before.ring_backs, (critic_id, _, _) => {
+    not after.critics.has(critic_id) or after.holder_of(critic_id) == before.holder_of(critic_id)
   })
 }
 

@@ -71,6 +71,8 @@ pub data SavedContact { details: Contact }
 
 pub data Hold { holder_id: Text }
 
+pub data RingBack { at: Moment }
+
 pub type Stars = Int where 1 <= it <= 5, "Give from 1 to 5 stars."
 pub type Quote = Text where it.char_count() <= 500, "Keep the quote to 500 characters."
 
@@ -149,6 +151,9 @@ pub type State {
   // By critic id, so there's no way to save two holders for one critic.
   pub holds: store.Table<Text, Hold> = store.Table(),
 
+  // By critic id, so there's one time for all the shows, whoever holds them.
+  pub ring_backs: store.Table<Text, RingBack> = store.Table(),
+
   // By critic id and show id, so a critic can't be booked twice for one show. No row means `open`.
   pub invitations: store.Table<(Text, Text), Invitation, store.InMemory, InvitationIndexes> =
     store.Table(),
@@ -162,6 +167,12 @@ pub fn State.holder_of(self, critic_id: Str) -> Text? {
   claim result == @holds.row(critic_id)?.holder_id
 
   @holds.get(critic_id)?.holder_id
+}
+
+pub fn State.ring_back_of(self, critic_id: Str) -> Moment? {
+  claim result == @ring_backs.row(critic_id)?.at
+
+  @ring_backs.get(critic_id)?.at
 }
 
 // How many people have a name that reads the same as this one.

@@ -213,10 +213,11 @@ test "a hold is of a critic on file" {
     == "a hold is of a critic on file"
 }
 
-type AboutCritic = contact | invitation | history
+type AboutCritic = contact | ring_back | invitation | history
 
 test "nothing is kept about a critic who isn't on file" {
-  kind = each(AboutCritic.contact, AboutCritic.invitation, AboutCritic.history)
+  kind =
+    each(AboutCritic.contact, AboutCritic.ring_back, AboutCritic.invitation, AboutCritic.history)
   var before = sample_state()
   rule = "nothing is kept about a critic who isn't on file"
   expect broken_rule(before, "pat", db => add_row_about_abe(edit db, kind)) == rule
@@ -230,6 +231,7 @@ test "nothing is kept about a critic who isn't on file" {
 fn add_row_about_abe(edit db: State, kind: AboutCritic) {
   match kind {
     :contact => db.contacts.put("abe", Private("abe", SavedContact { details: Contact {} }))
+    :ring_back => db.ring_backs.put("abe", RingBack { at: evening(9) })
     :invitation => db.invitations.put(("abe", "hamlet"), Invitation { stage: :declined })
     :history => db.history.put(("abe", "1"), line_by("pat"))
   }
@@ -263,6 +265,32 @@ test "a critic isn't handed to someone who has left, or left with them" {
 test "only a critic's holder or a publicist records anything about them" {
   expect is_allowed(each("ann", "pat"), db => set_stage(edit db, :declined))
   expect not is_allowed("bo", db => set_stage(edit db, :declined))
+}
+
+fn put_off(edit db: State, at: Moment) { db.ring_backs.put("lyn", RingBack { at }) }
+
+test "only a critic's holder or a publicist changes their ring-back time" {
+  (user_id, is_fine) = each(("ann", true), ("pat", true), ("bo", false))
+  var before = sample_state()
+  expect is_allowed_from(before, user_id, db => put_off(edit db, evening(9)), noon) == is_fine
+  put_off(edit before, evening(10))
+  expect is_allowed_from(before, user_id, db => put_off(edit db, evening(9)), noon) == is_fine
+  expect is_allowed_from(before, user_id, db => db.ring_backs.remove("lyn"), noon) == is_fine
+}
+
+test "a ring-back time is set for after now, and within 30 days" {
+  (wait, is_fine) = each((0ms, false), (1ms, true), (30 * 24h, true), (30 * 24h + 1ms, false))
+  expect is_allowed("ann", db => put_off(edit db, noon + wait)) == is_fine
+}
+
+test "a ring-back time stays when its critic's holder changes" {
+  var before = sample_state()
+  put_off(edit before, evening(9))
+  expect is_allowed_from(before, "pat", db => db.holds.remove("lyn"), noon)
+  expect not is_allowed_from(before, "pat", db => {
+    db.holds.remove("lyn")
+    db.ring_backs.remove("lyn")
+  }, noon)
 }
 
 test "a critic isn't booked into a performance that's past, canceled, off their dates or unknown" {

@@ -1,0 +1,47 @@
+// Putting a critic off until a time that they've asked for.
+import calls { Seen }
+import server/backend { Tx }
+import ../share/edinburgh
+import ./access
+import ./agenda
+import ./history
+import ./state { RingBack, State }
+
+const max_days_put_off = 30
+
+// Sets a critic's ring-back time, or changes the one that was seen.
+export mutation set(edit db: State, edit tx: Tx, critic_id: Text, seen: Seen<Moment?>, at: Moment) {
+  critic = access.critic_to_chase(db, access.actor(tx), critic_id)
+  was = db.ring_back_of(critic_id)
+  seen.check_unchanged(was)
+  if at <= tx.now { fail calls.invalid("Choose a time that's still to come.") }
+
+  last_chance = agenda.of_critic(db, agenda.productions(db), critic_id, tx.now).last_chance()
+  if last_chance is some(last) and last <= at {
+    when = edinburgh.moment_text(last)
+    fail calls.invalid("The last chance for {critic.name} is {when}. Choose a time before that.")
+  }
+
+  if at > edinburgh.days_after(tx.now, max_days_put_off) {
+    fail calls.invalid("Choose a time within {max_days_put_off} days.")
+  }
+
+  if was == at { return }
+  db.ring_backs.put(critic_id, RingBack { at })
+  verb = if was is none { "Set" } else { "Changed" }
+  line = "{verb} their ring-back time to {edinburgh.moment_text(at)}"
+  history.write(edit db, edit tx, critic_id, line)
+}
+
+export mutation clear(edit db: State, edit tx: Tx, critic_id: Text, seen: Seen<Moment?>) {
+  _ = access.critic_to_chase(db, access.actor(tx), critic_id)
+  seen.check_unchanged(db.ring_back_of(critic_id))
+  if seen.value is none { return }
+  db.ring_backs.remove(critic_id)
+  history.write(edit db, edit tx, critic_id, "Cleared their ring-back time")
+}
+
+// A booking or a no is the answer that the call was for, but only once its time has come.
+pub fn clear_if_due(edit db: State, critic_id: Str, now: Moment) {
+  if db.ring_back_of(critic_id) is some(at) and at <= now { db.ring_backs.remove(critic_id) }
+}
