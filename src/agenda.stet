@@ -9,7 +9,7 @@ import ./state { Stage, State }
 import ./timing { Run }
 
 // These are in the order that a sheet shows them.
-pub type Heading = to_tell | to_invite | review_overdue | ask_for_dates
+pub type Heading = to_tell | ring_back_now | to_invite | review_overdue | ask_for_dates | later
 
 // A performance that they were booked for, and may not know is canceled.
 pub data Cancellation { key show_id: Text, title: Text, starts: Moment }
@@ -22,6 +22,7 @@ pub data Overdue { key show_id: Text, title: Text, starts: Moment, review_day: D
 
 // Each list has its most pressing item first.
 pub data Agenda {
+  ring_back: Moment?,
   cancellations: List<Cancellation>,
   invitations: List<Invite>,
   overdue: List<Overdue>,
@@ -41,6 +42,7 @@ pub fn productions(db: State) -> List<Production> {
 
 pub fn of_critic(db: State, shows: [Production], critic_id: Str, now: Moment) -> Agenda {
   Agenda {
+    ring_back: db.ring_back_of(critic_id),
     cancellations: cancellations(db, shows, critic_id),
     invitations: invitations(db, shows, critic_id, now),
     overdue: overdue(db, shows, critic_id, edinburgh.day_of(now)),
@@ -50,12 +52,30 @@ pub fn of_critic(db: State, shows: [Production], critic_id: Str, now: Moment) ->
 
 pub fn Agenda.last_chance(self) -> Moment? { @invitations.map(it => it.until).max() }
 
+// Whether their last chance would pass while they were put off.
+pub fn Agenda.cannot_wait(self) -> Bool {
+  (@last_chance(), @ring_back) is (some(last), some(at)) and last <= at
+}
+
 // The first heading that fits, if any does.
-pub fn Agenda.heading(self) -> Heading? {
+pub fn Agenda.heading(self, now: Moment) -> Heading? {
   if not @cancellations.is_empty() { return :to_tell }
+  if @ring_back is some(at) {
+    if at <= now { return :ring_back_now }
+    if not @cannot_wait() { return :later }
+  }
+
   if not @invitations.is_empty() { return :to_invite }
   if not @overdue.is_empty() { return :review_overdue }
   if @needs_dates { :ask_for_dates } else { none }
+}
+
+// The ids of the critics who are under Later, on any sheet.
+pub fn under_later(db: State, now: Moment) -> List<Text> {
+  shows = productions(db)
+  db.ring_backs.all()
+    .keys()
+    .filter(id => of_critic(db, shows, id, now).heading(now) is some(:later))
 }
 
 fn cancellations(db: State, shows: [Production], critic_id: Str) -> List<Cancellation> {

@@ -1,7 +1,14 @@
 // Which heading a critic goes under, and in what order. call_sheet.tests has the screen.
-import server/scenarios
+import calls { Seen }
+import server/scenarios { kill, start }
 import ./call_sheet
+import ./critics
 import ./helpers { Festival, Office, august_at, evening, in_festival, move_to }
+import ./invitations
+import ./ring_backs
+import ./performances
+import ./holds
+import ./people
 
 with scenarios
 
@@ -87,5 +94,99 @@ test "a critic is only asked for dates while a show that wants them has a perfor
     expect office.sheet() == ["ask_for_dates C"]
     if each(false, true) { office.cancel(14) } else { move_to(evening(14)) }
     expect office.sheet() == []
+  })
+}
+
+// ## Ring-back times
+
+const friday = august_at(13, 10)
+
+test "a critic who is put off waits under Later, and comes back when their time does" {
+  in_festival(festival => {
+    Festival { office, lear, a, .. } = festival
+    expect lear.ring_first() == ["B", "A", "D"]
+    expect office.put_off(a, friday) is none
+    expect office.sheet() == ["to_invite B", "ask_for_dates C", "later A"]
+    expect lear.call_list() == ["B 5", "A 5", "D 2", "C 0"] and lear.ring_first() == ["B", "D"]
+
+    move_to(friday - 1m)
+    expect office.sheet() == ["ask_for_dates C", "later A"] and lear.ring_first() == []
+    move_to(friday)
+    expect office.sheet() == ["ring_back_now A", "ask_for_dates C"] and lear.ring_first() == ["A"]
+    expect office.invitations(a) == ["Lear 2 until Sat 14 Aug, 14:00"]
+
+    office.ann.send(Server.invitations.book(lear.seen(a), august_at(13, 14)))
+    expect office.card(a).ring_back is none
+    expect office.sheet() == ["ask_for_dates C"] and office.sheet(:untaken) == []
+  })
+}
+
+test "Ring these first still names three, when one of the best is put off" {
+  in_festival(festival => {
+    Festival { office, lear, a, .. } = festival
+    _ = office.add_critic("Eve", [15], 0)
+    expect office.put_off(a, friday) is none and lear.ring_first() == ["B", "D", "Eve"]
+  })
+}
+
+test "Later and Ring back now have the earliest time first" {
+  in_festival(festival => {
+    Festival { office, a, b, c, .. } = festival
+    last_day = august_at(10, 12) + 30 * 24h
+    expect office.put_off(b, evening(11) - 1m) is none and office.put_off(c, last_day) is none
+    expect office.sheet() == ["to_invite A", "later B", "later C"]
+    office.ann.send(Server.ring_backs.clear(c, Seen.of(some(last_day))))
+    expect office.sheet() == ["to_invite A", "ask_for_dates C", "later B"]
+
+    expect office.put_off(a, friday) is none and office.put_off(c, evening(10)) is none
+    expect office.sheet() == ["later C", "later B", "later A"]
+    move_to(friday)
+    expect office.sheet() == ["ring_back_now C", "ring_back_now B", "ring_back_now A"]
+  })
+}
+
+test "a critic comes out from Later while their last chance would pass first" {
+  in_festival(festival => {
+    Festival { office, lear, a, .. } = festival
+
+    // In the second, the last chance is at the very time that they were put off until.
+    at = each(friday, evening(12))
+    expect office.put_off(a, at) is none
+    lear.cancel(16)
+    expect office.sheet() == ["to_invite B", "ask_for_dates C", "later A"]
+    expect not office.row(a).cannot_wait
+
+    lear.cancel(15)
+    expect office.sheet() == ["to_invite B", "to_invite A", "ask_for_dates C"]
+    expect office.row(a).cannot_wait and office.row(a).agenda.last_chance() == evening(12)
+    expect lear.ring_first() == ["B", "A"]
+
+    office.pat.send(Server.performances.reinstate(Seen.of(lear.listing(15))))
+    expect office.sheet() == ["to_invite B", "ask_for_dates C", "later A"]
+    expect office.card(a).ring_back == at
+  })
+}
+
+test "a ring-back time follows its critic from sheet to sheet, and doesn't stop their deletion" {
+  in_festival(festival => {
+    Festival { office, ann_id, a, .. } = festival
+    expect office.put_off(a, friday) is none
+    holding = Seen.of(holds.Holding { critic_id: a, holder_id: ann_id })
+    office.pat.send(Server.holds.hand_over(holding, office.bo_id))
+    expect office.sheet(:colleague(office.bo_id)) == ["later A"]
+      and office.card(a).ring_back == friday
+    expect office.sheet() == ["to_invite B", "ask_for_dates C"]
+    expect office.sheet(:untaken) == ["to_invite D"]
+
+    office.pat.send(Server.people.set_disabled(office.bo_id, true))
+    expect office.sheet(:untaken) == ["to_invite D", "later A"]
+    kill()
+    start([])
+    expect office.sheet(:untaken) == ["to_invite D", "later A"]
+      and office.card(a).ring_back == friday
+    expect office.sheet(:colleague(office.bo_id)) == []
+
+    office.pat.send(Server.critics.delete(a, Seen.of("A")))
+    expect office.sheet(:untaken) == ["to_invite D"]
   })
 }

@@ -11,7 +11,13 @@ import ./state { database, State }
 
 pub type Whose = mine | untaken | colleague(Text)
 
-pub data SheetRow { card: Card, heading: Heading, agenda: Agenda, latest_note: Line? }
+pub data SheetRow {
+  card: Card,
+  heading: Heading,
+  cannot_wait: Bool,
+  agenda: Agenda,
+  latest_note: Line?,
+}
 
 pub data Colleague { key id: Text, name: Text }
 
@@ -45,10 +51,11 @@ fn row_for(
   now: Moment,
 ) -> SheetRow? {
   found = agenda.of_critic(db, productions, critic_id, now)
-  heading = try found.heading()
+  heading = try found.heading(now)
   SheetRow {
     card: critics.card(db, caller, critic_id),
     heading,
+    cannot_wait: found.cannot_wait(),
     agenda: found,
     latest_note: history.latest_note(db, critic_id),
   }
@@ -60,9 +67,10 @@ fn ranked(unranked: [SheetRow]) -> List<SheetRow> {
 
 // Under one heading, the row with the lower pair comes first.
 fn urgency(row: SheetRow) -> (Int, Moment) {
-  Agenda { cancellations, invitations, overdue, .. } = row.agenda
+  Agenda { ring_back, cancellations, invitations, overdue, .. } = row.agenda
   match row.heading {
     :to_tell => (0, cancellations[0].starts)
+    :ring_back_now | :later => (0, ring_back else panic("they're here for their ring-back time"))
     :to_invite => (-invitations[0].value, invitations[0].until)
     :review_overdue => (0, overdue[0].review_day.start_of_day())
     :ask_for_dates => (0, Moment.epoch())

@@ -226,3 +226,55 @@ test "a dialog outlasts its row, and doesn't move a colleague's booking without 
     expect office.stages(a)[1] == Stage.booked(evening(11))
   })
 }
+
+// ## Ring-back times
+
+const friday = august_at(13, 10)
+
+test "a cancellation brings a critic to the top from Later, until they know" {
+  in_festival(festival => {
+    Festival { office, lear, a, .. } = festival
+    expect office.put_off(a, friday) is none
+    office.book(a, 11)
+    tab = office.ann.open_tab("/calls")
+    expect outline(tab) == ["To invite", "B", "Ask for dates", "C", "Later", "A"]
+
+    office.cancel(11)
+    expect becomes_true(
+      3s,
+      () => outline(tab) == ["To tell", "A", "To invite", "B", "Ask for dates", "C"],
+    )
+    expect tab.texts(css(".badge")) == ["Ring back Fri 13 Aug, 10:00"]
+    expect lear.ring_first() == ["B", "A", "D"]
+
+    wait(1s)
+    click_all(tab, ["A knows about Hamlet", "Yes, they know"])
+    expect outline(tab) == ["To invite", "B", "Ask for dates", "C", "Later", "A"]
+    move_to(friday)
+    expect becomes_true(3s, () => outline(tab) == ["Ring back now", "A", "Ask for dates", "C"])
+  })
+}
+
+test "a critic who can't wait is marked" {
+  in_festival(festival => {
+    Festival { office, lear, a, .. } = festival
+    expect office.put_off(a, friday) is none
+    for day in [16, 15] { lear.cancel(day) }
+    tab = office.ann.open_tab("/calls")
+    expect outline(tab) == ["To invite", "B", "A", "Ask for dates", "C"]
+    expect tab.texts(css(".badge")) == ["Ring back Fri 13 Aug, 10:00", "Can't wait until then"]
+  })
+}
+
+test "a show's call list has ring-back times, and Ring these first says who holds the rest" {
+  in_festival(festival => {
+    Festival { office, lear, a, .. } = festival
+    expect office.put_off(a, friday) is none
+    tab = office.bo.open_tab("/")
+    expect tab.texts(css(".show-card li small"))
+      == ["The Stage · Held by Ann", "The Stage · Held by Ann", "The Stage · Not taken"]
+    tab.visit("/shows/{lear.show_id}")
+    expect tab.texts(css(".call :is(h3, .ring-back)"))
+      == ["B", "A", "Ring back Fri 13 Aug, 10:00", "D", "C"]
+  })
+}

@@ -198,3 +198,10 @@ pub fn Office.put_off(self, critic_id: Str, at: Moment) -> Text? {
   @ann.send(Server.ring_backs.set(critic_id, seen, at)) catch e { return e.message }
   none
 }
+
+// The names under "Ring these first".
+pub fn Office.ring_first(self) -> List<Text> {
+  show = @bo.send(Server.shows.one(@show_id))
+  expect @bo.send(Server.shows.list()).has(show)
+  show.next_calls.map(call => call.name)
+}

@@ -5,12 +5,14 @@ import server/backend { Now, Staff, Tx, User }
 import ../share/edinburgh
 import ./access
 import ./access { Caller }
+import ./agenda
 import ./call_list { Call }
 import ./state { Performance, Show, ShowDetails, State }
 
-pub data NextCall { key critic_id: Text, name: Text, outlet: Text, value: Int }
+pub data NextCall { key critic_id: Text, name: Text, outlet: Text, value: Int, holder: Text? }
 
-// How a show is doing. `dates` are its first and last days, and `next_calls` the top of its list.
+// How a show is doing. `dates` are its first and last days, and `next_calls` the top of its list,
+// apart from critics who are under Later.
 pub data Overview {
   key id: Text,
   details: ShowDetails,
@@ -25,18 +27,20 @@ pub data Overview {
 
 // Shows whose runs are over go last.
 export query list(user: User, db: State, now: Now) -> List<Overview> {
-  overviews = db.shows.all().keys().map(id => overview(db, access.viewer(user), now, id))
+  put_off = agenda.under_later(db, now)
+  overviews = db.shows.all().keys().map(id => overview(db, access.viewer(user), now, id, put_off))
   overviews.sorted_by(it => it.dates is not none and it.performances_left == 0)
 }
 
 export query one(user: User, db: State, now: Now, id: Text) -> Overview {
-  overview(db, access.viewer(user), now, id)
+  overview(db, access.viewer(user), now, id, agenda.under_later(db, now))
 }
 
-fn overview(db: State, caller: Caller, now: Moment, id: Str) -> Overview {
+fn overview(db: State, caller: Caller, now: Moment, id: Str, put_off: [Text]) -> Overview {
   going_ahead = access.performances(db, id).filter(performance => not performance.is_canceled)
   stages = db.critics.all().keys().map(critic_id => db.stage_of(critic_id, id))
   worthwhile = call_list.of_show(db, caller, now, id).calls.filter(call => call.outlook.value > 0)
+  to_ring = worthwhile.filter(call => not put_off.has(call.card.id))
   Overview {
     id,
     details: access.show(db, id).details,
@@ -46,7 +50,7 @@ fn overview(db: State, caller: Caller, now: Moment, id: Str) -> Overview {
     to_be_told: stages.count(stage => stage is :bumped(_)),
     booked: stages.count(stage => stage is :booked(_)),
     reviews: stages.count(stage => stage is :reviewed(_, _)),
-    next_calls: worthwhile[..min(3, worthwhile.size)].map(next_call),
+    next_calls: to_ring[..min(3, to_ring.size)].map(next_call),
   }
 }
 
@@ -56,7 +60,13 @@ fn first_and_last_days(performances: [Performance]) -> (Date, Date)? {
 
 fn next_call(call: Call) -> NextCall {
   Call { card, outlook, .. } = call
-  NextCall { critic_id: card.id, name: card.name, outlet: card.outlet, value: outlook.value }
+  NextCall {
+    critic_id: card.id,
+    name: card.name,
+    outlet: card.outlet,
+    value: outlook.value,
+    holder: card.holder?.name,
+  }
 }
 
 export mutation add(_: Staff, edit db: State, edit tx: Tx, details: ShowDetails) -> Text {

@@ -14,6 +14,7 @@ import ./critic_forms { DatesDialog }
 import ./history_views { LatestNote, NoteDialog }
 import ./holder { HolderOrTake }
 import ./review_forms { NewReviewDialog }
+import ./ring_back_views { RingBackBadge }
 import ./run_strip { RunStrip }
 import ./wording
 import ../../src/holds
@@ -37,6 +38,7 @@ pub view CallRow(call: Call, coming: [Coming], season: Season) {
     </div>
     <div class="more">
       <WhyBack stage={call.standing.stage}/>
+      <RingBackBadge card={@card}/>
       if @card.is_mine and @card.contact is some(contact) { <ContactLinks contact={contact}/> }
       if call.latest_note is some(note) { <LatestNote line={note}/> }
     </div>

@@ -6,6 +6,7 @@ import ../../src/call_sheet { SheetRow }
 import ../../src/critics { Card }
 import ./contact { ContactLinks }
 import ./history_views { LatestNote }
+import ./ring_back_views { RingBackBadge }
 import ./sheet_buttons {
   AwaitedButtons, CriticButtons, Errand, InviteButtons, TheyKnowButton, Topic,
 }
@@ -26,6 +27,10 @@ pub view CriticRow(row: SheetRow, today: Date, on.ask: Errand) {
         <CriticButtons card={@card} on.ask={on.ask(value)}/>
       </div>
       <small class="muted">{wording.byline(@card)}</small>
+      <RingBackBadge card={@card} is_due={row.heading is :ring_back_now}/>
+      if row.cannot_wait {
+        <span class="badge danger">"Can't wait until then"</span>
+      }
       if @card.contact is some(contact) { <ContactLinks contact={contact}/> }
       if row.latest_note is some(note) { <LatestNote line={note}/> }
     </div>

@@ -68,9 +68,11 @@ view ColleagueSheet(id: Text) at "/calls/{id}" in SheetLayout {
 
 table title_of(heading: Heading) -> Str {
   :to_tell        => "To tell"
+  :ring_back_now  => "Ring back now"
   :to_invite      => "To invite"
   :review_overdue => "Review overdue"
   :ask_for_dates  => "Ask for dates"
+  :later          => "Later"
 }
 
 // The rows are in one list, so that a critic who moves to another heading keeps the focus.
