@@ -7,6 +7,8 @@ const local: zone.Zone = tzdata.load("Europe/London") else panic("tzdata has thi
 
 pub fn day_of(moment: Moment) -> Date { local.to_local(moment).date }
 
+pub fn time_of(moment: Moment) -> TimeOfDay { local.to_local(moment).time }
+
 // A time that the clocks skip is moved on an hour, and one that they repeat is taken at its first.
 pub fn moment_at(day: Date, of_day: TimeOfDay) -> Moment {
   match local.to_moment(zone.LocalTime { date: day, time: of_day }) {
@@ -16,8 +18,8 @@ pub fn moment_at(day: Date, of_day: TimeOfDay) -> Moment {
 
 // When the clock next reads the same, that many days later.
 pub fn days_after(moment: Moment, days: Int) -> Moment {
-  zone.LocalTime { date, time: of_day } = local.to_local(moment)
-  moment_at(date.plus_days(days) else panic("that's long before the year 9999"), of_day)
+  day = day_of(moment).plus_days(days) else panic("that's long before the year 9999")
+  moment_at(day, time_of(moment))
 }
 
 // Such as "Mon 9 Aug".

@@ -1,13 +1,31 @@
 // Putting a critic off until a time that they've asked for.
 import calls { Seen }
-import server/backend { Tx }
+import server/backend { Now, Tx }
 import ../share/edinburgh
 import ./access
-import ./agenda
+import ./agenda { Invite }
+import ./call_list
 import ./history
 import ./state { RingBack, State }
 
 const max_days_put_off = 30
+
+// An invitation's value now, and at the time that was asked about if that's still to come.
+pub data Cost { key show_id: Text, title: Text, until: Moment, value: Int, value_then: Int? }
+
+export query costs(db: State, now: Now, critic_id: Text, at: Moment?) -> List<Cost> {
+  _ = access.critic(db, critic_id)
+  agenda.of_critic(db, agenda.productions(db), critic_id, now).invitations.map(it => {
+    Invite { show_id, title, until, value, .. } = it
+    value_then = if at is some(then) and then > now {
+      some(call_list.outlook_of(db, access.run(db, show_id), critic_id, show_id, then).value)
+    } else {
+      none
+    }
+
+    Cost { show_id, title, until, value, value_then }
+  })
+}
 
 // Sets a critic's ring-back time, or changes the one that was seen.
 export mutation set(edit db: State, edit tx: Tx, critic_id: Text, seen: Seen<Moment?>, at: Moment) {

@@ -1,13 +1,14 @@
 import calls { Seen }
 import tasks
-import server/scenarios
+import test_tabs { BrowserTab, css }
+import server/scenarios { becomes_true, wait }
 import ./helpers { Festival, august, august_at, evening, in_festival, move_to }
 import ./holds
 import ./invitations
 import ./reviews
 import ./state { Review }
 
-with scenarios
+with scenarios, test_tabs
 
 const friday = august_at(13, 10)
 
@@ -104,5 +105,83 @@ test "of two people who set a time at once, one is told that it has changed" {
       expect statuses.sorted() == [200, 400] and office.history(a).size == 2
       expect office.card(a).ring_back == times[statuses.find(200) else never]
     })
+  })
+}
+
+// ## The form
+
+fn choose(tab: BrowserTab, day: Str, of_day: Str) {
+  tab.type("Day", day)
+  tab.type("Time", of_day)
+}
+
+test "the form shows what waiting costs, and saving it puts the critic under Later" {
+  in_festival(festival => {
+    Festival { office, a, .. } = festival
+    tab = office.ann.open_tab("/calls")
+    tab.click("Ring-back time for A")
+    expect tab.texts(css(".costs strong")) == ["Lear", "Hamlet"]
+    expect tab.texts(css(".costs .figure")) == ["5", "–", "3", "–"]
+    choose(tab, "2027-08-13", "10:00")
+    expect tab.texts(css(".costs .figure")) == ["5", "2", "3", "0"]
+    expect office.history(a) == ["Took them on"]
+
+    tab.click("Save")
+    expect office.card(a).ring_back == friday and office.history(a).size == 2
+    expect tab.texts(css(".sheet :is(h2, h3)"))
+      == ["To invite", "B", "Ask for dates", "C", "Later", "A"]
+  })
+}
+
+test "the form keeps a time that's refused, and says why" {
+  in_festival(festival => {
+    tab = festival.office.ann.open_tab("/calls")
+    tab.click("Ring-back time for B")
+    choose(tab, "2027-08-10", "11:00")
+    expect tab.texts(css(".costs .figure")) == ["5", "–", "3", "–"]
+    choose(tab, "2027-08-11", "19:30")
+    tab.click("Save")
+    expect tab.is_visible("The last chance for B is Wed 11 Aug, 19:30. Choose a time before that.")
+    tab.type("Time", "19:29")
+    expect tab.texts(css(".costs .figure")) == ["5", "0", "3", "3"]
+    tab.click("Save")
+    expect tab.texts(css(".ring-back")) == ["Ring back Wed 11 Aug, 19:29"]
+  })
+}
+
+test "a time is set, changed and cleared on the critic's own screen" {
+  in_festival(festival => {
+    Festival { office, c, .. } = festival
+    (tab, bos_tab) = (office.ann.open_tab("/critics/{c}"), office.bo.open_tab("/critics/{c}"))
+    expect bos_tab.is_visible("No time is set") and not bos_tab.is_visible("Set a time")
+    tab.click("Set a time")
+    expect tab.is_visible("They have no invitations that would lose by waiting.")
+    choose(tab, "2027-09-09", "12:00")
+    tab.click("Save")
+    expect becomes_true(3s, () => bos_tab.is_visible("Thu 9 Sep, 12:00"))
+
+    tab.click("Change the time")
+    expect tab.value("Day") == "2027-09-09" and tab.value("Time") == "12:00"
+    tab.type("Time", "09:00")
+    tab.click("Save")
+    expect tab.is_visible("Thu 9 Sep, 09:00")
+    for button in ["Change the time", "Clear"] { tab.click(button) }
+    expect tab.is_visible("No time is set") and office.history(c).size == 4
+  })
+}
+
+test "a form that's open doesn't save over a colleague's time without saying so" {
+  in_festival(festival => {
+    Festival { office, a, .. } = festival
+    tab = office.pat.open_tab("/calls/{festival.ann_id}")
+    tab.click("Ring-back time for A")
+    choose(tab, "2027-08-11", "19:30")
+    expect office.put_off(a, friday) is none
+    expect becomes_true(3s, () => tab.is_visible("It's set for Fri 13 Aug, 10:00."))
+    wait(1s)
+    tab.click("Save")
+    expect office.card(a).ring_back == friday
+    tab.click("Save")
+    expect office.card(a).ring_back == evening(11)
   })
 }

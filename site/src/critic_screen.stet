@@ -1,4 +1,5 @@
 // All that the office knows about one critic.
+import ../../share/edinburgh
 import ../../src/account
 import ../../src/call_list
 import ../../src/critics { Card, Season }
@@ -8,6 +9,7 @@ import ./critic_shows { CriticShows }
 import ./history_views { History }
 import ./holder { HandOverMenu, HolderName, LetGoButton, TakeButton }
 import ./layout { EditButton, Shell }
+import ./ring_back_views { RingBackDialog }
 import ./wording
 import ../../src/history
 
@@ -43,6 +45,7 @@ view CriticScreen(id: Text, before: Text? = none) at "/critics/{id}" in Shell {
 
 view Facts(card: Card, season: Season, is_publicist: Bool) {
   var is_changing_dates = false
+  var is_putting_off = false
 
   <dl class="facts">
     <div>
@@ -71,7 +74,19 @@ view Facts(card: Card, season: Season, is_publicist: Bool) {
         <dd><button class="small" on.click={@is_changing_dates = true}>"Change dates"</button></dd>
       }
     </div>
+    <div>
+      <dt>"Ring back"</dt>
+      <dd>{card.ring_back.map(at => edinburgh.moment_text(at)) else "No time is set"}</dd>
+      if card.may_chase {
+        <dd>
+          <button class="small" on.click={@is_putting_off = true}>
+            if card.ring_back is none { "Set a time" } else { "Change the time" }
+          </button>
+        </dd>
+      }
+    </div>
   </dl>
+  if @is_putting_off { <RingBackDialog key={card.id} card={card} on.close={@is_putting_off = false}/> }
   if @is_changing_dates {
     <DatesDialog card={card} season={season} on.close={@is_changing_dates = false}/>
   }

@@ -17,7 +17,7 @@ pub fn Topic.new(card: Card, show_id: Str, title: Str, stage: Stage) -> Topic {
   Topic { title, standing: Standing { critic_id: card.id, show_id, stage } }
 }
 
-pub type Errand = note | dates | all_shows | book(Topic) | review(Topic)
+pub type Errand = note | dates | ring_back | all_shows | book(Topic) | review(Topic)
 
 pub view CriticButtons(card: Card, on.ask: Errand) {
   if card.holder is none {
@@ -33,6 +33,10 @@ pub view CriticButtons(card: Card, on.ask: Errand) {
     </button>
   }
   if card.may_chase {
+    <button class="ghost small" aria-label="Ring-back time for {card.name}" on.click={on.ask(:ring_back)}>
+      <Icon name={icons.alarm_clock}/>
+      "Ring back…"
+    </button>
     <menus.Menu aria-label="More for {card.name}" class="ghost icon small">
       view label() { <Icon name={icons.ellipsis}/> }
       <menus.MenuItem on.click={on.ask(:note)}>"Add a note"</menus.MenuItem>

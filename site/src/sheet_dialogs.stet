@@ -10,6 +10,7 @@ import ./critic_forms { DatesDialog }
 import ./critic_shows
 import ./history_views { NoteDialog }
 import ./review_forms { NewReviewDialog }
+import ./ring_back_views { RingBackDialog }
 import ./sheet_buttons { AwaitedButtons, Errand, InviteButtons, TheyKnowButton, Topic }
 
 // `shown` is the critic as their row had them.
@@ -20,6 +21,7 @@ pub view SheetDialog(shown: Card, errand: Errand, season: Season, on.ask: Errand
   match errand {
     :note => <NoteDialog card={@card} on.close={on.close()}/>
     :dates => <DatesDialog card={@card} season={season} on.close={on.close()}/>
+    :ring_back => <RingBackDialog key={@card.id} card={@card} on.close={on.close()}/>
     :all_shows => <AllShowsDialog card={@card} on.ask={on.ask(value)} on.close={on.close()}/>
     :book(topic) => <TopicDialog
       name={@card.name}

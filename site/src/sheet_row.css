@@ -10,8 +10,8 @@
 .critic :global(p) { max-width: none; margin: 0 }
 
 .who { display: grid; gap: 0.35rem; justify-items: start; font-size: 0.9rem }
-.name { display: flex; align-items: center; gap: 0.5rem }
-.who h3 { font-size: 1.05rem }
+.name { display: flex; flex-wrap: wrap; align-items: center; gap: 0 0.5rem; width: 100% }
+.name h3 { flex: 1 1 10rem; font-size: 1.05rem }
 
 .topics { display: grid; gap: 0.6rem }
 .topics > .link { justify-self: start }
