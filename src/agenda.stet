@@ -96,7 +96,7 @@ fn invitation(db: State, show: Production, critic_id: Str, now: Moment) -> Invit
   Production { show_id, title, run } = show
   stage = db.stage_of(critic_id, show_id)
   if not stage.is_on_call_list() { return none }
-  outlook = call_list.outlook_of(db, run, critic_id, show_id, now)
+  outlook = call_list.outlook_of(db, run, critic_id, show_id, now, lists_chances: false)
   Invite { show_id, title, stage, value: outlook.value, until: try outlook.last_call }
 }
 

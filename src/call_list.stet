@@ -139,8 +139,9 @@ spec fn is_right(it: Outlook, db: State, critic_id: Str, show_id: Str, now: Mome
     and worth.is_last_call(db, critic_id, show_id, now, it.last_call)
 }
 
-// The caller passes the show's run, so that it's gathered once for all the critics.
-pub fn outlook_of(db: State, run: Run, critic_id: Str, show_id: Str, now: Moment) -> Outlook {
+// The caller passes the show's run, so that it's gathered once for all the critics. Listing the
+// chances takes most of the time, so a caller that shows none can leave them out.
+pub fn outlook_of(db: State, run: Run, critic_id: Str, show_id: Str, now: Moment, lists_chances: Bool = true) -> Outlook {
   proved require is_run_of(run, db, show_id)
   claim if succeeds and db.is_valid() { is_right(result, db, critic_id, show_id, now) }
 
@@ -182,7 +183,7 @@ pub fn outlook_of(db: State, run: Run, critic_id: Str, show_id: Str, now: Moment
     }
   }
 
-  found = outlook(run, diary, now)
+  found = outlook(run, diary, now, lists_chances: lists_chances)
 
   // This is the performance that the value is counted from.
   prove if db.is_valid() and run.earliest(diary, now) is some(first) {
@@ -198,12 +199,12 @@ pub fn outlook_of(db: State, run: Run, critic_id: Str, show_id: Str, now: Moment
   found
 }
 
-pub fn outlook(run: Run, diary: Diary, now: Moment) -> Outlook {
+pub fn outlook(run: Run, diary: Diary, now: Moment, lists_chances: Bool = true) -> Outlook {
   // Nobody who is worth something is shown as too late, and no time to give up has already passed.
   claim (result.value > 0) == (result.last_call is not none)
   claim if result.last_call is some(last) { last > now }
 
-  open = run.performances.filter(performance => run.can_attend(diary, performance, now))
+  open = run.performances.filter(performance => lists_chances and run.can_attend(diary, performance, now))
   chances = open.map(performance => Chance {
     starts: performance.starts,
     review_day: timing.review_day(performance.day, diary.days_to_publish),

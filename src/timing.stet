@@ -96,8 +96,12 @@ pub fn Run.last_call(self, diary: Diary, now: Moment) -> Moment? {
     none => every other in @performances { not @would_sell(diary, other, now) }
   }
 
+  // A review has something to sell just when it's in time for the last night.
+  going_ahead = @performances.filter(performance => not performance.is_canceled)
+  last_night = try going_ahead.max_by(performance => performance.day.day_number())
   useful = @performances.filter(performance => {
-    @can_attend(diary, performance, now) and @left_after(performance.day, diary.days_to_publish) > 0
+    is_left(last_night, performance.day, diary.days_to_publish)
+      and @can_attend(diary, performance, now)
   })
 
   useful.map(performance => performance.starts).max()

@@ -1,5 +1,5 @@
 #!/usr/bin/env python3
-"""Fills the built server with a large agency's festival, and checks its call list and refusals."""
+"""Fills the built server with a large agency's festival, and checks its call lists, sheets and refusals."""
 import datetime
 import json
 import os
@@ -69,6 +69,28 @@ def add_critic(number):
     return max(0, NIGHTS - 1 - first_night - days_to_publish)
 
 
+def check_sheet(show_id, calls):
+    """Nobody holds anyone, so Not taken has all the critics who are worth something."""
+    started = time.monotonic()
+    rows = timed("call_sheet/rows", whose="untaken")
+    assert time.monotonic() - started < 1
+    worthwhile = [row for row in calls if row["outlook"]["value"] > 0]
+    assert [row["card"]["id"] for row in rows] == [row["card"]["id"] for row in worthwhile]
+    for row, listed in zip(rows, worthwhile):
+        figures = (listed["outlook"]["value"], listed["outlook"]["last_call"])
+        assert [(it["value"], it["until"]) for it in row["agenda"]["invitations"]] == [figures] * SHOWS
+
+    # All but the last are put off until the morning of the first night.
+    morning = f"{DAYS[0]}T08:00:00Z"
+    for row in rows[:-1]:
+        call("ring_backs/set", critic_id=row["card"]["id"], seen=None, at=morning)
+    headings = [row["heading"] for row in timed("call_sheet/rows", whose="untaken")]
+    assert headings == ["to_invite"] + ["later"] * (len(rows) - 1)
+    for show in timed("shows/list") + [timed("shows/one", id=show_id)]:
+        assert [it["critic_id"] for it in show["next_calls"]] == [rows[-1]["card"]["id"]]
+    assert len(timed("ring_backs/costs", critic_id=rows[0]["card"]["id"], at=morning)) == SHOWS
+
+
 def book_and_cancel(show_id, critic_ids):
     """Books the critics for the show's last night, and cancels that."""
     starts = call("performances/calendar", show_id=show_id)["listings"][-1]["starts"]
@@ -115,6 +137,7 @@ def check():
     assert [row["outlook"]["value"] for row in calls] == values
     worth_chasing = sum(value > 0 for value in values)
     assert [show["worth_chasing"] for show in timed("shows/list")] == [worth_chasing] * SHOWS
+    check_sheet(show_ids[0], calls)
     check_reminders(show_ids)
 
 

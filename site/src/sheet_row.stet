@@ -20,7 +20,7 @@ pub view CriticRow(row: SheetRow, today: Date, on.ask: Errand) {
   live extra = @invitations.size - invitations_at_first
   var is_expanded = false
 
-  <li class="critic" tabindex="-1">
+  <div class="critic">
     <div class="who">
       <div class="name">
         <h3><a href="/critics/{@card.id}">{@card.name}</a></h3>
@@ -70,7 +70,7 @@ pub view CriticRow(row: SheetRow, today: Date, on.ask: Errand) {
         </div>
       }
     </div>
-  </li>
+  </div>
 }
 
 view CancellationLine(card: Card, cancellation: Cancellation) {

@@ -2,6 +2,5 @@
 .sheets :global([aria-current]) { border-color: var(--primary); background: var(--selected) }
 .colleague { max-width: 7.5rem; overflow: hidden; text-overflow: ellipsis; white-space: nowrap }
 .sheet { display: block; padding: 0; list-style: none }
-.divider { padding-block: 2rem 0.75rem }
-.divider h2 { font: 700 1.35rem/1.2 var(--font-heading) }
-.divider:first-child { padding-top: 0 }
+.divider { margin: 0; padding-block: 2rem 0.75rem; font: 700 1.35rem/1.2 var(--font-heading) }
+.divider.first { padding-top: 0 }

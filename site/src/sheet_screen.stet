@@ -75,17 +75,20 @@ table title_of(heading: Heading) -> Str {
   :later          => "Later"
 }
 
-// The rows are in one list, so that a critic who moves to another heading keeps the focus.
+// The rows are in one list, so that a critic who moves to another heading keeps the focus. Only
+// those near the window are drawn, since 400 would take a second.
 view Sheet(rows: [SheetRow], season: Season, if_empty: Str) {
   var asking: (Card, Errand)? = none
 
   if rows.is_empty() { <Empty title="Nobody to call"><p>{if_empty}</p></Empty> }
   <ol class="sheet" aria-label="Calls">
-    for i, row in rows key row.card.id {
-      if i == 0 or rows[i - 1].heading != row.heading {
-        <li class="divider"><h2>{title_of(row.heading)}</h2></li>
-      }
-      <CriticRow row={row} today={season.today} on.ask={@asking = (row.card, value)}/>
+    for i, row in rows key row.card.id row_height 200 {
+      <li tabindex="-1">
+        if i == 0 or rows[i - 1].heading != row.heading {
+          <h2 class="divider" class.first={i == 0}>{title_of(row.heading)}</h2>
+        }
+        <CriticRow row={row} today={season.today} on.ask={@asking = (row.card, value)}/>
+      </li>
     }
   </ol>
   if @asking is some((card, errand)) {
