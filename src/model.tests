@@ -1,17 +1,19 @@
 // Runs the real server beside a plain model of NOTES.md. After each random step, the two have to
-// agree on whether it was allowed, and on every call list, and a refusal has to leave the critic as
-// they were. The model shares no code with the server.
+// agree on whether it was allowed, and on every call list and sheet, and a refusal has to leave the
+// critic as they were. The model shares no code with the server.
 import calls { Edit, Seen }
 import random
 import time { TimeOfDay }
 import server/scenarios { TestClient, move_clock }
 import ./call_list
+import ./call_sheet { Whose }
 import ./critics
-import ./helpers { Office, august, clock, evening, in_office }
+import ./helpers { Office, august, august_at, clock, evening, in_office }
 import ./holds
 import ./invitations { Standing }
 import ./performances
 import ./reviews
+import ./ring_backs
 import ./shows
 import ./state { FreeDays, Review, Stage, Title }
 
@@ -47,6 +49,9 @@ type Action =
   | delete_performance
   | delete_show
   | delete_critic
+  | clear_dates
+  | put_off
+  | clear_ring_back
 
 // An action ignores the parts that it doesn't need. Whatever is deleted is entered again at once.
 data Step { action: Action, person: Person, writer: Writer, play: Play, day: Int }
@@ -60,6 +65,7 @@ data Model {
   free: Set<(Writer, Int)> = Set(),
   holders: Map<Writer, Person> = Map(),
   progress: Map<(Writer, Play), Progress> = Map(),
+  ring_backs: Map<Writer, Moment> = Map(),
 }
 
 fn Model.at(self, writer: Writer, play: Play) -> Progress {
@@ -100,7 +106,17 @@ fn Model.apply(edit self, step: Step) -> Bool {
 
       _ = @free.swap_remove((writer, day))
     }
-    else => @progress[(writer, play)] = @next(step) else return false
+    :clear_dates => {
+      if Play.all.any(it => @at(writer, it) is :booked(seat) and seat >= @today) { return false }
+      for each_day in 1..=31 { _ = @free.swap_remove((writer, each_day)) }
+    }
+    :put_off if day < @today or @is_too_late(writer, starts(play, day)) => return false
+    :put_off => @ring_backs[writer] = starts(play, day)
+    :clear_ring_back => _ = @ring_backs.swap_remove(writer)
+    else => {
+      @progress[(writer, play)] = @next(step) else return false
+      if action is :book | :decline and @is_due(writer) { _ = @ring_backs.swap_remove(writer) }
+    }
   }
 
   true
@@ -139,6 +155,7 @@ fn Model.delete_critic(edit self, writer: Writer) -> Bool {
   for play in Play.all { @progress[(writer, play)] = :open }
   for day in run_days { _ = @free.add((writer, day)) }
   _ = @holders.swap_remove(writer)
+  _ = @ring_backs.swap_remove(writer)
   true
 }
 
@@ -199,6 +216,93 @@ fn Model.stage(self, writer: Writer, play: Play) -> Stage {
   }
 }
 
+// ## The sheets
+
+// Each of a critic's invitations, as its value, its "chase until" time and its title.
+fn Model.invitations(self, writer: Writer) -> List<(Int, Moment, Text)> {
+  var found = List<(Int, Moment, Text)>()
+  for play in Play.all {
+    for row in @call_list(play) {
+      if row.name == writer.name and row.value > 0 {
+        found.push((row.value, row.until else never, Text(play.title)))
+      }
+    }
+  }
+
+  found.sorted_by(it => (-it.0, it.1))
+}
+
+fn Model.is_too_late(self, writer: Writer, at: Moment) -> Bool {
+  invited = @invitations(writer)
+  not invited.is_empty() and invited.all(it => it.1 <= at)
+}
+
+fn Model.is_due(self, writer: Writer) -> Bool {
+  @ring_backs.get(writer) is some(at) and at < august_at(@today, 10)
+}
+
+// A row of a sheet.
+data Entry {
+  name: Text,
+  heading: Text,
+  ring_back: Moment?,
+  cannot_wait: Bool,
+  to_tell: List<Moment>,
+  overdue: List<(Text, Int)>,
+  invited: List<(Int, Moment, Text)>,
+}
+
+// Returns a critic's row with its place on the sheet, or none if they aren't listed.
+fn Model.entry(self, writer: Writer) -> (Entry, (Int, Int, Int))? {
+  var to_tell = List<Moment>(), late = List<(Int, Text, Int)>(), is_wanted = false
+  for play in Play.all {
+    going_ahead = run_days.filter(day => not @canceled.has((play, day)))
+    left = going_ahead.count(day => day > @today)
+    progress = @at(writer, play)
+    if progress is :bumped(day) { to_tell.push(starts(play, day)) }
+    if progress is :booked(day) and day + writer.delay < @today and left > 0 {
+      late.push((day + writer.delay, Text(play.title), left))
+    }
+
+    if progress is :open | :bumped(_) | :missed(_) and going_ahead.any(day => day >= @today) {
+      is_wanted = true
+    }
+  }
+
+  to_tell.sort()
+  late.sort()
+  (invited, ring_back) = (@invitations(writer), copy @ring_backs.get(writer))
+  cannot_wait = ring_back is some(at) and @is_too_late(writer, at)
+  (heading, place) = if not to_tell.is_empty() {
+    ("to_tell", (1, 0, to_tell[0].ms()))
+  } else if ring_back is some(at) and @is_due(writer) {
+    ("ring_back_now", (2, 0, at.ms()))
+  } else if ring_back is some(at) and not cannot_wait {
+    ("later", (6, 0, at.ms()))
+  } else if not invited.is_empty() {
+    ("to_invite", (3, -invited[0].0, invited[0].1.ms()))
+  } else if not late.is_empty() {
+    ("review_overdue", (4, 0, late[0].0))
+  } else if is_wanted and not @free.any(it => it.0 == writer) {
+    ("ask_for_dates", (5, 0, 0))
+  } else {
+    return none
+  }
+
+  overdue = late.map(it => (copy it.1, it.2))
+  (Entry { name: writer.name, heading, ring_back, cannot_wait, to_tell, overdue, invited }, place)
+}
+
+fn Model.sheet(self, holder: Person?) -> List<Entry> {
+  held = Writer.all.filter(writer => @holders.get(writer) == holder)
+  held.filter_map(writer => @entry(writer)).sorted_by(it => (it.1, copy it.0.name)).map(it => it.0)
+}
+
+fn Model.ring_first(self, play: Play) -> List<Text> {
+  later = Writer.all.filter(it => @entry(it)?.0.heading == "later").map(it => Text(it.name))
+  @call_list(play).filter(row => row.value > 0 and not later.has(row.name)).map(row => row.name)
+}
+
 // ## The server
 
 // The ids are in the order of Play.all and Writer.all.
@@ -210,6 +314,7 @@ fn Served.apply(self, model: Model, step: Step) -> Bool {
   client = [copy @office.pat, copy @office.ann, copy @office.bo][Int(person)]
   (critic_id, show_id) = (@critic_ids[Int(writer)], @show_ids[Int(play)])
   seen = Seen.of(Standing { critic_id, show_id, stage: model.stage(writer, play) })
+  ring_back = Seen.of(copy model.ring_backs.get(writer))
   reply = match action {
     :take_on => client.post_call(Server.holds.take_on(critic_id))
     :let_go => client.post_call(Server.holds.let_go(critic_id))
@@ -226,6 +331,11 @@ fn Served.apply(self, model: Model, step: Step) -> Bool {
     :delete_performance => client.post_call(Server.performances.delete(@listing(show_id, day)))
     :delete_show => client.post_call(Server.shows.delete(show_id, Seen.of(play.title)))
     :delete_critic => client.post_call(Server.critics.delete(critic_id, Seen.of(writer.name)))
+    :put_off => client.post_call(Server.ring_backs.set(critic_id, ring_back, starts(play, day)))
+    :clear_ring_back => client.post_call(Server.ring_backs.clear(critic_id, ring_back))
+    :clear_dates => client.post_call(
+      Server.critics.set_dates(critic_id, Edit.of(@office.card(critic_id).free_days, []))
+    )
     :toggle_date => {
       dates = @office.card(critic_id).free_days
       toggled = if dates.has(august(day)) {
@@ -283,6 +393,27 @@ fn Served.call_list(self, play: Play) -> List<Row> {
   })
 }
 
+fn Served.sheet(self, holder: Person?) -> List<Entry> {
+  (client, whose) = match holder {
+    some(person) => ([copy @office.pat, copy @office.ann, copy @office.bo][Int(person)], Whose.mine)
+    none => (copy @office.bo, Whose.untaken)
+  }
+
+  client.send(Server.call_sheet.rows(whose)).map(row => Entry {
+    name: row.card.name,
+    heading: row.heading.name,
+    ring_back: row.card.ring_back,
+    cannot_wait: row.cannot_wait,
+    to_tell: row.agenda.cancellations.map(it => it.starts),
+    overdue: row.agenda.overdue.map(it => (copy it.title, it.left)),
+    invited: row.agenda.invitations.map(it => (it.value, it.until, copy it.title)),
+  })
+}
+
+fn Served.ring_first(self, play: Play) -> List<Text> {
+  @office.bo.send(Server.shows.one(@show_ids[Int(play)])).next_calls.map(call => call.name)
+}
+
 // Most steps are the publicist's, and name a day near today or the one that's booked. Half are
 // what would come next for that critic. Otherwise nearly all would be refused.
 fn random_step(edit rng: random.Rng, model: Model) -> Step {
@@ -292,7 +423,7 @@ fn random_step(edit rng: random.Rng, model: Model) -> Step {
     :booked(_) => [Action.miss, :review, :cancel][rng.below(3)]
     :bumped(_) => [Action.delete_show, :delete_critic, :review, :book][rng.below(4)]
     :reviewed(_, _) => :remove_review
-    else => :book
+    else => [Action.book, :book, :book, :put_off][rng.below(4)]
   }
 
   Step {
@@ -310,7 +441,7 @@ fn random_step(edit rng: random.Rng, model: Model) -> Step {
 
 test "the server agrees with a plain model, over five busy days" {
   set_time_limit(5m)
-  seed = each(0..24)
+  seed = each(0..40)
   in_office(office => {
     show_ids = [copy office.show_id, office.add_show("Lear", run_days, Play.lear.start_time)]
     critic_ids = Writer.all.map(it => office.add_critic(it.name, run_days, it.delay))
@@ -333,6 +464,11 @@ test "the server agrees with a plain model, over five busy days" {
         }
 
         for play in Play.all { expect served.call_list(play) == model.call_list(play) }
+        for play in Play.all { expect served.ring_first(play) == model.ring_first(play) }
+        for holder in [none, some(Person.pat), some(:ann), some(:bo)] {
+          expect served.sheet(holder) == model.sheet(holder)
+        }
+
         expect served.stages(step.writer) == Play.all.map(play => model.stage(step.writer, play))
       }
 
