@@ -5,8 +5,10 @@ import unicode
 import ../share/edinburgh
 import ./access
 import ./call_list
+import ./reasons
 import ./state { Stage, State }
 import ./timing { Run }
+import ./worth
 
 // These are in the order that a sheet shows them.
 pub type Heading = to_tell | ring_back_now | to_invite | review_overdue | ask_for_dates | later
@@ -33,6 +35,8 @@ pub data Production { show_id: Text, title: Text, run: Run }
 
 // Every show, gathered once for all the critics.
 pub fn productions(db: State) -> List<Production> {
+  claim succeeds and are_all_shows(result, db)
+
   db.shows.all().keys().map(show_id => Production {
     show_id,
     title: access.show(db, show_id).details.title,
@@ -40,13 +44,68 @@ pub fn productions(db: State) -> List<Production> {
   })
 }
 
+pub spec fn are_all_shows(shows: [Production], db: State) -> Bool {
+  (every show in shows { call_list.is_run_of(show.run, db, show.show_id) })
+    and every show_id: Text {
+      if db.shows.row(show_id) is not none { shows.any(show => show.show_id == show_id) }
+    }
+}
+
+// Whether the saved rows are valid, and have this critic.
+pub spec fn is_on_file(db: State, critic_id: Str) -> Bool {
+  db.is_valid() and db.critics.row(critic_id) is not none
+}
+
 pub fn of_critic(db: State, shows: [Production], critic_id: Str, now: Moment) -> Agenda {
-  Agenda {
+  proved require are_all_shows(shows, db)
+  claim if is_on_file(db, critic_id) {
+    succeeds
+      and result.heading(now) == reasons.heading(db, critic_id, now)
+      and are_invitations(result.invitations, db, critic_id, now)
+  }
+
+  claim if is_on_file(db, critic_id) and succeeds {
+    every at: Moment {
+      (result.last_chance() is some(last) and last <= at)
+        != reasons.can_wait(db, critic_id, now, at)
+    }
+  }
+
+  found = Agenda {
     ring_back: db.ring_back_of(critic_id),
     cancellations: cancellations(db, shows, critic_id),
     invitations: invitations(db, shows, critic_id, now),
-    overdue: overdue(db, shows, critic_id, edinburgh.day_of(now)),
+    overdue: overdue(db, shows, critic_id, now),
     needs_dates: needs_dates(db, shows, critic_id, now),
+  }
+
+  proof if is_on_file(db, critic_id) { last_chance_is_right(found, db, critic_id, now) }
+  prove if is_on_file(db, critic_id) and found.ring_back is some(at) {
+    found.cannot_wait() != reasons.can_wait(db, critic_id, now, at)
+  }
+
+  found
+}
+
+proof fn last_chance_is_right(it: Agenda, db: State, critic_id: Str, now: Moment) {
+  require are_invitations(it.invitations, db, critic_id, now)
+  claim it.invitations.is_empty() != reasons.is_invited(db, critic_id, now)
+  claim every at: Moment {
+    (it.last_chance() is some(last) and last <= at) != reasons.can_wait(db, critic_id, now, at)
+  }
+
+  prove every one in it.invitations {
+    reasons.is_chance(db, critic_id, one.show_id, one.until, now)
+  }
+
+  prove if it.last_chance() is some(last) { it.invitations.any(one => one.until == last) }
+  prove every one in it.invitations { it.last_chance() is some(last) and one.until <= last }
+  prove every show_id: Text {
+    every starts: Moment {
+      if reasons.is_chance(db, critic_id, show_id, starts, now) {
+        it.last_chance() is some(last) and starts <= last
+      }
+    }
   }
 }
 
@@ -72,13 +131,22 @@ pub fn Agenda.heading(self, now: Moment) -> Heading? {
 
 // The ids of the critics who are under Later, on any sheet.
 pub fn under_later(db: State, now: Moment) -> List<Text> {
+  claim if db.is_valid() {
+    succeeds and every critic_id: Text {
+      result.has(critic_id) == (reasons.heading(db, critic_id, now) == Heading.later)
+    }
+  }
+
   shows = productions(db)
   db.ring_backs.all()
     .keys()
-    .filter(id => of_critic(db, shows, id, now).heading(now) is some(:later))
+    .filter(id => of_critic(db, shows, id, now).heading(now) == Heading.later)
 }
 
 fn cancellations(db: State, shows: [Production], critic_id: Str) -> List<Cancellation> {
+  proved require are_all_shows(shows, db)
+  claim result.is_empty() != reasons.is_to_tell(db, critic_id)
+
   found = shows.filter_map(show => {
     :bumped(starts) = db.stage_of(critic_id, show.show_id) else return none
     some(Cancellation { show_id: show.show_id, title: show.title, starts })
@@ -87,12 +155,63 @@ fn cancellations(db: State, shows: [Production], critic_id: Str) -> List<Cancell
   found.sorted_by(it => (it.starts, unicode.lower(it.title)))
 }
 
+// Every show whose call list has them with a value above 0 is listed, and no other is.
+pub spec fn are_invitations(listed: [Invite], db: State, critic_id: Str, now: Moment) -> Bool {
+  (every it in listed { is_invitation(it, db, critic_id, now) }) and every show_id: Text {
+    every starts: Moment {
+      if reasons.is_chance(db, critic_id, show_id, starts, now) {
+        listed.any(it => it.show_id == show_id)
+      }
+    }
+  }
+}
+
+// Its value and its "chase until" time are those that the show's call list is proved to have.
+spec fn is_invitation(it: Invite, db: State, critic_id: Str, now: Moment) -> Bool {
+  worth.is_to_be_booked(db, critic_id, it.show_id)
+    and it.value > 0
+    and worth.is_value(db, critic_id, it.show_id, now, it.value)
+    and worth.is_last_call(db, critic_id, it.show_id, now, it.until)
+}
+
 fn invitations(db: State, shows: [Production], critic_id: Str, now: Moment) -> List<Invite> {
-  found = shows.filter_map(show => invitation(db, show, critic_id, now))
-  found.sorted_by(it => (-it.value, it.until, unicode.lower(it.title)))
+  proved require are_all_shows(shows, db)
+  claim if is_on_file(db, critic_id) { succeeds and are_invitations(result, db, critic_id, now) }
+
+  by_show = shows.map(show => invitation(db, show, critic_id, now))
+  found = by_show.filter_map(it => it)
+  prove if is_on_file(db, critic_id) {
+    every it in found { is_invitation(it, db, critic_id, now) }
+  }
+
+  prove if is_on_file(db, critic_id) {
+    every i, show in shows {
+      every starts: Moment {
+        if reasons.is_chance(db, critic_id, show.show_id, starts, now) {
+          by_show[i] is some(it) and it.show_id == show.show_id and found.has(it)
+        }
+      }
+    }
+  }
+
+  prove if is_on_file(db, critic_id) { are_invitations(found, db, critic_id, now) }
+  spec unranked = found
+  ranked = found.sorted_by(it => (-it.value, it.until, unicode.lower(it.title)))
+  prove (every it in ranked { unranked.has(it) }) and every it in unranked { ranked.has(it) }
+  ranked
 }
 
 fn invitation(db: State, show: Production, critic_id: Str, now: Moment) -> Invite? {
+  proved require call_list.is_run_of(show.run, db, show.show_id)
+  claim if is_on_file(db, critic_id) {
+    succeeds and match result {
+      some(it) => it.show_id == show.show_id and is_invitation(it, db, critic_id, now)
+      none => every starts: Moment {
+        not reasons.is_chance(db, critic_id, show.show_id, starts, now)
+      }
+    }
+  }
+
   Production { show_id, title, run } = show
   stage = db.stage_of(critic_id, show_id)
   if not stage.is_on_call_list() { return none }
@@ -100,16 +219,38 @@ fn invitation(db: State, show: Production, critic_id: Str, now: Moment) -> Invit
   Invite { show_id, title, stage, value: outlook.value, until: try outlook.last_call }
 }
 
-fn overdue(db: State, shows: [Production], critic_id: Str, today: Date) -> List<Overdue> {
-  found = shows.filter_map(show => overdue_review(db, show, critic_id, today))
+fn overdue(db: State, shows: [Production], critic_id: Str, now: Moment) -> List<Overdue> {
+  proved require are_all_shows(shows, db)
+  claim if is_on_file(db, critic_id) {
+    succeeds
+      and result.is_empty() != any show_id: Text { reasons.is_overdue(db, critic_id, show_id, now) }
+  }
+
+  found = shows.filter_map(show => overdue_review(db, show, critic_id, now))
+  prove if is_on_file(db, critic_id) {
+    found.is_empty() != shows.any(show => reasons.is_overdue(db, critic_id, show.show_id, now))
+  }
+
+  prove if is_on_file(db, critic_id) {
+    every show_id: Text {
+      if reasons.is_overdue(db, critic_id, show_id, now) { db.shows.row(show_id) is not none }
+    }
+  }
+
   found.sorted_by(it => (it.review_day, unicode.lower(it.title)))
 }
 
-fn overdue_review(db: State, show: Production, critic_id: Str, today: Date) -> Overdue? {
+fn overdue_review(db: State, show: Production, critic_id: Str, now: Moment) -> Overdue? {
+  proved require call_list.is_run_of(show.run, db, show.show_id)
+  claim if is_on_file(db, critic_id) {
+    succeeds and (result is not none) == reasons.is_overdue(db, critic_id, show.show_id, now)
+  }
+
   Production { show_id, title, run } = show
   :booked(starts) = db.stage_of(critic_id, show_id) else return none
   seen = access.performance(db, show_id, starts).day
   review_day = timing.review_day(seen, access.critic(db, critic_id).days_to_publish)
+  today = edinburgh.day_of(now)
   left = run.left_after(today, 0)
   if review_day < today and left > 0 {
     Overdue { show_id, title, starts, review_day, left }
@@ -119,6 +260,11 @@ fn overdue_review(db: State, show: Production, critic_id: Str, today: Date) -> O
 }
 
 fn needs_dates(db: State, shows: [Production], critic_id: Str, now: Moment) -> Bool {
+  proved require are_all_shows(shows, db)
+  claim if is_on_file(db, critic_id) {
+    succeeds and result == reasons.needs_dates(db, critic_id, now)
+  }
+
   access.critic(db, critic_id).free_days.is_empty() and shows.any(show => {
     db.stage_of(critic_id, show.show_id).is_on_call_list()
       and show.run.performances.any(it => not it.is_canceled and it.starts > now)

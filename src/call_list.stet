@@ -132,7 +132,7 @@ pub spec fn is_run_of(run: Run, db: State, show_id: Str) -> Bool {
 }
 
 // Whether these are the value and the "chase until" time that the saved rows call for.
-spec fn is_right(it: Outlook, db: State, critic_id: Str, show_id: Str, now: Moment) -> Bool {
+pub spec fn is_right(it: Outlook, db: State, critic_id: Str, show_id: Str, now: Moment) -> Bool {
   opaque
 
   worth.is_value(db, critic_id, show_id, now, it.value)
@@ -141,9 +141,18 @@ spec fn is_right(it: Outlook, db: State, critic_id: Str, show_id: Str, now: Mome
 
 // The caller passes the show's run, so that it's gathered once for all the critics. Listing the
 // chances takes most of the time, so a caller that shows none can leave them out.
-pub fn outlook_of(db: State, run: Run, critic_id: Str, show_id: Str, now: Moment, lists_chances: Bool = true) -> Outlook {
+pub fn outlook_of(
+  db: State,
+  run: Run,
+  critic_id: Str,
+  show_id: Str,
+  now: Moment,
+  lists_chances: Bool = true,
+) -> Outlook {
   proved require is_run_of(run, db, show_id)
+  claim if db.is_valid() and db.critics.row(critic_id) is not none { succeeds }
   claim if succeeds and db.is_valid() { is_right(result, db, critic_id, show_id, now) }
+  claim if succeeds { (result.value > 0) == (result.last_call is not none) }
 
   diary = access.diary(db, critic_id, show_id)
 
@@ -204,7 +213,9 @@ pub fn outlook(run: Run, diary: Diary, now: Moment, lists_chances: Bool = true) 
   claim (result.value > 0) == (result.last_call is not none)
   claim if result.last_call is some(last) { last > now }
 
-  open = run.performances.filter(performance => lists_chances and run.can_attend(diary, performance, now))
+  open = run.performances.filter(
+    performance => lists_chances and run.can_attend(diary, performance, now)
+  )
   chances = open.map(performance => Chance {
     starts: performance.starts,
     review_day: timing.review_day(performance.day, diary.days_to_publish),

@@ -7,6 +7,7 @@ import ./account
 import ./agenda { Agenda, Heading, Production }
 import ./critics { Card }
 import ./history { Line }
+import ./reasons
 import ./state { database, State }
 
 pub type Whose = mine | untaken | colleague(Text)
@@ -30,6 +31,14 @@ export query colleagues(user: User) -> List<Colleague> {
 }
 
 export query rows(user: User, db: State, now: Now, whose: Whose) -> List<SheetRow> {
+  claim if db.is_valid() {
+    succeeds and match whose {
+      :mine => is_sheet(result, db, user.id, now)
+      :untaken => is_sheet(result, db, none, now)
+      :colleague(id) => is_sheet(result, db, id, now)
+    }
+  }
+
   caller = access.viewer(user)
   holder_id: Text? = match whose {
     :mine => caller.id
@@ -37,9 +46,57 @@ export query rows(user: User, db: State, now: Now, whose: Whose) -> List<SheetRo
     :colleague(id) => id
   }
 
+  of_holder(db, caller, holder_id, now)
+}
+
+// Each of this holder's critics who fits a heading is listed once, and nobody else is. A critic has
+// one holder or none, so they're on just one sheet.
+spec fn is_sheet(listed: [SheetRow], db: State, holder_id: Text?, now: Moment) -> Bool {
+  listed.all_distinct(row => row.card.id)
+    and (every critic_id: Text {
+      listed.any(row => row.card.id == critic_id)
+        == (db.critics.row(critic_id) is not none
+          and db.holds.row(critic_id)?.holder_id == holder_id
+          and reasons.heading(db, critic_id, now) is not none)
+    })
+    and every row in listed { is_right(row, db, now) }
+}
+
+spec fn is_right(row: SheetRow, db: State, now: Moment) -> Bool {
+  opaque
+
+  claim if result { reasons.heading(db, row.card.id, now) is not none }
+
+  reasons.heading(db, row.card.id, now) == row.heading
+    and agenda.are_invitations(row.agenda.invitations, db, row.card.id, now)
+}
+
+fn of_holder(db: State, caller: Caller, holder_id: Text?, now: Moment) -> List<SheetRow> {
+  claim if db.is_valid() { succeeds and is_sheet(result, db, holder_id, now) }
+
   productions = agenda.productions(db)
   held = db.critics.all().keys().filter(critic_id => db.holder_of(critic_id) == holder_id)
-  ranked(held.filter_map(critic_id => row_for(db, caller, productions, critic_id, now)))
+  var found = List<SheetRow>()
+  for done, critic_id in held {
+    invariant if db.is_valid() {
+      found.all_distinct(row => row.card.id)
+        and (every row in found { is_right(row, db, now) and held[..done].has(row.card.id) })
+        and every i in 0..done {
+          if reasons.heading(db, held[i], now) is not none {
+            found.any(row => row.card.id == held[i])
+          }
+        }
+    }
+
+    if row_for(db, caller, productions, critic_id, now) is some(row) { found.push(row) }
+  }
+
+  sheet = ranked(found)
+
+  // Sorting neither drops a row nor repeats one.
+  proof permutation_distinct(sheet, found, row => row.card.id)
+  prove (every row in sheet { found.has(row) }) and every row in found { sheet.has(row) }
+  sheet
 }
 
 // Returns none if there's no reason to ring them.
@@ -50,6 +107,14 @@ fn row_for(
   critic_id: Str,
   now: Moment,
 ) -> SheetRow? {
+  proved require agenda.are_all_shows(productions, db)
+  claim if agenda.is_on_file(db, critic_id) {
+    succeeds and match result {
+      some(row) => row.card.id == critic_id and is_right(row, db, now)
+      none => reasons.heading(db, critic_id, now) is none
+    }
+  }
+
   found = agenda.of_critic(db, productions, critic_id, now)
   heading = try found.heading(now)
   SheetRow {
@@ -62,6 +127,8 @@ fn row_for(
 }
 
 fn ranked(unranked: [SheetRow]) -> List<SheetRow> {
+  claim is_permutation(result, unranked)
+
   unranked.sorted_by(row => (Int(row.heading), urgency(row), unicode.lower(row.card.name)))
 }
 

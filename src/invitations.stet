@@ -26,6 +26,10 @@ export mutation book(edit db: State, edit tx: Tx, seen: Seen<Standing>, starts: 
     db.stage_of(seen.value.critic_id, seen.value.show_id) == Stage.booked(starts)
   }
 
+  claim if succeeds {
+    ring_backs.has_cleared_if_due(old db, db, seen.value.critic_id, tx.now)
+  }
+
   critic = critic_as_seen(db, tx, seen)
   Standing { critic_id, show_id, stage } = seen.value
   check_not_reviewed(critic, stage)
@@ -67,6 +71,10 @@ fn explain(obstacle: Obstacle, name: Str, when: Str) -> Text {
 
 // Takes a critic who has said no off the call list.
 export mutation decline(edit db: State, edit tx: Tx, seen: Seen<Standing>) {
+  claim if succeeds {
+    ring_backs.has_cleared_if_due(old db, db, seen.value.critic_id, tx.now)
+  }
+
   critic = critic_as_seen(db, tx, seen)
   if not seen.value.stage.is_on_call_list() {
     fail calls.invalid("{critic.name} isn't on the call list.")

@@ -4,7 +4,7 @@ import time
 import ../share/edinburgh
 import ./state { State }
 
-spec fn day_number(moment: Moment) -> Int { time.epoch_day(edinburgh.day_of(moment)) }
+pub spec fn day_number(moment: Moment) -> Int { time.epoch_day(edinburgh.day_of(moment)) }
 
 pub spec fn can_attend(
   db: State,

@@ -86,7 +86,9 @@ view Facts(card: Card, season: Season, is_publicist: Bool) {
       }
     </div>
   </dl>
-  if @is_putting_off { <RingBackDialog key={card.id} card={card} on.close={@is_putting_off = false}/> }
+  if @is_putting_off {
+    <RingBackDialog key={card.id} card={card} on.close={@is_putting_off = false}/>
+  }
   if @is_changing_dates {
     <DatesDialog card={card} season={season} on.close={@is_changing_dates = false}/>
   }

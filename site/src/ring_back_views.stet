@@ -12,7 +12,9 @@ import ./layout { Field, FormButtons }
 
 pub view RingBackBadge(card: Card, is_due: Bool = false) {
   if card.ring_back is some(at) {
-    <span class="badge ring-back" class.warning={is_due}>"Ring back {edinburgh.moment_text(at)}"</span>
+    <span class="badge ring-back" class.warning={is_due}>
+      "Ring back {edinburgh.moment_text(at)}"
+    </span>
   }
 }
 
@@ -35,7 +37,9 @@ pub view RingBackDialog(card: Card, on.close) {
         await on.close()
       }
     >
-      if card.ring_back is some(at) { <p class="muted">"It's set for {edinburgh.moment_text(at)}."</p> }
+      if card.ring_back is some(at) {
+        <p class="muted">"It's set for {edinburgh.moment_text(at)}."</p>
+      }
       <div class="fields">
         <Field label="Day" type="date" value={edit @day} required autofocus/>
         <Field label="Time" type="time" value={edit @of_day} required/>
@@ -74,6 +78,7 @@ view Costs(costs: [Cost], is_current: Bool) {
     now: it.value,
     then: if is_current { it.value_then } else { none },
   })
+
   live columns = [
     data_table.column("title", "Left to sell", sortable: false, cell_class: "wrap"),
     data_table.column("now", "Now", sortable: false, width: 64, numeric: true),
@@ -84,7 +89,13 @@ view Costs(costs: [Cost], is_current: Bool) {
   if costs.is_empty() {
     <p class="muted">"They have no invitations that would lose by waiting."</p>
   } else {
-    <data_table.Table table={@table} label="What waiting costs" cards={false} class="costs" style.max-height="45dvh">
+    <data_table.Table
+      table={@table}
+      label="What waiting costs"
+      cards={false}
+      class="costs"
+      style.max-height="45dvh"
+    >
       view cell(row, field) {
         match (field, row.then) {
           ("title", _) => {

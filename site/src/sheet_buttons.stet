@@ -33,7 +33,11 @@ pub view CriticButtons(card: Card, on.ask: Errand) {
     </button>
   }
   if card.may_chase {
-    <button class="ghost small" aria-label="Ring-back time for {card.name}" on.click={on.ask(:ring_back)}>
+    <button
+      class="ghost small"
+      aria-label="Ring-back time for {card.name}"
+      on.click={on.ask(:ring_back)}
+    >
       <Icon name={icons.alarm_clock}/>
       "Ring back…"
     </button>
