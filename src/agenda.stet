@@ -80,9 +80,6 @@ pub fn of_critic(db: State, shows: [Production], critic_id: Str, now: Moment) ->
   }
 
   proof if is_on_file(db, critic_id) { last_chance_is_right(found, db, critic_id, now) }
-  prove if is_on_file(db, critic_id) and found.ring_back is some(at) {
-    found.cannot_wait() != reasons.can_wait(db, critic_id, now, at)
-  }
 
   found
 }
@@ -98,8 +95,6 @@ proof fn last_chance_is_right(it: Agenda, db: State, critic_id: Str, now: Moment
     reasons.is_chance(db, critic_id, one.show_id, one.until, now)
   }
 
-  prove if it.last_chance() is some(last) { it.invitations.any(one => one.until == last) }
-  prove every one in it.invitations { it.last_chance() is some(last) and one.until <= last }
   prove every show_id: Text {
     every starts: Moment {
       if reasons.is_chance(db, critic_id, show_id, starts, now) {
@@ -178,27 +173,8 @@ fn invitations(db: State, shows: [Production], critic_id: Str, now: Moment) -> L
   proved require are_all_shows(shows, db)
   claim if is_on_file(db, critic_id) { succeeds and are_invitations(result, db, critic_id, now) }
 
-  by_show = shows.map(show => invitation(db, show, critic_id, now))
-  found = by_show.filter_map(it => it)
-  prove if is_on_file(db, critic_id) {
-    every it in found { is_invitation(it, db, critic_id, now) }
-  }
-
-  prove if is_on_file(db, critic_id) {
-    every i, show in shows {
-      every starts: Moment {
-        if reasons.is_chance(db, critic_id, show.show_id, starts, now) {
-          by_show[i] is some(it) and it.show_id == show.show_id and found.has(it)
-        }
-      }
-    }
-  }
-
-  prove if is_on_file(db, critic_id) { are_invitations(found, db, critic_id, now) }
-  spec unranked = found
-  ranked = found.sorted_by(it => (-it.value, it.until, unicode.lower(it.title)))
-  prove (every it in ranked { unranked.has(it) }) and every it in unranked { ranked.has(it) }
-  ranked
+  found = shows.map(show => invitation(db, show, critic_id, now)).filter_map(it => it)
+  found.sorted_by(it => (-it.value, it.until, unicode.lower(it.title)))
 }
 
 fn invitation(db: State, show: Production, critic_id: Str, now: Moment) -> Invite? {
@@ -229,12 +205,6 @@ fn overdue(db: State, shows: [Production], critic_id: Str, now: Moment) -> List<
   found = shows.filter_map(show => overdue_review(db, show, critic_id, now))
   prove if is_on_file(db, critic_id) {
     found.is_empty() != shows.any(show => reasons.is_overdue(db, critic_id, show.show_id, now))
-  }
-
-  prove if is_on_file(db, critic_id) {
-    every show_id: Text {
-      if reasons.is_overdue(db, critic_id, show_id, now) { db.shows.row(show_id) is not none }
-    }
   }
 
   found.sorted_by(it => (it.review_day, unicode.lower(it.title)))

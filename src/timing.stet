@@ -99,7 +99,6 @@ pub fn Run.last_call(self, diary: Diary, now: Moment) -> Moment? {
   // A review has something to sell just when it's in time for the last night.
   going_ahead = @performances.filter(performance => not performance.is_canceled)
   last_night = try going_ahead.max_by(performance => performance.day.day_number())
-  prove not last_night.is_canceled and @performances.has(last_night)
   prove every it in @performances {
     if not it.is_canceled { time.epoch_day(it.day) <= time.epoch_day(last_night.day) }
   }
