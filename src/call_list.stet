@@ -132,7 +132,7 @@ pub spec fn is_run_of(run: Run, db: State, show_id: Str) -> Bool {
 }
 
 // Whether these are the value and the "chase until" time that the saved rows call for.
-pub spec fn is_right(it: Outlook, db: State, critic_id: Str, show_id: Str, now: Moment) -> Bool {
+spec fn is_right(it: Outlook, db: State, critic_id: Str, show_id: Str, now: Moment) -> Bool {
   opaque
 
   worth.is_value(db, critic_id, show_id, now, it.value)
