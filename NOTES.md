@@ -1,15 +1,14 @@
 # Notes
 
 ## Open questions
-- Should a critic whose dates have all passed go under Ask for dates? The ticket says "no dates entered", so for now they don't, and they may be on no sheet.
-- When a booking or a no clears a ring-back time, should the history say so? For now it has just the line about the booking or the no.
+- Should an assistant's search by phone number or email address find critics whom they don't hold? The ticket says that "Find a critic" looks through the whole list, but contact details are only for a critic's holder and publicists, and a search for part of one would give the rest away a character at a time. So for now it doesn't, and the page says so. An assistant who is rung by someone else's critic, or by one whom nobody holds, has to search by name or outlet, or ask a publicist.
 
 ## Rules that always hold
 
 ### Who may see and do what
 - A visitor sees nothing. Nobody joins without a publicist's invitation.
 - Everyone on the team sees every show, performance, critic, booking, review, note, ring-back time and sheet of calls.
-- A critic's phone number and email address are seen only by their holder and by publicists.
+- A critic's phone number and email address are seen only by their holder and by publicists. They make no difference to what anyone else's search finds.
 - Only a publicist enters or changes shows, performances and critics. The one exception is that a critic's holder may change the dates that they can attend.
 - Only a critic's holder, or a publicist, records anything about them.
 - Only a publicist invites people, gives roles and disables accounts. Publicists can demote or disable each other, but not themselves.
@@ -44,6 +43,10 @@
 - Each critic who fits a heading is on just one sheet, once: their holder's, or else Not taken.
 - A value or a "chase until" on a sheet is the one on that show's call list.
 - Putting a critic off never hides them while they're still to be told of a cancellation, or when their last chance would pass meanwhile, whatever has changed since.
+
+### Finding a critic
+- A critic who's found appears once, with the same heading, values and times as on their sheet.
+- Searching changes nothing that's saved.
 
 ### Ringing back
 - A critic has at most one ring-back time, for all the shows. Only their holder or a publicist sets, changes or clears it, and each of those writes a line in their history.
@@ -81,10 +84,16 @@
   3. Later, shown at the foot: that time is still to come, earliest first. If their last chance is at or before it, they go under To invite instead, marked as unable to wait.
   4. To invite: they have an invitation. They're ranked by the value and the "chase until" of their first.
   5. Review overdue: a review is overdue, and would sell something if it came out today. The longest overdue comes first.
-  6. Ask for dates: they have no dates entered, and are on the call list of a show with an uncanceled performance to come.
+  6. Ask for dates: they have no dates entered, and are on the call list of a show with an uncanceled performance to come. A critic whose dates have all passed doesn't go here, since they may have left town.
 - Under any heading, a row has their contact details if the reader may see them, their latest note, ring-back time, cancellations to tell, such overdue reviews, and first three invitations. The rest are a click away, and so are their other shows.
 - Anyone can switch to Not taken, or to the sheet of anyone on the team who hasn't been disabled. So assistants see the names of all their colleagues, including those who are only invited.
 - The 30 days for a ring-back time end at the same time on Edinburgh's clock, even if the clocks change meanwhile.
 - The form for a ring-back time shows each invitation's value now and at that time. Saving the time that's already there writes no line.
+- A booking or a no that clears a ring-back time writes no extra line in the history.
 - Moving a booking counts as booking them, and so clears a ring-back time that has come. Getting a booking back by removing a review doesn't.
 - A show's call list shows ring-back times, which don't affect its order or its values. "Ring these first" leaves out critics who are under Later, and says who holds the rest.
+- While "Find a critic", at the top of Calls, has more than spaces in it, the critics found take the sheet's place. It looks through the whole list, including critics who fit no heading. Switching sheets leaves the text, and only changes which sheet comes back when it's emptied.
+- Part of a name, an outlet or an email address finds a critic, and the text has to be within one of those. Capitals, accents, spaces at either end, repeated spaces, invisible marks and the shape of a quote or a dash make no difference.
+- Part of a phone number finds them too, from four digits as typed, so "+44 13" is enough. Spaces, dashes and brackets make no difference. A leading +44, or +44 (0), counts as 0, whether typed or saved, and so does one that leads a second number in the same field.
+- The critics found go by name and then outlet, ignoring capitals and accents. Each has their row from the sheet, with who holds them and their heading, or "No call needed". If nobody is found, the page says so.
+- What's typed in "Find a critic" may be someone's number, so it isn't put in the page's address or stored on the device.
