@@ -1,0 +1,86 @@
+import ./state { Contact, CriticName, Label }
+
+fn critic(name: CriticName = "Lyn", outlet: Label = "", contact: Contact? = none) -> Card {
+  Card {
+    id: "1",
+    name,
+    outlet,
+    days_to_publish: 0,
+    free_days: [],
+    contact,
+    holder: none,
+    ring_back: none,
+    is_mine: false,
+    may_chase: contact is not none,
+  }
+}
+
+fn finds_phone(typed: Str, phone: Str) -> Bool {
+  Search(typed).finds(critic(contact: Contact { phone: Label.of(phone) else never }))
+}
+
+test "part of a name, an outlet or an address is enough, however it's typed" {
+  zoe = critic("Zoë O'Neill", "Café Society", Contact { email: "Desk@Example.com" })
+  for typed in [
+    "zoe",
+    "ZOË",
+    "zoe\u{308}",
+    " oe o ",
+    "o\u{2019}néill",
+    "cafe  soc",
+    "\u{a0}DESK@ex",
+  ] {
+    expect Search(typed).finds(zoe)
+  }
+
+  for typed in ["zoey", "zoeo", "neill cafe", "society desk", "desk @", "desk@example.org"] {
+    expect not Search(typed).finds(zoe)
+  }
+}
+
+test "text with nothing to look for finds nobody" {
+  typed = each("", "   ", "\u{200b}", "\u{301}")
+  expect not Search(typed).finds(critic(contact: Contact {}))
+}
+
+test "a number is found however either side writes it" {
+  spellings: [Str] = [
+    "07700900123",
+    "(07700) 900-123",
+    "+447700900123",
+    " +44 (0)7700 900123",
+    "(+44) [0] 7700\u{2013}900\u{2212}123",
+    "\u{202a}+44\u{a0}7700\u{a0}900\u{2011}123\u{202c}",  // as a phone copies it
+  ]
+
+  for saved in spellings {
+    for typed in spellings { expect finds_phone(typed, saved) }
+    expect finds_phone("0770", saved) and finds_phone("0 1-2 3", saved)
+    expect not finds_phone("07700 900124", saved) and not finds_phone("007700", saved)
+  }
+}
+
+test "a number needs four digits, which are counted as they're typed" {
+  for typed in ["0131", "+44 13", "+44 (0)1", "49-60"] {
+    expect finds_phone(typed, "0131 496 0123")
+  }
+
+  for typed in ["013", "(013) ", "+44 1", "+44 (0)", "+44", "----", "( ) "] {
+    expect not finds_phone(typed, "0131 496 0123")
+  }
+}
+
+test "a name, an outlet or an address needs no more digits than it has" {
+  expect Search("4").finds(critic(outlet: "Radio 4"))
+  expect Search("123").finds(critic(contact: Contact { email: "lyn123@example.com" }))
+}
+
+expect not finds_phone("lyn0123@example.com", "0131 496 0123")
+expect not finds_phone("0123", "")
+
+// Only +44 counts as 0.
+expect not finds_phone("44 131 496", "0131 496 0123")
+expect not finds_phone("0212 555", "+1 212 555 0123")
+expect finds_phone("+1 (212) 555", "+1 212 555 0123")
+expect finds_phone("4496", "0131 449 6012")
+expect finds_phone("07700 900123", "0131 496 0123 or +44 7700 900123")
