@@ -3,6 +3,7 @@ import server/access_test { Customer }
 import server/scenarios { TestClient, anonymous }
 import server/two_worlds
 import ./account { joined, signed_in }
+import ./call_sheet
 import ./critics { CriticDetails }
 import ./helpers { august, clock, critic_details, evening, open_office }
 import ./holds { Holding }
@@ -56,6 +57,10 @@ test "an assistant can't tell how to reach a critic whom another holds" with sce
       () => office.pat.post_call(Server.critics.update(lyn, new_contact(1))),
       () => office.pat.post_call(Server.critics.update(lyn, new_contact(2))),
     )
+    for guess in ["07700 900001", "0002", "lyn1@", "lyn2@example.com", "Lyn"] {
+      _ = office.bo.post_call(Server.call_sheet.find(guess))
+    }
+
     try_the_rest([office.bo, anonymous()], office.show_id, lyn)
   })
 }

@@ -1,4 +1,5 @@
-// The calls that one person has to make, for all the shows, with a row for each critic.
+// The calls that one person has to make, for all the shows, with a row for each critic. A
+// search gives the same rows.
 import unicode
 import server/backend { Now, User }
 import ./access
@@ -8,13 +9,16 @@ import ./agenda { Agenda, Heading, Production }
 import ./critics { Card }
 import ./history { Line }
 import ./reasons
+import ./search
+import ./search { Search }
 import ./state { database, State }
 
 pub type Whose = mine | untaken | colleague(Text)
 
+// `heading` is none if there's no reason to ring them. Only a search gives such a row.
 pub data SheetRow {
   card: Card,
-  heading: Heading,
+  heading: Heading?,
   cannot_wait: Bool,
   agenda: Agenda,
   latest_note: Line?,
@@ -49,6 +53,15 @@ export query rows(user: User, db: State, now: Now, whose: Whose) -> List<SheetRo
   of_holder(db, caller, holder_id, now)
 }
 
+// Looks through the whole list. The rows are in order of name, and then of outlet.
+export query find(user: User, db: State, now: Now, typed: Text) -> List<SheetRow> {
+  wanted = Search(typed)
+  cards = critics.list(user, db).filter(card => wanted.finds(card))
+  productions = agenda.productions(db)
+  found = cards.map(card => row_for(db, productions, card, now))
+  found.sorted_by(row => (search.plain(row.card.name), search.plain(row.card.outlet)))
+}
+
 // Each of this holder's critics who fits a heading is listed once, and nobody else is. A critic has
 // one holder or none, so they're on just one sheet.
 spec fn is_sheet(listed: [SheetRow], db: State, holder_id: Text?, now: Moment) -> Bool {
@@ -65,7 +78,7 @@ spec fn is_sheet(listed: [SheetRow], db: State, holder_id: Text?, now: Moment) -
 spec fn is_right(row: SheetRow, db: State, now: Moment) -> Bool {
   opaque
 
-  claim if result { reasons.heading(db, row.card.id, now) is not none }
+  claim if result { reasons.heading(db, row.card.id, now) == row.heading }
 
   reasons.heading(db, row.card.id, now) == row.heading
     and agenda.are_invitations(row.agenda.invitations, db, row.card.id, now)
@@ -80,7 +93,9 @@ fn of_holder(db: State, caller: Caller, holder_id: Text?, now: Moment) -> List<S
   for done, critic_id in held {
     invariant if db.is_valid() {
       found.all_distinct(row => row.card.id)
-        and (every row in found { is_right(row, db, now) and held[..done].has(row.card.id) })
+        and (every row in found {
+          is_right(row, db, now) and row.heading is not none and held[..done].has(row.card.id)
+        })
         and every i in 0..done {
           if reasons.heading(db, held[i], now) is not none {
             found.any(row => row.card.id == held[i])
@@ -88,7 +103,8 @@ fn of_holder(db: State, caller: Caller, holder_id: Text?, now: Moment) -> List<S
         }
     }
 
-    if row_for(db, caller, productions, critic_id, now) is some(row) { found.push(row) }
+    row = row_for(db, productions, critics.card(db, caller, critic_id), now)
+    if row.heading is not none { found.push(row) }
   }
 
   sheet = ranked(found)
@@ -99,47 +115,39 @@ fn of_holder(db: State, caller: Caller, holder_id: Text?, now: Moment) -> List<S
   sheet
 }
 
-// Returns none if there's no reason to ring them.
-fn row_for(
-  db: State,
-  caller: Caller,
-  productions: [Production],
-  critic_id: Str,
-  now: Moment,
-) -> SheetRow? {
+fn row_for(db: State, productions: [Production], card: Card, now: Moment) -> SheetRow {
   proved require agenda.are_all_shows(productions, db)
-  claim if agenda.is_on_file(db, critic_id) {
-    succeeds and match result {
-      some(row) => row.card.id == critic_id and is_right(row, db, now)
-      none => reasons.heading(db, critic_id, now) is none
-    }
+  claim if agenda.is_on_file(db, card.id) {
+    succeeds and result.card == card and is_right(result, db, now)
   }
 
-  found = agenda.of_critic(db, productions, critic_id, now)
-  heading = try found.heading(now)
+  found = agenda.of_critic(db, productions, card.id, now)
   SheetRow {
-    card: critics.card(db, caller, critic_id),
-    heading,
+    card,
+    heading: found.heading(now),
     cannot_wait: found.cannot_wait(),
     agenda: found,
-    latest_note: history.latest_note(db, critic_id),
+    latest_note: history.latest_note(db, card.id),
   }
 }
 
 fn ranked(unranked: [SheetRow]) -> List<SheetRow> {
   claim is_permutation(result, unranked)
 
-  unranked.sorted_by(row => (Int(row.heading), urgency(row), unicode.lower(row.card.name)))
+  unranked.sorted_by(row => (urgency(row), unicode.lower(row.card.name)))
 }
 
-// Under one heading, the row with the lower pair comes first.
-fn urgency(row: SheetRow) -> (Int, Moment) {
+// The row with the lower key comes first.
+fn urgency(row: SheetRow) -> (Int, (Int, Moment)) {
   Agenda { ring_back, cancellations, invitations, overdue, .. } = row.agenda
-  match row.heading {
+  heading = row.heading else panic("everyone on a sheet has a heading")
+  under_heading: (Int, Moment) = match heading {
     :to_tell => (0, cancellations[0].starts)
     :ring_back_now | :later => (0, ring_back else panic("they're here for their ring-back time"))
     :to_invite => (-invitations[0].value, invitations[0].until)
     :review_overdue => (0, overdue[0].review_day.start_of_day())
     :ask_for_dates => (0, Moment.epoch())
   }
+
+  (Int(heading), under_heading)
 }

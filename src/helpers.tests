@@ -161,8 +161,10 @@ pub fn in_festival(scene: fn(Festival)) {
 
 // Each row of a sheet as Ann sees it, as "to_invite B".
 pub fn Office.sheet(self, whose: Whose = :mine) -> List<Text> {
-  @ann.send(Server.call_sheet.rows(whose)).map(row => "{row.heading.name} {row.card.name}")
+  @ann.send(Server.call_sheet.rows(whose)).map(row => "{heading_name(row)} {row.card.name}")
 }
+
+pub fn heading_name(row: SheetRow) -> Text { row.heading?.name else "none" }
 
 // A critic's row, on the sheet of whoever holds them.
 pub fn Office.row(self, critic_id: Str) -> SheetRow {

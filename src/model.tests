@@ -8,7 +8,7 @@ import server/scenarios { TestClient, move_clock }
 import ./call_list
 import ./call_sheet { Whose }
 import ./critics
-import ./helpers { Office, august, august_at, clock, evening, in_office }
+import ./helpers { Office, august, august_at, clock, evening, heading_name, in_office }
 import ./holds
 import ./invitations { Standing }
 import ./performances
@@ -401,7 +401,7 @@ fn Served.sheet(self, holder: Person?) -> List<Entry> {
 
   client.send(Server.call_sheet.rows(whose)).map(row => Entry {
     name: row.card.name,
-    heading: row.heading.name,
+    heading: heading_name(row),
     ring_back: row.card.ring_back,
     cannot_wait: row.cannot_wait,
     to_tell: row.agenda.cancellations.map(it => it.starts),

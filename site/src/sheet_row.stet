@@ -27,7 +27,7 @@ pub view CriticRow(row: SheetRow, today: Date, on.ask: Errand) {
         <CriticButtons card={@card} on.ask={on.ask(value)}/>
       </div>
       <small class="muted">{wording.byline(@card)}</small>
-      <RingBackBadge card={@card} is_due={row.heading is :ring_back_now}/>
+      <RingBackBadge card={@card} is_due={row.heading is some(:ring_back_now)}/>
       if row.cannot_wait {
         <span class="badge danger">"Can't wait until then"</span>
       }

@@ -66,13 +66,14 @@ view ColleagueSheet(id: Text) at "/calls/{id}" in SheetLayout {
   <Sheet rows={@rows} season={@season} if_empty="They hold nobody who needs a call."/>
 }
 
-table title_of(heading: Heading) -> Str {
+table title_of(heading: Heading?) -> Str {
   :to_tell        => "To tell"
   :ring_back_now  => "Ring back now"
   :to_invite      => "To invite"
   :review_overdue => "Review overdue"
   :ask_for_dates  => "Ask for dates"
   :later          => "Later"
+  none            => "No call needed"
 }
 
 // The rows are in one list, so that a critic who moves to another heading keeps the focus. Only
