@@ -1,15 +1,17 @@
 // "Find a critic", at the top of Calls. search.tests has the ways to write a name or a number.
 import calls { Seen }
-import server/scenarios { TestClient }
+import test_tabs { BrowserTab, css }
+import server/scenarios { TestClient, becomes_true, wait }
 import ./call_sheet
 import ./critics { CriticDetails }
 import ./helpers { Office, august_at, clock, critic_details, heading_name, move_to, open_office }
 import ./holds { Holding }
 import ./main { play }
-import ./state { Contact, Label }
+import ./state { Contact, Label, Stage }
 import ./history
+import ./account
 
-with scenarios
+with scenarios, test_tabs
 
 // `lear` is the same office, but its helpers work on Lear. The rest are critics' ids.
 data Cast { office: Office, lear: Office, alpha: Text, bravo: Text, cafe: Text, delta: Text }
@@ -115,5 +117,204 @@ test "a number or an address finds a critic only for their holder and publicists
 
     office.ann.send(Server.holds.take_on(cafe))
     expect names(office.ann, "0131 496 0123") == ["Café"]
+  })
+}
+
+// ## The page
+
+const field = "Find a critic"
+
+// Each row as "Alpha: To invite, Held by Ann".
+fn results(tab: BrowserTab) -> List<Text> {
+  (found, places) = (tab.texts(css(".found .sheet h3")), tab.texts(css(".place > *")))
+  List.filled_by(found.size, i => "{found[i]}: {places[2 * i]}, {places[2 * i + 1]}")
+}
+
+fn look_for(tab: BrowserTab, typed: Str) -> List<Text> {
+  tab.type(field, typed)
+  results(tab)
+}
+
+// The invitations on the page, as "Lear 5".
+fn values(tab: BrowserTab) -> List<Text> {
+  (titles, left) = (tab.texts(css(".invitation a")), tab.texts(css(".invitation strong")))
+  List.filled_by(titles.size, i => "{titles[i]} {left[i].cut(' ').0}")
+}
+
+fn outline(tab: BrowserTab) -> List<Text> { tab.texts(css(".sheet :is(h2, h3)")) }
+
+fn click_all(tab: BrowserTab, labels: [Str]) {
+  for label in labels { tab.click(label) }
+}
+
+test "a number or an address finds a critic from any sheet, which is back when the field is empty" {
+  set_time_limit(2m)
+  with_cast(cast => {
+    tab = cast.office.ann.open_tab("/calls")
+    tab.click("Not taken")
+    for typed in ["+44 7700 900123", "07700-900123", " FIRST@ "] {
+      expect look_for(tab, typed) == ["Alpha: To invite, Held by Ann"]
+      expect outline(tab) == ["Alpha"] and values(tab) == ["Lear 5", "Hamlet 3"]
+      expect tab.is_focused(field) and tab.address() == "/calls/not-taken"
+    }
+
+    for blank in ["", "   "] {
+      tab.type(field, "alpha")
+      tab.type(field, blank)
+      expect outline(tab) == ["To invite", "Delta"] and tab.count(css(".found, .place")) == 0
+    }
+  })
+}
+
+test "a critic who is on no sheet is found, and can be given a date from their row" {
+  with_cast(cast => {
+    tab = cast.office.ann.open_tab("/calls")
+    expect outline(tab) == ["To invite", "Alpha"]
+    expect look_for(tab, "07700 900456") == ["Bravo: No call needed, Held by Ann"]
+    click_all(tab, ["More for Bravo", "Change dates", "Wed 11 Aug", "Save dates"])
+    expect tab.value(field) == "07700 900456"
+    expect results(tab) == ["Bravo: To invite, Held by Ann"]
+    expect values(tab) == ["Lear 5", "Hamlet 3"]
+    tab.type(field, "")
+    expect outline(tab) == ["To invite", "Bravo", "Alpha"]
+  })
+}
+
+test "a colleague's critic is found by name or outlet, with no buttons or contact details" {
+  with_cast(cast => {
+    tab = cast.office.ann.open_tab("/calls")
+    expect look_for(tab, "note") == [
+      "Alpha: To invite, Held by Ann",
+      "Bravo: No call needed, Held by Ann",
+      "Café: To invite, Held by Bo",
+    ]
+    expect tab.is_visible("3 critics found")
+    expect look_for(tab, "CAFE") == ["Café: To invite, Held by Bo"]
+    expect tab.count(css(".found :is(button, .contact)")) == 0
+
+    expect look_for(tab, "0131 496") == [] and tab.is_visible("No critics found")
+    expect tab.screen().contains("A number or an address finds only the critics whom you hold.")
+    expect not tab.received_text().contains("third@")
+  })
+}
+
+test "a publicist finds anyone by number or address, and searching writes nothing" {
+  with_cast(cast => {
+    Cast { office, alpha, bravo, cafe, delta, .. } = cast
+    ids = [alpha, bravo, cafe, delta]
+    before = ids.map(id => (office.card(id), office.history(id)))
+    tab = office.pat.open_tab("/calls")
+    tab.type(field, "0123")
+    expect outline(tab) == ["Alpha", "Café"] and not tab.is_visible("Nobody to call")
+    tab.type(field, "123")
+    expect outline(tab) == [] and tab.is_visible("No critics found")
+    expect not tab.screen().contains("whom you hold")
+    tab.type(field, "+44 131 496")
+    expect outline(tab) == ["Café"] and not tab.is_visible("No critics found")
+    tab.type(field, "example.com")
+    expect outline(tab) == ["Alpha", "Bravo", "Café"]
+    expect ids.map(id => (office.card(id), office.history(id))) == before
+  })
+}
+
+test "a critic is taken and booked from their row, which follows a change of holder" {
+  with_cast(cast => {
+    Cast { office, delta, .. } = cast
+    tab = office.bo.open_tab("/calls")
+    expect look_for(tab, "delta") == ["Delta: To invite, Not taken"]
+    tab.click("Take Delta")
+    expect tab.is_visible("Delta is on your sheet now.")
+    click_all(tab, ["Book Delta for Lear", "Book Thu 12 Aug, 14:00"])
+    expect office.stages(delta) == [Stage.booked(august_at(12, 14)), :open]
+    expect results(tab) == ["Delta: No call needed, Held by Bo"]
+    expect tab.is_visible("More for Delta")
+
+    held = Seen.of(Holding { critic_id: delta, holder_id: office.bo_id })
+    office.pat.send(Server.holds.hand_over(held, office.ann.send(Server.account.me()).id))
+    expect becomes_true(3s, () => results(tab) == ["Delta: No call needed, Held by Ann"])
+    expect tab.count(css(".found :is(button, .contact)")) == 0
+  })
+}
+
+test "an open search follows the clock" {
+  with_cast(cast => {
+    Cast { office, alpha, .. } = cast
+    expect office.put_off(alpha, august_at(13, 10)) is none
+    tab = office.ann.open_tab("/calls")
+    expect look_for(tab, "alpha") == ["Alpha: Later, Held by Ann"]
+    expect tab.texts(css(".ring-back")) == ["Ring back Fri 13 Aug, 10:00"]
+    move_to(august_at(13, 10))
+    expect becomes_true(3s, () => results(tab) == ["Alpha: Ring back now, Held by Ann"])
+    expect values(tab) == ["Lear 2"]
+  })
+}
+
+test "a dialog outlasts its result, and the sheet comes back up to date" {
+  set_time_limit(2m)
+  with_cast(cast => {
+    Cast { office, alpha, .. } = cast
+    tab = office.ann.open_tab("/calls")
+    tab.type(field, "900123")
+    click_all(tab, ["More for Alpha", "Add a note"])
+    tab.type("Note", "Rang back")
+    office.ann.send(Server.holds.let_go(alpha))
+    expect becomes_true(3s, () => outline(tab) == [])
+    expect tab.value("Note") == "Rang back"
+    wait(1s)
+    tab.click("Cancel")
+    tab.type(field, "")
+    expect tab.is_visible("Nobody to call")
+  })
+}
+
+test "taking a critic who needs no call doesn't say that they're on a sheet" {
+  with_cast(cast => {
+    cast.lear.decline(cast.delta)
+    tab = cast.office.bo.open_tab("/calls")
+    expect look_for(tab, "radio") == ["Delta: No call needed, Not taken"]
+    tab.click("Take Delta")
+    expect tab.is_visible("Delta is yours now.")
+  })
+}
+
+test "the text outlasts a change of sheet and a visit to a critic, but isn't stored" {
+  set_time_limit(2m)
+  with_cast(cast => {
+    tab = cast.office.ann.open_tab("/calls")
+    tab.type(field, "900123")
+    tab.press_in(field, "enter")
+    tab.click("Not taken")
+    expect outline(tab) == ["Alpha"]
+    tab.click("Alpha")
+    tab.back()
+    expect outline(tab) == ["Alpha"] and tab.value(field) == "900123"
+    tab.reload()
+    expect outline(tab) == ["To invite", "Delta"] and tab.value(field) == ""
+  })
+}
+
+test "in an outage, the last results aren't passed off as those for the new text" {
+  set_time_limit(2m)
+  with_cast(cast => {
+    tab = cast.office.ann.open_tab("/calls")
+    tab.type(field, "900123")
+    tab.set_network(:offline)
+    tab.type(field, "900456")
+    expect tab.count(css(".found.stale")) == 1
+    wait(1m)
+    expect outline(tab) == [] and tab.count(css(".found .alert")) == 1
+    tab.set_network(:ok)
+    expect becomes_true(10s, () => outline(tab) == ["Bravo"])
+  })
+}
+
+test "the results fit a phone" {
+  with_cast(cast => {
+    expect cast.office.put_off(cast.alpha, august_at(13, 10)) is none
+    tab = cast.office.ann.open_tab("/calls")
+    tab.resize(360, 740)
+    tab.type(field, "note")
+    expect outline(tab) == ["Alpha", "Bravo", "Café"]
+    expect not tab.overflows_horizontally(css("html"))
   })
 }

@@ -19,14 +19,15 @@ pub fn Topic.new(card: Card, show_id: Str, title: Str, stage: Stage) -> Topic {
 
 pub type Errand = note | dates | ring_back | all_shows | book(Topic) | review(Topic)
 
-pub view CriticButtons(card: Card, on.ask: Errand) {
+pub view CriticButtons(card: Card, needs_call: Bool, on.ask: Errand) {
   if card.holder is none {
     <button
       class="small"
       aria-label="Take {card.name}"
       on.click={
         await Server.holds.take_on(card.id)
-        toasts.show("{card.name} is on your sheet now.", kind: :success)
+        outcome = if needs_call { "on your sheet" } else { "yours" }
+        toasts.show("{card.name} is {outcome} now.", kind: :success)
       }
     >
       "Take"

@@ -12,6 +12,7 @@
 .who { display: grid; gap: 0.35rem; justify-items: start; font-size: 0.9rem }
 .name { display: flex; flex-wrap: wrap; align-items: center; gap: 0 0.5rem; width: 100% }
 .name h3 { flex: 1 1 10rem; font-size: 1.05rem }
+.place { display: flex; flex-wrap: wrap; align-items: center; gap: 0.25rem 0.5rem }
 
 .topics { display: grid; gap: 0.6rem }
 .topics > .link { justify-self: start }

@@ -1,7 +1,7 @@
 // One critic on a sheet of calls.
 import time { Date }
 import ../../share/edinburgh
-import ../../src/agenda { Cancellation, Invite, Overdue }
+import ../../src/agenda { Cancellation, Heading, Invite, Overdue }
 import ../../src/call_sheet { SheetRow }
 import ../../src/critics { Card }
 import ./contact { ContactLinks }
@@ -14,7 +14,18 @@ import ./wording
 
 const invitations_at_first = 3
 
-pub view CriticRow(row: SheetRow, today: Date, on.ask: Errand) {
+pub table title_of(heading: Heading?) -> Str {
+  :to_tell        => "To tell"
+  :ring_back_now  => "Ring back now"
+  :to_invite      => "To invite"
+  :review_overdue => "Review overdue"
+  :ask_for_dates  => "Ask for dates"
+  :later          => "Later"
+  none            => "No call needed"
+}
+
+// Among the results of a search, a row has to say which sheet and heading it's from.
+pub view CriticRow(row: SheetRow, today: Date, is_search: Bool, on.ask: Errand) {
   live card = row.card
   live invitations = row.agenda.invitations
   live extra = @invitations.size - invitations_at_first
@@ -24,9 +35,15 @@ pub view CriticRow(row: SheetRow, today: Date, on.ask: Errand) {
     <div class="who">
       <div class="name">
         <h3><a href="/critics/{@card.id}">{@card.name}</a></h3>
-        <CriticButtons card={@card} on.ask={on.ask(value)}/>
+        <CriticButtons card={@card} needs_call={row.heading is not none} on.ask={on.ask(value)}/>
       </div>
       <small class="muted">{wording.byline(@card)}</small>
+      if is_search {
+        <p class="place">
+          <span class="badge" class.primary={row.heading is not none}>{title_of(row.heading)}</span>
+          <span>{wording.held_by(@card.holder?.name)}</span>
+        </p>
+      }
       <RingBackBadge card={@card} is_due={row.heading is some(:ring_back_now)}/>
       if row.cannot_wait {
         <span class="badge danger">"Can't wait until then"</span>

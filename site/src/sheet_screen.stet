@@ -1,19 +1,28 @@
-// The sheet of calls, which has one person's critics for all the shows.
+// The sheet of calls, which has one person's critics for all the shows, and the search that takes
+// its place.
+import calls
 import icons { Icon }
 import router
+import unicode
 import widgets/menus
-import ../../src/agenda { Heading }
+import ../../src/account
 import ../../src/call_sheet { SheetRow }
 import ../../src/critics { Card, Season }
 import ./layout { Empty, Shell }
 import ./sheet_buttons { Errand }
 import ./sheet_dialogs { SheetDialog }
-import ./sheet_row { CriticRow }
+import ./sheet_row { CriticRow, title_of }
 
 view SheetLayout(children: view()) in Shell {
   live colleagues = await Server.call_sheet.colleagues()
+  live me = await Server.account.me()
+  live season = await Server.critics.season()
   live whose = Text(router.segments().get(1) else "")
   live colleague = @colleagues.first_where(it => it.id == @whose)?.name
+
+  // This may be someone's number, so it's kept out of the address and off the device.
+  var typed = ""
+  live wanted = Text(unicode.trim(@typed))
 
   <title>"Calls"</title>
   <header>
@@ -38,7 +47,15 @@ view SheetLayout(children: view()) in Shell {
       }
     </nav>
   </header>
-  children()
+
+  // The key lets Back bring the text back.
+  <form role="search" key={1} on.submit={}>
+    <label class="find">
+      "Find a critic"
+      <input type="search" placeholder="Name, outlet, phone or email" autocomplete="off" spellcheck="false" data-never-store="" value={edit @typed}/>
+    </label>
+  </form>
+  if @wanted.is_empty() { children() } else { <Found typed={@wanted} season={@season} is_publicist={@me.is_publicist}/> }
 }
 
 view MySheet() at "/calls" in SheetLayout {
@@ -66,29 +83,45 @@ view ColleagueSheet(id: Text) at "/calls/{id}" in SheetLayout {
   <Sheet rows={@rows} season={@season} if_empty="They hold nobody who needs a call."/>
 }
 
-table title_of(heading: Heading?) -> Str {
-  :to_tell        => "To tell"
-  :ring_back_now  => "Ring back now"
-  :to_invite      => "To invite"
-  :review_overdue => "Review overdue"
-  :ask_for_dates  => "Ask for dates"
-  :later          => "Later"
-  none            => "No call needed"
+view Sheet(rows: [SheetRow], season: Season, if_empty: Str) {
+  if rows.is_empty() { <Empty title="Nobody to call"><p>{if_empty}</p></Empty> }
+  <Rows rows={rows} season={season} is_search={false}/>
+}
+
+// The last text's results stay, dimmed, until this one's come.
+view Found(typed: Text, season: Season, is_publicist: Bool) {
+  live latest = Server.call_sheet.find(typed)
+  live shown = calls.keep_previous(@latest)
+  live rows = if @latest is none and @latest.failure is not none { none } else { @shown.value }
+
+  <div class="found" class.stale={@shown.is_stale and @rows is not none}>
+    <div role="status">
+      match (@rows, @latest.failure) {
+        (some([]), _) => <Empty title="No critics found"/>
+        (some(found), _) => <h2 class="divider first">"{found.size.with_noun("critic", "critics")} found"</h2>
+        (none, some(error)) => <p class="alert danger">{error.message}</p>
+        (none, none) => <p class="muted">"Searching…"</p>
+      }
+    </div>
+    <Rows rows={@rows else []} season={season} is_search={true}/>
+    if not is_publicist {
+      <small class="muted">"A number or an address finds only the critics whom you hold. Look for anyone else by name or outlet."</small>
+    }
+  </div>
 }
 
 // The rows are in one list, so that a critic who moves to another heading keeps the focus. Only
 // those near the window are drawn, since 400 would take a second.
-view Sheet(rows: [SheetRow], season: Season, if_empty: Str) {
+view Rows(rows: [SheetRow], season: Season, is_search: Bool) {
   var asking: (Card, Errand)? = none
 
-  if rows.is_empty() { <Empty title="Nobody to call"><p>{if_empty}</p></Empty> }
-  <ol class="sheet" aria-label="Calls">
+  <ol class="sheet" aria-label={if is_search { "Critics found" } else { "Calls" }}>
     for i, row in rows key row.card.id row_height 200 {
       <li tabindex="-1">
-        if i == 0 or rows[i - 1].heading != row.heading {
+        if not is_search and (i == 0 or rows[i - 1].heading != row.heading) {
           <h2 class="divider" class.first={i == 0}>{title_of(row.heading)}</h2>
         }
-        <CriticRow row={row} today={season.today} on.ask={@asking = (row.card, value)}/>
+        <CriticRow row={row} today={season.today} is_search={is_search} on.ask={@asking = (row.card, value)}/>
       </li>
     }
   </ol>

@@ -67,7 +67,7 @@ view ShowCard(show: Overview) {
       <h3>"Ring these first"</h3>
       <ol class="list">
         for call in show.next_calls {
-          holder = call.holder.map(name => "Held by {name}") else "Not taken"
+          holder = wording.held_by(call.holder)
           <li>
             <div>{call.name}<small>{wording.joined([call.outlet, holder])}</small></div>
             <span class="badge primary">"{call.value} left to sell"</span>

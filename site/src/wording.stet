@@ -14,6 +14,8 @@ pub fn performances(count: Int) -> Text { count.with_noun("performance", "perfor
 
 pub fn byline(card: Card) -> Text { joined([card.outlet, speed(card.days_to_publish)]) }
 
+pub fn held_by(holder: Text?) -> Text { holder.map(name => "Held by {name}") else "Not taken" }
+
 fn speed(days_to_publish: Int) -> Text {
   match days_to_publish {
     0 => "publishes the same day"
