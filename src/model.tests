@@ -1,12 +1,12 @@
 // Runs the real server beside a plain model of NOTES.md. After each random step, the two have to
-// agree on whether it was allowed, and on every call list and sheet, and a refusal has to leave the
-// critic as they were. The model shares no code with the server.
+// agree on whether it was allowed, and on every call list, sheet and search, and a refusal has to
+// leave the critic as they were. The model shares no code with the server.
 import calls { Edit, Seen }
 import random
 import time { TimeOfDay }
 import server/scenarios { TestClient, move_clock }
 import ./call_list
-import ./call_sheet { Whose }
+import ./call_sheet { SheetRow, Whose }
 import ./critics
 import ./helpers { Office, august, august_at, clock, evening, heading_name, in_office }
 import ./holds
@@ -298,6 +298,20 @@ fn Model.sheet(self, holder: Person?) -> List<Entry> {
   held.filter_map(writer => @entry(writer)).sorted_by(it => (it.1, copy it.0.name)).map(it => it.0)
 }
 
+// Both critics have the same outlet and the same number.
+fn Model.found(self, person: Person, is_by_number: Bool) -> List<Entry> {
+  found = Writer.all.filter(it => not is_by_number or person is :pat or @holders.get(it) == person)
+  found.map(writer => @entry(writer)?.0 else Entry {
+    name: writer.name,
+    heading: "none",
+    ring_back: none,
+    cannot_wait: false,
+    to_tell: [],
+    overdue: [],
+    invited: [],
+  })
+}
+
 fn Model.ring_first(self, play: Play) -> List<Text> {
   later = Writer.all.filter(it => @entry(it)?.0.heading == "later").map(it => Text(it.name))
   @call_list(play).filter(row => row.value > 0 and not later.has(row.name)).map(row => row.name)
@@ -399,7 +413,17 @@ fn Served.sheet(self, holder: Person?) -> List<Entry> {
     none => (copy @office.bo, Whose.untaken)
   }
 
-  client.send(Server.call_sheet.rows(whose)).map(row => Entry {
+  client.send(Server.call_sheet.rows(whose)).map(entry_of)
+}
+
+fn Served.found(self, person: Person, is_by_number: Bool) -> List<Entry> {
+  client = [copy @office.pat, copy @office.ann, copy @office.bo][Int(person)]
+  typed = if is_by_number { "+44 7700 900" } else { "stage" }
+  client.send(Server.call_sheet.find(typed)).map(entry_of)
+}
+
+fn entry_of(row: SheetRow) -> Entry {
+  Entry {
     name: row.card.name,
     heading: heading_name(row),
     ring_back: row.card.ring_back,
@@ -407,7 +431,7 @@ fn Served.sheet(self, holder: Person?) -> List<Entry> {
     to_tell: row.agenda.cancellations.map(it => it.starts),
     overdue: row.agenda.overdue.map(it => (copy it.title, it.left)),
     invited: row.agenda.invitations.map(it => (it.value, it.until, copy it.title)),
-  })
+  }
 }
 
 fn Served.ring_first(self, play: Play) -> List<Text> {
@@ -467,6 +491,10 @@ test "the server agrees with a plain model, over five busy days" {
         for play in Play.all { expect served.ring_first(play) == model.ring_first(play) }
         for holder in [none, some(Person.pat), some(:ann), some(:bo)] {
           expect served.sheet(holder) == model.sheet(holder)
+        }
+
+        for is_by_number in [false, true] {
+          expect served.found(step.person, is_by_number) == model.found(step.person, is_by_number)
         }
 
         expect served.stages(step.writer) == Play.all.map(play => model.stage(step.writer, play))

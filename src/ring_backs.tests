@@ -71,6 +71,9 @@ test "a booking or a no clears a ring-back time just when it has come" {
     move_to(if has_come { friday } else { friday - 1m })
     if each(false, true) { office.book(a, 13) } else { lear.decline(a) }
     expect (office.card(a).ring_back is none) == has_come
+
+    // One line each for taking them, putting them off, and the booking or the no.
+    expect office.history(a).size == 3
   })
 }
 

@@ -1,5 +1,5 @@
 #!/usr/bin/env python3
-"""Fills the built server with a large agency's festival, and checks its call lists, sheets and refusals."""
+"""Fills the built server with a large agency's festival, and checks its call lists, sheets, searches and refusals."""
 import datetime
 import json
 import os
@@ -64,7 +64,7 @@ def add_critic(number):
         "outlet": "",
         "days_to_publish": days_to_publish,
         "free_days": DAYS[first_night:],
-        "contact": {"phone": "", "email": ""},
+        "contact": {"phone": f"+44 (0)7700 900{number:03}", "email": f"critic{number}@example.com"},
     })
     return max(0, NIGHTS - 1 - first_night - days_to_publish)
 
@@ -89,6 +89,20 @@ def check_sheet(show_id, calls):
     for show in timed("shows/list") + [timed("shows/one", id=show_id)]:
         assert [it["critic_id"] for it in show["next_calls"]] == [rows[-1]["card"]["id"]]
     assert len(timed("ring_backs/costs", critic_id=rows[0]["card"]["id"], at=morning)) == SHOWS
+
+
+def check_search():
+    """Each of these finds everyone, including those who are on no sheet."""
+    on_sheet = {row["card"]["id"]: row for row in call("call_sheet/rows", whose="untaken")}
+    for typed in ["CRITIC", "07700-900", "@example.com"]:
+        started = time.monotonic()
+        rows = timed("call_sheet/find", typed=typed)
+        assert time.monotonic() - started < 1
+        assert [row["card"]["name"] for row in rows] == sorted(f"Critic {n}" for n in range(CRITICS))
+        assert {row["card"]["id"]: row for row in rows if "heading" in row} == on_sheet
+
+    assert [row["card"]["name"] for row in timed("call_sheet/find", typed="07700 900123")] == ["Critic 123"]
+    assert timed("call_sheet/find", typed="é0 " * 10_000) == []
 
 
 def book_and_cancel(show_id, critic_ids):
@@ -138,6 +152,7 @@ def check():
     worth_chasing = sum(value > 0 for value in values)
     assert [show["worth_chasing"] for show in timed("shows/list")] == [worth_chasing] * SHOWS
     check_sheet(show_ids[0], calls)
+    check_search()
     check_reminders(show_ids)
 
 

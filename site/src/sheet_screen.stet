@@ -52,10 +52,21 @@ view SheetLayout(children: view()) in Shell {
   <form role="search" key={1} on.submit={}>
     <label class="find">
       "Find a critic"
-      <input type="search" placeholder="Name, outlet, phone or email" autocomplete="off" spellcheck="false" data-never-store="" value={edit @typed}/>
+      <input
+        type="search"
+        placeholder="Name, outlet, phone or email"
+        autocomplete="off"
+        spellcheck="false"
+        data-never-store=""
+        value={edit @typed}
+      />
     </label>
   </form>
-  if @wanted.is_empty() { children() } else { <Found typed={@wanted} season={@season} is_publicist={@me.is_publicist}/> }
+  if @wanted.is_empty() {
+    children()
+  } else {
+    <Found typed={@wanted} season={@season} is_publicist={@me.is_publicist}/>
+  }
 }
 
 view MySheet() at "/calls" in SheetLayout {
@@ -98,14 +109,18 @@ view Found(typed: Text, season: Season, is_publicist: Bool) {
     <div role="status">
       match (@rows, @latest.failure) {
         (some([]), _) => <Empty title="No critics found"/>
-        (some(found), _) => <h2 class="divider first">"{found.size.with_noun("critic", "critics")} found"</h2>
+        (some(found), _) => <h2 class="divider first">
+          "{found.size.with_noun("critic", "critics")} found"
+        </h2>
         (none, some(error)) => <p class="alert danger">{error.message}</p>
         (none, none) => <p class="muted">"Searching…"</p>
       }
     </div>
     <Rows rows={@rows else []} season={season} is_search={true}/>
     if not is_publicist {
-      <small class="muted">"A number or an address finds only the critics whom you hold. Look for anyone else by name or outlet."</small>
+      <small class="muted">
+        "A number or an address finds only the critics whom you hold. Look for anyone else by name or outlet."
+      </small>
     }
   </div>
 }
@@ -121,7 +136,12 @@ view Rows(rows: [SheetRow], season: Season, is_search: Bool) {
         if not is_search and (i == 0 or rows[i - 1].heading != row.heading) {
           <h2 class="divider" class.first={i == 0}>{title_of(row.heading)}</h2>
         }
-        <CriticRow row={row} today={season.today} is_search={is_search} on.ask={@asking = (row.card, value)}/>
+        <CriticRow
+          row={row}
+          today={season.today}
+          is_search={is_search}
+          on.ask={@asking = (row.card, value)}
+        />
       </li>
     }
   </ol>
