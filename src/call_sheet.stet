@@ -9,7 +9,6 @@ import ./agenda { Agenda, Heading, Production }
 import ./critics { Card }
 import ./history { Line }
 import ./reasons
-import ./search
 import ./search { Search }
 import ./state { database, State }
 
@@ -43,6 +42,10 @@ export query rows(user: User, db: State, now: Now, whose: Whose) -> List<SheetRo
     }
   }
 
+  claim if db.is_valid() {
+    succeeds and every row in result { is_their_row(row, db, access.viewer(user), now) }
+  }
+
   caller = access.viewer(user)
   holder_id: Text? = match whose {
     :mine => caller.id
@@ -55,11 +58,24 @@ export query rows(user: User, db: State, now: Now, whose: Whose) -> List<SheetRo
 
 // Looks through the whole list. The rows are in order of name, and then of outlet.
 export query find(user: User, db: State, now: Now, typed: Text) -> List<SheetRow> {
-  wanted = Search(typed)
-  cards = critics.list(user, db).filter(card => wanted.finds(card))
+  claim if db.is_valid() {
+    succeeds
+      and result.all_distinct(row => row.card.id)
+      and every row in result { is_right(row, db, now) }
+  }
+
+  claim if db.is_valid() {
+    succeeds and every row in result { is_their_row(row, db, access.viewer(user), now) }
+  }
+
+  // So it has just the critics who match, whoever holds them and whether or not they fit a heading.
+  claim if succeeds {
+    identical(result.map(row => row.card), Search(typed).among(critics.list(user, db)))
+  }
+
+  found = Search(typed).among(critics.list(user, db))
   productions = agenda.productions(db)
-  found = cards.map(card => row_for(db, productions, card, now))
-  found.sorted_by(row => (search.plain(row.card.name), search.plain(row.card.outlet)))
+  found.map(card => row_for(db, productions, card, now))
 }
 
 // Each of this holder's critics who fits a heading is listed once, and nobody else is. A critic has
@@ -84,8 +100,19 @@ spec fn is_right(row: SheetRow, db: State, now: Moment) -> Bool {
     and agenda.are_invitations(row.agenda.invitations, db, row.card.id, now)
 }
 
+// A critic has just one row for each reader, so it's the same in a search as on their sheet.
+spec fn is_their_row(row: SheetRow, db: State, caller: Caller, now: Moment) -> Bool {
+  card = critics.card(db, caller, row.card.id) catch _ { return false }
+  productions = agenda.productions(db) catch _ { return false }
+  theirs = row_for(db, productions, card, now) catch _ { return false }
+  row == theirs
+}
+
 fn of_holder(db: State, caller: Caller, holder_id: Text?, now: Moment) -> List<SheetRow> {
   claim if db.is_valid() { succeeds and is_sheet(result, db, holder_id, now) }
+  claim if db.is_valid() {
+    succeeds and every row in result { is_their_row(row, db, caller, now) }
+  }
 
   productions = agenda.productions(db)
   held = db.critics.all().keys().filter(critic_id => db.holder_of(critic_id) == holder_id)
@@ -101,6 +128,10 @@ fn of_holder(db: State, caller: Caller, holder_id: Text?, now: Moment) -> List<S
             found.any(row => row.card.id == held[i])
           }
         }
+    }
+
+    invariant if db.is_valid() {
+      every row in found { is_their_row(row, db, caller, now) }
     }
 
     row = row_for(db, productions, critics.card(db, caller, critic_id), now)

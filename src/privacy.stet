@@ -1,7 +1,8 @@
 // Proves that a critic's phone number and email address make no difference to what an outsider is
 // sent about the critics. Nothing calls this code. access.tests tries all the other exports.
-import server/backend { User }
+import server/backend { Now, User }
 import server/private_rows { Private }
+import ./call_sheet
 import ./critics
 import ./roles { Role }
 import ./state { Contact, SavedContact, State }
@@ -49,5 +50,28 @@ pub fn hidden_in_critics(
   before = outcome(() => critics.list(user, db))
   set_contact(edit db, critic_id, other)
   after = outcome(() => critics.list(user, db))
+  proof_only(identical(before, after))
+}
+
+pub fn hidden_in_search(
+  edit db: State,
+  user: User,
+  now: Now,
+  typed: Text,
+  critic_id: Str,
+  other: Contact,
+) -> ProofOnly<Bool> fails nothing {
+  claim result
+
+  if not is_outsider(db, user, critic_id) { return proof_only(true) }
+  cards = outcome(() => critics.list(user, db))
+  before = outcome(() => call_sheet.find(user, db, now, typed))
+  set_contact(edit db, critic_id, other)
+
+  // A search gets contact details only from these cards.
+  cards_after = outcome(() => critics.list(user, db))
+  prove identical(cards, cards_after)
+
+  after = outcome(() => call_sheet.find(user, db, now, typed))
   proof_only(identical(before, after))
 }

@@ -14,6 +14,22 @@ pub fn Search.new(typed: Str) -> Search {
   Search { words, number: if has_enough_digits { dialed(words) } else { none } }
 }
 
+// The critics who match, in order of name and then of outlet.
+pub fn Search.among(self, cards: [Card]) -> List<Card> {
+  claim every card in result { cards.has(card) and @finds(card) }
+  claim every card in cards {
+    if @finds(card) { result.has(card) }
+  }
+
+  claim if cards.all_distinct(card => card.id) { result.all_distinct(card => card.id) }
+
+  matching = cards.filter(card => @finds(card))
+  spec unordered = matching
+  ordered = matching.sorted_by(card => (plain(card.name), plain(card.outlet)))
+  proof permutation_distinct(ordered, unordered, card => card.id)
+  ordered
+}
+
 // This takes a Card, which has contact details only if its reader may see them. Otherwise they
 // could work out a hidden number, a digit at a time.
 pub fn Search.finds(self, card: Card) -> Bool {
@@ -25,7 +41,7 @@ pub fn Search.finds(self, card: Card) -> Bool {
 fn Search.is_in(self, text: Str) -> Bool { not @words.is_empty() and plain(text).contains(@words) }
 
 // Leaves out capitals and accents, and the odd marks that come with typing on a phone or pasting.
-pub fn plain(text: Str) -> Text { text_search.fold(spelling.key(text)) }
+fn plain(text: Str) -> Text { text_search.fold(spelling.key(text)) }
 
 // A plain phone number, as it's dialed within the UK.
 fn dialed(number: Str) -> Text {
