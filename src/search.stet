@@ -24,10 +24,7 @@ pub fn Search.among(self, cards: [Card]) -> List<Card> {
   claim if cards.all_distinct(card => card.id) { result.all_distinct(card => card.id) }
 
   matching = cards.filter(card => @finds(card))
-  spec unordered = matching
-  ordered = matching.sorted_by(card => (plain(card.name), plain(card.outlet)))
-  proof permutation_distinct(ordered, unordered, card => card.id)
-  ordered
+  matching.sorted_by(card => (plain(card.name), plain(card.outlet)))
 }
 
 // This takes a Card, which has contact details only if its reader may see them. Otherwise they
