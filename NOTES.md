@@ -96,4 +96,4 @@
 - Part of a name, an outlet or an email address finds a critic, and the text has to be within one of those. Capitals, accents, spaces at either end, repeated spaces, invisible marks and the shape of a quote or a dash make no difference.
 - Part of a phone number finds them too, from four digits as typed, so "+44 13" is enough. Spaces, dashes and brackets make no difference. A leading +44, or +44 (0), counts as 0, whether typed or saved, and so does one that leads a second number in the same field.
 - The critics found go by name and then outlet, ignoring capitals and accents. Each has their row from the sheet, with who holds them and their heading, or "No call needed". If nobody is found, the page says so.
-- What's typed in "Find a critic" may be someone's number, so it isn't put in the page's address or stored on the device.
+- What's typed in "Find a critic" may be someone's number, so it isn't put in the page's address or stored on the device. Back brings it back, but a reload doesn't.
