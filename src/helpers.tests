@@ -159,6 +159,17 @@ pub fn in_festival(scene: fn(Festival)) {
   })
 }
 
+// It's noon on Tuesday 10 August, and there are no critics. Hamlet plays at 19:30 until the 14th.
+// The scene's second office works on Lear, which has no performances yet.
+pub fn before_lear(scene: fn(Office, Office)) {
+  play(() => {
+    office = open_office([10, 11, 12, 13, 14])
+    lear_id = office.pat.send(Server.shows.add(ShowDetails { title: "Lear", venue: "" }))
+    move_to(august_at(10, 12))
+    scene(office, Office { ..office, show_id: lear_id })
+  })
+}
+
 // Each row of a sheet as Ann sees it, as "to_invite B".
 pub fn Office.sheet(self, whose: Whose = :mine) -> List<Text> {
   @ann.send(Server.call_sheet.rows(whose)).map(row => "{heading_name(row)} {row.card.name}")

@@ -1,6 +1,6 @@
-import test_tabs { css }
+import test_tabs { BrowserTab, css }
 import server/scenarios
-import ./helpers { Office, august, clock, in_office }
+import ./helpers { Office, august, before_lear, clock, in_office }
 
 with scenarios, test_tabs
 
@@ -76,4 +76,62 @@ test "a performance is on the day that was entered, after midnight and when the 
 
 fn add_evenings(office: Office, days: [Date]) -> Int {
   office.pat.send(Server.performances.add(office.show_id, days, clock(19, 30)))
+}
+
+// ## Days off
+
+fn enter_run(tab: BrowserTab) {
+  tab.click("Add performances")
+  tab.type("First day", "2027-08-06")
+  tab.type("Last day", "2027-08-28")
+  tab.type("Starts at", "19:30")
+}
+
+// The form has 6 to 28 August, with the 16th and the 23rd unticked.
+fn form_with_days_off(lear: Office) -> BrowserTab {
+  tab = lear.pat.open_tab("/shows/{lear.show_id}/performances")
+  enter_run(tab)
+  for day in ["Mon 16 Aug", "Mon 23 Aug"] { tab.click(day) }
+  tab
+}
+
+fn days_played(office: Office) -> List<Date> {
+  office.pat.send(Server.performances.calendar(office.show_id)).listings.map(it => it.day)
+}
+
+fn all_but(days_off: [Int], first: Int, last: Int) -> List<Date> {
+  august(first).through(august(last)).filter(day => not days_off.has(day.day))
+}
+
+test "the days off stay off while a date is typed over" {
+  before_lear((_, lear) => {
+    // A date field has the first of these values after one key, and the second after two.
+    (field, midway, typed, added, first, last) = each(
+      ("Last day", "2027-08-03", "2027-08-30", 23, 6, 30),
+      ("First day", "", "2027-08-07", 20, 7, 28),
+    )
+    tab = form_with_days_off(lear)
+    for text in [midway, typed] { tab.type(field, text) }
+    tab.click("Add to the run")
+    expect tab.is_visible("Added {added} performances.")
+    expect days_played(lear) == all_but([16, 23], first, last)
+  })
+}
+
+test "a day stays off until it's ticked or the form is closed, even while it's outside the run" {
+  before_lear((_, lear) => {
+    tab = form_with_days_off(lear)
+    for text in ["2027-08-20", "", "2027-08-28"] { tab.type("Last day", text) }
+    expect not tab.is_checked("Mon 16 Aug") and not tab.is_checked("Mon 23 Aug")
+    tab.click("Mon 16 Aug")
+    tab.click("Add to the run")
+    expect tab.is_visible("Added 22 performances.") and days_played(lear) == all_but([23], 6, 28)
+
+    enter_run(tab)
+    expect tab.count(css(".day-box :checked")) == 23
+    tab.click("Mon 9 Aug")
+    tab.click("Cancel")
+    enter_run(tab)
+    expect tab.count(css(".day-box :checked")) == 23
+  })
 }
