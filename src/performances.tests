@@ -1,5 +1,6 @@
 import test_tabs { BrowserTab, css }
 import server/scenarios
+import ../share/edinburgh
 import ./helpers { Office, august, before_lear, clock, in_office }
 
 with scenarios, test_tabs
@@ -133,5 +134,40 @@ test "a day stays off until it's ticked or the form is closed, even while it's o
     tab.click("Cancel")
     enter_run(tab)
     expect tab.count(css(".day-box :checked")) == 23
+  })
+}
+
+// Each day is in August, and none is an empty field.
+type FormDay = Int where 12 <= it <= 19
+type FormStep = first(FormDay?) | last(FormDay?) | press(FormDay)
+
+test "whatever is typed and ticked, the days added are those in the run that weren't left unticked" (
+  steps: [FormStep; 16],
+) {
+  before_lear((_, lear) => {
+    tab = lear.pat.open_tab("/shows/{lear.show_id}/performances")
+    enter_run(tab)
+    var first: Int? = 6, last: Int? = 28, days_off = Set<Int>()
+    for step in steps {
+      match step {
+        :first(day) => {
+          tab.type("First day", day.map(it => "{august(it)}") else "")
+          first = day.map(it => Int(it))
+        }
+        :last(day) => {
+          tab.type("Last day", day.map(it => "{august(it)}") else "")
+          last = day.map(it => Int(it))
+        }
+        :press(day) => if first is some(start) and start <= day <= (last else start) {
+          tab.click(edinburgh.day_text(august(day)))
+          if not days_off.swap_remove(day) { _ = days_off.add(day) }
+        }
+      }
+    }
+
+    tab.type("First day", "2027-08-11")
+    tab.type("Last day", "2027-08-18")
+    tab.click("Add to the run")
+    expect days_played(lear) == all_but(days_off.into_list(), 11, 18)
   })
 }
