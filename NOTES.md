@@ -18,6 +18,9 @@
 - Only one person holds each critic, for all the shows, and keeps them after a cancellation. A hold is of a critic on file, by someone who is still on the team.
 - An assistant can take any number of critics whom nobody holds, and let go of their own. Only a publicist can take a critic away from someone, or hand them to someone.
 
+### Entering performances
+- No performance is added on a day that the publicist has left unticked. In "New performances", a day stays unticked until someone ticks it or closes the form, whatever is typed in either date meanwhile.
+
 ### What a critic is worth
 - A critic's value is the number of uncanceled performances on the days after their review is expected. One on the day of publication doesn't count, however late it starts.
 - The review is expected their usual number of days after the earliest performance that they can attend.

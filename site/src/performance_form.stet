@@ -15,12 +15,16 @@ pub view NewPerformancesDialog(show_id: Str, on.close) {
   var last: Date? = none
   live days = days_of_run(@first, @last)
 
+  // A day's box comes and goes as the dates are typed, so it can't be what remembers this.
+  var days_off = Set<Date>()
+  live days_on = @days.filter(day => not @days_off.has(day))
+
   <dialog.Dialog aria-label="New performances" class="roomy" on.close={on.close()}>
     <h2>"New performances"</h2>
     // allow(unchecked-edit): This form only adds performances.
     <form
       on.submit={
-        added = await Server.performances.add(show_id, form)
+        added = await Server.performances.add(show_id, @days_on, form)
         toasts.show("Added {wording.performances(added)}.", kind: :success)
         await on.close()
       }
@@ -31,7 +35,7 @@ pub view NewPerformancesDialog(show_id: Str, on.close) {
         <Field label="Starts at" name="start_time" type="time" required/>
       </div>
       if not @days.is_empty() {
-        <DaysOn days={@days}/>
+        <DaysOn days={@days} days_off={edit @days_off}/>
       } else if @first is not none {
         <p class="alert warning">
           "The last day has to be on or after the first, and within {longest_run_in_days} days of it."
@@ -42,8 +46,8 @@ pub view NewPerformancesDialog(show_id: Str, on.close) {
   </dialog.Dialog>
 }
 
-view DaysOn(days: [Date]) {
-  <fieldset name="days">
+view DaysOn(days: [Date], edit days_off: Set<Date>) {
+  <fieldset>
     <legend>"Untick any days off"</legend>
     <Weeks days={days}>
       view cell(day) {
@@ -51,9 +55,8 @@ view DaysOn(days: [Date]) {
           <label class="day-box">
             <input
               type="checkbox"
-              name="days"
-              value={day}
-              checked
+              checked={not @days_off.has(day)}
+              on.change={_ = if checked { @days_off.swap_remove(day) } else { @days_off.add(day) }}
               aria-label={edinburgh.day_text(day)}
             />
             {wording.short_date(day)}
