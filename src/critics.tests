@@ -1,9 +1,16 @@
 import test_tabs { css }
-import server/scenarios
-import ./helpers { august, critic_details, evening, in_office }
+import server/scenarios { TestClient, start, write_file }
+import ./account { signed_in }
+import ./call_list
+import ./helpers { august, august_at, critic_details, evening, in_office, move_to }
 import ./invitations
+import ./main { play }
+import ./people
+import ./state { Stage }
 
 with scenarios, test_tabs
+
+const already_listed = "They're already on the list, with that outlet."
 
 test "a publicist adds a critic, and the table has their coming dates" {
   in_office(office => {
@@ -39,7 +46,7 @@ test "a critic can't be entered twice, however their name is typed" {
   in_office(office => {
     _ = office.add_critic("Lyn Gordon", [10])
     expect office.add_critic(each("Lyn Gordon", " lyn  GORDON"), [11]) fails e
-      and e.message == "They're already on the list, with that outlet."
+      and e.message == already_listed
   })
 }
 
@@ -47,8 +54,84 @@ test "a name that's pasted, or typed on a phone, isn't taken for a new critic" {
   in_office(office => {
     _ = office.anns_critic("Lyn O'Neil", [10])
     spelling = each("Lyn O\u{2019}Neil", "Lyn\u{a0}O'Neil", "Lyn O'Neil\u{200b}")
-    expect office.add_critic(spelling, [10]) fails e
-      and e.message == "They're already on the list, with that outlet."
+    expect office.add_critic(spelling, [10]) fails e and e.message == already_listed
+  })
+}
+
+fn entry(name: Str, outlet: Str) -> CriticDetails {
+  CriticDetails { ..critic_details(name, []), outlet: Label.of(outlet) else never }
+}
+
+// Returns the refusal, if there is one.
+fn enter(publicist: TestClient, name: Str, outlet: Str) -> Text? {
+  _ = publicist.send(Server.critics.add(entry(name, outlet))) catch e { return e.message }
+  none
+}
+
+test "an outlet that's spaced differently doesn't make a new critic, when adding or editing" {
+  in_office(office => {
+    expect enter(office.pat, "Alpha", "Daily Note") is none
+    expect enter(office.pat, "Alpha", "DailyNote") == already_listed
+
+    weekly = office.pat.send(Server.critics.add(entry("Alpha", "Weekly Note")))
+    tab = office.pat.open_tab("/critics/{weekly}")
+    tab.click("Edit critic")
+    tab.type("Outlet", "DailyNote")
+    tab.click("Save")
+    expect tab.is_visible(already_listed) and office.card(weekly).outlet == "Weekly Note"
+  })
+}
+
+test "nor does a name with other spaces, or another kind of i" {
+  in_office(office => {
+    (first, second) = each(
+      ("A.B. Bravo", "A. B. Bravo"),
+      ("Echo-Golf", "Echo - Golf"),
+      ("Işık", "IŞIK"),
+      ("İpek", "ipek"),
+    )
+    expect enter(office.pat, first, "Note") is none
+    expect enter(office.pat, second, "Note") == already_listed
+  })
+}
+
+test "an accent makes a new critic, and so does a word that moves from the name to the outlet" {
+  in_office(office => {
+    for (name, outlet) in [
+      ("Café", "Note"), ("Cafe", "Note"), ("Kilo Lima", "Note"), ("Kilo", "Lima Note"),
+    ] {
+      expect enter(office.pat, name, outlet) is none
+    }
+  })
+}
+
+// A data folder from a release in which spaces told names apart. Alpha of "Daily Note" is held by
+// Jo Ann and booked for Hamlet on 11 August, and Alpha of "DailyNote" by JoAnn for the 12th.
+const twins = embed "golden/twins/"
+
+test "pairs that are already on file keep their holders and bookings, and can be edited" {
+  play(() => {
+    for (name, contents) in twins { write_file("twins/{name}", contents) }
+    start(["DATA=twins"])
+    move_to(august_at(10, 12))
+    publicist = signed_in("admin")
+    for card in publicist.send(Server.critics.list()) {
+      tab = publicist.open_tab("/critics/{card.id}")
+      tab.click("Edit critic")
+      tab.type("Phone", "0131 496 0000")
+      tab.click("Save")
+    }
+
+    cards = publicist.send(Server.critics.list())
+    expect cards.map(card => "{card.outlet}: {card.holder?.name else "nobody"}")
+      == ["Daily Note: Jo Ann", "DailyNote: JoAnn"]
+    expect cards.all(card => card.contact?.phone == "0131 496 0000")
+    expect cards.map(card => publicist.send(Server.call_list.for_critic(card.id))[0].stage)
+      == [11, 12].map(day => Stage.booked(evening(day)))
+    expect enter(publicist, "Alpha", "Daily  NOTE") == already_listed
+
+    // Someone who shares a name can be invited again under it.
+    publicist.send(Server.people.invite("JoAnn", "joann@example.com", :assistant))
   })
 }
 

@@ -63,20 +63,32 @@ test "a publicist can disable another, even the first, but not themselves" with 
   })
 }
 
+const name_is_taken = "Someone already has that name. Add a surname or an initial."
+
 test "the forms refuse a name that's taken, and nobody is invited" with scenarios, test_tabs {
   play(() => {
-    refusal = "Someone already has that name. Add a surname or an initial."
     anns_tab = invited("Ann").0.open_tab("/account")
     anns_tab.type("Your name", "publicist")
     anns_tab.click("Change name")
-    expect anns_tab.is_visible(refusal)
+    expect anns_tab.is_visible(name_is_taken)
 
     publicist = signed_in("admin")
     tab = publicist.open_tab("/people")
     tab.type("Their name", "Ann")
     tab.type("Their email", "ann.smith@example.com")
     tab.click("Invite")
-    expect tab.is_visible(refusal) and publicist.send(Server.people.list()).size == 2
+    expect tab.is_visible(name_is_taken) and publicist.send(Server.people.list()).size == 2
+  })
+}
+
+test "a name is taken however it's spaced, and whichever kind of i it has" with scenarios {
+  play(() => {
+    (publicist, name) = (signed_in("admin"), each("J. K. Işık", "J.K. IŞIK"))
+    publicist.send(Server.people.invite("J.K. Işık", "jk@example.com", :assistant))
+    expect publicist.send(Server.people.invite(name, "other@example.com", :assistant)) fails e
+      and e.message == name_is_taken
+    expect publicist.send(Server.account.rename(Edit.of("Publicist", name))) fails e
+      and e.message == name_is_taken
   })
 }
 

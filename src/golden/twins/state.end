@@ -1,0 +1,2 @@
+
+2745976594 14054 21 2 5400
