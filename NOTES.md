@@ -18,6 +18,10 @@
 - Only one person holds each critic, for all the shows, and keeps them after a cancellation. A hold is of a critic on file, by someone who is still on the team.
 - An assistant can take any number of critics whom nobody holds, and let go of their own. Only a publicist can take a critic away from someone, or hand them to someone.
 
+### Entering critics
+- Nobody can add or rename a critic so that two have the same name and outlet, or each entry could get a holder of its own. The name and the outlet are compared separately.
+- Capitals, spaces, invisible marks and the shape of a quote or a dash make no difference to that, and i, I, ı and İ count as one letter. Other accents do make a difference.
+
 ### Entering performances
 - No performance is added on a day that the publicist has left unticked. In "New performances", a day stays unticked until someone ticks it or closes the form, whatever is typed in either date meanwhile.
 
@@ -61,9 +65,9 @@
 - Every date and time is Edinburgh's, wherever the reader is. Days are the calendar's, so a performance that starts after midnight is on the new day, though the Fringe programme lists it under the night before.
 - A show has up to 200 performances, each within a year of the day that it's entered. Past ones may be entered, and canceled.
 - A performance isn't moved. It's canceled, and another is added.
-- Two critics can't have the same name and outlet, or each entry could get a holder of its own. Capitals, spacing, invisible marks and the shape of a quote or a dash make no difference, but accents do. Two such entries that are already on file stay until a publicist deletes or renames one.
+- Two entries on file that have the same name and outlet stay, and can be edited, until a publicist deletes or renames one. A change to either's name or outlet has to tell them apart.
 - People choose their own names, so an assistant can be "Pat (publicist)".
-- Two people on the team can't have the same name, by that same comparison, even if one has been disabled. Two who already share one keep it until either changes it. A second publicist from ADMIN_EMAIL is called "Publicist 2".
+- Two people on the team can't have the same name, compared as critics' names are, even if one has been disabled. Two who already share one keep it until either changes it. A second publicist from ADMIN_EMAIL is called "Publicist 2".
 - A critic takes 0 to 60 days to publish.
 - Disabling an account, or deleting its invitation, frees the critics that it held.
 - Of critics who are worth the same, the one who stops being worth chasing sooner is listed first. After that they go by name.

@@ -38,7 +38,7 @@ pub fn Search.finds(self, card: Card) -> Bool {
 fn Search.is_in(self, text: Str) -> Bool { not @words.is_empty() and plain(text).contains(@words) }
 
 // Leaves out capitals and accents, and the odd marks that come with typing on a phone or pasting.
-fn plain(text: Str) -> Text { text_search.fold(spelling.key(text)) }
+fn plain(text: Str) -> Text { text_search.fold(spelling.tidied(text)) }
 
 // A plain phone number, as it's dialed within the UK.
 fn dialed(number: Str) -> Text {

@@ -2,8 +2,23 @@
 // that can't be seen.
 import unicode
 
-// Two texts have the same key if they differ only in those, or in their capitals or spacing.
+const dot_above = '\u{307}'
+
+// Two texts have the same key if they differ only in those, or in their capitals or spaces. Turkish
+// pairs i with İ and ı with I, so those four count as one letter.
 pub fn key(text: Str) -> Text {
+  var letters = "", is_on_i = false
+  for char in unicode.nfd(tidied(text).replace(" ", "").replace("ı", "i")).chars {
+    if unicode.mark_category(char) is none { is_on_i = char == 'i' }
+    if is_on_i and char == dot_above { continue }
+    letters.push_char(straightened(char))  // Taking a letter such as ŉ apart can leave a quote.
+  }
+
+  letters
+}
+
+// The text in lower case, with plain marks and one space between words.
+pub fn tidied(text: Str) -> Text {
   var plain = ""
   for char in text.chars {
     if not unicode.is_default_ignorable(char) { plain.push_char(straightened(char)) }
