@@ -1,7 +1,7 @@
 // Hamlet has these left, each at 19:30: 9, 10, 11, 12, 13, 14, 15, 17 and 18 August.
-import test_tabs { css }
+import test_tabs { BrowserTab, css }
 import server/scenarios { becomes_true, move_clock }
-import ./helpers { Office, in_office }
+import ./helpers { Office, before_lear, evening, in_office, move_to }
 
 with scenarios, test_tabs
 
@@ -105,5 +105,73 @@ test "once the run is over, the list says that there's nothing to sell" {
     tab = office.pat.open_tab("/shows/{office.show_id}")
     expect tab.has_text(css(".alert"), "no performances to come") and tab.count(css(".spent")) == 5
     expect not tab.is_visible("Book Bea")
+  })
+}
+
+// ## Critics with no dates
+
+const spent = "No longer worth chasing for this run"
+
+fn outline(tab: BrowserTab) -> List<Text> { tab.texts(css(".calls :is(h2, h3)")) }
+
+// What a critic's own screen says of each show, from the newest.
+fn summaries(tab: BrowserTab) -> List<Text> { tab.texts(css(".prospects small")) }
+
+// Gives the scene Hamlet's call list and Echo's own screen. Echo has no dates.
+fn with_echo(scene: fn(Office, BrowserTab, BrowserTab)) {
+  before_lear((office, _) => {
+    for (name, day) in [("Alpha", 9), ("Bravo", 11), ("Delta", 14)] {
+      _ = office.add_critic(name, [day], 0)
+    }
+
+    echo = office.anns_critic("Echo", [], 0)
+    list = office.ann.open_tab("/shows/{office.show_id}")
+    scene(office, list, office.ann.open_tab("/critics/{echo}"))
+  })
+}
+
+test "a critic with no dates is to be asked for some, and is ranked once they have one" {
+  with_echo((_, list, own) => {
+    expect outline(list) == ["Bravo", "Ask for dates", "Echo", spent, "Alpha", "Delta"]
+    expect list.texts(css(".value strong")) == ["3", "0", "0", "0"]
+    expect list.texts(css(".timing"))[1..3]
+      == ["No dates entered yet", "Can't attend any performance that's left"]
+
+    // Alpha's five squares and Delta's four say "Too soon for them", and so does one of Bravo's.
+    expect list.count(css(".strip .mark-before")) == 10
+    expect summaries(own) == ["No longer worth chasing", "Ask for dates"]  // Lear, then Hamlet
+
+    for label in ["More for Echo", "Change dates", "Thu 12 Aug", "Save dates"] { list.click(label) }
+    expect outline(list) == ["Bravo", "Echo", spent, "Alpha", "Delta"]
+    expect list.texts(css(".value strong")) == ["3", "2", "0", "0"]
+  })
+}
+
+test "a critic with no dates stops being worth chasing as the last performance starts" {
+  with_echo((_, list, own) => {
+    move_to(evening(14) - 1m)
+    expect becomes_true(5s, () => {
+      outline(list) == ["Ask for dates", "Echo", spent, "Alpha", "Bravo", "Delta"]
+    })
+
+    expect summaries(own)[1] == "Ask for dates"
+    move_to(evening(14))
+    expect becomes_true(5s, () => outline(list) == [spent, "Alpha", "Bravo", "Delta", "Echo"])
+    expect becomes_true(5s, () => summaries(own)[1] == "No longer worth chasing")
+  })
+}
+
+test "those to ask for dates go by name, and include one who is still to be told" {
+  with_echo((office, list, _) => {
+    (_, cy) = (office.add_critic("abe", []), office.add_critic("Cy", [13]))
+    office.book(cy, 13)
+    office.cancel(13)
+    office.set_dates(cy, [])
+    list.reload()
+    expect outline(list) == ["Bravo", "Ask for dates", "abe", "Cy", "Echo", spent, "Alpha", "Delta"]
+    expect summaries(office.bo.open_tab("/critics/{cy}"))[1]
+      == "Still to be told that Fri 13 Aug, 19:30 was canceled · Ask for dates"
+    list.click("Mine")
+    expect outline(list) == ["Ask for dates", "Echo"]
   })
 }
