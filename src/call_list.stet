@@ -15,8 +15,11 @@ import ./worth
 // A performance that a critic can attend, and what would be left to sell once their review was out.
 pub data Chance { key starts: Moment, review_day: Date, left: Int }
 
+// What to do about a critic who is on a call list. These are in the order that the list has them.
+pub type Advice = chase | ask_for_dates | give_up
+
 // What a critic is worth to a show. `chances` are in order, and the value is that of the first.
-pub data Outlook { value: Int, last_call: Moment?, chances: List<Chance> }
+pub data Outlook { value: Int, last_call: Moment?, advice: Advice, chances: List<Chance> }
 
 pub data Call { card: Card, standing: Standing, outlook: Outlook, latest_note: Line? }
 
@@ -58,7 +61,7 @@ export query for_show(user: User, db: State, now: Now, show_id: Text) -> CallLis
 }
 
 // Each critic who is still to be booked is listed once, and nobody else is. Each has their own
-// value and "chase until" time, and the highest value comes first.
+// value, "chase until" time and advice, and the highest value comes first.
 pub spec fn is_call_list(calls: [Call], db: State, show_id: Str, now: Moment) -> Bool {
   calls.all_distinct(call => call.card.id)
     and (every critic_id: Text {
@@ -69,6 +72,7 @@ pub spec fn is_call_list(calls: [Call], db: State, show_id: Str, now: Moment) ->
 }
 
 spec fn may_come_before(first: Outlook, second: Outlook) -> Bool {
+  if first.advice != second.advice { return Int(first.advice) < Int(second.advice) }
   if first.value == second.value and (first.last_call, second.last_call) is (some(a), some(b)) {
     a <= b
   } else {
@@ -131,12 +135,14 @@ pub spec fn is_run_of(run: Run, db: State, show_id: Str) -> Bool {
   run.performances == db.saved_run(show_id) and db.shows.row(show_id)?.length() == run.length
 }
 
-// Whether these are the value and the "chase until" time that the saved rows call for.
+// Whether these are the value, the "chase until" time and the advice that the saved rows call for.
 spec fn is_right(it: Outlook, db: State, critic_id: Str, show_id: Str, now: Moment) -> Bool {
   opaque
 
   worth.is_value(db, critic_id, show_id, now, it.value)
     and worth.is_last_call(db, critic_id, show_id, now, it.last_call)
+    and (it.advice is :chase) == (it.value > 0)
+    and (it.advice is :ask_for_dates) == worth.awaits_dates(db, critic_id, show_id, now)
 }
 
 // The caller passes the show's run, so that it's gathered once for all the critics. Listing the
@@ -213,6 +219,11 @@ pub fn outlook(run: Run, diary: Diary, now: Moment, lists_chances: Bool = true) 
   claim (result.value > 0) == (result.last_call is not none)
   claim if result.last_call is some(last) { last > now }
 
+  // Nobody is given up on before they've named a date, unless there's nothing left to come to.
+  claim if result.advice is :give_up and diary.free_days.is_empty() {
+    every it in run.performances { it.is_canceled or it.starts <= now }
+  }
+
   open = run.performances.filter(
     performance => lists_chances and run.can_attend(diary, performance, now)
   )
@@ -222,7 +233,9 @@ pub fn outlook(run: Run, diary: Diary, now: Moment, lists_chances: Bool = true) 
     left: run.left_after(performance.day, diary.days_to_publish),
   })
 
-  Outlook { value: run.value(diary, now), last_call: run.last_call(diary, now), chances }
+  value = run.value(diary, now)
+  advice: Advice = if value > 0 { :chase } else { :give_up }
+  Outlook { value, last_call: run.last_call(diary, now), advice, chances }
 }
 
 fn coming(run: Run, now: Moment) -> List<Coming> {
@@ -237,6 +250,7 @@ fn ranked(calls: [Call]) -> List<Call> {
   claim every i in 1..result.size { may_come_before(result[i - 1].outlook, result[i].outlook) }
 
   calls.sorted_by(call => {
-    (-call.outlook.value, call.outlook.last_call else Moment.epoch(), unicode.lower(call.card.name))
+    Outlook { value, last_call, advice, .. } = call.outlook
+    (Int(advice), -value, last_call else Moment.epoch(), unicode.lower(call.card.name))
   })
 }

@@ -182,7 +182,7 @@ fn Model.next(self, step: Step) -> Progress? {
 }
 
 // A row of a call list. `visits` are the performances that the critic can attend.
-data Row { name: Text, value: Int, until: Moment?, visits: List<Moment> }
+data Row { name: Text, value: Int, until: Moment?, advice: Text, visits: List<Moment> }
 
 fn starts(play: Play, day: Int) -> Moment { evening(day) + play.offset }
 
@@ -192,17 +192,23 @@ fn Model.left(self, writer: Writer, play: Play, seen: Int) -> Int {
 
 fn Model.call_list(self, play: Play) -> List<Row> {
   to_book = Writer.all.filter(it => @at(it, play) is :open | :bumped(_) | :missed(_))
+  is_running = run_days.any(day => day >= @today and not @canceled.has((play, day)))
   rows = to_book.map(writer => {
     days = run_days.filter(day => @can_attend(writer, play, day))
+    value = days.first().map(day => @left(writer, play, day)) else 0
+    is_to_ask = is_running and not @free.any(it => it.0 == writer)
     Row {
       name: writer.name,
-      value: days.first().map(day => @left(writer, play, day)) else 0,
+      value,
+      advice: if is_to_ask { "ask_for_dates" } else if value > 0 { "chase" } else { "give_up" },
       until: days.last_where(day => @left(writer, play, day) > 0).map(day => starts(play, day)),
       visits: days.map(day => starts(play, day)),
     }
   })
 
-  rows.sorted_by(row => (-row.value, row.until else Moment.epoch(), copy row.name))
+  rows.sorted_by(
+    row => (-row.value, row.until else Moment.epoch(), row.advice == "give_up", copy row.name)
+  )
 }
 
 fn Model.stage(self, writer: Writer, play: Play) -> Stage {
@@ -403,6 +409,7 @@ fn Served.call_list(self, play: Play) -> List<Row> {
     name: call.card.name,
     value: call.outlook.value,
     until: call.outlook.last_call,
+    advice: call.outlook.advice.name,
     visits: call.outlook.chances.map(chance => chance.starts),
   })
 }

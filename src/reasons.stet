@@ -64,10 +64,10 @@ pub spec fn is_overdue(db: State, critic_id: Str, show_id: Str, now: Moment) -> 
 }
 
 pub spec fn needs_dates(db: State, critic_id: Str, now: Moment) -> Bool {
-  db.critics.row(critic_id) is some(critic) and critic.free_days.is_empty() and any show_id: Text {
+  any show_id: Text {
     db.shows.row(show_id) is not none
       and worth.is_to_be_booked(db, critic_id, show_id)
-      and db.saved_run(show_id).any(it => not it.is_canceled and it.starts > now)
+      and worth.awaits_dates(db, critic_id, show_id, now)
   }
 }
 

@@ -78,6 +78,13 @@ pub spec fn is_last_call(
   }
 }
 
+// Whether they have no dates entered, and the show has an uncanceled performance to come.
+pub spec fn awaits_dates(db: State, critic_id: Str, show_id: Str, now: Moment) -> Bool {
+  db.critics.row(critic_id) is some(critic)
+    and critic.free_days.is_empty()
+    and db.saved_run(show_id).any(it => not it.is_canceled and it.starts > now)
+}
+
 pub spec fn is_to_be_booked(db: State, critic_id: Str, show_id: Str) -> Bool {
   db.critics.row(critic_id) is not none
     and db.stage_of(critic_id, show_id) is :open | :bumped(_) | :missed(_)

@@ -2,7 +2,7 @@
 import calls
 import locale
 import text_search
-import ../../src/call_list { Call, Coming }
+import ../../src/call_list { Advice, Call, Coming }
 import ../../src/critics { Card, Season }
 import ../../src/invitations
 import ./call_row { CallRow }
@@ -84,14 +84,19 @@ view ToBeTold(bumped: [Call]) {
   }
 }
 
+table heading(advice: Advice) -> Str? {
+  :chase         => none
+  :ask_for_dates => "Ask for dates"
+  :give_up       => "No longer worth chasing for this run"
+}
+
 // The rows are in one list, so that a critic whose value drops to nothing keeps their open dialog.
 view Calls(ranked: [Call], coming: [Coming], season: Season) {
-  live first_spent = ranked.first_where(call => call.outlook.value == 0)?.card.id
-
   <ol class="calls" aria-label="Call list">
-    for call in ranked key call.card.id {
-      if @first_spent == call.card.id {
-        <li class="divider"><h2>"No longer worth chasing for this run"</h2></li>
+    for i, call in ranked key call.card.id {
+      is_first = i == 0 or ranked[i - 1].outlook.advice != call.outlook.advice
+      if is_first and heading(call.outlook.advice) is some(title) {
+        <li class="divider"><h2>{title}</h2></li>
       }
       <CallRow call={call} coming={coming} season={season}/>
     }

@@ -36,6 +36,12 @@ pub fn summary(prospect: Prospect) -> Text {
 }
 
 fn worth(outlook: Outlook) -> Text {
-  last = outlook.last_call else return "No longer worth chasing"
-  "{outlook.value} left to sell · chase until {edinburgh.moment_text(last)}"
+  match outlook.advice {
+    :chase => {
+      last = outlook.last_call else panic("a critic who is worth something has a last call")
+      "{outlook.value} left to sell · chase until {edinburgh.moment_text(last)}"
+    }
+    :ask_for_dates => "Ask for dates"
+    :give_up => "No longer worth chasing"
+  }
 }
