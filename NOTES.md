@@ -31,6 +31,7 @@
 - They can attend a performance that isn't canceled, hasn't started, is on one of their dates, and doesn't overlap their booking for another show.
 - The call list puts the critics with the highest value first.
 - A critic stops being worth chasing when the last performance starts that they can attend and that would leave something to sell.
+- While a critic has no dates entered, and is on the call list of a show with an uncanceled performance to come, that list and their own screen say "Ask for dates" for it. Neither calls them no longer worth chasing for it, or unable to attend.
 
 ### Bookings and reviews
 - A critic has at most one booking or review for each show.
@@ -71,7 +72,8 @@
 - A critic takes 0 to 60 days to publish.
 - Disabling an account, or deleting its invitation, frees the critics that it held.
 - Of critics who are worth the same, the one who stops being worth chasing sooner is listed first. After that they go by name.
-- Critics who are worth nothing stay at the foot of the call list, under their own heading.
+- Critics who are worth nothing stay at the foot of the call list, first those under "Ask for dates" and then those who are no longer worth chasing. Each group goes by name.
+- A row under "Ask for dates" says "No dates entered yet" in place of the drawing of the run.
 - A publicist can load a sample show, but only while there are no shows and no critics.
 - A critic who has said no is off that show's call list until someone puts them back.
 - Reinstating a performance doesn't bring back its bookings.

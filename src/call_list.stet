@@ -234,7 +234,14 @@ pub fn outlook(run: Run, diary: Diary, now: Moment, lists_chances: Bool = true) 
   })
 
   value = run.value(diary, now)
-  advice: Advice = if value > 0 { :chase } else { :give_up }
+  advice: Advice = if value > 0 {
+    :chase
+  } else if diary.free_days.is_empty() and run.has_any_to_come(now) {
+    :ask_for_dates
+  } else {
+    :give_up
+  }
+
   Outlook { value, last_call: run.last_call(diary, now), advice, chances }
 }
 

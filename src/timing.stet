@@ -116,6 +116,11 @@ pub fn Run.last_call(self, diary: Diary, now: Moment) -> Moment? {
   useful.map(performance => performance.starts).max()
 }
 
+// Whether the run has a performance that's still to be played.
+pub fn Run.has_any_to_come(self, now: Moment) -> Bool {
+  @performances.any(it => not it.is_canceled and it.starts > now)
+}
+
 // Nobody gives up on a critic too soon, or chases one for nothing. Unless the dates change, a
 // critic has some value at every moment before their last call, and none from then on.
 pub proof fn last_call_is_exact(run: Run, diary: Diary, now: Moment, later: Moment) {

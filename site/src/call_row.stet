@@ -29,8 +29,12 @@ pub view CallRow(call: Call, coming: [Coming], season: Season) {
       <small class="muted">{wording.byline(@card)}</small>
     </div>
     <div class="when">
-      <RunStrip coming={coming} outlook={call.outlook}/>
-      <Timing outlook={call.outlook} today={season.today}/>
+      if call.outlook.advice is :ask_for_dates {
+        <p class="timing"><span>"No dates entered yet"</span></p>
+      } else {
+        <RunStrip coming={coming} outlook={call.outlook}/>
+        <Timing outlook={call.outlook} today={season.today}/>
+      }
     </div>
     <div class="actions">
       <HolderOrTake card={@card}/>
