@@ -1,7 +1,7 @@
 import calls { Edit }
 import tasks
 import test_tabs { BrowserTab, css }
-import server/scenarios { becomes_true }
+import server/scenarios { becomes_true, wait }
 import ./critics
 import ./helpers { Office, august, in_office }
 import ./people
@@ -172,5 +172,36 @@ test "deleting an invitation asks first too" {
     tab.click("Delete cy@example.com")
     tab.click("Delete it")
     expect holders(office) == ["nobody"] and not tab.screen().contains("cy@example.com")
+  })
+}
+
+// This finds the buttons by itself, so it covers any that's added later.
+test "no button on Team frees a critic unasked, or frees more or fewer than it last said" {
+  in_office(office => {
+    _ = ["Abe", "Bea"].map(name => office.anns_critic(name, [10]))
+    _ = invite_cy(office, [office.add_critic("Cal", [10])])
+    dot = office.add_critic("Dot", [10])
+    tab = office.pat.open_tab("/people")
+    team = office.pat.send(Server.people.list())
+    row = each(0..team.size)
+    buttons = "main li:nth-child({row + 1}) > button"
+    if tab.count(css(buttons)) == 0 { return }
+
+    // A stray press may come with another.
+    button = css("{buttons}:nth-of-type({each(1..=tab.count(css(buttons)))})")
+    has_enter = each(false, true)
+    tab.click(button)
+    if has_enter { tab.press("enter") }
+    expect holders(office) == ["Ann", "Ann", "Cy", "nobody"]
+    if question(tab).is_empty() { return }
+
+    // They get another critic while the question is open.
+    untaken = Seen.of(Holding { critic_id: dot, holder_id: none })
+    office.pat.send(Server.holds.hand_over(untaken, team[row].id))
+    wait(3s)
+    asked = question(tab).join(" ")
+    tab.click(css("dialog button:last-of-type"))
+    freed = holders(office).count(it => it == "nobody").with_noun("critic", "critics")
+    expect asked.contains(team[row].name) and asked.contains(" {freed} will be freed")
   })
 }
