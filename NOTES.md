@@ -70,7 +70,8 @@
 - People choose their own names, so an assistant can be "Pat (publicist)".
 - Two people on the team can't have the same name, compared as critics' names are, even if one has been disabled. Two who already share one keep it until either changes it. A second publicist from ADMIN_EMAIL is called "Publicist 2".
 - A critic takes 0 to 60 days to publish.
-- Disabling an account, or deleting its invitation, frees the critics that it held.
+- Disabling an account, or deleting its invitation, frees the critics that it held. Both ask first, with the person's name and how many critics that is. "Disable" also says that enabling them won't give any back.
+- That number follows changes while the question is open. Such a change doesn't stop the answer from going through, so nobody can put off being disabled by taking critics and letting them go.
 - Of critics who are worth the same, the one who stops being worth chasing sooner is listed first. After that they go by name.
 - Critics who are worth nothing stay at the foot of the call list, first those under "Ask for dates" and then those who are no longer worth chasing. Each group goes by name.
 - A row under "Ask for dates" says "No dates entered yet" in place of the drawing of the run.

@@ -54,6 +54,10 @@ export mutation hand_over(
   history.write(edit db, edit tx, critic_id, "Handed them to {account.name_of(db, holder_id)}")
 }
 
+pub fn count_held_by(db: State, person_id: Str) -> Int {
+  db.holds.all().values().count(hold => hold.holder_id == person_id)
+}
+
 // Frees the critics of someone who is leaving, so that others can take them.
 pub fn release_all(edit db: State, edit tx: Tx, person_id: Str) {
   claim if succeeds {

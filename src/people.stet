@@ -47,6 +47,7 @@ pub data Person {
   role: Role,
   is_invited: Bool,
   is_disabled: Bool,
+  critics_held: Int,
   may_change: Bool,
 }
 
@@ -58,6 +59,7 @@ export query list(staff: Staff) -> List<Person> {
     role: roles.with_rank(member.role),
     is_invited: member.invited,
     is_disabled: member.disabled,
+    critics_held: holds.count_held_by(database.state(), member.id),
     may_change: member.id != staff.id,
   })
 }

@@ -37,6 +37,7 @@ test "a publicist invites another, demotes them, and disables them" with scenari
     office.click("Make ann@example.com assistant")
     expect ann.send(Server.people.list()) fails e and e.kind is :forbidden
     office.click("Disable ann@example.com")
+    office.click("Disable them")
     expect ann.send(Server.people.list()) fails e and e.kind is :signed_out
   })
 }

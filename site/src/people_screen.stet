@@ -1,5 +1,6 @@
 // The publicist's list of accounts. For anyone else the query is refused.
 import avatar { Avatar }
+import widgets/dialog
 import widgets/toasts
 import ../../src/people { Person }
 import ../../src/roles { Role }
@@ -58,7 +59,11 @@ view PersonRow(person: Person) {
   </li>
 }
 
+type Asking = nothing | disable | delete
+
 view PersonButtons(person: Person) {
+  var asking = Asking.nothing
+
   for role in Role.all if role != person.role key role {
     <button
       class="small"
@@ -74,17 +79,58 @@ view PersonButtons(person: Person) {
   <button
     class="small"
     aria-label="{verb} {person.email}"
-    on.click={await Server.people.set_disabled(person.id, not person.is_disabled)}
+    on.click={
+      if person.is_disabled {
+        await Server.people.set_disabled(person.id, false)
+      } else {
+        @asking = :disable
+      }
+    }
   >
     {verb}
   </button>
   if person.is_invited {
-    <button
-      class="small"
-      aria-label="Delete {person.email}"
-      on.click={await Server.people.withdraw(person.id)}
-    >
+    <button class="small" aria-label="Delete {person.email}" on.click={@asking = :delete}>
       "Delete"
     </button>
   }
+
+  freed = "{person.critics_held.with_noun("critic", "critics")} will be freed"
+
+  match @asking {
+    :nothing => {}
+    :disable => <Question
+      title="Disable {person.name}?"
+      detail="They won't be able to sign in, and {freed}. Enabling them won't give any back."
+      accept="Disable them"
+      on.accept={await Server.people.set_disabled(person.id, true)}
+      on.close={@asking = :nothing}
+    />
+    :delete => <Question
+      title="Delete {person.name}'s invitation?"
+      detail="Their link will stop working, and {freed}."
+      accept="Delete it"
+      on.accept={await Server.people.withdraw(person.id)}
+      on.close={@asking = :nothing}
+    />
+  }
+}
+
+// Unlike dialog.confirm's, its words follow a critic who is taken or let go while it's open.
+view Question(title: Str, detail: Str, accept: Str, on.accept, on.close) {
+  <dialog.AlertDialog aria-label={title} on.close={on.close()}>
+    <h2>{title}</h2>
+    <form
+      on.submit={
+        await on.accept()
+        await on.close()
+      }
+    >
+      <p>{detail}</p>
+      <footer>
+        <button type="button" autofocus on.click={on.close()}>"Cancel"</button>
+        <button class="danger">{accept}</button>
+      </footer>
+    </form>
+  </dialog.AlertDialog>
 }
