@@ -4,7 +4,9 @@ import test_tabs { BrowserTab, css }
 import server/scenarios { TestClient, becomes_true, wait }
 import ./call_sheet
 import ./critics { CriticDetails }
-import ./helpers { Office, august_at, clock, critic_details, heading_name, move_to, open_office }
+import ./helpers {
+  Office, august_at, before_lear, clock, critic_details, heading_name, move_to, open_office,
+}
 import ./holds { Holding }
 import ./main { play }
 import ./state { Contact, Label, Stage }
@@ -117,6 +119,31 @@ test "a number or an address finds a critic only for their holder and publicists
 
     office.ann.send(Server.holds.take_on(cafe))
     expect names(office.ann, "0131 496 0123") == ["Café"]
+  })
+}
+
+test "a number is found with dots, 44 or 0044 on either side, by those who may see it" {
+  before_lear((office, _) => {
+    for (name, phone) in [
+      ("Alpha", "+44 7700 900777"),
+      ("Bravo", "07700.900888"),
+      ("Delta", "0044 7700 900999"),
+      ("Echo", "07700 900044"),
+    ] {
+      _ = add(office, critic_details(name, []), "Note", Label.of(phone) else never)
+    }
+
+    for (typed, found) in [
+      ("447700900777", "Alpha"),
+      ("44 7700 900777", "Alpha"),
+      ("0044 7700 900777", "Alpha"),
+      ("07700 900888", "Bravo"),
+      ("+44 7700.900.888", "Bravo"),
+      ("07700 900999", "Delta"),
+      ("0044", "Delta Echo"),
+    ] {
+      expect names(office.pat, typed).join(" ") == found and names(office.ann, typed) == []
+    }
   })
 }
 
