@@ -84,3 +84,77 @@ expect not finds_phone("0212 555", "+1 212 555 0123")
 expect finds_phone("+1 (212) 555", "+1 212 555 0123")
 expect finds_phone("4496", "0131 449 6012")
 expect finds_phone("07700 900123", "0131 496 0123 or +44 7700 900123")
+
+// ## Any number, written any way
+
+type Digit = Int where 0 <= it <= 9
+
+table Prefix      | text: Str {
+  national        | "0"
+  plus            | "+44"
+  plus_zero       | "+44 (0)"
+  bare            | "44"
+  bare_zero       | "44 (0)"
+  dialed_out      | "0044"
+  dialed_out_zero | "0044 (0)"
+}
+
+table Gap | text: Str {
+  nothing | ""
+  space   | " "
+  dot     | "."
+  dash    | "-"
+  bracket | ") "
+}
+
+data Style { prefix: Prefix, gaps: [Gap; 5] }
+
+fn Style.write(self, digits: [Digit]) -> Text {
+  var text = ""
+  for i, byte in "{@prefix.text}{digits.map(it => "{it}").join("")}".bytes {
+    text.add("{Char(byte)}{@gaps[i % 5].text}")
+  }
+
+  text
+}
+
+test "a UK number finds itself and no other, in any two styles and wherever it is in the field" (
+  drawn: [Digit; 10],
+  has_ten_digits: Bool,
+  typed: Style,
+  saved: Style,
+  place: u8,
+) {
+  var digits: List<Digit> = drawn[..if has_ten_digits { 10 } else { 9 }].map(it => it)
+  if digits[0] is 0 | 4 { digits[0] = 7 }  // No UK number starts with 00 or 04.
+  before = each("", "Mobile: ", "0131 496 or ", "0131 496 / ")
+  phone = "{before}{saved.write(digits)}"
+  expect finds_phone(typed.write(digits), phone)
+
+  at = 1 + Int(place) % (digits.size - 1)
+  digits[at] = (digits[at] + 1) % 10
+  expect not finds_phone(typed.write(digits), phone)
+}
+
+// These are the pieces on which a prefix turns.
+table Piece | text: Str {
+  zero      | "0"
+  four      | "4"
+  code      | "44"
+  plus      | "+"
+  uk        | "+44"
+  dot       | "."
+  digits    | "7700"
+}
+
+test "whatever is part of a number as it's written, with 0 for +44, finds it" (
+  pieces: [Piece; 10],
+  start: u8,
+  length: u8,
+) {
+  phone = pieces.map(it => Text(it.text)).join("")
+  dialed_at_home = phone.replace("+440", "+44").replace("+44", "0")
+  rest = dialed_at_home[Int(start) % dialed_at_home.size..]
+  typed = rest.first_bytes(4 + Int(length) % 16)
+  if typed.bytes.count(it => it.is_digit()) >= 4 { expect finds_phone(typed, phone) }
+}
