@@ -104,6 +104,7 @@
 - A show's call list shows ring-back times, which don't affect its order or its values. "Ring these first" leaves out critics who are under Later, and says who holds the rest.
 - While "Find a critic", at the top of Calls, has more than spaces in it, the critics found take the sheet's place. It looks through the whole list, including critics who fit no heading. Switching sheets leaves the text, and only changes which sheet comes back when it's emptied.
 - Part of a name, an outlet or an email address finds a critic, and the text has to be within one of those. Capitals, accents, spaces at either end, repeated spaces, invisible marks and the shape of a quote or a dash make no difference.
-- Part of a phone number finds them too, from four digits as typed, so "+44 13" is enough. Spaces, dashes and brackets make no difference. A leading +44, or +44 (0), counts as 0, whether typed or saved, and so does one that leads a second number in the same field.
+- Part of a phone number finds them too, from four digits as typed, so "+44 13" is enough. Spaces, dots, dashes and brackets make no difference. A leading +44, or +44 (0), counts as 0, whether typed or saved, and so does one that leads a second number in the same field.
+- A leading 44 or 0044 with nine or more digits after it counts as +44, whether typed or saved. So does one that leads a second number, if a word or a mark such as a slash or a comma comes between the two. The digits as they're written still match too, so "0044" finds "0044 7700 900999".
 - The critics found go by name and then outlet, ignoring capitals and accents. Each has their row from the sheet, with who holds them and their heading, or "No call needed". If nobody is found, the page says so.
 - What's typed in "Find a critic" may be someone's number, so it isn't put in the page's address or stored on the device. Back brings it back, but a reload doesn't.

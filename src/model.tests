@@ -425,7 +425,8 @@ fn Served.sheet(self, holder: Person?) -> List<Entry> {
 
 fn Served.found(self, person: Person, is_by_number: Bool) -> List<Entry> {
   client = [copy @office.pat, copy @office.ann, copy @office.bo][Int(person)]
-  typed = if is_by_number { "+44 7700 900" } else { "stage" }
+  number = ["+44 7700 900", "447700900123", "0044 7700.900.123"][Int(person)]
+  typed = if is_by_number { number } else { "stage" }
   client.send(Server.call_sheet.find(typed)).map(entry_of)
 }
 

@@ -1,17 +1,19 @@
 // Whether what's typed in "Find a critic" fits a critic.
 import text_search
+import unicode
 import ./critics { Card }
 import ./spelling
 
 const fewest_digits = 4
+const fewest_digits_after_44 = 9
 
-// What was typed, ready to compare. `number` is none if it has too few digits to be one.
-pub type Search { words: Text, number: Text? }
+// What was typed, ready to compare. `numbers` is empty if it has too few digits to be one.
+pub type Search { words: Text, numbers: List<Text> }
 
 pub fn Search.new(typed: Str) -> Search {
   words = plain(typed)
   has_enough_digits = words.bytes.count(byte => byte.is_digit()) >= fewest_digits
-  Search { words, number: if has_enough_digits { dialed(words) } else { none } }
+  Search { words, numbers: if has_enough_digits { readings(words) } else { [] } }
 }
 
 // The critics who match, in order of name and then of outlet.
@@ -32,7 +34,12 @@ pub fn Search.among(self, cards: [Card]) -> List<Card> {
 pub fn Search.finds(self, card: Card) -> Bool {
   if @is_in(card.name) or @is_in(card.outlet) { return true }
   contact = card.contact else return false
-  @is_in(contact.email) or (@number is some(part) and dialed(plain(contact.phone)).contains(part))
+  @is_in(contact.email) or @is_in_phone(contact.phone)
+}
+
+fn Search.is_in_phone(self, phone: Str) -> Bool {
+  not @numbers.is_empty()
+    and readings(plain(phone)).any(saved => @numbers.any(part => saved.contains(part)))
 }
 
 fn Search.is_in(self, text: Str) -> Bool { not @words.is_empty() and plain(text).contains(@words) }
@@ -40,12 +47,29 @@ fn Search.is_in(self, text: Str) -> Bool { not @words.is_empty() and plain(text)
 // Leaves out capitals and accents, and the odd marks that come with typing on a phone or pasting.
 fn plain(text: Str) -> Text { text_search.fold(spelling.tidied(text)) }
 
-// A plain phone number, as it's dialed within the UK.
-fn dialed(number: Str) -> Text {
+// The ways to read a plain phone number, each with 0 for +44. The first is as it's written, since a
+// search may be for a part, such as "0044", that the others leave out.
+fn readings(number: Str) -> List<Text> {
   var bare = ""
   for char in number.chars {
     if char is not ' ' | '-' | '\u{2212}' | '(' | ')' | '[' | ']' { bare.push_char(char) }
   }
 
-  bare.replace("+440", "+44").replace("+44", "0")
+  undotted = bare.replace(".", "")
+  [bare, undotted, with_plus(undotted)].map(it => it.replace("+440", "+44").replace("+44", "0"))
+}
+
+// Writes +44 for a 44 or a 0044 that leads a whole number. A field may have several numbers.
+fn with_plus(text: Str) -> Text {
+  var written = "", rest = text
+  while not rest.is_empty() {
+    (gap, from_digits) = unicode.split_prefix_where(rest, char => not char.is_digit())
+    (digits, after) = unicode.split_prefix_where(from_digits, char => char.is_digit())
+    national = digits.strip_prefix("0044") else digits.strip_prefix("44") else ""
+    is_whole = national.size >= fewest_digits_after_44 and not gap.ends_with("+")
+    written.add(if is_whole { "{gap}+44{national}" } else { "{gap}{digits}" })
+    rest = after
+  }
+
+  written
 }

@@ -78,9 +78,18 @@ test "a name, an outlet or an address needs no more digits than it has" {
 expect not finds_phone("lyn0123@example.com", "0131 496 0123")
 expect not finds_phone("0123", "")
 
-// Only +44 counts as 0.
+// 44 and 0044 count as +44 only where they lead nine digits or more.
 expect not finds_phone("44 131 496", "0131 496 0123")
+expect not finds_phone("44 131 496 01", "0131 496 0123")
+expect not finds_phone("0044 131 496 01", "0131 496 0123")
+expect not finds_phone("0131 496", "0044 131 496 01")
+expect finds_phone("44 131 496 012", "0131 496 0123")
+expect finds_phone("0044.131", "0044 131 496 0123")
+expect not finds_phone("0112 345", "+49 441 1234 5678")
+
+// Other countries' prefixes are matched only as they're written.
 expect not finds_phone("0212 555", "+1 212 555 0123")
+expect not finds_phone("00353 1 555 0199", "+353 1 555 0199")
 expect finds_phone("+1 (212) 555", "+1 212 555 0123")
 expect finds_phone("4496", "0131 449 6012")
 expect finds_phone("07700 900123", "0131 496 0123 or +44 7700 900123")
