@@ -1,7 +1,7 @@
 # Notes
 
 ## Open questions
-- Should an assistant's search by phone number or email address find critics whom they don't hold? The ticket says that "Find a critic" looks through the whole list, but contact details are only for a critic's holder and publicists, and a search for part of one would give the rest away a character at a time. So for now it doesn't, and the page says so. An assistant who is rung by someone else's critic, or by one whom nobody holds, has to search by name or outlet, or ask a publicist.
+- Should a show that has no performances yet say "Ask for dates" of a critic who has none? That's only asked for where a show has a performance to come. So for now such a show calls every critic no longer worth chasing, even where the same critic's screen says "Ask for dates" for another show.
 
 ## Rules that always hold
 
@@ -54,6 +54,7 @@
 
 ### Finding a critic
 - A critic who's found appears once, with the same heading, values and times as on their sheet.
+- An assistant's search by number or address finds only the critics whom they hold, and the page says so. Otherwise a search for part of one would give the rest away a character at a time.
 - Searching changes nothing that's saved.
 
 ### Ringing back
