@@ -101,8 +101,24 @@ def check_search():
         assert [row["card"]["name"] for row in rows] == sorted(f"Critic {n}" for n in range(CRITICS))
         assert {row["card"]["id"]: row for row in rows if "heading" in row} == on_sheet
 
-    assert [row["card"]["name"] for row in timed("call_sheet/find", typed="07700 900123")] == ["Critic 123"]
-    assert timed("call_sheet/find", typed="é0 " * 10_000) == []
+    for typed in ["07700 900123", "447700900123", "0044 7700.900.123"]:
+        assert [row["card"]["name"] for row in timed("call_sheet/find", typed=typed)] == ["Critic 123"]
+    for typed in ["é0 " * 10_000, "44.123456789/" * 3_000]:
+        assert timed("call_sheet/find", typed=typed) == []
+
+
+def check_no_dates_and_team(show_id):
+    """The publicist takes every critic, and clears the dates of half."""
+    critics = call("critics/list")
+    for critic in critics:
+        call("holds/take_on", critic_id=critic["id"])
+    assert [person["critics_held"] for person in timed("people/list")] == [CRITICS]
+
+    for critic in critics[::2]:
+        call("critics/set_dates", id=critic["id"], change={"was": critic["free_days"], "now": []})
+    calls = timed("call_list/for_show", show_id=show_id)["calls"]
+    to_ask = [row["card"]["name"] for row in calls if row["outlook"]["advice"] == "ask_for_dates"]
+    assert to_ask == sorted(critic["name"] for critic in critics[::2])
 
 
 def book_and_cancel(show_id, critic_ids):
@@ -154,6 +170,7 @@ def check():
     check_sheet(show_ids[0], calls)
     check_search()
     check_reminders(show_ids)
+    check_no_dates_and_team(show_ids[1])
 
 
 settings = {"ADMIN_EMAIL": LOGIN["email"], "ADMIN_PASSWORD": LOGIN["password"]}
