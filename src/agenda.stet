@@ -236,7 +236,6 @@ fn needs_dates(db: State, shows: [Production], critic_id: Str, now: Moment) -> B
   }
 
   access.critic(db, critic_id).free_days.is_empty() and shows.any(show => {
-    db.stage_of(critic_id, show.show_id).is_on_call_list()
-      and show.run.has_any_to_come(now)
+    db.stage_of(critic_id, show.show_id).is_on_call_list() and show.run.has_any_to_come(now)
   })
 }
