@@ -1,8 +1,5 @@
 # Notes
 
-## Open questions
-- Should a show that has no performances yet say "Ask for dates" of a critic who has none? That's only asked for where a show has a performance to come. So for now such a show calls every critic no longer worth chasing, even where the same critic's screen says "Ask for dates" for another show.
-
 ## Rules that always hold
 
 ### Who may see and do what
