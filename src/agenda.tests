@@ -3,7 +3,7 @@ import calls { Seen }
 import server/scenarios { kill, start }
 import ./call_sheet
 import ./critics
-import ./helpers { Festival, Office, august_at, evening, in_festival, move_to }
+import ./helpers { Festival, august_at, evening, friday, in_festival, set_clock }
 import ./invitations
 import ./ring_backs
 import ./performances
@@ -41,14 +41,14 @@ test "an overdue review is listed only while it would sell something" {
     Festival { office, lear, b, .. } = festival
     office.book(b, 11)
     lear.decline(b)
-    move_to(august_at(11, 21))
+    set_clock(august_at(11, 21))
     expect office.sheet() == ["to_invite A", "ask_for_dates C"]
 
-    move_to(august_at(12, 12))
+    set_clock(august_at(12, 12))
     expect office.sheet() == ["to_invite A", "review_overdue B", "ask_for_dates C"]
     expect office.row(b).agenda.overdue.map(it => (it.title, it.left)) == [("Hamlet", 2)]
 
-    move_to(august_at(14, 12))
+    set_clock(august_at(14, 12))
     expect office.sheet() == ["to_invite A", "ask_for_dates C"] and office.sheet(:untaken) == []
   })
 }
@@ -62,7 +62,7 @@ test "the longest overdue comes first, which needn't be whoever came first" {
       office.book(id, day)
     }
 
-    move_to(august_at(13, 12))
+    set_clock(august_at(13, 12))
     expect office.sheet(:untaken)
       == ["review_overdue fay", "review_overdue Gil", "review_overdue Eve"]
   })
@@ -90,16 +90,14 @@ test "a critic is only asked for dates while a show that wants them has a perfor
   in_festival(festival => {
     Festival { office, lear, c, .. } = festival
     lear.decline(c)
-    move_to(evening(14) - 1m)
+    set_clock(evening(14) - 1m)
     expect office.sheet() == ["ask_for_dates C"]
-    if each(false, true) { office.cancel(14) } else { move_to(evening(14)) }
+    if each(false, true) { office.cancel(14) } else { set_clock(evening(14)) }
     expect office.sheet() == []
   })
 }
 
 // ## Ring-back times
-
-const friday = august_at(13, 10)
 
 test "a critic who is put off waits under Later, and comes back when their time does" {
   in_festival(festival => {
@@ -109,9 +107,9 @@ test "a critic who is put off waits under Later, and comes back when their time 
     expect office.sheet() == ["to_invite B", "ask_for_dates C", "later A"]
     expect lear.call_list() == ["B 5", "A 5", "D 2", "C 0"] and lear.ring_first() == ["B", "D"]
 
-    move_to(friday - 1m)
+    set_clock(friday - 1m)
     expect office.sheet() == ["ask_for_dates C", "later A"] and lear.ring_first() == []
-    move_to(friday)
+    set_clock(friday)
     expect office.sheet() == ["ring_back_now A", "ask_for_dates C"] and lear.ring_first() == ["A"]
     expect office.invitations(a) == ["Lear 2 until Sat 14 Aug, 14:00"]
 
@@ -140,7 +138,7 @@ test "Later and Ring back now have the earliest time first" {
 
     expect office.put_off(a, friday) is none and office.put_off(c, evening(10)) is none
     expect office.sheet() == ["later C", "later B", "later A"]
-    move_to(friday)
+    set_clock(friday)
     expect office.sheet() == ["ring_back_now C", "ring_back_now B", "ring_back_now A"]
   })
 }

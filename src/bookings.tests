@@ -1,6 +1,6 @@
 import test_tabs { css }
-import server/scenarios { becomes_true, move_clock, wait }
-import ./helpers { evening, in_office }
+import server/scenarios { becomes_true, wait }
+import ./helpers { august_at, evening, in_office, set_clock }
 
 with scenarios, test_tabs
 
@@ -37,7 +37,7 @@ test "bookings are in order, and an overdue review is counted from today" {
     office.book(office.add_critic("Abe", [14], 0), 14)
     office.book(office.add_critic("Bea", [11], 2), 11)
     office.book(office.add_critic("Cal", [9], 1), 9)
-    move_clock(4 * 24h)
+    set_clock(august_at(13, 10))
     tab = office.bo.open_tab("/shows/{office.show_id}/bookings")
     expect tab.texts(css("main :is(h2, h3)"))
       == ["Waiting for a review", "Cal", "Bea", "Coming", "Abe"]

@@ -1,7 +1,7 @@
 // Hamlet has these left, each at 19:30: 9, 10, 11, 12, 13, 14, 15, 17 and 18 August.
 import test_tabs { BrowserTab, css }
-import server/scenarios { becomes_true, move_clock }
-import ./helpers { Office, before_lear, evening, in_office, move_to }
+import server/scenarios { becomes_true }
+import ./helpers { Office, august_at, before_lear, evening, in_office, set_clock }
 
 with scenarios, test_tabs
 
@@ -54,7 +54,7 @@ test "the strip draws the visit, the wait and what's left, and leaves out a canc
 test "an open call list drops a critic as their last performance starts" {
   in_office(office => {
     add_critics(office)
-    move_clock(9h + 29m)
+    set_clock(evening(9) - 1m)
     tab = office.bo.open_tab("/shows/{office.show_id}")
     expect tab.texts(css(".spent h3")) == ["Cal", "Dot"]
     expect becomes_true(70s, () => tab.texts(css(".spent h3")) == ["Abe", "Cal", "Dot"])
@@ -101,7 +101,7 @@ test "with no critics, the list says so" {
 test "once the run is over, the list says that there's nothing to sell" {
   in_office(office => {
     add_critics(office)
-    move_clock(9 * 24h + 10h)
+    set_clock(august_at(18, 20))
     tab = office.pat.open_tab("/shows/{office.show_id}")
     expect tab.has_text(css(".alert"), "no performances to come") and tab.count(css(".spent")) == 5
     expect not tab.is_visible("Book Bea")
@@ -149,13 +149,13 @@ test "a critic with no dates is to be asked for some, and is ranked once they ha
 
 test "a critic with no dates stops being worth chasing as the last performance starts" {
   with_echo((_, list, own) => {
-    move_to(evening(14) - 1m)
+    set_clock(evening(14) - 1m)
     expect becomes_true(5s, () => {
       outline(list) == ["Ask for dates", "Echo", spent, "Alpha", "Bravo", "Delta"]
     })
 
     expect summaries(own)[1] == "Ask for dates"
-    move_to(evening(14))
+    set_clock(evening(14))
     expect becomes_true(5s, () => outline(list) == [spent, "Alpha", "Bravo", "Delta", "Echo"])
     expect becomes_true(5s, () => summaries(own)[1] == "No longer worth chasing")
   })

@@ -1,7 +1,7 @@
 // The screen of calls. agenda.tests has the order of its rows.
 import test_tabs { BrowserTab, css }
 import server/scenarios { becomes_true, wait }
-import ./helpers { Festival, august_at, clock, evening, in_festival, move_to }
+import ./helpers { Festival, august_at, clock, evening, friday, in_festival, set_clock }
 import ./history
 import ./people
 import ./state { Stage, Title }
@@ -82,7 +82,7 @@ test "a row has its cancellations and overdue reviews, whatever its heading" {
     Festival { office, lear, b, .. } = festival
     office.book(b, 11)
     lear.decline(b)
-    move_to(august_at(12, 12))
+    set_clock(august_at(12, 12))
     tab = office.ann.open_tab("/calls")
     expect outline(tab) == ["To invite", "A", "Review overdue", "B", "Ask for dates", "C"]
     late: List<Text> = ["Hamlet", "Review was due Wed 11 Aug · 2 left to sell if it's out today"]
@@ -115,7 +115,7 @@ test "a date that's given on the sheet moves a critic up, and the clock moves th
     expect outline(tab) == ["To invite", "C", "B", "A"]
     expect firsts(tab) == ["Lear 6", "Lear 5", "Lear 5"]
 
-    move_to(august_at(10, 14))
+    set_clock(august_at(10, 14))
     expect becomes_true(3s, () => outline(tab) == ["To invite", "B", "C", "A"])
     expect firsts(tab) == ["Lear 5", "Hamlet 4", "Lear 4"]
   })
@@ -162,7 +162,7 @@ test "an overdue review is recorded on the sheet, as out or as missed" {
     Festival { office, lear, b, .. } = festival
     office.book(b, 11)
     lear.decline(b)
-    move_to(august_at(12, 12))
+    set_clock(august_at(12, 12))
     tab = office.ann.open_tab("/calls")
     if each(false, true) {
       click_all(tab, ["Hamlet missed by B", "They missed it"])
@@ -198,7 +198,7 @@ test "a show that isn't in a critic's row can still be dealt with from the sheet
     tab = office.ann.open_tab("/calls")
     click_all(tab, ["More for A", "All their shows"])
     expect not tab.is_visible("Hamlet missed by A")
-    move_to(evening(10))
+    set_clock(evening(10))
     expect becomes_true(3s, () => tab.is_visible("Hamlet missed by A"))
     wait(1s)
     click_all(tab, ["Hamlet missed by A", "They missed it", "Close"])
@@ -229,8 +229,6 @@ test "a dialog outlasts its row, and doesn't move a colleague's booking without 
 
 // ## Ring-back times
 
-const friday = august_at(13, 10)
-
 test "a cancellation brings a critic to the top from Later, until they know" {
   in_festival(festival => {
     Festival { office, lear, a, .. } = festival
@@ -250,7 +248,7 @@ test "a cancellation brings a critic to the top from Later, until they know" {
     wait(1s)
     click_all(tab, ["A knows about Hamlet", "Yes, they know"])
     expect outline(tab) == ["To invite", "B", "Ask for dates", "C", "Later", "A"]
-    move_to(friday)
+    set_clock(friday)
     expect becomes_true(3s, () => outline(tab) == ["Ring back now", "A", "Ask for dates", "C"])
   })
 }

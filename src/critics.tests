@@ -2,7 +2,7 @@ import test_tabs { css }
 import server/scenarios { TestClient, start, write_file }
 import ./account { signed_in }
 import ./call_list
-import ./helpers { august, august_at, critic_details, evening, in_office, move_to }
+import ./helpers { august, august_at, critic_details, evening, in_office, set_clock }
 import ./invitations
 import ./main { play }
 import ./people
@@ -113,7 +113,7 @@ test "pairs that are already on file keep their holders and bookings, and can be
   play(() => {
     for (name, contents) in twins { write_file("twins/{name}", contents) }
     start(["DATA=twins"])
-    move_to(august_at(10, 12))
+    set_clock(august_at(10, 12))
     publicist = signed_in("admin")
     for card in publicist.send(Server.critics.list()) {
       tab = publicist.open_tab("/critics/{card.id}")

@@ -5,7 +5,8 @@ import server/scenarios { TestClient, becomes_true, wait }
 import ./call_sheet
 import ./critics { CriticDetails }
 import ./helpers {
-  Office, august_at, before_lear, clock, critic_details, heading_name, move_to, open_office,
+  Office, august_at, before_lear, clock, critic_details, friday, heading_name, open_office,
+  set_clock,
 }
 import ./holds { Holding }
 import ./main { play }
@@ -49,7 +50,7 @@ fn with_cast(scene: fn(Cast)) {
     )
     for id in [alpha, bravo] { office.ann.send(Server.holds.take_on(id)) }
     office.bo.send(Server.holds.take_on(cafe))
-    move_to(august_at(10, 12))
+    set_clock(august_at(10, 12))
     scene(Cast { office, lear: Office { ..office, show_id: lear_id }, alpha, bravo, cafe, delta })
   })
 }
@@ -77,7 +78,7 @@ test "a search looks through the whole list, and gives each critic once, as on t
     Cast { office, alpha, cafe, delta, .. } = cast
     office.book(cafe, 11)
     office.cancel(11)
-    expect office.put_off(alpha, august_at(13, 10)) is none
+    expect office.put_off(alpha, friday) is none
     office.ann.send(Server.history.add_note(alpha, "Left a voicemail"))
 
     // This is in every name, and in some outlets and addresses too.
@@ -266,11 +267,11 @@ test "a critic is taken and booked from their row, which follows a change of hol
 test "an open search follows the clock" {
   with_cast(cast => {
     Cast { office, alpha, .. } = cast
-    expect office.put_off(alpha, august_at(13, 10)) is none
+    expect office.put_off(alpha, friday) is none
     tab = office.ann.open_tab("/calls")
     expect look_for(tab, "alpha") == ["Alpha: Later, Held by Ann"]
     expect tab.texts(css(".ring-back")) == ["Ring back Fri 13 Aug, 10:00"]
-    move_to(august_at(13, 10))
+    set_clock(friday)
     expect becomes_true(3s, () => results(tab) == ["Alpha: Ring back now, Held by Ann"])
     expect values(tab) == ["Lear 2"]
   })
@@ -337,7 +338,7 @@ test "in an outage, the last results aren't passed off as those for the new text
 
 test "the results fit a phone" {
   with_cast(cast => {
-    expect cast.office.put_off(cast.alpha, august_at(13, 10)) is none
+    expect cast.office.put_off(cast.alpha, friday) is none
     tab = cast.office.ann.open_tab("/calls")
     tab.resize(360, 740)
     tab.type(field, "note")

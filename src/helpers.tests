@@ -20,8 +20,19 @@ import ./state { Contact, FreeDays, ShowDetails, Stage, Title }
 pub fn august(day: Int) -> Date { Date.of(2027, 8, day) else panic("August has 31 days") }
 pub fn clock(hour: Int, minute: Int) -> TimeOfDay { TimeOfDay.of(hour, minute, 0) else never }
 
-// 19:30 in Edinburgh, which is when the scenes' show starts.
-pub fn evening(day: Int) -> Moment { august(day).at(clock(18, 30)) }
+// A time on Edinburgh's clock. This doesn't use share/edinburgh.stet, so that the tests check that.
+pub fn august_at(day: Int, hour: Int, minute: Int = 0) -> Moment {
+  ahead_of_utc = 1h
+  august(day).at(clock(hour, minute)) - ahead_of_utc
+}
+
+// When Hamlet starts.
+pub fn evening(day: Int) -> Moment { august_at(day, 19, 30) }
+
+// The usual time to ring a critic back.
+pub const friday = august_at(13, 10)
+
+pub fn set_clock(moment: Moment) { move_clock(moment - Clock.now()) }
 
 // Pat is the publicist, and Ann and Bo are assistants.
 pub data Office { pat: TestClient, ann: TestClient, bo: TestClient, bo_id: Text, show_id: Text }
@@ -31,7 +42,7 @@ pub fn in_office(scene: fn(Office)) { play(() => scene(open_office())) }
 // Moves to 10:00 on Monday 9 August. Unless given other days, Hamlet plays each evening from Sunday
 // 8 to Wednesday 18, but not on Monday 16, so it has nine performances left.
 pub fn open_office(days: [Int] = [8, 9, 10, 11, 12, 13, 14, 15, 17, 18]) -> Office {
-  move_clock(161 * 24h)
+  set_clock(august_at(9, 10))
   (pat, (ann, _), (bo, bo_id)) = (signed_in("admin"), invited("Ann"), invited("Bo"))
   show_id = pat.send(Server.shows.add(ShowDetails { title: "Hamlet", venue: "The Caves" }))
   _ = pat.send(Server.performances.add(show_id, days.map(august), clock(19, 30)))
@@ -47,7 +58,7 @@ pub fn in_short_run(booked: Int?, scene: fn(Office, Text)) {
     office = open_office(days)
     lyn = office.anns_critic("Lyn", days, 1)
     if booked is some(day) { office.book(lyn, day) }
-    move_clock(2 * 24h + 2h)
+    set_clock(august_at(11, 12))
     scene(office, lyn)
   })
 }
@@ -128,13 +139,6 @@ pub fn Office.add_canceled_show(self, title: Title, critic_id: Str, day: Int) ->
 
 // ## The sheet of calls
 
-// A time in August, on Edinburgh's clock.
-pub fn august_at(day: Int, hour: Int, minute: Int = 0) -> Moment {
-  august(day).at(clock(hour, minute)) - 1h
-}
-
-pub fn move_to(moment: Moment) { move_clock(moment - Clock.now()) }
-
 // `lear` is the same office, but its helpers work on Lear. The rest are critics' ids.
 pub data Festival { office: Office, lear: Office, ann_id: Text, a: Text, b: Text, c: Text, d: Text }
 
@@ -154,7 +158,7 @@ pub fn in_festival(scene: fn(Festival)) {
       d: office.add_critic("D", [12], 2),
     }
 
-    move_to(august_at(10, 12))
+    set_clock(august_at(10, 12))
     scene(festival)
   })
 }
@@ -165,7 +169,7 @@ pub fn before_lear(scene: fn(Office, Office)) {
   play(() => {
     office = open_office([10, 11, 12, 13, 14])
     lear_id = office.pat.send(Server.shows.add(ShowDetails { title: "Lear", venue: "" }))
-    move_to(august_at(10, 12))
+    set_clock(august_at(10, 12))
     scene(office, Office { ..office, show_id: lear_id })
   })
 }

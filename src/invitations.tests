@@ -1,8 +1,8 @@
 import calls { Edit }
 import tasks
-import server/scenarios { kill, move_clock, start }
+import server/scenarios { kill, start }
 import ./critics
-import ./helpers { Office, august, clock, critic_details, evening, in_office }
+import ./helpers { Office, august, august_at, clock, critic_details, evening, in_office, set_clock }
 import ./performances
 import ./shows
 import ./state { RunningTime, ShowDetails }
@@ -26,7 +26,7 @@ test "canceling a performance puts just its critics back on the list, at what th
 test "a performance that's only recorded as canceled the next morning still frees its critics" {
   in_office(office => {
     office.book(office.add_critic("Lyn", [9, 12]), 9)
-    move_clock(24h)
+    set_clock(august_at(10, 10))
     office.cancel(9)
     expect office.call_list() == ["Lyn 3"]
   })
@@ -66,7 +66,7 @@ test "a critic who is booked for one show can't attend another at the same time"
     lear = office.pat.send(Server.shows.add(ShowDetails { title: "Lear", venue: "", minutes: 120 }))
     _ = office.pat.send(Server.performances.add(lear, [august(10)], clock(18, 0)))
     for_lear = Seen.of(Standing { critic_id: lyn, show_id: lear, stage: :open })
-    office.pat.send(Server.invitations.book(for_lear, evening(10) - 90m))
+    office.pat.send(Server.invitations.book(for_lear, august_at(10, 18)))
 
     expect office.call_list() == ["Lyn 4"]
     expect office.book(lyn, 10) fails e and e.message.contains("booked for another show")
@@ -77,7 +77,7 @@ test "a critic who is booked for one show can't attend another at the same time"
 fn book_twice(office: Office) -> (Text, Text) {
   (lyn, lear) = (office.add_critic("Lyn", [10]), office.add_show("Lear", [10], clock(18, 0)))
   for_lear = Seen.of(Standing { critic_id: lyn, show_id: lear, stage: :open })
-  office.pat.send(Server.invitations.book(for_lear, evening(10) - 90m))
+  office.pat.send(Server.invitations.book(for_lear, august_at(10, 18)))
   office.book(lyn, 10)
   (lyn, lear)
 }
@@ -96,7 +96,7 @@ test "a show isn't lengthened into a critic's next booking, until that has been 
     set_minutes(office, lear, 90)
     expect set_minutes(office, lear, 91) fails e
       and e.message.starts_with("Lyn would be late for Hamlet on Tue 10 Aug, 19:30.")
-    expect office.stages(lyn) == [Stage.booked(evening(10) - 90m), Stage.booked(evening(10))]
+    expect office.stages(lyn) == [Stage.booked(august_at(10, 18)), Stage.booked(evening(10))]
 
     office.pat.send(Server.invitations.reopen(office.seen(lyn, :booked(evening(10)))))
     set_minutes(office, lear, 91)
@@ -106,9 +106,9 @@ test "a show isn't lengthened into a critic's next booking, until that has been 
 test "a show can be lengthened into a booking that has already started" {
   in_office(office => {
     (lyn, lear) = book_twice(office)
-    move_clock(2 * 24h)
+    set_clock(august_at(11, 10))
     set_minutes(office, lear, 120)
-    expect office.stages(lyn) == [Stage.booked(evening(10) - 90m), Stage.booked(evening(10))]
+    expect office.stages(lyn) == [Stage.booked(august_at(10, 18)), Stage.booked(evening(10))]
   })
 }
 
@@ -172,7 +172,7 @@ test "a date can be dropped once the booking on it has been played" {
   in_office(office => {
     lyn = office.anns_critic("Lyn", [9])
     office.book(lyn, 9)
-    move_clock(24h)
+    set_clock(august_at(10, 10))
     expect office.ann.send(Server.critics.set_dates(lyn, Edit.of([august(9)], []))).is_empty()
   })
 }

@@ -4,11 +4,11 @@
 import calls { Edit, Seen }
 import random
 import time { TimeOfDay }
-import server/scenarios { TestClient, move_clock }
+import server/scenarios { TestClient }
 import ./call_list
 import ./call_sheet { SheetRow, Whose }
 import ./critics
-import ./helpers { Office, august, august_at, clock, evening, heading_name, in_office }
+import ./helpers { Office, august, august_at, clock, evening, heading_name, in_office, set_clock }
 import ./holds
 import ./invitations { Standing }
 import ./performances
@@ -508,8 +508,8 @@ test "the server agrees with a plain model, over five busy days" {
         expect served.stages(step.writer) == Play.all.map(play => model.stage(step.writer, play))
       }
 
-      move_clock(24h)
       model.today += 1
+      set_clock(august_at(model.today, 10))
     }
   })
 }

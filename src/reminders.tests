@@ -2,10 +2,10 @@
 import calls { Seen }
 import tasks
 import test_tabs { css }
-import server/scenarios { move_clock }
+import server/scenarios
 import ./account { signed_in }
 import ./critics
-import ./helpers { Office, august, evening, in_short_run }
+import ./helpers { Office, august, august_at, evening, in_short_run, set_clock }
 import ./invitations
 import ./performances
 import ./reviews
@@ -70,7 +70,7 @@ test "a reminder outlasts its performance, and still stops both deletions" {
     }
 
     expect office.stages(lyn) == [to_be_told]
-    move_clock(9 * 24h)
+    set_clock(august_at(20, 12))
     later = Office { ..office, pat: signed_in("admin") }
     expect delete_hamlet(later) fails e and e.message == show_refusal("Lyn")
     expect later.pat.send(Server.critics.delete(lyn, Seen.of("Lyn"))) fails e

@@ -1,7 +1,7 @@
 import tasks
 import test_tabs { css }
-import server/scenarios { move_clock, wait }
-import ./helpers { Office, august, clock, evening, in_office, in_short_run }
+import server/scenarios { wait }
+import ./helpers { Office, august, august_at, clock, evening, in_office, in_short_run, set_clock }
 import ./performances
 import ./shows
 import ./state { Link }
@@ -17,7 +17,7 @@ fn add_review(office: Office, critic_id: Str, seen: Int, published: Int) {
 test "an assistant records a booked critic's review, corrects it and removes it" {
   in_office(office => {
     office.book(office.anns_critic("Lyn", [9]), 9)
-    move_clock(2 * 24h)
+    set_clock(august_at(11, 10))
     tab = office.ann.open_tab("/shows/{office.show_id}/bookings")
     tab.click("Review is out from Lyn")
     expect tab.value("Published on") == "2027-08-11"
@@ -59,7 +59,7 @@ test "a critic who came unannounced is recorded from the call list, and the newe
   in_office(office => {
     add_review(office, office.add_critic("Abe", []), 8, 8)
     _ = office.anns_critic("Lyn", [])
-    move_clock(24h)
+    set_clock(august_at(10, 10))
     tab = office.ann.open_tab("/shows/{office.show_id}")
     tab.click("More for Lyn")
     tab.click("They've reviewed it")
@@ -80,7 +80,7 @@ test "a missed visit puts the critic back on the list, at what they're now worth
     expect office.ann.send(Server.invitations.record_miss(booked)) fails e
       and e.message.contains("hasn't started")
 
-    move_clock(24h)
+    set_clock(august_at(10, 10))
     expect office.ann.send(Server.invitations.book(booked, evening(12))) fails e
       and e.message.contains("Their performance has started.")
     tab = office.ann.open_tab("/shows/{office.show_id}/bookings")
@@ -179,10 +179,10 @@ test "removing a review doesn't give back a booking that now overlaps another" {
     (minute, stage) = each((29, Stage.open), (30, Stage.booked(evening(9))))
     (lyn, lear) = (office.add_critic("Lyn", [9]), office.add_show("Lear", [9], clock(20, minute)))
     office.book(lyn, 9)
-    move_clock(9h + 40m)  // Hamlet is ten minutes into its hour.
+    set_clock(august_at(9, 19, 40))  // Hamlet is ten minutes into its hour.
     booked = office.seen(lyn, :booked(evening(9)))
     office.pat.send(Server.reviews.record(booked, evening(9), out_on(9)))
-    lear_starts = evening(9) + 1m * (30 + minute)
+    lear_starts = august_at(9, 20, minute)
     for_lear = Seen.of(Standing { critic_id: lyn, show_id: lear, stage: :open })
     office.pat.send(Server.invitations.book(for_lear, lear_starts))
 
@@ -215,7 +215,7 @@ test "a review of another performance is refused until a booking to come is call
 
 test "a critic whose booking has started can review only that performance" {
   in_short_run(10, (office, lyn) => {
-    move_clock(24h)
+    set_clock(august_at(12, 12))
     booked = office.seen(lyn, :booked(evening(10)))
     expect office.ann.send(Server.reviews.record(booked, evening(11), out_on(12))) fails e
       and e.message == record_miss_first
@@ -232,7 +232,7 @@ test "a booking or a reminder in another show is untouched by a review, and by a
     lear = Office { ..office, show_id: office.add_show("Lear", [13], clock(19, 30)) }
     lear.book(lyn, 13)
     _ = office.add_canceled_show("Faust", lyn, 12)
-    elsewhere: List<Stage> = [:bumped(evening(12) - 7h - 30m), :booked(evening(13))]
+    elsewhere: List<Stage> = [:bumped(august_at(12, 12)), :booked(evening(13))]
 
     add_review(office, lyn, 10, 11)
     reviewed = Stage.reviewed(evening(10), out_on(11))
@@ -260,7 +260,7 @@ test "the page has no review form for a critic whose booking is to come, and say
 
 test "the form says at once that another night needs the missed visit, and keeps what's typed" {
   in_short_run(10, (office, lyn) => {
-    move_clock(24h)
+    set_clock(august_at(12, 12))
     tab = office.ann.open_tab("/shows/{office.show_id}/bookings")
     tab.click("Review is out from Lyn")
     expect not tab.is_visible(record_miss_first)
@@ -278,7 +278,7 @@ test "the form says at once that another night needs the missed visit, and keeps
 
 test "a review of another night is recorded once the missed visit is" {
   in_short_run(10, (office, lyn) => {
-    move_clock(24h)
+    set_clock(august_at(12, 12))
     tab = office.ann.open_tab("/shows/{office.show_id}/bookings")
     for button in ["Missed by Lyn", "They missed it", "Call list"] { tab.click(button) }
     for button in ["More for Lyn", "They've reviewed it"] { tab.click(button) }

@@ -2,15 +2,13 @@ import calls { Seen }
 import tasks
 import test_tabs { BrowserTab, css }
 import server/scenarios { becomes_true, wait }
-import ./helpers { Festival, august, august_at, evening, in_festival, move_to }
+import ./helpers { Festival, august, august_at, evening, friday, in_festival, set_clock }
 import ./holds
 import ./invitations
 import ./reviews
 import ./state { Review }
 
 with scenarios, test_tabs
-
-const friday = august_at(13, 10)
 
 test "setting, changing and clearing a ring-back time each write a line" {
   in_festival(festival => {
@@ -68,7 +66,7 @@ test "a booking or a no clears a ring-back time just when it has come" {
     Festival { office, lear, a, .. } = festival
     expect office.put_off(a, friday) is none
     has_come = each(false, true)
-    move_to(if has_come { friday } else { friday - 1m })
+    set_clock(if has_come { friday } else { friday - 1m })
     if each(false, true) { office.book(a, 13) } else { lear.decline(a) }
     expect (office.card(a).ring_back is none) == has_come
 
@@ -82,7 +80,7 @@ test "nothing else that's recorded clears one that has come" {
     Festival { office, a, .. } = festival
     office.book(a, 11)
     expect office.put_off(a, friday) is none
-    move_to(friday)
+    set_clock(friday)
     review = Review { published: august(12) }
     (booked, reviewed) =
       (office.seen(a, :booked(evening(11))), office.seen(a, :reviewed(evening(11), review)))

@@ -1,7 +1,7 @@
 import test_tabs { css }
 import server/scenarios
 import ./account { joined, signed_in }
-import ./helpers { august, clock, evening, in_office }
+import ./helpers { august, august_at, clock, evening, in_office, set_clock }
 import ./invitations
 import ./main { play }
 import ./state { Review }
@@ -77,7 +77,7 @@ test "each show has its own standing with a critic, and one that's over is liste
     expect office.bo.open_tab("/critics/{lyn}").texts(css(".prospects small"))
       == ["2 left to sell · chase until Fri 20 Aug, 12:00", "Booked for Tue 10 Aug, 19:30"]
 
-    scenarios.move_clock(10 * 24h)
+    set_clock(august_at(19, 10))
     expect signed_in("bo").open_tab("/").texts(css("h2")) == ["Lear", "Hamlet"]
   })
 }

@@ -1,10 +1,10 @@
 // These tests break each rule on purpose. The mutations never do, so nothing else would notice if a
 // rule were weakened or removed.
-import ./helpers { august, evening }
+import ./helpers { august, august_at, evening }
 
 const hamlet = Show { details: ShowDetails { title: "Hamlet", venue: "The Caves" } }
 
-const noon = evening(9) - 7h - 30m
+const noon = august_at(9, 12)
 
 const lyn = Critic {
   name: "Lyn",
@@ -421,7 +421,7 @@ test "a history is only added to, by its critic's holder or a publicist, in thei
 }
 
 test "a performance is saved under its own start, with the day that it is in Edinburgh" {
-  late = evening(20) + 5h  // It's 00:30 on the 21st there, and still the 20th in UTC.
+  late = august_at(21, 0, 30)  // It's still the 20th in UTC.
   (starts, day, is_fine) = each((late, 21, true), (late, 20, false), (late + 1h, 21, false))
   performance = Performance { starts, day: august(day) }
   expect is_allowed("pat", db => db.performances.put(("hamlet", late), performance)) == is_fine

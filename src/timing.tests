@@ -1,4 +1,4 @@
-import ./helpers { august, clock, evening }
+import ./helpers { august, august_at, evening }
 
 fn on(day: Int, is_canceled: Bool = false) -> Performance {
   Performance { starts: evening(day), day: august(day), is_canceled }
@@ -27,7 +27,7 @@ test "a canceled performance is neither attended nor counted" {
 }
 
 test "two performances on one day count as two, and the matinee is the earlier" {
-  matinee = Performance { starts: august(11).at(clock(13, 0)), day: august(11) }
+  matinee = Performance { starts: august_at(11, 14), day: august(11) }
   run = run_of([on(10), on(11), matinee])
   expect run.value(diary_of([10], 0), evening(9)) == 2
   expect run.earliest(diary_of([11], 0), evening(9)) == matinee
