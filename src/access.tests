@@ -46,10 +46,10 @@ test "an assistant can't tell how to reach a critic whom another holds" with sce
     // So that she's in a list of bookings and one of reviews, as well as on Hamlet's call list.
     lear = office.add_show("Lear", [8, 10], clock(19, 30))
     faust = office.add_show("Faust", [8, 10], clock(19, 30))
-    for_lear = Seen.of(Standing { critic_id: lyn, show_id: lear, stage: :open })
-    office.ann.send(Server.invitations.book(for_lear, evening(10)))
-    for_faust = Seen.of(Standing { critic_id: lyn, show_id: faust, stage: :open })
-    office.ann.send(Server.reviews.record(for_faust, evening(8), Review { published: august(9) }))
+    office.ann.send(Server.invitations.book(lear.seen(lyn), evening(10)))
+    office.ann.send(Server.reviews.record(faust.seen(lyn), evening(8), Review {
+      published: august(9),
+    }))
 
     _ = worlds.secretly_either(
       owner: office.pat,
@@ -61,7 +61,7 @@ test "an assistant can't tell how to reach a critic whom another holds" with sce
       _ = office.bo.post_call(Server.call_sheet.find(guess))
     }
 
-    try_the_rest([office.bo, anonymous()], office.show_id, lyn)
+    try_the_rest([office.bo, anonymous()], office.hamlet.id, lyn)
   })
 }
 

@@ -14,7 +14,7 @@ with scenarios
 
 test "each critic is on their holder's sheet, or else on Not taken, with their invitations" {
   in_festival(festival => {
-    Festival { office, ann_id, a, b, c, d, .. } = festival
+    Festival { office, a, b, c, d, .. } = festival
     expect office.sheet() == ["to_invite B", "to_invite A", "ask_for_dates C"]
     expect office.invitations(b)
       == ["Lear 5 until Wed 11 Aug, 14:00", "Hamlet 3 until Wed 11 Aug, 19:30"]
@@ -25,7 +25,7 @@ test "each critic is on their holder's sheet, or else on Not taken, with their i
     expect office.invitations(d) == ["Lear 2 until Thu 12 Aug, 14:00"]
 
     expect office.bo.send(Server.call_sheet.rows(:mine)).is_empty()
-    for whose in [call_sheet.Whose.colleague(ann_id), :untaken] {
+    for whose in [call_sheet.Whose.colleague(office.ann_id), :untaken] {
       for_pat = office.pat.send(Server.call_sheet.rows(whose))
       expect for_pat.all(row => row.card.contact is not none)
       for_bo = office.bo.send(Server.call_sheet.rows(whose))
@@ -39,7 +39,7 @@ test "each critic is on their holder's sheet, or else on Not taken, with their i
 test "an overdue review is listed only while it would sell something" {
   in_festival(festival => {
     Festival { office, lear, b, .. } = festival
-    office.book(b, 11)
+    office.hamlet.book(b, 11)
     lear.decline(b)
     set_clock(august_at(11, 21))
     expect office.sheet() == ["to_invite A", "ask_for_dates C"]
@@ -59,7 +59,7 @@ test "the longest overdue comes first, which needn't be whoever came first" {
     for (name, day, delay) in [("Eve", 10, 2), ("Gil", 11, 0), ("fay", 10, 1)] {
       id = office.add_critic(name, [day], delay)
       lear.decline(id)
-      office.book(id, day)
+      office.hamlet.book(id, day)
     }
 
     set_clock(august_at(13, 12))
@@ -73,12 +73,12 @@ test "those to tell come first, from the earliest cancellation, even if they're 
     Festival { office, a, b, .. } = festival
     eve = office.anns_critic("Eve", [14], 9)
     for (critic_id, day) in [(a, 13), (b, 11), (eve, 14)] {
-      office.book(critic_id, day)
-      office.cancel(day)
+      office.hamlet.book(critic_id, day)
+      office.hamlet.cancel(day)
     }
 
     expect office.sheet() == ["to_tell B", "to_tell A", "to_tell Eve", "ask_for_dates C"]
-    _ = office.add_canceled_show("Faust", a, 11)
+    office.add_canceled_show("Faust", a, 11)
     expect office.sheet() == ["to_tell A", "to_tell B", "to_tell Eve", "ask_for_dates C"]
     expect office.row(a).agenda.cancellations.map(it => it.title) == ["Faust", "Hamlet"]
     expect office.invitations(a)
@@ -92,7 +92,7 @@ test "a critic is only asked for dates while a show that wants them has a perfor
     lear.decline(c)
     set_clock(evening(14) - 1m)
     expect office.sheet() == ["ask_for_dates C"]
-    if each(false, true) { office.cancel(14) } else { set_clock(evening(14)) }
+    if each(false, true) { office.hamlet.cancel(14) } else { set_clock(evening(14)) }
     expect office.sheet() == []
   })
 }
@@ -167,9 +167,9 @@ test "a critic comes out from Later while their last chance would pass first" {
 
 test "a ring-back time follows its critic from sheet to sheet, and doesn't stop their deletion" {
   in_festival(festival => {
-    Festival { office, ann_id, a, .. } = festival
+    Festival { office, a, .. } = festival
     expect office.put_off(a, friday) is none
-    holding = Seen.of(holds.Holding { critic_id: a, holder_id: ann_id })
+    holding = Seen.of(holds.Holding { critic_id: a, holder_id: office.ann_id })
     office.pat.send(Server.holds.hand_over(holding, office.bo_id))
     expect office.sheet(:colleague(office.bo_id)) == ["later A"]
       and office.card(a).ring_back == friday

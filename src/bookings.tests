@@ -7,7 +7,7 @@ with scenarios, test_tabs
 test "an assistant books a critic, moves the booking and calls it off" {
   in_office(office => {
     _ = office.anns_critic("Lyn", [10, 14, 17])
-    tab = office.ann.open_tab("/shows/{office.show_id}")
+    tab = office.ann.open_tab("/shows/{office.hamlet.id}")
     tab.click("Book Lyn")
     expect tab.texts(css(".chances small"))
       == ["Thu 12 Aug", "Mon 16 Aug", "Thu 19 Aug"].map(day => "Review expected {day}")
@@ -23,22 +23,23 @@ test "an assistant books a critic, moves the booking and calls it off" {
     tab.click("Move to another performance")
     expect not tab.is_visible("Book Tue 10 Aug, 19:30")
     tab.click("Book Sat 14 Aug, 19:30")
-    expect tab.texts(css(".seat")) == ["Sat 14 Aug, 19:30"] and office.listing(10).guests.is_empty()
+    expect tab.texts(css(".seat")) == ["Sat 14 Aug, 19:30"]
+      and office.hamlet.listing(10).guests.is_empty()
 
     tab.click("More for Lyn")
     tab.click("Call off the booking")
     tab.click("Call it off")
-    expect tab.is_visible("Nobody is booked") and office.call_list() == ["Lyn 5"]
+    expect tab.is_visible("Nobody is booked") and office.hamlet.call_list() == ["Lyn 5"]
   })
 }
 
 test "bookings are in order, and an overdue review is counted from today" {
   in_office(office => {
-    office.book(office.add_critic("Abe", [14], 0), 14)
-    office.book(office.add_critic("Bea", [11], 2), 11)
-    office.book(office.add_critic("Cal", [9], 1), 9)
+    office.hamlet.book(office.add_critic("Abe", [14], 0), 14)
+    office.hamlet.book(office.add_critic("Bea", [11], 2), 11)
+    office.hamlet.book(office.add_critic("Cal", [9], 1), 9)
     set_clock(august_at(13, 10))
-    tab = office.bo.open_tab("/shows/{office.show_id}/bookings")
+    tab = office.bo.open_tab("/shows/{office.hamlet.id}/bookings")
     expect tab.texts(css("main :is(h2, h3)"))
       == ["Waiting for a review", "Cal", "Bea", "Coming", "Abe"]
     expect tab.texts(css(".expected > *")) == [
@@ -55,9 +56,9 @@ test "bookings are in order, and an overdue review is counted from today" {
 
 test "an assistant hears of a cancellation on their call list, until they've passed it on" {
   in_office(office => {
-    office.book(office.anns_critic("Lyn", [10]), 10)
-    anns_tab = office.ann.open_tab("/shows/{office.show_id}")
-    pats_tab = office.pat.open_tab("/shows/{office.show_id}/performances")
+    office.hamlet.book(office.anns_critic("Lyn", [10]), 10)
+    anns_tab = office.ann.open_tab("/shows/{office.hamlet.id}")
+    pats_tab = office.pat.open_tab("/shows/{office.hamlet.id}/performances")
     expect pats_tab.texts(css(".guest")) == ["Lyn"]
     pats_tab.click("Change Tue 10 Aug, 19:30")
     pats_tab.click("Cancel performance")
@@ -77,47 +78,47 @@ test "an assistant hears of a cancellation on their call list, until they've pas
 test "a booking that arrives just after its performance is canceled is explained" {
   in_office(office => {
     _ = office.anns_critic("Lyn", [10, 11])
-    tab = office.ann.open_tab("/shows/{office.show_id}")
+    tab = office.ann.open_tab("/shows/{office.hamlet.id}")
     tab.click("Book Lyn")
     tab.set_network(:late_request(2s))
     tab.click("Book Tue 10 Aug, 19:30")
-    office.cancel(10)
+    office.hamlet.cancel(10)
     refusal = "The performance on Tue 10 Aug, 19:30 has been canceled."
     expect becomes_true(10s, () => tab.is_visible(refusal))
-    expect office.call_list() == ["Lyn 4"] and not tab.screen().contains("is booked")
+    expect office.hamlet.call_list() == ["Lyn 4"] and not tab.screen().contains("is booked")
   })
 }
 
 test "a booking is saved once, whatever the network does" {
   in_office(office => {
     _ = office.anns_critic("Lyn", [10])
-    tab = office.ann.open_tab("/shows/{office.show_id}")
+    tab = office.ann.open_tab("/shows/{office.hamlet.id}")
     tab.click("Book Lyn")
     tab.set_network(each(:lost_request(1), :lost_reply(1), :repeat(5s)))
     tab.click("Book Tue 10 Aug, 19:30")
     expect becomes_true(45s, () => tab.is_visible("Lyn is booked for Tue 10 Aug, 19:30."))
     wait(10s)
-    expect office.listing(10).guests.size == 1 and not tab.screen().contains("changed since")
+    expect office.hamlet.listing(10).guests.size == 1 and not tab.screen().contains("changed since")
   })
 }
 
 test "a critic who says no leaves the list, and can be asked again" {
   in_office(office => {
     _ = office.anns_critic("Lyn", [10])
-    tab = office.ann.open_tab("/shows/{office.show_id}")
+    tab = office.ann.open_tab("/shows/{office.hamlet.id}")
     tab.click("More for Lyn")
     tab.click("They said no")
-    expect office.call_list().is_empty() and tab.texts(css(".declined a")) == ["Lyn"]
+    expect office.hamlet.call_list().is_empty() and tab.texts(css(".declined a")) == ["Lyn"]
     tab.click("Ask Lyn again")
-    expect office.call_list() == ["Lyn 5"] and not tab.is_visible("Said no")
+    expect office.hamlet.call_list() == ["Lyn 5"] and not tab.is_visible("Said no")
   })
 }
 
 test "a critic's own screen doesn't say to give up on one who is still to be told" {
   in_office(office => {
     lyn = office.anns_critic("Lyn", [10])
-    office.book(lyn, 10)
-    office.cancel(10)
+    office.hamlet.book(lyn, 10)
+    office.hamlet.cancel(10)
     expect office.ann.open_tab("/critics/{lyn}").texts(css(".prospects small"))
       == ["Still to be told that Tue 10 Aug, 19:30 was canceled · No longer worth chasing"]
   })
@@ -127,14 +128,14 @@ test "each screen that says whom to ring has the reminder, just until a critic h
   in_office(office => {
     // She can't return, can, or is too late.
     lyn = office.anns_critic("Lyn", [10, each(10, 11, 18)])
-    office.book(lyn, 10)
-    office.cancel(10)
+    office.hamlet.book(lyn, 10)
+    office.hamlet.cancel(10)
     is_told = each(false, true)
     if is_told {
-      office.ann.send(Server.invitations.reopen(office.seen(lyn, :bumped(evening(10)))))
+      office.ann.send(Server.invitations.reopen(office.hamlet.seen(lyn, :bumped(evening(10)))))
     }
 
-    for address in ["/", "/shows/{office.show_id}", "/critics/{lyn}"] {
+    for address in ["/", "/shows/{office.hamlet.id}", "/critics/{lyn}"] {
       screen = office.ann.open_tab(address).screen()
       expect (screen.contains("to tell of") or screen.contains("Still to be told")) != is_told
     }

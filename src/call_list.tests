@@ -38,8 +38,8 @@ test "critics are ranked by what they'd leave to sell, and each has a time to gi
 test "the strip draws the visit, the wait and what's left, and leaves out a canceled night" {
   in_office(office => {
     _ = office.add_critic("Bea", [10, 13, 17], 2)
-    office.cancel(14)
-    tab = office.bo.open_tab("/shows/{office.show_id}")
+    office.hamlet.cancel(14)
+    tab = office.bo.open_tab("/shows/{office.hamlet.id}")
     expect tab.texts(css(".strip .mark-before")) == ["9"]
     expect tab.texts(css(".strip .mark-visit")) == ["10"]
     expect tab.texts(css(".strip .mark-waiting")) == ["11", "12"]
@@ -55,7 +55,7 @@ test "an open call list drops a critic as their last performance starts" {
   in_office(office => {
     add_critics(office)
     set_clock(evening(9) - 1m)
-    tab = office.bo.open_tab("/shows/{office.show_id}")
+    tab = office.bo.open_tab("/shows/{office.hamlet.id}")
     expect tab.texts(css(".spent h3")) == ["Cal", "Dot"]
     expect becomes_true(70s, () => tab.texts(css(".spent h3")) == ["Abe", "Cal", "Dot"])
   })
@@ -64,7 +64,7 @@ test "an open call list drops a critic as their last performance starts" {
 test "an assistant takes a critic from the list, and narrows it" {
   in_office(office => {
     add_critics(office)
-    tab = office.bo.open_tab("/shows/{office.show_id}")
+    tab = office.bo.open_tab("/shows/{office.hamlet.id}")
     expect not tab.is_visible("Take Bea") and not tab.is_visible("More for Bea")
     tab.click("Take Abe")
     expect tab.count(css(".contact")) == 1
@@ -82,7 +82,7 @@ test "an assistant takes a critic from the list, and narrows it" {
 test "a new date from the critic moves them up the list" {
   in_office(office => {
     _ = (office.anns_critic("Cal", [14], 4), office.add_critic("Abe", [14], 0))
-    tab = office.ann.open_tab("/shows/{office.show_id}")
+    tab = office.ann.open_tab("/shows/{office.hamlet.id}")
     tab.click("More for Cal")
     tab.click("Change dates")
     tab.click("Mon 9 Aug")
@@ -94,7 +94,7 @@ test "a new date from the critic moves them up the list" {
 
 test "with no critics, the list says so" {
   in_office(office => {
-    expect office.ann.open_tab("/shows/{office.show_id}").is_visible("Nobody to call")
+    expect office.ann.open_tab("/shows/{office.hamlet.id}").is_visible("Nobody to call")
   })
 }
 
@@ -102,7 +102,7 @@ test "once the run is over, the list says that there's nothing to sell" {
   in_office(office => {
     add_critics(office)
     set_clock(august_at(18, 20))
-    tab = office.pat.open_tab("/shows/{office.show_id}")
+    tab = office.pat.open_tab("/shows/{office.hamlet.id}")
     expect tab.has_text(css(".alert"), "no performances to come") and tab.count(css(".spent")) == 5
     expect not tab.is_visible("Book Bea")
   })
@@ -125,7 +125,7 @@ fn with_echo(scene: fn(Office, BrowserTab, BrowserTab)) {
     }
 
     echo = office.anns_critic("Echo", [], 0)
-    list = office.ann.open_tab("/shows/{office.show_id}")
+    list = office.ann.open_tab("/shows/{office.hamlet.id}")
     scene(office, list, office.ann.open_tab("/critics/{echo}"))
   })
 }
@@ -164,8 +164,8 @@ test "a critic with no dates stops being worth chasing as the last performance s
 test "those to ask for dates go by name, and include one who is still to be told" {
   with_echo((office, list, _) => {
     (_, cy) = (office.add_critic("abe", []), office.add_critic("Cy", [13]))
-    office.book(cy, 13)
-    office.cancel(13)
+    office.hamlet.book(cy, 13)
+    office.hamlet.cancel(13)
     office.set_dates(cy, [])
     list.reload()
     expect outline(list) == ["Bravo", "Ask for dates", "abe", "Cy", "Echo", spent, "Alpha", "Delta"]

@@ -80,7 +80,7 @@ test "a row shows three invitations, and the rest are a click away" {
 test "a row has its cancellations and overdue reviews, whatever its heading" {
   in_festival(festival => {
     Festival { office, lear, b, .. } = festival
-    office.book(b, 11)
+    office.hamlet.book(b, 11)
     lear.decline(b)
     set_clock(august_at(12, 12))
     tab = office.ann.open_tab("/calls")
@@ -89,7 +89,7 @@ test "a row has its cancellations and overdue reviews, whatever its heading" {
     expect tab.texts(css(".overdue p > *")) == late
 
     office.set_dates(b, [11, 13])
-    _ = office.add_canceled_show("Faust", b, 13)
+    office.add_canceled_show("Faust", b, 13)
     expect becomes_true(3s, () => outline(tab)[..2] == ["To tell", "B"])
     expect tab.texts(css(".cancellation p > *"))
       == ["Faust", "Their booking on Fri 13 Aug, 12:00 was canceled"]
@@ -123,8 +123,8 @@ test "a date that's given on the sheet moves a critic up, and the clock moves th
 
 test "an assistant takes a critic, and only then has buttons for them" {
   in_festival(festival => {
-    Festival { office, ann_id, .. } = festival
-    expect office.bo.open_tab("/calls/{ann_id}").count(css(".sheet button")) == 0
+    office = festival.office
+    expect office.bo.open_tab("/calls/{office.ann_id}").count(css(".sheet button")) == 0
     (tab, anns_tab) =
       (office.bo.open_tab("/calls/not-taken"), office.ann.open_tab("/calls/not-taken"))
     expect tab.texts(css(".sheet button")) == ["Take"]
@@ -160,7 +160,7 @@ test "a note, a booking, a no and new dates are recorded without leaving the she
 test "an overdue review is recorded on the sheet, as out or as missed" {
   in_festival(festival => {
     Festival { office, lear, b, .. } = festival
-    office.book(b, 11)
+    office.hamlet.book(b, 11)
     lear.decline(b)
     set_clock(august_at(12, 12))
     tab = office.ann.open_tab("/calls")
@@ -181,8 +181,8 @@ test "an overdue review is recorded on the sheet, as out or as missed" {
 test "a reminder goes once it's confirmed on the sheet that the critic knows" {
   in_festival(festival => {
     Festival { office, a, .. } = festival
-    office.book(a, 11)
-    office.cancel(11)
+    office.hamlet.book(a, 11)
+    office.hamlet.cancel(11)
     tab = office.ann.open_tab("/calls")
     click_all(tab, ["A knows about Hamlet", "Cancel"])
     expect outline(tab) == ["To tell", "A", "To invite", "B", "Ask for dates", "C"]
@@ -194,7 +194,7 @@ test "a reminder goes once it's confirmed on the sheet that the critic knows" {
 test "a show that isn't in a critic's row can still be dealt with from the sheet" {
   in_festival(festival => {
     Festival { office, a, c, .. } = festival
-    office.book(a, 10)
+    office.hamlet.book(a, 10)
     tab = office.ann.open_tab("/calls")
     click_all(tab, ["More for A", "All their shows"])
     expect not tab.is_visible("Hamlet missed by A")
@@ -217,7 +217,7 @@ test "a dialog outlasts its row, and doesn't move a colleague's booking without 
     lear.decline(a)
     tab = office.ann.open_tab("/calls")
     tab.click("Book A for Hamlet")
-    office.book(a, 10)
+    office.hamlet.book(a, 10)
     expect becomes_true(3s, () => not outline(tab).has("A"))
     wait(1s)
     tab.click("Book Wed 11 Aug, 19:30")
@@ -233,11 +233,11 @@ test "a cancellation brings a critic to the top from Later, until they know" {
   in_festival(festival => {
     Festival { office, lear, a, .. } = festival
     expect office.put_off(a, friday) is none
-    office.book(a, 11)
+    office.hamlet.book(a, 11)
     tab = office.ann.open_tab("/calls")
     expect outline(tab) == ["To invite", "B", "Ask for dates", "C", "Later", "A"]
 
-    office.cancel(11)
+    office.hamlet.cancel(11)
     expect becomes_true(
       3s,
       () => outline(tab) == ["To tell", "A", "To invite", "B", "Ask for dates", "C"],
@@ -271,7 +271,7 @@ test "a show's call list has ring-back times, and Ring these first says who hold
     tab = office.bo.open_tab("/")
     expect tab.texts(css(".show-card li small"))
       == ["The Stage · Held by Ann", "The Stage · Held by Ann", "The Stage · Not taken"]
-    tab.visit("/shows/{lear.show_id}")
+    tab.visit("/shows/{lear.id}")
     expect tab.texts(css(".call :is(h3, .ring-back)"))
       == ["B", "A", "Ring back Fri 13 Aug, 10:00", "D", "C"]
   })

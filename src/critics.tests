@@ -160,12 +160,12 @@ test "an assistant can't add or edit a critic, or see how to reach them" {
 test "a publicist deletes a critic, but not while they're booked" {
   in_office(office => {
     lyn = office.anns_critic("Lyn", [10])
-    office.book(lyn, 10)
+    office.hamlet.book(lyn, 10)
     expect office.pat.send(Server.critics.delete(lyn, Seen.of("Lyn"))) fails e
       and e.message == "Lyn has a booking or a review, so they can't be deleted."
 
-    office.cancel(10)
-    office.ann.send(Server.invitations.reopen(office.seen(lyn, :bumped(evening(10)))))
+    office.hamlet.cancel(10)
+    office.ann.send(Server.invitations.reopen(office.hamlet.seen(lyn, :bumped(evening(10)))))
     tab = office.pat.open_tab("/critics/{lyn}")
     for button in ["Edit critic", "Delete", "Delete for good"] { tab.click(button) }
     expect tab.address() == "/critics" and tab.is_visible("No critics yet")
@@ -176,7 +176,7 @@ test "a publicist deletes a critic, but not while they're booked" {
 
 test "the picker dashes the days that have no performance, including a canceled one" {
   in_office(office => {
-    office.cancel(12)
+    office.hamlet.cancel(12)
     tab = office.pat.open_tab("/critics")
     tab.click("Add a critic")
     expect tab.texts(css(".day-box.muted")) == [12, 16, 19, 20, 21, 22].map(day => "{day} Aug")

@@ -5,19 +5,18 @@ import server/scenarios { TestClient, becomes_true, wait }
 import ./call_sheet
 import ./critics { CriticDetails }
 import ./helpers {
-  Office, august_at, before_lear, clock, critic_details, friday, heading_name, open_office,
-  set_clock,
+  Office, TestShow, august_at, before_lear, clock, critic_details, friday, heading_name,
+  open_office, set_clock,
 }
 import ./holds { Holding }
 import ./main { play }
 import ./state { Contact, Label, Stage }
 import ./history
-import ./account
 
 with scenarios, test_tabs
 
-// `lear` is the same office, but its helpers work on Lear. The rest are critics' ids.
-data Cast { office: Office, lear: Office, alpha: Text, bravo: Text, cafe: Text, delta: Text }
+// `alpha` to `delta` are critics' ids.
+data Cast { office: Office, lear: TestShow, alpha: Text, bravo: Text, cafe: Text, delta: Text }
 
 // It's noon on Tuesday 10 August. Hamlet plays at 19:30 until the 14th, and Lear at 14:00 until the
 // 16th. Ann holds Alpha and Bravo, Bo holds Café, and nobody holds Delta. They're entered in
@@ -25,7 +24,7 @@ data Cast { office: Office, lear: Office, alpha: Text, bravo: Text, cafe: Text, 
 fn with_cast(scene: fn(Cast)) {
   play(() => {
     office = open_office([10, 11, 12, 13, 14])
-    lear_id = office.add_show("Lear", [10, 11, 12, 13, 14, 15, 16], clock(14, 0))
+    lear = office.add_show("Lear", [10, 11, 12, 13, 14, 15, 16], clock(14, 0))
     delta = add(office, critic_details("Delta", [12], 2), "Festival Radio")
     cafe = add(
       office,
@@ -51,7 +50,7 @@ fn with_cast(scene: fn(Cast)) {
     for id in [alpha, bravo] { office.ann.send(Server.holds.take_on(id)) }
     office.bo.send(Server.holds.take_on(cafe))
     set_clock(august_at(10, 12))
-    scene(Cast { office, lear: Office { ..office, show_id: lear_id }, alpha, bravo, cafe, delta })
+    scene(Cast { office, lear, alpha, bravo, cafe, delta })
   })
 }
 
@@ -76,8 +75,8 @@ fn names(client: TestClient, typed: Str) -> List<Text> {
 test "a search looks through the whole list, and gives each critic once, as on their sheet" {
   with_cast(cast => {
     Cast { office, alpha, cafe, delta, .. } = cast
-    office.book(cafe, 11)
-    office.cancel(11)
+    office.hamlet.book(cafe, 11)
+    office.hamlet.cancel(11)
     expect office.put_off(alpha, friday) is none
     office.ann.send(Server.history.add_note(alpha, "Left a voicemail"))
 
@@ -258,7 +257,7 @@ test "a critic is taken and booked from their row, which follows a change of hol
     expect tab.is_visible("More for Delta")
 
     held = Seen.of(Holding { critic_id: delta, holder_id: office.bo_id })
-    office.pat.send(Server.holds.hand_over(held, office.ann.send(Server.account.me()).id))
+    office.pat.send(Server.holds.hand_over(held, office.ann_id))
     expect becomes_true(3s, () => results(tab) == ["Delta: No call needed, Held by Ann"])
     expect tab.count(css(".found :is(button, .contact)")) == 0
   })

@@ -8,8 +8,8 @@ with scenarios, test_tabs
 test "a critic's history says who did what, newest first" {
   in_office(office => {
     lyn = office.anns_critic("Lyn", [10])
-    office.book(lyn, 10)
-    office.cancel(10)
+    office.hamlet.book(lyn, 10)
+    office.hamlet.cancel(10)
     tab = office.ann.open_tab("/critics/{lyn}")
     tab.type("Note", "She was very nice about it")
     tab.click("Add note")
@@ -31,7 +31,7 @@ test "the call list shows everyone the latest note, which only a holder can add"
   in_office(office => {
     lyn = office.anns_critic("Lyn", [10])
     office.ann.send(Server.history.add_note(lyn, "No answer"))
-    tab = office.ann.open_tab("/shows/{office.show_id}")
+    tab = office.ann.open_tab("/shows/{office.hamlet.id}")
     tab.click("More for Lyn")
     tab.click("Add a note")
     tab.type("Note", "Ring after two")
@@ -39,7 +39,7 @@ test "the call list shows everyone the latest note, which only a holder can add"
     tab.click("More for Lyn")
     tab.click("Let go")
 
-    expect office.bo.open_tab("/shows/{office.show_id}").texts(css(".note")) == ["Ring after two"]
+    expect office.bo.open_tab("/shows/{office.hamlet.id}").texts(css(".note")) == ["Ring after two"]
     expect office.bo.send(Server.history.add_note(lyn, "Hello")) fails e
       and e.message == "Take Lyn first."
   })

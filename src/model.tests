@@ -8,9 +8,11 @@ import server/scenarios { TestClient }
 import ./call_list
 import ./call_sheet { SheetRow, Whose }
 import ./critics
-import ./helpers { Office, august, august_at, clock, evening, heading_name, in_office, set_clock }
+import ./helpers {
+  Office, TestShow, august, august_at, clock, evening, heading_name, in_office, set_clock,
+}
 import ./holds
-import ./invitations { Standing }
+import ./invitations
 import ./performances
 import ./reviews
 import ./ring_backs
@@ -325,15 +327,15 @@ fn Model.ring_first(self, play: Play) -> List<Text> {
 
 // ## The server
 
-// The ids are in the order of Play.all and Writer.all.
-data Served { office: Office, show_ids: List<Text>, critic_ids: List<Text> }
+// The lists are in the order of Play.all and Writer.all.
+data Served { office: Office, shows: List<TestShow>, critic_ids: List<Text> }
 
 // Returns whether the server took the step.
 fn Served.apply(self, model: Model, step: Step) -> Bool {
   Step { action, person, writer, play, day } = step
   client = [copy @office.pat, copy @office.ann, copy @office.bo][Int(person)]
-  (critic_id, show_id) = (@critic_ids[Int(writer)], @show_ids[Int(play)])
-  seen = Seen.of(Standing { critic_id, show_id, stage: model.stage(writer, play) })
+  (critic_id, show) = (@critic_ids[Int(writer)], @shows[Int(play)])
+  seen = show.seen(critic_id, model.stage(writer, play))
   ring_back = Seen.of(copy model.ring_backs.get(writer))
   reply = match action {
     :take_on => client.post_call(Server.holds.take_on(critic_id))
@@ -346,10 +348,10 @@ fn Served.apply(self, model: Model, step: Step) -> Bool {
       published: august(day),
     }))
     :remove_review => client.post_call(Server.reviews.remove(seen))
-    :cancel => client.post_call(Server.performances.cancel(@listing(show_id, day)))
-    :reinstate => client.post_call(Server.performances.reinstate(@listing(show_id, day)))
-    :delete_performance => client.post_call(Server.performances.delete(@listing(show_id, day)))
-    :delete_show => client.post_call(Server.shows.delete(show_id, Seen.of(play.title)))
+    :cancel => client.post_call(Server.performances.cancel(Seen.of(show.listing(day))))
+    :reinstate => client.post_call(Server.performances.reinstate(Seen.of(show.listing(day))))
+    :delete_performance => client.post_call(Server.performances.delete(Seen.of(show.listing(day))))
+    :delete_show => client.post_call(Server.shows.delete(show.id, Seen.of(play.title)))
     :delete_critic => client.post_call(Server.critics.delete(critic_id, Seen.of(writer.name)))
     :put_off => client.post_call(Server.ring_backs.set(critic_id, ring_back, starts(play, day)))
     :clear_ring_back => client.post_call(Server.ring_backs.clear(critic_id, ring_back))
@@ -379,9 +381,9 @@ fn Served.enter_again(edit self, step: Step) {
   Step { action, writer, play, day, .. } = step
   match action {
     :delete_performance => _ = @office.pat.send(
-      Server.performances.add(@show_ids[Int(play)], [august(day)], play.start_time)
+      Server.performances.add(@shows[Int(play)].id, [august(day)], play.start_time)
     )
-    :delete_show => @show_ids[Int(play)] = @office.add_show(play.title, run_days, play.start_time)
+    :delete_show => @shows[Int(play)] = @office.add_show(play.title, run_days, play.start_time)
     :delete_critic =>
       @critic_ids[Int(writer)] = @office.add_critic(writer.name, run_days, writer.delay)
     else => {}
@@ -391,7 +393,9 @@ fn Served.enter_again(edit self, step: Step) {
 // In the order of Play.all.
 fn Served.stages(self, writer: Writer) -> List<Stage> {
   prospects = @office.bo.send(Server.call_list.for_critic(@critic_ids[Int(writer)]))
-  prospects.sorted_by(it => @show_ids.find(it.show_id) else never).map(it => it.stage)
+  prospects
+    .sorted_by(it => @shows.find_where(show => show.id == it.show_id) else never)
+    .map(it => it.stage)
 }
 
 // A critic's holder, dates, contact details and history.
@@ -400,12 +404,8 @@ fn Served.file_on(self, writer: Writer) -> (critics.Card, List<Text>) {
   (@office.card(id), @office.history(id))
 }
 
-fn Served.listing(self, show_id: Str, day: Int) -> Seen<performances.Listing> {
-  Seen.of(Office { ..@office, show_id }.listing(day))
-}
-
 fn Served.call_list(self, play: Play) -> List<Row> {
-  @office.bo.send(Server.call_list.for_show(@show_ids[Int(play)])).calls.map(call => Row {
+  @office.bo.send(Server.call_list.for_show(@shows[Int(play)].id)).calls.map(call => Row {
     name: call.card.name,
     value: call.outlook.value,
     until: call.outlook.last_call,
@@ -443,7 +443,7 @@ fn entry_of(row: SheetRow) -> Entry {
 }
 
 fn Served.ring_first(self, play: Play) -> List<Text> {
-  @office.bo.send(Server.shows.one(@show_ids[Int(play)])).next_calls.map(call => call.name)
+  @office.bo.send(Server.shows.one(@shows[Int(play)].id)).next_calls.map(call => call.name)
 }
 
 // Most steps are the publicist's, and name a day near today or the one that's booked. Half are
@@ -475,9 +475,9 @@ test "the server agrees with a plain model, over five busy days" {
   set_time_limit(5m)
   seed = each(0..40)
   in_office(office => {
-    show_ids = [copy office.show_id, office.add_show("Lear", run_days, Play.lear.start_time)]
+    in_order = [copy office.hamlet, office.add_show("Lear", run_days, Play.lear.start_time)]
     critic_ids = Writer.all.map(it => office.add_critic(it.name, run_days, it.delay))
-    var served = Served { office, show_ids, critic_ids }
+    var served = Served { office, shows: in_order, critic_ids }
     var model = Model {}, rng = random.new(seed)
     for writer in Writer.all {
       for day in run_days { _ = model.free.add((writer, day)) }

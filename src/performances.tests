@@ -1,13 +1,13 @@
 import test_tabs { BrowserTab, css }
 import server/scenarios
 import ../share/edinburgh
-import ./helpers { Office, august, before_lear, clock, in_office }
+import ./helpers { Office, TestShow, august, before_lear, clock, in_office }
 
 with scenarios, test_tabs
 
 test "a publicist adds a run of matinees with a day off, and the calendar has them in order" {
   in_office(office => {
-    tab = office.pat.open_tab("/shows/{office.show_id}/performances")
+    tab = office.pat.open_tab("/shows/{office.hamlet.id}/performances")
     tab.click("Add performances")
     tab.type("First day", "2027-08-17")
     tab.type("Last day", "2027-08-19")
@@ -23,14 +23,14 @@ test "a publicist adds a run of matinees with a day off, and the calendar has th
 
 test "a publicist cancels a performance, reinstates it, and deletes it" {
   in_office(office => {
-    tab = office.pat.open_tab("/shows/{office.show_id}/performances")
+    tab = office.pat.open_tab("/shows/{office.hamlet.id}/performances")
     tab.click("Change Thu 12 Aug, 19:30")
     tab.click("Cancel performance")
     tab.click("Cancel it")
-    expect office.listing(12).is_canceled and tab.count(css(".canceled")) == 1
+    expect office.hamlet.listing(12).is_canceled and tab.count(css(".canceled")) == 1
     tab.click("Change Thu 12 Aug, 19:30")
     tab.click("Reinstate")
-    expect not office.listing(12).is_canceled
+    expect not office.hamlet.listing(12).is_canceled
     tab.click("Change Thu 12 Aug, 19:30")
     tab.click("Delete")
     tab.click("Delete it")
@@ -40,10 +40,10 @@ test "a publicist cancels a performance, reinstates it, and deletes it" {
 
 test "an assistant sees the calendar, and can't change it" {
   in_office(office => {
-    tab = office.ann.open_tab("/shows/{office.show_id}/performances")
+    tab = office.ann.open_tab("/shows/{office.hamlet.id}/performances")
     expect tab.count(css(".ticket")) == 10 and tab.count(css(".ticket button")) == 0
     expect not tab.is_visible("Add performances")
-    expect office.ann.send(Server.performances.cancel(Seen.of(office.listing(12)))) fails e
+    expect office.ann.send(Server.performances.cancel(Seen.of(office.hamlet.listing(12)))) fails e
       and e.kind is :forbidden
   })
 }
@@ -69,14 +69,14 @@ test "a performance is on the day that was entered, after midnight and when the 
       ("2028-03-26", 1, "2028-03-26T01:30:00Z"),  // 01:30 is skipped.
     )
     day = Date.parse(entered) else never
-    _ = office.pat.send(Server.performances.add(office.show_id, [day], clock(hour, 30)))
-    listings = office.pat.send(Server.performances.calendar(office.show_id)).listings
+    _ = office.pat.send(Server.performances.add(office.hamlet.id, [day], clock(hour, 30)))
+    listings = office.pat.send(Server.performances.calendar(office.hamlet.id)).listings
     expect listings.last()?.day == day and listings.last()?.starts == time.parse(starts)
   })
 }
 
 fn add_evenings(office: Office, days: [Date]) -> Int {
-  office.pat.send(Server.performances.add(office.show_id, days, clock(19, 30)))
+  office.pat.send(Server.performances.add(office.hamlet.id, days, clock(19, 30)))
 }
 
 // ## Days off
@@ -89,15 +89,15 @@ fn enter_run(tab: BrowserTab) {
 }
 
 // The form has 6 to 28 August, with the 16th and the 23rd unticked.
-fn form_with_days_off(lear: Office) -> BrowserTab {
-  tab = lear.pat.open_tab("/shows/{lear.show_id}/performances")
+fn form_with_days_off(lear: TestShow) -> BrowserTab {
+  tab = lear.publicist.open_tab("/shows/{lear.id}/performances")
   enter_run(tab)
   for day in ["Mon 16 Aug", "Mon 23 Aug"] { tab.click(day) }
   tab
 }
 
-fn days_played(office: Office) -> List<Date> {
-  office.pat.send(Server.performances.calendar(office.show_id)).listings.map(it => it.day)
+fn days_played(show: TestShow) -> List<Date> {
+  show.publicist.send(Server.performances.calendar(show.id)).listings.map(it => it.day)
 }
 
 fn all_but(days_off: [Int], first: Int, last: Int) -> List<Date> {
@@ -145,7 +145,7 @@ test "whatever is typed and ticked, the days added are those in the run that wer
   steps: [FormStep; 16],
 ) {
   before_lear((_, lear) => {
-    tab = lear.pat.open_tab("/shows/{lear.show_id}/performances")
+    tab = lear.publicist.open_tab("/shows/{lear.id}/performances")
     enter_run(tab)
     var first: Int? = 6, last: Int? = 28, days_off = Set<Int>()
     for step in steps {

@@ -17,7 +17,7 @@ with scenarios, test_tabs
 const to_be_told = Stage.bumped(evening(12))
 
 fn delete_hamlet(office: Office) {
-  office.pat.send(Server.shows.delete(office.show_id, Seen.of("Hamlet")))
+  office.pat.send(Server.shows.delete(office.hamlet.id, Seen.of("Hamlet")))
 }
 
 fn show_refusal(names: Str) -> Text {
@@ -30,13 +30,13 @@ fn critic_refusal(titles: Str) -> Text {
 
 test "a show isn't deleted until its critic knows of a cancellation" {
   in_short_run(12, (office, lyn) => {
-    office.cancel(12)
+    office.hamlet.cancel(12)
     history = office.history(lyn)
     expect delete_hamlet(office) fails e and e.message == show_refusal("Lyn")
-    expect office.pat.send(Server.performances.calendar(office.show_id)).listings.size == 5
+    expect office.pat.send(Server.performances.calendar(office.hamlet.id)).listings.size == 5
     expect office.stages(lyn) == [to_be_told] and office.history(lyn) == history
 
-    office.ann.send(Server.invitations.reopen(office.seen(lyn, to_be_told)))
+    office.ann.send(Server.invitations.reopen(office.hamlet.seen(lyn, to_be_told)))
     delete_hamlet(office)
     expect office.pat.send(Server.shows.list()).is_empty()
   })
@@ -44,14 +44,14 @@ test "a show isn't deleted until its critic knows of a cancellation" {
 
 test "a critic isn't deleted until they've been rung about a cancellation" {
   in_short_run(12, (office, lyn) => {
-    office.cancel(12)
+    office.hamlet.cancel(12)
     (card, history) = (office.card(lyn), office.history(lyn))
     deleting = Server.critics.delete(lyn, Seen.of("Lyn"))
     expect office.pat.send(deleting) fails e and e.message == critic_refusal("Hamlet")
     expect office.card(lyn) == card and office.history(lyn) == history
     expect office.stages(lyn) == [to_be_told]
 
-    office.ann.send(Server.invitations.decline(office.seen(lyn, to_be_told)))
+    office.ann.send(Server.invitations.decline(office.hamlet.seen(lyn, to_be_told)))
     office.pat.send(deleting)
     expect office.pat.send(Server.critics.list()).is_empty()
   })
@@ -61,8 +61,8 @@ type Fate = stays_canceled | reinstated | deleted
 
 test "a reminder outlasts its performance, and still stops both deletions" {
   in_short_run(12, (office, lyn) => {
-    office.cancel(12)
-    canceled = Seen.of(office.listing(12))
+    office.hamlet.cancel(12)
+    canceled = Seen.of(office.hamlet.listing(12))
     match each(Fate.stays_canceled, Fate.reinstated, Fate.deleted) {
       :stays_canceled => {}
       :reinstated => office.pat.send(Server.performances.reinstate(canceled))
@@ -71,9 +71,10 @@ test "a reminder outlasts its performance, and still stops both deletions" {
 
     expect office.stages(lyn) == [to_be_told]
     set_clock(august_at(20, 12))
-    later = Office { ..office, pat: signed_in("admin") }
-    expect delete_hamlet(later) fails e and e.message == show_refusal("Lyn")
-    expect later.pat.send(Server.critics.delete(lyn, Seen.of("Lyn"))) fails e
+    publicist = signed_in("admin")
+    expect publicist.send(Server.shows.delete(office.hamlet.id, Seen.of("Hamlet"))) fails e
+      and e.message == show_refusal("Lyn")
+    expect publicist.send(Server.critics.delete(lyn, Seen.of("Lyn"))) fails e
       and e.message == critic_refusal("Hamlet")
   })
 }
@@ -81,12 +82,12 @@ test "a reminder outlasts its performance, and still stops both deletions" {
 test "the page names everyone who is to be told in a show, even if others are booked" {
   in_short_run(12, (office, _) => {
     for (name, day) in [("Abe", 14), ("Bea", 13), ("Cal", 12)] {
-      office.book(office.add_critic(name, [day]), day)
+      office.hamlet.book(office.add_critic(name, [day]), day)
     }
 
-    _ = office.add_canceled_show("Lear", office.add_critic("Dot", [12]), 12)
-    for day in [12, 14] { office.cancel(day) }
-    tab = office.pat.open_tab("/shows/{office.show_id}")
+    office.add_canceled_show("Lear", office.add_critic("Dot", [12]), 12)
+    for day in [12, 14] { office.hamlet.cancel(day) }
+    tab = office.pat.open_tab("/shows/{office.hamlet.id}")
     for button in ["Edit show", "Delete", "Delete for good"] { tab.click(button) }
     expect tab.is_visible(show_refusal("Abe, Cal, Lyn"))
   })
@@ -94,7 +95,7 @@ test "the page names everyone who is to be told in a show, even if others are bo
 
 test "the page names each show that a critic is to be told about, even if they're booked" {
   in_short_run(12, (office, lyn) => {
-    for title in ["Lear", "Faust"] { _ = office.add_canceled_show(title, lyn, 13) }
+    for title in ["Lear", "Faust"] { office.add_canceled_show(title, lyn, 13) }
     tab = office.pat.open_tab("/critics/{lyn}")
     for button in ["Edit critic", "Delete", "Delete for good"] { tab.click(button) }
     expect tab.is_visible(critic_refusal("Faust, Lear"))
@@ -106,22 +107,22 @@ const tell_first =
 
 test "a review isn't recorded until its critic knows of a cancellation" {
   in_short_run(12, (office, lyn) => {
-    office.cancel(12)
+    office.hamlet.cancel(12)
     (review, history) = (Review { published: august(11) }, office.history(lyn))
-    too_soon = Server.reviews.record(office.seen(lyn, to_be_told), evening(10), review)
+    too_soon = Server.reviews.record(office.hamlet.seen(lyn, to_be_told), evening(10), review)
     expect office.ann.send(too_soon) fails e and e.message == tell_first
     expect office.stages(lyn) == [to_be_told] and office.history(lyn) == history
 
-    office.ann.send(Server.invitations.reopen(office.seen(lyn, to_be_told)))
-    office.ann.send(Server.reviews.record(office.seen(lyn), evening(10), review))
-    expect office.ann.send(Server.reviews.for_show(office.show_id)).map(it => it.left) == [2]
+    office.ann.send(Server.invitations.reopen(office.hamlet.seen(lyn, to_be_told)))
+    office.ann.send(Server.reviews.record(office.hamlet.seen(lyn), evening(10), review))
+    expect office.ann.send(Server.reviews.for_show(office.hamlet.id)).map(it => it.left) == [2]
   })
 }
 
 test "the page has no review form for a critic who is still to be told, and says why" {
   in_short_run(12, (office, _) => {
-    office.cancel(12)
-    tab = office.ann.open_tab("/shows/{office.show_id}")
+    office.hamlet.cancel(12)
+    tab = office.ann.open_tab("/shows/{office.hamlet.id}")
     for button in ["More for Lyn", "They've reviewed it"] { tab.click(button) }
     expect tab.is_visible(tell_first) and tab.count(css("dialog form")) == 0
 
@@ -135,11 +136,11 @@ test "a cancellation that races two deletions and a review always leaves its rem
   in_short_run(12, (office, lyn) => {
     review = Review { published: august(11) }
     racers = [
-      office.pat.new_call(Server.performances.cancel(Seen.of(office.listing(12)))),
-      office.pat.new_call(Server.shows.delete(office.show_id, Seen.of("Hamlet"))),
+      office.pat.new_call(Server.performances.cancel(Seen.of(office.hamlet.listing(12)))),
+      office.pat.new_call(Server.shows.delete(office.hamlet.id, Seen.of("Hamlet"))),
       office.pat.new_call(Server.critics.delete(lyn, Seen.of("Lyn"))),
       office.ann.new_call(
-        Server.reviews.record(office.seen(lyn, :booked(evening(12))), evening(10), review)
+        Server.reviews.record(office.hamlet.seen(lyn, :booked(evening(12))), evening(10), review)
       ),
     ]
     simulate(only: [], () => {

@@ -67,7 +67,7 @@ test "a booking or a no clears a ring-back time just when it has come" {
     expect office.put_off(a, friday) is none
     has_come = each(false, true)
     set_clock(if has_come { friday } else { friday - 1m })
-    if each(false, true) { office.book(a, 13) } else { lear.decline(a) }
+    if each(false, true) { office.hamlet.book(a, 13) } else { lear.decline(a) }
     expect (office.card(a).ring_back is none) == has_come
 
     // One line each for taking them, putting them off, and the booking or the no.
@@ -78,12 +78,14 @@ test "a booking or a no clears a ring-back time just when it has come" {
 test "nothing else that's recorded clears one that has come" {
   in_festival(festival => {
     Festival { office, a, .. } = festival
-    office.book(a, 11)
+    office.hamlet.book(a, 11)
     expect office.put_off(a, friday) is none
     set_clock(friday)
     review = Review { published: august(12) }
-    (booked, reviewed) =
-      (office.seen(a, :booked(evening(11))), office.seen(a, :reviewed(evening(11), review)))
+    (booked, reviewed) = (
+      office.hamlet.seen(a, :booked(evening(11))),
+      office.hamlet.seen(a, :reviewed(evening(11), review)),
+    )
     office.ann.send(Server.reviews.record(booked, evening(11), review))
     office.ann.send(Server.reviews.remove(reviewed))
     office.ann.send(Server.invitations.record_miss(booked))
@@ -174,7 +176,7 @@ test "a time is set, changed and cleared on the critic's own screen" {
 test "a form that's open doesn't save over a colleague's time without saying so" {
   in_festival(festival => {
     Festival { office, a, .. } = festival
-    tab = office.pat.open_tab("/calls/{festival.ann_id}")
+    tab = office.pat.open_tab("/calls/{office.ann_id}")
     tab.click("Ring-back time for A")
     choose(tab, "2027-08-11", "19:30")
     expect office.put_off(a, friday) is none

@@ -6,7 +6,6 @@ import ./invitations
 import ./main { play }
 import ./state { Review }
 import ./reviews
-import ./performances
 import ./critics
 
 with scenarios, test_tabs
@@ -35,7 +34,7 @@ test "a publicist adds a show, and an assistant sees it but can't add one" {
 
 test "a publicist edits a show" {
   in_office(office => {
-    tab = office.pat.open_tab("/shows/{office.show_id}/performances")
+    tab = office.pat.open_tab("/shows/{office.hamlet.id}/performances")
     tab.click("Edit show")
     tab.type("Title", "Hamlet II")
     tab.type("Venue", "")
@@ -50,10 +49,10 @@ test "a show's card and its tabs count what's left, worth chasing, booked and re
       _ = office.add_critic(name, [day], 0)
     }
 
-    for name in ["Fay", "Gil"] { office.book(office.add_critic(name, [11]), 11) }
-    office.book(office.add_critic("Hal", [18]), 18)
-    office.cancel(18)
-    ida = office.seen(office.add_critic("Ida", [9]))
+    for name in ["Fay", "Gil"] { office.hamlet.book(office.add_critic(name, [11]), 11) }
+    office.hamlet.book(office.add_critic("Hal", [18]), 18)
+    office.hamlet.cancel(18)
+    ida = office.hamlet.seen(office.add_critic("Ida", [9]))
     office.pat.send(Server.reviews.record(ida, evening(8), Review { published: august(9) }))
 
     tab = office.bo.open_tab("/")
@@ -71,9 +70,8 @@ test "a show's card and its tabs count what's left, worth chasing, booked and re
 test "each show has its own standing with a critic, and one that's over is listed last" {
   in_office(office => {
     lyn = office.add_critic("Lyn", [10, 17, 20], 1)
-    lear = office.pat.send(Server.shows.add(ShowDetails { title: "Lear", venue: "" }))
-    _ = office.pat.send(Server.performances.add(lear, [20, 21, 22, 23].map(august), clock(12, 0)))
-    office.book(lyn, 10)
+    _ = office.add_show("Lear", [20, 21, 22, 23], clock(12, 0))
+    office.hamlet.book(lyn, 10)
     expect office.bo.open_tab("/critics/{lyn}").texts(css(".prospects small"))
       == ["2 left to sell · chase until Fri 20 Aug, 12:00", "Booked for Tue 10 Aug, 19:30"]
 
@@ -85,16 +83,16 @@ test "each show has its own standing with a critic, and one that's over is liste
 test "a publicist deletes a show, but only once nobody is booked for it" {
   in_office(office => {
     lyn = office.add_critic("Lyn", [10])
-    office.book(lyn, 10)
-    expect office.pat.send(Server.shows.delete(office.show_id, Seen.of("Hamlet"))) fails e
+    office.hamlet.book(lyn, 10)
+    expect office.pat.send(Server.shows.delete(office.hamlet.id, Seen.of("Hamlet"))) fails e
       and e.message == "This show has bookings or reviews, so it can't be deleted."
 
-    office.cancel(10)
-    office.pat.send(Server.invitations.reopen(office.seen(lyn, :bumped(evening(10)))))
-    tab = office.pat.open_tab("/shows/{office.show_id}")
+    office.hamlet.cancel(10)
+    office.pat.send(Server.invitations.reopen(office.hamlet.seen(lyn, :bumped(evening(10)))))
+    tab = office.pat.open_tab("/shows/{office.hamlet.id}")
     for button in ["Edit show", "Delete", "Delete for good"] { tab.click(button) }
     expect tab.address() == "/" and tab.is_visible("No shows yet")
     expect office.pat.send(Server.critics.season()).show_days.is_empty()
-    expect office.bo.open_tab("/shows/{office.show_id}").is_visible("That show has been deleted.")
+    expect office.bo.open_tab("/shows/{office.hamlet.id}").is_visible("That show has been deleted.")
   })
 }
