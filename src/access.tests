@@ -67,7 +67,7 @@ test "an assistant can't tell how to reach a critic whom another holds" with sce
 
 fn lyn_with(number: Int) -> CriticDetails {
   contact = Contact { phone: "07700 90000{number}", email: "lyn{number}@example.com" }
-  CriticDetails { ..critic_details("Lyn", [10]), contact }
+  critic_details("Lyn", [10], contact: contact)
 }
 
 fn new_contact(number: Int) -> Edit<CriticDetails> {

@@ -3,7 +3,7 @@ import calls { Seen }
 import server/scenarios { kill, start }
 import ./call_sheet
 import ./critics
-import ./helpers { Festival, august_at, evening, friday, in_festival, set_clock }
+import ./helpers { Cast, august_at, evening, friday, in_week, set_clock }
 import ./invitations
 import ./ring_backs
 import ./performances
@@ -13,8 +13,8 @@ import ./people
 with scenarios
 
 test "each critic is on their holder's sheet, or else on Not taken, with their invitations" {
-  in_festival(festival => {
-    Festival { office, a, b, c, d, .. } = festival
+  in_week(office => {
+    Cast { a, b, c, d, .. } = office.add_cast()
     expect office.sheet() == ["to_invite B", "to_invite A", "ask_for_dates C"]
     expect office.invitations(b)
       == ["Lear 5 until Wed 11 Aug, 14:00", "Hamlet 3 until Wed 11 Aug, 19:30"]
@@ -37,8 +37,8 @@ test "each critic is on their holder's sheet, or else on Not taken, with their i
 }
 
 test "an overdue review is listed only while it would sell something" {
-  in_festival(festival => {
-    Festival { office, lear, b, .. } = festival
+  in_week(office => {
+    Cast { lear, b, .. } = office.add_cast()
     office.hamlet.book(b, 11)
     lear.decline(b)
     set_clock(august_at(11, 21))
@@ -54,8 +54,8 @@ test "an overdue review is listed only while it would sell something" {
 }
 
 test "the longest overdue comes first, which needn't be whoever came first" {
-  in_festival(festival => {
-    Festival { office, lear, .. } = festival
+  in_week(office => {
+    Cast { lear, .. } = office.add_cast()
     for (name, day, delay) in [("Eve", 10, 2), ("Gil", 11, 0), ("fay", 10, 1)] {
       id = office.add_critic(name, [day], delay)
       lear.decline(id)
@@ -69,8 +69,8 @@ test "the longest overdue comes first, which needn't be whoever came first" {
 }
 
 test "those to tell come first, from the earliest cancellation, even if they're worth nothing" {
-  in_festival(festival => {
-    Festival { office, a, b, .. } = festival
+  in_week(office => {
+    Cast { a, b, .. } = office.add_cast()
     eve = office.anns_critic("Eve", [14], 9)
     for (critic_id, day) in [(a, 13), (b, 11), (eve, 14)] {
       office.hamlet.book(critic_id, day)
@@ -87,8 +87,8 @@ test "those to tell come first, from the earliest cancellation, even if they're 
 }
 
 test "a critic is only asked for dates while a show that wants them has a performance to come" {
-  in_festival(festival => {
-    Festival { office, lear, c, .. } = festival
+  in_week(office => {
+    Cast { lear, c, .. } = office.add_cast()
     lear.decline(c)
     set_clock(evening(14) - 1m)
     expect office.sheet() == ["ask_for_dates C"]
@@ -100,8 +100,8 @@ test "a critic is only asked for dates while a show that wants them has a perfor
 // ## Ring-back times
 
 test "a critic who is put off waits under Later, and comes back when their time does" {
-  in_festival(festival => {
-    Festival { office, lear, a, .. } = festival
+  in_week(office => {
+    Cast { lear, a, .. } = office.add_cast()
     expect lear.ring_first() == ["B", "A", "D"]
     expect office.put_off(a, friday) is none
     expect office.sheet() == ["to_invite B", "ask_for_dates C", "later A"]
@@ -120,16 +120,16 @@ test "a critic who is put off waits under Later, and comes back when their time 
 }
 
 test "Ring these first still names three, when one of the best is put off" {
-  in_festival(festival => {
-    Festival { office, lear, a, .. } = festival
+  in_week(office => {
+    Cast { lear, a, .. } = office.add_cast()
     _ = office.add_critic("Eve", [15], 0)
     expect office.put_off(a, friday) is none and lear.ring_first() == ["B", "D", "Eve"]
   })
 }
 
 test "Later and Ring back now have the earliest time first" {
-  in_festival(festival => {
-    Festival { office, a, b, c, .. } = festival
+  in_week(office => {
+    Cast { a, b, c, .. } = office.add_cast()
     last_day = august_at(10, 12) + 30 * 24h
     expect office.put_off(b, evening(11) - 1m) is none and office.put_off(c, last_day) is none
     expect office.sheet() == ["to_invite A", "later B", "later C"]
@@ -144,8 +144,8 @@ test "Later and Ring back now have the earliest time first" {
 }
 
 test "a critic comes out from Later while their last chance would pass first" {
-  in_festival(festival => {
-    Festival { office, lear, a, .. } = festival
+  in_week(office => {
+    Cast { lear, a, .. } = office.add_cast()
 
     // In the second, the last chance is at the very time that they were put off until.
     at = each(friday, evening(12))
@@ -166,8 +166,8 @@ test "a critic comes out from Later while their last chance would pass first" {
 }
 
 test "a ring-back time follows its critic from sheet to sheet, and doesn't stop their deletion" {
-  in_festival(festival => {
-    Festival { office, a, .. } = festival
+  in_week(office => {
+    Cast { a, .. } = office.add_cast()
     expect office.put_off(a, friday) is none
     holding = Seen.of(holds.Holding { critic_id: a, holder_id: office.ann_id })
     office.pat.send(Server.holds.hand_over(holding, office.bo_id))

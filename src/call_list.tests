@@ -1,7 +1,7 @@
 // Hamlet has these left, each at 19:30: 9, 10, 11, 12, 13, 14, 15, 17 and 18 August.
 import test_tabs { BrowserTab, css }
 import server/scenarios { becomes_true }
-import ./helpers { Office, august_at, before_lear, evening, in_office, set_clock }
+import ./helpers { Office, august_at, evening, in_office, in_week, set_clock }
 
 with scenarios, test_tabs
 
@@ -119,7 +119,8 @@ fn summaries(tab: BrowserTab) -> List<Text> { tab.texts(css(".prospects small"))
 
 // Gives the scene Hamlet's call list and Echo's own screen. Echo has no dates.
 fn with_echo(scene: fn(Office, BrowserTab, BrowserTab)) {
-  before_lear((office, _) => {
+  in_week(office => {
+    _ = office.add_lear(days: [])
     for (name, day) in [("Alpha", 9), ("Bravo", 11), ("Delta", 14)] {
       _ = office.add_critic(name, [day], 0)
     }

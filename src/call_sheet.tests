@@ -1,7 +1,7 @@
 // The screen of calls. agenda.tests has the order of its rows.
 import test_tabs { BrowserTab, css }
 import server/scenarios { becomes_true, wait }
-import ./helpers { Festival, august_at, clock, evening, friday, in_festival, set_clock }
+import ./helpers { Cast, august_at, clock, evening, friday, in_week, set_clock }
 import ./history
 import ./people
 import ./state { Stage, Title }
@@ -12,8 +12,8 @@ with scenarios, test_tabs
 fn outline(tab: BrowserTab) -> List<Text> { tab.texts(css(".sheet :is(h2, h3)")) }
 
 test "Calls opens on my own critics, with their invitations, contact details and latest note" {
-  in_festival(festival => {
-    Festival { office, b, .. } = festival
+  in_week(office => {
+    Cast { b, .. } = office.add_cast()
     for note in ["No answer", "Left a voicemail"] {
       office.ann.send(Server.history.add_note(b, note))
     }
@@ -37,8 +37,9 @@ test "Calls opens on my own critics, with their invitations, contact details and
 }
 
 test "anyone can switch to a colleague's sheet or to Not taken, without the contact details" {
-  in_festival(festival => {
-    tab = festival.office.bo.open_tab("/calls")
+  in_week(office => {
+    _ = office.add_cast()
+    tab = office.bo.open_tab("/calls")
     expect outline(tab) == [] and tab.is_visible("Nobody to call")
     tab.click("Not taken")
     expect outline(tab) == ["To invite", "D"] and tab.count(css(".contact")) == 0
@@ -54,16 +55,16 @@ test "anyone can switch to a colleague's sheet or to Not taken, without the cont
 }
 
 test "someone who has been disabled isn't offered as a colleague" {
-  in_festival(festival => {
-    office = festival.office
+  in_week(office => {
+    _ = office.add_cast()
     office.pat.send(Server.people.set_disabled(office.bo_id, true))
     expect office.ann.send(Server.call_sheet.colleagues()).map(it => it.name) == ["Publicist"]
   })
 }
 
 test "a row shows three invitations, and the rest are a click away" {
-  in_festival(festival => {
-    office = festival.office
+  in_week(office => {
+    _ = office.add_cast()
     for title in ["Medea", "Faust", "Equus"] {
       _ = office.add_show(Title.of(title) else never, [12, 15], clock(10, 0))
     }
@@ -78,8 +79,8 @@ test "a row shows three invitations, and the rest are a click away" {
 }
 
 test "a row has its cancellations and overdue reviews, whatever its heading" {
-  in_festival(festival => {
-    Festival { office, lear, b, .. } = festival
+  in_week(office => {
+    Cast { lear, b, .. } = office.add_cast()
     office.hamlet.book(b, 11)
     lear.decline(b)
     set_clock(august_at(12, 12))
@@ -109,8 +110,9 @@ fn firsts(tab: BrowserTab) -> List<Text> {
 }
 
 test "a date that's given on the sheet moves a critic up, and the clock moves them down again" {
-  in_festival(festival => {
-    tab = festival.office.ann.open_tab("/calls")
+  in_week(office => {
+    _ = office.add_cast()
+    tab = office.ann.open_tab("/calls")
     click_all(tab, ["Enter dates for C", "Tue 10 Aug", "Save dates"])
     expect outline(tab) == ["To invite", "C", "B", "A"]
     expect firsts(tab) == ["Lear 6", "Lear 5", "Lear 5"]
@@ -122,8 +124,8 @@ test "a date that's given on the sheet moves a critic up, and the clock moves th
 }
 
 test "an assistant takes a critic, and only then has buttons for them" {
-  in_festival(festival => {
-    office = festival.office
+  in_week(office => {
+    _ = office.add_cast()
     expect office.bo.open_tab("/calls/{office.ann_id}").count(css(".sheet button")) == 0
     (tab, anns_tab) =
       (office.bo.open_tab("/calls/not-taken"), office.ann.open_tab("/calls/not-taken"))
@@ -137,8 +139,8 @@ test "an assistant takes a critic, and only then has buttons for them" {
 }
 
 test "a note, a booking, a no and new dates are recorded without leaving the sheet" {
-  in_festival(festival => {
-    Festival { office, b, .. } = festival
+  in_week(office => {
+    Cast { b, .. } = office.add_cast()
     tab = office.ann.open_tab("/calls")
     click_all(tab, ["More for B", "Add a note"])
     tab.type("Note", "Keen on Hamlet")
@@ -158,8 +160,8 @@ test "a note, a booking, a no and new dates are recorded without leaving the she
 }
 
 test "an overdue review is recorded on the sheet, as out or as missed" {
-  in_festival(festival => {
-    Festival { office, lear, b, .. } = festival
+  in_week(office => {
+    Cast { lear, b, .. } = office.add_cast()
     office.hamlet.book(b, 11)
     lear.decline(b)
     set_clock(august_at(12, 12))
@@ -179,8 +181,8 @@ test "an overdue review is recorded on the sheet, as out or as missed" {
 }
 
 test "a reminder goes once it's confirmed on the sheet that the critic knows" {
-  in_festival(festival => {
-    Festival { office, a, .. } = festival
+  in_week(office => {
+    Cast { a, .. } = office.add_cast()
     office.hamlet.book(a, 11)
     office.hamlet.cancel(11)
     tab = office.ann.open_tab("/calls")
@@ -192,8 +194,8 @@ test "a reminder goes once it's confirmed on the sheet that the critic knows" {
 }
 
 test "a show that isn't in a critic's row can still be dealt with from the sheet" {
-  in_festival(festival => {
-    Festival { office, a, c, .. } = festival
+  in_week(office => {
+    Cast { a, c, .. } = office.add_cast()
     office.hamlet.book(a, 10)
     tab = office.ann.open_tab("/calls")
     click_all(tab, ["More for A", "All their shows"])
@@ -212,8 +214,8 @@ test "a show that isn't in a critic's row can still be dealt with from the sheet
 }
 
 test "a dialog outlasts its row, and doesn't move a colleague's booking without saying so" {
-  in_festival(festival => {
-    Festival { office, lear, a, .. } = festival
+  in_week(office => {
+    Cast { lear, a, .. } = office.add_cast()
     lear.decline(a)
     tab = office.ann.open_tab("/calls")
     tab.click("Book A for Hamlet")
@@ -230,8 +232,8 @@ test "a dialog outlasts its row, and doesn't move a colleague's booking without 
 // ## Ring-back times
 
 test "a cancellation brings a critic to the top from Later, until they know" {
-  in_festival(festival => {
-    Festival { office, lear, a, .. } = festival
+  in_week(office => {
+    Cast { lear, a, .. } = office.add_cast()
     expect office.put_off(a, friday) is none
     office.hamlet.book(a, 11)
     tab = office.ann.open_tab("/calls")
@@ -254,8 +256,8 @@ test "a cancellation brings a critic to the top from Later, until they know" {
 }
 
 test "a critic who can't wait is marked" {
-  in_festival(festival => {
-    Festival { office, lear, a, .. } = festival
+  in_week(office => {
+    Cast { lear, a, .. } = office.add_cast()
     expect office.put_off(a, friday) is none
     for day in [16, 15] { lear.cancel(day) }
     tab = office.ann.open_tab("/calls")
@@ -265,8 +267,8 @@ test "a critic who can't wait is marked" {
 }
 
 test "a show's call list has ring-back times, and Ring these first says who holds the rest" {
-  in_festival(festival => {
-    Festival { office, lear, a, .. } = festival
+  in_week(office => {
+    Cast { lear, a, .. } = office.add_cast()
     expect office.put_off(a, friday) is none
     tab = office.bo.open_tab("/")
     expect tab.texts(css(".show-card li small"))

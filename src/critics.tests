@@ -58,13 +58,12 @@ test "a name that's pasted, or typed on a phone, isn't taken for a new critic" {
   })
 }
 
-fn entry(name: Str, outlet: Str) -> CriticDetails {
-  CriticDetails { ..critic_details(name, []), outlet: Label.of(outlet) else never }
-}
-
 // Returns the refusal, if there is one.
 fn enter(publicist: TestClient, name: Str, outlet: Str) -> Text? {
-  _ = publicist.send(Server.critics.add(entry(name, outlet))) catch e { return e.message }
+  _ = publicist.send(Server.critics.add(critic_details(name, [], outlet: outlet))) catch e {
+    return e.message
+  }
+
   none
 }
 
@@ -73,7 +72,7 @@ test "an outlet that's spaced differently doesn't make a new critic, when adding
     expect enter(office.pat, "Alpha", "Daily Note") is none
     expect enter(office.pat, "Alpha", "DailyNote") == already_listed
 
-    weekly = office.pat.send(Server.critics.add(entry("Alpha", "Weekly Note")))
+    weekly = office.add_critic("Alpha", [], outlet: "Weekly Note")
     tab = office.pat.open_tab("/critics/{weekly}")
     tab.click("Edit critic")
     tab.type("Outlet", "DailyNote")

@@ -3,69 +3,30 @@ import calls { Seen }
 import test_tabs { BrowserTab, css }
 import server/scenarios { TestClient, becomes_true, wait }
 import ./call_sheet
-import ./critics { CriticDetails }
-import ./helpers {
-  Office, TestShow, august_at, before_lear, clock, critic_details, friday, heading_name,
-  open_office, set_clock,
-}
+import ./helpers { Office, TestShow, august_at, friday, heading_name, in_week, set_clock }
 import ./holds { Holding }
-import ./main { play }
 import ./state { Contact, Label, Stage }
 import ./history
 
 with scenarios, test_tabs
 
 // `alpha` to `delta` are critics' ids.
-data Cast { office: Office, lear: TestShow, alpha: Text, bravo: Text, cafe: Text, delta: Text }
+data Critics { lear: TestShow, alpha: Text, bravo: Text, cafe: Text, delta: Text }
 
-// It's noon on Tuesday 10 August. Hamlet plays at 19:30 until the 14th, and Lear at 14:00 until the
-// 16th. Ann holds Alpha and Bravo, Bo holds Café, and nobody holds Delta. They're entered in
-// reverse, so that their ids aren't in order of name.
-fn with_cast(scene: fn(Cast)) {
-  play(() => {
-    office = open_office([10, 11, 12, 13, 14])
-    lear = office.add_show("Lear", [10, 11, 12, 13, 14, 15, 16], clock(14, 0))
-    delta = add(office, critic_details("Delta", [12], 2), "Festival Radio")
-    cafe = add(
-      office,
-      critic_details("Café", [11], 0),
-      "Weekly Note",
-      "(0131) 496 0123",
-      "third@example.com",
-    )
-    bravo = add(
-      office,
-      critic_details("Bravo", [9], 0),
-      "Weekly Note",
-      "+44 (0)7700 900456",
-      "second@example.com",
-    )
-    alpha = add(
-      office,
-      critic_details("Alpha", [10, 11, 12, 13, 14], 1),
-      "Daily Note",
-      "07700 900123",
-      "first@example.com",
-    )
-    for id in [alpha, bravo] { office.ann.send(Server.holds.take_on(id)) }
-    office.bo.send(Server.holds.take_on(cafe))
-    set_clock(august_at(10, 12))
-    scene(Cast { office, lear, alpha, bravo, cafe, delta })
-  })
-}
-
-fn add(
-  office: Office,
-  details: CriticDetails,
-  outlet: Label,
-  phone: Label = "",
-  email: Label = "",
-) -> Text {
-  office.pat.send(Server.critics.add(CriticDetails {
-    ..details,
-    outlet,
-    contact: Contact { phone, email },
-  }))
+// Adds Lear and four critics. Ann holds Alpha and Bravo, Bo holds Café, and nobody holds Delta.
+// They're entered in reverse, so that their ids aren't in order of name.
+fn add_critics(office: Office) -> Critics {
+  lear = office.add_lear()
+  delta = office.add_critic("Delta", [12], 2, "Festival Radio", Contact {})
+  third = Contact { phone: "(0131) 496 0123", email: "third@example.com" }
+  cafe = office.add_critic("Café", [11], 0, "Weekly Note", third)
+  second = Contact { phone: "+44 (0)7700 900456", email: "second@example.com" }
+  bravo = office.add_critic("Bravo", [9], 0, "Weekly Note", second)
+  first = Contact { phone: "07700 900123", email: "first@example.com" }
+  alpha = office.add_critic("Alpha", [10, 11, 12, 13, 14], 1, "Daily Note", first)
+  for id in [alpha, bravo] { office.ann.send(Server.holds.take_on(id)) }
+  office.bo.send(Server.holds.take_on(cafe))
+  Critics { lear, alpha, bravo, cafe, delta }
 }
 
 fn names(client: TestClient, typed: Str) -> List<Text> {
@@ -73,8 +34,8 @@ fn names(client: TestClient, typed: Str) -> List<Text> {
 }
 
 test "a search looks through the whole list, and gives each critic once, as on their sheet" {
-  with_cast(cast => {
-    Cast { office, alpha, cafe, delta, .. } = cast
+  in_week(office => {
+    Critics { alpha, cafe, delta, .. } = add_critics(office)
     office.hamlet.book(cafe, 11)
     office.hamlet.cancel(11)
     expect office.put_off(alpha, friday) is none
@@ -91,12 +52,12 @@ test "a search looks through the whole list, and gives each critic once, as on t
 }
 
 test "critics are found in order of name and then outlet, whatever their capitals and accents" {
-  with_cast(cast => {
-    office = cast.office
+  in_week(office => {
+    _ = add_critics(office)
     for (name, outlet) in [
       ("Zed", "A Post"), ("Eve", "Post"), ("eve", "Évening Post"), ("Émile", "Post"),
     ] {
-      _ = add(office, critic_details(name, []), Label.of(outlet) else never)
+      _ = office.add_critic(name, [], outlet: outlet, contact: Contact {})
     }
 
     expect names(office.bo, "post") == ["Émile", "eve", "Eve", "Zed"]
@@ -104,8 +65,8 @@ test "critics are found in order of name and then outlet, whatever their capital
 }
 
 test "a number or an address finds a critic only for their holder and publicists" {
-  with_cast(cast => {
-    Cast { office, cafe, .. } = cast
+  in_week(office => {
+    Critics { cafe, .. } = add_critics(office)
     expect names(office.pat, "0123") == ["Alpha", "Café"]
     expect names(office.ann, "0123") == ["Alpha"] and names(office.bo, "0123") == ["Café"]
     expect names(office.ann, "example.com") == ["Alpha", "Bravo"]
@@ -123,14 +84,15 @@ test "a number or an address finds a critic only for their holder and publicists
 }
 
 test "a number is found with dots, 44 or 0044 on either side, by those who may see it" {
-  before_lear((office, _) => {
+  in_week(office => {
     for (name, phone) in [
       ("Alpha", "+44 7700 900777"),
       ("Bravo", "07700.900888"),
       ("Delta", "0044 7700 900999"),
       ("Echo", "07700 900044"),
     ] {
-      _ = add(office, critic_details(name, []), "Note", Label.of(phone) else never)
+      contact = Contact { phone: Label.of(phone) else never }
+      _ = office.add_critic(name, [], outlet: "Note", contact: contact)
     }
 
     for (typed, found) in [
@@ -176,8 +138,9 @@ fn click_all(tab: BrowserTab, labels: [Str]) {
 
 test "a number or an address finds a critic from any sheet, which is back when the field is empty" {
   set_time_limit(2m)
-  with_cast(cast => {
-    tab = cast.office.ann.open_tab("/calls")
+  in_week(office => {
+    _ = add_critics(office)
+    tab = office.ann.open_tab("/calls")
     tab.click("Not taken")
     for typed in ["+44 7700 900123", "07700-900123", " FIRST@ "] {
       expect look_for(tab, typed) == ["Alpha: To invite, Held by Ann"]
@@ -194,8 +157,9 @@ test "a number or an address finds a critic from any sheet, which is back when t
 }
 
 test "a critic who is on no sheet is found, and can be given a date from their row" {
-  with_cast(cast => {
-    tab = cast.office.ann.open_tab("/calls")
+  in_week(office => {
+    _ = add_critics(office)
+    tab = office.ann.open_tab("/calls")
     expect outline(tab) == ["To invite", "Alpha"]
     expect look_for(tab, "07700 900456") == ["Bravo: No call needed, Held by Ann"]
     click_all(tab, ["More for Bravo", "Change dates", "Wed 11 Aug", "Save dates"])
@@ -208,8 +172,9 @@ test "a critic who is on no sheet is found, and can be given a date from their r
 }
 
 test "a colleague's critic is found by name or outlet, with no buttons or contact details" {
-  with_cast(cast => {
-    tab = cast.office.ann.open_tab("/calls")
+  in_week(office => {
+    _ = add_critics(office)
+    tab = office.ann.open_tab("/calls")
     expect look_for(tab, "note") == [
       "Alpha: To invite, Held by Ann",
       "Bravo: No call needed, Held by Ann",
@@ -226,8 +191,8 @@ test "a colleague's critic is found by name or outlet, with no buttons or contac
 }
 
 test "a publicist finds anyone by number or address, and searching writes nothing" {
-  with_cast(cast => {
-    Cast { office, alpha, bravo, cafe, delta, .. } = cast
+  in_week(office => {
+    Critics { alpha, bravo, cafe, delta, .. } = add_critics(office)
     ids = [alpha, bravo, cafe, delta]
     before = ids.map(id => (office.card(id), office.history(id)))
     tab = office.pat.open_tab("/calls")
@@ -245,8 +210,8 @@ test "a publicist finds anyone by number or address, and searching writes nothin
 }
 
 test "a critic is taken and booked from their row, which follows a change of holder" {
-  with_cast(cast => {
-    Cast { office, delta, .. } = cast
+  in_week(office => {
+    Critics { delta, .. } = add_critics(office)
     tab = office.bo.open_tab("/calls")
     expect look_for(tab, "delta") == ["Delta: To invite, Not taken"]
     tab.click("Take Delta")
@@ -264,8 +229,8 @@ test "a critic is taken and booked from their row, which follows a change of hol
 }
 
 test "an open search follows the clock" {
-  with_cast(cast => {
-    Cast { office, alpha, .. } = cast
+  in_week(office => {
+    Critics { alpha, .. } = add_critics(office)
     expect office.put_off(alpha, friday) is none
     tab = office.ann.open_tab("/calls")
     expect look_for(tab, "alpha") == ["Alpha: Later, Held by Ann"]
@@ -278,8 +243,8 @@ test "an open search follows the clock" {
 
 test "a dialog outlasts its result, and the sheet comes back up to date" {
   set_time_limit(2m)
-  with_cast(cast => {
-    Cast { office, alpha, .. } = cast
+  in_week(office => {
+    Critics { alpha, .. } = add_critics(office)
     tab = office.ann.open_tab("/calls")
     tab.type(field, "900123")
     click_all(tab, ["More for Alpha", "Add a note"])
@@ -295,9 +260,10 @@ test "a dialog outlasts its result, and the sheet comes back up to date" {
 }
 
 test "taking a critic who needs no call doesn't say that they're on a sheet" {
-  with_cast(cast => {
-    cast.lear.decline(cast.delta)
-    tab = cast.office.bo.open_tab("/calls")
+  in_week(office => {
+    Critics { lear, delta, .. } = add_critics(office)
+    lear.decline(delta)
+    tab = office.bo.open_tab("/calls")
     expect look_for(tab, "radio") == ["Delta: No call needed, Not taken"]
     tab.click("Take Delta")
     expect tab.is_visible("Delta is yours now.")
@@ -306,8 +272,9 @@ test "taking a critic who needs no call doesn't say that they're on a sheet" {
 
 test "the text outlasts a change of sheet and a visit to a critic, but isn't stored" {
   set_time_limit(2m)
-  with_cast(cast => {
-    tab = cast.office.ann.open_tab("/calls")
+  in_week(office => {
+    _ = add_critics(office)
+    tab = office.ann.open_tab("/calls")
     tab.type(field, "900123")
     tab.press_in(field, "enter")
     tab.click("Not taken")
@@ -322,8 +289,9 @@ test "the text outlasts a change of sheet and a visit to a critic, but isn't sto
 
 test "in an outage, the last results aren't passed off as those for the new text" {
   set_time_limit(2m)
-  with_cast(cast => {
-    tab = cast.office.ann.open_tab("/calls")
+  in_week(office => {
+    _ = add_critics(office)
+    tab = office.ann.open_tab("/calls")
     tab.type(field, "900123")
     tab.set_network(:offline)
     tab.type(field, "900456")
@@ -336,9 +304,10 @@ test "in an outage, the last results aren't passed off as those for the new text
 }
 
 test "the results fit a phone" {
-  with_cast(cast => {
-    expect cast.office.put_off(cast.alpha, friday) is none
-    tab = cast.office.ann.open_tab("/calls")
+  in_week(office => {
+    alpha = add_critics(office).alpha
+    expect office.put_off(alpha, friday) is none
+    tab = office.ann.open_tab("/calls")
     tab.resize(360, 740)
     tab.type(field, "note")
     expect outline(tab) == ["Alpha", "Bravo", "Café"]

@@ -48,62 +48,25 @@ pub data Office {
   hamlet: TestShow,
 }
 
+// A scene starts from one of these two offices, and neither has any critics yet.
+
+// It's 10:00 on Monday 9 August. Hamlet plays each evening from Sunday 8 to Wednesday 18, but not
+// on Monday 16, so it has nine performances left.
 pub fn in_office(scene: fn(Office)) { play(() => scene(open_office())) }
 
-// Moves to 10:00 on Monday 9 August. Unless given other days, Hamlet plays each evening from Sunday
-// 8 to Wednesday 18, but not on Monday 16, so it has nine performances left.
-pub fn open_office(days: [Int] = [8, 9, 10, 11, 12, 13, 14, 15, 17, 18]) -> Office {
-  set_clock(august_at(9, 10))
+// It's noon on Tuesday 10 August, and Hamlet plays each evening until Saturday 14.
+pub fn in_week(scene: fn(Office)) {
+  play(() => scene(open_office(now: august_at(10, 12), days: [10, 11, 12, 13, 14])))
+}
+
+pub fn open_office(
+  now: Moment = august_at(9, 10),
+  days: [Int] = [8, 9, 10, 11, 12, 13, 14, 15, 17, 18],
+) -> Office {
+  set_clock(now)
   (pat, (ann, ann_id), (bo, bo_id)) = (signed_in("admin"), invited("Ann"), invited("Bo"))
   details = ShowDetails { title: "Hamlet", venue: "The Caves" }
   Office { pat, ann, bo, ann_id, bo_id, hamlet: TestShow(pat, bo, details, days, clock(19, 30)) }
-}
-
-// Hamlet plays each evening from Tuesday 10 to Saturday 14. Ann holds Lyn, who can attend them all
-// and publishes the next day, and who is booked for `booked`. Moves to noon on Wednesday 11, and
-// gives the scene her id.
-pub fn in_short_run(booked: Int?, scene: fn(Office, Text)) {
-  play(() => {
-    days = [10, 11, 12, 13, 14]
-    office = open_office(days)
-    lyn = office.anns_critic("Lyn", days, 1)
-    if booked is some(day) { office.hamlet.book(lyn, day) }
-    set_clock(august_at(11, 12))
-    scene(office, lyn)
-  })
-}
-
-// `a` to `d` are critics' ids.
-pub data Festival { office: Office, lear: TestShow, a: Text, b: Text, c: Text, d: Text }
-
-// It's noon on Tuesday 10 August. Hamlet plays at 19:30 until the 14th, and Lear at 14:00 until the
-// 16th. Ann holds A, B and C, and nobody holds D.
-pub fn in_festival(scene: fn(Festival)) {
-  play(() => {
-    office = open_office([10, 11, 12, 13, 14])
-    festival = Festival {
-      office,
-      lear: office.add_show("Lear", [10, 11, 12, 13, 14, 15, 16], clock(14, 0)),
-      a: office.anns_critic("A", [10, 11, 12, 13, 14], 1),
-      b: office.anns_critic("B", [11], 0),
-      c: office.anns_critic("C", [], 0),
-      d: office.add_critic("D", [12], 2),
-    }
-
-    set_clock(august_at(10, 12))
-    scene(festival)
-  })
-}
-
-// It's noon on Tuesday 10 August, and there are no critics. Hamlet plays at 19:30 until the 14th.
-// Lear has no performances yet.
-pub fn before_lear(scene: fn(Office, TestShow)) {
-  play(() => {
-    office = open_office([10, 11, 12, 13, 14])
-    lear = office.add_show("Lear", [], clock(14, 0))
-    set_clock(august_at(10, 12))
-    scene(office, lear)
-  })
 }
 
 // ## Shows
@@ -134,6 +97,11 @@ pub fn Office.add_show(
   minutes: RunningTime = 60,
 ) -> TestShow {
   TestShow(@pat, @bo, ShowDetails { title, venue: "", minutes }, days, start_time)
+}
+
+// Unless given other days, Lear plays at 14:00 from Tuesday 10 to Monday 16.
+pub fn Office.add_lear(self, days: [Int] = [10, 11, 12, 13, 14, 15, 16]) -> TestShow {
+  @add_show("Lear", days, clock(14, 0))
 }
 
 // Adds a show with one performance, at noon on this day. That's canceled with the critic booked.
@@ -184,19 +152,30 @@ pub fn TestShow.ring_first(self) -> List<Text> {
 
 // ## Critics
 
-pub fn critic_details(name: Str, free_days: [Int], days_to_publish: Int = 2) -> CriticDetails {
-  CriticDetails {
-    name,
-    outlet: "The Stage",
-    days_to_publish,
-    free_days: free_days.map(august),
-    contact: Contact { phone: "07700 900123", email: "critic@example.com" },
-  }
+const usual_contact = Contact { phone: "07700 900123", email: "critic@example.com" }
+
+// `free_days` are in August.
+pub fn critic_details(
+  name: Str,
+  free_days: [Int],
+  days_to_publish: Int = 2,
+  outlet: Str = "The Stage",
+  contact: Contact = usual_contact,
+) -> CriticDetails {
+  CriticDetails { name, outlet, days_to_publish, free_days: free_days.map(august), contact }
 }
 
-// Returns the new critic's id. `free_days` are in August.
-pub fn Office.add_critic(self, name: Str, free_days: [Int], days_to_publish: Int = 2) -> Text {
-  @pat.send(Server.critics.add(critic_details(name, free_days, days_to_publish)))
+// Returns the new critic's id.
+pub fn Office.add_critic(
+  self,
+  name: Str,
+  free_days: [Int],
+  days_to_publish: Int = 2,
+  outlet: Str = "The Stage",
+  contact: Contact = usual_contact,
+) -> Text {
+  details = critic_details(name, free_days, days_to_publish, outlet, contact)
+  @pat.send(Server.critics.add(details))
 }
 
 pub fn Office.card(self, critic_id: Str) -> Card { @pat.send(Server.critics.one(critic_id)) }
@@ -206,6 +185,29 @@ pub fn Office.anns_critic(self, name: Str, free_days: [Int], days_to_publish: In
   id = @add_critic(name, free_days, days_to_publish)
   @ann.send(Server.holds.take_on(id))
   id
+}
+
+// For `in_week`. Ann holds Lyn, who can attend all of Hamlet and publishes the next day. Books her
+// for `booked`, and then moves to noon on Wednesday 11.
+pub fn Office.add_lyn(self, booked: Int?) -> Text {
+  lyn = @anns_critic("Lyn", [10, 11, 12, 13, 14], 1)
+  if booked is some(day) { @hamlet.book(lyn, day) }
+  set_clock(august_at(11, 12))
+  lyn
+}
+
+// `a` to `d` are critics' ids.
+pub data Cast { lear: TestShow, a: Text, b: Text, c: Text, d: Text }
+
+// For `in_week`. Adds Lear and four critics. Ann holds A, B and C, and nobody holds D.
+pub fn Office.add_cast(self) -> Cast {
+  Cast {
+    lear: @add_lear(),
+    a: @anns_critic("A", [10, 11, 12, 13, 14], 1),
+    b: @anns_critic("B", [11], 0),
+    c: @anns_critic("C", [], 0),
+    d: @add_critic("D", [12], 2),
+  }
 }
 
 // Where a critic has got to with each show, from the newest.

@@ -1,7 +1,7 @@
 import test_tabs { BrowserTab, css }
 import server/scenarios
 import ../share/edinburgh
-import ./helpers { Office, TestShow, august, before_lear, clock, in_office }
+import ./helpers { Office, TestShow, august, clock, in_office, in_week }
 
 with scenarios, test_tabs
 
@@ -105,7 +105,9 @@ fn all_but(days_off: [Int], first: Int, last: Int) -> List<Date> {
 }
 
 test "the days off stay off while a date is typed over" {
-  before_lear((_, lear) => {
+  in_week(office => {
+    lear = office.add_lear(days: [])
+
     // A date field has the first of these values after one key, and the second after two.
     (field, midway, typed, added, first, last) = each(
       ("Last day", "2027-08-03", "2027-08-30", 23, 6, 30),
@@ -120,7 +122,8 @@ test "the days off stay off while a date is typed over" {
 }
 
 test "a day stays off until it's ticked or the form is closed, even while it's outside the run" {
-  before_lear((_, lear) => {
+  in_week(office => {
+    lear = office.add_lear(days: [])
     tab = form_with_days_off(lear)
     for text in ["2027-08-20", "", "2027-08-28"] { tab.type("Last day", text) }
     expect not tab.is_checked("Mon 16 Aug") and not tab.is_checked("Mon 23 Aug")
@@ -144,7 +147,8 @@ type FormStep = first(FormDay?) | last(FormDay?) | press(FormDay)
 test "whatever is typed and ticked, the days added are those in the run that weren't left unticked" (
   steps: [FormStep; 16],
 ) {
-  before_lear((_, lear) => {
+  in_week(office => {
+    lear = office.add_lear(days: [])
     tab = lear.publicist.open_tab("/shows/{lear.id}/performances")
     enter_run(tab)
     var first: Int? = 6, last: Int? = 28, days_off = Set<Int>()

@@ -5,7 +5,7 @@ import test_tabs { css }
 import server/scenarios
 import ./account { signed_in }
 import ./critics
-import ./helpers { Office, august, august_at, evening, in_short_run, set_clock }
+import ./helpers { Office, august, august_at, evening, in_week, set_clock }
 import ./invitations
 import ./performances
 import ./reviews
@@ -29,7 +29,8 @@ fn critic_refusal(titles: Str) -> Text {
 }
 
 test "a show isn't deleted until its critic knows of a cancellation" {
-  in_short_run(12, (office, lyn) => {
+  in_week(office => {
+    lyn = office.add_lyn(booked: 12)
     office.hamlet.cancel(12)
     history = office.history(lyn)
     expect delete_hamlet(office) fails e and e.message == show_refusal("Lyn")
@@ -43,7 +44,8 @@ test "a show isn't deleted until its critic knows of a cancellation" {
 }
 
 test "a critic isn't deleted until they've been rung about a cancellation" {
-  in_short_run(12, (office, lyn) => {
+  in_week(office => {
+    lyn = office.add_lyn(booked: 12)
     office.hamlet.cancel(12)
     (card, history) = (office.card(lyn), office.history(lyn))
     deleting = Server.critics.delete(lyn, Seen.of("Lyn"))
@@ -60,7 +62,8 @@ test "a critic isn't deleted until they've been rung about a cancellation" {
 type Fate = stays_canceled | reinstated | deleted
 
 test "a reminder outlasts its performance, and still stops both deletions" {
-  in_short_run(12, (office, lyn) => {
+  in_week(office => {
+    lyn = office.add_lyn(booked: 12)
     office.hamlet.cancel(12)
     canceled = Seen.of(office.hamlet.listing(12))
     match each(Fate.stays_canceled, Fate.reinstated, Fate.deleted) {
@@ -80,7 +83,8 @@ test "a reminder outlasts its performance, and still stops both deletions" {
 }
 
 test "the page names everyone who is to be told in a show, even if others are booked" {
-  in_short_run(12, (office, _) => {
+  in_week(office => {
+    _ = office.add_lyn(booked: 12)
     for (name, day) in [("Abe", 14), ("Bea", 13), ("Cal", 12)] {
       office.hamlet.book(office.add_critic(name, [day]), day)
     }
@@ -94,7 +98,8 @@ test "the page names everyone who is to be told in a show, even if others are bo
 }
 
 test "the page names each show that a critic is to be told about, even if they're booked" {
-  in_short_run(12, (office, lyn) => {
+  in_week(office => {
+    lyn = office.add_lyn(booked: 12)
     for title in ["Lear", "Faust"] { office.add_canceled_show(title, lyn, 13) }
     tab = office.pat.open_tab("/critics/{lyn}")
     for button in ["Edit critic", "Delete", "Delete for good"] { tab.click(button) }
@@ -106,7 +111,8 @@ const tell_first =
   "Lyn is still to be told that Thu 12 Aug, 19:30 was canceled. Record first that they know."
 
 test "a review isn't recorded until its critic knows of a cancellation" {
-  in_short_run(12, (office, lyn) => {
+  in_week(office => {
+    lyn = office.add_lyn(booked: 12)
     office.hamlet.cancel(12)
     (review, history) = (Review { published: august(11) }, office.history(lyn))
     too_soon = Server.reviews.record(office.hamlet.seen(lyn, to_be_told), evening(10), review)
@@ -120,7 +126,8 @@ test "a review isn't recorded until its critic knows of a cancellation" {
 }
 
 test "the page has no review form for a critic who is still to be told, and says why" {
-  in_short_run(12, (office, _) => {
+  in_week(office => {
+    _ = office.add_lyn(booked: 12)
     office.hamlet.cancel(12)
     tab = office.ann.open_tab("/shows/{office.hamlet.id}")
     for button in ["More for Lyn", "They've reviewed it"] { tab.click(button) }
@@ -133,7 +140,8 @@ test "the page has no review form for a critic who is still to be told, and says
 }
 
 test "a cancellation that races two deletions and a review always leaves its reminder" {
-  in_short_run(12, (office, lyn) => {
+  in_week(office => {
+    lyn = office.add_lyn(booked: 12)
     review = Review { published: august(11) }
     racers = [
       office.pat.new_call(Server.performances.cancel(Seen.of(office.hamlet.listing(12)))),

@@ -1,7 +1,7 @@
 import tasks
 import test_tabs { css }
 import server/scenarios { wait }
-import ./helpers { Office, august, august_at, clock, evening, in_office, in_short_run, set_clock }
+import ./helpers { Office, august, august_at, clock, evening, in_office, in_week, set_clock }
 import ./performances
 import ./shows
 import ./state { Link }
@@ -201,7 +201,8 @@ fn left_to_sell(office: Office) -> List<Int> {
 }
 
 test "a review of another performance is refused until a booking to come is called off" {
-  in_short_run(13, (office, lyn) => {
+  in_week(office => {
+    lyn = office.add_lyn(booked: 13)
     (booked, history) = (office.hamlet.seen(lyn, :booked(evening(13))), office.history(lyn))
     expect office.ann.send(Server.reviews.record(booked, evening(10), out_on(11))) fails e
       and e.message == call_off_first
@@ -214,7 +215,8 @@ test "a review of another performance is refused until a booking to come is call
 }
 
 test "a critic whose booking has started can review only that performance" {
-  in_short_run(10, (office, lyn) => {
+  in_week(office => {
+    lyn = office.add_lyn(booked: 10)
     set_clock(august_at(12, 12))
     booked = office.hamlet.seen(lyn, :booked(evening(10)))
     expect office.ann.send(Server.reviews.record(booked, evening(11), out_on(12))) fails e
@@ -230,7 +232,8 @@ test "a critic whose booking has started can review only that performance" {
 }
 
 test "a booking or a reminder in another show is untouched by a review, and by a deletion" {
-  in_short_run(none, (office, lyn) => {
+  in_week(office => {
+    lyn = office.add_lyn(booked: none)
     office.add_show("Lear", [13], clock(19, 30)).book(lyn, 13)
     office.add_canceled_show("Faust", lyn, 12)
     elsewhere: List<Stage> = [:bumped(august_at(12, 12)), :booked(evening(13))]
@@ -245,7 +248,8 @@ test "a booking or a reminder in another show is untouched by a review, and by a
 }
 
 test "the page has no review form for a critic whose booking is to come, and says why" {
-  in_short_run(13, (office, _) => {
+  in_week(office => {
+    _ = office.add_lyn(booked: 13)
     tab = office.ann.open_tab("/shows/{office.hamlet.id}/bookings")
     for button in ["More for Lyn", "They've reviewed it"] { tab.click(button) }
     expect tab.is_visible(call_off_first) and tab.count(css("dialog form")) == 0
@@ -260,7 +264,8 @@ test "the page has no review form for a critic whose booking is to come, and say
 }
 
 test "the form says at once that another night needs the missed visit, and keeps what's typed" {
-  in_short_run(10, (office, lyn) => {
+  in_week(office => {
+    lyn = office.add_lyn(booked: 10)
     set_clock(august_at(12, 12))
     tab = office.ann.open_tab("/shows/{office.hamlet.id}/bookings")
     tab.click("Review is out from Lyn")
@@ -278,7 +283,8 @@ test "the form says at once that another night needs the missed visit, and keeps
 }
 
 test "a review of another night is recorded once the missed visit is" {
-  in_short_run(10, (office, lyn) => {
+  in_week(office => {
+    lyn = office.add_lyn(booked: 10)
     set_clock(august_at(12, 12))
     tab = office.ann.open_tab("/shows/{office.hamlet.id}/bookings")
     for button in ["Missed by Lyn", "They missed it", "Call list"] { tab.click(button) }
@@ -290,7 +296,8 @@ test "a review of another night is recorded once the missed visit is" {
 }
 
 test "when a booking and a review of another night race, just one goes through" {
-  in_short_run(none, (office, lyn) => {
+  in_week(office => {
+    lyn = office.add_lyn(booked: none)
     racers = [
       office.pat.new_call(Server.invitations.book(office.hamlet.seen(lyn), evening(13))),
       office.ann.new_call(Server.reviews.record(office.hamlet.seen(lyn), evening(10), out_on(11))),

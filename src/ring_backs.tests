@@ -2,7 +2,7 @@ import calls { Seen }
 import tasks
 import test_tabs { BrowserTab, css }
 import server/scenarios { becomes_true, wait }
-import ./helpers { Festival, august, august_at, evening, friday, in_festival, set_clock }
+import ./helpers { Cast, august, august_at, evening, friday, in_week, set_clock }
 import ./holds
 import ./invitations
 import ./reviews
@@ -11,8 +11,8 @@ import ./state { Review }
 with scenarios, test_tabs
 
 test "setting, changing and clearing a ring-back time each write a line" {
-  in_festival(festival => {
-    Festival { office, a, .. } = festival
+  in_week(office => {
+    Cast { a, .. } = office.add_cast()
     for at in [friday, friday, august_at(12, 9)] {
       expect office.put_off(a, at) is none and office.card(a).ring_back == at
     }
@@ -32,8 +32,8 @@ test "setting, changing and clearing a ring-back time each write a line" {
 }
 
 test "a ring-back time is after now, within 30 days, and before the critic's last chance" {
-  in_festival(festival => {
-    Festival { office, b, c, .. } = festival
+  in_week(office => {
+    Cast { b, c, .. } = office.add_cast()
     (noon, too_late) = (august_at(10, 12), each(evening(11), evening(11) + 60 * 24h))
     expect office.put_off(b, too_late)
       == "The last chance for B is Wed 11 Aug, 19:30. Choose a time before that."
@@ -49,8 +49,8 @@ test "a ring-back time is after now, within 30 days, and before the critic's las
 }
 
 test "an assistant can't set or clear the ring-back time of a critic whom they don't hold" {
-  in_festival(festival => {
-    Festival { office, a, d, .. } = festival
+  in_week(office => {
+    Cast { a, d, .. } = office.add_cast()
     for id in [a, d] {
       expect office.bo.send(Server.ring_backs.set(id, Seen.of(none), evening(10))) fails e
         and e.kind is :forbidden
@@ -62,8 +62,8 @@ test "an assistant can't set or clear the ring-back time of a critic whom they d
 }
 
 test "a booking or a no clears a ring-back time just when it has come" {
-  in_festival(festival => {
-    Festival { office, lear, a, .. } = festival
+  in_week(office => {
+    Cast { lear, a, .. } = office.add_cast()
     expect office.put_off(a, friday) is none
     has_come = each(false, true)
     set_clock(if has_come { friday } else { friday - 1m })
@@ -76,8 +76,8 @@ test "a booking or a no clears a ring-back time just when it has come" {
 }
 
 test "nothing else that's recorded clears one that has come" {
-  in_festival(festival => {
-    Festival { office, a, .. } = festival
+  in_week(office => {
+    Cast { a, .. } = office.add_cast()
     office.hamlet.book(a, 11)
     expect office.put_off(a, friday) is none
     set_clock(friday)
@@ -96,8 +96,8 @@ test "nothing else that's recorded clears one that has come" {
 }
 
 test "of two people who set a time at once, one is told that it has changed" {
-  in_festival(festival => {
-    Festival { office, a, .. } = festival
+  in_week(office => {
+    Cast { a, .. } = office.add_cast()
     times = [friday, evening(11)]
     racers = [
       office.ann.new_call(Server.ring_backs.set(a, Seen.of(none), times[0])),
@@ -119,8 +119,8 @@ fn choose(tab: BrowserTab, day: Str, of_day: Str) {
 }
 
 test "the form shows what waiting costs, and saving it puts the critic under Later" {
-  in_festival(festival => {
-    Festival { office, a, .. } = festival
+  in_week(office => {
+    Cast { a, .. } = office.add_cast()
     tab = office.ann.open_tab("/calls")
     tab.click("Ring-back time for A")
     expect tab.texts(css(".costs strong")) == ["Lear", "Hamlet"]
@@ -137,8 +137,9 @@ test "the form shows what waiting costs, and saving it puts the critic under Lat
 }
 
 test "the form keeps a time that's refused, and says why" {
-  in_festival(festival => {
-    tab = festival.office.ann.open_tab("/calls")
+  in_week(office => {
+    _ = office.add_cast()
+    tab = office.ann.open_tab("/calls")
     tab.click("Ring-back time for B")
     choose(tab, "2027-08-10", "11:00")
     expect tab.texts(css(".costs .figure")) == ["5", "–", "3", "–"]
@@ -153,8 +154,8 @@ test "the form keeps a time that's refused, and says why" {
 }
 
 test "a time is set, changed and cleared on the critic's own screen" {
-  in_festival(festival => {
-    Festival { office, c, .. } = festival
+  in_week(office => {
+    Cast { c, .. } = office.add_cast()
     (tab, bos_tab) = (office.ann.open_tab("/critics/{c}"), office.bo.open_tab("/critics/{c}"))
     expect bos_tab.is_visible("No time is set") and not bos_tab.is_visible("Set a time")
     tab.click("Set a time")
@@ -174,8 +175,8 @@ test "a time is set, changed and cleared on the critic's own screen" {
 }
 
 test "a form that's open doesn't save over a colleague's time without saying so" {
-  in_festival(festival => {
-    Festival { office, a, .. } = festival
+  in_week(office => {
+    Cast { a, .. } = office.add_cast()
     tab = office.pat.open_tab("/calls/{office.ann_id}")
     tab.click("Ring-back time for A")
     choose(tab, "2027-08-11", "19:30")
