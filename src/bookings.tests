@@ -1,6 +1,6 @@
 import test_tabs { css }
 import server/scenarios { becomes_true, wait }
-import ./helpers { august_at, evening, in_office, set_clock }
+import ./helpers { august_at, evening, in_office, set_clock, summaries }
 
 with scenarios, test_tabs
 
@@ -119,7 +119,7 @@ test "a critic's own screen doesn't say to give up on one who is still to be tol
     lyn = office.anns_critic("Lyn", [10])
     office.hamlet.book(lyn, 10)
     office.hamlet.cancel(10)
-    expect office.ann.open_tab("/critics/{lyn}").texts(css(".prospects small"))
+    expect summaries(office.ann.open_tab("/critics/{lyn}"))
       == ["Still to be told that Tue 10 Aug, 19:30 was canceled · No longer worth chasing"]
   })
 }

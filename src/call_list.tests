@@ -1,7 +1,9 @@
 // Hamlet has these left, each at 19:30: 9, 10, 11, 12, 13, 14, 15, 17 and 18 August.
 import test_tabs { BrowserTab, css }
 import server/scenarios { becomes_true }
-import ./helpers { Office, august_at, evening, in_office, in_week, set_clock }
+import ./helpers {
+  Office, august_at, click_all, evening, in_office, in_week, outline, set_clock, summaries,
+}
 
 with scenarios, test_tabs
 
@@ -18,7 +20,7 @@ test "critics are ranked by what they'd leave to sell, and each has a time to gi
     add_critics(office)
     tab = office.bo.open_tab("/")
     tab.click("Hamlet")
-    expect tab.texts(css(".calls :is(h2, h3)"))
+    expect outline(tab)
       == ["Bea", "Abe", "Aa", "No longer worth chasing for this run", "Cal", "Dot"]
     expect tab.texts(css(".value strong")) == ["6", "3", "3", "0", "0"]
     expect tab.texts(css(".timing > *")) == [
@@ -112,11 +114,6 @@ test "once the run is over, the list says that there's nothing to sell" {
 
 const spent = "No longer worth chasing for this run"
 
-fn outline(tab: BrowserTab) -> List<Text> { tab.texts(css(".calls :is(h2, h3)")) }
-
-// What a critic's own screen says of each show, from the newest.
-fn summaries(tab: BrowserTab) -> List<Text> { tab.texts(css(".prospects small")) }
-
 // Gives the scene Hamlet's call list and Echo's own screen. Echo has no dates.
 fn with_echo(scene: fn(Office, BrowserTab, BrowserTab)) {
   in_week(office => {
@@ -142,7 +139,7 @@ test "a critic with no dates is to be asked for some, and is ranked once they ha
     expect list.count(css(".strip .mark-before")) == 10
     expect summaries(own) == ["No longer worth chasing", "Ask for dates"]  // Lear, then Hamlet
 
-    for label in ["More for Echo", "Change dates", "Thu 12 Aug", "Save dates"] { list.click(label) }
+    click_all(list, ["More for Echo", "Change dates", "Thu 12 Aug", "Save dates"])
     expect outline(list) == ["Bravo", "Echo", spent, "Alpha", "Delta"]
     expect list.texts(css(".value strong")) == ["3", "2", "0", "0"]
   })

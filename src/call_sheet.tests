@@ -1,15 +1,14 @@
 // The screen of calls. agenda.tests has the order of its rows.
-import test_tabs { BrowserTab, css }
+import test_tabs { css }
 import server/scenarios { becomes_true, wait }
-import ./helpers { Cast, august_at, clock, evening, friday, in_week, set_clock }
+import ./helpers {
+  Cast, august_at, click_all, clock, evening, friday, in_week, invitations_on, outline, set_clock,
+}
 import ./history
 import ./people
 import ./state { Stage, Title }
 
 with scenarios, test_tabs
-
-// The headings, and the names under them.
-fn outline(tab: BrowserTab) -> List<Text> { tab.texts(css(".sheet :is(h2, h3)")) }
 
 test "Calls opens on my own critics, with their invitations, contact details and latest note" {
   in_week(office => {
@@ -98,28 +97,18 @@ test "a row has its cancellations and overdue reviews, whatever its heading" {
   })
 }
 
-fn click_all(tab: BrowserTab, labels: [Str]) {
-  for label in labels { tab.click(label) }
-}
-
-// Each row's first invitation, as "Lear 5".
-fn firsts(tab: BrowserTab) -> List<Text> {
-  titles = tab.texts(css(".invitation:first-child a"))
-  values = tab.texts(css(".invitation:first-child strong"))
-  List.filled_by(titles.size, i => "{titles[i]} {values[i].cut(' ').0}")
-}
-
 test "a date that's given on the sheet moves a critic up, and the clock moves them down again" {
   in_week(office => {
     _ = office.add_cast()
     tab = office.ann.open_tab("/calls")
     click_all(tab, ["Enter dates for C", "Tue 10 Aug", "Save dates"])
     expect outline(tab) == ["To invite", "C", "B", "A"]
-    expect firsts(tab) == ["Lear 6", "Lear 5", "Lear 5"]
+    firsts = ".invitation:first-child"
+    expect invitations_on(tab, among: firsts) == ["Lear 6", "Lear 5", "Lear 5"]
 
     set_clock(august_at(10, 14))
     expect becomes_true(3s, () => outline(tab) == ["To invite", "B", "C", "A"])
-    expect firsts(tab) == ["Lear 5", "Hamlet 4", "Lear 4"]
+    expect invitations_on(tab, among: firsts) == ["Lear 5", "Hamlet 4", "Lear 4"]
   })
 }
 

@@ -2,7 +2,7 @@ import test_tabs { css }
 import server/scenarios { TestClient, start, write_file }
 import ./account { signed_in }
 import ./call_list
-import ./helpers { august, august_at, critic_details, evening, in_office, set_clock }
+import ./helpers { august, august_at, click_all, critic_details, evening, in_office, set_clock }
 import ./invitations
 import ./main { play }
 import ./people
@@ -20,7 +20,7 @@ test "a publicist adds a critic, and the table has their coming dates" {
     tab.type("Name", "Lyn")
     tab.type("Outlet", "The Scotsman")
     tab.type("Usual days to publish", "3")
-    for day in ["Sat 14 Aug", "Tue 10 Aug", "Wed 11 Aug"] { tab.click(day) }
+    click_all(tab, ["Sat 14 Aug", "Tue 10 Aug", "Wed 11 Aug"])
     tab.click("Add critic")
     expect tab.texts(css("tbody td")) == [
       "Abe", "The Stage", "0", "No dates to come", "Nobody",
@@ -166,7 +166,7 @@ test "a publicist deletes a critic, but not while they're booked" {
     office.hamlet.cancel(10)
     office.ann.send(Server.invitations.reopen(office.hamlet.seen(lyn, :bumped(evening(10)))))
     tab = office.pat.open_tab("/critics/{lyn}")
-    for button in ["Edit critic", "Delete", "Delete for good"] { tab.click(button) }
+    click_all(tab, ["Edit critic", "Delete", "Delete for good"])
     expect tab.address() == "/critics" and tab.is_visible("No critics yet")
     expect office.ann.send(Server.history.add_note(lyn, "Hello")) fails e
       and e.message == "That critic is no longer on the list."

@@ -3,7 +3,10 @@ import calls { Seen }
 import test_tabs { BrowserTab, css }
 import server/scenarios { TestClient, becomes_true, wait }
 import ./call_sheet
-import ./helpers { Office, TestShow, august_at, friday, heading_name, in_week, set_clock }
+import ./helpers {
+  Office, TestShow, august_at, click_all, friday, heading_name, in_week, invitations_on, outline,
+  set_clock,
+}
 import ./holds { Holding }
 import ./state { Contact, Label, Stage }
 import ./history
@@ -124,18 +127,6 @@ fn look_for(tab: BrowserTab, typed: Str) -> List<Text> {
   results(tab)
 }
 
-// The invitations on the page, as "Lear 5".
-fn values(tab: BrowserTab) -> List<Text> {
-  (titles, left) = (tab.texts(css(".invitation a")), tab.texts(css(".invitation strong")))
-  List.filled_by(titles.size, i => "{titles[i]} {left[i].cut(' ').0}")
-}
-
-fn outline(tab: BrowserTab) -> List<Text> { tab.texts(css(".sheet :is(h2, h3)")) }
-
-fn click_all(tab: BrowserTab, labels: [Str]) {
-  for label in labels { tab.click(label) }
-}
-
 test "a number or an address finds a critic from any sheet, which is back when the field is empty" {
   set_time_limit(2m)
   in_week(office => {
@@ -144,7 +135,7 @@ test "a number or an address finds a critic from any sheet, which is back when t
     tab.click("Not taken")
     for typed in ["+44 7700 900123", "07700-900123", " FIRST@ "] {
       expect look_for(tab, typed) == ["Alpha: To invite, Held by Ann"]
-      expect outline(tab) == ["Alpha"] and values(tab) == ["Lear 5", "Hamlet 3"]
+      expect outline(tab) == ["Alpha"] and invitations_on(tab) == ["Lear 5", "Hamlet 3"]
       expect tab.is_focused(field) and tab.address() == "/calls/not-taken"
     }
 
@@ -165,7 +156,7 @@ test "a critic who is on no sheet is found, and can be given a date from their r
     click_all(tab, ["More for Bravo", "Change dates", "Wed 11 Aug", "Save dates"])
     expect tab.value(field) == "07700 900456"
     expect results(tab) == ["Bravo: To invite, Held by Ann"]
-    expect values(tab) == ["Lear 5", "Hamlet 3"]
+    expect invitations_on(tab) == ["Lear 5", "Hamlet 3"]
     tab.type(field, "")
     expect outline(tab) == ["To invite", "Bravo", "Alpha"]
   })
@@ -237,7 +228,7 @@ test "an open search follows the clock" {
     expect tab.texts(css(".ring-back")) == ["Ring back Fri 13 Aug, 10:00"]
     set_clock(friday)
     expect becomes_true(3s, () => results(tab) == ["Alpha: Ring back now, Held by Ann"])
-    expect values(tab) == ["Lear 2"]
+    expect invitations_on(tab) == ["Lear 2"]
   })
 }
 

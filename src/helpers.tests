@@ -1,5 +1,6 @@
 // What the scenes share. They're set in August 2027, when Edinburgh is an hour ahead of UTC.
 import calls { Edit, Seen }
+import test_tabs { BrowserTab, css }
 import time { Date, TimeOfDay }
 import server/scenarios { TestClient, move_clock }
 import ./account { signed_in }
@@ -259,3 +260,24 @@ pub fn Office.invitations(self, critic_id: Str) -> List<Text> {
     "{it.title} {it.value} until {edinburgh.moment_text(it.until)}"
   })
 }
+
+// ## Using a page
+
+pub fn click_all(tab: BrowserTab, labels: [Str]) {
+  for label in labels { tab.click(label) }
+}
+
+// The headings of a call list, a sheet or a search, and the names under them.
+pub fn outline(tab: BrowserTab) -> List<Text> { tab.texts(css(":is(.calls, .sheet) :is(h2, h3)")) }
+
+// The invitations on a sheet or in a search, as "Lear 5".
+pub fn invitations_on(tab: BrowserTab, among: Str = ".invitation") -> List<Text> {
+  (titles, values) = (tab.texts(css("{among} a")), tab.texts(css("{among} strong")))
+  List.filled_by(titles.size, i => "{titles[i]} {values[i].cut(' ').0}")
+}
+
+// What a critic's own screen says of each show, from the newest.
+pub fn summaries(tab: BrowserTab) -> List<Text> { tab.texts(css(".prospects small")) }
+
+// The words of the dialog that's open.
+pub fn question(tab: BrowserTab) -> List<Text> { tab.texts(css("dialog :is(h2, p)")) }

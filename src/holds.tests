@@ -3,7 +3,7 @@ import tasks
 import test_tabs { BrowserTab, css }
 import server/scenarios { becomes_true, wait }
 import ./critics
-import ./helpers { Office, august, in_office }
+import ./helpers { Office, august, in_office, question }
 import ./people
 
 with scenarios, test_tabs
@@ -129,8 +129,6 @@ fn invite_cy(office: Office, critic_ids: [Text]) -> Text {
 fn holders(office: Office) -> List<Text> {
   office.pat.send(Server.critics.list()).map(card => card.holder?.name else "nobody")
 }
-
-fn question(tab: BrowserTab) -> List<Text> { tab.texts(css("dialog :is(h2, p)")) }
 
 test "Disable asks first, and frees their critics only if that's accepted" {
   in_office(office => {

@@ -1,7 +1,7 @@
 import test_tabs { BrowserTab, css }
 import server/scenarios
 import ../share/edinburgh
-import ./helpers { Office, TestShow, august, clock, in_office, in_week }
+import ./helpers { Office, TestShow, august, click_all, clock, in_office, in_week }
 
 with scenarios, test_tabs
 
@@ -92,7 +92,7 @@ fn enter_run(tab: BrowserTab) {
 fn form_with_days_off(lear: TestShow) -> BrowserTab {
   tab = lear.publicist.open_tab("/shows/{lear.id}/performances")
   enter_run(tab)
-  for day in ["Mon 16 Aug", "Mon 23 Aug"] { tab.click(day) }
+  click_all(tab, ["Mon 16 Aug", "Mon 23 Aug"])
   tab
 }
 

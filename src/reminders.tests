@@ -5,7 +5,7 @@ import test_tabs { css }
 import server/scenarios
 import ./account { signed_in }
 import ./critics
-import ./helpers { Office, august, august_at, evening, in_week, set_clock }
+import ./helpers { Office, august, august_at, click_all, evening, in_week, set_clock }
 import ./invitations
 import ./performances
 import ./reviews
@@ -92,7 +92,7 @@ test "the page names everyone who is to be told in a show, even if others are bo
     office.add_canceled_show("Lear", office.add_critic("Dot", [12]), 12)
     for day in [12, 14] { office.hamlet.cancel(day) }
     tab = office.pat.open_tab("/shows/{office.hamlet.id}")
-    for button in ["Edit show", "Delete", "Delete for good"] { tab.click(button) }
+    click_all(tab, ["Edit show", "Delete", "Delete for good"])
     expect tab.is_visible(show_refusal("Abe, Cal, Lyn"))
   })
 }
@@ -102,7 +102,7 @@ test "the page names each show that a critic is to be told about, even if they'r
     lyn = office.add_lyn(booked: 12)
     for title in ["Lear", "Faust"] { office.add_canceled_show(title, lyn, 13) }
     tab = office.pat.open_tab("/critics/{lyn}")
-    for button in ["Edit critic", "Delete", "Delete for good"] { tab.click(button) }
+    click_all(tab, ["Edit critic", "Delete", "Delete for good"])
     expect tab.is_visible(critic_refusal("Faust, Lear"))
   })
 }
@@ -130,11 +130,11 @@ test "the page has no review form for a critic who is still to be told, and says
     _ = office.add_lyn(booked: 12)
     office.hamlet.cancel(12)
     tab = office.ann.open_tab("/shows/{office.hamlet.id}")
-    for button in ["More for Lyn", "They've reviewed it"] { tab.click(button) }
+    click_all(tab, ["More for Lyn", "They've reviewed it"])
     expect tab.is_visible(tell_first) and tab.count(css("dialog form")) == 0
 
-    for button in ["Cancel", "More for Lyn", "They know it's canceled"] { tab.click(button) }
-    for button in ["More for Lyn", "They've reviewed it", "Record review"] { tab.click(button) }
+    click_all(tab, ["Cancel", "More for Lyn", "They know it's canceled"])
+    click_all(tab, ["More for Lyn", "They've reviewed it", "Record review"])
     expect tab.is_visible("The review has been recorded.")
   })
 }

@@ -1,7 +1,9 @@
 import tasks
 import test_tabs { css }
 import server/scenarios { wait }
-import ./helpers { Office, august, august_at, clock, evening, in_office, in_week, set_clock }
+import ./helpers {
+  Office, august, august_at, click_all, clock, evening, in_office, in_week, set_clock,
+}
 import ./performances
 import ./shows
 import ./state { Link }
@@ -251,14 +253,14 @@ test "the page has no review form for a critic whose booking is to come, and say
   in_week(office => {
     _ = office.add_lyn(booked: 13)
     tab = office.ann.open_tab("/shows/{office.hamlet.id}/bookings")
-    for button in ["More for Lyn", "They've reviewed it"] { tab.click(button) }
+    click_all(tab, ["More for Lyn", "They've reviewed it"])
     expect tab.is_visible(call_off_first) and tab.count(css("dialog form")) == 0
 
     // Calling it off would be no use if there were nothing to review.
     tab.click("Cancel")
     office.hamlet.cancel(10)
     wait(1s)
-    for button in ["More for Lyn", "They've reviewed it"] { tab.click(button) }
+    click_all(tab, ["More for Lyn", "They've reviewed it"])
     expect tab.texts(css("dialog p")) == ["There hasn't been a performance to review yet."]
   })
 }
@@ -287,8 +289,13 @@ test "a review of another night is recorded once the missed visit is" {
     lyn = office.add_lyn(booked: 10)
     set_clock(august_at(12, 12))
     tab = office.ann.open_tab("/shows/{office.hamlet.id}/bookings")
-    for button in ["Missed by Lyn", "They missed it", "Call list"] { tab.click(button) }
-    for button in ["More for Lyn", "They've reviewed it"] { tab.click(button) }
+    click_all(tab, [
+      "Missed by Lyn",
+      "They missed it",
+      "Call list",
+      "More for Lyn",
+      "They've reviewed it",
+    ])
     tab.type("Performance they saw", "Wed 11 Aug, 19:30")
     tab.click("Record review")
     expect office.stages(lyn) == [Stage.reviewed(evening(11), out_on(12))]

@@ -2,7 +2,9 @@ import calls { Seen }
 import tasks
 import test_tabs { BrowserTab, css }
 import server/scenarios { becomes_true, wait }
-import ./helpers { Cast, august, august_at, evening, friday, in_week, set_clock }
+import ./helpers {
+  Cast, august, august_at, click_all, evening, friday, in_week, outline, set_clock,
+}
 import ./holds
 import ./invitations
 import ./reviews
@@ -131,8 +133,7 @@ test "the form shows what waiting costs, and saving it puts the critic under Lat
 
     tab.click("Save")
     expect office.card(a).ring_back == friday and office.history(a).size == 2
-    expect tab.texts(css(".sheet :is(h2, h3)"))
-      == ["To invite", "B", "Ask for dates", "C", "Later", "A"]
+    expect outline(tab) == ["To invite", "B", "Ask for dates", "C", "Later", "A"]
   })
 }
 
@@ -169,7 +170,7 @@ test "a time is set, changed and cleared on the critic's own screen" {
     tab.type("Time", "09:00")
     tab.click("Save")
     expect tab.is_visible("Thu 9 Sep, 09:00")
-    for button in ["Change the time", "Clear"] { tab.click(button) }
+    click_all(tab, ["Change the time", "Clear"])
     expect tab.is_visible("No time is set") and office.history(c).size == 4
   })
 }

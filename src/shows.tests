@@ -1,7 +1,7 @@
 import test_tabs { css }
 import server/scenarios
 import ./account { joined, signed_in }
-import ./helpers { august, august_at, clock, evening, in_office, set_clock }
+import ./helpers { august, august_at, click_all, clock, evening, in_office, set_clock, summaries }
 import ./invitations
 import ./main { play }
 import ./state { Review }
@@ -72,7 +72,7 @@ test "each show has its own standing with a critic, and one that's over is liste
     lyn = office.add_critic("Lyn", [10, 17, 20], 1)
     _ = office.add_show("Lear", [20, 21, 22, 23], clock(12, 0))
     office.hamlet.book(lyn, 10)
-    expect office.bo.open_tab("/critics/{lyn}").texts(css(".prospects small"))
+    expect summaries(office.bo.open_tab("/critics/{lyn}"))
       == ["2 left to sell · chase until Fri 20 Aug, 12:00", "Booked for Tue 10 Aug, 19:30"]
 
     set_clock(august_at(19, 10))
@@ -90,7 +90,7 @@ test "a publicist deletes a show, but only once nobody is booked for it" {
     office.hamlet.cancel(10)
     office.pat.send(Server.invitations.reopen(office.hamlet.seen(lyn, :bumped(evening(10)))))
     tab = office.pat.open_tab("/shows/{office.hamlet.id}")
-    for button in ["Edit show", "Delete", "Delete for good"] { tab.click(button) }
+    click_all(tab, ["Edit show", "Delete", "Delete for good"])
     expect tab.address() == "/" and tab.is_visible("No shows yet")
     expect office.pat.send(Server.critics.season()).show_days.is_empty()
     expect office.bo.open_tab("/shows/{office.hamlet.id}").is_visible("That show has been deleted.")
