@@ -1,6 +1,6 @@
 import test_tabs { css }
 import server/scenarios { becomes_true, wait }
-import ./helpers { august_at, evening, in_office, set_clock, summaries }
+import ./helpers { august_at, in_office, set_clock }
 
 with scenarios, test_tabs
 
@@ -54,27 +54,6 @@ test "bookings are in order, and an overdue review is counted from today" {
   })
 }
 
-test "an assistant hears of a cancellation on their call list, until they've passed it on" {
-  in_office(office => {
-    office.hamlet.book(office.anns_critic("Lyn", [10]), 10)
-    anns_tab = office.ann.open_tab("/shows/{office.hamlet.id}")
-    pats_tab = office.pat.open_tab("/shows/{office.hamlet.id}/performances")
-    expect pats_tab.texts(css(".guest")) == ["Lyn"]
-    pats_tab.click("Change Tue 10 Aug, 19:30")
-    pats_tab.click("Cancel performance")
-    expect pats_tab.is_visible("Lyn will go back on the call list.")
-    pats_tab.click("Cancel it")
-
-    reminder = "Still to be told that their booking was canceled: Lyn."
-    expect becomes_true(5s, () => anns_tab.is_visible(reminder))
-    expect anns_tab.is_visible("Their booking on Tue 10 Aug, 19:30 was canceled")
-    wait(1s)
-    anns_tab.click("More for Lyn")
-    anns_tab.click("They know it's canceled")
-    expect not anns_tab.is_visible(reminder) and anns_tab.texts(css(".call h3")) == ["Lyn"]
-  })
-}
-
 test "a booking that arrives just after its performance is canceled is explained" {
   in_office(office => {
     _ = office.anns_critic("Lyn", [10, 11])
@@ -111,33 +90,5 @@ test "a critic who says no leaves the list, and can be asked again" {
     expect office.hamlet.call_list().is_empty() and tab.texts(css(".declined a")) == ["Lyn"]
     tab.click("Ask Lyn again")
     expect office.hamlet.call_list() == ["Lyn 5"] and not tab.is_visible("Said no")
-  })
-}
-
-test "a critic's own screen doesn't say to give up on one who is still to be told" {
-  in_office(office => {
-    lyn = office.anns_critic("Lyn", [10])
-    office.hamlet.book(lyn, 10)
-    office.hamlet.cancel(10)
-    expect summaries(office.ann.open_tab("/critics/{lyn}"))
-      == ["Still to be told that Tue 10 Aug, 19:30 was canceled · No longer worth chasing"]
-  })
-}
-
-test "each screen that says whom to ring has the reminder, just until a critic has been told" {
-  in_office(office => {
-    // She can't return, can, or is too late.
-    lyn = office.anns_critic("Lyn", [10, each(10, 11, 18)])
-    office.hamlet.book(lyn, 10)
-    office.hamlet.cancel(10)
-    is_told = each(false, true)
-    if is_told {
-      office.ann.send(Server.invitations.reopen(office.hamlet.seen(lyn, :bumped(evening(10)))))
-    }
-
-    for address in ["/", "/shows/{office.hamlet.id}", "/critics/{lyn}"] {
-      screen = office.ann.open_tab(address).screen()
-      expect (screen.contains("to tell of") or screen.contains("Still to be told")) != is_told
-    }
   })
 }

@@ -9,7 +9,7 @@ import ./agenda { Agenda, Heading, Production }
 import ./critics { Card }
 import ./history { Line }
 import ./reasons
-import ./search { Search }
+import ./matching { Search }
 import ./state { database, State }
 
 pub type Whose = mine | untaken | colleague(Text)

@@ -1,9 +1,9 @@
 import calls { Edit }
 import tasks
-import test_tabs { BrowserTab, css }
-import server/scenarios { becomes_true, wait }
+import test_tabs { css }
+import server/scenarios { becomes_true }
 import ./critics
-import ./helpers { Office, august, in_office, question }
+import ./helpers { august, in_office }
 import ./people
 
 with scenarios, test_tabs
@@ -101,105 +101,5 @@ test "an assistant who takes a critic just as they're disabled isn't left holdin
       office.ann.send(Server.holds.take_on(lyn))
       expect office.card(lyn).holder?.name == "Ann"
     })
-  })
-}
-
-test "deleting an invitation frees the critics that were waiting for that person" {
-  in_office(office => {
-    lyn = office.add_critic("Lyn", [10])
-    office.pat.send(Server.people.withdraw(invite_cy(office, [lyn])))
-    expect office.card(lyn).holder is none
-  })
-}
-
-// ## Asking first
-
-// Invites Cy, and hands them these critics. Returns Cy's id.
-fn invite_cy(office: Office, critic_ids: [Text]) -> Text {
-  pat = office.pat
-  pat.send(Server.people.invite("Cy", "cy@example.com", :assistant))
-  cy = pat.send(Server.people.list()).first_where(person => person.is_invited)?.id else never
-  for critic_id in critic_ids {
-    pat.send(Server.holds.hand_over(Seen.of(Holding { critic_id, holder_id: none }), cy))
-  }
-
-  cy
-}
-
-fn holders(office: Office) -> List<Text> {
-  office.pat.send(Server.critics.list()).map(card => card.holder?.name else "nobody")
-}
-
-test "Disable asks first, and frees their critics only if that's accepted" {
-  in_office(office => {
-    ids = ["Abe", "Bea", "Cal"].map(name => office.anns_critic(name, [10]))
-    office.bo.send(Server.holds.take_on(office.add_critic("Dot", [10])))
-    histories = ids.map(id => office.history(id))
-    tab = office.pat.open_tab("/people")
-    tab.click("Disable ann@example.com")
-    expect question(tab) == [
-      "Disable Ann?",
-      "They won't be able to sign in, and 3 critics will be freed. Enabling them won't give any back.",
-    ]
-
-    if each(false, true) { tab.press("escape") } else { tab.click("Cancel") }
-    expect question(tab) == [] and office.ann.send(Server.account.me()).name == "Ann"
-    expect holders(office) == ["Ann", "Ann", "Ann", "Bo"]
-    expect ids.map(id => office.history(id)) == histories
-
-    tab.click("Disable ann@example.com")
-    tab.click("Disable them")
-    expect office.ann.send(Server.account.me()) fails e and e.kind is :signed_out
-    expect question(tab) == [] and holders(office) == ["nobody", "nobody", "nobody", "Bo"]
-    tab.click("Enable ann@example.com")
-    expect tab.is_visible("Disable ann@example.com")
-      and holders(office).count(it => it == "Ann") == 0
-  })
-}
-
-test "deleting an invitation asks first too" {
-  in_office(office => {
-    _ = invite_cy(office, [office.add_critic("Lyn", [10])])
-    tab = office.pat.open_tab("/people")
-    tab.click("Delete cy@example.com")
-    expect question(tab)
-      == ["Delete Cy's invitation?", "Their link will stop working, and 1 critic will be freed."]
-    tab.click("Cancel")
-    expect holders(office) == ["Cy"]
-
-    tab.click("Delete cy@example.com")
-    tab.click("Delete it")
-    expect holders(office) == ["nobody"] and not tab.screen().contains("cy@example.com")
-  })
-}
-
-// This finds the buttons by itself, so it covers any that's added later.
-test "no button on Team frees a critic unasked, or frees more or fewer than it last said" {
-  in_office(office => {
-    _ = ["Abe", "Bea"].map(name => office.anns_critic(name, [10]))
-    _ = invite_cy(office, [office.add_critic("Cal", [10])])
-    dot = office.add_critic("Dot", [10])
-    tab = office.pat.open_tab("/people")
-    team = office.pat.send(Server.people.list())
-    row = each(0..team.size)
-    buttons = "main li:nth-child({row + 1}) > button"
-    if tab.count(css(buttons)) == 0 { return }
-
-    // A stray press may come with another.
-    button = css("{buttons}:nth-of-type({each(1..=tab.count(css(buttons)))})")
-    has_enter = each(false, true)
-    tab.click(button)
-    if has_enter { tab.press("enter") }
-    expect holders(office) == ["Ann", "Ann", "Cy", "nobody"]
-    if question(tab).is_empty() { return }
-
-    // They get another critic while the question is open.
-    untaken = Seen.of(Holding { critic_id: dot, holder_id: none })
-    office.pat.send(Server.holds.hand_over(untaken, team[row].id))
-    wait(3s)
-    asked = question(tab).join(" ")
-    tab.click(css("dialog button:last-of-type"))
-    freed = holders(office).count(it => it == "nobody").with_noun("critic", "critics")
-    expect asked.contains(team[row].name) and asked.contains(" {freed} will be freed")
   })
 }

@@ -1,4 +1,7 @@
-// state.tests has the marks and shapes that make no difference, and the entries that do differ.
+// Which spellings count as the same name.
+import ./state { Critic, UserName }
+
+// ## Letters and spaces
 
 type Space = Char where it is ' ' | '\t' | '\n' | '\u{a0}' | '\u{2009}' | '\u{202f}' | '\u{3000}'
 
@@ -56,4 +59,44 @@ test "capitals make no difference in any alphabet" {
     name = "a{char}b"
     expect key(unicode.upper(name)) == key(name) and key(unicode.lower(name)) == key(name)
   }
+}
+
+// ## Marks and shapes
+
+// Each list has ways of typing one thing, which a reader wouldn't tell apart.
+const spellings: List<List<Text>> = [
+  ["a", "A", "\u{ff41}"],
+  ["\u{e9}", "e\u{301}", "\u{c9}", "e\u{200d}\u{301}"],
+  ["fi", "FI", "\u{fb01}"],
+  ["b b", "b  b", "b\tb", "b\u{a0}b", "b \u{202f}b", "b \u{200b} b"],
+  ["'", "\u{2018}", "\u{2019}", "\u{2bc}", "\u{b4}", "`"],
+  ["\"", "\u{201c}", "\u{201d}"],
+  ["-", "\u{2010}", "\u{2011}", "\u{2013}", "\u{2014}"],
+  ["e", "e\u{ad}", "\u{200b}e", "\u{200e}e", "e\u{2060}", "e\u{feff}"],
+]
+
+fn spelled(pieces: [u8], choices: [u8]) -> UserName {
+  var text = "x"
+  for i, piece in pieces {
+    ways = spellings[Int(piece) % spellings.size]
+    text.add(ways[Int(choices[i]) % ways.size])
+  }
+
+  UserName.of(text) else never
+}
+
+test "entries are one critic just when they read the same" (
+  pieces: [u8; 4],
+  first_way: [u8; 4],
+  second_way: [u8; 4],
+) {
+  (first, second) = (spelled(pieces, first_way), spelled(pieces, second_way))
+  critic = Critic { name: first, outlet: first, days_to_publish: 2, free_days: [] }
+  expect Critic { ..critic, name: second, outlet: second }.identity() == critic.identity()
+
+  var others = pieces
+  others[0] = pieces[0] +% 1
+  other = spelled(others, second_way)
+  expect Critic { ..critic, name: other }.identity() != critic.identity()
+  expect Critic { ..critic, outlet: other }.identity() != critic.identity()
 }

@@ -130,44 +130,6 @@ test "only a publicist changes shows, performances and critics" {
   })))
 }
 
-// Each list has ways of typing one thing, which a reader wouldn't tell apart.
-const spellings: List<List<Text>> = [
-  ["a", "A", "\u{ff41}"],
-  ["\u{e9}", "e\u{301}", "\u{c9}", "e\u{200d}\u{301}"],
-  ["fi", "FI", "\u{fb01}"],
-  ["b b", "b  b", "b\tb", "b\u{a0}b", "b \u{202f}b", "b \u{200b} b"],
-  ["'", "\u{2018}", "\u{2019}", "\u{2bc}", "\u{b4}", "`"],
-  ["\"", "\u{201c}", "\u{201d}"],
-  ["-", "\u{2010}", "\u{2011}", "\u{2013}", "\u{2014}"],
-  ["e", "e\u{ad}", "\u{200b}e", "\u{200e}e", "e\u{2060}", "e\u{feff}"],
-]
-
-fn spelled(pieces: [u8], choices: [u8]) -> UserName {
-  var text = "x"
-  for i, piece in pieces {
-    ways = spellings[Int(piece) % spellings.size]
-    text.add(ways[Int(choices[i]) % ways.size])
-  }
-
-  UserName.of(text) else never
-}
-
-test "entries are one critic just when they read the same" (
-  pieces: [u8; 4],
-  first_way: [u8; 4],
-  second_way: [u8; 4],
-) {
-  (first, second) = (spelled(pieces, first_way), spelled(pieces, second_way))
-  critic = Critic { ..lyn, name: first, outlet: first }
-  expect Critic { ..lyn, name: second, outlet: second }.identity() == critic.identity()
-
-  var others = pieces
-  others[0] = pieces[0] +% 1
-  other = spelled(others, second_way)
-  expect Critic { ..critic, name: other }.identity() != critic.identity()
-  expect Critic { ..critic, outlet: other }.identity() != critic.identity()
-}
-
 test "a critic isn't entered twice, but two such entries on file can be edited and told apart" {
   (twin, rule) = (Critic { ..lyn, name: "Lyn\u{200b}" }, "a critic isn't entered twice")
   var before = sample_state()

@@ -1,3 +1,4 @@
+// Which ways of typing a name, an address or a number match. find_a_critic.tests has the screen.
 import ./state { Contact, CriticName, Label }
 
 fn critic(name: CriticName = "Lyn", outlet: Label = "", contact: Contact? = none) -> Card {

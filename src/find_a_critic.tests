@@ -1,4 +1,4 @@
-// "Find a critic", at the top of Calls. search.tests has the ways to write a name or a number.
+// "Find a critic", at the top of Calls. matching.tests has the ways to write a name or a number.
 import calls { Seen }
 import test_tabs { BrowserTab, css }
 import server/scenarios { TestClient, becomes_true, wait }
