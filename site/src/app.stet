@@ -5,7 +5,7 @@ import site
 import ./layout { Layout }
 import ./account_screen
 import ./bookings_screen
-import ./calls_screen
+import ./call_list_screen
 import ./critic_screen
 import ./critics_screen
 import ./people_screen

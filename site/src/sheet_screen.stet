@@ -1,5 +1,5 @@
-// The sheet of calls, which has one person's critics for all the shows, and the search that takes
-// its place.
+// The screen called "Calls". It's a sheet of one person's critics for all the shows, or else the
+// search that takes its place.
 import calls
 import icons { Icon }
 import router

@@ -11,27 +11,27 @@ import ./layout { Empty }
 import ./run_strip { StripKey }
 import ./show_layout { ShowLayout }
 
-table Whose | label: Str {
-  everyone  | "Everyone"
-  mine      | "Mine"
-  untaken   | "Not taken"
+table HolderFilter | label: Str {
+  everyone         | "Everyone"
+  mine             | "Mine"
+  untaken          | "Not taken"
 }
 
-table includes(whose: Whose, is_mine: Bool, is_held: Bool) -> Bool {
+table includes(whose: HolderFilter, is_mine: Bool, is_held: Bool) -> Bool {
   :everyone | _    | _     => true
   :mine     | true | _     => true
   :untaken  | _    | false => true
   _         | _    | _     => false
 }
 
-fn matches(card: Card, whose: Whose, search: Str) -> Bool {
+fn matches(card: Card, whose: HolderFilter, search: Str) -> Bool {
   includes(whose, card.is_mine, card.holder is not none)
     and text_search.contains("{card.name} {card.outlet}", search)
 }
 
-view CallsScreen(
+view CallListScreen(
   show_id: Text,
-  edit whose: Whose = :everyone,
+  edit whose: HolderFilter = :everyone,
   edit search: Text = "",
 ) at "/shows/{show_id}" in ShowLayout {
   live list = await Server.call_list.for_show(show_id)
@@ -52,7 +52,7 @@ view CallsScreen(
   } else {
     <div class="row">
       <div class="segmented" role="group" aria-label="Whose critics">
-        for choice in Whose.all key choice {
+        for choice in HolderFilter.all key choice {
           <button aria-pressed={choice == @whose} on.click={@whose = choice}>{choice.label}</button>
         }
       </div>
@@ -66,7 +66,7 @@ view CallsScreen(
       <div class="end"><StripKey/></div>
     </div>
     if @shown.is_empty() { <Empty title="No critics match"/> }
-    <Calls ranked={@shown} coming={@list.coming} season={@season}/>
+    <CallRows ranked={@shown} coming={@list.coming} season={@season}/>
   }
   if not @list.declined.is_empty() {
     <h2>"Said no"</h2>
@@ -91,7 +91,7 @@ table heading(advice: Advice) -> Str? {
 }
 
 // The rows are in one list, so that a critic whose value drops to nothing keeps their open dialog.
-view Calls(ranked: [Call], coming: [Coming], season: Season) {
+view CallRows(ranked: [Call], coming: [Coming], season: Season) {
   <ol class="calls" aria-label="Call list">
     for i, call in ranked key call.card.id {
       is_first = i == 0 or ranked[i - 1].outlook.advice != call.outlook.advice
