@@ -13,8 +13,20 @@ import ./review_forms { NewReviewDialog }
 import ./ring_back_views { RingBackDialog }
 import ./sheet_buttons { AwaitedButtons, Errand, InviteButtons, TheyKnowButton, Topic }
 
-// `shown` is the critic as their row had them.
-pub view SheetDialog(shown: Card, errand: Errand, season: Season, on.ask: Errand, on.close) {
+// `open` has the critic as their row had them.
+pub view SheetDialog(edit open: (Card, Errand)?, season: Season) {
+  if @open is some((card, errand)) {
+    <OpenDialog
+      shown={card}
+      errand={errand}
+      season={season}
+      on.ask={@open = (card, value)}
+      on.close={@open = none}
+    />
+  }
+}
+
+view OpenDialog(shown: Card, errand: Errand, season: Season, on.ask: Errand, on.close) {
   live latest = Server.critics.one(shown.id)
   live card = @latest else shown
 

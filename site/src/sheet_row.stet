@@ -24,8 +24,8 @@ pub table title_of(heading: Heading?) -> Str {
   none            => "No call needed"
 }
 
-// Among the results of a search, a row has to say which sheet and heading it's from.
-pub view CriticRow(row: SheetRow, today: Date, is_search: Bool, on.ask: Errand) {
+// `children` go under the critic's name.
+pub view CriticRow(row: SheetRow, today: Date, on.ask: Errand, children: view()) {
   live card = row.card
   live invitations = row.agenda.invitations
   live extra = @invitations.size - invitations_at_first
@@ -38,12 +38,7 @@ pub view CriticRow(row: SheetRow, today: Date, is_search: Bool, on.ask: Errand) 
         <CriticButtons card={@card} needs_call={row.heading is not none} on.ask={on.ask(value)}/>
       </div>
       <small class="muted">{wording.byline(@card)}</small>
-      if is_search {
-        <p class="place">
-          <span class="badge" class.primary={row.heading is not none}>{title_of(row.heading)}</span>
-          <span>{wording.held_by(@card.holder?.name)}</span>
-        </p>
-      }
+      children()
       <RingBackBadge card={@card} is_due={row.heading is some(:ring_back_now)}/>
       if row.cannot_wait {
         <span class="badge danger">"Can't wait until then"</span>
@@ -88,6 +83,14 @@ pub view CriticRow(row: SheetRow, today: Date, is_search: Bool, on.ask: Errand) 
       }
     </div>
   </div>
+}
+
+// Which heading and sheet a row is from.
+pub view Place(row: SheetRow) {
+  <p class="place">
+    <span class="badge" class.primary={row.heading is not none}>{title_of(row.heading)}</span>
+    <span>{wording.held_by(row.card.holder?.name)}</span>
+  </p>
 }
 
 view CancellationLine(card: Card, cancellation: Cancellation) {

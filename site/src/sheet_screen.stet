@@ -11,7 +11,7 @@ import ../../src/critics { Card, Season }
 import ./layout { Empty, Shell }
 import ./sheet_buttons { Errand }
 import ./sheet_dialogs { SheetDialog }
-import ./sheet_row { CriticRow, title_of }
+import ./sheet_row { CriticRow, Place, title_of }
 
 view SheetLayout(children: view()) in Shell {
   live colleagues = await Server.call_sheet.colleagues()
@@ -94,9 +94,23 @@ view ColleagueSheet(id: Text) at "/calls/{id}" in SheetLayout {
   <Sheet rows={@rows} season={@season} if_empty="They hold nobody who needs a call."/>
 }
 
+// The rows are in one list, so that a critic who moves to another heading keeps the focus. Only
+// those near the window are drawn, since 400 would take a second.
 view Sheet(rows: [SheetRow], season: Season, if_empty: Str) {
+  var open: (Card, Errand)? = none
+
   if rows.is_empty() { <Empty title="Nobody to call"><p>{if_empty}</p></Empty> }
-  <Rows rows={rows} season={season} is_search={false}/>
+  <ol class="sheet" aria-label="Calls">
+    for i, row in rows key row.card.id row_height 200 {
+      <li tabindex="-1">
+        if i == 0 or rows[i - 1].heading != row.heading {
+          <h2 class="divider" class.first={i == 0}>{title_of(row.heading)}</h2>
+        }
+        <CriticRow row={row} today={season.today} on.ask={@open = (row.card, value)}/>
+      </li>
+    }
+  </ol>
+  <SheetDialog open={edit @open} season={season}/>
 }
 
 // The last text's results stay, dimmed, until this one's come.
@@ -116,7 +130,7 @@ view Found(typed: Text, season: Season, is_publicist: Bool) {
         (none, none) => <p class="muted">"Searching…"</p>
       }
     </div>
-    <Rows rows={@rows else []} season={season} is_search={true}/>
+    <FoundRows rows={@rows else []} season={season}/>
     if not is_publicist {
       <small class="muted">
         "A number or an address finds only the critics whom you hold. Look for anyone else by name or outlet."
@@ -125,33 +139,18 @@ view Found(typed: Text, season: Season, is_publicist: Bool) {
   </div>
 }
 
-// The rows are in one list, so that a critic who moves to another heading keeps the focus. Only
-// those near the window are drawn, since 400 would take a second.
-view Rows(rows: [SheetRow], season: Season, is_search: Bool) {
-  var asking: (Card, Errand)? = none
+// These aren't under headings, so each says where it's from.
+view FoundRows(rows: [SheetRow], season: Season) {
+  var open: (Card, Errand)? = none
 
-  <ol class="sheet" aria-label={if is_search { "Critics found" } else { "Calls" }}>
-    for i, row in rows key row.card.id row_height 200 {
+  <ol class="sheet" aria-label="Critics found">
+    for row in rows key row.card.id row_height 200 {
       <li tabindex="-1">
-        if not is_search and (i == 0 or rows[i - 1].heading != row.heading) {
-          <h2 class="divider" class.first={i == 0}>{title_of(row.heading)}</h2>
-        }
-        <CriticRow
-          row={row}
-          today={season.today}
-          is_search={is_search}
-          on.ask={@asking = (row.card, value)}
-        />
+        <CriticRow row={row} today={season.today} on.ask={@open = (row.card, value)}>
+          <Place row={row}/>
+        </CriticRow>
       </li>
     }
   </ol>
-  if @asking is some((card, errand)) {
-    <SheetDialog
-      shown={card}
-      errand={errand}
-      season={season}
-      on.ask={@asking = (card, value)}
-      on.close={@asking = none}
-    />
-  }
+  <SheetDialog open={edit @open} season={season}/>
 }
