@@ -1,11 +1,13 @@
 // Chooses a critic's performance, with what each choice would leave to sell.
+import calls { Seen }
 import widgets/dialog
 import widgets/toasts
 import ../../share/edinburgh
 import ../../src/call_list { Chance }
+import ../../src/invitations { Standing }
 
 // `title` is the show's, for a screen that has several.
-pub view BookDialog(name: Str, chances: [Chance], title: Str? = none, on.book: Moment, on.close) {
+pub view BookDialog(name: Str, chances: [Chance], seen: Seen<Standing>, title: Str?, on.close) {
   <dialog.Dialog aria-label="Choose a performance" class="roomy" on.close={on.close()}>
     <h2>"When is {name} coming{title.map(it => " to {it}") else ""}?"</h2>
     if chances.is_empty() {
@@ -25,7 +27,7 @@ pub view BookDialog(name: Str, chances: [Chance], title: Str? = none, on.book: M
             class="small"
             aria-label="Book {when}"
             on.click={
-              await on.book(chance.starts)
+              await Server.invitations.book(seen, chance.starts)
               toasts.show("{name} is booked for {when}.", kind: :success)
               await on.close()
             }

@@ -6,10 +6,9 @@ import widgets/menus
 import ../../share/edinburgh
 import ../../src/bookings { Booking }
 import ../../src/invitations
-import ./book_dialog { BookDialog }
+import ./errands { Errand, ShowDialog, Topic }
 import ./holder { HolderOrTake }
 import ./layout { Empty }
-import ./review_forms { NewReviewDialog }
 import ./show_layout { ShowLayout }
 import ./wording
 
@@ -65,8 +64,8 @@ view BookingRow(booking: Booking) {
 view BookingButtons(booking: Booking) {
   live name = booking.card.name
   live decision = calls.deciding_on(booking.standing)
-  var is_moving = false
-  var is_recording = false
+  live topic = Topic { standing: booking.standing }
+  var errand: Errand? = none
 
   action call_off() {
     skip if running
@@ -92,7 +91,11 @@ view BookingButtons(booking: Booking) {
   }
 
   if booking.has_started {
-    <button class="small" aria-label="Review is out from {@name}" on.click={@is_recording = true}>
+    <button
+      class="small"
+      aria-label="Review is out from {@name}"
+      on.click={@errand = :review(@topic)}
+    >
       "Review is out"
     </button>
     <button class="small" aria-label="Missed by {@name}" on.click={record_miss()}>"Missed"</button>
@@ -100,20 +103,20 @@ view BookingButtons(booking: Booking) {
   <menus.Menu aria-label="More for {@name}" class="ghost icon small">
     view label() { <Icon name={icons.ellipsis}/> }
     if not booking.has_started {
-      <menus.MenuItem on.click={@is_moving = true}>"Move to another performance"</menus.MenuItem>
-      <menus.MenuItem on.click={@is_recording = true}>"They've reviewed it"</menus.MenuItem>
+      <menus.MenuItem on.click={@errand = :book(@topic)}>
+        "Move to another performance"
+      </menus.MenuItem>
+      <menus.MenuItem on.click={@errand = :review(@topic)}>"They've reviewed it"</menus.MenuItem>
     }
     <menus.MenuItem on.click={call_off()}>"Call off the booking"</menus.MenuItem>
   </menus.Menu>
-  if @is_recording {
-    <NewReviewDialog name={@name} seen={@decision.seen} on.close={@is_recording = false}/>
-  }
-  if @is_moving {
-    <BookDialog
+  if @errand is some(errand) {
+    <ShowDialog
+      errand={errand}
       name={@name}
       chances={booking.chances}
-      on.book={await Server.invitations.book(@decision.seen, value)}
-      on.close={@is_moving = false}
+      seen={@decision.seen}
+      on.close={@errand = none}
     />
   }
 }

@@ -8,12 +8,10 @@ import ../../src/call_list { Call, Coming, Outlook }
 import ../../src/critics { Season }
 import ../../src/invitations
 import ../../src/state { Stage }
-import ./book_dialog { BookDialog }
 import ./contact { ContactLinks }
-import ./critic_forms { DatesDialog }
-import ./history_views { LatestNote, NoteDialog }
+import ./errands { CriticDialog, Errand, ShowDialog, Topic }
+import ./history_views { LatestNote }
 import ./holder { HolderOrTake }
-import ./review_forms { NewReviewDialog }
 import ./ring_back_views { RingBackBadge }
 import ./run_strip { RunStrip }
 import ./wording
@@ -78,27 +76,26 @@ view Timing(outlook: Outlook, today: Date) {
   </p>
 }
 
-type Asking = nothing | dates | performance | review | note
-
 view CallButtons(call: Call, season: Season) {
   live card = call.card
   live decision = calls.deciding_on(call.standing)
-  var asking = Asking.nothing
+  live topic = Topic { standing: call.standing }
+  var errand: Errand? = none
 
   if not call.outlook.chances.is_empty() {
     <button
       class="small"
       class.primary={@card.is_mine}
       aria-label="Book {@card.name}"
-      on.click={@asking = :performance}
+      on.click={@errand = :book(@topic)}
     >
       "Book"
     </button>
   }
   <menus.Menu aria-label="More for {@card.name}" class="ghost icon small">
     view label() { <Icon name={icons.ellipsis}/> }
-    <menus.MenuItem on.click={@asking = :note}>"Add a note"</menus.MenuItem>
-    <menus.MenuItem on.click={@asking = :dates}>"Change dates"</menus.MenuItem>
+    <menus.MenuItem on.click={@errand = :note}>"Add a note"</menus.MenuItem>
+    <menus.MenuItem on.click={@errand = :dates}>"Change dates"</menus.MenuItem>
     if call.standing.stage is :bumped(_) {
       <menus.MenuItem on.click={await Server.invitations.reopen(@decision.seen)}>
         "They know it's canceled"
@@ -107,27 +104,19 @@ view CallButtons(call: Call, season: Season) {
     <menus.MenuItem on.click={await Server.invitations.decline(@decision.seen)}>
       "They said no"
     </menus.MenuItem>
-    <menus.MenuItem on.click={@asking = :review}>"They've reviewed it"</menus.MenuItem>
+    <menus.MenuItem on.click={@errand = :review(@topic)}>"They've reviewed it"</menus.MenuItem>
     if @card.is_mine {
       <menus.MenuItem on.click={await Server.holds.let_go(@card.id)}>"Let go"</menus.MenuItem>
     }
   </menus.Menu>
-  match @asking {
-    :nothing => {}
-    :performance => {
-      <BookDialog
-        name={@card.name}
-        chances={call.outlook.chances}
-        on.book={await Server.invitations.book(@decision.seen, value)}
-        on.close={@asking = :nothing}
-      />
-    }
-    :review => <NewReviewDialog
+  if @errand is some(errand) {
+    <CriticDialog errand={errand} card={@card} season={season} on.close={@errand = none}/>
+    <ShowDialog
+      errand={errand}
       name={@card.name}
+      chances={call.outlook.chances}
       seen={@decision.seen}
-      on.close={@asking = :nothing}
+      on.close={@errand = none}
     />
-    :note => <NoteDialog card={@card} on.close={@asking = :nothing}/>
-    :dates => <DatesDialog card={@card} season={season} on.close={@asking = :nothing}/>
   }
 }

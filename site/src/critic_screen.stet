@@ -4,12 +4,12 @@ import ../../src/account
 import ../../src/call_list
 import ../../src/critics { Card, Season }
 import ./contact { ContactLinks }
-import ./critic_forms { DatesDialog, EditCriticDialog }
+import ./critic_forms { EditCriticDialog }
 import ./critic_shows { CriticShows }
+import ./errands { CriticDialog, Errand }
 import ./history_views { History }
 import ./holder { HandOverMenu, HolderName, LetGoButton, TakeButton }
 import ./layout { EditButton, Shell }
-import ./ring_back_views { RingBackDialog }
 import ./wording
 import ../../src/history
 
@@ -44,8 +44,7 @@ view CriticScreen(id: Text, before: Text? = none) at "/critics/{id}" in Shell {
 }
 
 view Facts(card: Card, season: Season, is_publicist: Bool) {
-  var is_changing_dates = false
-  var is_putting_off = false
+  var errand: Errand? = none
 
   <dl class="facts">
     <div>
@@ -71,7 +70,7 @@ view Facts(card: Card, season: Season, is_publicist: Bool) {
       <dt>"Can attend"</dt>
       <dd>{wording.coming_dates(card.free_days, season.today)}</dd>
       if card.may_chase {
-        <dd><button class="small" on.click={@is_changing_dates = true}>"Change dates"</button></dd>
+        <dd><button class="small" on.click={@errand = :dates}>"Change dates"</button></dd>
       }
     </div>
     <div>
@@ -79,17 +78,14 @@ view Facts(card: Card, season: Season, is_publicist: Bool) {
       <dd>{card.ring_back.map(at => edinburgh.moment_text(at)) else "No time is set"}</dd>
       if card.may_chase {
         <dd>
-          <button class="small" on.click={@is_putting_off = true}>
+          <button class="small" on.click={@errand = :ring_back}>
             if card.ring_back is none { "Set a time" } else { "Change the time" }
           </button>
         </dd>
       }
     </div>
   </dl>
-  if @is_putting_off {
-    <RingBackDialog key={card.id} card={card} on.close={@is_putting_off = false}/>
-  }
-  if @is_changing_dates {
-    <DatesDialog card={card} season={season} on.close={@is_changing_dates = false}/>
+  if @errand is some(errand) {
+    <CriticDialog errand={errand} card={card} season={season} on.close={@errand = none}/>
   }
 }

@@ -59,10 +59,10 @@ view PersonRow(person: Person) {
   </li>
 }
 
-type Asking = nothing | disable | delete
+type Removal = disable | delete
 
 view PersonButtons(person: Person) {
-  var asking = Asking.nothing
+  var removal: Removal? = none
 
   for role in Role.all if role != person.role key role {
     <button
@@ -83,35 +83,35 @@ view PersonButtons(person: Person) {
       if person.is_disabled {
         await Server.people.set_disabled(person.id, false)
       } else {
-        @asking = :disable
+        @removal = :disable
       }
     }
   >
     {verb}
   </button>
   if person.is_invited {
-    <button class="small" aria-label="Delete {person.email}" on.click={@asking = :delete}>
+    <button class="small" aria-label="Delete {person.email}" on.click={@removal = :delete}>
       "Delete"
     </button>
   }
 
   freed = "{person.critics_held.with_noun("critic", "critics")} will be freed"
 
-  match @asking {
-    :nothing => {}
-    :disable => <Question
+  match @removal {
+    none => {}
+    some(:disable) => <Question
       title="Disable {person.name}?"
       detail="They won't be able to sign in, and {freed}. Enabling them won't give any back."
       accept="Disable them"
       on.accept={await Server.people.set_disabled(person.id, true)}
-      on.close={@asking = :nothing}
+      on.close={@removal = none}
     />
-    :delete => <Question
+    some(:delete) => <Question
       title="Delete {person.name}'s invitation?"
       detail="Their link will stop working, and {freed}."
       accept="Delete it"
       on.accept={await Server.people.withdraw(person.id)}
-      on.close={@asking = :nothing}
+      on.close={@removal = none}
     />
   }
 }

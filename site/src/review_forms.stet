@@ -10,7 +10,7 @@ import ../../src/state { Review }
 import ./layout { Field, FormButtons }
 
 // `title` is the show's, for a screen that has several.
-pub view NewReviewDialog(name: Str, seen: Seen<Standing>, title: Str? = none, on.close) {
+pub view NewReviewDialog(name: Str, seen: Seen<Standing>, title: Str?, on.close) {
   live played = Server.reviews.played(seen.value.show_id)
   live first_steps = Server.reviews.first_steps(seen.value.critic_id, seen.value.show_id)
 

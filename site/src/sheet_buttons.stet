@@ -7,17 +7,8 @@ import widgets/toasts
 import ../../share/edinburgh
 import ../../src/critics { Card }
 import ../../src/holds
-import ../../src/invitations { Standing }
-import ../../src/state { Stage }
-
-// One show, and where a critic has got to with it.
-pub data Topic { title: Text, standing: Standing }
-
-pub fn Topic.new(card: Card, show_id: Str, title: Str, stage: Stage) -> Topic {
-  Topic { title, standing: Standing { critic_id: card.id, show_id, stage } }
-}
-
-pub type Errand = note | dates | ring_back | all_shows | book(Topic) | review(Topic)
+import ../../src/invitations
+import ./errands { Errand, Topic }
 
 pub view CriticButtons(card: Card, needs_call: Bool, on.ask: Errand) {
   if card.holder is none {
@@ -52,19 +43,15 @@ pub view CriticButtons(card: Card, needs_call: Bool, on.ask: Errand) {
 }
 
 // For a show whose call list has them.
-pub view InviteButtons(name: Str, topic: Topic, can_attend: Bool, on.ask: Errand) {
+pub view InviteButtons(name: Str, title: Str, topic: Topic, can_attend: Bool, on.ask: Errand) {
   live decision = calls.deciding_on(topic.standing)
 
   if can_attend {
-    <button
-      class="small"
-      aria-label="Book {name} for {topic.title}"
-      on.click={on.ask(:book(topic))}
-    >
+    <button class="small" aria-label="Book {name} for {title}" on.click={on.ask(:book(topic))}>
       "Book"
     </button>
   }
-  <menus.Menu aria-label="More for {name} and {topic.title}" class="ghost icon small">
+  <menus.Menu aria-label="More for {name} and {title}" class="ghost icon small">
     view label() { <Icon name={icons.ellipsis}/> }
     <menus.MenuItem on.click={await Server.invitations.decline(@decision.seen)}>
       "They said no"
@@ -74,14 +61,14 @@ pub view InviteButtons(name: Str, topic: Topic, can_attend: Bool, on.ask: Errand
 }
 
 // This asks first, since a reminder can't be brought back and the rows move as colleagues work.
-pub view TheyKnowButton(name: Str, topic: Topic, starts: Moment) {
+pub view TheyKnowButton(name: Str, title: Str, topic: Topic, starts: Moment) {
   live decision = calls.deciding_on(topic.standing)
 
   <button
     class="small"
-    aria-label="{name} knows about {topic.title}"
+    aria-label="{name} knows about {title}"
     on.click={
-      question = "Does {name} know that {topic.title} was canceled?"
+      question = "Does {name} know that {title} was canceled?"
       detail = "They were booked for {edinburgh.moment_text(starts)}."
       if await dialog.confirm(question, detail, accept: "Yes, they know") {
         await Server.invitations.reopen(@decision.seen)
@@ -93,21 +80,21 @@ pub view TheyKnowButton(name: Str, topic: Topic, starts: Moment) {
 }
 
 // For a booking whose performance has started.
-pub view AwaitedButtons(name: Str, topic: Topic, starts: Moment, on.ask: Errand) {
+pub view AwaitedButtons(name: Str, title: Str, topic: Topic, starts: Moment, on.ask: Errand) {
   live decision = calls.deciding_on(topic.standing)
 
   <button
     class="small"
-    aria-label="Review of {topic.title} is out from {name}"
+    aria-label="Review of {title} is out from {name}"
     on.click={on.ask(:review(topic))}
   >
     "Review is out"
   </button>
   <button
     class="small"
-    aria-label="{topic.title} missed by {name}"
+    aria-label="{title} missed by {name}"
     on.click={
-      question = "Did {name} miss {topic.title} on {edinburgh.moment_text(starts)}?"
+      question = "Did {name} miss {title} on {edinburgh.moment_text(starts)}?"
       if await dialog.confirm(
         question,
         "They'll go back on its call list.",

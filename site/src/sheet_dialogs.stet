@@ -5,13 +5,9 @@ import widgets/dialog
 import ../../src/call_list { Prospect }
 import ../../src/critics { Card, Season }
 import ../../src/invitations { Standing }
-import ./book_dialog { BookDialog }
-import ./critic_forms { DatesDialog }
 import ./critic_shows
-import ./history_views { NoteDialog }
-import ./review_forms { NewReviewDialog }
-import ./ring_back_views { RingBackDialog }
-import ./sheet_buttons { AwaitedButtons, Errand, InviteButtons, TheyKnowButton, Topic }
+import ./errands { CriticDialog, Errand, ShowDialog, Topic }
+import ./sheet_buttons { AwaitedButtons, InviteButtons, TheyKnowButton }
 
 // `open` has the critic as their row had them.
 pub view SheetDialog(edit open: (Card, Errand)?, season: Season) {
@@ -31,45 +27,34 @@ view OpenDialog(shown: Card, errand: Errand, season: Season, on.ask: Errand, on.
   live card = @latest else shown
 
   match errand {
-    :note => <NoteDialog card={@card} on.close={on.close()}/>
-    :dates => <DatesDialog card={@card} season={season} on.close={on.close()}/>
-    :ring_back => <RingBackDialog key={@card.id} card={@card} on.close={on.close()}/>
+    :note | :dates | :ring_back => {
+      <CriticDialog errand={errand} card={@card} season={season} on.close={on.close()}/>
+    }
     :all_shows => <AllShowsDialog card={@card} on.ask={on.ask(value)} on.close={on.close()}/>
-    :book(topic) => <TopicDialog
-      name={@card.name}
-      topic={topic}
-      is_review={false}
-      on.close={on.close()}
-    />
-    :review(topic) => <TopicDialog
-      name={@card.name}
-      topic={topic}
-      is_review={true}
-      on.close={on.close()}
-    />
+    :book(topic) | :review(topic) => {
+      <LatestShowDialog
+        errand={errand}
+        name={@card.name}
+        shown={topic.standing}
+        on.close={on.close()}
+      />
+    }
   }
 }
 
 // The decision starts from what the sheet showed, so it notices any change since then.
-view TopicDialog(name: Str, topic: Topic, is_review: Bool, on.close) {
-  live prospects = Server.call_list.for_critic(topic.standing.critic_id)
-  live prospect = (@prospects else []).first_where(it => it.show_id == topic.standing.show_id)
-  live decision = calls.deciding_on(Standing {
-    ..topic.standing,
-    stage: @prospect?.stage else topic.standing.stage,
-  })
+view LatestShowDialog(errand: Errand, name: Str, shown: Standing, on.close) {
+  live prospects = Server.call_list.for_critic(shown.critic_id)
+  live latest = (@prospects else []).first_where(it => it.show_id == shown.show_id)
+  live decision = calls.deciding_on(Standing { ..shown, stage: @latest?.stage else shown.stage })
 
-  if is_review {
-    <NewReviewDialog name={name} title={topic.title} seen={@decision.seen} on.close={on.close()}/>
-  } else if @prospect is some(prospect) {
-    <BookDialog
-      name={name}
-      title={topic.title}
-      chances={prospect.outlook.chances}
-      on.book={await Server.invitations.book(@decision.seen, value)}
-      on.close={on.close()}
-    />
-  }
+  <ShowDialog
+    errand={errand}
+    name={name}
+    chances={@latest?.outlook.chances}
+    seen={@decision.seen}
+    on.close={on.close()}
+  />
 }
 
 // A call can turn to a show that isn't in their row, as when they came to it unannounced.
@@ -91,18 +76,30 @@ view AllShowsDialog(card: Card, on.ask: Errand, on.close) {
 }
 
 view ProspectButtons(card: Card, prospect: Prospect, on.ask: Errand) {
-  live topic = Topic(card, prospect.show_id, prospect.title, prospect.stage)
+  live topic = Topic.titled(card, prospect.show_id, prospect.title, prospect.stage)
 
   match prospect.stage {
-    :bumped(starts) => <TheyKnowButton name={card.name} topic={@topic} starts={starts}/>
+    :bumped(starts) => <TheyKnowButton
+      name={card.name}
+      title={prospect.title}
+      topic={@topic}
+      starts={starts}
+    />
     :booked(starts) if prospect.has_started => {
-      <AwaitedButtons name={card.name} topic={@topic} starts={starts} on.ask={on.ask(value)}/>
+      <AwaitedButtons
+        name={card.name}
+        title={prospect.title}
+        topic={@topic}
+        starts={starts}
+        on.ask={on.ask(value)}
+      />
     }
     else => {}
   }
   if prospect.stage is :open | :bumped(_) | :missed(_) {
     <InviteButtons
       name={card.name}
+      title={prospect.title}
       topic={@topic}
       can_attend={not prospect.outlook.chances.is_empty()}
       on.ask={on.ask(value)}

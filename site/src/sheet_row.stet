@@ -5,11 +5,10 @@ import ../../src/agenda { Cancellation, Heading, Invite, Overdue }
 import ../../src/call_sheet { SheetRow }
 import ../../src/critics { Card }
 import ./contact { ContactLinks }
+import ./errands { Errand, Topic }
 import ./history_views { LatestNote }
 import ./ring_back_views { RingBackBadge }
-import ./sheet_buttons {
-  AwaitedButtons, CriticButtons, Errand, InviteButtons, TheyKnowButton, Topic,
-}
+import ./sheet_buttons { AwaitedButtons, CriticButtons, InviteButtons, TheyKnowButton }
 import ./wording
 
 const invitations_at_first = 3
@@ -102,8 +101,8 @@ view CancellationLine(card: Card, cancellation: Cancellation) {
       <small class="danger">"Their booking on {edinburgh.moment_text(starts)} was canceled"</small>
     </p>
     if card.may_chase {
-      topic = Topic(card, show_id, title, :bumped(starts))
-      <TheyKnowButton name={card.name} topic={topic} starts={starts}/>
+      topic = Topic.titled(card, show_id, title, :bumped(starts))
+      <TheyKnowButton name={card.name} title={title} topic={topic} starts={starts}/>
     }
   </div>
 }
@@ -123,8 +122,14 @@ view InvitationLine(card: Card, invitation: Invite, today: Date, on.ask: Errand)
       </small>
     </p>
     if card.may_chase {
-      topic = Topic(card, show_id, title, stage)
-      <InviteButtons name={card.name} topic={topic} can_attend={true} on.ask={on.ask(value)}/>
+      topic = Topic.titled(card, show_id, title, stage)
+      <InviteButtons
+        name={card.name}
+        title={title}
+        topic={topic}
+        can_attend={true}
+        on.ask={on.ask(value)}
+      />
     }
   </div>
 }
@@ -141,8 +146,14 @@ view OverdueLine(card: Card, overdue: Overdue, on.ask: Errand) {
       </small>
     </p>
     if card.may_chase {
-      topic = Topic(card, show_id, title, :booked(starts))
-      <AwaitedButtons name={card.name} topic={topic} starts={starts} on.ask={on.ask(value)}/>
+      topic = Topic.titled(card, show_id, title, :booked(starts))
+      <AwaitedButtons
+        name={card.name}
+        title={title}
+        topic={topic}
+        starts={starts}
+        on.ask={on.ask(value)}
+      />
     }
   </div>
 }

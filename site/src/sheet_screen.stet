@@ -8,8 +8,8 @@ import widgets/menus
 import ../../src/account
 import ../../src/call_sheet { SheetRow }
 import ../../src/critics { Card, Season }
+import ./errands { Errand }
 import ./layout { Empty, Shell }
-import ./sheet_buttons { Errand }
 import ./sheet_dialogs { SheetDialog }
 import ./sheet_row { CriticRow, Place, title_of }
 
