@@ -5,11 +5,11 @@ import widgets/toasts
 import ../../share/edinburgh
 import ../../src/call_list { Chance }
 import ../../src/invitations { Standing }
+import ./errands { Topic }
 
-// `title` is the show's, for a screen that has several.
-pub view BookDialog(name: Str, chances: [Chance], seen: Seen<Standing>, title: Str?, on.close) {
+pub view BookDialog(name: Str, topic: Topic, chances: [Chance], seen: Seen<Standing>, on.close) {
   <dialog.Dialog aria-label="Choose a performance" class="roomy" on.close={on.close()}>
-    <h2>"When is {name} coming{title.map(it => " to {it}") else ""}?"</h2>
+    <h2>"When is {name} coming{topic.title_after("to")}?"</h2>
     if chances.is_empty() {
       <p>"They can't attend any other performance. Have their dates changed?"</p>
     }

@@ -1,11 +1,11 @@
 // The critics who are coming to a show, and those whose reviews are awaited.
 import calls
-import icons { Icon }
 import widgets/dialog
 import widgets/menus
 import ../../share/edinburgh
 import ../../src/bookings { Booking }
 import ../../src/invitations
+import ./buttons { AwaitedButtons, MoreMenu, ReviewedItem }
 import ./errands { Errand, ShowDialog, Topic }
 import ./holder { HolderOrTake }
 import ./layout { Empty }
@@ -77,39 +77,18 @@ view BookingButtons(booking: Booking) {
     }
   }
 
-  action record_miss() {
-    skip if running
-
-    question = "Did {@name} miss {edinburgh.moment_text(booking.starts)}?"
-    if await dialog.confirm(
-      question,
-      "They'll go back on the call list.",
-      accept: "They missed it",
-    ) {
-      await Server.invitations.record_miss(@decision.seen)
-    }
-  }
-
   if booking.has_started {
-    <button
-      class="small"
-      aria-label="Review is out from {@name}"
-      on.click={@errand = :review(@topic)}
-    >
-      "Review is out"
-    </button>
-    <button class="small" aria-label="Missed by {@name}" on.click={record_miss()}>"Missed"</button>
+    <AwaitedButtons name={@name} topic={@topic} starts={booking.starts} on.ask={@errand = value}/>
   }
-  <menus.Menu aria-label="More for {@name}" class="ghost icon small">
-    view label() { <Icon name={icons.ellipsis}/> }
+  <MoreMenu about={@name}>
     if not booking.has_started {
       <menus.MenuItem on.click={@errand = :book(@topic)}>
         "Move to another performance"
       </menus.MenuItem>
-      <menus.MenuItem on.click={@errand = :review(@topic)}>"They've reviewed it"</menus.MenuItem>
+      <ReviewedItem topic={@topic} on.ask={@errand = value}/>
     }
     <menus.MenuItem on.click={call_off()}>"Call off the booking"</menus.MenuItem>
-  </menus.Menu>
+  </MoreMenu>
   if @errand is some(errand) {
     <ShowDialog
       errand={errand}

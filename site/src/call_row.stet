@@ -1,13 +1,14 @@
 // One critic on a call list.
 import calls
-import icons { Icon }
 import time { Date }
 import widgets/menus
 import ../../share/edinburgh
 import ../../src/call_list { Call, Coming, Outlook }
 import ../../src/critics { Season }
+import ../../src/holds
 import ../../src/invitations
 import ../../src/state { Stage }
+import ./buttons { BookButton, MoreMenu, NoteAndDatesItems, ReviewedItem, SaidNoItem }
 import ./contact { ContactLinks }
 import ./errands { CriticDialog, Errand, ShowDialog, Topic }
 import ./history_views { LatestNote }
@@ -15,7 +16,6 @@ import ./holder { HolderOrTake }
 import ./ring_back_views { RingBackBadge }
 import ./run_strip { RunStrip }
 import ./wording
-import ../../src/holds
 
 pub view CallRow(call: Call, coming: [Coming], season: Season) {
   live card = call.card
@@ -83,32 +83,26 @@ view CallButtons(call: Call, season: Season) {
   var errand: Errand? = none
 
   if not call.outlook.chances.is_empty() {
-    <button
-      class="small"
-      class.primary={@card.is_mine}
-      aria-label="Book {@card.name}"
-      on.click={@errand = :book(@topic)}
-    >
-      "Book"
-    </button>
+    <BookButton
+      name={@card.name}
+      topic={@topic}
+      is_primary={@card.is_mine}
+      on.ask={@errand = value}
+    />
   }
-  <menus.Menu aria-label="More for {@card.name}" class="ghost icon small">
-    view label() { <Icon name={icons.ellipsis}/> }
-    <menus.MenuItem on.click={@errand = :note}>"Add a note"</menus.MenuItem>
-    <menus.MenuItem on.click={@errand = :dates}>"Change dates"</menus.MenuItem>
+  <MoreMenu about={@card.name}>
+    <NoteAndDatesItems on.ask={@errand = value}/>
     if call.standing.stage is :bumped(_) {
       <menus.MenuItem on.click={await Server.invitations.reopen(@decision.seen)}>
         "They know it's canceled"
       </menus.MenuItem>
     }
-    <menus.MenuItem on.click={await Server.invitations.decline(@decision.seen)}>
-      "They said no"
-    </menus.MenuItem>
-    <menus.MenuItem on.click={@errand = :review(@topic)}>"They've reviewed it"</menus.MenuItem>
+    <SaidNoItem seen={@decision.seen}/>
+    <ReviewedItem topic={@topic} on.ask={@errand = value}/>
     if @card.is_mine {
       <menus.MenuItem on.click={await Server.holds.let_go(@card.id)}>"Let go"</menus.MenuItem>
     }
-  </menus.Menu>
+  </MoreMenu>
   if @errand is some(errand) {
     <CriticDialog errand={errand} card={@card} season={season} on.close={@errand = none}/>
     <ShowDialog

@@ -22,6 +22,9 @@ pub fn Topic.titled(card: Card, show_id: Str, title: Str, stage: Stage) -> Topic
   Topic { standing: Standing { critic_id: card.id, show_id, stage }, title: Text(title) }
 }
 
+// Such as " for Lear", or "" if the show isn't to be named.
+pub fn Topic.title_after(self, word: Str) -> Text { @title.map(it => " {word} {it}") else "" }
+
 // Draws the errand's dialog, if it's about the critic alone.
 pub view CriticDialog(errand: Errand, card: Card, season: Season, on.close) {
   match errand {
@@ -42,16 +45,10 @@ pub view ShowDialog(
 ) {
   match errand {
     :book(topic) if chances is some(known) => {
-      <BookDialog
-        name={name}
-        title={topic.title}
-        chances={known}
-        seen={seen}
-        on.close={on.close()}
-      />
+      <BookDialog name={name} topic={topic} chances={known} seen={seen} on.close={on.close()}/>
     }
     :review(topic) => {
-      <NewReviewDialog name={name} title={topic.title} seen={seen} on.close={on.close()}/>
+      <NewReviewDialog name={name} topic={topic} seen={seen} on.close={on.close()}/>
     }
     else => {}
   }

@@ -2,6 +2,7 @@
 import avatar { Avatar }
 import calls
 import widgets/menus
+import widgets/toasts
 import ../../src/critics { Card }
 import ../../src/holds { Holding }
 import ../../src/people
@@ -23,11 +24,14 @@ pub view HolderOrTake(card: Card) {
   if card.holder is none { <TakeButton card={card}/> } else { <HolderName card={card}/> }
 }
 
-pub view TakeButton(card: Card) {
+pub view TakeButton(card: Card, notice: Str? = none) {
   <button
     class="small"
     aria-label="Take {card.name}"
-    on.click={await Server.holds.take_on(card.id)}
+    on.click={
+      await Server.holds.take_on(card.id)
+      if notice is some(text) { toasts.show(text, kind: :success) }
+    }
   >
     "Take"
   </button>

@@ -7,15 +7,15 @@ import ../../share/edinburgh
 import ../../src/invitations { Standing }
 import ../../src/reviews { Cutting, FirstStep, Played }
 import ../../src/state { Review }
+import ./errands { Topic }
 import ./layout { Field, FormButtons }
 
-// `title` is the show's, for a screen that has several.
-pub view NewReviewDialog(name: Str, seen: Seen<Standing>, title: Str?, on.close) {
+pub view NewReviewDialog(name: Str, topic: Topic, seen: Seen<Standing>, on.close) {
   live played = Server.reviews.played(seen.value.show_id)
   live first_steps = Server.reviews.first_steps(seen.value.critic_id, seen.value.show_id)
 
   <dialog.Dialog aria-label="New review" class="roomy" on.close={on.close()}>
-    <h2>"{name}'s review{title.map(it => " of {it}") else ""}"</h2>
+    <h2>"{name}'s review{topic.title_after("of")}"</h2>
     if @played is some(played) and @first_steps is some(steps) {
       if played.starts.is_empty() {
         <p>"There hasn't been a performance to review yet."</p>

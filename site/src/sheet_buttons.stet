@@ -1,28 +1,21 @@
-// The buttons on a sheet of calls. Those that need a dialog ask the sheet to open it.
+// The buttons on Calls, for a sheet's rows and for the dialog of all a critic's shows.
 import calls
 import icons { Icon }
 import widgets/dialog
 import widgets/menus
-import widgets/toasts
 import ../../share/edinburgh
+import ../../src/agenda { Cancellation }
 import ../../src/critics { Card }
-import ../../src/holds
-import ../../src/invitations
+import ../../src/invitations { Standing }
+import ./buttons { BookButton, MoreMenu, NoteAndDatesItems, ReviewedItem, SaidNoItem }
 import ./errands { Errand, Topic }
+import ./holder { TakeButton }
 
 pub view CriticButtons(card: Card, needs_call: Bool, on.ask: Errand) {
   if card.holder is none {
-    <button
-      class="small"
-      aria-label="Take {card.name}"
-      on.click={
-        await Server.holds.take_on(card.id)
-        outcome = if needs_call { "on your sheet" } else { "yours" }
-        toasts.show("{card.name} is {outcome} now.", kind: :success)
-      }
-    >
-      "Take"
-    </button>
+    // Their row may leave the list, so this says where they've gone.
+    outcome = if needs_call { "on your sheet" } else { "yours" }
+    <TakeButton card={card} notice="{card.name} is {outcome} now."/>
   }
   if card.may_chase {
     <button
@@ -33,77 +26,46 @@ pub view CriticButtons(card: Card, needs_call: Bool, on.ask: Errand) {
       <Icon name={icons.alarm_clock}/>
       "Ring back…"
     </button>
-    <menus.Menu aria-label="More for {card.name}" class="ghost icon small">
-      view label() { <Icon name={icons.ellipsis}/> }
-      <menus.MenuItem on.click={on.ask(:note)}>"Add a note"</menus.MenuItem>
-      <menus.MenuItem on.click={on.ask(:dates)}>"Change dates"</menus.MenuItem>
+    <MoreMenu about={card.name}>
+      <NoteAndDatesItems on.ask={on.ask(value)}/>
       <menus.MenuItem on.click={on.ask(:all_shows)}>"All their shows"</menus.MenuItem>
-    </menus.Menu>
+    </MoreMenu>
   }
 }
 
 // For a show whose call list has them.
-pub view InviteButtons(name: Str, title: Str, topic: Topic, can_attend: Bool, on.ask: Errand) {
+pub view InviteButtons(name: Str, topic: Topic, can_attend: Bool, on.ask: Errand) {
   live decision = calls.deciding_on(topic.standing)
 
   if can_attend {
-    <button class="small" aria-label="Book {name} for {title}" on.click={on.ask(:book(topic))}>
-      "Book"
-    </button>
+    <BookButton name={name} topic={topic} on.ask={on.ask(value)}/>
   }
-  <menus.Menu aria-label="More for {name} and {title}" class="ghost icon small">
-    view label() { <Icon name={icons.ellipsis}/> }
-    <menus.MenuItem on.click={await Server.invitations.decline(@decision.seen)}>
-      "They said no"
-    </menus.MenuItem>
-    <menus.MenuItem on.click={on.ask(:review(topic))}>"They've reviewed it"</menus.MenuItem>
-  </menus.Menu>
+  <MoreMenu about="{name}{topic.title_after("and")}">
+    <SaidNoItem seen={@decision.seen}/>
+    <ReviewedItem topic={topic} on.ask={on.ask(value)}/>
+  </MoreMenu>
 }
 
-// This asks first, since a reminder can't be brought back and the rows move as colleagues work.
-pub view TheyKnowButton(name: Str, title: Str, topic: Topic, starts: Moment) {
-  live decision = calls.deciding_on(topic.standing)
+// Unlike a call list's menu item, this asks first. It takes just one press, a reminder can't be
+// brought back, and the rows move as colleagues work.
+pub view TheyKnowButton(card: Card, cancellation: Cancellation) {
+  live decision = calls.deciding_on(Standing {
+    critic_id: card.id,
+    show_id: cancellation.show_id,
+    stage: :bumped(cancellation.starts),
+  })
 
   <button
     class="small"
-    aria-label="{name} knows about {title}"
+    aria-label="{card.name} knows about {cancellation.title}"
     on.click={
-      question = "Does {name} know that {title} was canceled?"
-      detail = "They were booked for {edinburgh.moment_text(starts)}."
+      question = "Does {card.name} know that {cancellation.title} was canceled?"
+      detail = "They were booked for {edinburgh.moment_text(cancellation.starts)}."
       if await dialog.confirm(question, detail, accept: "Yes, they know") {
         await Server.invitations.reopen(@decision.seen)
       }
     }
   >
     "They know"
-  </button>
-}
-
-// For a booking whose performance has started.
-pub view AwaitedButtons(name: Str, title: Str, topic: Topic, starts: Moment, on.ask: Errand) {
-  live decision = calls.deciding_on(topic.standing)
-
-  <button
-    class="small"
-    aria-label="Review of {title} is out from {name}"
-    on.click={on.ask(:review(topic))}
-  >
-    "Review is out"
-  </button>
-  <button
-    class="small"
-    aria-label="{title} missed by {name}"
-    on.click={
-      question = "Did {name} miss {title} on {edinburgh.moment_text(starts)}?"
-      if await dialog.confirm(
-        question,
-        "They'll go back on its call list.",
-        accept: "They missed it",
-      ) {
-        await Server.invitations.record_miss(@decision.seen)
-      }
-    }
-  >
-    "Missed"
   </button>
 }

@@ -2,12 +2,14 @@
 // open even if the clock or a colleague takes its critic off the sheet.
 import calls
 import widgets/dialog
+import ../../src/agenda { Cancellation }
 import ../../src/call_list { Prospect }
 import ../../src/critics { Card, Season }
 import ../../src/invitations { Standing }
+import ./buttons { AwaitedButtons }
 import ./critic_shows
 import ./errands { CriticDialog, Errand, ShowDialog, Topic }
-import ./sheet_buttons { AwaitedButtons, InviteButtons, TheyKnowButton }
+import ./sheet_buttons { InviteButtons, TheyKnowButton }
 
 // `open` has the critic as their row had them.
 pub view SheetDialog(edit open: (Card, Errand)?, season: Season) {
@@ -79,27 +81,18 @@ view ProspectButtons(card: Card, prospect: Prospect, on.ask: Errand) {
   live topic = Topic.titled(card, prospect.show_id, prospect.title, prospect.stage)
 
   match prospect.stage {
-    :bumped(starts) => <TheyKnowButton
-      name={card.name}
-      title={prospect.title}
-      topic={@topic}
-      starts={starts}
-    />
+    :bumped(starts) => {
+      cancellation = Cancellation { show_id: prospect.show_id, title: prospect.title, starts }
+      <TheyKnowButton card={card} cancellation={cancellation}/>
+    }
     :booked(starts) if prospect.has_started => {
-      <AwaitedButtons
-        name={card.name}
-        title={prospect.title}
-        topic={@topic}
-        starts={starts}
-        on.ask={on.ask(value)}
-      />
+      <AwaitedButtons name={card.name} topic={@topic} starts={starts} on.ask={on.ask(value)}/>
     }
     else => {}
   }
   if prospect.stage is :open | :bumped(_) | :missed(_) {
     <InviteButtons
       name={card.name}
-      title={prospect.title}
       topic={@topic}
       can_attend={not prospect.outlook.chances.is_empty()}
       on.ask={on.ask(value)}

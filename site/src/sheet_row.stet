@@ -4,11 +4,12 @@ import ../../share/edinburgh
 import ../../src/agenda { Cancellation, Heading, Invite, Overdue }
 import ../../src/call_sheet { SheetRow }
 import ../../src/critics { Card }
+import ./buttons { AwaitedButtons }
 import ./contact { ContactLinks }
 import ./errands { Errand, Topic }
 import ./history_views { LatestNote }
 import ./ring_back_views { RingBackBadge }
-import ./sheet_buttons { AwaitedButtons, CriticButtons, InviteButtons, TheyKnowButton }
+import ./sheet_buttons { CriticButtons, InviteButtons, TheyKnowButton }
 import ./wording
 
 const invitations_at_first = 3
@@ -101,8 +102,7 @@ view CancellationLine(card: Card, cancellation: Cancellation) {
       <small class="danger">"Their booking on {edinburgh.moment_text(starts)} was canceled"</small>
     </p>
     if card.may_chase {
-      topic = Topic.titled(card, show_id, title, :bumped(starts))
-      <TheyKnowButton name={card.name} title={title} topic={topic} starts={starts}/>
+      <TheyKnowButton card={card} cancellation={cancellation}/>
     }
   </div>
 }
@@ -123,13 +123,7 @@ view InvitationLine(card: Card, invitation: Invite, today: Date, on.ask: Errand)
     </p>
     if card.may_chase {
       topic = Topic.titled(card, show_id, title, stage)
-      <InviteButtons
-        name={card.name}
-        title={title}
-        topic={topic}
-        can_attend={true}
-        on.ask={on.ask(value)}
-      />
+      <InviteButtons name={card.name} topic={topic} can_attend={true} on.ask={on.ask(value)}/>
     }
   </div>
 }
@@ -147,13 +141,7 @@ view OverdueLine(card: Card, overdue: Overdue, on.ask: Errand) {
     </p>
     if card.may_chase {
       topic = Topic.titled(card, show_id, title, :booked(starts))
-      <AwaitedButtons
-        name={card.name}
-        title={title}
-        topic={topic}
-        starts={starts}
-        on.ask={on.ask(value)}
-      />
+      <AwaitedButtons name={card.name} topic={topic} starts={starts} on.ask={on.ask(value)}/>
     }
   </div>
 }
