@@ -36,13 +36,7 @@ pub view CriticDialog(errand: Errand, card: Card, season: Season, on.close) {
 }
 
 // Draws the errand's dialog, if it's about one show. `chances` are none while they're loading.
-pub view ShowDialog(
-  errand: Errand,
-  name: Str,
-  chances: List<Chance>?,
-  seen: Seen<Standing>,
-  on.close,
-) {
+pub view ShowDialog(errand: Errand, name: Str, chances: [Chance]?, seen: Seen<Standing>, on.close) {
   match errand {
     :book(topic) if chances is some(known) => {
       <BookDialog name={name} topic={topic} chances={known} seen={seen} on.close={on.close()}/>
