@@ -17,7 +17,7 @@ pub type Heading = to_tell | ring_back_now | to_invite | review_overdue | ask_fo
 pub data Cancellation { key show_id: Text, title: Text, starts: Moment }
 
 // A show whose call list has them with a value above 0. `until` is their "chase until" time.
-pub data Invite { key show_id: Text, title: Text, stage: Stage, value: Int, until: Moment }
+pub data Invitation { key show_id: Text, title: Text, stage: Stage, value: Int, until: Moment }
 
 // A review that's late. `left` is what it would have to sell if it came out today.
 pub data Overdue { key show_id: Text, title: Text, starts: Moment, review_day: Date, left: Int }
@@ -26,7 +26,7 @@ pub data Overdue { key show_id: Text, title: Text, starts: Moment, review_day: D
 pub data Agenda {
   ring_back: Moment?,
   cancellations: List<Cancellation>,
-  invitations: List<Invite>,
+  invitations: List<Invitation>,
   overdue: List<Overdue>,
   needs_dates: Bool,
 }
@@ -151,7 +151,7 @@ fn cancellations(db: State, shows: [Production], critic_id: Str) -> List<Cancell
 }
 
 // Every show whose call list has them with a value above 0 is listed, and no other is.
-pub spec fn are_invitations(listed: [Invite], db: State, critic_id: Str, now: Moment) -> Bool {
+pub spec fn are_invitations(listed: [Invitation], db: State, critic_id: Str, now: Moment) -> Bool {
   (every it in listed { is_invitation(it, db, critic_id, now) }) and every show_id: Text {
     every starts: Moment {
       if reasons.is_chance(db, critic_id, show_id, starts, now) {
@@ -162,14 +162,14 @@ pub spec fn are_invitations(listed: [Invite], db: State, critic_id: Str, now: Mo
 }
 
 // Its value and its "chase until" time are those that the show's call list is proved to have.
-spec fn is_invitation(it: Invite, db: State, critic_id: Str, now: Moment) -> Bool {
+spec fn is_invitation(it: Invitation, db: State, critic_id: Str, now: Moment) -> Bool {
   worth.is_to_be_booked(db, critic_id, it.show_id)
     and it.value > 0
     and worth.is_value(db, critic_id, it.show_id, now, it.value)
     and worth.is_last_call(db, critic_id, it.show_id, now, it.until)
 }
 
-fn invitations(db: State, shows: [Production], critic_id: Str, now: Moment) -> List<Invite> {
+fn invitations(db: State, shows: [Production], critic_id: Str, now: Moment) -> List<Invitation> {
   proved require are_all_shows(shows, db)
   claim if is_on_file(db, critic_id) { succeeds and are_invitations(result, db, critic_id, now) }
 
@@ -177,7 +177,7 @@ fn invitations(db: State, shows: [Production], critic_id: Str, now: Moment) -> L
   found.sorted_by(it => (-it.value, it.until, unicode.lower(it.title)))
 }
 
-fn invitation(db: State, show: Production, critic_id: Str, now: Moment) -> Invite? {
+fn invitation(db: State, show: Production, critic_id: Str, now: Moment) -> Invitation? {
   proved require call_list.is_run_of(show.run, db, show.show_id)
   claim if is_on_file(db, critic_id) {
     succeeds and match result {
@@ -192,7 +192,7 @@ fn invitation(db: State, show: Production, critic_id: Str, now: Moment) -> Invit
   stage = db.stage_of(critic_id, show_id)
   if not stage.is_on_call_list() { return none }
   outlook = call_list.outlook_of(db, run, critic_id, show_id, now, lists_chances: false)
-  Invite { show_id, title, stage, value: outlook.value, until: try outlook.last_call }
+  Invitation { show_id, title, stage, value: outlook.value, until: try outlook.last_call }
 }
 
 fn overdue(db: State, shows: [Production], critic_id: Str, now: Moment) -> List<Overdue> {

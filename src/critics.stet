@@ -119,16 +119,16 @@ export mutation delete(_: Staff, edit db: State, id: Text, seen_name: Seen<Text>
   db.contacts.remove(id)
   db.holds.remove(id)
   db.ring_backs.remove(id)
-  invited = db.invitations.all().under(id).keys()
+  invited = db.stages.all().under(id).keys()
   for done, key in invited {
     invariant db.books_nobody_since(old db)
-    invariant every i in 0..done { db.invitations.row(invited[i]) is none }
+    invariant every i in 0..done { db.stages.row(invited[i]) is none }
 
     if db.stage_of(key.0, key.1).seat() is not none {
       fail calls.invalid("{name} has a booking or a review, so they can't be deleted.")
     }
 
-    db.invitations.remove(key)
+    db.stages.remove(key)
   }
 
   lines = db.history.all().under(id).keys()
@@ -141,7 +141,7 @@ export mutation delete(_: Staff, edit db: State, id: Text, seen_name: Seen<Text>
 
 // Otherwise they could turn up to a canceled performance, and nobody would have their number.
 fn check_nothing_to_tell(db: State, id: Str, name: Str) {
-  bumped = db.invitations.all()
+  bumped = db.stages.all()
     .under(id)
     .keys()
     .filter(((_, show_id)) => { db.stage_of(id, show_id) is :bumped(_) })

@@ -7,7 +7,7 @@ import ./access
 import ./history
 import ./ring_backs
 import ./roles
-import ./state { Critic, Invitation, Stage, State }
+import ./state { Critic, SavedStage, Stage, State }
 import ./timing { Obstacle }
 import ./worth
 
@@ -111,11 +111,11 @@ pub fn bump_all(edit db: State, edit tx: Tx, show_id: Str, starts: Moment) {
 
   // Nobody else is moved.
   claim every key: (Text, Text) {
-    db.invitations.row(key) == (old db).invitations.row(key)
+    db.stages.row(key) == (old db).stages.row(key)
       or (key.1 == show_id and (old db).stage_of(key.0, show_id) == Stage.booked(starts))
   }
 
-  seated = db.invitations.all_with_key(it => it.seat, (show_id, starts)).keys()
+  seated = db.stages.all_with_key(it => it.seat, (show_id, starts)).keys()
 
   // The index has just those who have a seat.
   prove every key: (Text, Text) {
@@ -129,7 +129,7 @@ pub fn bump_all(edit db: State, edit tx: Tx, show_id: Str, starts: Moment) {
     }
 
     invariant every key: (Text, Text) {
-      db.invitations.row(key) == (old db).invitations.row(key) or seated[..done].has(key)
+      db.stages.row(key) == (old db).stages.row(key) or seated[..done].has(key)
     }
 
     invariant db.books_nobody_since(old db)
@@ -165,8 +165,8 @@ pub fn move_to(edit db: State, edit tx: Tx, from: Standing, stage: Stage) {
   if stage == from.stage { return }
   title = access.show(db, from.show_id).details.title
   key = (from.critic_id, from.show_id)
-  was_booked = stage is :reviewed(starts, _) and db.invitations.get(key)?.booked_for() == starts
-  db.invitations.put(key, Invitation { stage, was_booked })
+  was_booked = stage is :reviewed(starts, _) and db.stages.get(key)?.booked_for() == starts
+  db.stages.put(key, SavedStage { stage, was_booked })
   history.write(edit db, edit tx, from.critic_id, "{title}: {describe(from.stage, stage)}")
 }
 

@@ -26,7 +26,7 @@ pub data Calendar { today: Date, listings: List<Listing> }
 
 fn listing(db: State, show_id: Str, performance: Performance) -> Listing {
   Performance { starts, day, is_canceled } = performance
-  seated = db.invitations.all_with_key(it => it.seat, (show_id, starts)).keys()
+  seated = db.stages.all_with_key(it => it.seat, (show_id, starts)).keys()
   guests = seated.map(((critic_id, _)) => Guest {
     critic_id,
     name: access.critic(db, critic_id).name,
@@ -113,7 +113,7 @@ export mutation cancel(_: Staff, edit db: State, edit tx: Tx, seen: Seen<Listing
 // Its critics stay on the call list, since they may have made other plans.
 export mutation reinstate(_: Staff, edit db: State, seen: Seen<Listing>) {
   // Whoever was still to be told of the cancellation still is.
-  claim identical(db.invitations, old db.invitations)
+  claim identical(db.stages, old db.stages)
 
   Listing { show_id, starts, .. } = seen.value
   performance = unchanged(db, seen)
@@ -123,7 +123,7 @@ export mutation reinstate(_: Staff, edit db: State, seen: Seen<Listing>) {
 // For one that was entered by mistake.
 export mutation delete(_: Staff, edit db: State, seen: Seen<Listing>) {
   // If it was canceled, its reminders stay.
-  claim identical(db.invitations, old db.invitations)
+  claim identical(db.stages, old db.stages)
 
   Listing { show_id, starts, .. } = seen.value
   _ = unchanged(db, seen)

@@ -77,7 +77,7 @@ export mutation record(
 
   // Nobody loses a booking by it, in this show or any other.
   claim every key: (Text, Text) {
-    db.invitations.row(key)?.booked_for() == (old db).invitations.row(key)?.booked_for()
+    db.stages.row(key)?.booked_for() == (old db).stages.row(key)?.booked_for()
   }
 
   critic = invitations.critic_as_seen(db, tx, seen)
@@ -154,7 +154,7 @@ export mutation remove(edit db: State, edit tx: Tx, seen: Seen<Standing>) {
 
 // A review frees its critic's time, so they may have been booked for another show since.
 fn returns_to_booking(db: State, critic_id: Str, show_id: Str) -> Bool {
-  starts = db.invitations.get((critic_id, show_id))?.booked_for() else return false
+  starts = db.stages.get((critic_id, show_id))?.booked_for() else return false
   not access.diary(db, critic_id, show_id).is_busy(starts, access.show(db, show_id).length())
 }
 

@@ -3,7 +3,7 @@ import calls { Seen }
 import server/backend { Now, Tx }
 import ../share/edinburgh
 import ./access
-import ./agenda { Invite }
+import ./agenda { Invitation }
 import ./call_list
 import ./history
 import ./reasons
@@ -18,7 +18,7 @@ pub data Cost { key show_id: Text, title: Text, until: Moment, value: Int, value
 export query costs(db: State, now: Now, critic_id: Text, at: Moment?) -> List<Cost> {
   _ = access.critic(db, critic_id)
   agenda.of_critic(db, agenda.productions(db), critic_id, now).invitations.map(it => {
-    Invite { show_id, title, until, value, .. } = it
+    Invitation { show_id, title, until, value, .. } = it
     value_then = if at is some(then) and then > now {
       some(call_list.outlook_of(db, access.run(db, show_id), critic_id, show_id, then).value)
     } else {

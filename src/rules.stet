@@ -18,7 +18,7 @@ pub State is saved_state.Stored {
       contacts: _,
       holds,
       ring_backs,
-      invitations,
+      stages,
       history: _,
     } = after
 
@@ -61,15 +61,15 @@ pub State is saved_state.Stored {
     holders_are_here = holds.all().values().all(hold => is_on_team(tx, hold.holder_id))
     tx.guard_rule("a critic's holder is still on the team", holders_are_here)
 
-    only_own_critics = invitations.all_changes(before.invitations, ((critic_id, _), _, _) => {
+    only_own_critics = stages.all_changes(before.stages, ((critic_id, _), _, _) => {
       before.holder_of(critic_id) == tx.user_id
     })
 
-    kept_invitations = tx.keeps_rule(
+    kept_stages = tx.keeps_rule(
       "only a critic's holder or a publicist records anything about them",
       is_publicist or only_own_critics,
     )
-    proved require kept_invitations
+    proved require kept_stages
 
     only_own_ring_backs = ring_backs.all_changes(before.ring_backs, (critic_id, _, _) => {
       before.holder_of(critic_id) == tx.user_id
@@ -147,8 +147,8 @@ pub State is saved_state.Stored {
     )
     proved require kept_review_bookings
 
-    keeps_seats = invitations.all_changes(before.invitations, (_, was, invitation) => {
-      was?.stage.seat() is none or invitation is not none
+    keeps_seats = stages.all_changes(before.stages, (_, was, saved) => {
+      was?.stage.seat() is none or saved is not none
     })
 
     tx.guard_rule("a booking or a review isn't deleted with its critic or its show", keeps_seats)
@@ -170,7 +170,7 @@ pub State is saved_state.Stored {
 
   // These are also tested on all the rows that a new release starts with.
   fn invariants(before: State, after: State, edit checks: saved_state.Checks) {
-    State { performances, invitations, .. } = after
+    State { performances, stages, .. } = after
 
     are_dated_rightly = performances.all_changes(
       before.performances,
@@ -183,13 +183,10 @@ pub State is saved_state.Stored {
     checks.guard_rule("a performance's day is the Edinburgh day of its start", are_dated_rightly)
 
     // A reference takes two rules, since it can be broken from either end.
-    seats_are_real = invitations.all_changes(
-      before.invitations,
-      ((_, show_id), was, invitation) => {
-        starts = invitation?.stage.seat() else return true
-        was?.stage.seat() == starts or after.goes_ahead(show_id, starts)
-      },
-    )
+    seats_are_real = stages.all_changes(before.stages, ((_, show_id), was, saved) => {
+      starts = saved?.stage.seat() else return true
+      was?.stage.seat() == starts or after.goes_ahead(show_id, starts)
+    })
 
     kept_seats = checks.keeps_rule("a seat is for a performance that goes ahead", seats_are_real)
     proved require kept_seats
@@ -230,7 +227,7 @@ pub spec fn State.is_valid(self) -> Bool {
   @has_right_days() and @has_real_seats() and @has_real_critics() and @has_real_shows()
 }
 
-// Each hold, contact, ring-back time, invitation and line of history is of a critic on file.
+// Each hold, contact, ring-back time, stage and line of history is of a critic on file.
 pub spec fn State.has_real_critics(self) -> Bool {
   (every id: Text {
     if @critics.row(id) is none {
@@ -238,7 +235,7 @@ pub spec fn State.has_real_critics(self) -> Bool {
     }
   })
     and every key: (Text, Text) {
-      if @critics.row(key.0) is none { @invitations.row(key) is none and @history.row(key) is none }
+      if @critics.row(key.0) is none { @stages.row(key) is none and @history.row(key) is none }
     }
 }
 
@@ -251,7 +248,7 @@ pub spec fn State.has_real_shows(self) -> Bool {
 // Nobody has a booking for, or a review of, a performance that's canceled or deleted.
 pub spec fn State.has_real_seats(self) -> Bool {
   every key: (Text, Text) {
-    if @invitations.row(key)?.stage.seat() is some(starts) {
+    if @stages.row(key)?.stage.seat() is some(starts) {
       @performances.row((key.1, starts))?.is_canceled == false
     }
   }
@@ -268,22 +265,19 @@ pub spec fn State.has_right_days(self) -> Bool {
 pub proof fn new_state_is_valid() { claim State {}.is_valid() }
 
 fn rows_have_critics(before: State, after: State) -> Bool {
-  State { critics, contacts, ring_backs, invitations, history, .. } = after
+  State { critics, contacts, ring_backs, stages, history, .. } = after
   none_left = critics.all_changes(before.critics, (id, _, critic) => {
     critic is not none
       or (not contacts.has(id)
         and not ring_backs.has(id)
-        and invitations.count_under(id) == 0
+        and stages.count_under(id) == 0
         and history.count_under(id) == 0)
   })
 
   none_left
     and contacts.all_changes(before.contacts, (id, _, row) => row is none or critics.has(id))
     and ring_backs.all_changes(before.ring_backs, (id, _, row) => row is none or critics.has(id))
-    and invitations.all_changes(
-      before.invitations,
-      ((id, _), _, row) => row is none or critics.has(id),
-    )
+    and stages.all_changes(before.stages, ((id, _), _, row) => row is none or critics.has(id))
     and history.all_changes(before.history, ((id, _), _, row) => row is none or critics.has(id))
 }
 
@@ -340,8 +334,8 @@ fn ring_backs_outlast_holds(before: State, after: State) -> Bool {
 
 // A booking lasts through its review, so giving it back when that's removed doesn't make a new one.
 fn bookings_are_possible(before: State, after: State, now: Moment) -> Bool {
-  after.invitations.all_changes(before.invitations, ((critic_id, show_id), was, invitation) => {
-    starts = invitation?.booked_for() else return true
+  after.stages.all_changes(before.stages, ((critic_id, show_id), was, saved) => {
+    starts = saved?.booked_for() else return true
     if was?.booked_for() == starts { return true }
     performance = after.performances.get((show_id, starts)) else return false
     critic = after.critics.get(critic_id) else return false
@@ -350,9 +344,9 @@ fn bookings_are_possible(before: State, after: State, now: Moment) -> Bool {
 }
 
 fn bookings_are_apart(before: State, after: State) -> Bool {
-  after.invitations.all_changes(before.invitations, ((critic_id, show_id), was, invitation) => {
-    some(:booked(starts)) = invitation?.stage else return true
-    was?.stage == invitation?.stage or after.overlaps_nothing(critic_id, show_id, starts)
+  after.stages.all_changes(before.stages, ((critic_id, show_id), was, saved) => {
+    some(:booked(starts)) = saved?.stage else return true
+    was?.stage == saved?.stage or after.overlaps_nothing(critic_id, show_id, starts)
   })
 }
 
@@ -388,11 +382,11 @@ pub spec fn State.keeps_performances_of(self, before: State) -> Bool {
   }
 }
 
-// For the loops that edit invitations, to show that they can't make two bookings overlap.
+// For the loops that edit stages, to show that they can't make two bookings overlap.
 pub spec fn State.books_nobody_since(self, before: State) -> Bool {
   every key: (Text, Text) {
-    if @invitations.row(key) is some(invitation) and invitation.stage is :booked(_) {
-      before.invitations.row(key) == invitation
+    if @stages.row(key) is some(saved) and saved.stage is :booked(_) {
+      before.stages.row(key) == saved
     }
   }
 }
@@ -440,7 +434,7 @@ fn cancellations_bump(before: State, after: State) -> Bool {
 fn bumps_everyone(before: State, after: State, show_id: Str, starts: Moment) -> Bool {
   claim result == after.has_bumped_everyone(before, show_id, starts)
 
-  seated = before.invitations.all_with_key(it => it.seat, (show_id, starts)).keys()
+  seated = before.stages.all_with_key(it => it.seat, (show_id, starts)).keys()
   prove every critic_id: Text {
     seated.has((critic_id, show_id)) == (before.stage_of(critic_id, show_id).seat() == starts)
   }
@@ -463,9 +457,9 @@ pub spec fn State.has_bumped_everyone(self, before: State, show_id: Str, starts:
 }
 
 fn reminders_are_kept(before: State, after: State) -> Bool {
-  are_answered = after.invitations.all_changes(before.invitations, (_, was, invitation) => {
+  are_answered = after.stages.all_changes(before.stages, (_, was, saved) => {
     some(:bumped(_)) = was?.stage else return true
-    invitation?.stage == was?.stage or invitation?.stage is some(:open | :booked(_) | :declined)
+    saved?.stage == was?.stage or saved?.stage is some(:open | :booked(_) | :declined)
   })
 
   // No screen would have a reminder whose show had gone, even if its row were left.
@@ -475,15 +469,15 @@ fn reminders_are_kept(before: State, after: State) -> Bool {
 }
 
 fn misses_were_booked(before: State, after: State, now: Moment) -> Bool {
-  after.invitations.all_changes(before.invitations, (_, was, invitation) => {
-    some(:missed(starts)) = invitation?.stage else return true
+  after.stages.all_changes(before.stages, (_, was, saved) => {
+    some(:missed(starts)) = saved?.stage else return true
     was?.stage == some(Stage.booked(starts)) and starts <= now
   })
 }
 
 fn reviews_are_dated_rightly(before: State, after: State, now: Moment) -> Bool {
-  after.invitations.all_changes(before.invitations, ((_, show_id), _, invitation) => {
-    some(:reviewed(starts, review)) = invitation?.stage else return true
+  after.stages.all_changes(before.stages, ((_, show_id), _, saved) => {
+    some(:reviewed(starts, review)) = saved?.stage else return true
     performance = after.performances.get((show_id, starts)) else return false
     performance.starts <= now and performance.day <= review.published <= edinburgh.day_of(now)
   })
@@ -491,9 +485,9 @@ fn reviews_are_dated_rightly(before: State, after: State, now: Moment) -> Bool {
 
 // So a review only takes the place of a booking for its own performance, and remembers that it did.
 fn reviews_keep_bookings(before: State, after: State) -> Bool {
-  after.invitations.all_changes(before.invitations, (_, was, invitation) => {
-    some(:reviewed(_, _)) = invitation?.stage else return true
-    was?.booked_for() is none or invitation?.booked_for() == was?.booked_for()
+  after.stages.all_changes(before.stages, (_, was, saved) => {
+    some(:reviewed(_, _)) = saved?.stage else return true
+    was?.booked_for() is none or saved?.booked_for() == was?.booked_for()
   })
 }
 

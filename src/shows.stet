@@ -156,11 +156,11 @@ export mutation delete(_: Staff, edit db: State, id: Text, seen_title: Seen<Text
     // No reminder is made or lost.
     invariant every key: (Text, Text) {
       if db.stage_of(key.0, key.1) is :bumped(_) or (old db).stage_of(key.0, key.1) is :bumped(_) {
-        db.invitations.row(key) == (old db).invitations.row(key)
+        db.stages.row(key) == (old db).stages.row(key)
       }
     }
 
-    db.invitations.remove((critic_id, id))
+    db.stages.remove((critic_id, id))
   }
 
   db.shows.remove(id)

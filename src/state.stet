@@ -110,11 +110,12 @@ pub proof fn only_bookings_and_reviews_have_seats(stage: Stage) {
   }
 }
 
-// `was_booked` says of a review that it took the place of a booking for the same performance.
-pub data Invitation { stage: Stage, was_booked: Bool = false }
+// A row of State.stages. `was_booked` says of a review that it took the place of a booking for the
+// same performance.
+pub data SavedStage { stage: Stage, was_booked: Bool = false }
 
 // The performance that they're booked for, or were booked for and have reviewed.
-pub fn Invitation.booked_for(self) -> Moment? {
+pub fn SavedStage.booked_for(self) -> Moment? {
   // The rules and the mutations both call this, so only this claim would notice a mistake in it.
   claim if @stage is :booked(_) or @was_booked { result == @stage.seat() } else { result is none }
 
@@ -125,11 +126,11 @@ pub fn Invitation.booked_for(self) -> Moment? {
   }
 }
 
-pub data InvitationIndexes { seat: store.Index<(Text, Moment)> }
+pub data StageIndexes { seat: store.Index<(Text, Moment)> }
 
-pub InvitationIndexes is store.Indexes<(Text, Text), Invitation> {
-  fn add_keys(edit self, key: (Text, Text), invitation: Invitation) {
-    if invitation.stage.seat() is some(starts) { @seat.add((key.1, starts)) }
+pub StageIndexes is store.Indexes<(Text, Text), SavedStage> {
+  fn add_keys(edit self, key: (Text, Text), saved: SavedStage) {
+    if saved.stage.seat() is some(starts) { @seat.add((key.1, starts)) }
   }
 }
 
@@ -155,12 +156,12 @@ pub type State {
   pub ring_backs: store.Table<Text, RingBack> = store.Table(),
 
   // By critic id and show id, so a critic can't be booked twice for one show. No row means `open`.
-  pub invitations: store.Table<(Text, Text), Invitation, store.InMemory, InvitationIndexes> =
-    store.Table(),
+  pub stages: store.Table<(Text, Text), SavedStage, store.InMemory, StageIndexes> = store.Table(),
   pub history: store.Table<(Text, Text), Entry> = store.Table(),  // by critic id and id
 }
 
-pub State is store.Tables
+// The data folder has the stages under their first name.
+pub State is store.Tables { stages as "invitations" }
 
 pub fn State.holder_of(self, critic_id: Str) -> Text? {
   // The rules and the mutations both call this, so only this claim would notice a mistake in it.
@@ -186,9 +187,9 @@ pub spec fn State.saved_run(self, show_id: Str) -> List<Performance> {
 }
 
 pub fn State.stage_of(self, critic_id: Str, show_id: Str) -> Stage {
-  claim result == (@invitations.row((critic_id, show_id))?.stage else Stage.open)
+  claim result == (@stages.row((critic_id, show_id))?.stage else Stage.open)
 
-  @invitations.get((critic_id, show_id))?.stage else :open
+  @stages.get((critic_id, show_id))?.stage else :open
 }
 
 pub fn State.seats_at(self, show_id: Str, starts: Moment) -> Int {
@@ -196,7 +197,7 @@ pub fn State.seats_at(self, show_id: Str, starts: Moment) -> Int {
     every critic_id: Text { @stage_of(critic_id, show_id).seat() != starts }
   }
 
-  @invitations.count_by(it => it.seat, (show_id, starts))
+  @stages.count_by(it => it.seat, (show_id, starts))
 }
 
 // Each of a critic's bookings, as its show's id and its start.
@@ -207,8 +208,8 @@ pub fn State.bookings_of(self, critic_id: Str) -> List<(Text, Moment)> {
     if @stage_of(critic_id, show_id) is :booked(starts) { result.has((show_id, starts)) }
   }
 
-  @invitations.all().under(critic_id).to_list().filter_map(((key, invitation)) => {
-    if invitation.stage is :booked(starts) { some((copy key.1, starts)) } else { none }
+  @stages.all().under(critic_id).to_list().filter_map(((key, saved)) => {
+    if saved.stage is :booked(starts) { some((copy key.1, starts)) } else { none }
   })
 }
 

@@ -19,7 +19,7 @@ fn add_performance(edit db: State, day: Int, is_canceled: Bool = false) {
 }
 
 fn set_stage(edit db: State, stage: Stage) {
-  db.invitations.put(("lyn", "hamlet"), Invitation { stage })
+  db.stages.put(("lyn", "hamlet"), SavedStage { stage })
 }
 
 fn line_by(author_id: Str) -> Entry { Entry { at: noon, author_id, text: "No answer" } }
@@ -175,11 +175,10 @@ test "a hold is of a critic on file" {
     == "a hold is of a critic on file"
 }
 
-type AboutCritic = contact | ring_back | invitation | history
+type AboutCritic = contact | ring_back | stage | history
 
 test "nothing is kept about a critic who isn't on file" {
-  kind =
-    each(AboutCritic.contact, AboutCritic.ring_back, AboutCritic.invitation, AboutCritic.history)
+  kind = each(AboutCritic.contact, AboutCritic.ring_back, AboutCritic.stage, AboutCritic.history)
   var before = sample_state()
   rule = "nothing is kept about a critic who isn't on file"
   expect broken_rule(before, "pat", db => add_row_about_abe(edit db, kind)) == rule
@@ -194,7 +193,7 @@ fn add_row_about_abe(edit db: State, kind: AboutCritic) {
   match kind {
     :contact => db.contacts.put("abe", Private("abe", SavedContact { details: Contact {} }))
     :ring_back => db.ring_backs.put("abe", RingBack { at: evening(9) })
-    :invitation => db.invitations.put(("abe", "hamlet"), Invitation { stage: :declined })
+    :stage => db.stages.put(("abe", "hamlet"), SavedStage { stage: :declined })
     :history => db.history.put(("abe", "1"), line_by("pat"))
   }
 }
@@ -212,7 +211,7 @@ test "a booking or a review isn't deleted with its critic or its show" {
     Stage.reviewed(evening(8), Review { published: august(8) }),
   )
   set_stage(edit before, stage)
-  expect is_allowed_from(before, "pat", db => db.invitations.remove(("lyn", "hamlet")), noon)
+  expect is_allowed_from(before, "pat", db => db.stages.remove(("lyn", "hamlet")), noon)
     == (stage is :declined)
 }
 
@@ -269,7 +268,7 @@ test "nobody is booked into two shows at once" {
 fn book_for_lear(edit db: State, starts: Moment) {
   db.shows.put("lear", hamlet)
   db.performances.put(("lear", starts), Performance { starts, day: edinburgh.day_of(starts) })
-  db.invitations.put(("lyn", "lear"), Invitation { stage: :booked(starts) })
+  db.stages.put(("lyn", "lear"), SavedStage { stage: :booked(starts) })
 }
 
 test "a show isn't lengthened into a critic's booking that's to come" {
@@ -289,7 +288,7 @@ test "a show isn't lengthened into a critic's booking that's to come" {
 
 fn set_review(edit db: State, day: Int, was_booked: Bool) {
   stage = Stage.reviewed(evening(day), Review { published: august(day) })
-  db.invitations.put(("lyn", "hamlet"), Invitation { stage, was_booked })
+  db.stages.put(("lyn", "hamlet"), SavedStage { stage, was_booked })
 }
 
 test "removing a review only gives back a booking that they had, and that overlaps no other" {
@@ -351,14 +350,14 @@ test "a reminder of a cancellation stays until its critic knows, is booked again
 
   expect broken_rule(before, "pat", db => set_review(edit db, 8, false)) == reminder_rule
   expect broken_rule(before, "pat", db => set_stage(edit db, :bumped(evening(9)))) == reminder_rule
-  expect broken_rule(before, "pat", db => db.invitations.remove(("lyn", "hamlet"))) == reminder_rule
+  expect broken_rule(before, "pat", db => db.stages.remove(("lyn", "hamlet"))) == reminder_rule
 }
 
 test "a show isn't deleted from under a reminder, even if the reminder's row is left" {
   var before = sample_state()
   before.shows.put("lear", hamlet)
   stage = each(Stage.declined, Stage.bumped(evening(11)))
-  before.invitations.put(("lyn", "lear"), Invitation { stage })
+  before.stages.put(("lyn", "lear"), SavedStage { stage })
   expect is_allowed_from(before, "pat", db => db.shows.remove("lear"), noon) == (stage is :declined)
 }
 

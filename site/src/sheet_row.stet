@@ -1,7 +1,7 @@
 // One critic on a sheet of calls.
 import time { Date }
 import ../../share/edinburgh
-import ../../src/agenda { Cancellation, Heading, Invite, Overdue }
+import ../../src/agenda { Cancellation, Heading, Invitation, Overdue }
 import ../../src/call_sheet { SheetRow }
 import ../../src/critics { Card }
 import ./buttons { AwaitedButtons }
@@ -107,8 +107,8 @@ view CancellationLine(card: Card, cancellation: Cancellation) {
   </div>
 }
 
-view InvitationLine(card: Card, invitation: Invite, today: Date, on.ask: Errand) {
-  Invite { show_id, title, stage, until, .. } = invitation
+view InvitationLine(card: Card, invitation: Invitation, today: Date, on.ask: Errand) {
+  Invitation { show_id, title, stage, until, .. } = invitation
 
   <div class="topic invitation">
     <p>
