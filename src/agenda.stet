@@ -16,8 +16,14 @@ pub type Heading = to_tell | ring_back_now | to_invite | review_overdue | ask_fo
 // A performance that they were booked for, and may not know is canceled.
 pub data Cancellation { key show_id: Text, title: Text, starts: Moment }
 
-// A show whose call list has them with a value above 0. `until` is their "chase until" time.
-pub data Invitation { key show_id: Text, title: Text, stage: Stage, value: Int, until: Moment }
+// A show whose call list has them with a value above 0.
+pub data Invitation {
+  key show_id: Text,
+  title: Text,
+  stage: Stage,
+  value: Int,
+  chase_until: Moment,
+}
 
 // A review that's late. `left` is what it would have to sell if it came out today.
 pub data Overdue { key show_id: Text, title: Text, starts: Moment, review_day: Date, left: Int }
@@ -92,7 +98,7 @@ proof fn last_chance_is_right(it: Agenda, db: State, critic_id: Str, now: Moment
   }
 
   prove every one in it.invitations {
-    reasons.is_chance(db, critic_id, one.show_id, one.until, now)
+    reasons.is_chance(db, critic_id, one.show_id, one.chase_until, now)
   }
 
   prove every show_id: Text {
@@ -104,7 +110,8 @@ proof fn last_chance_is_right(it: Agenda, db: State, critic_id: Str, now: Moment
   }
 }
 
-pub fn Agenda.last_chance(self) -> Moment? { @invitations.map(it => it.until).max() }
+// The latest of their "chase until" times, for all the shows.
+pub fn Agenda.last_chance(self) -> Moment? { @invitations.map(it => it.chase_until).max() }
 
 // Whether their last chance would pass while they were put off.
 pub fn Agenda.cannot_wait(self) -> Bool {
@@ -166,7 +173,7 @@ spec fn is_invitation(it: Invitation, db: State, critic_id: Str, now: Moment) ->
   worth.is_to_be_booked(db, critic_id, it.show_id)
     and it.value > 0
     and worth.is_value(db, critic_id, it.show_id, now, it.value)
-    and worth.is_last_call(db, critic_id, it.show_id, now, it.until)
+    and worth.is_chase_until(db, critic_id, it.show_id, now, it.chase_until)
 }
 
 fn invitations(db: State, shows: [Production], critic_id: Str, now: Moment) -> List<Invitation> {
@@ -174,7 +181,7 @@ fn invitations(db: State, shows: [Production], critic_id: Str, now: Moment) -> L
   claim if is_on_file(db, critic_id) { succeeds and are_invitations(result, db, critic_id, now) }
 
   found = shows.map(show => invitation(db, show, critic_id, now)).filter_map(it => it)
-  found.sorted_by(it => (-it.value, it.until, unicode.lower(it.title)))
+  found.sorted_by(it => (-it.value, it.chase_until, unicode.lower(it.title)))
 }
 
 fn invitation(db: State, show: Production, critic_id: Str, now: Moment) -> Invitation? {
@@ -192,7 +199,7 @@ fn invitation(db: State, show: Production, critic_id: Str, now: Moment) -> Invit
   stage = db.stage_of(critic_id, show_id)
   if not stage.is_on_call_list() { return none }
   outlook = call_list.outlook_of(db, run, critic_id, show_id, now, lists_chances: false)
-  Invitation { show_id, title, stage, value: outlook.value, until: try outlook.last_call }
+  Invitation { show_id, title, stage, value: outlook.value, chase_until: try outlook.chase_until }
 }
 
 fn overdue(db: State, shows: [Production], critic_id: Str, now: Moment) -> List<Overdue> {

@@ -19,7 +19,7 @@ pub data Chance { key starts: Moment, review_day: Date, left: Int }
 pub type Advice = chase | ask_for_dates | give_up
 
 // What a critic is worth to a show. `chances` are in order, and the value is that of the first.
-pub data Outlook { value: Int, last_call: Moment?, advice: Advice, chances: List<Chance> }
+pub data Outlook { value: Int, chase_until: Moment?, advice: Advice, chances: List<Chance> }
 
 pub data Call { card: Card, standing: Standing, outlook: Outlook, latest_note: Line? }
 
@@ -73,7 +73,7 @@ pub spec fn is_call_list(calls: [Call], db: State, show_id: Str, now: Moment) ->
 
 spec fn may_come_before(first: Outlook, second: Outlook) -> Bool {
   if first.advice != second.advice { return Int(first.advice) < Int(second.advice) }
-  if first.value == second.value and (first.last_call, second.last_call) is (some(a), some(b)) {
+  if first.value == second.value and (first.chase_until, second.chase_until) is (some(a), some(b)) {
     a <= b
   } else {
     first.value >= second.value
@@ -140,7 +140,7 @@ spec fn is_right(it: Outlook, db: State, critic_id: Str, show_id: Str, now: Mome
   opaque
 
   worth.is_value(db, critic_id, show_id, now, it.value)
-    and worth.is_last_call(db, critic_id, show_id, now, it.last_call)
+    and worth.is_chase_until(db, critic_id, show_id, now, it.chase_until)
     and (it.advice is :chase) == (it.value > 0)
     and (it.advice is :ask_for_dates) == worth.awaits_dates(db, critic_id, show_id, now)
 }
@@ -158,7 +158,7 @@ pub fn outlook_of(
   proved require is_run_of(run, db, show_id)
   claim if db.is_valid() and db.critics.row(critic_id) is not none { succeeds }
   claim if succeeds and db.is_valid() { is_right(result, db, critic_id, show_id, now) }
-  claim if succeeds { (result.value > 0) == (result.last_call is not none) }
+  claim if succeeds { (result.value > 0) == (result.chase_until is not none) }
 
   diary = access.diary(db, critic_id, show_id)
 
@@ -208,7 +208,7 @@ pub fn outlook_of(
 
   prove if db.is_valid() { worth.is_value(db, critic_id, show_id, now, found.value) }
   prove if db.is_valid() {
-    worth.is_last_call(db, critic_id, show_id, now, found.last_call)
+    worth.is_chase_until(db, critic_id, show_id, now, found.chase_until)
   }
 
   found
@@ -216,8 +216,8 @@ pub fn outlook_of(
 
 pub fn outlook(run: Run, diary: Diary, now: Moment, lists_chances: Bool = true) -> Outlook {
   // Nobody who is worth something is shown as too late, and no time to give up has already passed.
-  claim (result.value > 0) == (result.last_call is not none)
-  claim if result.last_call is some(last) { last > now }
+  claim (result.value > 0) == (result.chase_until is not none)
+  claim if result.chase_until is some(last) { last > now }
 
   // Nobody is given up on before they've named a date, unless there's nothing left to come to.
   claim if result.advice is :give_up and diary.free_days.is_empty() {
@@ -242,7 +242,7 @@ pub fn outlook(run: Run, diary: Diary, now: Moment, lists_chances: Bool = true) 
     :give_up
   }
 
-  Outlook { value, last_call: run.last_call(diary, now), advice, chances }
+  Outlook { value, chase_until: run.chase_until(diary, now), advice, chances }
 }
 
 fn coming(run: Run, now: Moment) -> List<Coming> {
@@ -257,7 +257,7 @@ fn ranked(calls: [Call]) -> List<Call> {
   claim every i in 1..result.size { may_come_before(result[i - 1].outlook, result[i].outlook) }
 
   calls.sorted_by(call => {
-    Outlook { value, last_call, advice, .. } = call.outlook
-    (Int(advice), -value, last_call else Moment.epoch(), unicode.lower(call.card.name))
+    Outlook { value, chase_until, advice, .. } = call.outlook
+    (Int(advice), -value, chase_until else Moment.epoch(), unicode.lower(call.card.name))
   })
 }

@@ -175,7 +175,7 @@ fn urgency(row: SheetRow) -> (Int, (Int, Moment)) {
   under_heading: (Int, Moment) = match heading {
     :to_tell => (0, cancellations[0].starts)
     :ring_back_now | :later => (0, ring_back else panic("they're here for their ring-back time"))
-    :to_invite => (-invitations[0].value, invitations[0].until)
+    :to_invite => (-invitations[0].value, invitations[0].chase_until)
     :review_overdue => (0, overdue[0].review_day.start_of_day())
     :ask_for_dates => (0, Moment.epoch())
   }

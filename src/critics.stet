@@ -103,7 +103,7 @@ export mutation set_dates(
   change: Edit<FreeDays>,
 ) -> FreeDays {
   critic = access.critic_to_chase(db, access.actor(tx), id)
-  free_days = tidied(change.over(critic.free_days))
+  free_days = sorted_free_days(change.over(critic.free_days))
   check_bookings_fit(db, id, free_days, tx.now)
   db.critics.put(id, Critic { ..critic, free_days })
   history.write(edit db, edit tx, id, "Changed their dates")
@@ -158,7 +158,7 @@ fn save(edit db: State, id: Str, details: CriticDetails) -> CriticDetails {
   name = CriticName.of(unicode.trim(details.name))
     else fail calls.invalid("Enter their name.", field: "name")
   CriticDetails { outlet, days_to_publish, contact, .. } = details
-  critic = Critic { name, outlet, days_to_publish, free_days: tidied(details.free_days) }
+  critic = Critic { name, outlet, days_to_publish, free_days: sorted_free_days(details.free_days) }
 
   is_renamed = db.critics.get(id) is not some(was) or was.name != name or was.outlet != outlet
   db.critics.put(id, critic)
@@ -184,7 +184,7 @@ fn check_bookings_fit(db: State, id: Str, free_days: [Date], now: Moment) {
   }
 }
 
-fn tidied(days: FreeDays) -> FreeDays {
+fn sorted_free_days(days: FreeDays) -> FreeDays {
   claim every day: Date { result.has(day) == days.has(day) }
 
   FreeDays.of(in_order(days)) else panic("dropping repeats doesn't lengthen a list")

@@ -257,7 +257,7 @@ pub fn Office.row(self, critic_id: Str) -> SheetRow {
 // Each as "Lear 5 until Wed 11 Aug, 14:00".
 pub fn Office.invitations(self, critic_id: Str) -> List<Text> {
   @row(critic_id).agenda.invitations.map(it => {
-    "{it.title} {it.value} until {edinburgh.moment_text(it.until)}"
+    "{it.title} {it.value} until {edinburgh.moment_text(it.chase_until)}"
   })
 }
 

@@ -1,8 +1,7 @@
 // Whether what's typed in "Find a critic" fits a critic.
-import text_search
 import unicode
 import ./critics { Card }
-import ./spelling
+import ./spelling { search_key }
 
 const fewest_digits = 4
 const fewest_digits_after_44 = 9
@@ -11,7 +10,7 @@ const fewest_digits_after_44 = 9
 pub type Search { words: Text, numbers: List<Text> }
 
 pub fn Search.new(typed: Str) -> Search {
-  words = plain(typed)
+  words = search_key(typed)
   has_enough_digits = words.bytes.count(byte => byte.is_digit()) >= fewest_digits
   Search { words, numbers: if has_enough_digits { readings(words) } else { [] } }
 }
@@ -26,7 +25,7 @@ pub fn Search.among(self, cards: [Card]) -> List<Card> {
   claim if cards.all_distinct(card => card.id) { result.all_distinct(card => card.id) }
 
   matching = cards.filter(card => @finds(card))
-  matching.sorted_by(card => (plain(card.name), plain(card.outlet)))
+  matching.sorted_by(card => (search_key(card.name), search_key(card.outlet)))
 }
 
 // This takes a Card, which has contact details only if its reader may see them. Otherwise they
@@ -39,15 +38,14 @@ pub fn Search.finds(self, card: Card) -> Bool {
 
 fn Search.is_in_phone(self, phone: Str) -> Bool {
   not @numbers.is_empty()
-    and readings(plain(phone)).any(saved => @numbers.any(part => saved.contains(part)))
+    and readings(search_key(phone)).any(saved => @numbers.any(part => saved.contains(part)))
 }
 
-fn Search.is_in(self, text: Str) -> Bool { not @words.is_empty() and plain(text).contains(@words) }
+fn Search.is_in(self, text: Str) -> Bool {
+  not @words.is_empty() and search_key(text).contains(@words)
+}
 
-// Leaves out capitals and accents, and the odd marks that come with typing on a phone or pasting.
-fn plain(text: Str) -> Text { text_search.fold(spelling.tidied(text)) }
-
-// The ways to read a plain phone number, each with 0 for +44. The first is as it's written, since a
+// The ways to read a phone number's key, each with 0 for +44. The first is as it's written, since a
 // search may be for a part, such as "0044", that the others leave out.
 fn readings(number: Str) -> List<Text> {
   var bare = ""

@@ -184,7 +184,7 @@ fn Model.next(self, step: Step) -> Progress? {
 }
 
 // A row of a call list. `visits` are the performances that the critic can attend.
-data Row { name: Text, value: Int, until: Moment?, advice: Text, visits: List<Moment> }
+data Row { name: Text, value: Int, chase_until: Moment?, advice: Text, visits: List<Moment> }
 
 fn starts(play: Play, day: Int) -> Moment { evening(day) + play.offset }
 
@@ -203,13 +203,15 @@ fn Model.call_list(self, play: Play) -> List<Row> {
       name: writer.name,
       value,
       advice: if is_to_ask { "ask_for_dates" } else if value > 0 { "chase" } else { "give_up" },
-      until: days.last_where(day => @left(writer, play, day) > 0).map(day => starts(play, day)),
+      chase_until: days
+        .last_where(day => @left(writer, play, day) > 0)
+        .map(day => starts(play, day)),
       visits: days.map(day => starts(play, day)),
     }
   })
 
   rows.sorted_by(
-    row => (-row.value, row.until else Moment.epoch(), row.advice == "give_up", copy row.name)
+    row => (-row.value, row.chase_until else Moment.epoch(), row.advice == "give_up", copy row.name)
   )
 }
 
@@ -232,7 +234,7 @@ fn Model.invitations(self, writer: Writer) -> List<(Int, Moment, Text)> {
   for play in Play.all {
     for row in @call_list(play) {
       if row.name == writer.name and row.value > 0 {
-        found.push((row.value, row.until else never, Text(play.title)))
+        found.push((row.value, row.chase_until else never, Text(play.title)))
       }
     }
   }
@@ -408,7 +410,7 @@ fn Served.call_list(self, play: Play) -> List<Row> {
   @office.bo.send(Server.call_list.for_show(@shows[Int(play)].id)).calls.map(call => Row {
     name: call.card.name,
     value: call.outlook.value,
-    until: call.outlook.last_call,
+    chase_until: call.outlook.chase_until,
     advice: call.outlook.advice.name,
     visits: call.outlook.chances.map(chance => chance.starts),
   })
@@ -438,7 +440,7 @@ fn entry_of(row: SheetRow) -> Entry {
     cannot_wait: row.cannot_wait,
     to_tell: row.agenda.cancellations.map(it => it.starts),
     overdue: row.agenda.overdue.map(it => (copy it.title, it.left)),
-    invited: row.agenda.invitations.map(it => (it.value, it.until, copy it.title)),
+    invited: row.agenda.invitations.map(it => (it.value, it.chase_until, copy it.title)),
   }
 }
 

@@ -13,19 +13,19 @@ import ./state { RingBack, State }
 const max_days_put_off = 30
 
 // An invitation's value now, and at the time that was asked about if that's still to come.
-pub data Cost { key show_id: Text, title: Text, until: Moment, value: Int, value_then: Int? }
+pub data Cost { key show_id: Text, title: Text, chase_until: Moment, value: Int, value_then: Int? }
 
 export query costs(db: State, now: Now, critic_id: Text, at: Moment?) -> List<Cost> {
   _ = access.critic(db, critic_id)
   agenda.of_critic(db, agenda.productions(db), critic_id, now).invitations.map(it => {
-    Invitation { show_id, title, until, value, .. } = it
+    Invitation { show_id, title, chase_until, value, .. } = it
     value_then = if at is some(then) and then > now {
       some(call_list.outlook_of(db, access.run(db, show_id), critic_id, show_id, then).value)
     } else {
       none
     }
 
-    Cost { show_id, title, until, value, value_then }
+    Cost { show_id, title, chase_until, value, value_then }
   })
 }
 

@@ -1,14 +1,16 @@
 // Compares names as a reader would. Phones curl quotes, and pasted text brings odd spaces and marks
 // that can't be seen.
+import text_search
 import unicode
 
 const dot_above = '\u{307}'
 
-// Two texts have the same key if they differ only in those, or in their capitals or spaces. Turkish
-// pairs i with İ and ı with I, so those four count as one letter.
-pub fn key(text: Str) -> Text {
+// For refusing a second entry of one name. Two texts have the same key if they differ only in those
+// marks, or in their capitals or spaces. Accents count. Turkish pairs i with İ and ı with I, so
+// those four are one letter.
+pub fn identity_key(text: Str) -> Text {
   var letters = "", is_on_i = false
-  for char in unicode.nfd(tidied(text).replace(" ", "").replace("ı", "i")).chars {
+  for char in unicode.nfd(normalized(text).replace(" ", "").replace("ı", "i")).chars {
     if unicode.mark_category(char) is none { is_on_i = char == 'i' }
     if is_on_i and char == dot_above { continue }
     letters.push_char(straightened(char))  // Taking a letter such as ŉ apart can leave a quote.
@@ -17,8 +19,12 @@ pub fn key(text: Str) -> Text {
   letters
 }
 
-// The text in lower case, with plain marks and one space between words.
-pub fn tidied(text: Str) -> Text {
+// For finding part of a text. Unlike `identity_key`, this leaves out accents, and keeps a space
+// between words.
+pub fn search_key(text: Str) -> Text { text_search.fold(normalized(text)) }
+
+// What both keys start from: the text in lower case, with plain marks and one space between words.
+fn normalized(text: Str) -> Text {
   var plain = ""
   for char in text.chars {
     if not unicode.is_default_ignorable(char) { plain.push_char(straightened(char)) }

@@ -44,11 +44,11 @@ test "two names are the same just when they have the same letters, however they'
   var retyped = second
   for i in 0..min(Int(shared_count), 5) { retyped[i].letter = first[i].letter }
   are_same = first.map(it => it.which()) == retyped.map(it => it.which())
-  expect (key(typed(first)) == key(typed(retyped))) == are_same
+  expect (identity_key(typed(first)) == identity_key(typed(retyped))) == are_same
 }
 
 test "a space makes no difference anywhere in any text" (before: Text, space: Space, after: Text) {
-  expect key("{before}{space}{after}") == key(before + after)
+  expect identity_key("{before}{space}{after}") == identity_key(before + after)
 }
 
 test "capitals make no difference in any alphabet" {
@@ -57,7 +57,8 @@ test "capitals make no difference in any alphabet" {
     char = Char.of(code) else continue
     if not unicode.is_lower(char) and not unicode.is_upper(char) { continue }
     name = "a{char}b"
-    expect key(unicode.upper(name)) == key(name) and key(unicode.lower(name)) == key(name)
+    expect identity_key(unicode.upper(name)) == identity_key(name)
+      and identity_key(unicode.lower(name)) == identity_key(name)
   }
 }
 

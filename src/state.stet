@@ -18,7 +18,7 @@ pub type UserName = Text
 pub data NameIndexes { spelling: store.Index<Text> }
 
 pub NameIndexes is store.Indexes<Text, UserName> {
-  fn add_keys(edit self, _id: Text, name: UserName) { @spelling.add(spelling.key(name)) }
+  fn add_keys(edit self, _id: Text, name: UserName) { @spelling.add(spelling.identity_key(name)) }
 }
 
 pub type Title = Text
@@ -56,7 +56,9 @@ pub data Critic {
 }
 
 // Two entries are the same critic if these match, however they were typed.
-pub fn Critic.identity(self) -> (Text, Text) { (spelling.key(@name), spelling.key(@outlet)) }
+pub fn Critic.identity(self) -> (Text, Text) {
+  (spelling.identity_key(@name), spelling.identity_key(@outlet))
+}
 
 // A rule keeps this unique, and not the index, so that the server still starts on entries that an
 // earlier release told apart.
@@ -178,7 +180,7 @@ pub fn State.ring_back_of(self, critic_id: Str) -> Moment? {
 
 // How many people have a name that reads the same as this one.
 pub fn State.people_called(self, name: Str) -> Int {
-  @names.count_by(it => it.spelling, spelling.key(name))
+  @names.count_by(it => it.spelling, spelling.identity_key(name))
 }
 
 // All of a show's saved performances, from the earliest.

@@ -87,7 +87,7 @@ pub spec fn Run.would_sell(self, diary: Diary, performance: Performance, now: Mo
 }
 
 // When the critic stops being worth chasing, or none if they already aren't.
-pub fn Run.last_call(self, diary: Diary, now: Moment) -> Moment? {
+pub fn Run.chase_until(self, diary: Diary, now: Moment) -> Moment? {
   claim match result {
     some(last) => (any it in @performances { it.starts == last and @would_sell(diary, it, now) })
       and every other in @performances {
@@ -122,10 +122,11 @@ pub fn Run.has_any_to_come(self, now: Moment) -> Bool {
 }
 
 // Nobody gives up on a critic too soon, or chases one for nothing. Unless the dates change, a
-// critic has some value at every moment before their last call, and none from then on.
-pub proof fn last_call_is_exact(run: Run, diary: Diary, now: Moment, later: Moment) {
+// critic has some value at every moment before their "chase until" time, and none from then on.
+pub proof fn chase_until_is_exact(run: Run, diary: Diary, now: Moment, later: Moment) {
   require now <= later
-  claim (run.value(diary, later) > 0) == (run.last_call(diary, now) is some(last) and later < last)
+  claim (run.value(diary, later) > 0)
+    == (run.chase_until(diary, now) is some(last) and later < last)
 }
 
 // Putting off a call never makes a critic worth more.

@@ -36,8 +36,8 @@ test "two performances on one day count as two, and the matinee is the earlier" 
 test "a critic's value drops as the curtain goes up, and ends at their last call" {
   diary = diary_of([10, 13, 14], 2)
   expect week.value(diary, evening(10) - 1ms) == 4 and week.value(diary, evening(10)) == 1
-  expect week.last_call(diary, evening(9)) == evening(13)
-  expect week.value(diary, evening(13)) == 0 and week.last_call(diary, evening(13)) is none
+  expect week.chase_until(diary, evening(9)) == evening(13)
+  expect week.value(diary, evening(13)) == 0 and week.chase_until(diary, evening(13)) is none
 }
 
 test "a booking for another show is in the way only if it overlaps" {

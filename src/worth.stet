@@ -63,14 +63,14 @@ pub spec fn would_sell(
 }
 
 // They're chased until the last performance starts at which they'd sell something.
-pub spec fn is_last_call(
+pub spec fn is_chase_until(
   db: State,
   critic_id: Str,
   show_id: Str,
   now: Moment,
-  until: Moment?,
+  chase_until: Moment?,
 ) -> Bool {
-  match until {
+  match chase_until {
     some(last) => would_sell(db, critic_id, show_id, last, now) and every other: Moment {
       if would_sell(db, critic_id, show_id, other, now) { other <= last }
     }

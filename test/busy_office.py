@@ -77,8 +77,8 @@ def check_sheet(show_id, calls):
     worthwhile = [row for row in calls if row["outlook"]["value"] > 0]
     assert [row["card"]["id"] for row in rows] == [row["card"]["id"] for row in worthwhile]
     for row, listed in zip(rows, worthwhile):
-        figures = (listed["outlook"]["value"], listed["outlook"]["last_call"])
-        assert [(it["value"], it["until"]) for it in row["agenda"]["invitations"]] == [figures] * SHOWS
+        figures = (listed["outlook"]["value"], listed["outlook"]["chase_until"])
+        assert [(it["value"], it["chase_until"]) for it in row["agenda"]["invitations"]] == [figures] * SHOWS
 
     # All but the last are put off until the morning of the first night.
     morning = f"{DAYS[0]}T08:00:00Z"

@@ -63,7 +63,7 @@ view Timing(outlook: Outlook, today: Date) {
       <span>
         "Earliest {edinburgh.moment_text(first.starts)} · review {edinburgh.day_text(first.review_day)}"
       </span>
-      match outlook.last_call {
+      match outlook.chase_until {
         some(last) if edinburgh.day_of(last) == today => {
           <strong class="danger">"Chase until {edinburgh.time_text(last)} today"</strong>
         }

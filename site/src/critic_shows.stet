@@ -38,7 +38,7 @@ pub fn summary(prospect: Prospect) -> Text {
 fn worth(outlook: Outlook) -> Text {
   match outlook.advice {
     :chase => {
-      last = outlook.last_call else panic("a critic who is worth something has a last call")
+      last = outlook.chase_until else panic("a critic who is worth something has a last call")
       "{outlook.value} left to sell · chase until {edinburgh.moment_text(last)}"
     }
     :ask_for_dates => "Ask for dates"

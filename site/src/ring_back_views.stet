@@ -65,7 +65,7 @@ pub view RingBackDialog(card: Card, on.close) {
 
 fn moment_at(day: Date?, of_day: TimeOfDay?) -> Moment? { edinburgh.moment_at(try day, try of_day) }
 
-data CostRow { id: Text, title: Text, until: Moment, now: Int, then: Int? }
+data CostRow { id: Text, title: Text, chase_until: Moment, now: Int, then: Int? }
 
 CostRow is fields.Fields
 
@@ -74,7 +74,7 @@ view Costs(costs: [Cost], is_current: Bool) {
   live rows = costs.map(it => CostRow {
     id: it.show_id,
     title: it.title,
-    until: it.until,
+    chase_until: it.chase_until,
     now: it.value,
     then: if is_current { it.value_then } else { none },
   })
@@ -100,7 +100,9 @@ view Costs(costs: [Cost], is_current: Bool) {
         match (field, row.then) {
           ("title", _) => {
             <strong>{row.title}</strong>
-            <small class="muted until">"Chase until {edinburgh.moment_text(row.until)}"</small>
+            <small class="muted until">
+              "Chase until {edinburgh.moment_text(row.chase_until)}"
+            </small>
           }
           ("now", _) => <span class="figure">"{row.now}"</span>
           (_, some(then)) => <span class="figure" class.danger={then < row.now}>"{then}"</span>

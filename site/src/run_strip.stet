@@ -27,7 +27,7 @@ pub view RunStrip(coming: [Coming], outlook: Outlook) {
       <span
         class="square mark-{mark.name}"
         class.free={outlook.chances.any(it => it.starts == performance.starts)}
-        class.last-call={outlook.last_call == performance.starts}
+        class.last-call={outlook.chase_until == performance.starts}
         data-tip="{edinburgh.moment_text(performance.starts)}: {mark.meaning}"
       >
         "{performance.day.day}"

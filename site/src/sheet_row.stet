@@ -108,7 +108,7 @@ view CancellationLine(card: Card, cancellation: Cancellation) {
 }
 
 view InvitationLine(card: Card, invitation: Invitation, today: Date, on.ask: Errand) {
-  Invitation { show_id, title, stage, until, .. } = invitation
+  Invitation { show_id, title, stage, chase_until, .. } = invitation
 
   <div class="topic invitation">
     <p>
@@ -116,8 +116,8 @@ view InvitationLine(card: Card, invitation: Invitation, today: Date, on.ask: Err
       <small>
         <strong>"{invitation.value} left to sell"</strong>
         " · "
-        <span class.danger={edinburgh.day_of(until) == today}>
-          "chase until {edinburgh.moment_text(until)}"
+        <span class.danger={edinburgh.day_of(chase_until) == today}>
+          "chase until {edinburgh.moment_text(chase_until)}"
         </span>
       </small>
     </p>
