@@ -59,20 +59,14 @@ pub fn run(db: State, show_id: Str) -> Run {
   Run { performances: performances(db, show_id), length: show(db, show_id).length() }
 }
 
+pub spec fn is_run_of(it: Run, db: State, show_id: Str) -> Bool {
+  it.performances == db.saved_run(show_id) and db.shows.row(show_id)?.length() == it.length
+}
+
 // A critic's diary, as it matters to one show.
 pub fn diary(db: State, critic_id: Str, show_id: Str) -> Diary {
   claim if db.is_valid() and db.critics.row(critic_id) is not none { succeeds }
-  claim if succeeds {
-    db.critics.row(critic_id) is some(saved)
-      and result.free_days == saved.free_days
-      and result.days_to_publish == saved.days_to_publish
-  }
-
-  claim if succeeds and db.shows.row(show_id) is some(saved) {
-    every starts: Moment {
-      result.is_busy(starts, saved.length()) != db.is_clear(critic_id, show_id, starts)
-    }
-  }
+  claim if succeeds { is_diary_of(result, db, critic_id, show_id) }
 
   Critic { free_days, days_to_publish, .. } = critic(db, critic_id)
   elsewhere = db.bookings_of(critic_id).filter(((other_id, _)) => other_id != show_id)
@@ -82,6 +76,17 @@ pub fn diary(db: State, critic_id: Str, show_id: Str) -> Diary {
   })
 
   Diary { free_days, days_to_publish, busy }
+}
+
+pub spec fn is_diary_of(it: Diary, db: State, critic_id: Str, show_id: Str) -> Bool {
+  db.critics.row(critic_id) is some(saved)
+    and it.free_days == saved.free_days
+    and it.days_to_publish == saved.days_to_publish
+    and if db.shows.row(show_id) is some(playing) {
+      every starts: Moment {
+        it.is_busy(starts, playing.length()) != db.is_clear(critic_id, show_id, starts)
+      }
+    }
 }
 
 // ## What only some may

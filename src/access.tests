@@ -93,7 +93,8 @@ const not_for_assistants = """
   /_calls/shows/list /_calls/shows/one /_calls/performances/calendar
   /_calls/critics/list /_calls/critics/one /_calls/critics/season /_calls/critics/set_dates
   /_calls/holds/take_on /_calls/holds/let_go /_calls/call_list/* /_calls/invitations/*
-  /_calls/bookings/for_show /_calls/reviews/* /_calls/history/* /_calls/call_sheet/* /_calls/ring_backs/*
+  /_calls/bookings/for_show /_calls/prospects/for_critic /_calls/reviews/* /_calls/history/*
+  /_calls/call_sheet/* /_calls/ring_backs/*
   """
 
 const not_for_visitors = """

@@ -4,10 +4,10 @@ import time { Date }
 import unicode
 import ../share/edinburgh
 import ./access
-import ./call_list
 import ./reasons
 import ./state { Stage, State }
 import ./timing { Run }
+import ./valuation
 import ./worth
 
 // These are in the order that a sheet shows them.
@@ -51,10 +51,9 @@ pub fn productions(db: State) -> List<Production> {
 }
 
 pub spec fn are_all_shows(shows: [Production], db: State) -> Bool {
-  (every show in shows { call_list.is_run_of(show.run, db, show.show_id) })
-    and every show_id: Text {
-      if db.shows.row(show_id) is not none { shows.any(show => show.show_id == show_id) }
-    }
+  (every show in shows { access.is_run_of(show.run, db, show.show_id) }) and every show_id: Text {
+    if db.shows.row(show_id) is not none { shows.any(show => show.show_id == show_id) }
+  }
 }
 
 // Whether the saved rows are valid, and have this critic.
@@ -185,7 +184,7 @@ fn invitations(db: State, shows: [Production], critic_id: Str, now: Moment) -> L
 }
 
 fn invitation(db: State, show: Production, critic_id: Str, now: Moment) -> Invitation? {
-  proved require call_list.is_run_of(show.run, db, show.show_id)
+  proved require access.is_run_of(show.run, db, show.show_id)
   claim if is_on_file(db, critic_id) {
     succeeds and match result {
       some(it) => it.show_id == show.show_id and is_invitation(it, db, critic_id, now)
@@ -198,8 +197,13 @@ fn invitation(db: State, show: Production, critic_id: Str, now: Moment) -> Invit
   Production { show_id, title, run } = show
   stage = db.stage_of(critic_id, show_id)
   if not stage.is_on_call_list() { return none }
-  outlook = call_list.outlook_of(db, run, critic_id, show_id, now, lists_chances: false)
-  Invitation { show_id, title, stage, value: outlook.value, chase_until: try outlook.chase_until }
+  diary = access.diary(db, critic_id, show_id)
+  proof if db.is_valid() {
+    valuation.outlook_is_right(db, run, diary, critic_id, show_id, now)
+  }
+
+  :chase(value, chase_until) = valuation.outlook(run, diary, now) else return none
+  Invitation { show_id, title, stage, value, chase_until }
 }
 
 fn overdue(db: State, shows: [Production], critic_id: Str, now: Moment) -> List<Overdue> {
@@ -218,7 +222,7 @@ fn overdue(db: State, shows: [Production], critic_id: Str, now: Moment) -> List<
 }
 
 fn overdue_review(db: State, show: Production, critic_id: Str, now: Moment) -> Overdue? {
-  proved require call_list.is_run_of(show.run, db, show.show_id)
+  proved require access.is_run_of(show.run, db, show.show_id)
   claim if is_on_file(db, critic_id) {
     succeeds and (result is not none) == reasons.is_overdue(db, critic_id, show.show_id, now)
   }
@@ -242,7 +246,8 @@ fn needs_dates(db: State, shows: [Production], critic_id: Str, now: Moment) -> B
     succeeds and result == reasons.needs_dates(db, critic_id, now)
   }
 
-  access.critic(db, critic_id).free_days.is_empty() and shows.any(show => {
-    db.stage_of(critic_id, show.show_id).is_on_call_list() and show.run.has_any_to_come(now)
+  free_days = access.critic(db, critic_id).free_days
+  shows.any(show => {
+    show.run.awaits_dates(free_days, now) and db.stage_of(critic_id, show.show_id).is_on_call_list()
   })
 }

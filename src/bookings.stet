@@ -3,11 +3,11 @@ import time { Date }
 import server/backend { Now, User }
 import ../share/edinburgh
 import ./access
-import ./call_list { Chance }
 import ./critics { Card }
 import ./invitations { Standing }
 import ./state { State }
 import ./timing
+import ./valuation { Chance }
 
 // `left` is what the review will have to sell, if it's as quick as usual. One that's overdue is
 // counted as if it came out today. `chances` are where the booking could be moved to.
@@ -40,7 +40,7 @@ export query for_show(user: User, db: State, now: Now, show_id: Text) -> List<Bo
       review_day,
       is_overdue: review_day < today,
       left: run.left_after(max(review_day, today), 0),
-      chances: call_list.outlook(run, diary, now).chances.filter(chance => chance.starts != starts),
+      chances: valuation.chances(run, diary, now).filter(chance => chance.starts != starts),
     })
   }
 

@@ -1,11 +1,11 @@
 import test_tabs { css }
 import server/scenarios { TestClient, start, write_file }
 import ./account { signed_in }
-import ./call_list
 import ./helpers { august, august_at, click_all, critic_details, evening, in_office, set_clock }
 import ./invitations
 import ./main { play }
 import ./people
+import ./prospects
 import ./state { Stage }
 
 with scenarios, test_tabs
@@ -125,7 +125,7 @@ test "pairs that are already on file keep their holders and bookings, and can be
     expect cards.map(card => "{card.outlet}: {card.holder?.name else "nobody"}")
       == ["Daily Note: Jo Ann", "DailyNote: JoAnn"]
     expect cards.all(card => card.contact?.phone == "0131 496 0000")
-    expect cards.map(card => publicist.send(Server.call_list.for_critic(card.id))[0].stage)
+    expect cards.map(card => publicist.send(Server.prospects.for_critic(card.id))[0].stage)
       == [11, 12].map(day => Stage.booked(evening(day)))
     expect enter(publicist, "Alpha", "Daily  NOTE") == already_listed
 

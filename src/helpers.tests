@@ -14,6 +14,7 @@ import ./invitations { Standing }
 import ./main { play }
 import ./people { invited }
 import ./performances { Listing }
+import ./prospects
 import ./ring_backs
 import ./shows
 import ./state { Contact, FreeDays, RunningTime, ShowDetails, Stage, Title }
@@ -141,7 +142,7 @@ pub fn TestShow.cancel(self, day: Int) {
 // Each critic on the call list, as "Lyn 4".
 pub fn TestShow.call_list(self) -> List<Text> {
   calls = @publicist.send(Server.call_list.for_show(@id)).calls
-  calls.map(call => "{call.card.name} {call.outlook.value}")
+  calls.map(call => "{call.card.name} {call.outlook.value()}")
 }
 
 // The names under "Ring these first".
@@ -213,7 +214,7 @@ pub fn Office.add_cast(self) -> Cast {
 
 // Where a critic has got to with each show, from the newest.
 pub fn Office.stages(self, critic_id: Str) -> List<Stage> {
-  @pat.send(Server.call_list.for_critic(critic_id)).map(prospect => prospect.stage)
+  @pat.send(Server.prospects.for_critic(critic_id)).map(prospect => prospect.stage)
 }
 
 // The newest line comes first.

@@ -14,6 +14,7 @@ import ./helpers {
 import ./holds
 import ./invitations
 import ./performances
+import ./prospects
 import ./reviews
 import ./ring_backs
 import ./shows
@@ -394,7 +395,7 @@ fn Served.enter_again(edit self, step: Step) {
 
 // In the order of Play.all.
 fn Served.stages(self, writer: Writer) -> List<Stage> {
-  prospects = @office.bo.send(Server.call_list.for_critic(@critic_ids[Int(writer)]))
+  prospects = @office.bo.send(Server.prospects.for_critic(@critic_ids[Int(writer)]))
   prospects
     .sorted_by(it => @shows.find_where(show => show.id == it.show_id) else never)
     .map(it => it.stage)
@@ -409,10 +410,14 @@ fn Served.file_on(self, writer: Writer) -> (critics.Card, List<Text>) {
 fn Served.call_list(self, play: Play) -> List<Row> {
   @office.bo.send(Server.call_list.for_show(@shows[Int(play)].id)).calls.map(call => Row {
     name: call.card.name,
-    value: call.outlook.value,
-    chase_until: call.outlook.chase_until,
-    advice: call.outlook.advice.name,
-    visits: call.outlook.chances.map(chance => chance.starts),
+    value: call.outlook.value(),
+    chase_until: call.outlook.chase_until(),
+    advice: match call.outlook {
+      :chase(_, _) => "chase"
+      :ask_for_dates => "ask_for_dates"
+      :give_up => "give_up"
+    },
+    visits: call.chances.map(chance => chance.starts),
   })
 }
 

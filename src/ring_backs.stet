@@ -4,7 +4,6 @@ import server/backend { Now, Tx }
 import ../share/edinburgh
 import ./access
 import ./agenda { Invitation }
-import ./call_list
 import ./history
 import ./reasons
 import ./roles
@@ -20,7 +19,7 @@ export query costs(db: State, now: Now, critic_id: Text, at: Moment?) -> List<Co
   agenda.of_critic(db, agenda.productions(db), critic_id, now).invitations.map(it => {
     Invitation { show_id, title, chase_until, value, .. } = it
     value_then = if at is some(then) and then > now {
-      some(call_list.outlook_of(db, access.run(db, show_id), critic_id, show_id, then).value)
+      some(access.run(db, show_id).value(access.diary(db, critic_id, show_id), then))
     } else {
       none
     }

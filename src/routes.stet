@@ -12,6 +12,7 @@ import ./holds
 import ./invitations
 import ./people
 import ./performances
+import ./prospects
 import ./reset
 import ./reviews
 import ./ring_backs
@@ -38,6 +39,7 @@ pub fn add(edit router: backend.Router) {
   invitations.add_routes(edit router)
   people.add_routes(edit router)
   performances.add_routes(edit router)
+  prospects.add_routes(edit router)
   reset.add_routes(edit router)
   reviews.add_routes(edit router)
   ring_backs.add_routes(edit router)

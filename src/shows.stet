@@ -39,7 +39,7 @@ export query one(user: User, db: State, now: Now, id: Text) -> Overview {
 fn overview(db: State, caller: Caller, now: Moment, id: Str, put_off: [Text]) -> Overview {
   going_ahead = access.performances(db, id).filter(performance => not performance.is_canceled)
   stages = db.critics.all().keys().map(critic_id => db.stage_of(critic_id, id))
-  worthwhile = call_list.of_show(db, caller, now, id).calls.filter(call => call.outlook.value > 0)
+  worthwhile = call_list.of_show(db, caller, now, id).calls.filter(call => call.outlook.value() > 0)
   to_ring = worthwhile.filter(call => not put_off.has(call.card.id))
   Overview {
     id,
@@ -64,7 +64,7 @@ fn next_call(call: Call) -> NextCall {
     critic_id: card.id,
     name: card.name,
     outlet: card.outlet,
-    value: outlook.value,
+    value: outlook.value(),
     holder: card.holder?.name,
   }
 }

@@ -116,9 +116,9 @@ pub fn Run.chase_until(self, diary: Diary, now: Moment) -> Moment? {
   useful.map(performance => performance.starts).max()
 }
 
-// Whether the run has a performance that's still to be played.
-pub fn Run.has_any_to_come(self, now: Moment) -> Bool {
-  @performances.any(it => not it.is_canceled and it.starts > now)
+// Whether to ask a critic for dates: they have none, and a performance is still to be played.
+pub fn Run.awaits_dates(self, free_days: [Date], now: Moment) -> Bool {
+  free_days.is_empty() and @performances.any(it => not it.is_canceled and it.starts > now)
 }
 
 // Nobody gives up on a critic too soon, or chases one for nothing. Unless the dates change, a

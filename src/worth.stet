@@ -1,5 +1,6 @@
-// What a critic is worth, said in terms of the saved rows alone. None of this runs. call_list.stet
-// is proved to agree with it, so don't have it call the code in timing.stet or access.stet.
+// What a critic is worth, said in terms of the saved rows alone. None of this runs. valuation.stet
+// is proved to agree with it, so don't have it call the code there, or in timing.stet or
+// access.stet.
 import time
 import ../share/edinburgh
 import ./state { State }

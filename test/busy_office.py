@@ -69,16 +69,20 @@ def add_critic(number):
     return max(0, NIGHTS - 1 - first_night - days_to_publish)
 
 
+def figures(row):
+    """A call list row's value and "chase until" time."""
+    return (0, None) if row["outlook"] in ("ask_for_dates", "give_up") else tuple(row["outlook"]["chase"])
+
+
 def check_sheet(show_id, calls):
     """Nobody holds anyone, so Not taken has all the critics who are worth something."""
     started = time.monotonic()
     rows = timed("call_sheet/rows", whose="untaken")
     assert time.monotonic() - started < 1
-    worthwhile = [row for row in calls if row["outlook"]["value"] > 0]
+    worthwhile = [row for row in calls if figures(row)[0] > 0]
     assert [row["card"]["id"] for row in rows] == [row["card"]["id"] for row in worthwhile]
     for row, listed in zip(rows, worthwhile):
-        figures = (listed["outlook"]["value"], listed["outlook"]["chase_until"])
-        assert [(it["value"], it["chase_until"]) for it in row["agenda"]["invitations"]] == [figures] * SHOWS
+        assert [(it["value"], it["chase_until"]) for it in row["agenda"]["invitations"]] == [figures(listed)] * SHOWS
 
     # All but the last are put off until the morning of the first night.
     morning = f"{DAYS[0]}T08:00:00Z"
@@ -117,7 +121,7 @@ def check_no_dates_and_team(show_id):
     for critic in critics[::2]:
         call("critics/set_dates", id=critic["id"], change={"was": critic["free_days"], "now": []})
     calls = timed("call_list/for_show", show_id=show_id)["calls"]
-    to_ask = [row["card"]["name"] for row in calls if row["outlook"]["advice"] == "ask_for_dates"]
+    to_ask = [row["card"]["name"] for row in calls if row["outlook"] == "ask_for_dates"]
     assert to_ask == sorted(critic["name"] for critic in critics[::2])
 
 
@@ -164,7 +168,7 @@ def check():
     values = sorted((add_critic(number) for number in range(CRITICS)), reverse=True)
 
     calls = timed("call_list/for_show", show_id=show_ids[0])["calls"]
-    assert [row["outlook"]["value"] for row in calls] == values
+    assert [figures(row)[0] for row in calls] == values
     worth_chasing = sum(value > 0 for value in values)
     assert [show["worth_chasing"] for show in timed("shows/list")] == [worth_chasing] * SHOWS
     check_sheet(show_ids[0], calls)

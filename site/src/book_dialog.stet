@@ -3,8 +3,8 @@ import calls { Seen }
 import widgets/dialog
 import widgets/toasts
 import ../../share/edinburgh
-import ../../src/call_list { Chance }
 import ../../src/invitations { Standing }
+import ../../src/valuation { Chance }
 import ./errands { Topic }
 
 pub view BookDialog(name: Str, topic: Topic, chances: [Chance], seen: Seen<Standing>, on.close) {

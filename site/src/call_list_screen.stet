@@ -2,7 +2,8 @@
 import calls
 import locale
 import text_search
-import ../../src/call_list { Advice, Call, Coming }
+import ../../share/outlooks { Outlook }
+import ../../src/call_list { Call, Coming }
 import ../../src/critics { Card, Season }
 import ../../src/invitations
 import ./call_row { CallRow }
@@ -84,8 +85,8 @@ view ToBeTold(bumped: [Call]) {
   }
 }
 
-table heading(advice: Advice) -> Str? {
-  :chase         => none
+table heading(outlook: Outlook) -> Str? {
+  :chase(_, _)   => none
   :ask_for_dates => "Ask for dates"
   :give_up       => "No longer worth chasing for this run"
 }
@@ -94,8 +95,8 @@ table heading(advice: Advice) -> Str? {
 view CallRows(ranked: [Call], coming: [Coming], season: Season) {
   <ol class="calls" aria-label="Call list">
     for i, call in ranked key call.card.id {
-      is_first = i == 0 or ranked[i - 1].outlook.advice != call.outlook.advice
-      if is_first and heading(call.outlook.advice) is some(title) {
+      is_first = i == 0 or heading(ranked[i - 1].outlook) != heading(call.outlook)
+      if is_first and heading(call.outlook) is some(title) {
         <li class="divider"><h2>{title}</h2></li>
       }
       <CallRow call={call} coming={coming} season={season}/>

@@ -3,7 +3,7 @@ import calls
 import time { Date }
 import widgets/menus
 import ../../share/edinburgh
-import ../../src/call_list { Call, Coming, Outlook }
+import ../../src/call_list { Call, Coming }
 import ../../src/critics { Season }
 import ../../src/holds
 import ../../src/invitations
@@ -20,18 +20,18 @@ import ./wording
 pub view CallRow(call: Call, coming: [Coming], season: Season) {
   live card = call.card
 
-  <li class="call" class.spent={call.outlook.value == 0} tabindex="-1">
-    <p class="value"><strong>"{call.outlook.value}"</strong><small>"left to sell"</small></p>
+  <li class="call" class.spent={call.outlook.value() == 0} tabindex="-1">
+    <p class="value"><strong>"{call.outlook.value()}"</strong><small>"left to sell"</small></p>
     <div class="who">
       <h3><a href="/critics/{@card.id}">{@card.name}</a></h3>
       <small class="muted">{wording.byline(@card)}</small>
     </div>
     <div class="when">
-      if call.outlook.advice is :ask_for_dates {
+      if call.outlook is :ask_for_dates {
         <p class="timing"><span>"No dates entered yet"</span></p>
       } else {
-        <RunStrip coming={coming} outlook={call.outlook}/>
-        <Timing outlook={call.outlook} today={season.today}/>
+        <RunStrip coming={coming} call={call}/>
+        <Timing call={call} today={season.today}/>
       }
     </div>
     <div class="actions">
@@ -57,13 +57,13 @@ view WhyBack(stage: Stage) {
   }
 }
 
-view Timing(outlook: Outlook, today: Date) {
+view Timing(call: Call, today: Date) {
   <p class="timing">
-    if outlook.chances.first() is some(first) {
+    if call.chances.first() is some(first) {
       <span>
         "Earliest {edinburgh.moment_text(first.starts)} · review {edinburgh.day_text(first.review_day)}"
       </span>
-      match outlook.chase_until {
+      match call.outlook.chase_until() {
         some(last) if edinburgh.day_of(last) == today => {
           <strong class="danger">"Chase until {edinburgh.time_text(last)} today"</strong>
         }
@@ -82,7 +82,7 @@ view CallButtons(call: Call, season: Season) {
   live topic = Topic { standing: call.standing }
   var errand: Errand? = none
 
-  if not call.outlook.chances.is_empty() {
+  if not call.chances.is_empty() {
     <BookButton
       name={@card.name}
       topic={@topic}
@@ -108,7 +108,7 @@ view CallButtons(call: Call, season: Season) {
     <ShowDialog
       errand={errand}
       name={@card.name}
-      chances={call.outlook.chances}
+      chances={call.chances}
       seen={@decision.seen}
       on.close={@errand = none}
     />

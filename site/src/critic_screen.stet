@@ -1,8 +1,9 @@
 // All that the office knows about one critic.
 import ../../share/edinburgh
 import ../../src/account
-import ../../src/call_list
 import ../../src/critics { Card, Season }
+import ../../src/history
+import ../../src/prospects
 import ./contact { ContactLinks }
 import ./critic_forms { EditCriticDialog }
 import ./critic_shows { CriticShows }
@@ -11,14 +12,13 @@ import ./history_views { History }
 import ./holder { HandOverMenu, HolderName, LetGoButton, TakeButton }
 import ./layout { EditButton, Shell }
 import ./wording
-import ../../src/history
 
 view CriticScreen(id: Text, before: Text? = none) at "/critics/{id}" in Shell {
   live me = await Server.account.me()
   live card = await Server.critics.one(id)
   live season = await Server.critics.season()
   live history_page = await Server.history.of_critic(id, before)
-  live prospects = await Server.call_list.for_critic(id)
+  live prospects = await Server.prospects.for_critic(id)
   var is_editing = false
 
   <title>{@card.name}</title>

@@ -1,6 +1,7 @@
 // Where one critic has got to with each show.
 import ../../share/edinburgh
-import ../../src/call_list { Outlook, Prospect }
+import ../../share/outlooks { Outlook }
+import ../../src/prospects { Prospect }
 
 pub view CriticShows(prospects: [Prospect]) {
   <h2>"Shows"</h2>
@@ -36,10 +37,9 @@ pub fn summary(prospect: Prospect) -> Text {
 }
 
 fn worth(outlook: Outlook) -> Text {
-  match outlook.advice {
-    :chase => {
-      last = outlook.chase_until else panic("a critic who is worth something has a last call")
-      "{outlook.value} left to sell · chase until {edinburgh.moment_text(last)}"
+  match outlook {
+    :chase(value, chase_until) => {
+      "{value} left to sell · chase until {edinburgh.moment_text(chase_until)}"
     }
     :ask_for_dates => "Ask for dates"
     :give_up => "No longer worth chasing"

@@ -2,10 +2,10 @@
 // that's open. On a show's own screens that's the row, so a dialog goes with its row. On Calls it's
 // the whole list, as sheet_dialogs.stet explains.
 import calls { Seen }
-import ../../src/call_list { Chance }
 import ../../src/critics { Card, Season }
 import ../../src/invitations { Standing }
 import ../../src/state { Stage }
+import ../../src/valuation { Chance }
 import ./book_dialog { BookDialog }
 import ./critic_forms { DatesDialog }
 import ./history_views { NoteDialog }

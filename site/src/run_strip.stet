@@ -1,7 +1,8 @@
 // Draws the rest of a run as a square for each performance, colored by what a review would do for
 // it.
 import ../../share/edinburgh
-import ../../src/call_list { Coming, Outlook }
+import ../../src/call_list { Call, Coming }
+import ../../src/valuation { Chance }
 
 table Mark | meaning: Str {
   before   | "Too soon for them"
@@ -11,23 +12,23 @@ table Mark | meaning: Str {
   canceled | "Canceled"
 }
 
-fn mark_for(performance: Coming, outlook: Outlook) -> Mark {
+fn mark_for(performance: Coming, chances: [Chance]) -> Mark {
   if performance.is_canceled { return :canceled }
-  first = outlook.chances.first() else return :before
+  first = chances.first() else return :before
   if performance.starts < first.starts { return :before }
   if performance.starts == first.starts { return :visit }
   if performance.day > first.review_day { :to_sell } else { :waiting }
 }
 
 // The words beside it say the same, so a screen reader skips it.
-pub view RunStrip(coming: [Coming], outlook: Outlook) {
+pub view RunStrip(coming: [Coming], call: Call) {
   <div class="strip" aria-hidden="true">
     for performance in coming {
-      mark = mark_for(performance, outlook)
+      mark = mark_for(performance, call.chances)
       <span
         class="square mark-{mark.name}"
-        class.free={outlook.chances.any(it => it.starts == performance.starts)}
-        class.last-call={outlook.chase_until == performance.starts}
+        class.free={call.chances.any(it => it.starts == performance.starts)}
+        class.last-call={call.outlook.chase_until() == performance.starts}
         data-tip="{edinburgh.moment_text(performance.starts)}: {mark.meaning}"
       >
         "{performance.day.day}"

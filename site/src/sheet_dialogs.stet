@@ -3,9 +3,9 @@
 import calls
 import widgets/dialog
 import ../../src/agenda { Cancellation }
-import ../../src/call_list { Prospect }
 import ../../src/critics { Card, Season }
 import ../../src/invitations { Standing }
+import ../../src/prospects { Prospect }
 import ./buttons { AwaitedButtons }
 import ./critic_shows
 import ./errands { CriticDialog, Errand, ShowDialog, Topic }
@@ -46,14 +46,14 @@ view OpenDialog(shown: Card, errand: Errand, season: Season, on.ask: Errand, on.
 
 // The decision starts from what the sheet showed, so it notices any change since then.
 view LatestShowDialog(errand: Errand, name: Str, shown: Standing, on.close) {
-  live prospects = Server.call_list.for_critic(shown.critic_id)
-  live latest = (@prospects else []).first_where(it => it.show_id == shown.show_id)
+  live all = Server.prospects.for_critic(shown.critic_id)
+  live latest = (@all else []).first_where(it => it.show_id == shown.show_id)
   live decision = calls.deciding_on(Standing { ..shown, stage: @latest?.stage else shown.stage })
 
   <ShowDialog
     errand={errand}
     name={name}
-    chances={@latest?.outlook.chances}
+    chances={@latest?.chances}
     seen={@decision.seen}
     on.close={on.close()}
   />
@@ -61,12 +61,12 @@ view LatestShowDialog(errand: Errand, name: Str, shown: Standing, on.close) {
 
 // A call can turn to a show that isn't in their row, as when they came to it unannounced.
 view AllShowsDialog(card: Card, on.ask: Errand, on.close) {
-  live prospects = Server.call_list.for_critic(card.id)
+  live all = Server.prospects.for_critic(card.id)
 
   <dialog.Dialog aria-label="All their shows" class="roomy" on.close={on.close()}>
     <h2>"{card.name}'s shows"</h2>
     <ul class="list prospects">
-      for prospect in @prospects else [] {
+      for prospect in @all else [] {
         <li>
           <div>{prospect.title}<small>{critic_shows.summary(prospect)}</small></div>
           <ProspectButtons card={card} prospect={prospect} on.ask={on.ask(value)}/>
@@ -94,7 +94,7 @@ view ProspectButtons(card: Card, prospect: Prospect, on.ask: Errand) {
     <InviteButtons
       name={card.name}
       topic={@topic}
-      can_attend={not prospect.outlook.chances.is_empty()}
+      can_attend={not prospect.chances.is_empty()}
       on.ask={on.ask(value)}
     />
   }
