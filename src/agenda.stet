@@ -7,7 +7,7 @@ import ./access
 import ./reasons
 import ./state { Stage, State }
 import ./timing { Run }
-import ./valuation
+import ./valuation { Forecast }
 import ./worth
 
 // These are in the order that a sheet shows them.
@@ -230,10 +230,10 @@ fn overdue_review(db: State, show: Production, critic_id: Str, now: Moment) -> O
   Production { show_id, title, run } = show
   :booked(starts) = db.stage_of(critic_id, show_id) else return none
   seen = access.performance(db, show_id, starts).day
-  review_day = timing.review_day(seen, access.critic(db, critic_id).days_to_publish)
-  today = edinburgh.day_of(now)
-  left = run.left_after(today, 0)
-  if review_day < today and left > 0 {
+  days_to_publish = access.critic(db, critic_id).days_to_publish
+  Forecast { review_day, is_overdue, left } =
+    valuation.forecast(run, seen, days_to_publish, edinburgh.day_of(now))
+  if is_overdue and left > 0 {
     Overdue { show_id, title, starts, review_day, left }
   } else {
     none

@@ -1,24 +1,19 @@
 // The critics who are booked for a show, and haven't reviewed it yet.
-import time { Date }
 import server/backend { Now, User }
 import ../share/edinburgh
 import ./access
 import ./critics { Card }
 import ./invitations { Standing }
 import ./state { State }
-import ./timing
-import ./valuation { Chance }
+import ./valuation { Chance, Forecast }
 
-// `left` is what the review will have to sell, if it's as quick as usual. One that's overdue is
-// counted as if it came out today. `chances` are where the booking could be moved to.
+// `chances` are where the booking could be moved to.
 pub data Booking {
   card: Card,
   standing: Standing,
   starts: Moment,
   has_started: Bool,
-  review_day: Date,
-  is_overdue: Bool,
-  left: Int,
+  forecast: Forecast,
   chances: List<Chance>,
 }
 
@@ -30,16 +25,13 @@ export query for_show(user: User, db: State, now: Now, show_id: Text) -> List<Bo
     standing = invitations.standing(db, critic_id, show_id)
     :booked(starts) = standing.stage else continue
     diary = access.diary(db, critic_id, show_id)
-    review_day =
-      timing.review_day(access.performance(db, show_id, starts).day, diary.days_to_publish)
+    seen = access.performance(db, show_id, starts).day
     bookings.push(Booking {
       card: critics.card(db, access.viewer(user), critic_id),
       standing,
       starts,
       has_started: starts <= now,
-      review_day,
-      is_overdue: review_day < today,
-      left: run.left_after(max(review_day, today), 0),
+      forecast: valuation.forecast(run, seen, diary.days_to_publish, today),
       chances: valuation.chances(run, diary, now).filter(chance => chance.starts != starts),
     })
   }

@@ -4,7 +4,7 @@ import time { Date }
 import ../share/edinburgh
 import ../share/outlooks { Outlook }
 import ./access
-import ./state { State }
+import ./state { DaysToPublish, State }
 import ./timing { Diary, Run }
 import ./worth
 
@@ -39,6 +39,17 @@ pub fn chances(run: Run, diary: Diary, now: Moment) -> List<Chance> {
     review_day: timing.review_day(performance.day, diary.days_to_publish),
     left: run.left_after(performance.day, diary.days_to_publish),
   })
+}
+
+// The review of a critic who is booked. `left` is what it will have to sell, if it's as quick as
+// usual. One that's overdue is counted as if it came out today.
+pub data Forecast { review_day: Date, is_overdue: Bool, left: Int }
+
+pub fn forecast(run: Run, seen: Date, days_to_publish: DaysToPublish, today: Date) -> Forecast {
+  review_day = timing.review_day(seen, days_to_publish)
+  is_overdue = review_day < today
+  left = run.left_after(if is_overdue { today } else { review_day }, 0)
+  Forecast { review_day, is_overdue, left }
 }
 
 // ## Proofs

@@ -37,7 +37,7 @@ view Bookings(title: Str, bookings: [Booking]) {
 
 view BookingRow(booking: Booking) {
   live card = booking.card
-  live review_day = edinburgh.day_text(booking.review_day)
+  live review_day = edinburgh.day_text(booking.forecast.review_day)
 
   <li class="booking" tabindex="-1">
     <strong class="seat">{edinburgh.moment_text(booking.starts)}</strong>
@@ -46,12 +46,12 @@ view BookingRow(booking: Booking) {
       <small class="muted">{wording.byline(@card)}</small>
     </div>
     <div class="expected">
-      if booking.is_overdue {
+      if booking.forecast.is_overdue {
         <span class="danger">"Review was due {@review_day}"</span>
-        <small class="muted">"{booking.left} left to sell if it's out today"</small>
+        <small class="muted">"{booking.forecast.left} left to sell if it's out today"</small>
       } else {
         <span>"Review expected {@review_day}"</span>
-        <small class="muted">"{booking.left} left to sell"</small>
+        <small class="muted">"{booking.forecast.left} left to sell"</small>
       }
     </div>
     <div class="row actions">
