@@ -233,11 +233,7 @@ fn overdue_review(db: State, show: Production, critic_id: Str, now: Moment) -> O
   days_to_publish = access.critic(db, critic_id).days_to_publish
   Forecast { review_day, is_overdue, left } =
     valuation.forecast(run, seen, days_to_publish, edinburgh.day_of(now))
-  if is_overdue and left > 0 {
-    Overdue { show_id, title, starts, review_day, left }
-  } else {
-    none
-  }
+  if is_overdue and left > 0 { Overdue { show_id, title, starts, review_day, left } } else { none }
 }
 
 fn needs_dates(db: State, shows: [Production], critic_id: Str, now: Moment) -> Bool {

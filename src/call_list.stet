@@ -72,16 +72,10 @@ pub fn of_show(db: State, caller: Caller, now: Moment, show_id: Str) -> CallList
     }
   }
 
-  to_book = everyone.filter(call => call.standing.stage.is_on_call_list())
+  calls = still_to_book(everyone)
   prove every critic_id: Text {
-    to_book.any(call => call.card.id == critic_id) == worth.is_to_be_booked(db, critic_id, show_id)
+    calls.any(call => call.card.id == critic_id) == worth.is_to_be_booked(db, critic_id, show_id)
   }
-
-  calls = ranked(to_book)
-
-  // Sorting neither drops a row nor repeats one.
-  proof permutation_distinct(calls, to_book, call => call.card.id)
-  prove (every call in calls { to_book.has(call) }) and every call in to_book { calls.has(call) }
 
   CallList {
     coming: coming(run, now),
@@ -119,6 +113,24 @@ fn coming(run: Run, now: Moment) -> List<Coming> {
   run.performances
     .filter(it => it.starts > now)
     .map(it => Coming { starts: it.starts, day: it.day, is_canceled: it.is_canceled })
+}
+
+fn still_to_book(everyone: [Call]) -> List<Call> {
+  claim every call in result { everyone.has(call) and call.standing.stage.is_on_call_list() }
+  claim every call in everyone {
+    if call.standing.stage.is_on_call_list() { result.has(call) }
+  }
+
+  claim if everyone.all_distinct(call => call.card.id) { result.all_distinct(call => call.card.id) }
+  claim every i in 1..result.size { may_come_before(result[i - 1].outlook, result[i].outlook) }
+
+  unranked = everyone.filter(call => call.standing.stage.is_on_call_list())
+  calls = ranked(unranked)
+
+  // Sorting neither drops a row nor repeats one.
+  proof permutation_distinct(calls, unranked, call => call.card.id)
+  prove (every call in calls { unranked.has(call) }) and every call in unranked { calls.has(call) }
+  calls
 }
 
 // Of two critics who are worth the same, the one who runs out of time sooner comes first.
