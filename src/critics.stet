@@ -9,6 +9,7 @@ import ./access
 import ./access { Caller }
 import ./account
 import ./history
+import ./invitations
 import ./state { Contact, Critic, CriticName, DaysToPublish, FreeDays, Label, SavedContact, State }
 
 pub data Holder { id: Text, name: Text }
@@ -121,7 +122,7 @@ export mutation delete(_: Staff, edit db: State, id: Text, seen_name: Seen<Text>
   db.ring_backs.remove(id)
   invited = db.stages.all().under(id).keys()
   for done, key in invited {
-    invariant db.books_nobody_since(old db)
+    invariant invitations.books_nobody(old db, db)
     invariant every i in 0..done { db.stages.row(invited[i]) is none }
 
     if db.stage_of(key.0, key.1).seat() is not none {

@@ -132,7 +132,7 @@ pub fn bump_all(edit db: State, edit tx: Tx, show_id: Str, starts: Moment) {
       db.stages.row(key) == (old db).stages.row(key) or seated[..done].has(key)
     }
 
-    invariant db.books_nobody_since(old db)
+    invariant books_nobody(old db, db)
     invariant if (old db).has_real_critics() { db.has_real_critics() }
 
     current = standing(db, critic_id, show_id)
@@ -182,5 +182,14 @@ fn describe(from: Stage, to: Stage) -> Text {
     (:booked(starts), :open) => "called off their booking for {edinburgh.moment_text(starts)}"
     (:bumped(_), :open) => "told them of the cancellation"
     (_, :open) => "put them back on the call list"
+  }
+}
+
+// For the loops that edit stages, to show that they can't make two bookings overlap.
+pub spec fn books_nobody(before: State, after: State) -> Bool {
+  every key: (Text, Text) {
+    if after.stages.row(key) is some(saved) and saved.stage is :booked(_) {
+      before.stages.row(key) == saved
+    }
   }
 }

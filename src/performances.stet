@@ -59,7 +59,7 @@ export mutation add(
 
   var added = 0
   for day in days {
-    invariant db.keeps_performances_of(old db)
+    invariant keeps_performances(old db, db)
 
     starts = edinburgh.moment_at(day, start_time)
     if db.performances.has((show_id, starts)) { continue }
@@ -139,4 +139,13 @@ fn unchanged(db: State, seen: Seen<Listing>) -> Performance {
   performance = access.performance(db, seen.value.show_id, seen.value.starts)
   seen.check_unchanged(listing(db, seen.value.show_id, performance))
   performance
+}
+
+// For the loops that add performances, to show that they cancel none.
+pub spec fn keeps_performances(before: State, after: State) -> Bool {
+  every key: (Text, Moment) {
+    if before.performances.row(key) is some(performance) {
+      after.performances.row(key) == performance
+    }
+  }
 }

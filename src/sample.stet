@@ -5,6 +5,7 @@ import time { Date, TimeOfDay }
 import server/backend { Staff, Tx }
 import ../share/edinburgh
 import ./critics { CriticDetails }
+import ./performances
 import ./state {
   Contact, CriticName, DaysToPublish, FreeDays, Label, Performance, Show, ShowDetails, State,
 }
@@ -54,7 +55,7 @@ export mutation load(_: Staff, edit db: State, edit tx: Tx) -> Text {
   details = ShowDetails { title: "The Last Tram to Leith", venue: "Cowgate Vaults", minutes: 65 }
   db.shows.insert(show_id, Show { details })
   for offset in -3..20 {
-    invariant db.keeps_performances_of(old db)
+    invariant performances.keeps_performances(old db, db)
 
     if offset == day_off { continue }
     day = after(today, offset)

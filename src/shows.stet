@@ -7,6 +7,7 @@ import ./access
 import ./access { Caller }
 import ./agenda
 import ./call_list { Call }
+import ./invitations
 import ./state { Performance, Show, ShowDetails, State }
 
 pub data NextCall { key critic_id: Text, name: Text, outlet: Text, value: Int, holder: Text? }
@@ -151,7 +152,7 @@ export mutation delete(_: Staff, edit db: State, id: Text, seen_title: Seen<Text
   }
 
   for critic_id in db.critics.all().keys() {
-    invariant db.books_nobody_since(old db)
+    invariant invitations.books_nobody(old db, db)
 
     // No reminder is made or lost.
     invariant every key: (Text, Text) {

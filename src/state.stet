@@ -1,5 +1,7 @@
 // What the server saves. rules.stet has the rules that every change to it follows.
 part rules
+part rules/bookings, rules/cancellations, rules/history, rules/holds, rules/names
+part rules/plans, rules/reviews, rules/ring_backs, rules/valid_rows
 
 import time { Date }
 import server/members
