@@ -1,5 +1,5 @@
 // These tests break each rule on purpose. The mutations never do, so nothing else would notice if a
-// rule were weakened or removed.
+// rule were weakened or removed. Each heading is a file in rules/.
 import ./helpers { august, august_at, evening }
 
 const hamlet = Show { details: ShowDetails { title: "Hamlet", venue: "The Caves" } }
@@ -101,6 +101,8 @@ fn with_ids(named: State, ids: Map<Text, Text>) -> State {
   db
 }
 
+// ## Names
+
 test "only a publicist sets someone else's name" {
   expect is_allowed(each("ann", "pat"), db => db.names.put("ann", "Ann"))
   expect not is_allowed("bo", db => db.names.put("ann", "Ann"))
@@ -116,6 +118,8 @@ test "nobody is given a name that someone else has, but two who share one can be
   before.names.put("ann", "Bo")
   expect broken_rule(before, "ann", db => db.names.put("ann", each("Bo", "Ann"))) is none
 }
+
+// ## Plans
 
 test "only a publicist changes shows, performances and critics" {
   expect is_allowed("pat", db => db.shows.put("lear", hamlet))
@@ -147,15 +151,7 @@ test "a critic's holder changes their dates, and no other assistant does" {
   expect not is_allowed("bo", db => db.critics.put("lyn", busier))
 }
 
-test "the date of a booking that's to come isn't taken off its critic's dates" {
-  (user_id, away) = (each("ann", "pat"), Critic { ..lyn, free_days: [8, 9, 11].map(august) })
-  expect not is_allowed(user_id, db => db.critics.put("lyn", away), now: evening(10) - 1ms)
-  expect is_allowed(user_id, db => db.critics.put("lyn", away), now: evening(10))
-  expect is_allowed(user_id, db => {
-    db.critics.put("lyn", away)
-    set_stage(edit db, :open)
-  })
-}
+// ## Holds
 
 test "only a publicist takes a critic from someone, or hands one to someone" {
   bos_hold = Hold { holder_id: "bo" }
@@ -163,56 +159,6 @@ test "only a publicist takes a critic from someone, or hands one to someone" {
   expect not is_allowed(each("ann", "bo"), db => db.holds.put("lyn", bos_hold))
   expect is_allowed(each("ann", "pat"), db => db.holds.remove("lyn"))
   expect not is_allowed("bo", db => db.holds.remove("lyn"))
-}
-
-test "a hold is of a critic on file" {
-  expect not is_allowed(each("ann", "pat"), db => db.holds.put("abe", Hold { holder_id: "ann" }))
-
-  var before = sample_state()
-  before.critics.put("abe", Critic { ..lyn, name: "Abe" })
-  before.holds.put("abe", Hold { holder_id: "ann" })
-  expect broken_rule(before, "pat", db => db.critics.remove("abe"))
-    == "a hold is of a critic on file"
-}
-
-type AboutCritic = contact | ring_back | stage | history
-
-test "nothing is kept about a critic who isn't on file" {
-  kind = each(AboutCritic.contact, AboutCritic.ring_back, AboutCritic.stage, AboutCritic.history)
-  var before = sample_state()
-  rule = "nothing is kept about a critic who isn't on file"
-  expect broken_rule(before, "pat", db => add_row_about_abe(edit db, kind)) == rule
-
-  before.critics.put("abe", Critic { ..lyn, name: "Abe" })
-  expect broken_rule(before, "pat", db => add_row_about_abe(edit db, kind)) is none
-  add_row_about_abe(edit before, kind)
-  expect broken_rule(before, "pat", db => db.critics.remove("abe")) == rule
-}
-
-fn add_row_about_abe(edit db: State, kind: AboutCritic) {
-  match kind {
-    :contact => db.contacts.put("abe", Private("abe", SavedContact { details: Contact {} }))
-    :ring_back => db.ring_backs.put("abe", RingBack { at: evening(9) })
-    :stage => db.stages.put(("abe", "hamlet"), SavedStage { stage: :declined })
-    :history => db.history.put(("abe", "1"), line_by("pat"))
-  }
-}
-
-test "a performance is of a show on file" {
-  expect not is_allowed("pat", db => db.shows.remove("hamlet"))
-  expect not is_allowed("pat", db => db.performances.put(("lear", noon), Performance(noon)))
-}
-
-test "a booking or a review isn't deleted with its critic or its show" {
-  var before = sample_state()
-  stage = each(
-    Stage.declined,
-    Stage.booked(evening(10)),
-    Stage.reviewed(evening(8), Review { published: august(8) }),
-  )
-  set_stage(edit before, stage)
-  expect is_allowed_from(before, "pat", db => db.stages.remove(("lyn", "hamlet")), noon)
-    == (stage is :declined)
 }
 
 test "a critic isn't handed to someone who has left, or left with them" {
@@ -227,6 +173,8 @@ test "only a critic's holder or a publicist records anything about them" {
   expect is_allowed(each("ann", "pat"), db => set_stage(edit db, :declined))
   expect not is_allowed("bo", db => set_stage(edit db, :declined))
 }
+
+// ## Ring-back times
 
 fn put_off(edit db: State, at: Moment) { db.ring_backs.put("lyn", RingBack { at }) }
 
@@ -254,21 +202,23 @@ test "a ring-back time stays when its critic's holder changes" {
   }, noon)
 }
 
+// ## Bookings
+
 test "a critic isn't booked into a performance that's past, canceled, off their dates or unknown" {
   expect is_allowed("pat", db => set_stage(edit db, :booked(evening(9))))
   expect not is_allowed("pat", db => set_stage(edit db, :booked(evening(each(8, 11, 12, 13)))))
-}
-
-test "nobody is booked into two shows at once" {
-  (gap, is_fine) = each((-1h, true), (-59m, false), (59m, false), (1h, true))
-  starts = evening(10) + gap
-  expect is_fine == is_allowed("pat", db => book_for_lear(edit db, starts))
 }
 
 fn book_for_lear(edit db: State, starts: Moment) {
   db.shows.put("lear", hamlet)
   db.performances.put(("lear", starts), Performance { starts, day: edinburgh.day_of(starts) })
   db.stages.put(("lyn", "lear"), SavedStage { stage: :booked(starts) })
+}
+
+test "nobody is booked into two shows at once" {
+  (gap, is_fine) = each((-1h, true), (-59m, false), (59m, false), (1h, true))
+  starts = evening(10) + gap
+  expect is_fine == is_allowed("pat", db => book_for_lear(edit db, starts))
 }
 
 test "a show isn't lengthened into a critic's booking that's to come" {
@@ -286,32 +236,34 @@ test "a show isn't lengthened into a critic's booking that's to come" {
   expect is_allowed_from(before, "pat", db => db.shows.put("hamlet", longer), now) == is_fine
 }
 
-fn set_review(edit db: State, day: Int, was_booked: Bool) {
-  stage = Stage.reviewed(evening(day), Review { published: august(day) })
-  db.stages.put(("lyn", "hamlet"), SavedStage { stage, was_booked })
+test "the date of a booking that's to come isn't taken off its critic's dates" {
+  (user_id, away) = (each("ann", "pat"), Critic { ..lyn, free_days: [8, 9, 11].map(august) })
+  expect not is_allowed(user_id, db => db.critics.put("lyn", away), now: evening(10) - 1ms)
+  expect is_allowed(user_id, db => db.critics.put("lyn", away), now: evening(10))
+  expect is_allowed(user_id, db => {
+    db.critics.put("lyn", away)
+    set_stage(edit db, :open)
+  })
 }
 
-test "removing a review only gives back a booking that they had, and that overlaps no other" {
-  (was_booked, is_at_lear) = (each(false, true), each(false, true))
+test "only a booking whose performance has started can be missed" {
+  expect is_allowed("ann", db => set_stage(edit db, :missed(evening(10))), now: evening(10))
+  expect not is_allowed("ann", db => set_stage(edit db, :missed(evening(each(8, 10)))))
+}
+
+test "a booking or a review isn't deleted with its critic or its show" {
   var before = sample_state()
-  set_review(edit before, 8, was_booked)
-  if is_at_lear { book_for_lear(edit before, evening(8)) }
-  expect is_allowed_from(before, "ann", db => set_stage(edit db, :booked(evening(8))), noon)
-    == (was_booked and not is_at_lear)
+  stage = each(
+    Stage.declined,
+    Stage.booked(evening(10)),
+    Stage.reviewed(evening(8), Review { published: august(8) }),
+  )
+  set_stage(edit before, stage)
+  expect is_allowed_from(before, "pat", db => db.stages.remove(("lyn", "hamlet")), noon)
+    == (stage is :declined)
 }
 
-test "a review can't say that it took the place of a booking that was never made" {
-  expect is_allowed("ann", db => set_review(edit db, 10, true), now: evening(10))
-  expect not is_allowed_from(unbooked_state(), "ann", db => set_review(edit db, 8, true), noon)
-}
-
-test "a review doesn't cost its critic a booking, when it's recorded or edited" {
-  var before = sample_state()
-  if each(false, true) { set_review(edit before, 10, true) }
-  (day, was_booked) = each((9, false), (10, false), (10, true))
-  expect broken_rule(before, "ann", db => set_review(edit db, day, was_booked), now: evening(10))
-    == if was_booked { none } else { some("a review doesn't cost its critic a booking") }
-}
+// ## Cancellations
 
 test "canceling a performance puts its critics back on the call list" {
   stage = each(Stage.bumped(evening(10)), Stage.booked(evening(10)), Stage.declined)
@@ -361,9 +313,11 @@ test "a show isn't deleted from under a reminder, even if the reminder's row is 
   expect is_allowed_from(before, "pat", db => db.shows.remove("lear"), noon) == (stage is :declined)
 }
 
-test "only a booking whose performance has started can be missed" {
-  expect is_allowed("ann", db => set_stage(edit db, :missed(evening(10))), now: evening(10))
-  expect not is_allowed("ann", db => set_stage(edit db, :missed(evening(each(8, 10)))))
+// ## Reviews
+
+fn set_review(edit db: State, day: Int, was_booked: Bool) {
+  stage = Stage.reviewed(evening(day), Review { published: august(day) })
+  db.stages.put(("lyn", "hamlet"), SavedStage { stage, was_booked })
 }
 
 test "a review is dated between its performance and today" {
@@ -373,6 +327,30 @@ test "a review is dated between its performance and today" {
   expect is_allowed_from(unbooked_state(), "ann", db => set_stage(edit db, stage), noon) == is_fine
 }
 
+test "a review doesn't cost its critic a booking, when it's recorded or edited" {
+  var before = sample_state()
+  if each(false, true) { set_review(edit before, 10, true) }
+  (day, was_booked) = each((9, false), (10, false), (10, true))
+  expect broken_rule(before, "ann", db => set_review(edit db, day, was_booked), now: evening(10))
+    == if was_booked { none } else { some("a review doesn't cost its critic a booking") }
+}
+
+test "a review can't say that it took the place of a booking that was never made" {
+  expect is_allowed("ann", db => set_review(edit db, 10, true), now: evening(10))
+  expect not is_allowed_from(unbooked_state(), "ann", db => set_review(edit db, 8, true), noon)
+}
+
+test "removing a review only gives back a booking that they had, and that overlaps no other" {
+  (was_booked, is_at_lear) = (each(false, true), each(false, true))
+  var before = sample_state()
+  set_review(edit before, 8, was_booked)
+  if is_at_lear { book_for_lear(edit before, evening(8)) }
+  expect is_allowed_from(before, "ann", db => set_stage(edit db, :booked(evening(8))), noon)
+    == (was_booked and not is_at_lear)
+}
+
+// ## History
+
 test "a history is only added to, by its critic's holder or a publicist, in their own name" {
   expect is_allowed("ann", db => db.history.put(("lyn", "2"), line_by("ann")))
   expect not is_allowed("bo", db => db.history.put(("lyn", "2"), line_by(each("ann", "bo"))))
@@ -381,9 +359,49 @@ test "a history is only added to, by its critic's holder or a publicist, in thei
   expect not is_allowed("pat", db => db.history.remove(("lyn", "1")))
 }
 
+// ## Valid rows
+
 test "a performance is saved under its own start, with the day that it is in Edinburgh" {
   late = august_at(21, 0, 30)  // It's still the 20th in UTC.
   (starts, day, is_fine) = each((late, 21, true), (late, 20, false), (late + 1h, 21, false))
   performance = Performance { starts, day: august(day) }
   expect is_allowed("pat", db => db.performances.put(("hamlet", late), performance)) == is_fine
+}
+
+test "a hold is of a critic on file" {
+  expect not is_allowed(each("ann", "pat"), db => db.holds.put("abe", Hold { holder_id: "ann" }))
+
+  var before = sample_state()
+  before.critics.put("abe", Critic { ..lyn, name: "Abe" })
+  before.holds.put("abe", Hold { holder_id: "ann" })
+  expect broken_rule(before, "pat", db => db.critics.remove("abe"))
+    == "a hold is of a critic on file"
+}
+
+type AboutCritic = contact | ring_back | stage | history
+
+test "nothing is kept about a critic who isn't on file" {
+  kind = each(AboutCritic.contact, AboutCritic.ring_back, AboutCritic.stage, AboutCritic.history)
+  var before = sample_state()
+  rule = "nothing is kept about a critic who isn't on file"
+  expect broken_rule(before, "pat", db => add_row_about_abe(edit db, kind)) == rule
+
+  before.critics.put("abe", Critic { ..lyn, name: "Abe" })
+  expect broken_rule(before, "pat", db => add_row_about_abe(edit db, kind)) is none
+  add_row_about_abe(edit before, kind)
+  expect broken_rule(before, "pat", db => db.critics.remove("abe")) == rule
+}
+
+fn add_row_about_abe(edit db: State, kind: AboutCritic) {
+  match kind {
+    :contact => db.contacts.put("abe", Private("abe", SavedContact { details: Contact {} }))
+    :ring_back => db.ring_backs.put("abe", RingBack { at: evening(9) })
+    :stage => db.stages.put(("abe", "hamlet"), SavedStage { stage: :declined })
+    :history => db.history.put(("abe", "1"), line_by("pat"))
+  }
+}
+
+test "a performance is of a show on file" {
+  expect not is_allowed("pat", db => db.shows.remove("hamlet"))
+  expect not is_allowed("pat", db => db.performances.put(("lear", noon), Performance(noon)))
 }
