@@ -135,6 +135,13 @@ fn of_holder(db: State, caller: Caller, holder_id: Text?, now: Moment) -> List<S
     }
 
     row = row_for(db, productions, critics.card(db, caller, critic_id), now)
+
+    // They haven't been listed already.
+    prove not held[..done].has(critic_id)
+    prove if db.is_valid() {
+      every it in found { it.card.id != row.card.id }
+    }
+
     if row.heading is not none { found.push(row) }
   }
 
